@@ -1,0 +1,101 @@
+// Reads the CSV files. Their rows may be in any order, and a row that's repeated counts once.
+import csv
+import ./site_clock { SiteClock }
+
+// A scale can read below zero when it's empty. No truck comes near these limits.
+pub type Kilograms = Int where -1_000_000_000 <= it <= 1_000_000_000
+
+// The moment at which an excavator emptied its bucket.
+pub data Bucket { excavator: Text, time: Moment, zone: Text }
+
+pub type Event =
+  | arrive(zone: Text)
+  | leave(zone: Text)
+  | payload(Kilograms)  // all that the truck now carries
+  | tip_start(zone: Text?)
+  | tip_end(zone: Text?)
+
+pub data TruckRow { truck: Text, time: Moment, event: Event }
+
+pub data BadLog { line: Int, message: Text }
+
+// Returns the buckets in order of excavator, and then of time.
+pub fn read_buckets(text: Str, edit clock: SiteClock) -> List<Bucket> {
+  var buckets = Set<Bucket>()
+  each_row(text, ["time", "excavator", "zone"], row => {
+    buckets.add(Bucket {
+      time: read_time(row, "time", edit clock),
+      excavator: required(row, "excavator"),
+      zone: required(row, "zone"),
+    })
+  })
+
+  buckets.keys().sorted_by(bucket => (bucket.excavator[..], bucket.time, bucket.zone[..]))
+}
+
+// Returns the rows in order of truck, and then of time. Ties keep the file's order.
+pub fn read_trucks(text: Str, edit clock: SiteClock) -> List<TruckRow> {
+  var rows = Set<TruckRow>()
+  each_row(text, ["time", "truck", "event", "zone", "tonnes"], row => {
+    rows.add(TruckRow {
+      time: read_time(row, "time", edit clock),
+      truck: required(row, "truck"),
+      event: read_event(row),
+    })
+  })
+
+  rows.keys().sorted_by(row => (row.truck[..], row.time))
+}
+
+pub fn parse_tonnes(text: Str) -> Kilograms? {
+  tonnes = try text.to_float()
+  Kilograms.of(try (tonnes * 1000.0).round().to_int())
+}
+
+fn read_event(row: csv.Reader) -> Event {
+  match required(row, "event").lower_ascii() {
+    "arrive" => :arrive(required(row, "zone"))
+    "leave" => :leave(required(row, "zone"))
+    "payload" => :payload(
+      parse_tonnes(required(row, "tonnes"))
+        else fail bad_cell(row, "tonnes", "must be a number, within a million of zero")
+    )
+    "tip_start" => :tip_start(optional(row, "zone"))
+    "tip_end" => :tip_end(optional(row, "zone"))
+    else => fail bad_cell(row, "event", "must be arrive, leave, payload, tip_start or tip_end")
+  }
+}
+
+fn each_row(text: Str, columns: [Str], handle: fn(csv.Reader) fails BadLog) {
+  {
+    var reader = csv.named_reader(text, ',')
+    reader.rename_columns(name => name.trim().lower_ascii())
+    if columns.first_where(column => not reader.names.has(column)) is some(missing) {
+      fail BadLog { line: 1, message: "there's no column named {missing}" }
+    }
+
+    while reader.next() {
+      if not reader.row.all(cell => cell.is_blank()) { handle(reader) }
+    }
+  } catch csv.ParseError(e) {
+    fail BadLog { line: e.line, message: "{e.kind.message()}" }
+  }
+}
+
+fn optional(row: csv.Reader, column: Str) -> Text? {
+  cell = row.get(column) else panic("each_row checked the header")
+  if cell.is_blank() { none } else { cell.trim() }
+}
+
+fn required(row: csv.Reader, column: Str) -> Text {
+  optional(row, column) else fail bad_cell(row, column, "can't be blank")
+}
+
+fn read_time(row: csv.Reader, column: Str, edit clock: SiteClock) -> Moment {
+  text = required(row, column)
+  clock.read(text) catch problem { fail bad_cell(row, column, problem.message) }
+}
+
+fn bad_cell(row: csv.Reader, column: Str, message: Str) -> BadLog {
+  BadLog { line: row.line, message: "{column}: {message}" }
+}

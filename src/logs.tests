@@ -1,0 +1,57 @@
+fn buckets_in(text: Str) -> List<Bucket> {
+  var clock = SiteClock()
+  read_buckets(text, edit clock)
+}
+
+fn trucks_in(rows: Str) -> List<TruckRow> {
+  var clock = SiteClock()
+  read_trucks("time,truck,event,zone,tonnes\n{rows}", edit clock)
+}
+
+test "buckets are sorted, and repeats, blank rows and other columns are dropped" {
+  text = """
+    \u{feff}Zone, Excavator ,operator,TIME
+    Cut,EX2,Ann,1970-01-01 00:00:01
+    Cut,EX1,Bo,1970-01-01 00:00:09
+    ,,,
+    Cut, EX1 ,Bo,1970-01-01 00:00:05
+    Cut,EX1,Bo,1970-01-01 00:00:09
+    """
+  expect buckets_in(text).map(bucket => "{bucket.excavator} {bucket.time.seconds()}")
+    == ["EX1 5", "EX1 9", "EX2 1"]
+}
+
+test "a truck's rows are sorted by time, and ties keep their order" {
+  rows = """
+    1970-01-01 00:00:09,T1,tip_end,Fill,
+    1970-01-01 00:00:09,T1,leave,Fill,
+    1970-01-01 00:00:05,T1,Arrive,Fill,
+    1970-01-01 00:00:05,T1,tip_start,,
+    1970-01-01 00:00:05,T1,Arrive,Fill,
+    1970-01-01 00:00:01,T1,payload,,29.9996
+    """
+  expect trucks_in(rows).map(row => row.event)
+    == [:payload(30_000), :arrive("Fill"), :tip_start(none), :tip_end("Fill"), :leave("Fill")]
+}
+
+test "a bad row is refused, with its line and column" {
+  (row, column) = each(
+    ("noon,T1,arrive,Cut,", "time"),
+    ("2027-01-08 07:00:00,,arrive,Cut,", "truck"),
+    ("2027-01-08 07:00:00,T1,park,Cut,", "event"),
+    ("2027-01-08 07:00:00,T1,arrive,,", "zone"),
+    ("2027-01-08 07:00:00,T1,payload,,", "tonnes"),
+    ("2027-01-08 07:00:00,T1,payload,,NaN", "tonnes"),
+    ("2027-01-08 07:00:00,T1,payload,,1e300", "tonnes"),
+  )
+  _ = trucks_in(row) catch e {
+    expect e.line == 2 and e.message.starts_with("{column}: ")
+    return
+  }
+
+  panic("the row was accepted")
+}
+
+expect buckets_in("") fails BadLog { line: 1, message: "there's no column named time" }
+expect buckets_in("time,excavator,zone\n\na,b") fails BadLog { line: 3, .. }
+expect parse_tonnes("-0.2") == -200
