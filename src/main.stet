@@ -4,6 +4,7 @@
 import cli
 import io
 import system
+import ./fleet
 import ./logs
 import ./site_clock { SiteClock }
 
@@ -28,7 +29,8 @@ fn run(options: Options) {
   var clock = SiteClock()
   buckets = read_log(options.buckets, text => logs.read_buckets(text, edit clock))
   rows = read_log(options.trucks, text => logs.read_trucks(text, edit clock))
-  output = "{buckets.size} buckets, {rows.size} truck events\n"
+  trucks = fleet.replay(rows, min_rise: 500)
+  output = "{buckets.size} buckets, {trucks.fillings.size} fillings, {trucks.tips.size} tips\n"
   io.with_stdout(add => add(output)) catch e {
     fail Failure.write_failed("the output is incomplete: {e.unquoted()}")
   }

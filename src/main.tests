@@ -28,7 +28,7 @@ fn with_tool(scene: fn()) {
 
 test "reports on one cycle" with scenarios {
   with_tool(() => {
-    expect run_command("b t") == CommandResult { stdout: "4 buckets, 9 truck events\n" }
+    expect run_command("b t") == CommandResult { stdout: "4 buckets, 1 fillings, 1 tips\n" }
   })
 }
 

@@ -1,0 +1,208 @@
+// Replays each truck's log, to find where it was, when it was filled and when it tipped. This
+// module knows nothing of the excavators.
+import ./logs { Kilograms, TruckRow }
+import ./span { Span }
+
+// A position that wanders over a zone's edge makes stray rows, for about this long.
+const edge_flicker = 1m
+
+// A truck's stay in one zone. With no `leave` row, it lasts until the truck arrives somewhere else,
+// or its log ends.
+pub data Visit { truck: Text, zone: Text, stay: Span, has_arrival: Bool, has_leave: Bool = false }
+
+pub data Tip {
+  truck: Text,
+  visit: Size?,       // none if the truck wasn't known to be in the tip's zone
+  named_zone: Text?,  // the zone that the tip's own row gave
+  span: Span,         // only an instant, if one of its two rows is missing
+  has_start: Bool,
+  has_end: Bool,
+}
+
+// A run of rising payload readings in one visit. It's a load only if buckets are matched to it,
+// since a scale that wobbles makes one too.
+pub data Filling {
+  visit: Size,
+  zone: Text,
+  present: Span,  // while the truck was in the zone, and could take this soil
+  rises: List<Moment>,
+  payload_before: Kilograms,
+  payload: Kilograms,
+  tip: Size? = none,  // the first tip that came while this soil was aboard
+}
+
+// Each truck's items are together in each list, in order of time.
+pub data Fleet { visits: List<Visit> = [], tips: List<Tip> = [], fillings: List<Filling> = [] }
+
+// `rows` are in order of truck, and then of time.
+pub fn replay(rows: [TruckRow], min_rise: Kilograms) -> Fleet {
+  var fleet = Fleet {}
+  for truck_rows in rows.chunks_by(row => row.truck[..]) {
+    first = truck_rows[0]
+    var truck = Truck { name: first.truck, last_heard: first.time, free_since: first.time }
+    for row in truck_rows { truck.apply(row, min_rise, edit fleet) }
+  }
+
+  fleet
+}
+
+// What's known of a truck, partway through its log. Its indexes are into the Fleet's lists.
+type Truck {
+  name: Text,
+  last_heard: Moment,
+  free_since: Moment,  // when it arrived, or last got rid of a load
+  visit: Size? = none,
+  filling: Size? = none,
+  unfinished_tip: Size? = none,
+  aboard: List<Size> = [],  // the fillings that the next tip would deliver
+  peak: Kilograms = 0,      // the highest reading since it was last empty
+  is_empty: Bool = true,
+}
+
+fn Truck.apply(edit self, row: TruckRow, min_rise: Kilograms, edit fleet: Fleet) {
+  now = row.time
+  @stay_until(now, edit fleet)
+  match row.event {
+    :arrive(zone) => @arrive(zone, now, edit fleet)
+    :leave(zone) => @leave(zone, now, edit fleet)
+    :payload(reading) => @weigh(reading, now, min_rise, edit fleet)
+    :tip_start(zone) => @unfinished_tip = @add_tip(zone, now, has_start: true, edit fleet)
+    :tip_end(zone) => @end_tip(zone, now, edit fleet)
+  }
+
+  @last_heard = now
+}
+
+// Returns the visit that the truck hasn't yet left.
+fn Truck.open_visit(self, fleet: Fleet) -> Size? {
+  visit = try @visit
+  if fleet.visits[visit].has_leave { none } else { visit }
+}
+
+fn Truck.stay_until(self, now: Moment, edit fleet: Fleet) {
+  visit = @open_visit(fleet) else return
+  fleet.visits[visit].stay.end = now
+  if @filling is some(filling) { fleet.fillings[filling].present.end = now }
+}
+
+fn Truck.arrive(edit self, zone: Str, now: Moment, edit fleet: Fleet) {
+  if @visit is some(visit)
+      and fleet.visits[visit].zone == zone
+      and now - @last_heard <= edge_flicker {
+    fleet.visits[visit].has_leave = false
+    @stay_until(now, edit fleet)
+  } else {
+    @add_visit(Visit { truck: @name, zone, stay: Span.at(now), has_arrival: true }, edit fleet)
+  }
+}
+
+fn Truck.leave(edit self, zone: Str, now: Moment, edit fleet: Fleet) {
+  if @open_visit(fleet) is some(visit) {
+    if fleet.visits[visit].zone == zone {
+      fleet.visits[visit].has_leave = true
+      return
+    }
+
+    // Where two zones touch, a truck can arrive in the second just before it leaves the first.
+    if visit > 0 and now - fleet.visits[visit].stay.start <= edge_flicker {
+      edit previous = fleet.visits[visit - 1]
+      if previous.truck == @name and previous.zone == zone {
+        previous.has_leave = true
+        return
+      }
+    }
+  }
+
+  // The arrival was lost. The visit is kept, since the truck may have queued there.
+  @add_visit(
+    Visit { truck: @name, zone, stay: Span.at(now), has_arrival: false, has_leave: true },
+    edit fleet,
+  )
+}
+
+fn Truck.add_visit(edit self, take visit: Visit, edit fleet: Fleet) {
+  // A load that's gone from the scale with no tip mustn't be credited to a later one.
+  if @is_empty { @aboard.clear() }
+  @free_since = visit.stay.start
+  @filling = none
+  @unfinished_tip = none
+  @visit = fleet.visits.size
+  fleet.visits.push(visit)
+}
+
+fn Truck.weigh(edit self, reading: Kilograms, now: Moment, min_rise: Kilograms, edit fleet: Fleet) {
+  if @unfinished_tip is not none { return }  // A raised body gives no true weight.
+
+  if reading - @peak >= min_rise {
+    @add_rise(now, edit fleet)
+    @peak = reading
+  } else if @peak - reading >= min_rise and reading < @peak / 2 {
+    @become_empty(now)
+    @peak = max(reading, 0)
+  }
+
+  if @filling is some(filling) { fleet.fillings[filling].payload = reading }
+}
+
+fn Truck.add_rise(edit self, now: Moment, edit fleet: Fleet) {
+  if @is_empty { @aboard.clear() }
+  @is_empty = false
+
+  if @filling is some(filling) {
+    fleet.fillings[filling].rises.push(now)
+  } else if @open_visit(fleet) is some(visit) {
+    @filling = fleet.fillings.size
+    @aboard.push(fleet.fillings.size)
+    fleet.fillings.push(Filling {
+      visit,
+      zone: fleet.visits[visit].zone,
+      present: Span { start: @free_since, end: now },
+      rises: [now],
+      payload_before: @peak,
+      payload: @peak,
+    })
+  }
+}
+
+// `aboard` is kept, since a scale can drop to zero just before the tip is logged.
+fn Truck.become_empty(edit self, now: Moment) {
+  @is_empty = true
+  @peak = 0
+  @filling = none
+  @free_since = now
+}
+
+fn Truck.end_tip(edit self, zone: Text?, now: Moment, edit fleet: Fleet) {
+  tip = @unfinished_tip.take() else @add_tip(zone, now, has_start: false, edit fleet)
+  fleet.tips[tip].span.end = now
+  fleet.tips[tip].has_end = true
+  @become_empty(now)
+}
+
+fn Truck.add_tip(
+  edit self,
+  named_zone: Text?,
+  now: Moment,
+  has_start: Bool,
+  edit fleet: Fleet,
+) -> Size {
+  var visit = @open_visit(fleet)
+  if visit is some(open) and named_zone is some(zone) and fleet.visits[open].zone != zone {
+    visit = none
+  }
+
+  tip = fleet.tips.size
+  fleet.tips.push(Tip {
+    truck: @name,
+    visit,
+    named_zone,
+    span: Span.at(now),
+    has_start,
+    has_end: false,
+  })
+
+  for filling in @aboard { fleet.fillings[filling].tip = tip }
+  @aboard.clear()
+  @become_empty(now)
+  tip
+}

@@ -1,0 +1,71 @@
+import ./samples { at, between, truck_rows }
+
+fn fleet_of(script: Str) -> Fleet { replay(truck_rows("T1", script), 500) }
+
+fn stays(script: Str) -> List<Text> {
+  fleet_of(script).visits.map(visit => {
+    start = if visit.has_arrival { "{visit.stay.start.seconds()}" } else { "?" }
+    "{visit.zone} {start}-{visit.stay.end.seconds()}{if visit.has_leave { "" } else { "?" }}"
+  })
+}
+
+test "a stay ends at its leave row, or else at the next arrival" {
+  expect stays("0 arrive Cut; 100 leave Cut; 400 arrive Fill; 900 arrive Cut; 930 payload 9")
+    == ["Cut 0-100", "Fill 400-900?", "Cut 900-930?"]
+}
+
+test "flicker at a zone's edge doesn't split a stay, but a real return does" {
+  expect stays("0 arrive Cut; 10 leave Cut; 70 arrive Cut; 200 leave Cut") == ["Cut 0-200"]
+  expect stays("0 arrive Cut; 10 leave Cut; 71 arrive Cut; 200 leave Cut")
+    == ["Cut 0-10", "Cut 71-200"]
+}
+
+test "zones may overlap a little" {
+  expect stays("0 arrive Cut; 50 arrive Gate; 55 leave Cut; 90 leave Gate")
+    == ["Cut 0-50", "Gate 50-90"]
+}
+
+test "a leave row with no arrival is still a visit" {
+  expect stays("0 arrive Cut; 50 leave Cut; 300 leave Gate") == ["Cut 0-50", "Gate ?-300"]
+}
+
+test "a filling has the rises, and not the wobbles, and ends at the last reading" {
+  fleet = fleet_of("""
+    0 arrive Cut; 5 payload 0.4; 30 payload 10; 35 payload 9; 40 payload 10.2; 60 payload 20
+    65 payload 19.8; 70 leave Cut; 400 arrive Fill; 410 tip_start; 420 payload 9; 450 tip_end
+    """)
+  expect fleet.fillings == [
+    Filling {
+      visit: 0,
+      zone: "Cut",
+      present: between(0, 70),
+      rises: [at(30), at(60)],
+      payload_before: 0,
+      payload: 19_800,
+      tip: 0,
+    },
+  ]
+  expect fleet.tips.map(tip => (tip.visit, tip.span)) == [(1, between(410, 450))]
+}
+
+test "a truck can't be filled until it has finished tipping" {
+  fleet = fleet_of("0 arrive Cut; 10 tip_start; 50 tip_end; 90 payload 10")
+  expect fleet.fillings.map(filling => filling.present) == [between(50, 90)]
+}
+
+test "a filling gets the first tip while it's aboard" {
+  (rest, tip): (Str, Size?) = each(
+    ("400 arrive Fill; 410 tip_start; 450 tip_end; 460 tip_start; 470 tip_end", 0),
+    ("400 arrive Fill; 409 payload 0; 410 tip_start", 0),
+    ("400 arrive Fill; 450 tip_end", 0),
+    ("400 arrive Fill; 450 payload 0; 900 arrive Yard; 950 tip_start", none),
+    ("400 payload 0; 500 payload 10; 950 tip_start", none),
+  )
+  expect fleet_of("0 arrive Cut; 30 payload 30; {rest}").fillings[0].tip == tip
+}
+
+test "one truck's tip doesn't deliver another's soil" {
+  rows = truck_rows("T1", "0 arrive Cut; 30 payload 30") + truck_rows("T2", "400 tip_start")
+  fleet = replay(rows, 500)
+  expect fleet.fillings[0].tip is none and fleet.tips[0].visit is none
+}
