@@ -6,6 +6,7 @@ import io
 import system
 import ./fleet
 import ./logs
+import ./matching
 import ./site_clock { SiteClock }
 
 // Rebuilds digging and hauling cycles from excavator and truck logs.
@@ -30,7 +31,8 @@ fn run(options: Options) {
   buckets = read_log(options.buckets, text => logs.read_buckets(text, edit clock))
   rows = read_log(options.trucks, text => logs.read_trucks(text, edit clock))
   trucks = fleet.replay(rows, min_rise: 500)
-  output = "{buckets.size} buckets, {trucks.fillings.size} fillings, {trucks.tips.size} tips\n"
+  loaded = matching.assign(buckets, trucks.fillings, max_lag: 10s).sum(taken => taken.size)
+  output = "{loaded} of {buckets.size} buckets went into trucks\n"
   io.with_stdout(add => add(output)) catch e {
     fail Failure.write_failed("the output is incomplete: {e.unquoted()}")
   }

@@ -1,10 +1,21 @@
 // Lets a test write a log briefly, with its times in seconds.
-import ./logs { Event, TruckRow }
+import ./logs { Bucket, Event, TruckRow }
 import ./span { Span }
 
 pub fn at(seconds: Int) -> Moment { Moment.from_seconds(seconds) }
 
 pub fn between(start: Int, end: Int) -> Span { Span { start: at(start), end: at(end) } }
+
+pub fn dig(excavator: Str, zone: Str, times: [Int]) -> List<Bucket> {
+  times.map(seconds => Bucket { excavator, zone, time: at(seconds) })
+}
+
+// Each script is for one truck, and the trucks are named T1, T2 and so on.
+pub fn trucks(scripts: [Str]) -> List<TruckRow> {
+  var rows = List<TruckRow>()
+  for index, script in scripts { rows += truck_rows("T{index + 1}", script) }
+  rows
+}
 
 // Reads rows such as "0 arrive Cut; 30 payload 10; 400 tip_start".
 pub fn truck_rows(truck: Str, script: Str) -> List<TruckRow> {

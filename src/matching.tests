@@ -1,0 +1,54 @@
+import ./samples { dig, trucks }
+
+// Returns the times of each filling's buckets.
+fn matched(buckets: [Bucket], scripts: [Str]) -> List<List<Int>> {
+  fillings = fleet.replay(trucks(scripts), 500).fillings
+  assign(buckets, fillings, 10s).map(taken => taken.map(index => buckets[index].time.seconds()))
+}
+
+test "buckets go to the truck that gets heavier, and not the one that came first" {
+  expect matched(dig("EX1", "Cut", [30, 60, 100, 130]), [
+    "0 arrive Cut; 102 payload 9; 132 payload 18",
+    "5 arrive Cut; 32 payload 9; 62 payload 18",
+  ]) == [[100, 130], [30, 60]]
+}
+
+test "soil that's cast aside while a truck waits goes to no truck" {
+  expect matched(dig("EX1", "Cut", [20, 40, 60, 80]), [
+    "0 arrive Cut; 21 payload 0.3; 62 payload 9",
+  ]) == [[60]]
+}
+
+test "a truck that's elsewhere, or hasn't arrived, or has left, gets nothing" {
+  script = each(
+    "0 arrive Pit; 62 payload 9",
+    "61 arrive Cut; 62 payload 9",
+    "0 arrive Cut; 58 payload 9; 59 leave Cut",
+    "0 arrive Cut; 58 payload 9; 59 arrive Gate",
+  )
+  expect matched(dig("EX1", "Cut", [60]), [script]) == [[]]
+}
+
+test "a reading may be up to the lag early or late" {
+  reading = each(49, 50, 70, 71)
+  taken = matched(dig("EX1", "Cut", [60]), ["0 arrive Cut; {reading} payload 9; 99 leave Cut"])
+  expect taken[0].size == if 50 <= reading <= 70 { 1 } else { 0 }
+}
+
+test "in a tie, the bucket goes to the truck that has waited longer" {
+  expect matched(dig("EX1", "Cut", [60]), [
+    "9 arrive Cut; 62 payload 9",
+    "0 arrive Cut; 62 payload 9",
+  ]) == [[], [60]]
+}
+
+test "one rise accounts for only one bucket" {
+  expect matched(dig("EX1", "Cut", [55, 63]), ["0 arrive Cut; 64 payload 9"]) == [[63]]
+}
+
+test "a neighboring excavator's bucket isn't taken just because it's closer" {
+  expect matched(dig("EX1", "Cut", [30, 60, 90]) + dig("EX2", "Cut", [42, 63, 84]), [
+    "0 arrive Cut; 34 payload 9; 64 payload 18; 94 payload 27",
+    "0 arrive Cut; 46 payload 9; 67 payload 18; 88 payload 27",
+  ]) == [[30, 60, 90], [42, 63, 84]]
+}
