@@ -5,8 +5,8 @@ import cli
 import io
 import system
 import ./fleet
+import ./loads
 import ./logs
-import ./matching
 import ./site_clock { SiteClock }
 
 // Rebuilds digging and hauling cycles from excavator and truck logs.
@@ -31,8 +31,8 @@ fn run(options: Options) {
   buckets = read_log(options.buckets, text => logs.read_buckets(text, edit clock))
   rows = read_log(options.trucks, text => logs.read_trucks(text, edit clock))
   trucks = fleet.replay(rows, min_rise: 500)
-  loaded = matching.assign(buckets, trucks.fillings, max_lag: 10s).sum(taken => taken.size)
-  output = "{loaded} of {buckets.size} buckets went into trucks\n"
+  followed = loads.follow(buckets, trucks.fillings, max_lag: 10s)
+  output = "{followed.count(load => load.fate is :tipped(_))} of {followed.size} loads tipped\n"
   io.with_stdout(add => add(output)) catch e {
     fail Failure.write_failed("the output is incomplete: {e.unquoted()}")
   }

@@ -28,7 +28,7 @@ fn with_tool(scene: fn()) {
 
 test "reports on one cycle" with scenarios {
   with_tool(() => {
-    expect run_command("b t") == CommandResult { stdout: "3 of 4 buckets went into trucks\n" }
+    expect run_command("b t") == CommandResult { stdout: "1 of 1 loads tipped\n" }
   })
 }
 

@@ -6,7 +6,7 @@ import ./logs { Bucket }
 // A bucket that could have caused a rise. These are indexes of buckets, fillings and its rises.
 data Candidate { bucket: Size, filling: Size, rise: Size }
 
-spec fn was_alongside(filling: Filling, bucket: Bucket, max_lag: Duration) -> Bool {
+pub spec fn was_alongside(filling: Filling, bucket: Bucket, max_lag: Duration) -> Bool {
   filling.zone == bucket.zone
     and filling.present.start <= bucket.time <= filling.present.end
     and any rise in filling.rises {

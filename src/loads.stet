@@ -1,0 +1,80 @@
+// Makes a load of each filling that got buckets, and follows it to its tip.
+import ./fleet { Filling, Fleet }
+import ./logs { Bucket }
+import ./matching { was_alongside }
+
+pub type Fate =
+  | tipped(Size)  // an index into the fleet's tips
+  | topped_up     // it became part of the truck's next load, and is counted there
+  | not_tipped    // the logs have no tip for it
+
+// These are indexes into the fleet's fillings and into the buckets.
+pub data Load { filling: Size, buckets: List<Size>, fate: Fate }
+
+// Each truck's loads are together in the result, in order of time.
+pub fn follow(buckets: [Bucket], fillings: [Filling], max_lag: Duration) -> List<Load> {
+  // No filling is counted as two loads, and no bucket is in two loads.
+  claim every later, load in result {
+    every earlier in 0..later {
+      result[earlier].filling < load.filling
+        and every bucket in load.buckets { not result[earlier].buckets.has(bucket) }
+    }
+  }
+
+  // Every load has buckets, and its truck was alongside for each one.
+  claim every load in result {
+    load.filling < fillings.size and load.buckets.size > 0 and every bucket in load.buckets {
+      bucket < buckets.size and was_alongside(fillings[load.filling], buckets[bucket], max_lag)
+    }
+  }
+
+  // A load has just one fate. If that's a tip, it's the load's own, and delivers no other load.
+  claim every load in result {
+    if load.fate is :tipped(tip) { fillings[load.filling].tip == tip }
+  }
+
+  claim every later, load in result {
+    every earlier in 0..later {
+      load.fate is not :tipped(_) or result[earlier].fate != load.fate
+    }
+  }
+
+  claim every load in result {
+    (load.fate is :not_tipped) == (fillings[load.filling].tip is none)
+  }
+
+  assigned = matching.assign(buckets, fillings, max_lag)
+
+  // If a truck was filled in two places before it tipped, the later filling has the whole payload.
+  var last_aboard = Map<Size, Size>()
+  for index, filling in fillings {
+    if assigned[index].size > 0 and filling.tip is some(tip) { last_aboard[tip] = index }
+  }
+
+  var loads = List<Load>()
+  for index, taken in assigned {
+    invariant every load in loads {
+      load.filling < index and if load.fate is :tipped(tip) { last_aboard.get(tip) == load.filling }
+    }
+
+    if taken.is_empty() { continue }
+    fate: Fate = match fillings[index].tip {
+      none => :not_tipped
+      some(tip) => if last_aboard.get(tip) == index { :tipped(tip) } else { :topped_up }
+    }
+
+    loads.push(Load { filling: index, buckets: taken, fate })
+  }
+
+  loads
+}
+
+// Returns the zone where a tip left a load, or none if the logs don't say. A truck that seems to
+// tip without having left its loading zone has more likely lost a row.
+pub fn Load.destination(self, fleet: Fleet) -> Text? {
+  :tipped(index) = @fate else return none
+  tip = fleet.tips[index]
+  if tip.named_zone is some(zone) { return zone }
+  visit = try tip.visit
+  if visit == fleet.fillings[@filling].visit { none } else { fleet.visits[visit].zone }
+}

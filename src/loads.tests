@@ -1,0 +1,52 @@
+import ./samples { dig, trucks }
+
+// EX1 empties a bucket in Cut at 30 s and at 930 s, and EX2 does in Pit at 230 s.
+fn outcomes(script: Str) -> List<(Fate, Text?)> {
+  site = fleet.replay(trucks([script]), 500)
+  buckets = dig("EX1", "Cut", [30, 930]) + dig("EX2", "Pit", [230])
+  follow(buckets, site.fillings, 10s).map(load => (load.fate, load.destination(site)))
+}
+
+const loaded = "0 arrive Cut; 30 payload 20"
+
+test "each load goes to where it's tipped" {
+  expect outcomes("""
+    {loaded}; 400 arrive Fill; 410 tip_start; 450 tip_end
+    900 arrive Cut; 930 payload 20; 1200 arrive Gate; 1400 arrive Spoil; 1410 tip_start
+    """)
+    == [(:tipped(0), "Fill"), (:tipped(1), "Spoil")]
+}
+
+test "raising the body again doesn't deliver the load again" {
+  expect outcomes(
+    "{loaded}; 400 arrive Fill; 410 tip_start; 420 tip_end; 430 tip_start; 440 tip_end"
+  ) == [(:tipped(0), "Fill")]
+}
+
+test "a load whose tip was lost doesn't take the next load's" {
+  expect outcomes("""
+    {loaded}; 400 arrive Fill; 450 payload 0
+    900 arrive Cut; 930 payload 20; 1400 arrive Spoil; 1410 tip_start
+    """)
+    == [(:not_tipped, none), (:tipped(0), "Spoil")]
+}
+
+test "a load that's topped up is delivered once" {
+  expect outcomes("{loaded}; 200 arrive Pit; 230 payload 30; 400 arrive Fill; 410 tip_start")
+    == [(:topped_up, none), (:tipped(0), "Fill")]
+}
+
+test "a scale that wobbles at the tip doesn't take the load's place" {
+  expect outcomes("{loaded}; 400 arrive Fill; 405 payload 21; 410 tip_start")
+    == [(:tipped(0), "Fill")]
+}
+
+test "if the arrival was lost, only the tip's own row can say where it was" {
+  expect outcomes("{loaded}; 410 tip_start") == [(:tipped(0), none)]
+  expect outcomes("{loaded}; 40 leave Cut; 410 tip_start") == [(:tipped(0), none)]
+  expect outcomes("{loaded}; 200 arrive Gate; 410 tip_start Fill") == [(:tipped(0), "Fill")]
+}
+
+test "soil that no logged excavator dug isn't a load" {
+  expect outcomes("0 arrive Quarry; 30 payload 20; 400 arrive Fill; 410 tip_start") == []
+}
