@@ -1,6 +1,7 @@
 // Reads the CSV files. Their rows may be in any order, and a row that's repeated counts once.
 import csv
 import ./site_clock { SiteClock }
+import ./span { Span }
 
 // A scale can read below zero when it's empty. No truck comes near these limits.
 pub type Kilograms = Int where -1_000_000_000 <= it <= 1_000_000_000
@@ -45,6 +46,18 @@ pub fn read_trucks(text: Str, edit clock: SiteClock) -> List<TruckRow> {
   })
 
   rows.keys().sorted_by(row => (row.truck[..], row.time))
+}
+
+pub fn read_breaks(text: Str, edit clock: SiteClock) -> List<Span> {
+  var spans = Set<Span>()
+  each_row(text, ["start", "end"], row => {
+    start = read_time(row, "start", edit clock)
+    end = read_time(row, "end", edit clock)
+    if end <= start { fail bad_cell(row, "end", "must be after the start") }
+    spans.add(Span { start, end })
+  })
+
+  spans.keys()
 }
 
 pub fn parse_tonnes(text: Str) -> Kilograms? {

@@ -52,6 +52,13 @@ test "a bad row is refused, with its line and column" {
   panic("the row was accepted")
 }
 
+test "a break has to end after it starts" {
+  var clock = SiteClock()
+  start = "start,end\n2027-01-08 12:00:00"
+  expect read_breaks("{start},2027-01-08 12:30:00", edit clock).map(span => span.length()) == [30m]
+  expect read_breaks("{start},2027-01-08 12:00:00", edit clock) fails BadLog { line: 2, .. }
+}
+
 expect buckets_in("") fails BadLog { line: 1, message: "there's no column named time" }
 expect buckets_in("time,excavator,zone\n\na,b") fails BadLog { line: 3, .. }
 expect parse_tonnes("-0.2") == -200
