@@ -1,0 +1,209 @@
+// Works out each load's timeline, from joining the queue until the truck is back for another.
+import ./fleet { Filling, Fleet, Visit }
+import ./loads { Fate, Load }
+import ./logs { Bucket, Kilograms }
+import ./span { Span }
+import ./timeline { Phase, Timeline }
+
+pub data Tolerances {
+  max_lag: Duration,    // between a bucket and the payload reading that shows it
+  min_rise: Kilograms,  // a smaller rise in a payload is the scale's noise
+  max_pause: Duration,  // an excavator that takes longer over a bucket has stopped
+  off_shift: Duration,  // a machine that takes longer over anything has gone off shift
+}
+
+pub data Cycle {
+  truck: Text,
+  excavator: Text,
+  origin: Text,
+  destination: Text?,
+  fate: Fate,
+  bucket_count: Size,
+  payload: Kilograms,
+  timeline: Timeline,
+}
+
+// `buckets` are in order of excavator, and then of time.
+pub fn rebuild(buckets: [Bucket], fleet: Fleet, tolerances: Tolerances) -> List<Cycle> {
+  followed = loads.follow(buckets, fleet.fillings, tolerances.max_lag)
+  var cycles = List<Cycle>()
+  for index, load in followed {
+    filling = fleet.fillings[load.filling]
+    var timeline = time_loading(load, filling, buckets, tolerances)
+    if load.fate is :tipped(tip)
+        and fleet.tips[tip].visit is some(visit)
+        and visit > filling.visit {
+      is_end_known = not rose_after(filling, timeline.end + tolerances.max_lag)
+      add_delivery(edit timeline, fleet, filling.visit, tip, is_end_known)
+
+      next_load = followed.get(index + 1).map(next => fleet.fillings[next.filling].visit)
+      add_return(edit timeline, fleet, filling.zone, tip, next_load)
+    }
+
+    cycles.push(Cycle {
+      truck: fleet.visits[filling.visit].truck,
+      excavator: buckets[load.buckets[0]].excavator,
+      origin: filling.zone,
+      destination: load.destination(fleet),
+      fate: load.fate,
+      bucket_count: load.buckets.size,
+      payload: filling.payload,
+      timeline,
+    })
+  }
+
+  cycles
+}
+
+fn time_loading(
+  load: Load,
+  filling: Filling,
+  buckets: [Bucket],
+  tolerances: Tolerances,
+) -> Timeline {
+  first_index = load.buckets[0]
+  first = buckets[first_index]
+  busy_until = match buckets.get(first_index - 1) {
+    some(previous) if previous.excavator == first.excavator => some(previous.time)
+    else => none
+  }
+
+  var timeline = Timeline(filling.present.start)
+  timeline.add(:load_queue, queue_end(timeline.end, busy_until, first.time, tolerances.max_pause))
+  timeline.add(:spot, first.time)
+  timeline.add(:load, buckets[load.buckets[load.buckets.size - 1]].time)
+
+  if timeline.stretches[1].span.length() == 0s { timeline.mark_unclear([:spot]) }
+  if not is_steady(load, filling, buckets, tolerances) {
+    timeline.mark_unclear([:load_queue, :spot, :load])
+  }
+
+  timeline
+}
+
+// A truck queues until the excavator has emptied its last bucket for anything else. If the first
+// bucket is then slow to come, the excavator had stopped, and the truck was waiting all along.
+fn queue_end(
+  arrived: Moment,
+  busy_until: Moment?,
+  first_bucket: Moment,
+  max_pause: Duration,
+) -> Moment {
+  require arrived <= first_bucket and (busy_until else first_bucket) <= first_bucket
+  claim arrived <= result <= first_bucket
+
+  // Spotting never includes time that the excavator spent on other work, or stopped.
+  claim if busy_until is some(busy) { busy <= result }
+  claim result == first_bucket or first_bucket - result <= max_pause
+
+  ready = max(arrived, busy_until else arrived)
+  if first_bucket - ready > max_pause { first_bucket } else { ready }
+}
+
+// Returns true if the excavator filled an empty truck in one go, and both logs show all of it.
+fn is_steady(load: Load, filling: Filling, buckets: [Bucket], tolerances: Tolerances) -> Bool {
+  run = buckets[load.buckets[0]..=load.buckets[load.buckets.size - 1]]
+  came_empty = filling.payload_before * 10 <= filling.payload  // A little soil sticks in the body.
+  came_empty
+    and run.size == load.buckets.size
+    and run.size >= 2
+    and (every i in 1..run.size { run[i].time - run[i - 1].time <= tolerances.max_pause })
+    and filling.rises.all(rise => has_bucket_near(run, rise, tolerances.max_lag))
+}
+
+fn has_bucket_near(run: [Bucket], moment: Moment, max_lag: Duration) -> Bool {
+  next = run.partition_point(bucket => bucket.time < moment - max_lag)
+  next < run.size and run[next].time <= moment + max_lag
+}
+
+fn rose_after(filling: Filling, moment: Moment) -> Bool { filling.rises.any(rise => rise > moment) }
+
+fn add_delivery(
+  edit timeline: Timeline,
+  fleet: Fleet,
+  origin: Size,
+  tip_index: Size,
+  is_loading_end_known: Bool,
+) {
+  tip = fleet.tips[tip_index]
+  tip_visit = tip.visit else panic("only a tip in a known visit is timed")
+
+  // A truck that pulls out of the tip's zone and comes back has been queuing since it first came.
+  route = fleet.visits[origin..=tip_visit]
+  arrival = first_visit_to(fleet.visits[tip_visit].zone, route) else panic("the route ends there")
+  add_trip(edit timeline, :haul, route[..=arrival], is_loading_end_known)
+
+  timeline.add(:tip_queue, tip.span.start)
+  timeline.add(:tip, tip.span.end)
+  if not tip.has_start or not route[arrival].has_arrival { timeline.mark_unclear([:tip_queue]) }
+  if not tip.has_start or not tip.has_end { timeline.mark_unclear([:tip]) }
+}
+
+// A trip belongs to this route only if it goes back to `origin`, with no other work on the way.
+fn add_return(
+  edit timeline: Timeline,
+  fleet: Fleet,
+  origin: Str,
+  tip_index: Size,
+  next_load: Size?,
+) {
+  // A driver may raise the body again, to shake out what has stuck.
+  var last = tip_index
+  while fleet.tips.get(last + 1) is some(next) and next.visit == fleet.tips[tip_index].visit {
+    last += 1
+  }
+
+  tip = fleet.tips[last]
+  tip_visit = tip.visit else panic("only a tip in a known visit is timed")
+
+  onward = fleet.visits[tip_visit..=(next_load else fleet.visits.size - 1)]
+  route = onward[..=(first_visit_to(origin, onward) else return)]
+  home = route[route.size - 1]
+  if home.truck != tip.truck { return }
+  if fleet.tips.get(last + 1) is some(next)
+      and next.truck == tip.truck
+      and next.span.start <= home.stay.start {
+    return
+  }
+
+  timeline.add(:other_stops, tip.span.end)
+  add_trip(edit timeline, :return_trip, route, tip.has_end)
+}
+
+// The route's first visit is where the trip starts, so it isn't searched.
+fn first_visit_to(zone: Str, route: [Visit]) -> Size? {
+  1 + try route[1..].find_where(visit => visit.zone == zone)
+}
+
+spec fn is_leg(span: Span, route: [Visit]) -> Bool {
+  any leg in 1..route.size {
+    span.end == route[leg].stay.start
+      and (route[leg - 1].stay.end <= span.start or not route[leg - 1].has_leave)
+  }
+}
+
+// Only the time between zones is travel, since a truck can queue in any zone that it passes. With
+// no `leave` row, a truck sets off when its work ends, and a stop on the way has no known length.
+fn add_trip(edit timeline: Timeline, phase: Phase, route: [Visit], is_work_end_known: Bool) {
+  require phase is :haul | :return_trip
+
+  // Each stretch of travel that's added is clear of the zones at both of its ends.
+  claim every index, stretch in timeline.stretches {
+    index < (old timeline).stretches.size or stretch.phase != phase or is_leg(stretch.span, route)
+  }
+
+  // A trip is timed only if every stop on the way has a known start and end.
+  claim timeline.unclear.has(phase) or every stop in 1..route.size {
+    route[stop].has_arrival and (route[stop].has_leave or stop == route.size - 1)
+  }
+
+  for leg in 1..route.size {
+    from = route[leg - 1]
+    to = route[leg]
+    if from.has_leave { timeline.add(:other_stops, max(from.stay.end, timeline.end)) }
+    timeline.add(phase, to.stay.start)
+
+    is_start_known = from.has_leave or (leg == 1 and is_work_end_known)
+    if not is_start_known or not to.has_arrival { timeline.mark_unclear([phase, :other_stops]) }
+  }
+}

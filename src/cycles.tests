@@ -1,0 +1,79 @@
+import ./breaks { Breaks }
+import ./samples { dig, trucks }
+
+const usual = Tolerances { max_lag: 10s, min_rise: 500, max_pause: 3m, off_shift: 2h }
+
+// Returns the seconds in each phase of each cycle, in the order of Phase, with - for an untimed
+// one.
+fn phases(bucket_times: [Int], scripts: [Str]) -> List<Text> {
+  site = fleet.replay(trucks(scripts), usual.min_rise)
+  rebuild(dig("EX1", "Cut", bucket_times), site, usual).map(cycle => {
+    times = Phase.all.map(phase => cycle.timeline.time_in(phase, Breaks([]), usual.off_shift))
+    times.map(time => if time is some(known) { "{known.seconds()}" } else { "-" }).join(" ")
+  })
+}
+
+const loaded = "0 arrive Cut; 32 payload 10; 62 payload 20; 92 payload 30"
+const tipped = "400 arrive Fill; 420 tip_start; 470 tip_end"
+
+// Returns the phases from the haul on, for a truck that gets its last bucket at 90 s.
+fn trip(rest: Str) -> Text {
+  phases([30, 60, 90], ["{loaded}; {rest}"])[0].strip_prefix("0 30 60 ") else panic("it's loaded")
+}
+
+test "the second truck queues until the first has its last bucket" {
+  expect phases([30, 60, 90, 130, 155], [loaded, "10 arrive Cut; 132 payload 15; 157 payload 30"])
+    == ["0 30 60 - - - - -", "80 40 25 - - - - -"]
+}
+
+test "waiting for an excavator that's casting soil aside, or has stopped, is queuing" {
+  script = "0 arrive Cut; 232 payload 15; 262 payload 30"
+  expect phases([100, 200, 230, 260], [script]) == ["200 30 30 - - - - -"]
+  expect phases([230, 260], [script]) == ["230 - 30 - - - - -"]
+}
+
+test "loading isn't timed unless it's one steady run that both logs show" {
+  (times, script): (List<Int>, Str) = each(
+    ([30, 45, 60, 90], loaded),
+    ([30, 90], loaded),
+    ([30, 60], loaded),
+    ([30, 211], "0 arrive Cut; 32 payload 15; 213 payload 30"),
+    ([30, 60, 90], "0 arrive Cut; 92 payload 30"),
+    ([30, 60], "-9 payload 10; 0 arrive Cut; 32 payload 20; 62 payload 30"),
+  )
+  expect phases(times, [script]) == ["- - - - - - - -"]
+}
+
+test "a trip starts at the leave row, or else when the work ends" {
+  expect trip("{tipped}; 700 arrive Cut") == "310 20 50 230 0"
+  expect trip("100 leave Cut; {tipped}; 500 leave Fill; 700 arrive Cut") == "300 20 50 200 40"
+}
+
+test "a queue at a zone on the way is never travel" {
+  expect trip("200 arrive Gate; 350 leave Gate; {tipped}; 700 arrive Cut") == "160 20 50 230 150"
+  expect trip("200 arrive Gate; {tipped}; 700 arrive Cut") == "- 20 50 230 -"
+  expect trip("350 leave Gate; {tipped}; 700 arrive Cut") == "- 20 50 230 -"
+  expect trip("{tipped}; 500 arrive Fuel; 700 arrive Cut") == "310 20 50 - -"
+}
+
+test "a truck that pulls out of a queue and rejoins it isn't traveling" {
+  expect trip(
+    "200 arrive Fill; 210 leave Fill; {tipped}; 700 arrive Cut; 710 leave Cut; 900 arrive Cut"
+  ) == "110 220 50 230 0"
+}
+
+test "raising the body again isn't part of the return" {
+  expect trip("{tipped}; 490 tip_start; 510 tip_end; 700 arrive Cut") == "310 20 50 190 40"
+}
+
+test "a phase whose start or end was lost isn't timed" {
+  expect trip("400 arrive Fill; 420 tip_start; 700 arrive Cut") == "310 20 - - -"
+  expect trip("400 arrive Fill; 470 tip_end; 700 arrive Cut") == "310 - - 230 0"
+  expect trip("420 tip_start Fill; 470 tip_end; 700 arrive Cut") == "- - - - -"
+  expect phases([30, 60], ["{loaded}; {tipped}; 700 arrive Cut"]) == ["- - - - 20 50 230 -"]
+}
+
+test "a return isn't timed across other work, or into another truck's log" {
+  expect trip("{tipped}; 500 leave Fill; 900 tip_start; 1200 arrive Cut") == "310 20 50 - -"
+  expect phases([30, 60, 90], ["{loaded}; {tipped}", "900 arrive Cut"]) == ["0 30 60 310 20 50 - -"]
+}
