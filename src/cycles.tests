@@ -1,13 +1,10 @@
 import ./breaks { Breaks }
-import ./samples { dig, trucks }
-
-const usual = Tolerances { max_lag: 10s, min_rise: 500, max_pause: 3m, off_shift: 2h }
+import ./samples { cycles_of, dig, usual }
 
 // Returns the seconds in each phase of each cycle, in the order of Phase, with - for an untimed
 // one.
 fn phases(bucket_times: [Int], scripts: [Str]) -> List<Text> {
-  site = fleet.replay(trucks(scripts), usual.min_rise)
-  rebuild(dig("EX1", "Cut", bucket_times), site, usual).map(cycle => {
+  cycles_of(dig("EX1", "Cut", bucket_times), scripts).map(cycle => {
     times = Phase.all.map(phase => cycle.timeline.time_in(phase, Breaks([]), usual.off_shift))
     times.map(time => if time is some(known) { "{known.seconds()}" } else { "-" }).join(" ")
   })

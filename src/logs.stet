@@ -60,9 +60,11 @@ pub fn read_breaks(text: Str, edit clock: SiteClock) -> List<Span> {
   spans.keys()
 }
 
+pub fn tonnes(kilograms: Int) -> F64 { F64(kilograms) / 1000.0 }
+
 pub fn parse_tonnes(text: Str) -> Kilograms? {
-  tonnes = try text.to_float()
-  Kilograms.of(try (tonnes * 1000.0).round().to_int())
+  number = try text.to_float()
+  Kilograms.of(try (number * 1000.0).round().to_int())
 }
 
 fn read_event(row: csv.Reader) -> Event {
