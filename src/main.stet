@@ -1,21 +1,44 @@
-// haulcycles BUCKETS TRUCKS
+// haulcycles BUCKETS TRUCKS [--breaks FILE]
 //
 // Reads the files and prints the result. No other module uses a port.
 import cli
 import io
 import system
+import ./breaks { Breaks }
+import ./cycles { Tolerances }
 import ./fleet
-import ./loads
 import ./logs
+import ./report
+import ./routes
 import ./site_clock { SiteClock }
+
+type Positive = Duration where it > 0s, "must be more than zero"
+type Tonnes = Decimal(3)
+type Rise = Tonnes where 0 < it <= 1_000_000
 
 // Rebuilds digging and hauling cycles from excavator and truck logs.
 data Options {
-  buckets: cli.File,  // the excavators' log, as CSV: time,excavator,zone
-  trucks: cli.File,   // the trucks' log, as CSV: time,truck,event,zone,tonnes
+  buckets: cli.File,         // the excavators' log, as CSV: time,excavator,zone
+  trucks: cli.File,          // the trucks' log, as CSV: time,truck,event,zone,tonnes
+  breaks: cli.File?,         // the scheduled breaks, as CSV: start,end
+  max_lag: Positive = 10s,   // how far a payload reading may be from its bucket
+  min_rise: Rise = 0.5,      // the least rise in a payload that isn't noise
+  max_pause: Positive = 3m,  // an excavator that takes longer over a bucket has stopped
+  off_shift: Positive = 2h,  // a machine that takes longer over anything is off shift
 }
 
-Options is cli.Cli { buckets as "BUCKETS", trucks as "TRUCKS" }
+Options is cli.Cli {
+  buckets as "BUCKETS", trucks as "TRUCKS", min_rise as "--min-rise TONNES"
+}
+
+fn Options.tolerances(self) -> Tolerances {
+  Tolerances {
+    max_lag: @max_lag,
+    min_rise: @min_rise.units,
+    max_pause: @max_pause,
+    off_shift: @off_shift,
+  }
+}
 
 type Failure = bad_log(Text) | read_failed(Text) | write_failed(Text)
 
@@ -30,9 +53,21 @@ fn run(options: Options) {
   var clock = SiteClock()
   buckets = read_log(options.buckets, text => logs.read_buckets(text, edit clock))
   rows = read_log(options.trucks, text => logs.read_trucks(text, edit clock))
-  trucks = fleet.replay(rows, min_rise: 500)
-  followed = loads.follow(buckets, trucks.fillings, max_lag: 10s)
-  output = "{followed.count(load => load.fate is :tipped(_))} of {followed.size} loads tipped\n"
+  schedule = Breaks(match options.breaks {
+    some(file) => read_log(file, text => logs.read_breaks(text, edit clock))
+    none => []
+  })
+
+  tolerances = options.tolerances()
+  trucks = fleet.replay(rows, tolerances.min_rise)
+  rebuilt = cycles.rebuild(buckets, trucks, tolerances)
+
+  var sections: List<Text> = [report.totals(buckets.size, trucks.tips.size, rebuilt, schedule)]
+  for route in routes.summarize(rebuilt, schedule, tolerances.off_shift) {
+    sections.push(report.route(route))
+  }
+
+  output = sections.join("\n")
   io.with_stdout(add => add(output)) catch e {
     fail Failure.write_failed("the output is incomplete: {e.unquoted()}")
   }

@@ -26,9 +26,76 @@ fn with_tool(scene: fn()) {
   scenarios.run(main, autostart: false, files: [("b", bucket_log), ("t", truck_log)], scene)
 }
 
+// Worked out by hand from the logs above.
+const expected_report = """
+  TOTALS
+  Buckets into trucks                     3
+  Buckets with no truck (not hauling)     1
+  Loads tipped                            1
+  Loads with no tip logged                0
+  Part loads, topped up later             0
+  Tips with no load (not hauling)         0
+  Loads whose loading was unclear         0
+  Scheduled breaks given                  0
+  Tonnes delivered                     30.0
+
+  ROUTE Cut to Fill, loaded by EX1
+  1 load, 30.0 t. A typical load is 30.0 t, in 3 buckets.
+
+  Phase          Typical   Middle half  Loads timed  Reusable
+  Queue to load     0:00  0:00 to 0:00            1  no
+  Spot              0:30  0:30 to 0:30            1  yes
+  Load              1:00  1:00 to 1:00            1  yes
+  Haul              5:00  5:00 to 5:00            1  yes
+  Queue to tip      2:00  2:00 to 2:00            1  no
+  Tip               1:00  1:00 to 1:00            1  yes
+  Return            4:30  4:30 to 4:30            1  yes
+  Other stops       0:10  0:10 to 0:10            1  no
+
+  Cycle with no waiting (min:s)                12:00
+  One truck (t/h)                              150.0
+  Excavator, if never short of trucks (t/h)  1,200.0
+  Trucks to keep it busy                         8.0
+
+  """
+
+// Returns what the command prints, with the tables' padding removed.
+fn printed(arguments: Str) -> List<Text> {
+  outcome = run_command(arguments)
+  expect outcome.exit_code == 0 and outcome.stderr == ""
+  outcome.stdout.lines().map(line => line.words().list().join(" "))
+}
+
 test "reports on one cycle" with scenarios {
   with_tool(() => {
-    expect run_command("b t") == CommandResult { stdout: "1 of 1 loads tipped\n" }
+    expect run_command("b t") == CommandResult { stdout: expected_report }
+  })
+}
+
+test "a haul that runs into a break isn't timed" with scenarios {
+  with_tool(() => {
+    write_file("lunch", "start,end\n2027-01-08 07:03:00,2027-01-08 07:04:00\n")
+    lines = printed("b t --breaks lunch")
+    expect lines.has("Haul - - 0 yes") and lines.has("One truck (t/h) -")
+    expect lines.has("Tonnes delivered 30.0")
+  })
+}
+
+test "each tolerance can be set" with scenarios {
+  with_tool(() => {
+    expect printed("b t --max-lag 1s").has("Buckets into trucks 0")
+    expect printed("b t --min-rise 10.001").has("Buckets into trucks 1")
+    expect printed("b t --max-pause 29s").has("Load - - 0 yes")
+    expect printed("b t --off-shift 299s").has("Haul - - 0 yes")
+    expect run_command("b t --min-rise 0").exit_code == 2
+    expect run_command("b t --max-lag 0s").exit_code == 2
+  })
+}
+
+test "a name can't put control characters on the terminal" with scenarios {
+  with_tool(() => {
+    write_file("odd", bucket_log.replace("EX1", "E\u{1b}X"))
+    expect printed("odd t").has("ROUTE Cut to Fill, loaded by E\u{fffd}X")
   })
 }
 

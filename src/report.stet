@@ -1,0 +1,88 @@
+// Writes the report that an estimator reads.
+import printf
+import unicode
+import ./breaks { Breaks }
+import ./cycles { Cycle }
+import ./logs
+import ./routes { Route }
+import ./timeline { Phase }
+
+// Accounts for every bucket, load and tip, so that a reader can see how much the rates rest on.
+pub fn totals(bucket_count: Size, tip_count: Size, cycles: [Cycle], breaks: Breaks) -> Text {
+  loaded = cycles.sum(cycle => cycle.bucket_count)
+  tipped = cycles.filter(cycle => cycle.fate is :tipped(_))
+  counts: List<(Str, Int)> = [
+    ("Buckets into trucks", loaded),
+    ("Buckets with no truck (not hauling)", bucket_count - loaded),
+    ("Loads tipped", tipped.size),
+    ("Loads with no tip logged", cycles.count(cycle => cycle.fate is :not_tipped)),
+    ("Part loads, topped up later", cycles.count(cycle => cycle.fate is :topped_up)),
+    ("Tips with no load (not hauling)", tip_count - tipped.size),
+    ("Loads whose loading was unclear", cycles.count(cycle => cycle.timeline.unclear.has(:load))),
+    ("Scheduled breaks given", breaks.spans.size),
+  ]
+
+  var figures = counts.map(((title, count)) => (title, some(count.with_commas())))
+  figures.push(("Tonnes delivered", decimal(logs.tonnes(tipped.sum(cycle => Int(cycle.payload))))))
+  "TOTALS\n{figure_table(figures)}"
+}
+
+pub fn route(route: Route) -> Text {
+  destination = route.destination else "an unknown place"
+  title = "ROUTE {route.origin} to {destination}, loaded by {route.excavator}"
+  loads = route.payload.samples.with_noun("load", "loads")
+  median = route.buckets.median
+  buckets = if median == 1.0 { "1 bucket" } else { "{median} buckets" }
+  payload = decimal(route.payload.median)
+  """
+    {printf.replace_control_chars(title)}
+    {loads}, {decimal(route.tonnes)} t. A typical load is {payload} t, in {buckets}.
+
+    {phase_table(route)}
+    {rate_table(route)}
+    """
+}
+
+fn phase_table(route: Route) -> Text {
+  var rows: List<List<Text>> = [["Phase", "Typical", "Middle half", "Loads timed", "Reusable"]]
+  for phase in Phase.all {
+    is_reusable = if phase.is_reusable { "yes" } else { "no" }
+    if route.seconds.get(phase) is some(seconds) {
+      middle_half = "{minutes(seconds.low)} to {minutes(seconds.high)}"
+      samples = seconds.samples.with_commas()
+      rows.push([phase.title, minutes(seconds.median), middle_half, samples, is_reusable])
+    } else {
+      rows.push([phase.title, "-", "-", "0", is_reusable])
+    }
+  }
+
+  unicode.format_table(rows, [:left, :right, :right, :right])
+}
+
+fn rate_table(route: Route) -> Text {
+  figure_table([
+    ("Cycle with no waiting (min:s)", route.cycle_seconds().map(total => minutes(total))),
+    ("One truck (t/h)", route.truck_tonnes_per_hour().map(rate => decimal(rate))),
+    (
+      "Excavator, if never short of trucks (t/h)",
+      route.excavator_tonnes_per_hour().map(rate => decimal(rate)),
+    ),
+    ("Trucks to keep it busy", route.trucks_to_keep_busy().map(trucks => decimal(trucks))),
+  ])
+}
+
+fn figure_table(figures: [(Str, Text?)]) -> Text {
+  var rows = List<List<Text>>()
+  for (title, figure) in figures { rows.push([title, figure else "-"]) }
+  unicode.format_table(rows, [:left, :right])
+}
+
+fn decimal(number: F64) -> Text { number.to_fixed(1).with_commas() }
+
+// Returns text such as "12:05", for 12 minutes and 5 seconds.
+fn minutes(seconds: F64) -> Text {
+  whole = seconds.round().to_int() else panic("it's the length of a Duration")
+  "{whole / 60}:{(whole % 60).zero_pad(2)}"
+}
+
+expect [0.0, 59.5, 3725.0].map(seconds => minutes(seconds)) == ["0:00", "1:00", "62:05"]
