@@ -8,7 +8,14 @@ const edge_flicker = 1m
 
 // A truck's stay in one zone. With no `leave` row, it lasts until the truck arrives somewhere else,
 // or its log ends.
-pub data Visit { truck: Text, zone: Text, stay: Span, has_arrival: Bool, has_leave: Bool = false }
+pub data Visit {
+  truck: Text,
+  zone: Text,
+  stay: Span,
+  came_empty: Bool,
+  has_arrival: Bool,
+  has_leave: Bool,
+}
 
 pub data Tip {
   truck: Text,
@@ -92,7 +99,7 @@ fn Truck.arrive(edit self, zone: Str, now: Moment, edit fleet: Fleet) {
     fleet.visits[visit].has_leave = false
     @stay_until(now, edit fleet)
   } else {
-    @add_visit(Visit { truck: @name, zone, stay: Span.at(now), has_arrival: true }, edit fleet)
+    @add_visit(zone, now, has_arrival: true, edit fleet)
   }
 }
 
@@ -114,20 +121,24 @@ fn Truck.leave(edit self, zone: Str, now: Moment, edit fleet: Fleet) {
   }
 
   // The arrival was lost. The visit is kept, since the truck may have queued there.
-  @add_visit(
-    Visit { truck: @name, zone, stay: Span.at(now), has_arrival: false, has_leave: true },
-    edit fleet,
-  )
+  @add_visit(zone, now, has_arrival: false, edit fleet)
 }
 
-fn Truck.add_visit(edit self, take visit: Visit, edit fleet: Fleet) {
+fn Truck.add_visit(edit self, zone: Str, now: Moment, has_arrival: Bool, edit fleet: Fleet) {
   // A load that's gone from the scale with no tip mustn't be credited to a later one.
   if @is_empty { @aboard.clear() }
-  @free_since = visit.stay.start
+  @free_since = now
   @filling = none
   @unfinished_tip = none
   @visit = fleet.visits.size
-  fleet.visits.push(visit)
+  fleet.visits.push(Visit {
+    truck: @name,
+    zone,
+    stay: Span.at(now),
+    came_empty: @is_empty,
+    has_arrival,
+    has_leave: not has_arrival,
+  })
 }
 
 fn Truck.weigh(edit self, reading: Kilograms, now: Moment, min_rise: Kilograms, edit fleet: Fleet) {

@@ -10,6 +10,7 @@ import ./fleet
 import ./logs
 import ./report
 import ./routes
+import ./scarcity
 import ./site_clock { SiteClock }
 
 type Positive = Duration where it > 0s, "must be more than zero"
@@ -65,6 +66,10 @@ fn run(options: Options) {
   var sections: List<Text> = [report.totals(buckets.size, trucks.tips.size, rebuilt, schedule)]
   for route in routes.summarize(rebuilt, schedule, tolerances.off_shift) {
     sections.push(report.route(route))
+  }
+
+  for face in scarcity.survey(buckets, trucks, rebuilt, schedule, tolerances.off_shift, clock) {
+    sections.push(report.face(face, clock))
   }
 
   output = sections.join("\n")

@@ -57,6 +57,11 @@ const expected_report = """
   Excavator, if never short of trucks (t/h)  1,200.0
   Trucks to keep it busy                         8.0
 
+  SCARCITY at EX1 in Cut
+  From                 To                   Scarce  No truck  Trucks queuing  Longest queue
+  2027-01-08 07:00:30  2027-01-08 07:05:00  trucks       78%              0%              0
+  Overall                                   trucks       78%              0%              0
+
   """
 
 // Returns what the command prints, with the tables' padding removed.

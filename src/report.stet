@@ -5,6 +5,8 @@ import ./breaks { Breaks }
 import ./cycles { Cycle }
 import ./logs
 import ./routes { Route }
+import ./scarcity { Face, Period }
+import ./site_clock { SiteClock }
 import ./timeline { Phase }
 
 // Accounts for every bucket, load and tip, so that a reader can see how much the rates rest on.
@@ -69,6 +71,37 @@ fn rate_table(route: Route) -> Text {
     ),
     ("Trucks to keep it busy", route.trucks_to_keep_busy().map(trucks => decimal(trucks))),
   ])
+}
+
+pub fn face(face: Face, clock: SiteClock) -> Text {
+  title = printf.replace_control_chars("SCARCITY at {face.excavator} in {face.zone}")
+  var overall = face.periods.first() else return "{title}\nIt did too little work to tell.\n"
+  for period in face.periods[1..] { overall.extend(period) }
+
+  var rows: List<List<Text>> = [
+    ["From", "To", "Scarce", "No truck", "Trucks queuing", "Longest queue"],
+  ]
+  for period in face.periods {
+    rows.push(period_row(clock.show(period.span.start), clock.show(period.span.end), period))
+  }
+
+  rows.push(period_row("Overall", "", overall))
+  "{title}\n{unicode.format_table(rows, [:left, :left, :left, :right, :right, :right])}"
+}
+
+fn period_row(from: Str, to: Str, period: Period) -> List<Text> {
+  [
+    from,
+    to,
+    period.scarce().name,
+    percent(period.no_truck, period.worked),
+    percent(period.with_queue, period.worked),
+    "{period.longest_queue}",
+  ]
+}
+
+fn percent(part: Duration, whole: Duration) -> Text {
+  "{(100.0 * part.float_seconds() / whole.float_seconds()).to_fixed(0)}%"
 }
 
 fn figure_table(figures: [(Str, Text?)]) -> Text {

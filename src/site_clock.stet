@@ -32,6 +32,10 @@ fn SiteClock.offset(self) -> time.Offset {
   if @style is some(:offset(minutes)) { minutes } else { 0 }
 }
 
+pub fn SiteClock.hour_start(self, moment: Moment) -> Moment {
+  (moment + @offset() * 1m).round_down(1h) - @offset() * 1m
+}
+
 // Returns text such as "2027-01-08 07:30:00".
 pub fn SiteClock.show(self, moment: Moment) -> Text {
   time.format_ms(moment + @offset() * 1m).first_bytes(19).replace("T", " ")
@@ -43,6 +47,7 @@ test "times are shown in the first one's offset" {
   second = clock.read("2027-01-07T22:00:05.5Z")
   expect second - first == 5.5s
   expect clock.show(second) == "2027-01-08 07:30:05"
+  expect clock.show(clock.hour_start(second)) == "2027-01-08 07:00:00"
   expect clock.read("2027-01-08 07:30:00") fails :mixed_offsets
 }
 

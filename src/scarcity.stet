@@ -1,0 +1,172 @@
+// Rebuilds the queue at each excavator, to show when it or the trucks held the work back.
+import ./breaks { Breaks }
+import ./cycles { Cycle }
+import ./fleet { Fleet }
+import ./logs { Bucket }
+import ./site_clock { SiteClock }
+import ./span { Span }
+
+pub type Scarce = trucks | excavator | neither
+
+// Some of an excavator's working time. Breaks and time off shift are in none of these durations.
+pub data Period {
+  span: Span,
+  worked: Duration,
+  no_truck: Duration,    // no truck was there, to load or to wait
+  with_queue: Duration,  // at least one truck was waiting
+  longest_queue: Int,
+}
+
+// One excavator in one zone. Each period is a run of hours that were short of the same thing.
+pub data Face { excavator: Text, zone: Text, periods: List<Period> }
+
+// Even a well-matched fleet has some of both kinds of waiting, so one has to lead by a tenth of the
+// working time.
+pub fn Period.scarce(self) -> Scarce {
+  // The blame never goes to the side that did more of the waiting.
+  claim if result is :trucks { @no_truck > @with_queue }
+  claim if result is :excavator { @with_queue > @no_truck }
+
+  lead = @no_truck - @with_queue
+  if lead == 0s or lead.abs() * 10 < @worked {
+    :neither
+  } else if lead > 0s {
+    :trucks
+  } else {
+    :excavator
+  }
+}
+
+pub fn Period.extend(edit self, later: Period) {
+  @span.end = later.span.end
+  @worked += later.worked
+  @no_truck += later.no_truck
+  @with_queue += later.with_queue
+  @longest_queue = max(@longest_queue, later.longest_queue)
+}
+
+type Activity = on_shift | on_break | loading | queuing
+
+// One activity begins, with a change of 1, or ends, with -1.
+data Edge { time: Moment, activity: Activity, change: Int }
+
+fn add_span(edit edges: List<Edge>, activity: Activity, span: Span) {
+  edges.push(Edge { time: span.start, activity, change: 1 })
+  edges.push(Edge { time: span.end, activity, change: -1 })
+}
+
+// `buckets` are in order of excavator, and then of time.
+pub fn survey(
+  buckets: [Bucket],
+  fleet: Fleet,
+  cycles: [Cycle],
+  breaks: Breaks,
+  off_shift: Duration,
+  clock: SiteClock,
+) -> List<Face> {
+  var edges_by_face = Map<(Text, Text), List<Edge>>()
+  for run in buckets.chunks_by(bucket => (bucket.excavator[..], bucket.zone[..])) {
+    edit edges = edges_by_face.get_or_insert((run[0].excavator, run[0].zone), [])
+    for shift in shifts(run, off_shift) { add_span(edit edges, :on_shift, shift) }
+  }
+
+  for cycle in cycles {
+    edit edges = edges_by_face[(cycle.excavator, cycle.origin)]
+    for stretch in cycle.timeline.stretches {
+      if stretch.phase is :spot | :load { add_span(edit edges, :loading, stretch.span) }
+
+      // A truck that stood for longer than this was parked.
+      if stretch.phase is :load_queue and stretch.span.length() <= off_shift {
+        add_span(edit edges, :queuing, stretch.span)
+      }
+    }
+  }
+
+  waits = fruitless_waits(fleet, off_shift)
+  var faces = List<Face>()
+  for (excavator, zone), edges in edges_by_face {
+    var all = copy edges
+    for pause in breaks.spans { add_span(edit all, :on_break, pause) }
+    for wait in waits.get(zone) else [] { add_span(edit all, :queuing, wait) }
+    faces.push(Face { excavator, zone, periods: join_alike(hours(all, clock), clock) })
+  }
+
+  faces
+}
+
+fn shifts(run: [Bucket], off_shift: Duration) -> List<Span> {
+  var spans = List<Span>()
+  for bucket in run {
+    if edit spans.last() is some(shift) and bucket.time - shift.end <= off_shift {
+      shift.end = bucket.time
+    } else {
+      spans.push(Span.at(bucket.time))
+    }
+  }
+
+  spans
+}
+
+// Returns each zone's stays by trucks that came empty and left empty. Without these, a breakdown
+// that sent the trucks elsewhere would look like a shortage of trucks.
+fn fruitless_waits(fleet: Fleet, off_shift: Duration) -> Map<Text, List<Span>> {
+  var had_work = Set.of(fleet.fillings.map(filling => filling.visit))
+  had_work.extend(fleet.tips.filter_map(tip => tip.visit))
+
+  var waits = Map<Text, List<Span>>()
+  for index, visit in fleet.visits {
+    if visit.came_empty and not had_work.has(index) and visit.stay.length() <= off_shift {
+      waits.get_or_insert(visit.zone, []).push(visit.stay)
+    }
+  }
+
+  waits
+}
+
+// Returns a period for each hour of the site's clock in which the excavator worked.
+fn hours(take edges: List<Edge>, clock: SiteClock) -> List<Period> {
+  edges.sort_by(edge => edge.time)
+  var periods = List<Period>(), under_way = Map.of(Activity.all, activity => (activity, 0))
+  for index in 1..edges.size {
+    under_way[edges[index - 1].activity] += edges[index - 1].change
+    if under_way[:on_shift] == 0 or under_way[:on_break] > 0 { continue }
+
+    var start = edges[index - 1].time
+    while start < edges[index].time {
+      hour = clock.hour_start(start)
+      end = min(edges[index].time, hour + 1h)
+      piece = steady_period(Span { start, end }, under_way[:loading], under_way[:queuing])
+      if edit periods.last() is some(last) and last.span.start >= hour {
+        last.extend(piece)
+      } else {
+        periods.push(piece)
+      }
+
+      start = end
+    }
+  }
+
+  periods
+}
+
+fn steady_period(span: Span, loading: Int, queuing: Int) -> Period {
+  Period {
+    span,
+    worked: span.length(),
+    no_truck: if loading + queuing == 0 { span.length() } else { 0s },
+    with_queue: if queuing > 0 { span.length() } else { 0s },
+    longest_queue: queuing,
+  }
+}
+
+fn join_alike(hourly: [Period], clock: SiteClock) -> List<Period> {
+  var periods = List<Period>()
+  for index, hour in hourly {
+    continues = index > 0
+      and hourly[index - 1].scarce() == hour.scarce()
+      and clock.hour_start(hour.span.start) - clock.hour_start(hourly[index - 1].span.start) == 1h
+    if continues { periods[periods.size - 1].extend(hour) } else { periods.push(hour) }
+  }
+
+  periods
+}

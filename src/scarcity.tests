@@ -1,0 +1,84 @@
+import ./samples { between, cycles_of, dig, trucks }
+
+fn periods(times: [Int], scripts: [Str], pauses: [Span] = []) -> List<Period> {
+  buckets = dig("EX1", "Cut", times)
+  site = fleet.replay(trucks(scripts), 500)
+  survey(buckets, site, cycles_of(buckets, scripts), Breaks(pauses), 2h, SiteClock())[0].periods
+}
+
+const first = "0 arrive Cut; 30 payload 15; 60 payload 30; 70 leave Cut"
+
+test "an excavator that stands with no truck is short of trucks" {
+  found = periods([30, 60, 530, 560], [first, "500 arrive Cut; 530 payload 15; 560 payload 30"])
+  expect found == [
+    Period {
+      span: between(30, 560),
+      worked: 530s,
+      no_truck: 440s,
+      with_queue: 0s,
+      longest_queue: 0,
+    },
+  ]
+  expect found[0].scarce() == :trucks
+}
+
+test "trucks that queue are short of an excavator" {
+  found = periods(
+    [30, 60, 90, 120, 150, 180],
+    [
+      first,
+      "40 arrive Cut; 90 payload 15; 120 payload 30",
+      "50 arrive Cut; 150 payload 15; 180 payload 30",
+    ],
+  )
+  expect found == [
+    Period {
+      span: between(30, 180),
+      worked: 150s,
+      no_truck: 0s,
+      with_queue: 80s,
+      longest_queue: 2,
+    },
+  ]
+  expect found[0].scarce() == :excavator
+}
+
+test "a break is nobody's shortage" {
+  found = periods(
+    [30, 60, 530, 560],
+    [first, "500 arrive Cut; 530 payload 15; 560 payload 30"],
+    [between(60, 400), between(300, 500)],
+  )
+  expect found[0].worked == 90s and found[0].scarce() == :neither
+}
+
+test "an empty truck that gives up on a stopped excavator was queuing, but a loaded one wasn't" {
+  wait = "100 arrive Cut; 900 leave Cut"
+  expect periods([30, 60, 1000], [first, wait])[0].scarce() == :excavator
+  expect periods([30, 60, 1000], [first, "0 payload 30; {wait}"])[0].scarce() == :trucks
+}
+
+test "hours are joined until the verdict changes or the shift ends" {
+  found = periods([600, 4000, 7200, 9000, 50_000, 50_100], ["7200 arrive Cut; 9000 leave Cut"])
+  expect found.map(period => (period.span, period.scarce())) == [
+    (between(600, 7200), :trucks),
+    (between(7200, 9000), :excavator),
+    (between(50_000, 50_100), :trucks),
+  ]
+}
+
+test "one kind of waiting has to lead by a tenth" {
+  even = Period {
+    span: between(0, 100),
+    worked: 100s,
+    no_truck: 20s,
+    with_queue: 20s,
+    longest_queue: 1,
+  }
+
+  expect Period { ..even, no_truck: each(11s, 20s, 29s) }.scarce() == :neither
+  expect Period { ..even, no_truck: 30s }.scarce() == :trucks
+  expect Period { ..even, no_truck: 10s }.scarce() == :excavator
+}
+
+expect periods([30], []) == []
