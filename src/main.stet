@@ -1,4 +1,4 @@
-// haulcycles BUCKETS TRUCKS [--breaks FILE]
+// haulcycles BUCKETS TRUCKS [--breaks FILE] [--loads]
 //
 // Reads the files and prints the result. No other module uses a port.
 import cli
@@ -7,10 +7,9 @@ import system
 import ./breaks { Breaks }
 import ./cycles { Tolerances }
 import ./fleet
+import ./load_sheet
 import ./logs
 import ./report
-import ./routes
-import ./scarcity
 import ./site_clock { SiteClock }
 
 type Positive = Duration where it > 0s, "must be more than zero"
@@ -22,6 +21,7 @@ data Options {
   buckets: cli.File,         // the excavators' log, as CSV: time,excavator,zone
   trucks: cli.File,          // the trucks' log, as CSV: time,truck,event,zone,tonnes
   breaks: cli.File?,         // the scheduled breaks, as CSV: start,end
+  loads: Bool,               // list every load as CSV, in place of the report
   max_lag: Positive = 10s,   // how far a payload reading may be from its bucket
   min_rise: Rise = 0.5,      // the least rise in a payload that isn't noise
   max_pause: Positive = 3m,  // an excavator that takes longer over a bucket has stopped
@@ -63,16 +63,12 @@ fn run(options: Options) {
   trucks = fleet.replay(rows, tolerances.min_rise)
   rebuilt = cycles.rebuild(buckets, trucks, tolerances)
 
-  var sections: List<Text> = [report.totals(buckets.size, trucks.tips.size, rebuilt, schedule)]
-  for route in routes.summarize(rebuilt, schedule, tolerances.off_shift) {
-    sections.push(report.route(route))
+  output = if options.loads {
+    load_sheet.write(rebuilt, schedule, tolerances.off_shift, clock)
+  } else {
+    report.write(buckets, trucks, rebuilt, schedule, tolerances.off_shift, clock)
   }
 
-  for face in scarcity.survey(buckets, trucks, rebuilt, schedule, tolerances.off_shift, clock) {
-    sections.push(report.face(face, clock))
-  }
-
-  output = sections.join("\n")
   io.with_stdout(add => add(output)) catch e {
     fail Failure.write_failed("the output is incomplete: {e.unquoted()}")
   }

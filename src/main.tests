@@ -86,6 +86,20 @@ test "a haul that runs into a break isn't timed" with scenarios {
   })
 }
 
+test "--loads lists each load, and leaves an untimed phase blank" with scenarios {
+  with_tool(() => {
+    expect printed("b t --loads") == [
+      "arrived,truck,excavator,from,to,fate,buckets,tonnes,load_queue_s,spot_s,load_s,haul_s,"
+        + "tip_queue_s,tip_s,return_trip_s,other_stops_s",
+      "2027-01-08 07:00:00,T1,EX1,Cut,Fill,tipped,3,30,0,30,60,300,120,60,270,10",
+    ]
+
+    write_file("cut_short", truck_log.lines()[..7].join("\n"))
+    expect printed("b cut_short --loads")[1]
+      == "2027-01-08 07:00:00,T1,EX1,Cut,,not_tipped,3,30,0,30,60,,,,,"
+  })
+}
+
 test "each tolerance can be set" with scenarios {
   with_tool(() => {
     expect printed("b t --max-lag 1s").has("Buckets into trucks 0")

@@ -3,14 +3,32 @@ import printf
 import unicode
 import ./breaks { Breaks }
 import ./cycles { Cycle }
-import ./logs
+import ./fleet { Fleet }
+import ./logs { Bucket }
 import ./routes { Route }
 import ./scarcity { Face, Period }
 import ./site_clock { SiteClock }
 import ./timeline { Phase }
 
+pub fn write(
+  buckets: [Bucket],
+  fleet: Fleet,
+  cycles: [Cycle],
+  breaks: Breaks,
+  off_shift: Duration,
+  clock: SiteClock,
+) -> Text {
+  var sections: List<Text> = [totals(buckets.size, fleet.tips.size, cycles, breaks)]
+  for route in routes.summarize(cycles, breaks, off_shift) { sections.push(route_section(route)) }
+  for face in scarcity.survey(buckets, fleet, cycles, breaks, off_shift, clock) {
+    sections.push(face_section(face, clock))
+  }
+
+  sections.join("\n")
+}
+
 // Accounts for every bucket, load and tip, so that a reader can see how much the rates rest on.
-pub fn totals(bucket_count: Size, tip_count: Size, cycles: [Cycle], breaks: Breaks) -> Text {
+fn totals(bucket_count: Size, tip_count: Size, cycles: [Cycle], breaks: Breaks) -> Text {
   loaded = cycles.sum(cycle => cycle.bucket_count)
   tipped = cycles.filter(cycle => cycle.fate is :tipped(_))
   counts: List<(Str, Int)> = [
@@ -29,7 +47,7 @@ pub fn totals(bucket_count: Size, tip_count: Size, cycles: [Cycle], breaks: Brea
   "TOTALS\n{figure_table(figures)}"
 }
 
-pub fn route(route: Route) -> Text {
+fn route_section(route: Route) -> Text {
   destination = route.destination else "an unknown place"
   title = "ROUTE {route.origin} to {destination}, loaded by {route.excavator}"
   loads = route.payload.samples.with_noun("load", "loads")
@@ -73,7 +91,7 @@ fn rate_table(route: Route) -> Text {
   ])
 }
 
-pub fn face(face: Face, clock: SiteClock) -> Text {
+fn face_section(face: Face, clock: SiteClock) -> Text {
   title = printf.replace_control_chars("SCARCITY at {face.excavator} in {face.zone}")
   var overall = face.periods.first() else return "{title}\nIt did too little work to tell.\n"
   for period in face.periods[1..] { overall.extend(period) }

@@ -1,0 +1,40 @@
+// Lists every load as CSV, so that the report's figures can be checked in a spreadsheet.
+import csv
+import ./breaks { Breaks }
+import ./cycles { Cycle }
+import ./loads { Fate }
+import ./logs
+import ./site_clock { SiteClock }
+import ./timeline { Phase }
+
+// A phase has a blank cell if it was unclear, ran into a break or spanned shifts.
+pub fn write(cycles: [Cycle], breaks: Breaks, off_shift: Duration, clock: SiteClock) -> Text {
+  var sheet = csv.Writer.for_people(',', line_ending: :lf)
+  titles: List<Text> = ["arrived", "truck", "excavator", "from", "to", "fate", "buckets", "tonnes"]
+  sheet.write_row(titles + Phase.all.map(phase => "{phase.name}_s"))
+
+  for cycle in cycles.sorted_by(cycle => arrival(cycle)) {
+    facts: List<Text> = [
+      clock.show(arrival(cycle)),
+      cycle.truck,
+      cycle.excavator,
+      cycle.origin,
+      cycle.destination else "",
+      fate_name(cycle.fate),
+      "{cycle.bucket_count}",
+      "{logs.tonnes(cycle.payload)}",
+    ]
+    times = Phase.all.map(phase => cycle.timeline.time_in(phase, breaks, off_shift))
+    sheet.write_row(facts + times.map(time => time.map(known => "{known.float_seconds()}") else ""))
+  }
+
+  sheet.take_text()
+}
+
+fn arrival(cycle: Cycle) -> Moment { cycle.timeline.stretches[0].span.start }
+
+table fate_name(fate: Fate) -> Str {
+  :tipped(_)  => "tipped"
+  :topped_up  => "topped_up"
+  :not_tipped => "not_tipped"
+}
