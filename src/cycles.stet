@@ -1,9 +1,12 @@
 // Works out each load's timeline, from joining the queue until the truck is back for another.
-import ./fleet { Filling, Fleet, Visit }
+import ./fleet { Filling, Fleet, Visit, is_nearly_empty }
 import ./loads { Fate, Load }
 import ./logs { Bucket, Kilograms }
 import ./span { Span }
 import ./timeline { Phase, Timeline }
+
+// A scale can take this long to show the true weight after loading or tipping.
+const scale_settling = 1m
 
 pub data Tolerances {
   max_lag: Duration,    // between a bucket and the payload reading that shows it
@@ -26,15 +29,22 @@ pub data Cycle {
 // `buckets` are in order of excavator, and then of time.
 pub fn rebuild(buckets: [Bucket], fleet: Fleet, tolerances: Tolerances) -> List<Cycle> {
   followed = loads.follow(buckets, fleet.fillings, tolerances.max_lag)
+  unlogged = unlogged_buckets(followed, fleet.fillings, buckets, tolerances.max_lag)
   var cycles = List<Cycle>()
   for index, load in followed {
     filling = fleet.fillings[load.filling]
     var timeline = time_loading(load, filling, buckets, tolerances)
+
+    // What looks like spotting may be a wait while an unlogged bucket went into the truck ahead.
+    spot = timeline.stretches[1].span
+    if has_time_near(unlogged.get(filling.zone) else [], spot, tolerances.max_lag) {
+      timeline.mark_unclear([:load_queue, :spot])
+    }
+
     if load.fate is :tipped(tip)
         and fleet.tips[tip].visit is some(visit)
         and visit > filling.visit {
-      is_end_known = not rose_after(filling, timeline.end + tolerances.max_lag)
-      add_delivery(edit timeline, fleet, filling.visit, tip, is_end_known)
+      add_delivery(edit timeline, fleet, filling, tip, tolerances.max_lag)
 
       next_load = followed.get(index + 1).map(next => fleet.fillings[next.filling].visit)
       add_return(edit timeline, fleet, filling.zone, tip, next_load)
@@ -103,35 +113,70 @@ fn queue_end(
 // Returns true if the excavator filled an empty truck in one go, and both logs show all of it.
 fn is_steady(load: Load, filling: Filling, buckets: [Bucket], tolerances: Tolerances) -> Bool {
   run = buckets[load.buckets[0]..=load.buckets[load.buckets.size - 1]]
-  came_empty = filling.payload_before * 10 <= filling.payload  // A little soil sticks in the body.
-  came_empty
+  is_nearly_empty(filling.payload_before, filling.payload)
     and run.size == load.buckets.size
     and run.size >= 2
     and (every i in 1..run.size { run[i].time - run[i - 1].time <= tolerances.max_pause })
-    and filling.rises.all(rise => has_bucket_near(run, rise, tolerances.max_lag))
+    and unexplained_rises(filling, load.buckets, buckets, tolerances.max_lag).is_empty()
 }
 
-fn has_bucket_near(run: [Bucket], moment: Moment, max_lag: Duration) -> Bool {
-  next = run.partition_point(bucket => bucket.time < moment - max_lag)
-  next < run.size and run[next].time <= moment + max_lag
+// Returns, for each zone and in order, when a payload rose with no bucket to explain it.
+fn unlogged_buckets(
+  followed: [Load],
+  fillings: [Filling],
+  buckets: [Bucket],
+  max_lag: Duration,
+) -> Map<Text, List<Moment>> {
+  taken = Map.of(followed, load => (load.filling, load.buckets))
+  var by_zone = Map<Text, List<Moment>>()
+  for index, filling in fillings {
+    rises = unexplained_rises(filling, taken.get(index) else [], buckets, max_lag)
+    by_zone.get_or_insert(filling.zone, []).append(rises)
+  }
+
+  for _, edit rises in by_zone { rises.sort() }
+  by_zone
 }
 
-fn rose_after(filling: Filling, moment: Moment) -> Bool { filling.rises.any(rise => rise > moment) }
+// A scale that settles can rise twice for one bucket, so any bucket nearby explains a rise.
+fn unexplained_rises(
+  filling: Filling,
+  taken: [Size],
+  buckets: [Bucket],
+  max_lag: Duration,
+) -> List<Moment> {
+  times = taken.map(index => buckets[index].time)
+  filling.rises.filter(rise => not has_time_near(times, Span.at(rise), max_lag))
+}
+
+fn has_time_near(sorted_times: [Moment], span: Span, max_lag: Duration) -> Bool {
+  next = sorted_times.partition_point(time => time < span.start - max_lag)
+  next < sorted_times.size and sorted_times[next] <= span.end + max_lag
+}
 
 fn add_delivery(
   edit timeline: Timeline,
   fleet: Fleet,
-  origin: Size,
+  filling: Filling,
   tip_index: Size,
-  is_loading_end_known: Bool,
+  max_lag: Duration,
 ) {
+  loaded_by = timeline.end + max_lag
   tip = fleet.tips[tip_index]
   tip_visit = tip.visit else panic("only a tip in a known visit is timed")
 
   // A truck that pulls out of the tip's zone and comes back has been queuing since it first came.
-  route = fleet.visits[origin..=tip_visit]
+  route = fleet.visits[filling.visit..=tip_visit]
   arrival = first_visit_to(fleet.visits[tip_visit].zone, route) else panic("the route ends there")
+  is_loading_end_known = filling.rises.all(rise => rise <= loaded_by)
   add_trip(edit timeline, :haul, route[..=arrival], is_loading_end_known)
+
+  // If the truck came back to its loading zone, or its payload changed on the road, it may have
+  // tipped meanwhile with those rows lost.
+  if first_visit_to(filling.zone, route) is not none
+      or route[arrival].steady_since > loaded_by + scale_settling {
+    timeline.mark_unclear([:haul, :tip_queue, :other_stops])
+  }
 
   timeline.add(:tip_queue, tip.span.start)
   timeline.add(:tip, tip.span.end)
@@ -159,7 +204,8 @@ fn add_return(
   onward = fleet.visits[tip_visit..=(next_load else fleet.visits.size - 1)]
   route = onward[..=(first_visit_to(origin, onward) else return)]
   home = route[route.size - 1]
-  if home.truck != tip.truck { return }
+  stayed_empty = home.empty_since is some(since) and since <= tip.span.end + scale_settling
+  if home.truck != tip.truck or not stayed_empty { return }
   if fleet.tips.get(last + 1) is some(next)
       and next.truck == tip.truck
       and next.span.start <= home.stay.start {

@@ -29,6 +29,16 @@ test "waiting for an excavator that's casting soil aside, or has stopped, is que
   expect phases([230, 260], [script]) == ["230 - 30 - - - - -"]
 }
 
+test "if the last bucket for the truck ahead was lost, the wait for it isn't spotting" {
+  expect phases([30, 60, 130, 155], [loaded, "10 arrive Cut; 132 payload 15; 157 payload 30"])[1]
+    == "- - 25 - - - - -"
+}
+
+test "a scale that settles in two steps doesn't spoil the loading time" {
+  expect phases([30, 60], ["0 arrive Cut; 31 payload 9; 35 payload 15; 61 payload 30"])
+    == ["0 30 30 - - - - -"]
+}
+
 test "loading isn't timed unless it's one steady run that both logs show" {
   (times, script): (List<Int>, Str) = each(
     ([30, 45, 60, 90], loaded),
@@ -72,5 +82,25 @@ test "a phase whose start or end was lost isn't timed" {
 
 test "a return isn't timed across other work, or into another truck's log" {
   expect trip("{tipped}; 500 leave Fill; 900 tip_start; 1200 arrive Cut") == "310 20 50 - -"
+  expect trip("400 arrive Fill; 420 tip_start; 480 leave Fill; 700 payload 6; 1300 arrive Cut")
+    == "310 20 - - -"
+  expect trip("{tipped}; 800 payload 30; 1500 arrive Cut") == "310 20 50 - -"
+  expect trip("{tipped}; 800 payload 30; 1200 payload 0; 1500 arrive Cut") == "310 20 50 - -"
   expect phases([30, 60, 90], ["{loaded}; {tipped}", "900 arrive Cut"]) == ["0 30 60 310 20 50 - -"]
+}
+
+test "a slow scale, or soil that sticks in the body, doesn't spoil the return" {
+  readings =
+    each("475 payload 12; 490 payload 0", "480 payload 0.8", "480 payload 0.8; 600 payload 0")
+  expect trip("{tipped}; {readings}; 700 arrive Cut") == "310 20 50 230 0"
+}
+
+test "a haul isn't timed if the payload shows that a whole cycle may be missing from it" {
+  expect trip("200 payload 15; 230 payload 21; {tipped}; 700 arrive Cut") == "- - 50 230 -"
+  expect trip("200 arrive Spoil; 250 leave Spoil; 300 payload 40; {tipped}") == "- - 50 - -"
+  expect trip("200 payload 27; 230 payload 30; {tipped}; 700 arrive Cut") == "310 20 50 230 0"
+}
+
+test "a haul isn't timed if the truck came back to its loading zone on the way" {
+  expect trip("100 leave Cut; 250 arrive Cut; 300 leave Cut; {tipped}") == "- - 50 - -"
 }

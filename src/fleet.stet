@@ -6,13 +6,17 @@ import ./span { Span }
 // A position that wanders over a zone's edge makes stray rows, for about this long.
 const edge_flicker = 1m
 
+// A `tip_end` row that comes any later may belong to another tip, with the rows between them lost.
+const longest_tip = 5m
+
 // A truck's stay in one zone. With no `leave` row, it lasts until the truck arrives somewhere else,
 // or its log ends.
 pub data Visit {
   truck: Text,
   zone: Text,
   stay: Span,
-  came_empty: Bool,
+  empty_since: Moment?,  // as of its arrival, and none if it came loaded
+  steady_since: Moment,  // the last time before it arrived that its payload changed by a quarter
   has_arrival: Bool,
   has_leave: Bool,
 }
@@ -46,12 +50,22 @@ pub fn replay(rows: [TruckRow], min_rise: Kilograms) -> Fleet {
   var fleet = Fleet {}
   for truck_rows in rows.chunks_by(row => row.truck[..]) {
     first = truck_rows[0]
-    var truck = Truck { name: first.truck, last_heard: first.time, free_since: first.time }
+    var truck = Truck {
+      name: first.truck,
+      last_heard: first.time,
+      free_since: first.time,
+      empty_since: first.time,
+      steady_since: first.time,
+    }
+
     for row in truck_rows { truck.apply(row, min_rise, edit fleet) }
   }
 
   fleet
 }
+
+// A little soil sticks in the body after a tip.
+pub fn is_nearly_empty(payload: Kilograms, full: Kilograms) -> Bool { payload * 10 <= full }
 
 // What's known of a truck, partway through its log. Its indexes are into the Fleet's lists.
 type Truck {
@@ -63,12 +77,19 @@ type Truck {
   unfinished_tip: Size? = none,
   aboard: List<Size> = [],  // the fillings that the next tip would deliver
   peak: Kilograms = 0,      // the highest reading since it was last empty
-  is_empty: Bool = true,
+  heaviest: Kilograms = 0,  // the highest reading so far
+  empty_since: Moment?,
+  steady_since: Moment,
+  has_risen: Bool = false,  // since it last got rid of a load
 }
 
 fn Truck.apply(edit self, row: TruckRow, min_rise: Kilograms, edit fleet: Fleet) {
   now = row.time
   @stay_until(now, edit fleet)
+  if @unfinished_tip is some(tip) and now - fleet.tips[tip].span.start > longest_tip {
+    @unfinished_tip = none
+  }
+
   match row.event {
     :arrive(zone) => @arrive(zone, now, edit fleet)
     :leave(zone) => @leave(zone, now, edit fleet)
@@ -77,6 +98,8 @@ fn Truck.apply(edit self, row: TruckRow, min_rise: Kilograms, edit fleet: Fleet)
     :tip_end(zone) => @end_tip(zone, now, edit fleet)
   }
 
+  @heaviest = max(@heaviest, @peak)
+  @empty_since = if is_nearly_empty(@peak, @heaviest) { @empty_since else now } else { none }
   @last_heard = now
 }
 
@@ -126,7 +149,7 @@ fn Truck.leave(edit self, zone: Str, now: Moment, edit fleet: Fleet) {
 
 fn Truck.add_visit(edit self, zone: Str, now: Moment, has_arrival: Bool, edit fleet: Fleet) {
   // A load that's gone from the scale with no tip mustn't be credited to a later one.
-  if @is_empty { @aboard.clear() }
+  if not @has_risen { @aboard.clear() }
   @free_since = now
   @filling = none
   @unfinished_tip = none
@@ -135,15 +158,18 @@ fn Truck.add_visit(edit self, zone: Str, now: Moment, has_arrival: Bool, edit fl
     truck: @name,
     zone,
     stay: Span.at(now),
-    came_empty: @is_empty,
+    empty_since: @empty_since,
+    steady_since: @steady_since,
     has_arrival,
     has_leave: not has_arrival,
   })
 }
 
 fn Truck.weigh(edit self, reading: Kilograms, now: Moment, min_rise: Kilograms, edit fleet: Fleet) {
-  if @unfinished_tip is not none { return }  // A raised body gives no true weight.
+  // A raised body gives no true weight.
+  if @unfinished_tip is some(tip) and fleet.tips[tip].visit == @open_visit(fleet) { return }
 
+  if (reading - @peak).abs() * 4 >= @peak { @steady_since = now }
   if reading - @peak >= min_rise {
     @add_rise(now, edit fleet)
     @peak = reading
@@ -156,8 +182,8 @@ fn Truck.weigh(edit self, reading: Kilograms, now: Moment, min_rise: Kilograms, 
 }
 
 fn Truck.add_rise(edit self, now: Moment, edit fleet: Fleet) {
-  if @is_empty { @aboard.clear() }
-  @is_empty = false
+  if not @has_risen { @aboard.clear() }
+  @has_risen = true
 
   if @filling is some(filling) {
     fleet.fillings[filling].rises.push(now)
@@ -177,7 +203,7 @@ fn Truck.add_rise(edit self, now: Moment, edit fleet: Fleet) {
 
 // `aboard` is kept, since a scale can drop to zero just before the tip is logged.
 fn Truck.become_empty(edit self, now: Moment) {
-  @is_empty = true
+  @has_risen = false
   @peak = 0
   @filling = none
   @free_since = now

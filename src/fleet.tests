@@ -64,6 +64,13 @@ test "a filling gets the first tip while it's aboard" {
   expect fleet_of("0 arrive Cut; 30 payload 30; {rest}").fillings[0].tip == tip
 }
 
+test "a tip's start isn't paired with an end that comes a whole cycle later" {
+  expect fleet_of("0 tip_start; 300 tip_end").tips.map(tip => tip.span) == [between(0, 300)]
+  expect fleet_of("0 arrive Spoil; 80 tip_start; 140 leave Spoil; 460 payload 6; 1170 tip_end").tips
+      .map(tip => (tip.has_start, tip.has_end))
+    == [(true, false), (false, true)]
+}
+
 test "one truck's tip doesn't deliver another's soil" {
   rows = truck_rows("T1", "0 arrive Cut; 30 payload 30") + truck_rows("T2", "400 tip_start")
   fleet = replay(rows, 500)

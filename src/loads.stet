@@ -70,11 +70,11 @@ pub fn follow(buckets: [Bucket], fillings: [Filling], max_lag: Duration) -> List
 }
 
 // Returns the zone where a tip left a load, or none if the logs don't say. A truck that seems to
-// tip without having left its loading zone has more likely lost a row.
+// tip in its own loading zone has more likely lost a row.
 pub fn Load.destination(self, fleet: Fleet) -> Text? {
   :tipped(index) = @fate else return none
   tip = fleet.tips[index]
   if tip.named_zone is some(zone) { return zone }
-  visit = try tip.visit
-  if visit == fleet.fillings[@filling].visit { none } else { fleet.visits[visit].zone }
+  visit = fleet.visits[try tip.visit]
+  if visit.zone == fleet.fillings[@filling].zone { none } else { visit.zone }
 }

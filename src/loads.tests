@@ -43,6 +43,7 @@ test "a scale that wobbles at the tip doesn't take the load's place" {
 
 test "if the arrival was lost, only the tip's own row can say where it was" {
   expect outcomes("{loaded}; 410 tip_start") == [(:tipped(0), none)]
+  expect outcomes("{loaded}; 800 arrive Cut; 1210 tip_start") == [(:tipped(0), none)]
   expect outcomes("{loaded}; 40 leave Cut; 410 tip_start") == [(:tipped(0), none)]
   expect outcomes("{loaded}; 200 arrive Gate; 410 tip_start Fill") == [(:tipped(0), "Fill")]
 }

@@ -115,7 +115,9 @@ fn fruitless_waits(fleet: Fleet, off_shift: Duration) -> Map<Text, List<Span>> {
 
   var waits = Map<Text, List<Span>>()
   for index, visit in fleet.visits {
-    if visit.came_empty and not had_work.has(index) and visit.stay.length() <= off_shift {
+    if visit.empty_since is not none
+        and not had_work.has(index)
+        and visit.stay.length() <= off_shift {
       waits.get_or_insert(visit.zone, []).push(visit.stay)
     }
   }
