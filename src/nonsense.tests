@@ -1,0 +1,110 @@
+// Feeds the program rows that make no sense, with many ties, and checks the rules that must hold
+// for any logs at all.
+import random
+import time
+import ./breaks { Breaks }
+import ./cycles { Cycle }
+import ./fleet { Fleet }
+import ./load_sheet
+import ./logs { Bucket }
+import ./report
+import ./samples { at, between, usual }
+import ./scarcity
+import ./site_clock { SiteClock }
+import ./span { Span }
+
+data Rebuilt { buckets: List<Bucket>, fleet: Fleet, cycles: List<Cycle>, breaks: Breaks }
+
+fn pick(edit rng: random.Rng, choices: [Str]) -> Text {
+  rng.choice(choices) else panic("there's a choice")
+}
+
+// Every time is a multiple of `step` seconds, and at most 60 steps after the start.
+fn rebuild(seed: u64, step: Int) -> Rebuilt {
+  var rng = random.new(seed)
+  var bucket_log = "time,excavator,zone\n", truck_log = "time,truck,event,zone,tonnes\n"
+  for _ in 0..rng.below(60) {
+    stamp = time.format(at(rng.below(60) * step))
+    bucket_log += "{stamp},{pick(edit rng, ["EX1", "EX2"])},{pick(edit rng, ["A", "A", "B"])}\n"
+  }
+
+  for _ in 0..rng.below(90) {
+    stamp = time.format(at(rng.below(60) * step))
+    event = pick(edit rng, [
+      "arrive", "arrive", "leave", "payload", "payload", "payload", "tip_start", "tip_end",
+    ])
+    zone = pick(edit rng, ["A", "A", "B", "C"])
+    named = if event.starts_with("tip") and rng.chance(0.7) { "" } else { zone }
+    truck_log += "{stamp},{pick(edit rng, ["T1", "T2"])},{event},{named},{rng.between(-1, 12)}\n"
+  }
+
+  var pauses = List<Span>()
+  for _ in 0..rng.below(3) {
+    start = rng.below(50)
+    pauses.push(between(start * step, (start + rng.between(1, 10)) * step))
+  }
+
+  var clock = SiteClock()
+  buckets = logs.read_buckets(bucket_log, edit clock)
+  trucks = fleet.replay(logs.read_trucks(truck_log, edit clock), usual.min_rise)
+  Rebuilt {
+    buckets,
+    fleet: trucks,
+    cycles: cycles.rebuild(buckets, trucks, usual),
+    breaks: Breaks(pauses),
+  }
+}
+
+test "nothing is counted twice, and everything can be printed" (seed: u64) {
+  Rebuilt { buckets, fleet, cycles, breaks } = rebuild(seed, each(1, 10, 100))
+  expect cycles.sum(cycle => cycle.bucket_count) <= buckets.size
+  expect cycles.count(cycle => cycle.fate is :tipped(_)) <= fleet.tips.size
+
+  // A truck's cycles don't overlap each other, so one's queue is never another's travel.
+  for index in 1..cycles.size {
+    if cycles[index].truck == cycles[index - 1].truck {
+      expect cycles[index - 1].timeline.end <= cycles[index].timeline.stretches[0].span.start
+    }
+  }
+
+  text = report.write(buckets, fleet, cycles, breaks, 2h, SiteClock())
+  expect not text.contains("NaN") and not text.contains("inf")
+  expect load_sheet.write(cycles, breaks, 2h, SiteClock()).lines().size == cycles.size + 1
+}
+
+fn covers(span: Span, moment: Moment) -> Bool { span.start <= moment < span.end }
+
+test "scarcity agrees with looking at the site every 100 seconds" (seed: u64) {
+  Rebuilt { buckets, fleet, cycles, breaks } = rebuild(seed, 100)
+  for face in scarcity.survey(buckets, fleet, cycles, breaks, 2h, SiteClock()) {
+    own = buckets.filter(bucket => bucket.excavator == face.excavator)
+    stretches = cycles
+      .filter(cycle => cycle.excavator == face.excavator and cycle.origin == face.zone)
+      .flat_map(cycle => cycle.timeline.stretches)
+
+    var worked = 0s, no_truck = 0s, with_queue = 0s
+    for now in List.filled_by(60, step => at(step * 100)) {
+      before = own.last_where(bucket => bucket.time <= now) else continue
+      after = own.first_where(bucket => bucket.time > now) else continue
+      if before.zone != face.zone or after.zone != face.zone { continue }
+      if breaks.spans.any(pause => covers(pause, now)) { continue }
+
+      phases = stretches.filter(stretch => covers(stretch.span, now)).map(stretch => stretch.phase)
+      has_queue = phases.has(:load_queue) or any index, visit in fleet.visits {
+        visit.zone == face.zone
+          and covers(visit.stay, now)
+          and visit.empty_since is not none
+          and not fleet.fillings.any(filling => filling.visit == index)
+          and not fleet.tips.any(tip => tip.visit == index)
+      }
+
+      worked += 100s
+      if has_queue { with_queue += 100s }
+      if not has_queue and not phases.has(:spot) and not phases.has(:load) { no_truck += 100s }
+    }
+
+    expect face.periods.sum(period => period.worked.seconds()) == worked.seconds()
+    expect face.periods.sum(period => period.no_truck.seconds()) == no_truck.seconds()
+    expect face.periods.sum(period => period.with_queue.seconds()) == with_queue.seconds()
+  }
+}
