@@ -42,7 +42,7 @@ const expected_report = """
   ROUTE Cut to Fill, loaded by EX1
   1 load, 30.0 t. A typical load is 30.0 t, in 3 buckets.
 
-  Phase          Typical   Middle half  Loads timed  Reusable
+  Phase (min:s)  Typical   Middle half  Loads timed  Reusable
   Queue to load     0:00  0:00 to 0:00            1  no
   Spot              0:30  0:30 to 0:30            1  yes
   Load              1:00  1:00 to 1:00            1  yes

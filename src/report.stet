@@ -64,7 +64,9 @@ fn route_section(route: Route) -> Text {
 }
 
 fn phase_table(route: Route) -> Text {
-  var rows: List<List<Text>> = [["Phase", "Typical", "Middle half", "Loads timed", "Reusable"]]
+  var rows: List<List<Text>> = [
+    ["Phase (min:s)", "Typical", "Middle half", "Loads timed", "Reusable"],
+  ]
   for phase in Phase.all {
     is_reusable = if phase.is_reusable { "yes" } else { "no" }
     if route.seconds.get(phase) is some(seconds) {

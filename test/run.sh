@@ -22,6 +22,13 @@ echo time,excavator,zone > buckets.csv
 echo time,truck,event,zone,tonnes > trucks.csv
 expect_exit 0 "$PROGRAM" buckets.csv trucks.csv
 
+# This is the example in README.md.
+example=$(dirname "$0")/../example
+expect_exit 0 "$PROGRAM" "$example/buckets.csv" "$example/trucks.csv" --breaks "$example/breaks.csv"
+expect_text out '57 loads, 1,676.2 t. A typical load is 29.4 t, in 5 buckets.'
+expect_text out '07:00:39  2027-01-04 09:00:00  trucks'
+expect_text out '09:15:00  2027-01-04 11:08:58  excavator'
+
 expect_exit 1 "$PROGRAM" trucks.csv buckets.csv
 expect_text err 'no column named excavator'
 
