@@ -5,6 +5,7 @@
 - **Does a truck log its payload after every bucket?** That's assumed, since it's the only sign of which of the trucks in a zone is alongside. A log with one reading for each load gives tonnes, but no loading times or rates.
 - **Do trucks log leaving a zone?** SPEC.md lists only arrivals, so `leave` rows are optional. Without them a trip starts at the last bucket or the end of the tip, and a wait just after those looks like travel. So does any hold-up outside the zones.
 - **Should a phase that runs into a break be shortened, or left out?** It's left out. The logs don't say whether the driver stopped for the whole break, so subtracting it could make a trip look faster than it was.
+- **How short a wait can be told from work?** If an excavator idles for less than `--max-pause` with a truck ready, that's counted as spotting or loading. A lost row that leaves no trace in either log can also lengthen or shorten one sample. The medians are relied on to absorb both.
 
 ## Rules that must always hold
 1. Each bucket goes to at most one truck.
@@ -12,4 +13,32 @@
 3. Soil that's moved with no truck alongside never counts as hauling.
 4. Queuing is never part of a travel or loading time that I reuse.
 5. A scheduled break is never part of a travel or loading time that I reuse.
-6. A time that the logs don't show is left out, and never guessed.
+6. When the logs show that a row is missing, the times that depend on it are left out, and not guessed.
+
+## Other rules
+Reading
+- A repeated row counts once. A truck's rows with the same time are taken in the file's order.
+- Names are case-sensitive. Times are shown in the UTC offset of the first row that's read.
+- Arriving again in the same zone within a minute of the truck's last row continues its stay.
+- A truck has emptied when it tips, or when its reading falls below half of its peak. A tenth of a load still counts as empty.
+- A `tip_end` more than five minutes after its `tip_start` counts as another tip, with no load.
+
+Loads
+- The closest bucket and payload rise are paired first. A tie goes to a reading that follows its bucket, and then to the truck that has waited longer.
+- A load comes from one excavator, which is the one that matches most of its rises.
+- A load's tonnes are the truck's last reading before it tips or arrives somewhere else. Only tipped loads count in tonnes and routes.
+- A load that's topped up elsewhere is delivered once, whole, on the route of its last filling.
+- A tip's row may name its zone. If it doesn't, and the truck seems to be in no zone or in its loading zone, the destination is "an unknown place".
+- Each excavator has its own routes. Trucks of different sizes on one route are mixed.
+
+Timing
+- Loading is unclear, and its queue, spot and load aren't timed, if the truck came part full, there was only one bucket, the excavator paused or put a bucket elsewhere, or a rise has no bucket.
+- If the first bucket takes longer than `--max-pause` to come, the whole wait is queuing.
+- A trip through another zone is timed only if both arriving there and leaving were logged.
+- A haul isn't timed if the truck came back to its loading zone, or its payload changed by a quarter on the road. A return isn't timed if the truck carried or tipped anything on the way.
+- A phase with a stretch longer than `--off-shift` isn't timed.
+
+Scarcity
+- An excavator works from bucket to bucket in one zone, apart from breaks and gaps longer than `--off-shift`.
+- Each clock hour is judged by comparing the time with no truck to the time with a queue. One has to lead by a tenth of the working time, or else neither was scarce. Hours in a row with one verdict are joined.
+- An empty truck that stays in the zone and is never loaded counts as queuing, for every excavator there. With no `leave` rows, so does one that's only passing through, until its next arrival.
