@@ -1,5 +1,8 @@
 // These tests run the real main on a simulated machine.
+import time
 import server/scenarios { CommandResult, run_command, start_command, write_file }
+import ./logs { Bucket }
+import ./samples { at, dig }
 
 const bucket_log = """
   time,excavator,zone
@@ -148,5 +151,83 @@ test "a reader that goes away ends the tool with 141" with scenarios {
     process = start_command("b t")
     process.close_output()
     expect process.wait_for_exit(1m) == 141
+  })
+}
+
+// Replaces the files b and t with logs in the short form of samples.tests, whose times are now
+// seconds after 07:00.
+fn write_logs(buckets: [Bucket], scripts: [Str]) {
+  start = time.parse("2027-01-04T07:00:00Z") else panic("it's a time")
+  var bucket_rows = "time,excavator,zone\n", truck_rows = "time,truck,event,zone,tonnes\n"
+  for bucket in buckets {
+    stamp = time.format(start + (bucket.time - at(0)))
+    bucket_rows += "{stamp},{bucket.excavator},{bucket.zone}\n"
+  }
+
+  for row in samples.trucks(scripts) {
+    cells = match row.event {
+      :arrive(zone) => "arrive,{zone},"
+      :leave(zone) => "leave,{zone},"
+      :payload(reading) => "payload,,{logs.tonnes(reading)}"
+      :tip_start(zone) => "tip_start,{zone else ""},"
+      :tip_end(zone) => "tip_end,{zone else ""},"
+    }
+
+    truck_rows += "{time.format(start + (row.time - at(0)))},{row.truck},{cells}\n"
+  }
+
+  write_file("b", bucket_rows)
+  write_file("t", truck_rows)
+}
+
+const two_excavators_report: Str = embed "golden/two_excavators.txt"
+
+test "two excavators in one zone each get their own load" with scenarios {
+  with_tool(() => {
+    write_logs(
+      dig("EX1", "Cut", [40, 66, 92, 118, 144]) + dig("EX2", "Cut", [97, 125, 153, 181, 209]),
+      [
+        """
+          0 arrive Cut; 46 payload 6; 72 payload 12; 98 payload 18; 124 payload 24; 150 payload 30
+          154 leave Cut; 394 arrive Fill; 404 tip_start; 444 tip_end; 449 leave Fill; 649 arrive Cut
+          """,
+        """
+          60 arrive Cut; 103 payload 6; 131 payload 12; 159 payload 18; 187 payload 24
+          215 payload 30; 219 leave Cut; 369 arrive Spoil; 379 tip_start; 419 tip_end
+          424 leave Spoil; 544 arrive Cut
+          """,
+      ],
+    )
+    expect printed("b t --loads")[1..] == [
+      "2027-01-04 07:00:00,T1,EX1,Cut,Fill,tipped,5,30,0,40,104,240,10,40,200,15",
+      "2027-01-04 07:01:00,T2,EX2,Cut,Spoil,tipped,5,30,0,37,112,150,10,40,120,15",
+    ]
+    expect run_command("b t") == CommandResult { stdout: two_excavators_report }
+  })
+}
+
+test "five matches beat a neighbor's four exact ones" with scenarios {
+  with_tool(() => {
+    write_logs(dig("EX1", "Cut", [45, 71, 97, 123]) + dig("EX2", "Cut", [40, 66, 92, 118, 144]), [
+      """
+        0 arrive Cut; 45 payload 6; 71 payload 12; 97 payload 18; 123 payload 24; 149 payload 30
+        153 leave Cut; 393 arrive Fill; 403 tip_start; 443 tip_end; 448 leave Fill; 648 arrive Cut
+        """,
+    ])
+    expect printed("b t --loads")[1..]
+      == ["2027-01-04 07:00:00,T1,EX2,Cut,Fill,tipped,5,30,0,40,104,240,10,40,200,14"]
+  })
+}
+
+test "with equally many matches, steady delays beat short ones" with scenarios {
+  with_tool(() => {
+    write_logs(dig("EX1", "Cut", [46, 70, 99]) + dig("EX2", "Cut", [40, 66, 92]), [
+      """
+        0 arrive Cut; 46 payload 6; 73 payload 12; 98 payload 18
+        102 leave Cut; 342 arrive Fill; 352 tip_start; 392 tip_end; 397 leave Fill; 597 arrive Cut
+        """,
+    ])
+    expect printed("b t --loads")[1..]
+      == ["2027-01-04 07:00:00,T1,EX2,Cut,Fill,tipped,3,18,0,40,52,240,10,40,200,15"]
   })
 }
