@@ -8,12 +8,13 @@
 - **How short a wait can be told from work?** If an excavator idles for less than `--max-pause` with a truck ready, that's counted as spotting or loading. A lost row that leaves no trace in either log can also lengthen or shorten one sample. The medians are relied on to absorb both.
 
 ## Rules that must always hold
-1. Each bucket goes to at most one truck.
+1. Each bucket goes to at most one truck, and only to one that was alongside.
 2. Each load is tipped at most once, and one tip never delivers two loads.
 3. Soil that's moved with no truck alongside never counts as hauling.
 4. Queuing is never part of a travel or loading time that I reuse.
 5. A scheduled break is never part of a travel or loading time that I reuse.
 6. When the logs show that a row is missing, the times that depend on it are left out, and not guessed.
+7. A load is never credited to one excavator when another matches more of its rises.
 
 ## Other rules
 Reading
@@ -25,7 +26,7 @@ Reading
 
 Loads
 - The closest bucket and payload rise are paired first. A tie goes to a reading that follows its bucket, and then to the truck that has waited longer.
-- A load comes from one excavator, which is the one that matches most of its rises.
+- Each load's excavator is chosen by itself, by README.md's rule, and then the trucks compete for that excavator's buckets. A truck that loses them all has no load, and doesn't fall back on another excavator.
 - A load's tonnes are the truck's last reading before it tips or arrives somewhere else. Only tipped loads count in tonnes and routes.
 - A load that's topped up elsewhere is delivered once, whole, on the route of its last filling.
 - A tip's row may name its zone. If it doesn't, and the truck seems to be in no zone or in its loading zone, the destination is "an unknown place".

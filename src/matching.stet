@@ -3,8 +3,17 @@
 import ./fleet { Filling }
 import ./logs { Bucket }
 
-// A bucket that could have caused a rise. These are indexes of buckets, fillings and its rises.
-data Candidate { bucket: Size, filling: Size, rise: Size }
+// A bucket that could have caused a rise. These are indexes of buckets, fillings and its rises,
+// and the delay is the rise's time less the bucket's.
+data Candidate { bucket: Size, filling: Size, rise: Size, delay: Duration }
+
+// How well one excavator would explain one filling's rises, with nothing else in the zone.
+data Fit {
+  excavator: Text,
+  matches: Size,
+  spread: Duration,   // the largest delay less the smallest
+  closest: Duration,  // the delay that's nearest to zero, without its sign
+}
 
 pub spec fn was_alongside(filling: Filling, bucket: Bucket, max_lag: Duration) -> Bool {
   filling.zone == bucket.zone
@@ -38,16 +47,18 @@ pub fn assign(buckets: [Bucket], fillings: [Filling], max_lag: Duration) -> List
 
   var candidates = find_candidates(buckets, fillings, max_lag)
   candidates.sort_by(candidate => {
-    lag = fillings[candidate.filling].rises[candidate.rise] - buckets[candidate.bucket].time
-    (lag.abs(), lag < 0s, fillings[candidate.filling].present.start)
+    (candidate.delay.abs(), candidate.delay < 0s, fillings[candidate.filling].present.start)
   })
 
-  // Where two excavators share a zone, a neighbor's bucket is sometimes the closest by chance. So
-  // the first round only finds each truck's excavator, and the second matches just its buckets.
-  first_round = by_filling(pair_off(candidates, buckets.size), fillings.size)
-  loaders = first_round.map(taken => main_excavator(taken, buckets))
+  // Where excavators share a zone, a neighbor's bucket is often the closest by chance. So each
+  // filling's excavator is settled first, and only then do the trucks compete for buckets.
+  var loaders = List<Text?>.filled(fillings.size, none)
+  for filling, own in candidates.group_by(candidate => candidate.filling) {
+    loaders[filling] = best_excavator(own, buckets)
+  }
+
   candidates.retain(candidate => loaders[candidate.filling] == buckets[candidate.bucket].excavator)
-  by_filling(pair_off(candidates, buckets.size), fillings.size)
+  by_filling(owners_of(pair_off(candidates), buckets.size), fillings.size)
 }
 
 fn find_candidates(buckets: [Bucket], fillings: [Filling], max_lag: Duration) -> List<Candidate> {
@@ -71,7 +82,12 @@ fn find_candidates(buckets: [Bucket], fillings: [Filling], max_lag: Duration) ->
         bucket = buckets[index]
         if bucket.zone != filling.zone or (bucket.time - rise).abs() > max_lag { break }
         if filling.present.start <= bucket.time <= filling.present.end {
-          candidates.push(Candidate { bucket: index, filling: filling_index, rise: rise_index })
+          candidates.push(Candidate {
+            bucket: index,
+            filling: filling_index,
+            rise: rise_index,
+            delay: rise - bucket.time,
+          })
         }
       }
     }
@@ -80,23 +96,49 @@ fn find_candidates(buckets: [Bucket], fillings: [Filling], max_lag: Duration) ->
   candidates
 }
 
-// Accepts each candidate in turn, unless its bucket or its rise is already accounted for. Returns
-// each bucket's filling.
-fn pair_off(candidates: [Candidate], bucket_count: Size) -> List<Size?> {
-  claim result.size == bucket_count
-  claim every bucket, owner in result {
-    owner is none or any found in candidates { found.bucket == bucket and owner == found.filling }
-  }
+// `candidates` are one filling's, closest first.
+fn best_excavator(candidates: [Candidate], buckets: [Bucket]) -> Text? {
+  groups = candidates.group_by(candidate => buckets[candidate.bucket].excavator)
+  fits = groups.map((excavator, own) => fit_alone(excavator, own))
+  fits.min_by(fit => (-fit.matches, fit.spread, fit.closest, fit.excavator[..]))?.excavator
+}
 
-  var owners = List<Size?>.filled(bucket_count, none), explained = Set<(Size, Size)>()
+fn fit_alone(excavator: Str, candidates: [Candidate]) -> Fit {
+  delays = pair_off(candidates).map(pair => pair.delay).sorted()
+  Fit {
+    excavator,
+    matches: delays.size,
+    spread: delays[delays.size - 1] - delays[0],
+    closest: candidates[0].delay.abs(),
+  }
+}
+
+// Accepts each candidate in turn, unless its bucket or its rise is already accounted for.
+fn pair_off(candidates: [Candidate]) -> List<Candidate> {
+  claim every pair in result { candidates.has(pair) }
+
+  var pairs = List<Candidate>(), used = Set<Size>(), explained = Set<(Size, Size)>()
   for candidate in candidates {
     rise = (candidate.filling, candidate.rise)
-    if owners[candidate.bucket] is none and not explained.has(rise) {
-      owners[candidate.bucket] = candidate.filling
+    if not used.has(candidate.bucket) and not explained.has(rise) {
+      pairs.push(candidate)
+      used.add(candidate.bucket)
       explained.add(rise)
     }
   }
 
+  pairs
+}
+
+// Returns each bucket's filling.
+fn owners_of(pairs: [Candidate], bucket_count: Size) -> List<Size?> {
+  claim result.size == bucket_count
+  claim every bucket, owner in result {
+    owner is none or any found in pairs { found.bucket == bucket and owner == found.filling }
+  }
+
+  var owners = List<Size?>.filled(bucket_count, none)
+  for pair in pairs { owners[pair.bucket] = pair.filling }
   owners
 }
 
@@ -116,9 +158,4 @@ fn by_filling(owners: [Size?], filling_count: Size) -> List<List<Size>> {
   }
 
   taken
-}
-
-fn main_excavator(taken: [Size], buckets: [Bucket]) -> Text? {
-  groups = taken.group_by(index => buckets[index].excavator).entry_list()
-  groups.max_by(group => group.value.size)?.key
 }

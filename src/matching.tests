@@ -52,3 +52,31 @@ test "a neighboring excavator's bucket isn't taken just because it's closer" {
     "0 arrive Cut; 46 payload 9; 67 payload 18; 88 payload 27",
   ]) == [[30, 60, 90], [42, 63, 84]]
 }
+
+test "if the delays vary equally, the closest match decides, and then the name" {
+  script = "0 arrive Cut; 34 payload 9; 64 payload 18; 99 leave Cut"
+  ours = dig("EX1", "Cut", [30, 60])
+  expect matched(ours + dig("EX2", "Cut", [37, 67]), [script]) == [[37, 67]]
+  expect matched(ours + dig("EX2", "Cut", [39, 69]), [script]) == [[30, 60]]
+  expect matched(ours + dig("EX2", "Cut", [38, 68]), [script]) == [[30, 60]]
+  expect matched(dig("EX0", "Cut", [38, 68]) + ours, [script]) == [[38, 68]]
+}
+
+test "an early reading and a late one vary by the sum of their delays" {
+  expect matched(dig("EX1", "Cut", [32, 66]) + dig("EX2", "Cut", [29, 56]), [
+    "0 arrive Cut; 34 payload 9; 64 payload 18; 99 leave Cut",
+  ]) == [[29, 56]]
+}
+
+test "one bucket near two rises is one match" {
+  expect matched(dig("EX1", "Cut", [32]) + dig("EX2", "Cut", [22, 44]), [
+    "0 arrive Cut; 30 payload 9; 35 payload 18; 99 leave Cut",
+  ]) == [[22, 44]]
+}
+
+test "a load keeps its excavator when another truck takes that one's buckets" {
+  expect matched(dig("EX1", "Cut", [30, 60]) + dig("EX2", "Cut", [26, 56]), [
+    "0 arrive Cut; 31 payload 9; 61 payload 18",
+    "0 arrive Cut; 32 payload 9; 62 payload 18",
+  ]) == [[30, 60], []]
+}
