@@ -45,6 +45,11 @@ pub fn assign(buckets: [Bucket], fillings: [Filling], max_lag: Duration) -> List
     }
   }
 
+  // A load comes from just one excavator.
+  claim every taken in result {
+    every bucket in taken { buckets[bucket].excavator == buckets[taken[0]].excavator }
+  }
+
   var candidates = find_candidates(buckets, fillings, max_lag)
   candidates.sort_by(candidate => {
     (candidate.delay.abs(), candidate.delay < 0s, fillings[candidate.filling].present.start)
@@ -96,8 +101,25 @@ fn find_candidates(buckets: [Bucket], fillings: [Filling], max_lag: Duration) ->
   candidates
 }
 
+spec fn match_count(excavator: Str, candidates: [Candidate], buckets: [Bucket]) -> Int {
+  require every candidate in candidates { candidate.bucket < buckets.size }
+
+  pair_off(candidates.filter(candidate => buckets[candidate.bucket].excavator == excavator)).size
+}
+
 // `candidates` are one filling's, closest first.
 fn best_excavator(candidates: [Candidate], buckets: [Bucket]) -> Text? {
+  require every candidate in candidates { candidate.bucket < buckets.size }
+  claim (result is none) == candidates.is_empty()
+
+  // No other excavator matches more of the rises.
+  claim if result is some(best) {
+    every rival in candidates {
+      match_count(buckets[rival.bucket].excavator, candidates, buckets)
+        <= match_count(best, candidates, buckets)
+    }
+  }
+
   groups = candidates.group_by(candidate => buckets[candidate.bucket].excavator)
   fits = groups.map((excavator, own) => fit_alone(excavator, own))
   fits.min_by(fit => (-fit.matches, fit.spread, fit.closest, fit.excavator[..]))?.excavator
