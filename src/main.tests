@@ -231,3 +231,58 @@ test "with equally many matches, steady delays beat short ones" with scenarios {
       == ["2027-01-04 07:00:00,T1,EX2,Cut,Fill,tipped,3,18,0,40,52,240,10,40,200,15"]
   })
 }
+
+const one_reading_report: Str = embed "golden/one_reading_per_load.txt"
+
+test "with one reading for each load, there's no verdict on scarcity" with scenarios {
+  with_tool(() => {
+    times = List.filled_by(20, index => 40 + (index / 5) * 204 + (index % 5) * 26)
+    write_logs(dig("EX1", "Cut", times), [
+      """
+        0 arrive Cut; 146 payload 30; 150 leave Cut
+        260 arrive Fill; 270 tip_start; 310 tip_end; 315 leave Fill
+        408 arrive Cut; 554 payload 30; 558 leave Cut
+        668 arrive Fill; 678 tip_start; 718 tip_end; 723 leave Fill
+        """,
+      """
+        204 arrive Cut; 350 payload 30; 354 leave Cut
+        464 arrive Fill; 474 tip_start; 514 tip_end; 519 leave Fill
+        612 arrive Cut; 758 payload 30; 762 leave Cut
+        872 arrive Fill; 882 tip_start; 922 tip_end; 927 leave Fill
+        """,
+    ])
+    expect run_command("b t") == CommandResult { stdout: one_reading_report }
+  })
+}
+
+const half_unclear_report: Str = embed "golden/half_unclear.txt"
+
+test "one unclear load in three leaves a verdict, but one in two doesn't" with scenarios {
+  with_tool(() => {
+    cut = dig("EX1", "Cut", [40, 66, 92, 118, 144, 244, 448, 474, 500, 526, 552])
+    pit = dig("EX2", "Pit", [47, 73, 99, 125, 151, 251, 277, 303, 329, 355])
+    write_logs(cut + pit, [
+      """
+        0 arrive Cut; 42 payload 6; 68 payload 12; 94 payload 18; 120 payload 24; 146 payload 30
+        150 leave Cut; 260 arrive Fill; 270 tip_start; 310 tip_end; 315 leave Fill
+        """,
+      """
+        204 arrive Cut; 246 payload 6
+        250 leave Cut; 360 arrive Fill; 370 tip_start; 410 tip_end; 415 leave Fill
+        """,
+      """
+        408 arrive Cut; 450 payload 6; 476 payload 12; 502 payload 18; 528 payload 24
+        554 payload 30; 558 leave Cut; 668 arrive Fill; 678 tip_start; 718 tip_end; 723 leave Fill
+        """,
+      """
+        7 arrive Pit; 49 payload 6; 75 payload 12; 101 payload 18; 127 payload 24; 153 payload 30
+        157 leave Pit; 267 arrive Fill; 277 tip_start; 317 tip_end; 322 leave Fill
+        """,
+      """
+        211 arrive Pit; 357 payload 30
+        361 leave Pit; 471 arrive Fill; 481 tip_start; 521 tip_end; 526 leave Fill
+        """,
+    ])
+    expect run_command("b t") == CommandResult { stdout: half_unclear_report }
+  })
+}
