@@ -15,6 +15,7 @@
 5. A scheduled break is never part of a travel or loading time that I reuse.
 6. When the logs show that a row is missing, the times that depend on it are left out, and not guessed.
 7. A load is never credited to one excavator when another matches more of its rises.
+8. No scarcity verdict is given where half or more of the loading was unclear.
 
 ## Other rules
 Reading
@@ -41,5 +42,6 @@ Timing
 
 Scarcity
 - An excavator works from bucket to bucket in one zone, apart from breaks and gaps longer than `--off-shift`.
+- "It did too little work to tell." comes before "Too much of its loading was unclear to tell." An excavator with no loads in a zone still gets a verdict there.
 - Each clock hour is judged by comparing the time with no truck to the time with a queue. One has to lead by a tenth of the working time, or else neither was scarce. Hours in a row with one verdict are joined.
 - An empty truck that stays in the zone and is never loaded counts as queuing, for every excavator there. With no `leave` rows, so does one that's only passing through, until its next arrival.

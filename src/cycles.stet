@@ -26,6 +26,8 @@ pub data Cycle {
   timeline: Timeline,
 }
 
+pub fn Cycle.is_loading_unclear(self) -> Bool { @timeline.unclear.has(:load) }
+
 // `buckets` are in order of excavator, and then of time.
 pub fn rebuild(buckets: [Bucket], fleet: Fleet, tolerances: Tolerances) -> List<Cycle> {
   followed = loads.follow(buckets, fleet.fillings, tolerances.max_lag)

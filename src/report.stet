@@ -38,7 +38,7 @@ fn totals(bucket_count: Size, tip_count: Size, cycles: [Cycle], breaks: Breaks) 
     ("Loads with no tip logged", cycles.count(cycle => cycle.fate is :not_tipped)),
     ("Part loads, topped up later", cycles.count(cycle => cycle.fate is :topped_up)),
     ("Tips with no load (not hauling)", tip_count - tipped.size),
-    ("Loads whose loading was unclear", cycles.count(cycle => cycle.timeline.unclear.has(:load))),
+    ("Loads whose loading was unclear", cycles.count(cycle => cycle.is_loading_unclear())),
     ("Scheduled breaks given", breaks.spans.size),
   ]
 
@@ -96,6 +96,10 @@ fn rate_table(route: Route) -> Text {
 fn face_section(face: Face, clock: SiteClock) -> Text {
   title = printf.replace_control_chars("SCARCITY at {face.excavator} in {face.zone}")
   var overall = face.periods.first() else return "{title}\nIt did too little work to tell.\n"
+  if face.is_too_unclear() {
+    return "{title}\nToo much of its loading was unclear to tell.\n"
+  }
+
   for period in face.periods[1..] { overall.extend(period) }
 
   var rows: List<List<Text>> = [

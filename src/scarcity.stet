@@ -18,7 +18,16 @@ pub data Period {
 }
 
 // One excavator in one zone. Each period is a run of hours that were short of the same thing.
-pub data Face { excavator: Text, zone: Text, periods: List<Period> }
+pub data Face {
+  excavator: Text,
+  zone: Text,
+  periods: List<Period>,
+  loads: Int,  // tipped or not
+  unclear_loads: Int,
+}
+
+// Unclear loading can look like queuing, so too much of it would put the blame on the excavator.
+pub fn Face.is_too_unclear(self) -> Bool { @loads > 0 and @unclear_loads * 2 >= @loads }
 
 // Even a well-matched fleet has some of both kinds of waiting, so one has to lead by a tenth of the
 // working time.
@@ -70,8 +79,13 @@ pub fn survey(
     for shift in shifts(run, off_shift) { add_span(edit edges, :on_shift, shift) }
   }
 
+  var loads = Map<(Text, Text), Int>(), unclear_loads = Map<(Text, Text), Int>()
   for cycle in cycles {
-    edit edges = edges_by_face[(cycle.excavator, cycle.origin)]
+    face = (cycle.excavator, cycle.origin)
+    loads.increment(face)
+    if cycle.is_loading_unclear() { unclear_loads.increment(face) }
+
+    edit edges = edges_by_face[face]
     for stretch in cycle.timeline.stretches {
       if stretch.phase is :spot | :load { add_span(edit edges, :loading, stretch.span) }
 
@@ -88,7 +102,13 @@ pub fn survey(
     var all = copy edges
     for pause in breaks.spans { add_span(edit all, :on_break, pause) }
     for wait in waits.get(zone) else [] { add_span(edit all, :queuing, wait) }
-    faces.push(Face { excavator, zone, periods: join_alike(hours(all, clock), clock) })
+    faces.push(Face {
+      excavator,
+      zone,
+      periods: join_alike(hours(all, clock), clock),
+      loads: loads.get((excavator, zone)) else 0,
+      unclear_loads: unclear_loads.get((excavator, zone)) else 0,
+    })
   }
 
   faces
