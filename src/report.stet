@@ -94,6 +94,11 @@ fn rate_table(route: Route) -> Text {
 }
 
 fn face_section(face: Face, clock: SiteClock) -> Text {
+  // No row with a verdict is written where half or more of the loading was unclear.
+  claim if face.loads > 0 and face.unclear_loads >= face.loads - face.unclear_loads {
+    period_row never called
+  }
+
   title = printf.replace_control_chars("SCARCITY at {face.excavator} in {face.zone}")
   var overall = face.periods.first() else return "{title}\nIt did too little work to tell.\n"
   if face.is_too_unclear() {

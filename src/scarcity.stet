@@ -29,6 +29,19 @@ pub data Face {
 // Unclear loading can look like queuing, so too much of it would put the blame on the excavator.
 pub fn Face.is_too_unclear(self) -> Bool { @loads > 0 and @unclear_loads * 2 >= @loads }
 
+spec fn loads_at(face: (Text, Text), cycles: [Cycle]) -> Int {
+  cycles.count(cycle => (cycle.excavator, cycle.origin) == face)
+}
+
+spec fn unclear_loads_at(face: (Text, Text), cycles: [Cycle]) -> Int {
+  cycles.count(cycle => (cycle.excavator, cycle.origin) == face and cycle.is_loading_unclear())
+}
+
+spec fn Face.has_counts_of(self, cycles: [Cycle]) -> Bool {
+  @loads == loads_at((@excavator, @zone), cycles)
+    and @unclear_loads == unclear_loads_at((@excavator, @zone), cycles)
+}
+
 // Even a well-matched fleet has some of both kinds of waiting, so one has to lead by a tenth of the
 // working time.
 pub fn Period.scarce(self) -> Scarce {
@@ -73,6 +86,8 @@ pub fn survey(
   off_shift: Duration,
   clock: SiteClock,
 ) -> List<Face> {
+  claim every face in result { face.has_counts_of(cycles) }
+
   var edges_by_face = Map<(Text, Text), List<Edge>>()
   for run in buckets.chunks_by(bucket => (bucket.excavator[..], bucket.zone[..])) {
     edit edges = edges_by_face.get_or_insert((run[0].excavator, run[0].zone), [])
@@ -80,7 +95,12 @@ pub fn survey(
   }
 
   var loads = Map<(Text, Text), Int>(), unclear_loads = Map<(Text, Text), Int>()
-  for cycle in cycles {
+  for index, cycle in cycles {
+    invariant every key: (Text, Text) {
+      (loads.get(key) else 0) == loads_at(key, cycles[..index])
+        and (unclear_loads.get(key) else 0) == unclear_loads_at(key, cycles[..index])
+    }
+
     face = (cycle.excavator, cycle.origin)
     loads.increment(face)
     if cycle.is_loading_unclear() { unclear_loads.increment(face) }
@@ -99,6 +119,8 @@ pub fn survey(
   waits = fruitless_waits(fleet, off_shift)
   var faces = List<Face>()
   for (excavator, zone), edges in edges_by_face {
+    invariant every face in faces { face.has_counts_of(cycles) }
+
     var all = copy edges
     for pause in breaks.spans { add_span(edit all, :on_break, pause) }
     for wait in waits.get(zone) else [] { add_span(edit all, :queuing, wait) }
