@@ -1,11 +1,7 @@
 # Notes
 
 ## Open questions
-- **What do the logs look like?** SPEC.md names no format, so they're CSV files of this program's own design. No real export was at hand to try.
-- **Does a truck log its payload after every bucket?** That's assumed, since it's the only sign of which of the trucks in a zone is alongside. A log with one reading for each load gives tonnes, but no loading times or rates.
-- **Do trucks log leaving a zone?** SPEC.md lists only arrivals, so `leave` rows are optional. Without them a trip starts at the last bucket or the end of the tip, and a wait just after those looks like travel. So does any hold-up outside the zones.
-- **Should a phase that runs into a break be shortened, or left out?** It's left out. The logs don't say whether the driver stopped for the whole break, so subtracting it could make a trip look faster than it was.
-- **How short a wait can be told from work?** If an excavator idles for less than `--max-pause` with a truck ready, that's counted as spotting or loading. A lost row that leaves no trace in either log can also lengthen or shorten one sample. The medians are relied on to absorb both.
+- **Should a truck that loses all its buckets fall back on an excavator that matches equally many rises?** It doesn't, since the tie rule names one excavator. When two trucks tie toward the same buckets, one gets no load and its tonnes aren't delivered. On made-up logs with two or three excavators in a zone, that's 0.2% of the loads with a reading after each bucket, but 5% with one reading for each load.
 
 ## Rules that must always hold
 1. Each bucket goes to at most one truck, and only to one that was alongside.
@@ -27,7 +23,7 @@ Reading
 
 Loads
 - The closest bucket and payload rise are paired first. A tie goes to a reading that follows its bucket, and then to the truck that has waited longer.
-- Each load's excavator is chosen by itself, by README.md's rule, and then the trucks compete for that excavator's buckets. A truck that loses them all has no load, and doesn't fall back on another excavator.
+- Each load's excavator is chosen by itself, by README.md's rule, and then the trucks compete for that excavator's buckets.
 - A load's tonnes are the truck's last reading before it tips or arrives somewhere else. Only tipped loads count in tonnes and routes.
 - A load that's topped up elsewhere is delivered once, whole, on the route of its last filling.
 - A tip's row may name its zone. If it doesn't, and the truck seems to be in no zone or in its loading zone, the destination is "an unknown place".
