@@ -1,7 +1,7 @@
 # Notes
 
 ## Open questions
-- **Should a truck that loses all its buckets fall back on an excavator that matches equally many rises?** It doesn't, since the tie rule names one excavator. When two trucks tie toward the same buckets, one gets no load and its tonnes aren't delivered. On made-up logs with two or three excavators in a zone, that's 0.2% of the loads with a reading after each bucket, but 5% with one reading for each load.
+- **Should a truck that loses all its buckets fall back on an excavator that matches equally many rises?** It doesn't, since the tie rule names one excavator. When two trucks tie toward the same buckets, one gets no load and its tonnes aren't delivered. On made-up logs with two or three excavators in a zone, that's 0.1% of the loads with a reading after each bucket, but 5% with one reading for each load.
 
 ## Rules that must always hold
 1. Each bucket goes to at most one truck, and only to one that was alongside.
