@@ -116,14 +116,18 @@ fn Truck.stay_until(self, now: Moment, edit fleet: Fleet) {
 }
 
 fn Truck.arrive(edit self, zone: Str, now: Moment, edit fleet: Fleet) {
-  if @visit is some(visit)
-      and fleet.visits[visit].zone == zone
-      and now - @last_heard <= edge_flicker {
+  if @visit is some(visit) and @is_flicker(fleet.visits[visit], zone, now) {
     fleet.visits[visit].has_leave = false
     @stay_until(now, edit fleet)
   } else {
     @add_visit(zone, now, has_arrival: true, edit fleet)
   }
+}
+
+// Once a truck has left, its later rows don't show that it's still nearby.
+fn Truck.is_flicker(self, visit: Visit, zone: Str, now: Moment) -> Bool {
+  last_there = if visit.has_leave { visit.stay.end } else { @last_heard }
+  visit.zone == zone and now - last_there <= edge_flicker
 }
 
 fn Truck.leave(edit self, zone: Str, now: Moment, edit fleet: Fleet) {

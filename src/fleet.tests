@@ -20,6 +20,11 @@ test "flicker at a zone's edge doesn't split a stay, but a real return does" {
     == ["Cut 0-10", "Cut 71-200"]
 }
 
+test "a reading on the road doesn't make a real return look like flicker" {
+  expect stays("0 arrive Cut; 70 leave Cut; 1170 payload 0; 1200 arrive Cut; 1300 leave Cut")
+    == ["Cut 0-70", "Cut 1200-1300"]
+}
+
 test "zones may overlap a little" {
   expect stays("0 arrive Cut; 50 arrive Gate; 55 leave Cut; 90 leave Gate")
     == ["Cut 0-50", "Gate 50-90"]

@@ -23,6 +23,7 @@ test "a truck that's elsewhere, or hasn't arrived, or has left, gets nothing" {
   script = each(
     "0 arrive Pit; 62 payload 9",
     "61 arrive Cut; 62 payload 9",
+    "-900 arrive Cut; -800 leave Cut; 30 payload 0; 61 arrive Cut; 62 payload 9",
     "0 arrive Cut; 58 payload 9; 59 leave Cut",
     "0 arrive Cut; 58 payload 9; 59 arrive Gate",
   )
