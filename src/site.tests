@@ -13,15 +13,35 @@ import ./timeline { Phase }
 
 type FleetSize = Int where 1 <= it <= 8
 
-data Plan { seed: u64, trucks: FleetSize, logs_leaving: Bool, has_lunch: Bool, casts_aside: Bool }
+data Plan {
+  seed: u64,
+  trucks: FleetSize,
+  logs_leaving: Bool,
+  has_lunch: Bool,
+  casts_aside: Bool,
+  has_gate: Bool,  // a zone on the way, where trucks queue in both directions
+  stalls: Bool,    // the excavator sometimes stops for longer than `max_pause`
+}
 
 const lunch_start = 3000
 const lunch_end = 4800
 
-// `marks` are the times at which each of `phases` starts, and then the time at which the last ends.
-data Truth { truck: Text, destination: Text, buckets: Int, marks: List<Int> }
+// What a truck really did, from one second to another.
+data Step { phase: Phase, start: Int, end: Int, is_waiting: Bool = false }
 
-const phases: [Phase; 7] = [:load_queue, :spot, :load, :haul, :tip_queue, :tip, :return_trip]
+data Truth {
+  truck: Text,
+  destination: Text,
+  buckets: Int,
+  stalled_bucket: Int?,  // the one that came after a stall, counting from 1
+  steps: List<Step>,
+}
+
+fn Truth.now(self) -> Int { @steps[@steps.size - 1].end }
+
+fn Truth.add(edit self, phase: Phase, end: Int, is_waiting: Bool = false) {
+  @steps.push(Step { phase, start: @now(), end, is_waiting })
+}
 
 data Site {
   plan: Plan,
@@ -49,39 +69,71 @@ fn Site.swing(edit self, from: Int) -> Int {
   @excavator_free
 }
 
-// Takes one truck from its arrival in the cut to its next, and returns the time of that.
-fn Site.cycle(edit self, truck: Str, arrived: Int) -> Int {
+// Queues a truck at the excavator, and fills it.
+fn Site.fill(edit self, truck: Str, arrived: Int) -> Truth {
   @log(arrived, truck, "arrive,Cut,")
   if @plan.casts_aside and @rng.chance(0.3) {
     _ = @swing(@excavator_free)
     @cast_aside.extend(@bucket_rows.last_items(1))
   }
 
-  ready = max(arrived, @excavator_free)
-
   buckets = @rng.between(3, 6)
-  var times = List<Int>()
+  stalled_bucket: Int? = if @plan.stalls and @rng.chance(0.2) {
+    @rng.between(1, buckets)
+  } else {
+    none
+  }
+
+  var ready = max(arrived, @excavator_free), times = List<Int>()
   for count in 1..=buckets {
-    times.push(@swing(times.last() else ready))
+    var from = times.last() else ready
+    if stalled_bucket == count { from = @after(from, 181, 600) }
+    if count == 1 { ready = from }
+    times.push(@swing(from))
     @log(@excavator_free + @rng.between(-3, 8), truck, "payload,,{count * 6}")
   }
 
-  loaded = @excavator_free
-  destination = if @rng.chance(0.7) { "Fill" } else { "Spoil" }
-  at_tip = @after(loaded, 200, 400)
-  tip_start = @after(at_tip, 1, 200)
-  tip_end = @after(tip_start, 40, 70)
-  back = @after(tip_end, 150, 300)
+  Truth {
+    truck,
+    destination: if @rng.chance(0.7) { "Fill" } else { "Spoil" },
+    buckets,
+    stalled_bucket,
+    steps: [
+      Step { phase: :load_queue, start: arrived, end: ready, is_waiting: true },
+      Step { phase: :spot, start: ready, end: times[0] },
+      Step { phase: :load, start: times[0], end: @excavator_free },
+    ],
+  }
+}
 
-  if @plan.logs_leaving { @log(loaded + 9, truck, "leave,Cut,") }
-  @log(at_tip, truck, "arrive,{destination},")
-  @log(tip_start, truck, "tip_start,,")
-  @log(tip_end, truck, "tip_end,,")
-  if @plan.logs_leaving { @log(tip_end + 9, truck, "leave,{destination},") }
+fn Site.drive(edit self, edit truth: Truth, phase: Phase, from: Str) {
+  if @plan.logs_leaving {
+    truth.add(:other_stops, @after(truth.now(), 9, 9))  // It pulls out of the zone.
+    @log(truth.now(), truth.truck, "leave,{from},")
+  }
 
-  marks: List<Int> = [arrived, ready, times[0], loaded, at_tip, tip_start, tip_end, back]
-  @truths.push(Truth { truck, destination, buckets, marks })
-  back
+  if @plan.has_gate {
+    truth.add(phase, @after(truth.now(), 70, 100))
+    @log(truth.now(), truth.truck, "arrive,Gate,")
+    truth.add(:other_stops, @after(truth.now(), 1, 200), is_waiting: true)
+    if @plan.logs_leaving { @log(truth.now(), truth.truck, "leave,Gate,") }
+  }
+
+  truth.add(phase, @after(truth.now(), 150, 400))
+}
+
+// Takes one truck from its arrival in the cut to its next, and returns the time of that.
+fn Site.cycle(edit self, truck: Str, arrived: Int) -> Int {
+  var truth = @fill(truck, arrived)
+  @drive(edit truth, :haul, "Cut")
+  @log(truth.now(), truck, "arrive,{truth.destination},")
+  truth.add(:tip_queue, @after(truth.now(), 1, 200), is_waiting: true)
+  @log(truth.now(), truck, "tip_start,,")
+  truth.add(:tip, @after(truth.now(), 40, 70))
+  @log(truth.now(), truck, "tip_end,,")
+  @drive(edit truth, :return_trip, truth.destination)
+  @truths.push(truth)
+  truth.now()
 }
 
 fn run_site(plan: Plan) -> Site {
@@ -113,13 +165,37 @@ fn Plan.breaks(self) -> Breaks {
   Breaks(if @has_lunch { [between(lunch_start, lunch_end)] } else { [] })
 }
 
-fn Truth.meets_lunch(self, plan: Plan, phase: Int) -> Bool {
-  plan.has_lunch and @marks[phase] < lunch_end and lunch_start < @marks[phase + 1]
+fn Truth.steps_in(self, phase: Phase) -> List<Step> { @steps.filter(step => step.phase == phase) }
+
+fn Truth.meets_lunch(self, plan: Plan, phase: Phase) -> Bool {
+  plan.has_lunch and @steps_in(phase).any(step => step.start < lunch_end and lunch_start < step.end)
 }
 
-fn Truth.length(self, plan: Plan, phase: Int) -> Duration {
-  pulling_out = if plan.logs_leaving and phases[phase] is :haul | :return_trip { 9 } else { 0 }
-  (@marks[phase + 1] - @marks[phase] - pulling_out) * 1s
+fn Truth.length(self, phase: Phase) -> Duration {
+  @steps_in(phase).sum(step => step.end - step.start) * 1s
+}
+
+// Returns the time that complete logs should give a phase, or none if they can't give a fair one.
+fn Truth.time_in(self, plan: Plan, phase: Phase) -> Duration? {
+  is_loading_split = @meets_lunch(plan, :load) or (@stalled_bucket else 1) > 1
+  is_gate_stop_unknown = plan.has_gate and not plan.logs_leaving
+  is_hidden = match phase {
+    :load_queue => is_loading_split or @meets_lunch(plan, :spot)
+    :spot => is_loading_split or @stalled_bucket == 1
+    :load => is_loading_split
+    :haul | :return_trip => is_gate_stop_unknown
+
+    // A tip that lunch splits looks like two, with a stop between them.
+    :other_stops => is_gate_stop_unknown or @meets_lunch(plan, :tip)
+    :tip_queue | :tip => false
+  }
+
+  if is_hidden or @meets_lunch(plan, phase) { return none }
+
+  // The logs don't say when a stall ended, so the swing after it is put down to queuing.
+  if phase is :load_queue and @stalled_bucket == 1 { return @length(:load_queue) + @length(:spot) }
+
+  @length(phase)
 }
 
 test "every load and every phase is found as it really happened" (plan: Plan) {
@@ -131,31 +207,28 @@ test "every load and every phase is found as it really happened" (plan: Plan) {
     cycle = found[index]
     expect cycle.truck == truth.truck and cycle.destination == truth.destination
     expect cycle.bucket_count == truth.buckets and cycle.payload == truth.buckets * 6000
-
-    // Lunch in the midst of loading hides where the queuing ended.
-    is_loading_split = truth.meets_lunch(plan, 1) or truth.meets_lunch(plan, 2)
-    for position, phase in phases {
-      time = cycle.timeline.time_in(phase, plan.breaks(), 2h)
-      if truth.meets_lunch(plan, position) {
-        expect time is none
-      } else if position <= 2 and is_loading_split {
-        expect time is none or time == truth.length(plan, position)
-      } else {
-        expect time == truth.length(plan, position)
-      }
+    for phase in Phase.all {
+      expect cycle.timeline.time_in(phase, plan.breaks(), 2h) == truth.time_in(plan, phase)
     }
   }
 }
 
-// Loses a fifth of the rows, but never a whole tip along with an arrival in the cut next to it.
-fn with_gaps(truck_rows: [Text], edit rng: random.Rng) -> List<Text> {
-  var kept = List<Text>(), landmarks_lost = Map<Text, Int>()
+// Loses a fifth of the rows, but never a whole tip along with an arrival in the cut next to it, nor
+// every row of a stop at the gate.
+fn with_gaps(truck_rows: [Text], plan: Plan, edit rng: random.Rng) -> List<Text> {
+  var kept = List<Text>(), landmarks_lost = Map<Text, Int>(), is_at_gate_unseen = Map<Text, Bool>()
   for row in truck_rows.sorted() {
-    edit lost = landmarks_lost.get_or_insert(row.split(',').get(1) else panic("no truck"), 0)
+    truck = row.split(',').get(1) else panic("no truck")
+    edit lost = landmarks_lost.get_or_insert(truck, 0)
     var is_lost = rng.chance(0.2)
     if row.contains("arrive,Cut") or row.contains("tip_") {
       is_lost = is_lost and lost < 2
       lost = if is_lost { lost + 1 } else { 0 }
+    } else if row.contains("arrive,Gate") {
+      is_lost = is_lost and plan.logs_leaving
+      is_at_gate_unseen[truck] = is_lost
+    } else if row.contains("leave,Gate") {
+      is_lost = is_lost and not is_at_gate_unseen[truck]
     }
 
     if not is_lost { kept.push(row) }
@@ -165,8 +238,8 @@ fn with_gaps(truck_rows: [Text], edit rng: random.Rng) -> List<Text> {
 }
 
 // Some losses can leave no trace, so that no program could tell them from slow work, and they're
-// left out here: a bucket that was cast aside, a bucket along with its payload reading, and a whole
-// cycle of a truck's.
+// left out here: a bucket that was cast aside, a bucket along with its payload reading, a whole
+// stop at the gate, and a whole cycle of a truck's.
 test "when rows are lost, no real queuing or break gets into a reusable time" (
   plan: Plan,
   loses_buckets: Bool,
@@ -176,7 +249,7 @@ test "when rows are lost, no real queuing or break gets into a reusable time" (
   if loses_buckets {
     site.bucket_rows.retain(row => site.cast_aside.has(row) or not rng.chance(0.1))
   } else {
-    site.truck_rows = with_gaps(site.truck_rows, edit rng)
+    site.truck_rows = with_gaps(site.truck_rows, plan, edit rng)
   }
 
   found = rebuild(site.bucket_rows, site.truck_rows)
@@ -191,10 +264,10 @@ test "when rows are lost, no real queuing or break gets into a reusable time" (
       }
 
       for truth in site.truths.filter(truth => truth.truck == cycle.truck) {
-        for position, phase in phases {
-          start = max(stretch.span.start, at(truth.marks[position]))
-          end = min(stretch.span.end, at(truth.marks[position + 1]))
-          if start < end { expect phase.is_reusable }
+        for step in truth.steps {
+          start = max(stretch.span.start, at(step.start))
+          end = min(stretch.span.end, at(step.end))
+          if start < end { expect not step.is_waiting }
         }
       }
     }
