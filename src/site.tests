@@ -13,9 +13,17 @@ import ./timeline { Phase }
 
 type FleetSize = Int where 1 <= it <= 8
 
+// Each excavator has its own trucks, and is given by the name of its zone.
+table Layout | zones: List<Text> {
+  alone      | ["Cut"]
+  apart      | ["Cut", "Cut 2"]
+  together   | ["Cut", "Cut"]
+}
+
 data Plan {
   seed: u64,
-  trucks: FleetSize,
+  layout: Layout,
+  trucks: FleetSize,  // for each excavator
   logs_leaving: Bool,
   has_lunch: Bool,
   casts_aside: Bool,
@@ -31,6 +39,7 @@ data Step { phase: Phase, start: Int, end: Int, is_waiting: Bool = false }
 
 data Truth {
   truck: Text,
+  excavator: Text,
   destination: Text,
   buckets: Int,
   stalled_bucket: Int?,  // the one that came after a stall, counting from 1
@@ -43,13 +52,22 @@ fn Truth.add(edit self, phase: Phase, end: Int, is_waiting: Bool = false) {
   @steps.push(Step { phase, start: @now(), end, is_waiting })
 }
 
+data Excavator {
+  name: Text,
+  zone: Text,
+  parity: Int,  // of the seconds between its buckets
+  bucket_times: List<Int> = [],
+}
+
+fn Excavator.free_from(self) -> Int { @bucket_times.last() else 0 }
+
 data Site {
   plan: Plan,
   rng: random.Rng,
   bucket_rows: List<Text> = [],
   cast_aside: List<Text> = [],  // the bucket rows that went into no truck
   truck_rows: List<Text> = [],
-  excavator_free: Int = 0,
+  excavators: List<Excavator> = [],
   truths: List<Truth> = [],
 }
 
@@ -63,17 +81,21 @@ fn Site.log(edit self, seconds: Int, truck: Str, rest: Str) {
   @truck_rows.push("{time.format(at(seconds))},{truck},{rest}")
 }
 
-fn Site.swing(edit self, from: Int) -> Int {
-  @excavator_free = @after(from, 22, 40)
-  @bucket_rows.push("{time.format(at(@excavator_free))},EX1,Cut")
-  @excavator_free
+// One excavator's buckets are an even time apart and the other's an odd time, since the logs can't
+// tell apart two that swing in step.
+fn Site.swing(edit self, edit excavator: Excavator, from: Int) -> Int {
+  var now = @after(from, 22, 39)
+  if (now - excavator.free_from()) % 2 != excavator.parity { now = @after(now, 1, 1) }
+  excavator.bucket_times.push(now)
+  @bucket_rows.push("{time.format(at(now))},{excavator.name},{excavator.zone}")
+  now
 }
 
 // Queues a truck at the excavator, and fills it.
-fn Site.fill(edit self, truck: Str, arrived: Int) -> Truth {
-  @log(arrived, truck, "arrive,Cut,")
+fn Site.fill(edit self, edit excavator: Excavator, truck: Str, arrived: Int) -> Truth {
+  @log(arrived, truck, "arrive,{excavator.zone},")
   if @plan.casts_aside and @rng.chance(0.3) {
-    _ = @swing(@excavator_free)
+    _ = @swing(edit excavator, excavator.free_from())
     @cast_aside.extend(@bucket_rows.last_items(1))
   }
 
@@ -84,24 +106,29 @@ fn Site.fill(edit self, truck: Str, arrived: Int) -> Truth {
     none
   }
 
-  var ready = max(arrived, @excavator_free), times = List<Int>()
+  // In a shared zone, only a steady delay tells a truck's own excavator from its neighbor.
+  steady_delay = @rng.between(-3, 8)
+
+  var ready = max(arrived, excavator.free_from()), times = List<Int>()
   for count in 1..=buckets {
     var from = times.last() else ready
     if stalled_bucket == count { from = @after(from, 181, 600) }
     if count == 1 { ready = from }
-    times.push(@swing(from))
-    @log(@excavator_free + @rng.between(-3, 8), truck, "payload,,{count * 6}")
+    times.push(@swing(edit excavator, from))
+    delay = if @plan.layout is :together { steady_delay } else { @rng.between(-3, 8) }
+    @log(excavator.free_from() + delay, truck, "payload,,{count * 6}")
   }
 
   Truth {
     truck,
+    excavator: excavator.name,
     destination: if @rng.chance(0.7) { "Fill" } else { "Spoil" },
     buckets,
     stalled_bucket,
     steps: [
       Step { phase: :load_queue, start: arrived, end: ready, is_waiting: true },
       Step { phase: :spot, start: ready, end: times[0] },
-      Step { phase: :load, start: times[0], end: @excavator_free },
+      Step { phase: :load, start: times[0], end: excavator.free_from() },
     ],
   }
 }
@@ -123,9 +150,9 @@ fn Site.drive(edit self, edit truth: Truth, phase: Phase, from: Str) {
 }
 
 // Takes one truck from its arrival in the cut to its next, and returns the time of that.
-fn Site.cycle(edit self, truck: Str, arrived: Int) -> Int {
-  var truth = @fill(truck, arrived)
-  @drive(edit truth, :haul, "Cut")
+fn Site.cycle(edit self, edit excavator: Excavator, truck: Str, arrived: Int) -> Int {
+  var truth = @fill(edit excavator, truck, arrived)
+  @drive(edit truth, :haul, excavator.zone)
   @log(truth.now(), truck, "arrive,{truth.destination},")
   truth.add(:tip_queue, @after(truth.now(), 1, 200), is_waiting: true)
   @log(truth.now(), truck, "tip_start,,")
@@ -136,21 +163,31 @@ fn Site.cycle(edit self, truck: Str, arrived: Int) -> Int {
   truth.now()
 }
 
-fn run_site(plan: Plan) -> Site {
-  var site = Site { plan, rng: random.new(plan.seed) }
-  var arrivals = List.filled_by(plan.trucks, truck => truck * 20)
+fn Site.work(edit self, take excavator: Excavator) {
+  names = List.filled_by(@plan.trucks, truck => "{excavator.name}-T{truck}")
+  var arrivals = List.filled_by(@plan.trucks, truck => truck * 20)
   for _ in 0..25 {
     next = arrivals.find_min_by(arrival => arrival) else panic("there's a truck")
-    arrivals[next] = site.cycle("T{next}", arrivals[next])
+    arrivals[next] = @cycle(edit excavator, names[next], arrivals[next])
   }
 
-  for truck, arrival in arrivals { site.log(arrival, "T{truck}", "arrive,Cut,") }
+  for truck, arrival in arrivals { @log(arrival, names[truck], "arrive,{excavator.zone},") }
+  @excavators.push(excavator)
+}
+
+fn run_site(plan: Plan) -> Site {
+  var site = Site { plan, rng: random.new(plan.seed) }
+  for index, zone in plan.layout.zones {
+    site.work(Excavator { name: "EX{index + 1}", zone, parity: index })
+  }
+
   site.rng.shuffle(edit site.bucket_rows)
   site.rng.shuffle(edit site.truck_rows)
   site
 }
 
-// Runs the whole program but main, and returns the cycles in order of loading.
+// Runs the whole program but main, and returns the cycles in order of excavator, and then of
+// loading.
 fn rebuild(bucket_rows: [Text], truck_rows: [Text]) -> List<Cycle> {
   var clock = SiteClock()
   buckets = logs.read_buckets("time,excavator,zone\n{bucket_rows.join("\n")}", edit clock)
@@ -158,7 +195,7 @@ fn rebuild(bucket_rows: [Text], truck_rows: [Text]) -> List<Cycle> {
   trucks = fleet.replay(rows, usual.min_rise)
   found = cycles.rebuild(buckets, trucks, usual)
   expect not report.write(buckets, trucks, found, Breaks([]), 2h, clock).contains("NaN")
-  found.sorted_by(cycle => cycle.timeline.stretches[2].span.start)
+  found.sorted_by(cycle => (cycle.excavator[..], cycle.timeline.stretches[2].span.start))
 }
 
 fn Plan.breaks(self) -> Breaks {
@@ -205,7 +242,8 @@ test "every load and every phase is found as it really happened" (plan: Plan) {
 
   for index, truth in site.truths {
     cycle = found[index]
-    expect cycle.truck == truth.truck and cycle.destination == truth.destination
+    expect cycle.truck == truth.truck and cycle.excavator == truth.excavator
+    expect cycle.destination == truth.destination
     expect cycle.bucket_count == truth.buckets and cycle.payload == truth.buckets * 6000
     for phase in Phase.all {
       expect cycle.timeline.time_in(phase, plan.breaks(), 2h) == truth.time_in(plan, phase)
@@ -237,6 +275,14 @@ fn with_gaps(truck_rows: [Text], plan: Plan, edit rng: random.Rng) -> List<Text>
   kept
 }
 
+fn Truth.is_miscredited(self, found: [Cycle]) -> Bool {
+  found.any(cycle => {
+    cycle.truck == @truck
+      and cycle.excavator != @excavator
+      and at(@steps[0].start) <= cycle.timeline.stretches[2].span.start <= at(@now())
+  })
+}
+
 // Some losses can leave no trace, so that no program could tell them from slow work, and they're
 // left out here: a bucket that was cast aside, a bucket along with its payload reading, a whole
 // stop at the gate, and a whole cycle of a truck's.
@@ -263,11 +309,17 @@ test "when rows are lost, no real queuing or break gets into a reusable time" (
         expect stretch.span.end <= at(lunch_start) or at(lunch_end) <= stretch.span.start
       }
 
-      for truth in site.truths.filter(truth => truth.truck == cycle.truck) {
-        for step in truth.steps {
-          start = max(stretch.span.start, at(step.start))
-          end = min(stretch.span.end, at(step.end))
-          if start < end { expect not step.is_waiting }
+      for index, truth in site.truths {
+        if truth.truck != cycle.truck { continue }
+        for step in truth.steps.filter(step => step.is_waiting) {
+          wait = min(stretch.span.end, at(step.end)) - max(stretch.span.start, at(step.start))
+          if wait <= 0s { continue }
+
+          // In a shared zone, a lost row can leave the neighbor with the most matches, and it then
+          // has to get the load. So that load, or the next, can count a short wait as work.
+          expect plan.layout is :together and stretch.phase is :spot | :load
+          expect site.truths[max(index - 1, 0)..=index].any(load => load.is_miscredited(found))
+          expect wait <= usual.max_pause
         }
       }
     }
