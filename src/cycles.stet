@@ -43,6 +43,12 @@ pub fn rebuild(buckets: [Bucket], fleet: Fleet, tolerances: Tolerances) -> List<
       timeline.mark_unclear([:load_queue, :spot])
     }
 
+    // A truck that's loaded twice in one stay has lost an arrival, so it may have been on its way.
+    if followed.get(index - 1) is some(previous)
+        and fleet.fillings[previous.filling].visit == filling.visit {
+      timeline.mark_unclear([:load_queue, :spot])
+    }
+
     if load.fate is :tipped(tip)
         and fleet.tips[tip].visit is some(visit)
         and visit > filling.visit {

@@ -34,6 +34,17 @@ test "if the last bucket for the truck ahead was lost, the wait for it isn't spo
     == "- - 25 - - - - -"
 }
 
+test "a truck that's loaded twice in one stay has lost an arrival, so its wait isn't timed" {
+  again = "500 payload 15; 530 payload 30"
+  expect phases([30, 60, 90, 498, 528], ["{loaded}; 300 tip_start; 350 tip_end; {again}"])
+    == ["0 30 60 - - - - -", "- - 30 - - - - -"]
+}
+
+test "a truck that brings soil to the cut waits from the end of its tip" {
+  script = "-9 payload 30; 0 arrive Cut; 10 tip_start; 60 tip_end; 102 payload 15; 132 payload 30"
+  expect phases([100, 130], [script]) == ["0 40 30 - - - - -"]
+}
+
 test "a scale that settles in two steps doesn't spoil the loading time" {
   expect phases([30, 60], ["0 arrive Cut; 31 payload 9; 35 payload 15; 61 payload 30"])
     == ["0 30 30 - - - - -"]

@@ -9,6 +9,7 @@ import ./logs
 import ./report
 import ./samples { at, between, usual }
 import ./site_clock { SiteClock }
+import ./span { Span }
 import ./timeline { Phase }
 
 type FleetSize = Int where 1 <= it <= 8
@@ -25,6 +26,7 @@ data Plan {
   layout: Layout,
   trucks: FleetSize,  // for each excavator
   logs_leaving: Bool,
+  weighs_on_road: Bool,
   has_lunch: Bool,
   casts_aside: Bool,
   has_gate: Bool,  // a zone on the way, where trucks queue in both directions
@@ -147,6 +149,10 @@ fn Site.drive(edit self, edit truth: Truth, phase: Phase, from: Str) {
   }
 
   truth.add(phase, @after(truth.now(), 150, 400))
+  if @plan.weighs_on_road {
+    tonnes = if phase is :haul { truth.buckets * 6 } else { 0 }
+    @log(truth.now() - @rng.between(1, 90), truth.truck, "payload,,{tonnes}")
+  }
 }
 
 // Takes one truck from its arrival in the cut to its next, and returns the time of that.
@@ -275,12 +281,19 @@ fn with_gaps(truck_rows: [Text], plan: Plan, edit rng: random.Rng) -> List<Text>
   kept
 }
 
-fn Truth.is_miscredited(self, found: [Cycle]) -> Bool {
-  found.any(cycle => {
+fn Truth.found_in(self, found: [Cycle]) -> List<Cycle> {
+  found.filter(cycle => {
     cycle.truck == @truck
-      and cycle.excavator != @excavator
       and at(@steps[0].start) <= cycle.timeline.stretches[2].span.start <= at(@now())
   })
+}
+
+fn Truth.is_miscredited(self, found: [Cycle]) -> Bool {
+  @found_in(found).any(cycle => cycle.excavator != @excavator)
+}
+
+fn Step.overlap(self, span: Span) -> Duration {
+  min(span.end, at(@end)) - max(span.start, at(@start))
 }
 
 // Some losses can leave no trace, so that no program could tell them from slow work, and they're
@@ -312,7 +325,7 @@ test "when rows are lost, no real queuing or break gets into a reusable time" (
       for index, truth in site.truths {
         if truth.truck != cycle.truck { continue }
         for step in truth.steps.filter(step => step.is_waiting) {
-          wait = min(stretch.span.end, at(step.end)) - max(stretch.span.start, at(step.start))
+          wait = step.overlap(stretch.span)
           if wait <= 0s { continue }
 
           // In a shared zone, a lost row can leave the neighbor with the most matches, and it then
@@ -320,6 +333,24 @@ test "when rows are lost, no real queuing or break gets into a reusable time" (
           expect plan.layout is :together and stretch.phase is :spot | :load
           expect site.truths[max(index - 1, 0)..=index].any(load => load.is_miscredited(found))
           expect wait <= usual.max_pause
+        }
+      }
+    }
+  }
+}
+
+test "when rows are lost, no return from a known load is timed as queuing or spotting" (
+  plan: Plan,
+) {
+  site = run_site(plan)
+  var rng = random.new(plan.seed)
+  found = rebuild(site.bucket_rows, with_gaps(site.truck_rows, plan, edit rng))
+  for truth in site.truths.filter(truth => not truth.found_in(found).is_empty()) {
+    for cycle in found.filter(cycle => cycle.truck == truth.truck) {
+      for stretch in cycle.timeline.stretches {
+        if stretch.phase is :load_queue | :spot
+            and truth.steps_in(:return_trip).any(step => step.overlap(stretch.span) > 0s) {
+          expect cycle.timeline.time_in(stretch.phase, plan.breaks(), 2h) is none
         }
       }
     }
