@@ -12,16 +12,16 @@ import ./site_clock { SiteClock }
 import ./span { Span }
 import ./timeline { Phase }
 
-type FleetSize = Int where 1 <= it <= 8
+pub type FleetSize = Int where 1 <= it <= 12
 
 // Each excavator has its own trucks, and is given by the name of its zone.
-table Layout | zones: List<Text> {
-  alone      | ["Cut"]
-  apart      | ["Cut", "Cut 2"]
-  together   | ["Cut", "Cut"]
+pub table Layout | zones: List<Text> {
+  alone          | ["Cut"]
+  apart          | ["Cut", "Cut 2"]
+  together       | ["Cut", "Cut"]
 }
 
-data Plan {
+pub data Plan {
   seed: u64,
   layout: Layout,
   trucks: FleetSize,  // for each excavator
@@ -33,13 +33,13 @@ data Plan {
   stalls: Bool,    // the excavator sometimes stops for longer than `max_pause`
 }
 
-const lunch_start = 3000
-const lunch_end = 4800
+pub const lunch_start = 3000
+pub const lunch_end = 4800
 
 // What a truck really did, from one second to another.
-data Step { phase: Phase, start: Int, end: Int, is_waiting: Bool = false }
+pub data Step { phase: Phase, start: Int, end: Int, is_waiting: Bool = false }
 
-data Truth {
+pub data Truth {
   truck: Text,
   excavator: Text,
   destination: Text,
@@ -54,7 +54,7 @@ fn Truth.add(edit self, phase: Phase, end: Int, is_waiting: Bool = false) {
   @steps.push(Step { phase, start: @now(), end, is_waiting })
 }
 
-data Excavator {
+pub data Excavator {
   name: Text,
   zone: Text,
   parity: Int,  // of the seconds between its buckets
@@ -63,7 +63,7 @@ data Excavator {
 
 fn Excavator.free_from(self) -> Int { @bucket_times.last() else 0 }
 
-data Site {
+pub data Site {
   plan: Plan,
   rng: random.Rng,
   bucket_rows: List<Text> = [],
@@ -181,7 +181,7 @@ fn Site.work(edit self, take excavator: Excavator) {
   @excavators.push(excavator)
 }
 
-fn run_site(plan: Plan) -> Site {
+pub fn run_site(plan: Plan) -> Site {
   var site = Site { plan, rng: random.new(plan.seed) }
   for index, zone in plan.layout.zones {
     site.work(Excavator { name: "EX{index + 1}", zone, parity: index })
@@ -192,25 +192,32 @@ fn run_site(plan: Plan) -> Site {
   site
 }
 
-// Runs the whole program but main, and returns the cycles in order of excavator, and then of
-// loading.
-fn rebuild(bucket_rows: [Text], truck_rows: [Text]) -> List<Cycle> {
+// Runs the whole program but main, and returns its cycles and its report.
+pub fn analyze(bucket_rows: [Text], truck_rows: [Text], breaks: Breaks) -> (List<Cycle>, Text) {
   var clock = SiteClock()
   buckets = logs.read_buckets("time,excavator,zone\n{bucket_rows.join("\n")}", edit clock)
   rows = logs.read_trucks("time,truck,event,zone,tonnes\n{truck_rows.join("\n")}", edit clock)
   trucks = fleet.replay(rows, usual.min_rise)
   found = cycles.rebuild(buckets, trucks, usual)
-  expect not report.write(buckets, trucks, found, Breaks([]), 2h, clock).contains("NaN")
+  (found, report.write(buckets, trucks, found, breaks, 2h, clock))
+}
+
+// Returns the cycles in order of excavator, and then of loading.
+fn rebuild(bucket_rows: [Text], truck_rows: [Text]) -> List<Cycle> {
+  (found, text) = analyze(bucket_rows, truck_rows, Breaks([]))
+  expect not text.contains("NaN")
   found.sorted_by(cycle => (cycle.excavator[..], cycle.timeline.stretches[2].span.start))
 }
 
-fn Plan.breaks(self) -> Breaks {
+pub fn Plan.breaks(self) -> Breaks {
   Breaks(if @has_lunch { [between(lunch_start, lunch_end)] } else { [] })
 }
 
-fn Truth.steps_in(self, phase: Phase) -> List<Step> { @steps.filter(step => step.phase == phase) }
+pub fn Truth.steps_in(self, phase: Phase) -> List<Step> {
+  @steps.filter(step => step.phase == phase)
+}
 
-fn Truth.meets_lunch(self, plan: Plan, phase: Phase) -> Bool {
+pub fn Truth.meets_lunch(self, plan: Plan, phase: Phase) -> Bool {
   plan.has_lunch and @steps_in(phase).any(step => step.start < lunch_end and lunch_start < step.end)
 }
 
@@ -219,7 +226,7 @@ fn Truth.length(self, phase: Phase) -> Duration {
 }
 
 // Returns the time that complete logs should give a phase, or none if they can't give a fair one.
-fn Truth.time_in(self, plan: Plan, phase: Phase) -> Duration? {
+pub fn Truth.time_in(self, plan: Plan, phase: Phase) -> Duration? {
   is_loading_split = @meets_lunch(plan, :load) or (@stalled_bucket else 1) > 1
   is_gate_stop_unknown = plan.has_gate and not plan.logs_leaving
   is_hidden = match phase {
@@ -259,7 +266,7 @@ test "every load and every phase is found as it really happened" (plan: Plan) {
 
 // Loses a fifth of the rows, but never a whole tip along with an arrival in the cut next to it, nor
 // every row of a stop at the gate.
-fn with_gaps(truck_rows: [Text], plan: Plan, edit rng: random.Rng) -> List<Text> {
+pub fn with_gaps(truck_rows: [Text], plan: Plan, edit rng: random.Rng) -> List<Text> {
   var kept = List<Text>(), landmarks_lost = Map<Text, Int>(), is_at_gate_unseen = Map<Text, Bool>()
   for row in truck_rows.sorted() {
     truck = row.split(',').get(1) else panic("no truck")

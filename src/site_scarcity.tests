@@ -1,0 +1,119 @@
+// Sets the printed verdicts on scarcity beside what really happened on the made-up site.
+import random
+import time
+import ./site { Excavator, Plan, Site, analyze, lunch_end, lunch_start, run_site, with_gaps }
+
+// What was happening at one excavator, in one second.
+data Second { is_working: Bool, loading: Int = 0, queuing: Int = 0 }
+
+fn Site.seconds_at(self, excavator: Excavator) -> List<Second> {
+  last_bucket = excavator.bucket_times[excavator.bucket_times.size - 1]
+  var seconds = List.filled_by(last_bucket, now => {
+    is_lunch = @plan.has_lunch and lunch_start <= now < lunch_end
+    Second { is_working: excavator.bucket_times[0] <= now and not is_lunch }
+  })
+
+  for truth in @truths.filter(truth => truth.excavator == excavator.name) {
+    // The logs don't say when a stop ended, so the swing after it is put down to queuing.
+    is_first_bucket_late = truth.stalled_bucket == 1 or truth.meets_lunch(@plan, :spot)
+    for step in truth.steps[..3] {
+      is_queuing = step.is_waiting or (step.phase is :spot and is_first_bucket_late)
+      for edit second in seconds[step.start..step.end] {
+        if is_queuing { second.queuing += 1 } else { second.loading += 1 }
+      }
+    }
+  }
+
+  seconds
+}
+
+// Returns the words that a row should have after its times, starting with the verdict.
+fn true_figures(seconds: [Second]) -> List<Text> {
+  worked = seconds.filter(second => second.is_working)
+  idle = worked.count(second => second.loading == 0 and second.queuing == 0)
+  queued = worked.count(second => second.queuing > 0)
+  verdict = if (idle - queued) * 10 >= worked.size {
+    "trucks"
+  } else if (queued - idle) * 10 >= worked.size {
+    "excavator"
+  } else {
+    "neither"
+  }
+
+  longest = worked.map(second => second.queuing).max() else panic("it worked")
+  [verdict, percent(idle, worked.size), percent(queued, worked.size), "{longest}"]
+}
+
+fn percent(part: Int, whole: Int) -> Text { "{(100.0 * F64(part) / F64(whole)).to_fixed(0)}%" }
+
+// Returns the lines below the title of an excavator's section.
+fn section(report: Str, excavator: Excavator) -> List<Text> {
+  title = "SCARCITY at {excavator.name} in {excavator.zone}\n"
+  [found] = report.split_text("\n\n").filter_map(part => part.strip_prefix(title)) else {
+    panic("each excavator has one section")
+  }
+
+  found.lines().map(line => "{line}")
+}
+
+fn words(line: Str) -> List<Text> { line.words().map(word => "{word}") }
+
+fn second_of(date: Str, clock: Str) -> Int {
+  (time.parse("{date}T{clock}Z") else panic("it's a time")).seconds()
+}
+
+const no_verdict = "Too much of its loading was unclear to tell."
+
+test "every row on scarcity gives the waiting that really happened" (plan: Plan) {
+  site = run_site(plan)
+  (_, report) = analyze(site.bucket_rows, site.truck_rows, plan.breaks())
+  for excavator in site.excavators {
+    lines = section(report, excavator)
+    own = site.truths.filter(truth => truth.excavator == excavator.name)
+    is_too_unclear = own.count(truth => truth.time_in(plan, :load) is none) * 2 >= own.size
+    expect (lines == [no_verdict]) == is_too_unclear
+    if is_too_unclear { continue }
+
+    seconds = site.seconds_at(excavator)
+    expect words(lines[lines.size - 1]) == ["Overall"] + true_figures(seconds)
+
+    var covered_until = 0
+    for line in lines[1..lines.size - 1] {
+      row = words(line)
+      (from, to) = (second_of(row[0], row[1]), second_of(row[2], row[3]))
+      expect not seconds[covered_until..from].any(second => second.is_working)
+      expect row[4..] == true_figures(seconds[from..to])
+      covered_until = to
+
+      // A row's verdict holds for each of its hours.
+      for hour in from / 3600..=(to - 1) / 3600 {
+        in_hour = seconds[max(from, hour * 3600)..min(to, (hour + 1) * 3600)]
+        expect row[4] == true_figures(in_hour)[0]
+      }
+    }
+
+    expect not seconds[covered_until..].any(second => second.is_working)
+  }
+}
+
+// A round trip takes as long as loading about six trucks.
+test "far too few trucks, or far too many, get the right blame, even if rows are lost" (
+  drawn: Plan,
+  loses_rows: Bool,
+) {
+  (trucks, scarce) = each((1, "trucks"), (12, "excavator"))
+  plan = Plan { ..drawn, trucks }
+  site = run_site(plan)
+  var rng = random.new(plan.seed)
+  rows = if loses_rows { with_gaps(site.truck_rows, plan, edit rng) } else { site.truck_rows }
+  (found, report) = analyze(site.bucket_rows, rows, plan.breaks())
+  for excavator in site.excavators {
+    lines = section(report, excavator)
+    own = found.filter(cycle => cycle.excavator == excavator.name)
+    if own.count(cycle => cycle.is_loading_unclear()) * 2 >= own.size {
+      expect lines == [no_verdict]
+    } else {
+      expect words(lines[lines.size - 1])[..2] == ["Overall", scarce]
+    }
+  }
+}
