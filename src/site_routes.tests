@@ -1,0 +1,82 @@
+// Sets the printed totals, times and rates beside what really happened on the made-up site.
+import ./site { Plan, Truth, analyze, run_site }
+import ./timeline { Phase }
+
+fn median(values: [Int]) -> F64? {
+  if values.is_empty() { return none }
+  in_order = values.sorted()
+  F64(in_order[(values.size - 1) / 2] + in_order[values.size / 2]) / 2.0
+}
+
+fn seconds_in(phase: Phase, truths: [Truth], plan: Plan) -> List<Int> {
+  truths.filter_map(truth => truth.time_in(plan, phase).map(time => time.seconds()))
+}
+
+fn typical_total(phases: [Phase], truths: [Truth], plan: Plan) -> F64? {
+  var total = 0.0
+  for phase in phases { total += try median(seconds_in(phase, truths, plan)) }
+  total
+}
+
+fn as_time(seconds: F64?) -> Text {
+  whole = ((seconds else return "-") + 0.5).floor().to_int() else panic("it's small")
+  "{whole / 60}:{(whole % 60).zero_pad(2)}"
+}
+
+fn as_ratio(above: F64?, below: F64?) -> Text {
+  ((above else return "-") / (below else return "-")).to_fixed(1)
+}
+
+// Returns the report's lines, with no padding or commas.
+fn plain_lines(report: Str) -> List<Text> {
+  report.replace(",", "").lines().map(line => line.words().list().join(" "))
+}
+
+test "the totals count each real bucket, load and tonne once" (plan: Plan) {
+  site = run_site(plan)
+  (_, report) = analyze(site.bucket_rows, site.truck_rows, plan.breaks())
+  lines = plain_lines(report)
+  hauled = site.truths.sum(truth => truth.buckets)
+  expect lines.has("Buckets into trucks {hauled}")
+  expect lines.has("Buckets with no truck (not hauling) {site.cast_aside.size}")
+  expect lines.has("Loads tipped {site.truths.size}")
+  expect lines.has("Tonnes delivered {hauled * 6}.0")
+}
+
+test "each route's times and rates come from the real work, with no waiting" (plan: Plan) {
+  site = run_site(plan)
+  (_, report) = analyze(site.bucket_rows, site.truck_rows, plan.breaks())
+  lines = plain_lines(report)
+  routes = site.truths.group_by(truth => (truth.excavator, truth.destination))
+  expect lines.count(line => line.starts_with("ROUTE")) == routes.size
+
+  for (name, destination), truths in routes {
+    excavator = site.excavators.first_where(each => each.name == name) else panic("it loaded")
+    title = lines.find("ROUTE {excavator.zone} to {destination} loaded by {name}")
+    section = lines[(title else panic("the route is missing")) + 1..]
+
+    tonnes = truths.map(truth => truth.buckets * 6)
+    typical_load = median(tonnes) else panic("it has a load")
+    loads = truths.size.with_noun("load", "loads")
+    expect section[0].starts_with(
+      "{loads} {tonnes.sum()}.0 t. A typical load is {typical_load.to_fixed(1)} t"
+    )
+
+    for phase in Phase.all {
+      seconds = seconds_in(phase, truths, plan)
+      row = section[3 + Int(phase)]
+      is_reusable = if phase is :load_queue | :tip_queue | :other_stops { "no" } else { "yes" }
+      expect row.starts_with("{phase.title} {as_time(median(seconds))} ")
+      expect row.ends_with(" {seconds.size} {is_reusable}")
+    }
+
+    cycle = typical_total([:spot, :load, :haul, :tip, :return_trip], truths, plan)
+    service = typical_total([:spot, :load], truths, plan)
+    expect section[12..16] == [
+      "Cycle with no waiting (min:s) {as_time(cycle)}",
+      "One truck (t/h) {as_ratio(typical_load * 3600.0, cycle)}",
+      "Excavator if never short of trucks (t/h) {as_ratio(typical_load * 3600.0, service)}",
+      "Trucks to keep it busy {as_ratio(cycle, service)}",
+    ]
+  }
+}
