@@ -18,6 +18,11 @@ pub fn write(
   off_shift: Duration,
   clock: SiteClock,
 ) -> Text {
+  // Each route that's written sums up its own tipped loads, with these breaks left out.
+  claim before route_section(route) {
+    route.sums_up(cycles.filter(cycle => route.has_load(cycle)), breaks, off_shift)
+  }
+
   var sections: List<Text> = [totals(buckets.size, fleet.tips.size, cycles, breaks)]
   for route in routes.summarize(cycles, breaks, off_shift) { sections.push(route_section(route)) }
   for face in scarcity.survey(buckets, fleet, cycles, breaks, off_shift, clock) {
@@ -56,7 +61,7 @@ fn route_section(route: Route) -> Text {
   payload = decimal(route.payload.median)
   """
     {printf.replace_control_chars(title)}
-    {loads}, {decimal(route.tonnes)} t. A typical load is {payload} t, in {buckets}.
+    {loads}, {decimal(logs.tonnes(route.kilograms))} t. A typical load is {payload} t, in {buckets}.
 
     {phase_table(route)}
     {rate_table(route)}

@@ -1,9 +1,13 @@
 // Sums up the delivered loads by route, and works out the rates that an estimator can reuse.
+part proofs/routes
+
 import sorted
 import ./breaks { Breaks }
 import ./cycles { Cycle }
 import ./logs
 import ./timeline { Phase }
+
+const reusable_phases: List<Phase> = Phase.all.filter(phase => phase.is_reusable)
 
 // The median and the quartiles, which an odd load hardly moves.
 pub data Typical { samples: Size, low: F64, median: F64, high: F64 }
@@ -13,34 +17,138 @@ pub data Route {
   origin: Text,
   destination: Text?,
   excavator: Text,
-  tonnes: F64,
+  kilograms: Int,
   payload: Typical,
   buckets: Typical,
   seconds: Map<Phase, Typical>,  // has only the phases that were timed at least once
 }
 
+pub spec fn Route.has_load(self, cycle: Cycle) -> Bool {
+  cycle.fate is :tipped(_)
+    and cycle.origin == @origin
+    and cycle.destination == @destination
+    and cycle.excavator == @excavator
+}
+
+// Each figure comes from these loads alone.
+pub spec fn Route.sums_up(self, loads: [Cycle], breaks: Breaks, off_shift: Duration) -> Bool {
+  opaque
+  @kilograms == loads.sum(load => load.payload)
+    and @payload.describes(loads.map(load => logs.tonnes(load.payload)))
+    and every phase: Phase {
+      is_typical_of(phase, @seconds.get(phase), loads, breaks, off_shift)
+    }
+}
+
+// A phase's figures come from just the loads in which it was timed.
+pub spec fn is_typical_of(
+  phase: Phase,
+  seconds: Typical?,
+  loads: [Cycle],
+  breaks: Breaks,
+  off_shift: Duration,
+) -> Bool {
+  opaque
+  times = loads.filter_map(load => load.timeline.time_in(phase, breaks, off_shift))
+  match seconds {
+    some(known) => known.describes(times.map(time => time.float_seconds()))
+    none => times.is_empty()
+  }
+}
+
+pub spec fn Typical.describes(self, values: [F64]) -> Bool {
+  @samples == values.size
+    and sorted.quantiles(values, [0.25, 0.5, 0.75]) is some(found)
+    and identical(found, [@low, @median, @high])
+}
+
 pub fn summarize(cycles: [Cycle], breaks: Breaks, off_shift: Duration) -> List<Route> {
+  claim every route in result {
+    route.sums_up(cycles.filter(cycle => route.has_load(cycle)), breaks, off_shift)
+  }
+
+  // Each tipped load is on just one route, so the routes' tonnes add up to what was delivered.
+  claim every cycle in cycles {
+    cycle.fate is not :tipped(_) or any route in result { route.has_load(cycle) }
+  }
+
+  claim every later, route in result {
+    every other in result[..later] {
+      (route.origin, route.destination, route.excavator)
+        != (other.origin, other.destination, other.excavator)
+    }
+  }
+
+  claim result.sum(route => route.kilograms)
+    == cycles.filter(cycle => cycle.fate is :tipped(_)).sum(cycle => cycle.payload)
+
   delivered = cycles.filter(cycle => cycle.fate is :tipped(_))
   groups = delivered.group_by(cycle => (cycle.origin, cycle.destination, cycle.excavator))
-  groups
-    .map((_, group) => summarize_route(group, breaks, off_shift))
-    .sorted_by(route => (route.origin, route.destination else "", route.excavator))
+  routes = groups.map((_, group) => summarize_route(group, breaks, off_shift))
+
+  spec entries = groups.entry_list()
+  prove every i, route in routes {
+    (route.origin, route.destination, route.excavator) == entries[i].key
+  }
+
+  prove every i, route in routes {
+    route.sums_up(cycles.filter(cycle => route.has_load(cycle)), breaks, off_shift)
+  } by {
+    loads_are_group(route, cycles)
+    prove identical(cycles.filter(cycle => route.has_load(cycle)), entries[i].value)
+  }
+
+  proof sum_by_groups(
+    delivered,
+    cycle => (cycle.origin, cycle.destination, cycle.excavator),
+    groups,
+    cycle => cycle.payload,
+  )
+  proof kilograms_add_up(routes, entries)
+  prove every cycle in cycles {
+    if cycle.fate is :tipped(_) {
+      any route in routes { route.has_load(cycle) }
+    }
+  } by {
+    prove delivered.has(cycle)
+    prove any entry in entries {
+      entry.key == (cycle.origin, cycle.destination, cycle.excavator)
+    }
+  }
+
+  routes.sorted_by(route => (route.origin, route.destination else "", route.excavator))
 }
 
 fn summarize_route(cycles: [Cycle], breaks: Breaks, off_shift: Duration) -> Route {
+  claim result.sums_up(cycles, breaks, off_shift)
+  claim result.kilograms == cycles.sum(cycle => cycle.payload)
+  claim cycles.size > 0
+    and (result.origin, result.destination, result.excavator)
+      == (cycles[0].origin, cycles[0].destination, cycles[0].excavator)
+
   var seconds = Map<Phase, Typical>()
-  for phase in Phase.all {
+  for index, phase in Phase.all {
+    invariant every other: Phase {
+      if Int(other) < index {
+        is_typical_of(other, seconds.get(other), cycles, breaks, off_shift)
+      } else {
+        not seconds.has(other)
+      }
+    }
+
     times = cycles.filter_map(cycle => cycle.timeline.time_in(phase, breaks, off_shift))
     if not times.is_empty() {
       seconds[phase] = typical(times.map(time => time.float_seconds()))
     }
+
+    prove is_typical_of(phase, seconds.get(phase), cycles, breaks, off_shift)
   }
 
   Route {
     origin: cycles[0].origin,
     destination: cycles[0].destination,
     excavator: cycles[0].excavator,
-    tonnes: logs.tonnes(cycles.sum(cycle => Int(cycle.payload))),
+    kilograms: cycles.sum(cycle => Int(cycle.payload)),
     payload: typical(cycles.map(cycle => logs.tonnes(cycle.payload))),
     buckets: typical(cycles.map(cycle => F64(cycle.bucket_count))),
     seconds,
@@ -48,6 +156,8 @@ fn summarize_route(cycles: [Cycle], breaks: Breaks, off_shift: Duration) -> Rout
 }
 
 fn typical(values: [F64]) -> Typical {
+  claim result.describes(values)
+
   some([low, median, high]) =
     sorted.quantiles(values, [0.25, 0.5, 0.75]) else panic("there's a value, and none is NaN")
   Typical { samples: values.size, low, median, high }
@@ -60,9 +170,21 @@ fn Route.total_seconds(self, phases: [Phase]) -> F64? {
   total
 }
 
+pub spec fn Route.total_of_work(self) -> F64? {
+  var total = 0.0
+  total += (try @seconds.get(:spot)).median
+  total += (try @seconds.get(:load)).median
+  total += (try @seconds.get(:haul)).median
+  total += (try @seconds.get(:tip)).median
+  total + (try @seconds.get(:return_trip)).median
+}
+
 // A truck's round trip, if it never had to wait.
 pub fn Route.cycle_seconds(self) -> F64? {
-  @total_seconds(Phase.all.filter(phase => phase.is_reusable))
+  // Each of the five kinds of work counts once, and nothing else does.
+  claim identical(result, @total_of_work())
+
+  @total_seconds(reusable_phases)
 }
 
 // The excavator's time for each load, if there were always a truck ready.
@@ -77,3 +199,17 @@ pub fn Route.excavator_tonnes_per_hour(self) -> F64? {
 }
 
 pub fn Route.trucks_to_keep_busy(self) -> F64? { (try @cycle_seconds()) / (try @service_seconds()) }
+
+// However long the trucks queued or stopped, no rate changes.
+pub proof fn rates_ignore_waiting(a: Route, b: Route) {
+  require identical(a.payload, b.payload)
+  require every phase: Phase {
+    phase is :load_queue | :tip_queue | :other_stops
+      or identical(a.seconds.get(phase), b.seconds.get(phase))
+  }
+
+  claim identical(a.cycle_seconds(), b.cycle_seconds())
+  claim identical(a.truck_tonnes_per_hour(), b.truck_tonnes_per_hour())
+  claim identical(a.excavator_tonnes_per_hour(), b.excavator_tonnes_per_hour())
+  claim identical(a.trucks_to_keep_busy(), b.trucks_to_keep_busy())
+}

@@ -26,7 +26,7 @@ test "the rates come from the typical times, whatever the queues" {
   ])[0]
   expect route.seconds[:haul] == Typical { samples: 3, low: 290.0, median: 300.0, high: 600.0 }
   expect route.seconds[:tip_queue].median == F64(queue)
-  expect route.tonnes == 90.0 and route.cycle_seconds() == 600.0
+  expect route.kilograms == 90_000 and route.cycle_seconds() == 600.0
   expect route.truck_tonnes_per_hour() == 180.0 and route.excavator_tonnes_per_hour() == 1080.0
   expect route.trucks_to_keep_busy() == 6.0
 }
@@ -37,11 +37,12 @@ test "each destination is a route, and a load that's never tipped is on none" {
     round(1000, "Fill", 200, 0),
     "2000 arrive Cut; 2040 payload 15; 2100 payload 30; 2400 arrive Fill",
   ])
-  expect routes.map(route => (route.destination, route.tonnes)) == [("Fill", 30.0), ("Spoil", 30.0)]
+  expect routes.map(route => (route.destination, route.kilograms))
+    == [("Fill", 30_000), ("Spoil", 30_000)]
 }
 
 test "a haul through a break still delivers, but gives no truck rate" {
   route = routes_of([round(0, "Fill", 700, 0)], [between(200, 600)])[0]
-  expect route.tonnes == 30.0 and not route.seconds.has(:haul)
+  expect route.kilograms == 30_000 and not route.seconds.has(:haul)
   expect route.truck_tonnes_per_hour() is none and route.excavator_tonnes_per_hour() == 1080.0
 }

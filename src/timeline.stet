@@ -14,7 +14,10 @@ pub table Phase | title: Str      | is_reusable: Bool {
   other_stops   | "Other stops"   | false
 }
 
-claim not Phase.load_queue.is_reusable and not Phase.tip_queue.is_reusable
+// Other stops include any queue at a zone on the way.
+claim every phase: Phase {
+  phase.is_reusable == (phase is not :load_queue | :tip_queue | :other_stops)
+}
 
 pub data Stretch { phase: Phase, span: Span }
 
