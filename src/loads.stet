@@ -1,7 +1,7 @@
 // Makes a load of each filling that got buckets, and follows it to its tip.
 import ./fleet { Filling, Fleet }
 import ./logs { Bucket }
-import ./matching { was_alongside }
+import ./matching { have_own_rises, was_alongside }
 
 pub type Fate =
   | tipped(Size)  // an index into the fleet's tips
@@ -26,6 +26,12 @@ pub fn follow(buckets: [Bucket], fillings: [Filling], max_lag: Duration) -> List
     load.filling < fillings.size and load.buckets.size > 0 and every bucket in load.buckets {
       bucket < buckets.size and was_alongside(fillings[load.filling], buckets[bucket], max_lag)
     }
+  }
+
+  // One rise accounts for only one bucket, which keeps soil that's cast aside out of a load.
+  claim every load in result {
+    have_own_rises(load.buckets, load.filling, buckets, fillings, max_lag)
+      and load.buckets.size <= fillings[load.filling].rises.size
   }
 
   // A load has just one fate. If that's a tip, it's the load's own, and delivers no other load.

@@ -1,11 +1,13 @@
 // Decides which truck each bucket went into. Being in the zone isn't enough, since queuing trucks
 // are there too: the truck's payload has to rise at about the same time.
+part proofs/matching
+
 import ./fleet { Filling }
 import ./logs { Bucket }
 
 // A bucket that could have caused a rise. These are indexes of buckets, fillings and its rises,
 // and the delay is the rise's time less the bucket's.
-data Candidate { bucket: Size, filling: Size, rise: Size, delay: Duration }
+pub data Candidate { bucket: Size, filling: Size, rise: Size, delay: Duration }
 
 // How well one excavator would explain one filling's rises, with nothing else in the zone.
 data Fit {
@@ -21,6 +23,56 @@ pub spec fn was_alongside(filling: Filling, bucket: Bucket, max_lag: Duration) -
     and any rise in filling.rises {
       rise - bucket.time <= max_lag and bucket.time - rise <= max_lag
     }
+}
+
+pub spec fn could_cause(bucket: Bucket, rise: Moment, filling: Filling, max_lag: Duration) -> Bool {
+  filling.zone == bucket.zone
+    and filling.present.start <= bucket.time <= filling.present.end
+    and rise - bucket.time <= max_lag
+    and bucket.time - rise <= max_lag
+}
+
+pub spec fn Candidate.is_possible(
+  self,
+  buckets: [Bucket],
+  fillings: [Filling],
+  max_lag: Duration,
+) -> Bool {
+  @bucket < buckets.size
+    and @filling < fillings.size
+    and @rise < fillings[@filling].rises.size
+    and could_cause(buckets[@bucket], fillings[@filling].rises[@rise], fillings[@filling], max_lag)
+    and @delay == fillings[@filling].rises[@rise] - buckets[@bucket].time
+}
+
+pub spec fn Candidate.clashes_with(self, other: Candidate) -> Bool {
+  @bucket == other.bucket or (@filling == other.filling and @rise == other.rise)
+}
+
+pub spec fn is_one_to_one(pairs: [Candidate]) -> Bool {
+  every later, pair in pairs {
+    every earlier in 0..later { not pairs[earlier].clashes_with(pair) }
+  }
+}
+
+// The buckets can be paired with rises of this filling so that no two have the same one.
+pub spec fn have_own_rises(
+  taken: [Size],
+  filling: Int,
+  buckets: [Bucket],
+  fillings: [Filling],
+  max_lag: Duration,
+) -> Bool {
+  opaque
+  any pairs: List<Candidate> {
+    is_one_to_one(pairs) and every bucket in taken {
+      any pair in pairs {
+        pair.bucket == bucket
+          and pair.filling == filling
+          and pair.is_possible(buckets, fillings, max_lag)
+      }
+    }
+  }
 }
 
 // Returns, for each filling, the indexes of the buckets that went into it, in rising order.
@@ -45,6 +97,10 @@ pub fn assign(buckets: [Bucket], fillings: [Filling], max_lag: Duration) -> List
     }
   }
 
+  // One rise accounts for only one bucket, so a truck never has more buckets than rises.
+  claim every index, taken in result { have_own_rises(taken, index, buckets, fillings, max_lag) }
+  claim every index, taken in result { taken.size <= fillings[index].rises.size }
+
   // A load comes from just one excavator.
   claim every taken in result {
     every bucket in taken { buckets[bucket].excavator == buckets[taken[0]].excavator }
@@ -63,7 +119,17 @@ pub fn assign(buckets: [Bucket], fillings: [Filling], max_lag: Duration) -> List
   }
 
   candidates.retain(candidate => loaders[candidate.filling] == buckets[candidate.bucket].excavator)
-  by_filling(owners_of(pair_off(candidates), buckets.size), fillings.size)
+  pairs = pair_off(candidates)
+  assigned = by_filling(owners_of(pairs, buckets.size), fillings.size)
+  prove every pair in pairs { pair.is_possible(buckets, fillings, max_lag) }
+  prove every index, taken in assigned {
+    have_own_rises(taken, index, buckets, fillings, max_lag)
+      and taken.size <= fillings[index].rises.size
+  } by {
+    each_has_own_rise(taken, index, pairs, buckets, fillings, max_lag)
+  }
+
+  assigned
 }
 
 fn find_candidates(buckets: [Bucket], fillings: [Filling], max_lag: Duration) -> List<Candidate> {
@@ -72,6 +138,8 @@ fn find_candidates(buckets: [Bucket], fillings: [Filling], max_lag: Duration) ->
       and found.filling < fillings.size
       and was_alongside(fillings[found.filling], buckets[found.bucket], max_lag)
   }
+
+  claim every found in result { found.is_possible(buckets, fillings, max_lag) }
 
   by_place = List
     .filled_by(buckets.size, index => Size(index))
@@ -138,9 +206,16 @@ fn fit_alone(excavator: Str, candidates: [Candidate]) -> Fit {
 // Accepts each candidate in turn, unless its bucket or its rise is already accounted for.
 fn pair_off(candidates: [Candidate]) -> List<Candidate> {
   claim every pair in result { candidates.has(pair) }
+  claim is_one_to_one(result)
 
   var pairs = List<Candidate>(), used = Set<Size>(), explained = Set<(Size, Size)>()
   for candidate in candidates {
+    invariant every pair in pairs {
+      used.has(pair.bucket) and explained.has((pair.filling, pair.rise))
+    }
+
+    invariant is_one_to_one(pairs)
+
     rise = (candidate.filling, candidate.rise)
     if not used.has(candidate.bucket) and not explained.has(rise) {
       pairs.push(candidate)
