@@ -1,7 +1,7 @@
 // Makes a load of each filling that got buckets, and follows it to its tip.
 import ./fleet { Filling, Fleet }
 import ./logs { Bucket }
-import ./matching { have_own_rises, was_alongside }
+import ./matching { have_own_rises, matches_most, was_alongside }
 
 pub type Fate =
   | tipped(Size)  // an index into the fleet's tips
@@ -32,6 +32,14 @@ pub fn follow(buckets: [Bucket], fillings: [Filling], max_lag: Duration) -> List
   claim every load in result {
     have_own_rises(load.buckets, load.filling, buckets, fillings, max_lag)
       and load.buckets.size <= fillings[load.filling].rises.size
+  }
+
+  // A load's buckets all come from one excavator, and no other matches more of its rises.
+  claim every load in result {
+    every bucket in load.buckets {
+      buckets[bucket].excavator == buckets[load.buckets[0]].excavator
+        and matches_most(buckets[bucket].excavator, load.filling, buckets, fillings, max_lag)
+    }
   }
 
   // A load has just one fate. If that's a tip, it's the load's own, and delivers no other load.

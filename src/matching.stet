@@ -75,6 +75,65 @@ pub spec fn have_own_rises(
   }
 }
 
+// Of two that are equally close, a reading that follows its bucket comes first.
+pub spec fn Candidate.is_as_close_as(self, other: Candidate) -> Bool {
+  @delay.abs() < other.delay.abs() or (@delay.abs() == other.delay.abs() and @delay >= other.delay)
+}
+
+// Pairing one excavator with one filling, closest first and with nothing else in the zone, gives
+// `count` matches. That leaves a bucket and a rise apart only if one has a match that's as close.
+pub spec fn matches_alone(
+  count: Int,
+  excavator: Str,
+  filling: Int,
+  buckets: [Bucket],
+  fillings: [Filling],
+  max_lag: Duration,
+) -> Bool {
+  opaque
+  any pairs: List<Candidate> {
+    pairs.size == count
+      and is_one_to_one(pairs)
+      and (every pair in pairs { pair.joins(excavator, filling, buckets, fillings, max_lag) })
+      and every other: Candidate {
+        if other.joins(excavator, filling, buckets, fillings, max_lag) {
+          any pair in pairs { pair.clashes_with(other) and pair.is_as_close_as(other) }
+        }
+      }
+  }
+}
+
+pub spec fn Candidate.joins(
+  self,
+  excavator: Str,
+  filling: Int,
+  buckets: [Bucket],
+  fillings: [Filling],
+  max_lag: Duration,
+) -> Bool {
+  @is_possible(buckets, fillings, max_lag)
+    and @filling == filling
+    and buckets[@bucket].excavator == excavator
+}
+
+// No excavator in the log matches more of the filling's rises than this one does.
+pub spec fn matches_most(
+  excavator: Str,
+  filling: Int,
+  buckets: [Bucket],
+  fillings: [Filling],
+  max_lag: Duration,
+) -> Bool {
+  opaque
+  any most: Size {
+    matches_alone(most, excavator, filling, buckets, fillings, max_lag) and every rival in buckets {
+      any count in 0..=most {
+        matches_alone(count, rival.excavator, filling, buckets, fillings, max_lag)
+      }
+    }
+  }
+}
+
 // Returns, for each filling, the indexes of the buckets that went into it, in rising order.
 pub fn assign(buckets: [Bucket], fillings: [Filling], max_lag: Duration) -> List<List<Size>> {
   claim result.size == fillings.size
@@ -106,6 +165,13 @@ pub fn assign(buckets: [Bucket], fillings: [Filling], max_lag: Duration) -> List
     every bucket in taken { buckets[bucket].excavator == buckets[taken[0]].excavator }
   }
 
+  // It's one that no other beats.
+  claim every index, taken in result {
+    every bucket in taken {
+      matches_most(buckets[bucket].excavator, index, buckets, fillings, max_lag)
+    }
+  }
+
   var candidates = find_candidates(buckets, fillings, max_lag)
   candidates.sort_by(candidate => {
     (candidate.delay.abs(), candidate.delay < 0s, fillings[candidate.filling].present.start)
@@ -113,11 +179,7 @@ pub fn assign(buckets: [Bucket], fillings: [Filling], max_lag: Duration) -> List
 
   // Where excavators share a zone, a neighbor's bucket is often the closest by chance. So each
   // filling's excavator is settled first, and only then do the trucks compete for buckets.
-  var loaders = List<Text?>.filled(fillings.size, none)
-  for filling, own in candidates.group_by(candidate => candidate.filling) {
-    loaders[filling] = best_excavator(own, buckets)
-  }
-
+  loaders = choose_excavators(candidates, buckets, fillings, proof_only(max_lag))
   candidates.retain(candidate => loaders[candidate.filling] == buckets[candidate.bucket].excavator)
   pairs = pair_off(candidates)
   assigned = by_filling(owners_of(pairs, buckets.size), fillings.size)
@@ -140,20 +202,65 @@ fn find_candidates(buckets: [Bucket], fillings: [Filling], max_lag: Duration) ->
   }
 
   claim every found in result { found.is_possible(buckets, fillings, max_lag) }
+  claim every wanted: Candidate {
+    if wanted.is_possible(buckets, fillings, max_lag) { result.has(wanted) }
+  }
 
   by_place = List
     .filled_by(buckets.size, index => Size(index))
     .sorted_by(index => (buckets[index].zone[..], buckets[index].time))
 
+  prove every index in 0..buckets.size { by_place.has(Size(index)) }
+  prove every index in by_place { index < buckets.size }
+
   var candidates = List<Candidate>()
   for filling_index, filling in fillings {
+    invariant every wanted: Candidate {
+      if wanted.is_possible(buckets, fillings, max_lag) and wanted.filling < filling_index {
+        candidates.has(wanted)
+      }
+    }
+
     for rise_index, rise in filling.rises {
+      invariant every wanted: Candidate {
+        if wanted.is_possible(buckets, fillings, max_lag)
+            and (wanted.filling < filling_index
+              or (wanted.filling == filling_index and wanted.rise < rise_index)) {
+          candidates.has(wanted)
+        }
+      }
+
       earliest = (filling.zone[..], rise - max_lag)
       first =
         by_place.partition_point(index => (buckets[index].zone[..], buckets[index].time) < earliest)
-      for index in by_place[first..] {
+      prove every place in 0..first {
+        not could_cause(buckets[by_place[place]], rise, filling, max_lag)
+      }
+
+      spec before = candidates
+      for seen, index in by_place[first..] {
+        invariant every found in before { candidates.has(found) }
+        invariant every place in 0..first + seen {
+          if could_cause(buckets[by_place[place]], rise, filling, max_lag) {
+            any found in candidates {
+              found.bucket == by_place[place]
+                and found.filling == filling_index
+                and found.rise == rise_index
+            }
+          }
+        }
+
+        invariant every found in candidates { found.is_possible(buckets, fillings, max_lag) }
+
         bucket = buckets[index]
-        if bucket.zone != filling.zone or (bucket.time - rise).abs() > max_lag { break }
+        if bucket.zone != filling.zone or (bucket.time - rise).abs() > max_lag {
+          prove every place in first + seen..by_place.size {
+            not could_cause(buckets[by_place[place]], rise, filling, max_lag)
+          }
+
+          break
+        }
+
         if filling.present.start <= bucket.time <= filling.present.end {
           candidates.push(Candidate {
             bucket: index,
@@ -169,10 +276,74 @@ fn find_candidates(buckets: [Bucket], fillings: [Filling], max_lag: Duration) ->
   candidates
 }
 
-spec fn match_count(excavator: Str, candidates: [Candidate], buckets: [Bucket]) -> Int {
+spec fn is_closest_first(candidates: [Candidate]) -> Bool {
+  every later, candidate in candidates {
+    every earlier in 0..later { candidates[earlier].is_as_close_as(candidate) }
+  }
+}
+
+// Returns each filling's excavator.
+fn choose_excavators(
+  candidates: [Candidate],
+  buckets: [Bucket],
+  fillings: [Filling],
+  max_lag: ProofOnly<Duration>,
+) -> List<Text?> {
+  proved require is_closest_first(candidates)
+  proved require every found in candidates { found.is_possible(buckets, fillings, max_lag) }
+  proved require every wanted: Candidate {
+    if wanted.is_possible(buckets, fillings, max_lag) { candidates.has(wanted) }
+  }
+
+  claim result.size == fillings.size
+  claim every filling, loader in result {
+    if loader is some(best) { matches_most(best, filling, buckets, fillings, max_lag) }
+  }
+
+  var loaders = List<Text?>.filled(fillings.size, none)
+  for filling, own in candidates.group_by(candidate => candidate.filling) {
+    loaders[filling] = best_excavator(own, buckets)
+    proof {
+      if loaders[filling] is some(best) {
+        most_among_all(best, filling, own, candidates, buckets, fillings, max_lag)
+      }
+    }
+  }
+
+  loaders
+}
+
+spec fn is_paired_off(pairs: [Candidate], candidates: [Candidate]) -> Bool {
+  is_one_to_one(pairs)
+    and (every pair in pairs { candidates.has(pair) })
+    and if is_closest_first(candidates) {
+      every other in candidates {
+        any pair in pairs { pair.clashes_with(other) and pair.is_as_close_as(other) }
+      }
+    }
+}
+
+spec fn pairs_off_to(count: Int, candidates: [Candidate]) -> Bool {
+  opaque
+  any pairs: List<Candidate> { pairs.size == count and is_paired_off(pairs, candidates) }
+}
+
+spec fn dug_by(excavator: Str, candidates: [Candidate], buckets: [Bucket]) -> [Candidate] {
   require every candidate in candidates { candidate.bucket < buckets.size }
 
-  pair_off(candidates.filter(candidate => buckets[candidate.bucket].excavator == excavator)).size
+  candidates.filter(candidate => buckets[candidate.bucket].excavator == excavator)
+}
+
+spec fn pairs_off_most(best: Str, candidates: [Candidate], buckets: [Bucket]) -> Bool {
+  require every candidate in candidates { candidate.bucket < buckets.size }
+
+  any most: Size {
+    pairs_off_to(most, dug_by(best, candidates, buckets)) and every rival in candidates {
+      any count in 0..=most {
+        pairs_off_to(count, dug_by(buckets[rival.bucket].excavator, candidates, buckets))
+      }
+    }
+  }
 }
 
 // `candidates` are one filling's, closest first.
@@ -181,19 +352,24 @@ fn best_excavator(candidates: [Candidate], buckets: [Bucket]) -> Text? {
   claim (result is none) == candidates.is_empty()
 
   // No other excavator matches more of the rises.
-  claim if result is some(best) {
-    every rival in candidates {
-      match_count(buckets[rival.bucket].excavator, candidates, buckets)
-        <= match_count(best, candidates, buckets)
-    }
-  }
+  claim if result is some(best) { pairs_off_most(best, candidates, buckets) }
 
   groups = candidates.group_by(candidate => buckets[candidate.bucket].excavator)
   fits = groups.map((excavator, own) => fit_alone(excavator, own))
+  prove every fit in fits {
+    pairs_off_to(fit.matches, dug_by(fit.excavator, candidates, buckets))
+  }
+
+  prove every rival in candidates {
+    any fit in fits { fit.excavator == buckets[rival.bucket].excavator }
+  }
+
   fits.min_by(fit => (-fit.matches, fit.spread, fit.closest, fit.excavator[..]))?.excavator
 }
 
 fn fit_alone(excavator: Str, candidates: [Candidate]) -> Fit {
+  claim result.excavator == excavator and pairs_off_to(result.matches, candidates)
+
   delays = pair_off(candidates).map(pair => pair.delay).sorted()
   Fit {
     excavator,
@@ -205,11 +381,25 @@ fn fit_alone(excavator: Str, candidates: [Candidate]) -> Fit {
 
 // Accepts each candidate in turn, unless its bucket or its rise is already accounted for.
 fn pair_off(candidates: [Candidate]) -> List<Candidate> {
-  claim every pair in result { candidates.has(pair) }
-  claim is_one_to_one(result)
+  claim is_paired_off(result, candidates)
 
   var pairs = List<Candidate>(), used = Set<Size>(), explained = Set<(Size, Size)>()
-  for candidate in candidates {
+  for at, candidate in candidates {
+    invariant every pair in pairs { candidates[..at].has(pair) }
+    invariant every bucket in used {
+      any pair in pairs { pair.bucket == bucket }
+    }
+
+    invariant every place in explained {
+      any pair in pairs { (pair.filling, pair.rise) == place }
+    }
+
+    invariant if is_closest_first(candidates) {
+      every other in candidates[..at] {
+        any pair in pairs { pair.clashes_with(other) and pair.is_as_close_as(other) }
+      }
+    }
+
     invariant every pair in pairs {
       used.has(pair.bucket) and explained.has((pair.filling, pair.rise))
     }

@@ -31,3 +31,98 @@ spec fn rise_of(bucket: Size, pairs: [Candidate]) -> Int {
     none => -1
   }
 }
+
+// What's best among one filling's candidates is best in the whole log, since none was missed.
+proof fn most_among_all(
+  best: Str,
+  filling: Size,
+  own: [Candidate],
+  candidates: [Candidate],
+  buckets: [Bucket],
+  fillings: [Filling],
+  max_lag: Duration,
+) {
+  require is_closest_first(candidates)
+  require every found in candidates { found.is_possible(buckets, fillings, max_lag) }
+  require every wanted: Candidate {
+    if wanted.is_possible(buckets, fillings, max_lag) { candidates.has(wanted) }
+  }
+
+  require identical(own, candidates.filter(candidate => candidate.filling == filling))
+  require pairs_off_most(best, own, buckets)
+  claim matches_most(best, filling, buckets, fillings, max_lag)
+
+  prove is_closest_first(own)
+  prove every count: Size {
+    if pairs_off_to(count, dug_by(best, own, buckets)) {
+      matches_alone(count, best, filling, buckets, fillings, max_lag)
+    }
+  } by {
+    paired_alone(count, best, filling, own, buckets, fillings, max_lag)
+  }
+
+  prove every rival in buckets {
+    every count: Size {
+      if pairs_off_to(count, dug_by(rival.excavator, own, buckets)) {
+        matches_alone(count, rival.excavator, filling, buckets, fillings, max_lag)
+      }
+    }
+  } by {
+    paired_alone(count, rival.excavator, filling, own, buckets, fillings, max_lag)
+  }
+
+  prove every rival in buckets {
+    if every found in own { buckets[found.bucket].excavator != rival.excavator } {
+      matches_alone(0, rival.excavator, filling, buckets, fillings, max_lag)
+    }
+  } by {
+    none_alone([], rival.excavator, filling, buckets, fillings, max_lag)
+  }
+}
+
+proof fn none_alone(
+  pairs: List<Candidate>,
+  excavator: Str,
+  filling: Size,
+  buckets: [Bucket],
+  fillings: [Filling],
+  max_lag: Duration,
+) {
+  require pairs.is_empty()
+  require every other: Candidate {
+    not other.joins(excavator, filling, buckets, fillings, max_lag)
+  }
+
+  claim matches_alone(0, excavator, filling, buckets, fillings, max_lag)
+}
+
+proof fn paired_alone(
+  count: Size,
+  excavator: Str,
+  filling: Size,
+  own: [Candidate],
+  buckets: [Bucket],
+  fillings: [Filling],
+  max_lag: Duration,
+) {
+  require is_closest_first(own)
+  require every found in own {
+    found.is_possible(buckets, fillings, max_lag) and found.filling == filling
+  }
+
+  require every wanted: Candidate {
+    if wanted.is_possible(buckets, fillings, max_lag) and wanted.filling == filling {
+      own.has(wanted)
+    }
+  }
+
+  require pairs_off_to(count, dug_by(excavator, own, buckets))
+  claim matches_alone(count, excavator, filling, buckets, fillings, max_lag)
+
+  dug = dug_by(excavator, own, buckets)
+  prove is_closest_first(dug)
+  prove every found in dug { found.joins(excavator, filling, buckets, fillings, max_lag) }
+  prove every other: Candidate {
+    if other.joins(excavator, filling, buckets, fillings, max_lag) { dug.has(other) }
+  }
+}
