@@ -30,10 +30,26 @@ pub fn Cycle.is_loading_unclear(self) -> Bool { @timeline.unclear.has(:load) }
 
 // `buckets` are in order of excavator, and then of time.
 pub fn rebuild(buckets: [Bucket], fleet: Fleet, tolerances: Tolerances) -> List<Cycle> {
+  proved require fleet.is_orderly()
+
+  // A truck's cycles don't overlap, so one's queue is never another's travel or loading.
+  claim every later, cycle in result {
+    every earlier in 0..later {
+      result[earlier].truck != cycle.truck
+        or cycle.timeline.starts_from(result[earlier].timeline.end)
+    }
+  }
+
   followed = loads.follow(buckets, fleet.fillings, tolerances.max_lag)
   unlogged = unlogged_buckets(followed, fleet.fillings, buckets, tolerances.max_lag)
   var cycles = List<Cycle>()
   for index, load in followed {
+    invariant cycles.size == index and every at, cycle in cycles {
+      cycle.truck == fleet.truck_of(fleet.fillings[followed[at].filling])
+        and cycle.timeline.starts_from(fleet.fillings[followed[at].filling].present.start)
+        and ends_before_next(cycle.timeline.end, at, followed, fleet)
+    }
+
     filling = fleet.fillings[load.filling]
     var timeline = time_loading(load, filling, buckets, tolerances)
 
@@ -49,13 +65,17 @@ pub fn rebuild(buckets: [Bucket], fleet: Fleet, tolerances: Tolerances) -> List<
       timeline.mark_unclear([:load_queue, :spot])
     }
 
+    prove timeline.starts_from(filling.present.start)
+      and ends_before_next(timeline.end, index, followed, fleet)
     if load.fate is :tipped(tip)
         and fleet.tips[tip].visit is some(visit)
         and visit > filling.visit {
       add_delivery(edit timeline, fleet, filling, tip, tolerances.max_lag)
+      prove ends_before_next(timeline.end, index, followed, fleet)
 
       next_load = followed.get(index + 1).map(next => fleet.fillings[next.filling].visit)
       add_return(edit timeline, fleet, filling.zone, tip, next_load)
+      prove ends_before_next(timeline.end, index, followed, fleet)
     }
 
     cycles.push(Cycle {
@@ -73,12 +93,26 @@ pub fn rebuild(buckets: [Bucket], fleet: Fleet, tolerances: Tolerances) -> List<
   cycles
 }
 
+spec fn ends_before_next(end: Moment, index: Int, followed: [Load], fleet: Fleet) -> Bool {
+  require 0 <= index < followed.size
+    and every load in followed { load.filling < fleet.fillings.size }
+
+  every later in index + 1..followed.size {
+    next = fleet.fillings[followed[later].filling]
+    fleet.truck_of(next) != fleet.truck_of(fleet.fillings[followed[index].filling])
+      or end <= next.present.start
+  }
+}
+
 fn time_loading(
   load: Load,
   filling: Filling,
   buckets: [Bucket],
   tolerances: Tolerances,
 ) -> Timeline {
+  claim result.starts_from(filling.present.start)
+  claim any bucket in load.buckets { bucket < buckets.size and result.end == buckets[bucket].time }
+
   first_index = load.buckets[0]
   first = buckets[first_index]
   busy_until = match buckets.get(first_index - 1) {
@@ -169,6 +203,9 @@ fn add_delivery(
   tip_index: Size,
   max_lag: Duration,
 ) {
+  claim timeline.continues(old timeline)
+  claim tip_index < fleet.tips.size and timeline.end == fleet.tips[tip_index].span.end
+
   loaded_by = timeline.end + max_lag
   tip = fleet.tips[tip_index]
   tip_visit = tip.visit else panic("only a tip in a known visit is timed")
@@ -200,6 +237,15 @@ fn add_return(
   tip_index: Size,
   next_load: Size?,
 ) {
+  claim timeline.continues(old timeline)
+
+  // It ends at an arrival after the tip's visit, and no later than the visit of the next load.
+  claim timeline.end == old timeline.end or any index, visit in fleet.visits {
+    visit.stay.start == timeline.end
+      and fleet.tips[tip_index].visit is some(from)
+      and from < index <= (next_load else index)
+  }
+
   // A driver may raise the body again, to shake out what has stuck.
   var last = tip_index
   while fleet.tips.get(last + 1) is some(next) and next.visit == fleet.tips[tip_index].visit {
@@ -240,6 +286,9 @@ spec fn is_leg(span: Span, route: [Visit]) -> Bool {
 // no `leave` row, a truck sets off when its work ends, and a stop on the way has no known length.
 fn add_trip(edit timeline: Timeline, phase: Phase, route: [Visit], is_work_end_known: Bool) {
   require phase is :haul | :return_trip
+
+  claim timeline.continues(old timeline)
+  claim route.size < 2 or timeline.end == route[route.size - 1].stay.start
 
   // Each stretch of travel that's added is clear of the zones at both of its ends.
   claim every index, stretch in timeline.stretches {

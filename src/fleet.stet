@@ -1,5 +1,7 @@
 // Replays each truck's log, to find where it was, when it was filled and when it tipped. This
 // module knows nothing of the excavators.
+part proofs/fleet
+
 import ./logs { Kilograms, TruckRow }
 import ./span { Span }
 
@@ -45,20 +47,84 @@ pub data Filling {
 // Each truck's items are together in each list, in order of time.
 pub data Fleet { visits: List<Visit> = [], tips: List<Tip> = [], fillings: List<Filling> = [] }
 
-// `rows` are in order of truck, and then of time.
-pub fn replay(rows: [TruckRow], min_rise: Kilograms) -> Fleet {
-  var fleet = Fleet {}
-  for truck_rows in rows.chunks_by(row => row.truck[..]) {
-    first = truck_rows[0]
-    var truck = Truck {
-      name: first.truck,
-      last_heard: first.time,
-      free_since: first.time,
-      empty_since: first.time,
-      steady_since: first.time,
-    }
+pub spec fn Fleet.truck_of(self, filling: Filling) -> Str? { @visits.get(filling.visit)?.truck }
 
-    for row in truck_rows { truck.apply(row, min_rise, edit fleet) }
+// No truck does two things at once.
+pub spec fn Fleet.is_orderly(self) -> Bool {
+  @has_orderly_visits() and @has_orderly_fillings() and @has_orderly_tips()
+}
+
+pub spec fn Fleet.has_orderly_visits(self) -> Bool {
+  every later, visit in @visits {
+    every earlier in 0..later {
+      @visits[earlier].truck <= visit.truck
+        and if @visits[earlier].truck == visit.truck {
+          @visits[earlier].stay.end <= visit.stay.start
+            and (earlier < later - 1
+              or @visits[earlier].has_leave
+              or @visits[earlier].stay.end == visit.stay.start)
+        }
+    }
+  }
+}
+
+// Each filling is within its visit, and ends before the next begins.
+pub spec fn Fleet.has_orderly_fillings(self) -> Bool {
+  every later, filling in @fillings {
+    filling.visit < @visits.size
+      and filling.zone == @visits[filling.visit].zone
+      and @visits[filling.visit].stay.start <= filling.present.start
+      and filling.present.end <= @visits[filling.visit].stay.end
+      and every earlier in 0..later {
+        @fillings[earlier].visit < filling.visit
+          or (@fillings[earlier].visit == filling.visit
+            and @fillings[earlier].present.end <= filling.present.start)
+      }
+  }
+}
+
+pub spec fn Fleet.has_orderly_tips(self) -> Bool {
+  every index, filling in @fillings {
+    if filling.tip is some(tip) {
+      @is_next_tip(tip, filling) and @ends_before_refilling(tip, index)
+    }
+  }
+}
+
+// The tip is the same truck's first since it was filled.
+pub spec fn Fleet.is_next_tip(self, tip: Size, filling: Filling) -> Bool {
+  tip < @tips.size
+    and @truck_of(filling) == @tips[tip].truck
+    and filling.present.end <= @tips[tip].span.start
+    and every earlier in 0..tip {
+      @tips[earlier].truck != @tips[tip].truck or @tips[earlier].span.start <= filling.present.start
+    }
+}
+
+// What the truck takes on later is either in the same tip, or comes after it if it can be timed.
+pub spec fn Fleet.ends_before_refilling(self, tip: Size, filling: Int) -> Bool {
+  require tip < @tips.size and filling >= 0
+
+  @tips[tip].visit is none or every later in filling + 1..@fillings.size {
+    @truck_of(@fillings[later]) != @tips[tip].truck
+      or @fillings[later].tip == tip
+      or @tips[tip].span.end <= @fillings[later].present.start
+  }
+}
+
+pub fn replay(rows: [TruckRow], min_rise: Kilograms) -> Fleet {
+  proved require logs.is_by_truck_and_time(rows)
+  claim result.is_orderly()
+
+  var fleet = Fleet {}
+  var truck = Truck(rows.first() else return fleet)
+  for at, row in rows {
+    invariant truck.fits(fleet, truck.last_heard)
+    invariant truck.name == rows[max(at - 1, 0)].truck
+      and truck.last_heard == rows[max(at - 1, 0)].time
+
+    if row.truck != truck.name { truck = Truck(row) }
+    truck.apply(row, min_rise, edit fleet)
   }
 
   fleet
@@ -83,18 +149,33 @@ type Truck {
   has_risen: Bool = false,  // since it last got rid of a load
 }
 
+fn Truck.new(first: TruckRow) -> Truck {
+  Truck {
+    name: first.truck,
+    last_heard: first.time,
+    free_since: first.time,
+    empty_since: first.time,
+    steady_since: first.time,
+  }
+}
+
 fn Truck.apply(edit self, row: TruckRow, min_rise: Kilograms, edit fleet: Fleet) {
+  proved require @fits(fleet, @last_heard) and @last_heard <= row.time
+  claim @fits(fleet, row.time)
+  claim @name == old @name and @last_heard == row.time
+
   now = row.time
   @stay_until(now, edit fleet)
   if @unfinished_tip is some(tip) and now - fleet.tips[tip].span.start > longest_tip {
     @unfinished_tip = none
   }
 
+  prove @fits(fleet, now)
   match row.event {
     :arrive(zone) => @arrive(zone, now, edit fleet)
     :leave(zone) => @leave(zone, now, edit fleet)
     :payload(reading) => @weigh(reading, now, min_rise, edit fleet)
-    :tip_start(zone) => @unfinished_tip = @add_tip(zone, now, has_start: true, edit fleet)
+    :tip_start(zone) => @start_tip(zone, now, edit fleet)
     :tip_end(zone) => @end_tip(zone, now, edit fleet)
   }
 
@@ -116,6 +197,9 @@ fn Truck.stay_until(self, now: Moment, edit fleet: Fleet) {
 }
 
 fn Truck.arrive(edit self, zone: Str, now: Moment, edit fleet: Fleet) {
+  proved require @fits(fleet, now)
+  claim @fits(fleet, now)
+
   if @visit is some(visit) and @is_flicker(fleet.visits[visit], zone, now) {
     fleet.visits[visit].has_leave = false
     @stay_until(now, edit fleet)
@@ -131,6 +215,9 @@ fn Truck.is_flicker(self, visit: Visit, zone: Str, now: Moment) -> Bool {
 }
 
 fn Truck.leave(edit self, zone: Str, now: Moment, edit fleet: Fleet) {
+  proved require @fits(fleet, now)
+  claim @fits(fleet, now)
+
   if @open_visit(fleet) is some(visit) {
     if fleet.visits[visit].zone == zone {
       fleet.visits[visit].has_leave = true
@@ -170,6 +257,9 @@ fn Truck.add_visit(edit self, zone: Str, now: Moment, has_arrival: Bool, edit fl
 }
 
 fn Truck.weigh(edit self, reading: Kilograms, now: Moment, min_rise: Kilograms, edit fleet: Fleet) {
+  proved require @fits(fleet, now)
+  claim @fits(fleet, now)
+
   // A raised body gives no true weight.
   if @unfinished_tip is some(tip) and fleet.tips[tip].visit == @open_visit(fleet) { return }
 
@@ -213,7 +303,17 @@ fn Truck.become_empty(edit self, now: Moment) {
   @free_since = now
 }
 
+fn Truck.start_tip(edit self, zone: Text?, now: Moment, edit fleet: Fleet) {
+  proved require @fits(fleet, now)
+  claim @fits(fleet, now)
+
+  @unfinished_tip = @add_tip(zone, now, has_start: true, edit fleet)
+}
+
 fn Truck.end_tip(edit self, zone: Text?, now: Moment, edit fleet: Fleet) {
+  proved require @fits(fleet, now)
+  claim @fits(fleet, now)
+
   tip = @unfinished_tip.take() else @add_tip(zone, now, has_start: false, edit fleet)
   fleet.tips[tip].span.end = now
   fleet.tips[tip].has_end = true
@@ -242,8 +342,23 @@ fn Truck.add_tip(
     has_end: false,
   })
 
-  for filling in @aboard { fleet.fillings[filling].tip = tip }
+  deliver(@aboard, tip, edit fleet.fillings)
   @aboard.clear()
   @become_empty(now)
   tip
+}
+
+fn deliver(aboard: [Size], tip: Size, edit fillings: [Filling]) {
+  claim every index, filling in fillings {
+    identical(
+      filling,
+      if aboard.has(index) {
+        Filling { ..(old fillings)[index], tip }
+      } else {
+        (old fillings)[index]
+      },
+    )
+  }
+
+  for index in aboard { fillings[index].tip = tip }
 }

@@ -53,6 +53,13 @@ pub fn follow(buckets: [Bucket], fillings: [Filling], max_lag: Duration) -> List
     }
   }
 
+  // A tip delivers the last of the loads that were aboard, which has the whole payload.
+  claim every later, load in result {
+    every earlier in 0..later {
+      if result[earlier].fate is :tipped(tip) { fillings[load.filling].tip != tip }
+    }
+  }
+
   claim every load in result {
     (load.fate is :not_tipped) == (fillings[load.filling].tip is none)
   }
@@ -62,6 +69,12 @@ pub fn follow(buckets: [Bucket], fillings: [Filling], max_lag: Duration) -> List
   // If a truck was filled in two places before it tipped, the later filling has the whole payload.
   var last_aboard = Map<Size, Size>()
   for index, filling in fillings {
+    invariant every done in 0..index {
+      if assigned[done].size > 0 and fillings[done].tip is some(tip) {
+        last_aboard.get(tip) is some(last) and done <= last
+      }
+    }
+
     if assigned[index].size > 0 and filling.tip is some(tip) { last_aboard[tip] = index }
   }
 

@@ -34,8 +34,19 @@ pub fn read_buckets(text: Str, edit clock: SiteClock) -> List<Bucket> {
   buckets.keys().sorted_by(bucket => (bucket.excavator[..], bucket.time, bucket.zone[..]))
 }
 
-// Returns the rows in order of truck, and then of time. Ties keep the file's order.
+pub spec fn is_by_truck_and_time(rows: [TruckRow]) -> Bool {
+  every later, row in rows {
+    every earlier in 0..later {
+      rows[earlier].truck <= row.truck
+        and (rows[earlier].truck != row.truck or rows[earlier].time <= row.time)
+    }
+  }
+}
+
+// Rows with the same truck and time keep the file's order.
 pub fn read_trucks(text: Str, edit clock: SiteClock) -> List<TruckRow> {
+  claim if succeeds { is_by_truck_and_time(result) }
+
   var rows = Set<TruckRow>()
   each_row(text, ["time", "truck", "event", "zone", "tonnes"], row => {
     rows.add(TruckRow {

@@ -35,6 +35,23 @@ pub type Timeline {
 
 pub fn Timeline.new(start: Moment) -> Timeline { Timeline { end: start } }
 
+pub spec fn Timeline.starts_from(self, start: Moment) -> Bool {
+  start <= @end and every stretch in @stretches { start <= stretch.span.start }
+}
+
+// This is `before`, with perhaps more stretches added after its end.
+pub spec fn Timeline.continues(self, before: Timeline) -> Bool {
+  before.end <= @end
+    and before.stretches.size <= @stretches.size
+    and every index, stretch in @stretches {
+      if index < before.stretches.size {
+        stretch == before.stretches[index]
+      } else {
+        before.end <= stretch.span.start
+      }
+    }
+}
+
 pub fn Timeline.add(edit self, phase: Phase, until: Moment) {
   require until >= @end
 

@@ -1,0 +1,60 @@
+// What holds of a truck and the fleet after each row, so that replay's claims hold at the end.
+part of fleet
+
+// The truck's state agrees with the fleet, and nothing of its is later than `now`.
+spec fn Truck.fits(self, fleet: Fleet, now: Moment) -> Bool {
+  fleet.is_orderly()
+    and @free_since <= now
+    and @fits_visits(fleet, now)
+    and @fits_fillings(fleet)
+    and @fits_tips(fleet)
+}
+
+spec fn Truck.fits_visits(self, fleet: Fleet, now: Moment) -> Bool {
+  (every visit in fleet.visits { visit.truck <= @name }) and match @visit {
+    none => every visit in fleet.visits { visit.truck != @name }
+    some(latest) => latest == fleet.visits.size - 1
+      and fleet.visits[latest].truck == @name
+      and fleet.visits[latest].stay.start <= @free_since
+      and fleet.visits[latest].stay.end <= now
+      and (fleet.visits[latest].has_leave or fleet.visits[latest].stay.end == now)
+  }
+}
+
+spec fn Truck.fits_fillings(self, fleet: Fleet) -> Bool {
+  (if @filling is some(open) {
+    open == fleet.fillings.size - 1
+      and @visit == fleet.fillings[open].visit
+      and fleet.fillings[open].tip is none
+  })
+    and (every index, filling in fleet.fillings {
+      @visit != filling.visit or @filling == index or filling.present.end <= @free_since
+    })
+    and every at, index in @aboard {
+      index == fleet.fillings.size - @aboard.size + at
+        and fleet.truck_of(fleet.fillings[index]) == @name
+        and fleet.fillings[index].tip is none
+        and every tip in fleet.tips {
+          tip.truck != @name or tip.span.start <= fleet.fillings[index].present.start
+        }
+    }
+}
+
+spec fn Truck.fits_tips(self, fleet: Fleet) -> Bool {
+  (every tip in fleet.tips {
+    tip.truck <= @name and (tip.truck != @name or tip.span.end <= @free_since)
+  })
+    and if @unfinished_tip is some(raised) {
+      raised == fleet.tips.size - 1
+        and fleet.tips[raised].truck == @name
+        and fleet.tips[raised].has_start
+        and not fleet.tips[raised].has_end
+        and if fleet.tips[raised].visit is some(visit) {
+          @visit == visit and every later, filling in fleet.fillings {
+            every earlier in 0..later {
+              fleet.fillings[earlier].tip != raised or filling.tip == raised
+            }
+          }
+        }
+    }
+}
