@@ -2,7 +2,8 @@
 // module knows nothing of the excavators.
 part proofs/fleet
 
-import ./logs { Kilograms, TruckRow }
+import ./evidence
+import ./logs { Event, Kilograms, TruckRow }
 import ./span { Span }
 
 // A position that wanders over a zone's edge makes stray rows, for about this long.
@@ -112,19 +113,42 @@ pub spec fn Fleet.ends_before_refilling(self, tip: Size, filling: Int) -> Bool {
   }
 }
 
+pub spec fn Visit.is_shown_by(self, rows: [TruckRow]) -> Bool {
+  evidence.stayed_in(@zone, @truck, @stay, rows)
+    and (not @has_arrival or evidence.arrived_in(@zone, @truck, @stay.start, rows))
+    and (not @has_leave or evidence.left(@zone, @truck, @stay.end, rows))
+}
+
+pub spec fn Fleet.has_arrivals_of(self, rows: [TruckRow]) -> Bool {
+  every row in rows {
+    row.event is not :arrive(_) or any visit in @visits {
+      visit.truck == row.truck
+        and row.is_arrival(visit.zone)
+        and visit.stay.start <= row.time <= visit.stay.end
+    }
+  }
+}
+
 pub fn replay(rows: [TruckRow], min_rise: Kilograms) -> Fleet {
   proved require logs.is_by_truck_and_time(rows)
   claim result.is_orderly()
 
+  // The truck's own rows show each of its stays, and no arrival is left out.
+  claim every visit in result.visits { visit.is_shown_by(rows) }
+  claim result.has_arrivals_of(rows)
+
   var fleet = Fleet {}
-  var truck = Truck(rows.first() else return fleet)
+  if rows.is_empty() { return fleet }
+
+  var truck = Truck(rows, 0, min_rise)
   for at, row in rows {
-    invariant truck.fits(fleet, truck.last_heard)
+    invariant truck.fits(fleet, truck.last_heard) and truck.agrees_with(fleet, at)
+    invariant identical(truck.log, rows) and truck.rows_read == at and truck.min_rise == min_rise
     invariant truck.name == rows[max(at - 1, 0)].truck
       and truck.last_heard == rows[max(at - 1, 0)].time
 
-    if row.truck != truck.name { truck = Truck(row) }
-    truck.apply(row, min_rise, edit fleet)
+    if row.truck != truck.name { truck = Truck(rows, at, min_rise) }
+    truck.apply(row, edit fleet)
   }
 
   fleet
@@ -136,6 +160,9 @@ pub fn is_nearly_empty(payload: Kilograms, full: Kilograms) -> Bool { payload * 
 // What's known of a truck, partway through its log. Its indexes are into the Fleet's lists.
 type Truck {
   name: Text,
+  min_rise: Kilograms,
+  log: ProofOnly<List<TruckRow>>,  // every truck's rows
+  rows_read: ProofOnly<Size>,
   last_heard: Moment,
   free_since: Moment,  // when it arrived, or last got rid of a load
   visit: Size? = none,
@@ -149,9 +176,13 @@ type Truck {
   has_risen: Bool = false,  // since it last got rid of a load
 }
 
-fn Truck.new(first: TruckRow) -> Truck {
+fn Truck.new(rows: [TruckRow], first_row: Size, min_rise: Kilograms) -> Truck {
+  first = rows[first_row]
   Truck {
     name: first.truck,
+    min_rise,
+    log: proof_only(rows),
+    rows_read: proof_only(first_row),
     last_heard: first.time,
     free_since: first.time,
     empty_since: first.time,
@@ -159,10 +190,11 @@ fn Truck.new(first: TruckRow) -> Truck {
   }
 }
 
-fn Truck.apply(edit self, row: TruckRow, min_rise: Kilograms, edit fleet: Fleet) {
-  proved require @fits(fleet, @last_heard) and @last_heard <= row.time
-  claim @fits(fleet, row.time)
-  claim @name == old @name and @last_heard == row.time
+fn Truck.apply(edit self, row: TruckRow, edit fleet: Fleet) {
+  proved require @is_next(row.event, row.time) and @last_heard <= row.time
+  proved require @fits(fleet, @last_heard) and @agrees_with(fleet, @rows_read)
+  claim @last_heard == row.time and @rows_read == old @rows_read + 1
+  claim @fits(fleet, row.time) and @agrees_with(fleet, @rows_read)
 
   now = row.time
   @stay_until(now, edit fleet)
@@ -170,11 +202,11 @@ fn Truck.apply(edit self, row: TruckRow, min_rise: Kilograms, edit fleet: Fleet)
     @unfinished_tip = none
   }
 
-  prove @fits(fleet, now)
+  prove @is_ready_for(row.event, now, fleet)
   match row.event {
     :arrive(zone) => @arrive(zone, now, edit fleet)
     :leave(zone) => @leave(zone, now, edit fleet)
-    :payload(reading) => @weigh(reading, now, min_rise, edit fleet)
+    :payload(reading) => @weigh(reading, now, edit fleet)
     :tip_start(zone) => @start_tip(zone, now, edit fleet)
     :tip_end(zone) => @end_tip(zone, now, edit fleet)
   }
@@ -182,6 +214,7 @@ fn Truck.apply(edit self, row: TruckRow, min_rise: Kilograms, edit fleet: Fleet)
   @heaviest = max(@heaviest, @peak)
   @empty_since = if is_nearly_empty(@peak, @heaviest) { @empty_since else now } else { none }
   @last_heard = now
+  @rows_read = proof_only(@rows_read + 1)
 }
 
 // Returns the visit that the truck hasn't yet left.
@@ -197,8 +230,9 @@ fn Truck.stay_until(self, now: Moment, edit fleet: Fleet) {
 }
 
 fn Truck.arrive(edit self, zone: Str, now: Moment, edit fleet: Fleet) {
-  proved require @fits(fleet, now)
+  proved require @is_ready_for(:arrive(zone), now, fleet)
   claim @fits(fleet, now)
+  claim @agrees_with(fleet, @rows_read + 1)
 
   if @visit is some(visit) and @is_flicker(fleet.visits[visit], zone, now) {
     fleet.visits[visit].has_leave = false
@@ -215,8 +249,9 @@ fn Truck.is_flicker(self, visit: Visit, zone: Str, now: Moment) -> Bool {
 }
 
 fn Truck.leave(edit self, zone: Str, now: Moment, edit fleet: Fleet) {
-  proved require @fits(fleet, now)
+  proved require @is_ready_for(:leave(zone), now, fleet)
   claim @fits(fleet, now)
+  claim @agrees_with(fleet, @rows_read + 1)
 
   if @open_visit(fleet) is some(visit) {
     if fleet.visits[visit].zone == zone {
@@ -256,18 +291,19 @@ fn Truck.add_visit(edit self, zone: Str, now: Moment, has_arrival: Bool, edit fl
   })
 }
 
-fn Truck.weigh(edit self, reading: Kilograms, now: Moment, min_rise: Kilograms, edit fleet: Fleet) {
-  proved require @fits(fleet, now)
+fn Truck.weigh(edit self, reading: Kilograms, now: Moment, edit fleet: Fleet) {
+  proved require @is_ready_for(:payload(reading), now, fleet)
   claim @fits(fleet, now)
+  claim @agrees_with(fleet, @rows_read + 1)
 
   // A raised body gives no true weight.
   if @unfinished_tip is some(tip) and fleet.tips[tip].visit == @open_visit(fleet) { return }
 
   if (reading - @peak).abs() * 4 >= @peak { @steady_since = now }
-  if reading - @peak >= min_rise {
+  if reading - @peak >= @min_rise {
     @add_rise(now, edit fleet)
     @peak = reading
-  } else if @peak - reading >= min_rise and reading < @peak / 2 {
+  } else if @peak - reading >= @min_rise and reading < @peak / 2 {
     @become_empty(now)
     @peak = max(reading, 0)
   }
@@ -304,15 +340,17 @@ fn Truck.become_empty(edit self, now: Moment) {
 }
 
 fn Truck.start_tip(edit self, zone: Text?, now: Moment, edit fleet: Fleet) {
-  proved require @fits(fleet, now)
+  proved require @is_ready_for(:tip_start(zone), now, fleet)
   claim @fits(fleet, now)
+  claim @agrees_with(fleet, @rows_read + 1)
 
   @unfinished_tip = @add_tip(zone, now, has_start: true, edit fleet)
 }
 
 fn Truck.end_tip(edit self, zone: Text?, now: Moment, edit fleet: Fleet) {
-  proved require @fits(fleet, now)
+  proved require @is_ready_for(:tip_end(zone), now, fleet)
   claim @fits(fleet, now)
+  claim @agrees_with(fleet, @rows_read + 1)
 
   tip = @unfinished_tip.take() else @add_tip(zone, now, has_start: false, edit fleet)
   fleet.tips[tip].span.end = now

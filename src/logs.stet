@@ -18,6 +18,10 @@ pub type Event =
 
 pub data TruckRow { truck: Text, time: Moment, event: Event }
 
+pub spec fn TruckRow.is_arrival(self, zone: Str) -> Bool { @event is :arrive(own) and own == zone }
+
+pub spec fn TruckRow.is_leaving(self, zone: Str) -> Bool { @event is :leave(own) and own == zone }
+
 pub data BadLog { line: Int, message: Text }
 
 // Returns the buckets in order of excavator, and then of time.

@@ -58,3 +58,43 @@ spec fn Truck.fits_tips(self, fleet: Fleet) -> Bool {
         }
     }
 }
+
+spec fn Truck.is_next(self, event: Event, now: Moment) -> Bool {
+  logs.is_by_truck_and_time(@log)
+    and @rows_read < @log.size <= 1 << 56
+    and @log[@rows_read].truck == @name
+    and @log[@rows_read].time == now
+    and @log[@rows_read].event == event
+}
+
+spec fn Truck.is_ready_for(self, event: Event, now: Moment, fleet: Fleet) -> Bool {
+  @is_next(event, now) and @fits(fleet, now) and @agrees_with(fleet, @rows_read)
+}
+
+// The fleet is as the first `done` rows of the log show it.
+spec fn Truck.agrees_with(self, fleet: Fleet, done: Int) -> Bool {
+  0 <= done <= @log.size
+    and (every visit in fleet.visits { visit.is_shown_by(@log) })
+    and fleet.has_arrivals_of(@log[..done])
+    and if @visit is some(latest) {
+      latest < fleet.visits.size and can_go_on(fleet.visits[latest], @log, done)
+    }
+}
+
+// No row so far shows the truck gone, unless it's the one that has closed the visit for now.
+spec fn can_go_on(visit: Visit, rows: [TruckRow], done: Int) -> Bool {
+  require 0 <= done <= rows.size
+
+  any entry in 0..done {
+    rows[entry].truck == visit.truck
+      and rows[entry].time == visit.stay.start
+      and (rows[entry].is_arrival(visit.zone) or rows[entry].is_leaving(visit.zone))
+      and every at in entry..done {
+        rows[at].truck == visit.truck
+          and (not evidence.shows_it_gone(visit.zone, at, rows)
+            or (visit.has_leave
+              and rows[at].is_leaving(visit.zone)
+              and rows[at].time == visit.stay.end))
+      }
+  }
+}
