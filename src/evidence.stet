@@ -43,3 +43,52 @@ pub spec fn left(zone: Str, truck: Str, time: Moment, rows: [TruckRow]) -> Bool 
     row.truck == truck and row.is_leaving(zone) and 0s <= row.time - time <= 1m
   }
 }
+
+// The reading is at least `min_rise` above what the truck carried at some earlier point, and above
+// every true reading since.
+pub spec fn is_rise(at: Int, min_rise: Int, rows: [TruckRow]) -> Bool {
+  opaque
+  0 <= at < rows.size and rows[at].event is :payload(reading) and any since in 0..=at {
+    carried_before(since, rows[at].truck, rows) is some(carried)
+      and reading >= carried + min_rise
+      and every between in since..at { is_below(reading, between, rows) }
+  }
+}
+
+// A truck is taken to be empty at the start of its log, and once it tips.
+pub spec fn carried_before(at: Int, truck: Str, rows: [TruckRow]) -> Int? {
+  previous = rows.get(at - 1) else return 0
+  if previous.truck != truck { return 0 }
+  match previous.event {
+    :payload(reading) => reading
+    :tip_start(_) | :tip_end(_) => 0
+    :arrive(_) | :leave(_) => none
+  }
+}
+
+// For five minutes after a tip starts, the body may be raised, and then it gives no true weight.
+pub spec fn is_below(limit: Int, at: Int, rows: [TruckRow]) -> Bool {
+  require 0 <= at < rows.size
+
+  if rows[at].event is :payload(reading) {
+    reading < limit or any tip in rows {
+      tip.truck == rows[at].truck
+        and tip.event is :tip_start(_)
+        and 0s <= rows[at].time - tip.time <= 5m
+    }
+  }
+}
+
+pub spec fn began_tipping(truck: Str, time: Moment, rows: [TruckRow]) -> Bool {
+  opaque
+  any row in rows {
+    row.truck == truck and row.time == time and row.event is :tip_start(_)
+  }
+}
+
+pub spec fn finished_tipping(truck: Str, time: Moment, rows: [TruckRow]) -> Bool {
+  opaque
+  any row in rows {
+    row.truck == truck and row.time == time and row.event is :tip_end(_)
+  }
+}

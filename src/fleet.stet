@@ -40,6 +40,7 @@ pub data Filling {
   zone: Text,
   present: Span,  // while the truck was in the zone, and could take this soil
   rises: List<Moment>,
+  rise_rows: ProofOnly<List<Size>> = proof_only([]),  // where each rise is in the log
   payload_before: Kilograms,
   payload: Kilograms,
   tip: Size? = none,  // the first tip that came while this soil was aboard
@@ -129,6 +130,35 @@ pub spec fn Fleet.has_arrivals_of(self, rows: [TruckRow]) -> Bool {
   }
 }
 
+// Each rise is a row of its own, in which this truck's payload rose.
+pub spec fn Filling.is_shown_by(self, truck: Str, min_rise: Int, rows: [TruckRow]) -> Bool {
+  @rise_rows.size == @rises.size and every index, at in @rise_rows {
+    at < rows.size
+      and rows[at].truck == truck
+      and rows[at].time == @rises[index]
+      and evidence.is_rise(at, min_rise, rows)
+      and (index == 0 or @rise_rows[index - 1] < at)
+  }
+}
+
+pub spec fn Fleet.has_rises_in(self, rows: [TruckRow], min_rise: Int) -> Bool {
+  every filling in @fillings {
+    filling.visit < @visits.size
+      and filling.is_shown_by(@visits[filling.visit].truck, min_rise, rows)
+  }
+}
+
+pub spec fn Tip.is_shown_by(self, rows: [TruckRow]) -> Bool {
+  (@has_start or @has_end)
+    and (not @has_start or evidence.began_tipping(@truck, @span.start, rows))
+    and (not @has_end or evidence.finished_tipping(@truck, @span.end, rows))
+}
+
+pub spec fn Fleet.counts_tips_of(self, rows: [TruckRow]) -> Bool {
+  @tips.count(tip => tip.has_start) == rows.count(row => row.event is :tip_start(_))
+    and @tips.count(tip => tip.has_end) == rows.count(row => row.event is :tip_end(_))
+}
+
 pub fn replay(rows: [TruckRow], min_rise: Kilograms) -> Fleet {
   proved require logs.is_by_truck_and_time(rows)
   claim result.is_orderly()
@@ -136,6 +166,11 @@ pub fn replay(rows: [TruckRow], min_rise: Kilograms) -> Fleet {
   // The truck's own rows show each of its stays, and no arrival is left out.
   claim every visit in result.visits { visit.is_shown_by(rows) }
   claim result.has_arrivals_of(rows)
+
+  // They show each of its rises and tips too, and there are as many starts and ends as were logged.
+  claim result.has_rises_in(rows, min_rise)
+  claim every tip in result.tips { tip.is_shown_by(rows) }
+  claim result.counts_tips_of(rows)
 
   var fleet = Fleet {}
   if rows.is_empty() { return fleet }
@@ -316,7 +351,9 @@ fn Truck.add_rise(edit self, now: Moment, edit fleet: Fleet) {
   @has_risen = true
 
   if @filling is some(filling) {
-    fleet.fillings[filling].rises.push(now)
+    edit open = fleet.fillings[filling]
+    open.rises.push(now)
+    open.rise_rows = proof_only(open.rise_rows + [@rows_read])
   } else if @open_visit(fleet) is some(visit) {
     @filling = fleet.fillings.size
     @aboard.push(fleet.fillings.size)
@@ -325,6 +362,7 @@ fn Truck.add_rise(edit self, now: Moment, edit fleet: Fleet) {
       zone: fleet.visits[visit].zone,
       present: Span { start: @free_since, end: now },
       rises: [now],
+      rise_rows: proof_only([@rows_read]),
       payload_before: @peak,
       payload: @peak,
     })
@@ -345,6 +383,7 @@ fn Truck.start_tip(edit self, zone: Text?, now: Moment, edit fleet: Fleet) {
   claim @agrees_with(fleet, @rows_read + 1)
 
   @unfinished_tip = @add_tip(zone, now, has_start: true, edit fleet)
+  proof tips_in_order(old self, old fleet, fleet, now)
 }
 
 fn Truck.end_tip(edit self, zone: Text?, now: Moment, edit fleet: Fleet) {
@@ -356,6 +395,9 @@ fn Truck.end_tip(edit self, zone: Text?, now: Moment, edit fleet: Fleet) {
   fleet.tips[tip].span.end = now
   fleet.tips[tip].has_end = true
   @become_empty(now)
+  proof {
+    if old @unfinished_tip is none { tips_in_order(old self, old fleet, fleet, now) }
+  }
 }
 
 fn Truck.add_tip(

@@ -39,17 +39,12 @@ test "a filling has the rises, and not the wobbles, and ends at the last reading
     0 arrive Cut; 5 payload 0.4; 30 payload 10; 35 payload 9; 40 payload 10.2; 60 payload 20
     65 payload 19.8; 70 leave Cut; 400 arrive Fill; 410 tip_start; 420 payload 9; 450 tip_end
     """)
-  expect fleet.fillings == [
-    Filling {
-      visit: 0,
-      zone: "Cut",
-      present: between(0, 70),
-      rises: [at(30), at(60)],
-      payload_before: 0,
-      payload: 19_800,
-      tip: 0,
-    },
-  ]
+  expect fleet.fillings.size == 1
+
+  filling = fleet.fillings[0]
+  expect filling.visit == 0 and filling.zone == "Cut" and filling.present == between(0, 70)
+  expect filling.rises == [at(30), at(60)] and filling.tip == 0
+  expect filling.payload_before == 0 and filling.payload == 19_800
   expect fleet.tips.map(tip => (tip.visit, tip.span)) == [(1, between(410, 450))]
 }
 

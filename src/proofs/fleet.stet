@@ -68,14 +68,25 @@ spec fn Truck.is_next(self, event: Event, now: Moment) -> Bool {
 }
 
 spec fn Truck.is_ready_for(self, event: Event, now: Moment, fleet: Fleet) -> Bool {
-  @is_next(event, now) and @fits(fleet, now) and @agrees_with(fleet, @rows_read)
+  @is_next(event, now)
+    and @fits(fleet, now)
+    and @agrees_with(fleet, @rows_read)
+    and if @unfinished_tip is some(raised) { now - fleet.tips[raised].span.start <= 5m }
 }
 
 // The fleet is as the first `done` rows of the log show it.
 spec fn Truck.agrees_with(self, fleet: Fleet, done: Int) -> Bool {
+  opaque
   0 <= done <= @log.size
     and (every visit in fleet.visits { visit.is_shown_by(@log) })
     and fleet.has_arrivals_of(@log[..done])
+    and fleet.has_rises_in(@log, @min_rise)
+    and (every filling in fleet.fillings {
+      every at in filling.rise_rows { at < done }
+    })
+    and @has_peak_of(done)
+    and (every tip in fleet.tips { tip.is_shown_by(@log) })
+    and fleet.counts_tips_of(@log[..done])
     and if @visit is some(latest) {
       latest < fleet.visits.size and can_go_on(fleet.visits[latest], @log, done)
     }
@@ -96,5 +107,60 @@ spec fn can_go_on(visit: Visit, rows: [TruckRow], done: Int) -> Bool {
               and rows[at].is_leaving(visit.zone)
               and rows[at].time == visit.stay.end))
       }
+  }
+}
+
+// The next reading that's `min_rise` above the peak will be a rise.
+spec fn Truck.has_peak_of(self, done: Int) -> Bool {
+  require 0 <= done <= @log.size
+
+  any since in 0..=done {
+    evidence.carried_before(since, @name, @log) is some(carried)
+      and carried <= @peak
+      and every at in since..done { evidence.is_below(@peak + @min_rise, at, @log) }
+  }
+}
+
+// A new tip takes the fillings that are aboard, and they're the truck's latest.
+proof fn tips_in_order(truck: Truck, before: Fleet, after: Fleet, now: Moment) {
+  require truck.fits(before, now) and identical(after.visits, before.visits)
+  require after.tips.size == before.tips.size + 1 and every index, tip in after.tips {
+    if index < before.tips.size {
+      tip == before.tips[index]
+    } else {
+      tip.truck == truck.name and tip.span.start == now
+    }
+  }
+
+  require after.fillings.size == before.fillings.size and every index, filling in after.fillings {
+    filling.visit == before.fillings[index].visit
+      and filling.present == before.fillings[index].present
+      and if truck.aboard.has(index) {
+        filling.tip == before.tips.size
+      } else {
+        filling.tip == before.fillings[index].tip
+      }
+  }
+
+  claim after.has_orderly_tips()
+  claim every index, filling in after.fillings {
+    (filling.tip == before.tips.size) == (index >= after.fillings.size - truck.aboard.size)
+  }
+
+  first = before.fillings.size - truck.aboard.size
+  prove every index in 0..before.fillings.size { truck.aboard.has(index) == (index >= first) } by {
+    prove index < first or truck.aboard[index - first] == index
+  }
+
+  prove every index, filling in after.fillings {
+    if filling.tip is some(tip) { after.is_next_tip(tip, filling) }
+  } by {
+    cases index < first
+  }
+
+  prove every index, filling in after.fillings {
+    if filling.tip is some(tip) { after.ends_before_refilling(tip, index) }
+  } by {
+    cases index < first
   }
 }
