@@ -28,9 +28,25 @@ pub data Cycle {
 
 pub fn Cycle.is_loading_unclear(self) -> Bool { @timeline.unclear.has(:load) }
 
+pub spec fn Cycle.reports(self, load: Load, buckets: [Bucket], fleet: Fleet) -> Bool {
+  fleet.fillings.get(load.filling) is some(filling)
+    and fleet.truck_of(filling) == @truck
+    and @origin == filling.zone
+    and @payload == filling.payload
+    and @fate == load.fate
+    and @bucket_count == load.buckets.size
+    and every bucket in load.buckets { buckets.get(bucket)?.excavator == @excavator }
+}
+
 // `buckets` are in order of excavator, and then of time.
 pub fn rebuild(buckets: [Bucket], fleet: Fleet, tolerances: Tolerances) -> List<Cycle> {
   proved require fleet.is_orderly()
+
+  // There's one cycle for each load, so all that's claimed of the loads holds for what's reported.
+  claim if loads.follow(buckets, fleet.fillings, tolerances.max_lag) returns followed {
+    result.size == followed.size
+      and every index, cycle in result { cycle.reports(followed[index], buckets, fleet) }
+  }
 
   // A truck's cycles don't overlap, so one's queue is never another's travel or loading.
   claim every later, cycle in result {
@@ -44,6 +60,8 @@ pub fn rebuild(buckets: [Bucket], fleet: Fleet, tolerances: Tolerances) -> List<
   unlogged = unlogged_buckets(followed, fleet.fillings, buckets, tolerances.max_lag)
   var cycles = List<Cycle>()
   for index, load in followed {
+    invariant cycles.size == index
+      and every at, cycle in cycles { cycle.reports(followed[at], buckets, fleet) }
     invariant cycles.size == index and every at, cycle in cycles {
       cycle.truck == fleet.truck_of(fleet.fillings[followed[at].filling])
         and cycle.timeline.starts_from(fleet.fillings[followed[at].filling].present.start)

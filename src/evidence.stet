@@ -1,7 +1,26 @@
 // What a truck's own rows show, for claims to be made against. None of this is built, and it calls
 // nothing that replays the rows. Its limits come from NOTES.md.
-import ./logs { TruckRow }
+import ./logs { Bucket, TruckRow }
 import ./span { Span }
+
+// The truck was in the bucket's zone as it was emptied, and got heavier at about that time.
+pub spec fn was_alongside(
+  truck: Str,
+  bucket: Bucket,
+  rows: [TruckRow],
+  min_rise: Int,
+  max_lag: Duration,
+) -> Bool {
+  (any stay: Span {
+    stay.start <= bucket.time <= stay.end and stayed_in(bucket.zone, truck, stay, rows)
+  })
+    and any at, row in rows {
+      row.truck == truck
+        and is_rise(at, min_rise, rows)
+        and row.time - bucket.time <= max_lag
+        and bucket.time - row.time <= max_lag
+    }
+}
 
 // The truck has a row for the zone as the span starts, and no row shows it gone before the end.
 pub spec fn stayed_in(zone: Str, truck: Str, span: Span, rows: [TruckRow]) -> Bool {

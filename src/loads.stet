@@ -1,6 +1,7 @@
 // Makes a load of each filling that got buckets, and follows it to its tip.
+import ./evidence
 import ./fleet { Filling, Fleet }
-import ./logs { Bucket }
+import ./logs { Bucket, Kilograms, TruckRow }
 import ./matching { have_own_rises, matches_most, was_alongside }
 
 pub type Fate =
@@ -94,6 +95,26 @@ pub fn follow(buckets: [Bucket], fillings: [Filling], max_lag: Duration) -> List
   }
 
   loads
+}
+
+// Soil counts as hauled only if the truck's own rows show that it was alongside.
+pub proof fn hauled_soil_had_a_truck(
+  buckets: [Bucket],
+  rows: [TruckRow],
+  min_rise: Kilograms,
+  max_lag: Duration,
+) {
+  require logs.is_by_truck_and_time(rows)
+  claim if fleet.replay(rows, min_rise) returns site {
+    if follow(buckets, site.fillings, max_lag) returns loads {
+      every load in loads {
+        truck = site.visits[site.fillings[load.filling].visit].truck
+        every bucket in load.buckets {
+          evidence.was_alongside(truck, buckets[bucket], rows, min_rise, max_lag)
+        }
+      }
+    }
+  }
 }
 
 // Returns the zone where a tip left a load, or none if the logs don't say. A truck that seems to
