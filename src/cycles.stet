@@ -38,6 +38,14 @@ pub spec fn Cycle.reports(self, load: Load, buckets: [Bucket], fleet: Fleet) -> 
     and every bucket in load.buckets { buckets.get(bucket)?.excavator == @excavator }
 }
 
+pub spec fn have_own_tips(cycles: [Cycle], tip_count: Int) -> Bool {
+  every later, cycle in cycles {
+    if cycle.fate is :tipped(tip) {
+      tip < tip_count and every earlier in 0..later { cycles[earlier].fate != cycle.fate }
+    }
+  }
+}
+
 // `buckets` are in order of excavator, and then of time.
 pub fn rebuild(buckets: [Bucket], fleet: Fleet, tolerances: Tolerances) -> List<Cycle> {
   proved require fleet.is_orderly()
@@ -47,6 +55,8 @@ pub fn rebuild(buckets: [Bucket], fleet: Fleet, tolerances: Tolerances) -> List<
     result.size == followed.size
       and every index, cycle in result { cycle.reports(followed[index], buckets, fleet) }
   }
+
+  claim have_own_tips(result, fleet.tips.size)
 
   // A truck's cycles don't overlap, so one's queue is never another's travel or loading.
   claim every later, cycle in result {

@@ -1,8 +1,10 @@
 // Writes the report that an estimator reads.
+part proofs/report
+
 import printf
 import unicode
 import ./breaks { Breaks }
-import ./cycles { Cycle }
+import ./cycles { Cycle, have_own_tips }
 import ./fleet { Fleet }
 import ./logs { Bucket }
 import ./routes { Route }
@@ -18,6 +20,8 @@ pub fn write(
   off_shift: Duration,
   clock: SiteClock,
 ) -> Text {
+  proved require have_own_tips(cycles, fleet.tips.size)
+
   // Each route that's written sums up its own tipped loads, with these breaks left out.
   claim before route_section(route) {
     route.sums_up(cycles.filter(cycle => route.has_load(cycle)), breaks, off_shift)
@@ -32,8 +36,21 @@ pub fn write(
   sections.join("\n")
 }
 
+spec fn delivered_by(tip: Int, cycles: [Cycle]) -> Int {
+  cycles.first_where(cycle => cycle.fate is :tipped(own) and own == tip)?.payload else 0
+}
+
 // Accounts for every bucket, load and tip, so that a reader can see how much the rates rest on.
 fn totals(bucket_count: Size, tip_count: Size, cycles: [Cycle], breaks: Breaks) -> Text {
+  proved require have_own_tips(cycles, tip_count)
+
+  // The tonnes delivered count each tip once, with one load's payload or with nothing.
+  claim before logs.tonnes(kilograms) {
+    kilograms == range_list(0, tip_count).sum(tip => delivered_by(tip, cycles))
+  }
+
+  proof sum_by_tip(cycles, tip_count)
+
   loaded = cycles.sum(cycle => cycle.bucket_count)
   tipped = cycles.filter(cycle => cycle.fate is :tipped(_))
   counts: List<(Str, Int)> = [
