@@ -1,9 +1,11 @@
 // Works out each load's timeline, from joining the queue until the truck is back for another.
+part proofs/cycles
+
 import ./fleet { Filling, Fleet, Visit, is_nearly_empty }
 import ./loads { Fate, Load }
 import ./logs { Bucket, Kilograms }
 import ./span { Span }
-import ./timeline { Phase, Timeline }
+import ./timeline { Phase, Stretch, Timeline }
 
 // A scale can take this long to show the true weight after loading or tipping.
 const scale_settling = 1m
@@ -46,14 +48,64 @@ pub spec fn have_own_tips(cycles: [Cycle], tip_count: Int) -> Bool {
   }
 }
 
-// `buckets` are in order of excavator, and then of time.
+// The excavator emptied no bucket during the span, apart from those in `own`.
+pub spec fn has_no_other_work(span: Span, excavator: Str, own: [Size], buckets: [Bucket]) -> Bool {
+  opaque
+  every index, bucket in buckets {
+    if bucket.excavator == excavator and span.start < bucket.time < span.end { own.has(index) }
+  }
+}
+
+// The truck arrived nowhere during the span, and wasn't in any zone that it was logged as leaving.
+pub spec fn is_on_the_road(span: Span, truck: Str, fleet: Fleet) -> Bool {
+  opaque
+  every visit in fleet.visits {
+    if visit.truck == truck {
+      span.end <= visit.stay.start
+        or (visit.stay.start <= span.start
+          and (not visit.has_leave or visit.stay.end <= span.start))
+    }
+  }
+}
+
+// None of the waiting that the logs show is in a reusable time.
+pub spec fn keeps_waits_out(
+  timeline: Timeline,
+  load: Load,
+  buckets: [Bucket],
+  fleet: Fleet,
+) -> Bool {
+  require load.buckets.size > 0 and load.buckets[0] < buckets.size
+  require load.filling < fleet.fillings.size
+    and fleet.fillings[load.filling].visit < fleet.visits.size
+
+  excavator = buckets[load.buckets[0]].excavator
+  truck = fleet.visits[fleet.fillings[load.filling].visit].truck
+  every stretch in timeline.stretches {
+    match stretch.phase {
+      :spot => has_no_other_work(stretch.span, excavator, [], buckets)
+      :load => timeline.unclear.has(:load)
+        or has_no_other_work(stretch.span, excavator, load.buckets, buckets)
+      :haul | :return_trip => is_on_the_road(stretch.span, truck, fleet)
+      :tip => load.fate is :tipped(tip) and fleet.tips.get(tip)?.span == stretch.span
+      :load_queue | :tip_queue | :other_stops => true
+    }
+  }
+}
+
 pub fn rebuild(buckets: [Bucket], fleet: Fleet, tolerances: Tolerances) -> List<Cycle> {
-  proved require fleet.is_orderly()
+  proved require fleet.is_orderly() and logs.is_by_excavator_and_time(buckets)
 
   // There's one cycle for each load, so all that's claimed of the loads holds for what's reported.
   claim if loads.follow(buckets, fleet.fillings, tolerances.max_lag) returns followed {
     result.size == followed.size
       and every index, cycle in result { cycle.reports(followed[index], buckets, fleet) }
+  }
+
+  claim if loads.follow(buckets, fleet.fillings, tolerances.max_lag) returns followed {
+    result.size == followed.size and every index, cycle in result {
+      keeps_waits_out(cycle.timeline, followed[index], buckets, fleet)
+    }
   }
 
   claim have_own_tips(result, fleet.tips.size)
@@ -78,6 +130,10 @@ pub fn rebuild(buckets: [Bucket], fleet: Fleet, tolerances: Tolerances) -> List<
         and ends_before_next(cycle.timeline.end, at, followed, fleet)
     }
 
+    invariant every at, cycle in cycles {
+      keeps_waits_out(cycle.timeline, followed[at], buckets, fleet)
+    }
+
     filling = fleet.fillings[load.filling]
     var timeline = time_loading(load, filling, buckets, tolerances)
 
@@ -95,14 +151,17 @@ pub fn rebuild(buckets: [Bucket], fleet: Fleet, tolerances: Tolerances) -> List<
 
     prove timeline.starts_from(filling.present.start)
       and ends_before_next(timeline.end, index, followed, fleet)
+    prove keeps_waits_out(timeline, load, buckets, fleet)
     if load.fate is :tipped(tip)
         and fleet.tips[tip].visit is some(visit)
         and visit > filling.visit {
       add_delivery(edit timeline, fleet, filling, tip, tolerances.max_lag)
+      prove keeps_waits_out(timeline, load, buckets, fleet)
       prove ends_before_next(timeline.end, index, followed, fleet)
 
       next_load = followed.get(index + 1).map(next => fleet.fillings[next.filling].visit)
       add_return(edit timeline, fleet, filling.zone, tip, next_load)
+      prove keeps_waits_out(timeline, load, buckets, fleet)
       prove ends_before_next(timeline.end, index, followed, fleet)
     }
 
@@ -138,8 +197,27 @@ fn time_loading(
   buckets: [Bucket],
   tolerances: Tolerances,
 ) -> Timeline {
+  proved require logs.is_by_excavator_and_time(buckets) and load.buckets.size > 0
+  proved require every index in load.buckets { index < buckets.size }
+  proved require every i in 1..load.buckets.size { load.buckets[i - 1] < load.buckets[i] }
+  proved require every index in load.buckets {
+    buckets[index].excavator == buckets[load.buckets[0]].excavator
+  }
+
+  claim every stretch in result.stretches {
+    excavator = buckets[load.buckets[0]].excavator
+    match stretch.phase {
+      :spot => has_no_other_work(stretch.span, excavator, [], buckets)
+      :load => result.unclear.has(:load)
+        or has_no_other_work(stretch.span, excavator, load.buckets, buckets)
+      else => stretch.phase is :load_queue
+    }
+  }
+
   claim result.starts_from(filling.present.start)
   claim any bucket in load.buckets { bucket < buckets.size and result.end == buckets[bucket].time }
+
+  proof has_no_gaps(load.buckets)
 
   first_index = load.buckets[0]
   first = buckets[first_index]
@@ -231,6 +309,18 @@ fn add_delivery(
   tip_index: Size,
   max_lag: Duration,
 ) {
+  proved require fleet.is_orderly()
+    and fleet.is_next_tip(tip_index, filling)
+    and filling.visit < fleet.visits.size
+  proved require fleet.visits[filling.visit].stay.start <= timeline.end
+  claim every stretch in timeline.stretches[(old timeline).stretches.size..] {
+    match stretch.phase {
+      :haul => is_on_the_road(stretch.span, fleet.tips[tip_index].truck, fleet)
+      :tip => stretch.span == fleet.tips[tip_index].span
+      else => stretch.phase is :tip_queue | :other_stops
+    }
+  }
+
   claim timeline.continues(old timeline)
   claim tip_index < fleet.tips.size and timeline.end == fleet.tips[tip_index].span.end
 
@@ -243,6 +333,7 @@ fn add_delivery(
   arrival = first_visit_to(fleet.visits[tip_visit].zone, route) else panic("the route ends there")
   is_loading_end_known = filling.rises.all(rise => rise <= loaded_by)
   add_trip(edit timeline, :haul, route[..=arrival], is_loading_end_known)
+  proof legs_are_on_the_road(route[..=arrival], filling.visit, fleet.tips[tip_index].truck, fleet)
 
   // If the truck came back to its loading zone, or its payload changed on the road, it may have
   // tipped meanwhile with those rows lost.
@@ -265,6 +356,13 @@ fn add_return(
   tip_index: Size,
   next_load: Size?,
 ) {
+  proved require fleet.is_orderly() and tip_index < fleet.tips.size
+  claim every stretch in timeline.stretches[(old timeline).stretches.size..] {
+    stretch.phase is :other_stops
+      or (stretch.phase is :return_trip
+        and is_on_the_road(stretch.span, fleet.tips[tip_index].truck, fleet))
+  }
+
   claim timeline.continues(old timeline)
 
   // It ends at an arrival after the tip's visit, and no later than the visit of the next load.
@@ -296,6 +394,7 @@ fn add_return(
 
   timeline.add(:other_stops, tip.span.end)
   add_trip(edit timeline, :return_trip, route, tip.has_end)
+  proof legs_are_on_the_road(route, tip_visit, fleet.tips[tip_index].truck, fleet)
 }
 
 // The route's first visit is where the trip starts, so it isn't searched.
@@ -306,6 +405,7 @@ fn first_visit_to(zone: Str, route: [Visit]) -> Size? {
 spec fn is_leg(span: Span, route: [Visit]) -> Bool {
   any leg in 1..route.size {
     span.end == route[leg].stay.start
+      and route[leg - 1].stay.start <= span.start
       and (route[leg - 1].stay.end <= span.start or not route[leg - 1].has_leave)
   }
 }
@@ -314,6 +414,10 @@ spec fn is_leg(span: Span, route: [Visit]) -> Bool {
 // no `leave` row, a truck sets off when its work ends, and a stop on the way has no known length.
 fn add_trip(edit timeline: Timeline, phase: Phase, route: [Visit], is_work_end_known: Bool) {
   require phase is :haul | :return_trip
+  proved require route.size > 0 and route[0].stay.start <= timeline.end
+  claim every stretch in timeline.stretches[(old timeline).stretches.size..] {
+    stretch.phase == phase or stretch.phase is :other_stops
+  }
 
   claim timeline.continues(old timeline)
   claim route.size < 2 or timeline.end == route[route.size - 1].stay.start

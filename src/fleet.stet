@@ -86,11 +86,18 @@ pub spec fn Fleet.has_orderly_fillings(self) -> Bool {
 }
 
 pub spec fn Fleet.has_orderly_tips(self) -> Bool {
-  every index, filling in @fillings {
-    if filling.tip is some(tip) {
-      @is_next_tip(tip, filling) and @ends_before_refilling(tip, index)
+  (every tip in @tips {
+    if tip.visit is some(visit) {
+      visit < @visits.size
+        and @visits[visit].truck == tip.truck
+        and @visits[visit].stay.start <= tip.span.start
     }
-  }
+  })
+    and every index, filling in @fillings {
+      if filling.tip is some(tip) {
+        @is_next_tip(tip, filling) and @ends_before_refilling(tip, index)
+      }
+    }
 }
 
 // The tip is the same truck's first since it was filled.

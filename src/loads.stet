@@ -29,6 +29,10 @@ pub fn follow(buckets: [Bucket], fillings: [Filling], max_lag: Duration) -> List
     }
   }
 
+  claim every load in result {
+    every i in 1..load.buckets.size { load.buckets[i - 1] < load.buckets[i] }
+  }
+
   // One rise accounts for only one bucket, which keeps soil that's cast aside out of a load.
   claim every load in result {
     have_own_rises(load.buckets, load.filling, buckets, fillings, max_lag)

@@ -24,8 +24,18 @@ pub spec fn TruckRow.is_leaving(self, zone: Str) -> Bool { @event is :leave(own)
 
 pub data BadLog { line: Int, message: Text }
 
-// Returns the buckets in order of excavator, and then of time.
+pub spec fn is_by_excavator_and_time(buckets: [Bucket]) -> Bool {
+  every later, bucket in buckets {
+    every earlier in 0..later {
+      buckets[earlier].excavator <= bucket.excavator
+        and (buckets[earlier].excavator != bucket.excavator or buckets[earlier].time <= bucket.time)
+    }
+  }
+}
+
 pub fn read_buckets(text: Str, edit clock: SiteClock) -> List<Bucket> {
+  claim if succeeds { is_by_excavator_and_time(result) }
+
   var buckets = Set<Bucket>()
   each_row(text, ["time", "excavator", "zone"], row => {
     buckets.add(Bucket {

@@ -42,6 +42,7 @@ pub spec fn Timeline.starts_from(self, start: Moment) -> Bool {
 // This is `before`, with perhaps more stretches added after its end.
 pub spec fn Timeline.continues(self, before: Timeline) -> Bool {
   before.end <= @end
+    and (every phase in before.unclear { @unclear.has(phase) })
     and before.stretches.size <= @stretches.size
     and every index, stretch in @stretches {
       if index < before.stretches.size {

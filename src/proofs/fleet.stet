@@ -128,7 +128,9 @@ proof fn tips_in_order(truck: Truck, before: Fleet, after: Fleet, now: Moment) {
     if index < before.tips.size {
       tip == before.tips[index]
     } else {
-      tip.truck == truck.name and tip.span.start == now
+      tip.truck == truck.name
+        and tip.span.start == now
+        and (tip.visit is none or tip.visit == truck.visit)
     }
   }
 
