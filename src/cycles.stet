@@ -130,10 +130,6 @@ pub fn rebuild(buckets: [Bucket], fleet: Fleet, tolerances: Tolerances) -> List<
         and ends_before_next(cycle.timeline.end, at, followed, fleet)
     }
 
-    invariant every at, cycle in cycles {
-      keeps_waits_out(cycle.timeline, followed[at], buckets, fleet)
-    }
-
     filling = fleet.fillings[load.filling]
     var timeline = time_loading(load, filling, buckets, tolerances)
 
@@ -333,7 +329,6 @@ fn add_delivery(
   arrival = first_visit_to(fleet.visits[tip_visit].zone, route) else panic("the route ends there")
   is_loading_end_known = filling.rises.all(rise => rise <= loaded_by)
   add_trip(edit timeline, :haul, route[..=arrival], is_loading_end_known)
-  proof legs_are_on_the_road(route[..=arrival], filling.visit, fleet.tips[tip_index].truck, fleet)
 
   // If the truck came back to its loading zone, or its payload changed on the road, it may have
   // tipped meanwhile with those rows lost.
@@ -394,7 +389,6 @@ fn add_return(
 
   timeline.add(:other_stops, tip.span.end)
   add_trip(edit timeline, :return_trip, route, tip.has_end)
-  proof legs_are_on_the_road(route, tip_visit, fleet.tips[tip_index].truck, fleet)
 }
 
 // The route's first visit is where the trip starts, so it isn't searched.

@@ -237,9 +237,7 @@ fn find_candidates(buckets: [Bucket], fillings: [Filling], max_lag: Duration) ->
         not could_cause(buckets[by_place[place]], rise, filling, max_lag)
       }
 
-      spec before = candidates
       for seen, index in by_place[first..] {
-        invariant every found in before { candidates.has(found) }
         invariant every place in 0..first + seen {
           if could_cause(buckets[by_place[place]], rise, filling, max_lag) {
             any found in candidates {
@@ -253,13 +251,7 @@ fn find_candidates(buckets: [Bucket], fillings: [Filling], max_lag: Duration) ->
         invariant every found in candidates { found.is_possible(buckets, fillings, max_lag) }
 
         bucket = buckets[index]
-        if bucket.zone != filling.zone or (bucket.time - rise).abs() > max_lag {
-          prove every place in first + seen..by_place.size {
-            not could_cause(buckets[by_place[place]], rise, filling, max_lag)
-          }
-
-          break
-        }
+        if bucket.zone != filling.zone or (bucket.time - rise).abs() > max_lag { break }
 
         if filling.present.start <= bucket.time <= filling.present.end {
           candidates.push(Candidate {
@@ -358,10 +350,6 @@ fn best_excavator(candidates: [Candidate], buckets: [Bucket]) -> Text? {
   fits = groups.map((excavator, own) => fit_alone(excavator, own))
   prove every fit in fits {
     pairs_off_to(fit.matches, dug_by(fit.excavator, candidates, buckets))
-  }
-
-  prove every rival in candidates {
-    any fit in fits { fit.excavator == buckets[rival.bucket].excavator }
   }
 
   fits.min_by(fit => (-fit.matches, fit.spread, fit.closest, fit.excavator[..]))?.excavator

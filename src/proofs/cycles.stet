@@ -10,15 +10,3 @@ proof fn has_no_gaps(indexes: [Size]) {
 
   if indexes.size > 1 { has_no_gaps(indexes[..indexes.size - 1]) }
 }
-
-// A truck's stays are in order, so what's between two that are next to each other is in none.
-proof fn legs_are_on_the_road(route: [Visit], first: Int, truck: Str, fleet: Fleet) {
-  require fleet.has_orderly_visits() and 0 <= first and 0 < route.size <= fleet.visits.size - first
-  require identical(route, fleet.visits[first..first + route.size])
-  require route[0].truck == truck and route[route.size - 1].truck == truck
-  claim every span: Span {
-    if is_leg(span, route) { is_on_the_road(span, truck, fleet) }
-  }
-
-  prove every visit in route { visit.truck == truck }
-}

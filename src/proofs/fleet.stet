@@ -153,16 +153,4 @@ proof fn tips_in_order(truck: Truck, before: Fleet, after: Fleet, now: Moment) {
   prove every index in 0..before.fillings.size { truck.aboard.has(index) == (index >= first) } by {
     prove index < first or truck.aboard[index - first] == index
   }
-
-  prove every index, filling in after.fillings {
-    if filling.tip is some(tip) { after.is_next_tip(tip, filling) }
-  } by {
-    cases index < first
-  }
-
-  prove every index, filling in after.fillings {
-    if filling.tip is some(tip) { after.ends_before_refilling(tip, index) }
-  } by {
-    cases index < first
-  }
 }

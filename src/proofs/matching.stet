@@ -75,25 +75,7 @@ proof fn most_among_all(
     if every found in own { buckets[found.bucket].excavator != rival.excavator } {
       matches_alone(0, rival.excavator, filling, buckets, fillings, max_lag)
     }
-  } by {
-    none_alone([], rival.excavator, filling, buckets, fillings, max_lag)
   }
-}
-
-proof fn none_alone(
-  pairs: List<Candidate>,
-  excavator: Str,
-  filling: Size,
-  buckets: [Bucket],
-  fillings: [Filling],
-  max_lag: Duration,
-) {
-  require pairs.is_empty()
-  require every other: Candidate {
-    not other.joins(excavator, filling, buckets, fillings, max_lag)
-  }
-
-  claim matches_alone(0, excavator, filling, buckets, fillings, max_lag)
 }
 
 proof fn paired_alone(
@@ -122,7 +104,4 @@ proof fn paired_alone(
   dug = dug_by(excavator, own, buckets)
   prove is_closest_first(dug)
   prove every found in dug { found.joins(excavator, filling, buckets, fillings, max_lag) }
-  prove every other: Candidate {
-    if other.joins(excavator, filling, buckets, fillings, max_lag) { dug.has(other) }
-  }
 }

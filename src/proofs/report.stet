@@ -11,7 +11,10 @@ proof fn sum_by_tip(cycles: [Cycle], tip_count: Size) {
     rest = cycles[..cycles.size - 1]
     sum_by_tip(rest, tip_count)
     if last.fate is :tipped(own) {
+      // The last cycle's tip had delivered nothing so far.
       prove delivered_by(own, rest) == 0 and delivered_by(own, cycles) == last.payload
+
+      // No other tip is changed by it.
       prove every tip in tips {
         tip == own or delivered_by(tip, cycles) == delivered_by(tip, rest)
       }
