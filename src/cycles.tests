@@ -87,6 +87,7 @@ test "raising the body again isn't part of the return" {
 test "a phase whose start or end was lost isn't timed" {
   expect trip("400 arrive Fill; 420 tip_start; 700 arrive Cut") == "310 20 - - -"
   expect trip("400 arrive Fill; 470 tip_end; 700 arrive Cut") == "310 - - 230 0"
+  expect trip("380 leave Fill; {tipped}; 700 arrive Cut") == "- - 50 230 -"
   expect trip("420 tip_start Fill; 470 tip_end; 700 arrive Cut") == "- - - - -"
   expect phases([30, 60], ["{loaded}; {tipped}; 700 arrive Cut"]) == ["- - - - 20 50 230 -"]
 }

@@ -103,6 +103,15 @@ test "--loads lists each load, and leaves an untimed phase blank" with scenarios
   })
 }
 
+test "--loads gives no time to a phase that runs into a break or spans shifts" with scenarios {
+  with_tool(() => {
+    write_file("lunch", "start,end\n2027-01-08 07:03:00,2027-01-08 07:04:00\n")
+    options = each("--breaks lunch", "--off-shift 299s")
+    expect printed("b t --loads {options}")[1]
+      == "2027-01-08 07:00:00,T1,EX1,Cut,Fill,tipped,3,30,0,30,60,,120,60,270,10"
+  })
+}
+
 test "each tolerance can be set" with scenarios {
   with_tool(() => {
     expect printed("b t --max-lag 1s").has("Buckets into trucks 0")
@@ -178,6 +187,29 @@ fn write_logs(buckets: [Bucket], scripts: [Str]) {
 
   write_file("b", bucket_rows)
   write_file("t", truck_rows)
+}
+
+test "the totals account for every load and tip, but count only delivered tonnes" with scenarios {
+  with_tool(() => {
+    write_logs(dig("EX1", "Cut", [30, 130, 230, 900]) + dig("EX2", "Pit", [330]), [
+      "0 arrive Cut; 30 payload 20; 300 arrive Pit; 330 payload 30; 600 arrive Fill; 610 tip_start",
+      "100 arrive Cut; 130 payload 7",
+      "200 arrive Cut; 230 payload 8",
+      "0 payload 40; 100 arrive Fill; 110 tip_start; 500 tip_start; 900 tip_start",
+    ])
+    expect printed("b t")[..10] == [
+      "TOTALS",
+      "Buckets into trucks 4",
+      "Buckets with no truck (not hauling) 1",
+      "Loads tipped 1",
+      "Loads with no tip logged 2",
+      "Part loads, topped up later 1",
+      "Tips with no load (not hauling) 3",
+      "Loads whose loading was unclear 4",
+      "Scheduled breaks given 0",
+      "Tonnes delivered 30.0",
+    ]
+  })
 }
 
 const two_excavators_report: Str = embed "golden/two_excavators.txt"

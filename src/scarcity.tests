@@ -58,6 +58,17 @@ test "an empty truck that gives up on a stopped excavator was queuing, but a loa
   expect periods([30, 60, 1000], [first, "0 payload 30; {wait}"])[0].scarce() == :trucks
 }
 
+test "a truck that stands for longer than a shift's gap is parked, and not queuing" {
+  (stood, queuing) = each((7200, 7200s), (7201, 0s))
+  end = 100 + stood
+  script = each(
+    "100 arrive Cut; {end} leave Cut",
+    "100 arrive Cut; {end} payload 15; {end + 30} payload 30",
+  )
+  found = periods([50, 4000, end, end + 30], [script])
+  expect found.sum(period => period.with_queue.seconds()) == queuing.seconds()
+}
+
 test "hours are joined until the verdict changes or the shift ends" {
   found = periods([600, 4000, 7200, 9000, 50_000, 50_100], ["7200 arrive Cut; 9000 leave Cut"])
   expect found.map(period => (period.span, period.scarce())) == [
