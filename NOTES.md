@@ -2,6 +2,7 @@
 
 ## Open questions
 - **Should a truck that loses all its buckets fall back on an excavator that matches equally many rises?** It doesn't, since the tie rule names one excavator. When two trucks tie toward the same buckets, one gets no load and its tonnes aren't delivered. On made-up logs with two or three excavators in a zone, that's 0.1% of the loads with a reading after each bucket, but 5% with one reading for each load.
+- **Should loading be unclear when another truck's rise could claim the same bucket?** It isn't. In a shared zone, a lost row can leave the neighbor with the most matches, so rule 7 gives it the load, and a wait shorter than `--max-pause` can then count as work, against rule 4. Marking such loads would catch some of that, but would also cost samples and verdicts.
 
 ## Rules that must always hold
 1. Each bucket goes to at most one truck, and only to one that was alongside.
@@ -12,6 +13,8 @@
 6. When the logs show that a row is missing, the times that depend on it are left out, and not guessed.
 7. A load is never credited to one excavator when another matches more of its rises.
 8. No scarcity verdict is given where half or more of the loading was unclear.
+9. One rise in a payload accounts for only one bucket.
+10. One truck's cycles don't overlap.
 
 ## Other rules
 Reading
@@ -31,7 +34,7 @@ Loads
 
 Timing
 - Loading is unclear, and its queue, spot and load aren't timed, if the truck came part full, there was only one bucket, the excavator paused or put a bucket elsewhere, or a rise has no bucket.
-- If a truck is loaded again in one stay, an arrival was probably lost, so that load's queue and spot aren't timed.
+- If a truck is loaded again in one stay, an arrival was probably lost, so that load's queue and spot aren't timed. Scarcity still counts it as there from when it emptied.
 - If the first bucket takes longer than `--max-pause` to come, the whole wait is queuing.
 - A trip through another zone is timed only if both arriving there and leaving were logged.
 - A haul isn't timed if the truck came back to its loading zone, or its payload changed by a quarter on the road. A return isn't timed if the truck carried or tipped anything on the way.

@@ -102,6 +102,7 @@ pub fn rebuild(buckets: [Bucket], fleet: Fleet, tolerances: Tolerances) -> List<
       and every index, cycle in result { cycle.reports(followed[index], buckets, fleet) }
   }
 
+  // Queuing is kept out of every finished cycle's reusable times.
   claim if loads.follow(buckets, fleet.fillings, tolerances.max_lag) returns followed {
     result.size == followed.size and every index, cycle in result {
       keeps_waits_out(cycle.timeline, followed[index], buckets, fleet)
