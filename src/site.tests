@@ -310,6 +310,27 @@ test "when rows are lost, no real queuing or break gets into a reusable time" (
   plan: Plan,
   loses_buckets: Bool,
 ) {
+  _ = waits_counted_as_work(plan, loses_buckets)
+}
+
+test "a load that a lost bucket gives to the neighbor can count a short wait as work" {
+  plan = Plan {
+    seed: 5,
+    layout: :together,
+    trucks: 5,
+    logs_leaving: true,
+    weighs_on_road: false,
+    has_lunch: false,
+    casts_aside: true,
+    has_gate: false,
+    stalls: true,
+  }
+
+  expect waits_counted_as_work(plan, loses_buckets: true) == [6s]
+}
+
+// Loses some rows, and checks that the only such waits are those that README.md's limits allow.
+fn waits_counted_as_work(plan: Plan, loses_buckets: Bool) -> List<Duration> {
   var site = run_site(plan)
   var rng = random.new(plan.seed)
   if loses_buckets {
@@ -320,6 +341,8 @@ test "when rows are lost, no real queuing or break gets into a reusable time" (
 
   found = rebuild(site.bucket_rows, site.truck_rows)
   expect found.count(cycle => cycle.fate is :tipped(_)) <= site.truths.size
+
+  var waits = List<Duration>()
   for cycle in found {
     for stretch in cycle.timeline.stretches {
       is_timed = cycle.timeline.time_in(stretch.phase, plan.breaks(), 2h) is not none
@@ -340,10 +363,13 @@ test "when rows are lost, no real queuing or break gets into a reusable time" (
           expect plan.layout is :together and stretch.phase is :spot | :load
           expect site.truths[max(index - 1, 0)..=index].any(load => load.is_miscredited(found))
           expect wait <= usual.max_pause
+          waits.push(wait)
         }
       }
     }
   }
+
+  waits
 }
 
 test "when rows are lost, no return from a known load is timed as queuing or spotting" (
