@@ -50,6 +50,16 @@ test "a scale that settles in two steps doesn't spoil the loading time" {
     == ["0 30 30 - - - - -"]
 }
 
+test "a late reading isn't given to the next bucket, though that one is closer" {
+  expect phases([40, 56, 72], ["0 arrive Cut; 49 payload 10; 65 payload 20; 81 payload 30"])
+    == ["0 40 32 - - - - -"]
+}
+
+test "loading isn't timed if early readings may have left out its last bucket" {
+  script = "0 arrive Cut; 31 payload 10; 47 payload 20; 63 payload 30; 80 leave Cut"
+  expect phases([40, 56, 72], [script]) == ["- - - - - - - -"]
+}
+
 test "loading isn't timed unless it's one steady run that both logs show" {
   (times, script): (List<Int>, Str) = each(
     ([30, 45, 60, 90], loaded),
