@@ -3,7 +3,7 @@
 import random
 import time
 import ./breaks { Breaks }
-import ./cycles { Cycle }
+import ./cycles { Cycle, Tolerances }
 import ./fleet
 import ./logs
 import ./report
@@ -193,13 +193,18 @@ pub fn run_site(plan: Plan) -> Site {
 }
 
 // Runs the whole program but main, and returns its cycles and its report.
-pub fn analyze(bucket_rows: [Text], truck_rows: [Text], breaks: Breaks) -> (List<Cycle>, Text) {
+pub fn analyze(
+  bucket_rows: [Text],
+  truck_rows: [Text],
+  breaks: Breaks,
+  tolerances: Tolerances = usual,
+) -> (List<Cycle>, Text) {
   var clock = SiteClock()
   buckets = logs.read_buckets("time,excavator,zone\n{bucket_rows.join("\n")}", edit clock)
   rows = logs.read_trucks("time,truck,event,zone,tonnes\n{truck_rows.join("\n")}", edit clock)
-  trucks = fleet.replay(rows, usual.min_rise)
-  found = cycles.rebuild(buckets, trucks, usual)
-  (found, report.write(buckets, trucks, found, breaks, 2h, clock))
+  trucks = fleet.replay(rows, tolerances.min_rise)
+  found = cycles.rebuild(buckets, trucks, tolerances)
+  (found, report.write(buckets, trucks, found, breaks, tolerances.off_shift, clock))
 }
 
 // Returns the cycles in order of excavator, and then of loading.

@@ -1,0 +1,51 @@
+// Checks the loads when the payload readings come well before or after their buckets.
+import time
+import ./breaks { Breaks }
+import ./cycles { Tolerances }
+import ./fleet
+import ./samples { dig, trucks, usual }
+import ./site { Plan, analyze, run_site }
+
+// The site's own readings are up to 8 s late, and its swings take at least 22 s.
+type ExtraDelay = Int where 0 <= it <= 13
+
+fn delayed(row: Str, seconds: Int) -> Text {
+  (stamp, some(rest)) = row.cut(',') else panic("it has several cells")
+  if not rest.contains("payload") { return row }
+  "{time.format((time.parse(stamp) else panic("it's a time")) + seconds * 1s)},{rest}"
+}
+
+test "readings that are late by less than a swing change no load" (drawn: Plan, extra: ExtraDelay) {
+  // In a shared zone, a wider lag lets the neighbor match as well.
+  plan = Plan { ..drawn, layout: each(:alone, :apart) }
+  site = run_site(plan)
+  rows = site.truck_rows.map(row => delayed(row, extra))
+  tolerances = Tolerances { ..usual, max_lag: usual.max_lag + extra * 1s }
+  (_, report) = analyze(site.bucket_rows, rows, plan.breaks(), tolerances)
+  (_, expected) = analyze(site.bucket_rows, site.truck_rows, plan.breaks())
+  expect report == expected
+}
+
+type Swing = Int where 12 <= it <= 40
+type Delay = Int where -40 <= it <= 40
+type Slack = Int where 1 <= it <= 30
+
+test "whatever the delay, a load that's timed is timed rightly" (
+  swing: Swing,
+  delay: Delay,
+  slack: Slack,
+) {
+  times = List.filled_by(5, count => 60 + count * swing)
+  var script = "0 arrive Cut"
+  for count, time in times { script += "; {time + delay} payload {6 * (count + 1)}" }
+
+  site = fleet.replay(trucks(["{script}; 400 leave Cut"]), usual.min_rise)
+  tolerances = Tolerances { ..usual, max_lag: (delay.abs() + slack) * 1s }
+  [cycle] = cycles.rebuild(dig("EX1", "Cut", times), site, tolerances) else panic("it's one load")
+  if 0 <= delay < swing { expect not cycle.is_loading_unclear() }
+  if not cycle.is_loading_unclear() {
+    expect cycle.bucket_count == 5
+    expect cycle.timeline.time_in(:spot, Breaks([]), 2h) == 60s
+    expect cycle.timeline.time_in(:load, Breaks([]), 2h) == swing * 4s
+  }
+}
