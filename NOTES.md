@@ -26,6 +26,7 @@ Reading
 
 Loads
 - The closest bucket and payload rise are paired first. A tie goes to a reading that follows its bucket, and then to the truck that has waited longer.
+- A rise prefers a bucket before it to a closer one after it if, over the whole log, that makes more pairs, or as many with delays that vary less. This has no say in which excavator is chosen.
 - Each load's excavator is chosen by itself, by README.md's rule, and then the trucks compete for that excavator's buckets.
 - A load's tonnes are the truck's last reading before it tips or arrives somewhere else. Only tipped loads count in tonnes and routes.
 - A load that's topped up elsewhere is delivered once, whole, on the route of its last filling.
@@ -34,6 +35,7 @@ Loads
 
 Timing
 - Loading is unclear, and its queue, spot and load aren't timed, if the truck came part full, there was only one bucket, the excavator paused or put a bucket elsewhere, or a rise has no bucket.
+- It's also unclear if there are more rises than buckets, and the excavator's bucket just before or after the load is within `--max-lag` of one.
 - If a truck is loaded again in one stay, an arrival was probably lost, so that load's queue and spot aren't timed. Scarcity still counts it as there from when it emptied.
 - If the first bucket takes longer than `--max-pause` to come, the whole wait is queuing.
 - A trip through another zone is timed only if both arriving there and leaving were logged.

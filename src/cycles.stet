@@ -263,6 +263,19 @@ fn is_steady(load: Load, filling: Filling, buckets: [Bucket], tolerances: Tolera
     and run.size >= 2
     and (every i in 1..run.size { run[i].time - run[i - 1].time <= tolerances.max_pause })
     and unexplained_rises(filling, load.buckets, buckets, tolerances.max_lag).is_empty()
+    and not may_lack_a_bucket(load, filling, buckets, tolerances.max_lag)
+}
+
+// A rise that's left over is usually the scale settling. But if the excavator's bucket just before
+// or after the load is near a rise too, each reading may have been paired a bucket out.
+fn may_lack_a_bucket(load: Load, filling: Filling, buckets: [Bucket], max_lag: Duration) -> Bool {
+  first = load.buckets[0]
+  last = load.buckets[load.buckets.size - 1]
+  filling.rises.size > load.buckets.size and [first - 1, last + 1].any(index => {
+    buckets.get(index) is some(adjacent)
+      and adjacent.excavator == buckets[first].excavator
+      and has_time_near(filling.rises, Span.at(adjacent.time), max_lag)
+  })
 }
 
 // Returns, for each zone and in order, when a payload rose with no bucket to explain it.

@@ -9,6 +9,8 @@ import ./logs { Bucket }
 // and the delay is the rise's time less the bucket's.
 pub data Candidate { bucket: Size, filling: Size, rise: Size, delay: Duration }
 
+fn Candidate.rise_id(self) -> (Size, Size) { (@filling, @rise) }
+
 // How well one excavator would explain one filling's rises, with nothing else in the zone.
 data Fit {
   excavator: Text,
@@ -181,7 +183,7 @@ pub fn assign(buckets: [Bucket], fillings: [Filling], max_lag: Duration) -> List
   // filling's excavator is settled first, and only then do the trucks compete for buckets.
   loaders = choose_excavators(candidates, buckets, fillings, proof_only(max_lag))
   candidates.retain(candidate => loaders[candidate.filling] == buckets[candidate.bucket].excavator)
-  pairs = pair_off(candidates)
+  pairs = best_pairing(candidates)
   assigned = by_filling(owners_of(pairs, buckets.size), fillings.size)
   prove every pair in pairs { pair.is_possible(buckets, fillings, max_lag) }
   prove every index, taken in assigned {
@@ -358,13 +360,28 @@ fn best_excavator(candidates: [Candidate], buckets: [Bucket]) -> Text? {
 fn fit_alone(excavator: Str, candidates: [Candidate]) -> Fit {
   claim result.excavator == excavator and pairs_off_to(result.matches, candidates)
 
-  delays = pair_off(candidates).map(pair => pair.delay).sorted()
-  Fit {
-    excavator,
-    matches: delays.size,
-    spread: delays[delays.size - 1] - delays[0],
-    closest: candidates[0].delay.abs(),
-  }
+  pairs = pair_off(candidates)
+  Fit { excavator, matches: pairs.size, spread: spread(pairs), closest: candidates[0].delay.abs() }
+}
+
+// A reading that's over half a swing late is closest to the next bucket, which leaves each load's
+// first bucket out. So rises prefer the buckets before them, if that fits the whole log better.
+fn best_pairing(candidates: [Candidate]) -> List<Candidate> {
+  claim is_one_to_one(result) and every pair in result { candidates.has(pair) }
+
+  could_be_late =
+    Set.of(candidates.filter(found => found.delay >= 0s).map(found => found.rise_id()))
+  late_first =
+    candidates.sorted_by(found => found.delay < 0s and could_be_late.has(found.rise_id()))
+  closest = pair_off(candidates)
+  late = pair_off(late_first)
+  if (-late.size, spread(late)) < (-closest.size, spread(closest)) { late } else { closest }
+}
+
+// Returns the largest delay less the smallest.
+fn spread(pairs: [Candidate]) -> Duration {
+  delays = pairs.map(pair => pair.delay)
+  (delays.max() else 0s) - (delays.min() else 0s)
 }
 
 // Accepts each candidate in turn, unless its bucket or its rise is already accounted for.
@@ -394,7 +411,7 @@ fn pair_off(candidates: [Candidate]) -> List<Candidate> {
 
     invariant is_one_to_one(pairs)
 
-    rise = (candidate.filling, candidate.rise)
+    rise = candidate.rise_id()
     if not used.has(candidate.bucket) and not explained.has(rise) {
       pairs.push(candidate)
       used.add(candidate.bucket)

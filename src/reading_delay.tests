@@ -9,9 +9,10 @@ import ./site { Plan, analyze, run_site }
 // The site's own readings are up to 8 s late, and its swings take at least 22 s.
 type ExtraDelay = Int where 0 <= it <= 13
 
+// An empty truck's reading follows no bucket, and moving it would lengthen the truck's last stay.
 fn delayed(row: Str, seconds: Int) -> Text {
   (stamp, some(rest)) = row.cut(',') else panic("it has several cells")
-  if not rest.contains("payload") { return row }
+  if not rest.contains("payload") or rest.ends_with(",0") { return row }
   "{time.format((time.parse(stamp) else panic("it's a time")) + seconds * 1s)},{rest}"
 }
 
