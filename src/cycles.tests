@@ -40,6 +40,16 @@ test "a truck that's loaded twice in one stay has lost an arrival, so its wait i
     == ["0 30 60 - - - - -", "- - 30 - - - - -"]
 }
 
+test "an empty truck's falling reading doesn't restart its wait" {
+  arrival = each(
+    "10 arrive Cut; 110 payload -0.6",
+    "-50 payload 0.8; 10 arrive Cut; 110 payload 0",
+    "-50 payload 30; 10 arrive Cut; 110 payload 0",  // Its tip wasn't logged.
+  )
+  expect phases([30, 60, 90, 130, 155], [loaded, "{arrival}; 132 payload 15; 157 payload 30"])[1]
+    == "80 40 25 - - - - -"
+}
+
 test "a truck that brings soil to the cut waits from the end of its tip" {
   script = "-9 payload 30; 0 arrive Cut; 10 tip_start; 60 tip_end; 102 payload 15; 132 payload 30"
   expect phases([100, 130], [script]) == ["0 40 30 - - - - -"]
