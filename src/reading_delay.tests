@@ -12,7 +12,8 @@ type ExtraDelay = Int where 0 <= it <= 13
 // An empty truck's reading follows no bucket, and moving it would lengthen the truck's last stay.
 fn delayed(row: Str, seconds: Int) -> Text {
   (stamp, some(rest)) = row.cut(',') else panic("it has several cells")
-  if not rest.contains("payload") or rest.ends_with(",0") { return row }
+  tonnes = rest.cut_text("payload,,").1?.to_float() else return row
+  if tonnes < 1.0 { return row }
   "{time.format((time.parse(stamp) else panic("it's a time")) + seconds * 1s)},{rest}"
 }
 

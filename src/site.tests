@@ -27,6 +27,7 @@ pub data Plan {
   trucks: FleetSize,  // for each excavator
   logs_leaving: Bool,
   weighs_on_road: Bool,
+  weighs_in_queue: Bool,  // an empty truck's reading falls while it waits
   has_lunch: Bool,
   casts_aside: Bool,
   has_gate: Bool,  // a zone on the way, where trucks queue in both directions
@@ -119,6 +120,11 @@ fn Site.fill(edit self, edit excavator: Excavator, truck: Str, arrived: Int) -> 
     times.push(@swing(edit excavator, from))
     delay = if @plan.layout is :together { steady_delay } else { @rng.between(-3, 8) }
     @log(excavator.free_from() + delay, truck, "payload,,{count * 6}")
+  }
+
+  if @plan.weighs_in_queue {
+    if @rng.chance(0.5) { @log(arrived - 100, truck, "payload,,0.8") }
+    @log(@rng.between(arrived + 1, times[0] - 4), truck, "payload,,{-@rng.below(2)}")
   }
 
   Truth {
@@ -325,6 +331,7 @@ test "a load that a lost bucket gives to the neighbor can count a short wait as 
     trucks: 5,
     logs_leaving: true,
     weighs_on_road: false,
+    weighs_in_queue: false,
     has_lunch: false,
     casts_aside: true,
     has_gate: false,
