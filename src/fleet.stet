@@ -206,7 +206,7 @@ type Truck {
   log: ProofOnly<List<TruckRow>>,  // every truck's rows
   rows_read: ProofOnly<Size>,
   last_heard: Moment,
-  free_since: Moment,  // when it arrived, or last got rid of a load
+  free_since: Moment,  // when it arrived, tipped, or lost what it had taken on here
   visit: Size? = none,
   filling: Size? = none,
   unfinished_tip: Size? = none,
@@ -346,7 +346,8 @@ fn Truck.weigh(edit self, reading: Kilograms, now: Moment, edit fleet: Fleet) {
     @add_rise(now, edit fleet)
     @peak = reading
   } else if @peak - reading >= @min_rise and reading < @peak / 2 {
-    @become_empty(now)
+    // An empty scale drifts, so unless the truck was filled here, its wait goes on.
+    @become_empty(if @filling is none { @free_since } else { now })
     @peak = max(reading, 0)
   }
 
@@ -377,11 +378,11 @@ fn Truck.add_rise(edit self, now: Moment, edit fleet: Fleet) {
 }
 
 // `aboard` is kept, since a scale can drop to zero just before the tip is logged.
-fn Truck.become_empty(edit self, now: Moment) {
+fn Truck.become_empty(edit self, free_since: Moment) {
   @has_risen = false
   @peak = 0
   @filling = none
-  @free_since = now
+  @free_since = free_since
 }
 
 fn Truck.start_tip(edit self, zone: Text?, now: Moment, edit fleet: Fleet) {
