@@ -34,10 +34,15 @@ test "if the last bucket for the truck ahead was lost, the wait for it isn't spo
     == "- - 25 - - - - -"
 }
 
-test "a truck that's loaded twice in one stay has lost an arrival, so its wait isn't timed" {
+test "a truck that's loaded twice in one stay has lost an arrival, so its loading is unclear" {
   again = "500 payload 15; 530 payload 30"
   expect phases([30, 60, 90, 498, 528], ["{loaded}; 300 tip_start; 350 tip_end; {again}"])
-    == ["0 30 60 - - - - -", "- - 30 - - - - -"]
+    == ["0 30 60 - - - - -", "- - - - - - - -"]
+}
+
+test "so is a truck's whose scale rose and fell back while it waited" {
+  script = "10 arrive Cut; 45 payload 0.6; 110 payload 0; 132 payload 15; 157 payload 30"
+  expect phases([30, 60, 90, 130, 155], [loaded, script])[1] == "- - - - - - - -"
 }
 
 test "an empty truck's falling reading doesn't restart its wait" {
