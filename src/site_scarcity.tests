@@ -117,3 +117,26 @@ test "far too few trucks, or far too many, get the right blame, even if rows are
     }
   }
 }
+
+// A truck that tips in the zone where it's loaded logs only its first arrival.
+test "if the cut and the tip are one zone, there's no verdict or else the true one" (plan: Plan) {
+  site = run_site(plan)
+  var has_arrived = Set<Text>(), rows = List<Text>()
+  for row in site.truck_rows.sorted() {
+    [_, truck, event, zone, _] = row.split(',').list() else panic("it has five cells")
+    if event is "payload" | "tip_start" | "tip_end" {
+      rows.push(row)
+    } else if event == "arrive" and zone.starts_with("Cut") and not has_arrived.has(truck) {
+      has_arrived.add(truck)
+      rows.push(row)
+    }
+  }
+
+  (_, report) = analyze(site.bucket_rows, rows, plan.breaks())
+  for excavator in site.excavators {
+    lines = section(report, excavator)
+    if lines != [no_verdict] {
+      expect words(lines[lines.size - 1]) == ["Overall"] + true_figures(site.seconds_at(excavator))
+    }
+  }
+}
