@@ -36,7 +36,7 @@ Loads
 Timing
 - Loading is unclear, and its queue, spot and load aren't timed, if the truck came part full, there was only one bucket, the excavator paused or put a bucket elsewhere, or a rise has no bucket.
 - It's also unclear if there are more rises than buckets, and the excavator's bucket just before or after the load is within `--max-lag` of one.
-- If a truck is loaded again in one stay, an arrival was probably lost, so that load's queue and spot aren't timed. Scarcity still counts it as there from when it emptied.
+- It's unclear too if the truck's payload had already risen and emptied in that stay, since nothing shows when it joined the queue. Scarcity counts it as there from when it emptied.
 - A truck's wait starts when it arrives, or at the end of a tip in that zone. A reading that falls doesn't restart it.
 - If the first bucket takes longer than `--max-pause` to come, the whole wait is queuing.
 - A trip through another zone is timed only if both arriving there and leaving were logged.

@@ -140,10 +140,10 @@ pub fn rebuild(buckets: [Bucket], fleet: Fleet, tolerances: Tolerances) -> List<
       timeline.mark_unclear([:load_queue, :spot])
     }
 
-    // A truck that's loaded twice in one stay has lost an arrival, so it may have been on its way.
-    if followed.get(index - 1) is some(previous)
-        and fleet.fillings[previous.filling].visit == filling.visit {
-      timeline.mark_unclear([:load_queue, :spot])
+    // If a truck is filled twice in one stay, nothing shows when it joined the queue. It may have
+    // been on its way back, so this counts against a verdict on scarcity, as unclear loading.
+    if fleet.fillings.get(load.filling - 1)?.visit == filling.visit {
+      timeline.mark_unclear([:load_queue, :spot, :load])
     }
 
     prove timeline.starts_from(filling.present.start)

@@ -119,7 +119,7 @@ test "far too few trucks, or far too many, get the right blame, even if rows are
 }
 
 // A truck that tips in the zone where it's loaded logs only its first arrival.
-test "if the cut and the tip are one zone, there's no verdict or else the true one" (plan: Plan) {
+test "if the cut and the tip are one zone, there's no verdict" (plan: Plan) {
   site = run_site(plan)
   var has_arrived = Set<Text>(), rows = List<Text>()
   for row in site.truck_rows.sorted() {
@@ -133,10 +133,5 @@ test "if the cut and the tip are one zone, there's no verdict or else the true o
   }
 
   (_, report) = analyze(site.bucket_rows, rows, plan.breaks())
-  for excavator in site.excavators {
-    lines = section(report, excavator)
-    if lines != [no_verdict] {
-      expect words(lines[lines.size - 1]) == ["Overall"] + true_figures(site.seconds_at(excavator))
-    }
-  }
+  for excavator in site.excavators { expect section(report, excavator) == [no_verdict] }
 }
