@@ -58,6 +58,19 @@ test "an empty truck that gives up on a stopped excavator was queuing, but a loa
   expect periods([30, 60, 1000], [first, "0 payload 30; {wait}"])[0].scarce() == :trucks
 }
 
+test "a scale that wobbles doesn't hide a truck that gave up" {
+  wait = "100 arrive Cut; 110 payload 0.6; 900 leave Cut"
+  expect periods([30, 60, 1000], [first, wait])[0].with_queue == 800s
+}
+
+test "a hole in the excavator's log isn't a shortage of trucks" {
+  unlogged = "40 arrive Cut; 100 payload 15; 130 payload 30; 140 leave Cut"
+  last = "500 arrive Cut; 530 payload 15; 560 payload 30"
+  expect periods([30, 60, 530, 560], [first, unlogged, last]) == [
+    Period { span: between(30, 560), worked: 60s, no_truck: 0s, with_queue: 20s, longest_queue: 1 },
+  ]
+}
+
 test "a truck that stands for longer than a shift's gap is parked, and not queuing" {
   (stood, queuing) = each((7200, 7200s), (7201, 0s))
   end = 100 + stood
