@@ -1,6 +1,7 @@
 // Sets the printed verdicts on scarcity beside what really happened on the made-up site.
 import random
 import time
+import ./samples { at }
 import ./site { Excavator, Plan, Site, analyze, lunch_end, lunch_start, run_site, with_gaps }
 
 // What was happening at one excavator, in one second.
@@ -93,6 +94,33 @@ test "every row on scarcity gives the waiting that really happened" (plan: Plan)
     }
 
     expect not seconds[covered_until..].any(second => second.is_working)
+  }
+}
+
+type LoadCount = Int where 1 <= it <= 10
+
+test "a hole in an excavator's log is left out, and the rest is as it really happened" (
+  drawn: Plan,
+  before: LoadCount,
+  lost: LoadCount,
+) {
+  // In a shared zone, the neighbor's buckets would match some of the lost ones' rises.
+  plan = Plan { ..drawn, layout: each(:alone, :apart) }
+  site = run_site(plan)
+  from = site.truths[before - 1].steps[2].end
+  to = site.truths[before + lost].steps[2].start
+  in_hole = Set.of(List.filled_by(to - from - 1, past => time.format(at(from + 1 + past))))
+  rows = site.bucket_rows.filter(row => not (row.contains("EX1") and in_hole.has(row.cut(',').0)))
+
+  (_, report) = analyze(rows, site.truck_rows, plan.breaks())
+  for excavator in site.excavators {
+    var seconds = site.seconds_at(excavator)
+    if excavator.name == "EX1" {
+      for edit second in seconds[from..to] { second.is_working = false }
+    }
+
+    lines = section(report, excavator)
+    expect words(lines[lines.size - 1]) == ["Overall"] + true_figures(seconds)
   }
 }
 
