@@ -18,6 +18,7 @@ pub data Tolerances {
 }
 
 pub data Cycle {
+  filling: Size,  // an index into the fleet's fillings
   truck: Text,
   excavator: Text,
   origin: Text,
@@ -31,7 +32,8 @@ pub data Cycle {
 pub fn Cycle.is_loading_unclear(self) -> Bool { @timeline.unclear.has(:load) }
 
 pub spec fn Cycle.reports(self, load: Load, buckets: [Bucket], fleet: Fleet) -> Bool {
-  fleet.fillings.get(load.filling) is some(filling)
+  @filling == load.filling
+    and fleet.fillings.get(load.filling) is some(filling)
     and fleet.truck_of(filling) == @truck
     and @origin == filling.zone
     and @payload == filling.payload
@@ -163,6 +165,7 @@ pub fn rebuild(buckets: [Bucket], fleet: Fleet, tolerances: Tolerances) -> List<
     }
 
     cycles.push(Cycle {
+      filling: load.filling,
       truck: fleet.visits[filling.visit].truck,
       excavator: buckets[load.buckets[0]].excavator,
       origin: filling.zone,

@@ -4,7 +4,7 @@ import random
 import time
 import ./breaks { Breaks }
 import ./cycles { Cycle }
-import ./fleet { Fleet }
+import ./fleet { Filling, Fleet }
 import ./load_sheet
 import ./logs { Bucket }
 import ./report
@@ -76,11 +76,30 @@ fn covers(span: Span, moment: Moment) -> Bool { span.start <= moment < span.end 
 
 test "scarcity agrees with looking at the site every 100 seconds" (seed: u64) {
   Rebuilt { buckets, fleet, cycles, breaks } = rebuild(seed, 100)
+  payloads = cycles.map(cycle => cycle.payload).sorted()
+  var loaded = List<Filling>(), unmatched = List<Filling>()
+  for index, filling in fleet.fillings {
+    if cycles.any(cycle => cycle.filling == index) {
+      loaded.push(filling)
+    } else if filling.payload * 10 > (payloads.get(payloads.size / 2) else 0) {
+      unmatched.push(filling)
+    }
+  }
+
   for face in scarcity.survey(buckets, fleet, cycles, breaks, 2h, SiteClock()) {
     own = buckets.filter(bucket => bucket.excavator == face.excavator)
     stretches = cycles
       .filter(cycle => cycle.excavator == face.excavator and cycle.origin == face.zone)
       .flat_map(cycle => cycle.timeline.stretches)
+
+    unlogged = unmatched.filter(filling => {
+      last_rise = filling.rises[filling.rises.size - 1]
+      filling.zone == face.zone
+        and filling.payload_before * 10 <= filling.payload
+        and not own.any(
+          bucket => bucket.zone == face.zone and filling.rises[0] <= bucket.time <= last_rise
+        )
+    })
 
     var worked = 0s, no_truck = 0s, with_queue = 0s
     for now in List.filled_by(60, step => at(step * 100)) {
@@ -88,13 +107,15 @@ test "scarcity agrees with looking at the site every 100 seconds" (seed: u64) {
       after = own.first_where(bucket => bucket.time > now) else continue
       if before.zone != face.zone or after.zone != face.zone { continue }
       if breaks.spans.any(pause => covers(pause, now)) { continue }
+      if unlogged.any(filling => before.time < filling.rises[0] < after.time) { continue }
 
       phases = stretches.filter(stretch => covers(stretch.span, now)).map(stretch => stretch.phase)
-      has_queue = phases.has(:load_queue) or any index, visit in fleet.visits {
+      has_unlogged_wait = unlogged.any(filling => filling.present.start <= now < filling.rises[0])
+      has_queue = phases.has(:load_queue) or has_unlogged_wait or any index, visit in fleet.visits {
         visit.zone == face.zone
           and covers(visit.stay, now)
           and visit.empty_since is not none
-          and not fleet.fillings.any(filling => filling.visit == index)
+          and not (loaded + unmatched).any(filling => filling.visit == index)
           and not fleet.tips.any(tip => tip.visit == index)
       }
 

@@ -1,14 +1,15 @@
 // Rebuilds the queue at each excavator, to show when it or the trucks held the work back.
 import ./breaks { Breaks }
 import ./cycles { Cycle }
-import ./fleet { Fleet }
+import ./fleet { Filling, Fleet, is_nearly_empty }
 import ./logs { Bucket }
 import ./site_clock { SiteClock }
 import ./span { Span }
 
 pub type Scarce = trucks | excavator | neither
 
-// Some of an excavator's working time. Breaks and time off shift are in none of these durations.
+// Some of an excavator's working time. Breaks, time off shift and holes in its log are in none of
+// these durations.
 pub data Period {
   span: Span,
   worked: Duration,
@@ -67,7 +68,7 @@ pub fn Period.extend(edit self, later: Period) {
   @longest_queue = max(@longest_queue, later.longest_queue)
 }
 
-type Activity = on_shift | on_break | loading | queuing
+type Activity = on_shift | on_break | unlogged | loading | queuing
 
 // One activity begins, with a change of 1, or ends, with -1.
 data Edge { time: Moment, activity: Activity, change: Int }
@@ -89,8 +90,11 @@ pub fn survey(
   claim every face in result { face.has_counts_of(cycles) }
 
   var edges_by_face = Map<(Text, Text), List<Edge>>()
+  var bucket_times = Map<(Text, Text), List<Moment>>()
   for run in buckets.chunks_by(bucket => (bucket.excavator[..], bucket.zone[..])) {
-    edit edges = edges_by_face.get_or_insert((run[0].excavator, run[0].zone), [])
+    face = (run[0].excavator, run[0].zone)
+    bucket_times.get_or_insert(face, []).append(run.map(bucket => bucket.time))
+    edit edges = edges_by_face.get_or_insert(face, [])
     for shift in shifts(run, off_shift) { add_span(edit edges, :on_shift, shift) }
   }
 
@@ -116,7 +120,9 @@ pub fn survey(
     }
   }
 
-  waits = fruitless_waits(fleet, off_shift)
+  unmatched = unmatched_fillings(fleet, cycles)
+  waits = fruitless_waits(fleet, cycles, unmatched, off_shift)
+  unmatched_by_zone = unmatched.group_by(filling => filling.zone)
   var faces = List<Face>()
   for (excavator, zone), edges in edges_by_face {
     invariant every face in faces { face.has_counts_of(cycles) }
@@ -124,6 +130,10 @@ pub fn survey(
     var all = copy edges
     for pause in breaks.spans { add_span(edit all, :on_break, pause) }
     for wait in waits.get(zone) else [] { add_span(edit all, :queuing, wait) }
+    for filling in unmatched_by_zone.get(zone) else [] {
+      add_unlogged_load(edit all, filling, bucket_times[(excavator, zone)], off_shift)
+    }
+
     faces.push(Face {
       excavator,
       zone,
@@ -149,10 +159,53 @@ fn shifts(run: [Bucket], off_shift: Duration) -> List<Span> {
   spans
 }
 
+// Returns the fillings that got no buckets, apart from those so light that they're a scale's
+// wobble.
+fn unmatched_fillings(fleet: Fleet, cycles: [Cycle]) -> List<Filling> {
+  matched = Set.of(cycles.map(cycle => cycle.filling))
+  typical_load = cycles.map(cycle => cycle.payload).sorted().get(cycles.size / 2) else 0
+  var unmatched = List<Filling>()
+  for index, filling in fleet.fillings {
+    if not matched.has(index) and not is_nearly_empty(filling.payload, typical_load) {
+      unmatched.push(filling)
+    }
+  }
+
+  unmatched
+}
+
+// If an empty truck was filled while the excavator logged nothing, its log may have a hole. So the
+// time between the buckets on either side is left out, and the truck was queuing until then.
+fn add_unlogged_load(
+  edit edges: List<Edge>,
+  filling: Filling,
+  bucket_times: [Moment],
+  off_shift: Duration,
+) {
+  if not is_nearly_empty(filling.payload_before, filling.payload) { return }
+
+  next = bucket_times.partition_point(time => time < filling.rises[0])
+  if bucket_times.get(next) is some(end) {
+    if end <= filling.rises[filling.rises.size - 1] { return }
+    if next > 0 {
+      add_span(edit edges, :unlogged, Span { start: bucket_times[next - 1], end })
+    }
+  }
+
+  wait = Span { start: filling.present.start, end: filling.rises[0] }
+  if wait.length() <= off_shift { add_span(edit edges, :queuing, wait) }
+}
+
 // Returns each zone's stays by trucks that came empty and left empty. Without these, a breakdown
 // that sent the trucks elsewhere would look like a shortage of trucks.
-fn fruitless_waits(fleet: Fleet, off_shift: Duration) -> Map<Text, List<Span>> {
-  var had_work = Set.of(fleet.fillings.map(filling => filling.visit))
+fn fruitless_waits(
+  fleet: Fleet,
+  cycles: [Cycle],
+  unmatched: [Filling],
+  off_shift: Duration,
+) -> Map<Text, List<Span>> {
+  var had_work = Set.of(cycles.map(cycle => fleet.fillings[cycle.filling].visit))
+  had_work.extend(unmatched.map(filling => filling.visit))
   had_work.extend(fleet.tips.filter_map(tip => tip.visit))
 
   var waits = Map<Text, List<Span>>()
@@ -173,7 +226,7 @@ fn hours(take edges: List<Edge>, clock: SiteClock) -> List<Period> {
   var periods = List<Period>(), under_way = Map.of(Activity.all, activity => (activity, 0))
   for index in 1..edges.size {
     under_way[edges[index - 1].activity] += edges[index - 1].change
-    if under_way[:on_shift] == 0 or under_way[:on_break] > 0 { continue }
+    if under_way[:on_shift] == 0 or under_way[:on_break] + under_way[:unlogged] > 0 { continue }
 
     var start = edges[index - 1].time
     while start < edges[index].time {
