@@ -109,6 +109,11 @@ test "raising the body again isn't part of the return" {
   expect trip("{tipped}; 490 tip_start; 510 tip_end; 700 arrive Cut") == "310 20 50 190 40"
 }
 
+test "a tip with one time is one tip, whichever of its rows comes first" {
+  rows = each("420 tip_start; 420 tip_end", "420 tip_end; 420 tip_start")
+  expect trip("400 arrive Fill; {rows}; 700 arrive Cut") == "310 20 0 280 0"
+}
+
 test "a phase whose start or end was lost isn't timed" {
   expect trip("400 arrive Fill; 420 tip_start; 700 arrive Cut") == "310 20 - - -"
   expect trip("400 arrive Fill; 470 tip_end; 700 arrive Cut") == "310 - - 230 0"
