@@ -27,7 +27,8 @@ pub data Plan {
   trucks: FleetSize,  // for each excavator
   logs_leaving: Bool,
   weighs_on_road: Bool,
-  weighs_in_queue: Bool,  // an empty truck's reading falls while it waits
+  weighs_in_queue: Bool,   // an empty truck's reading falls while it waits
+  has_instant_tips: Bool,  // a tip's two rows have the same time
   has_lunch: Bool,
   casts_aside: Bool,
   has_gate: Bool,  // a zone on the way, where trucks queue in both directions
@@ -168,7 +169,7 @@ fn Site.cycle(edit self, edit excavator: Excavator, truck: Str, arrived: Int) ->
   @log(truth.now(), truck, "arrive,{truth.destination},")
   truth.add(:tip_queue, @after(truth.now(), 1, 200), is_waiting: true)
   @log(truth.now(), truck, "tip_start,,")
-  truth.add(:tip, @after(truth.now(), 40, 70))
+  truth.add(:tip, if @plan.has_instant_tips { truth.now() } else { @after(truth.now(), 40, 70) })
   @log(truth.now(), truck, "tip_end,,")
   @drive(edit truth, :return_trip, truth.destination)
   @truths.push(truth)
@@ -332,6 +333,7 @@ test "a load that a lost bucket gives to the neighbor can count a short wait as 
     logs_leaving: true,
     weighs_on_road: false,
     weighs_in_queue: false,
+    has_instant_tips: false,
     has_lunch: false,
     casts_aside: true,
     has_gate: false,
