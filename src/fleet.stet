@@ -390,6 +390,16 @@ fn Truck.start_tip(edit self, zone: Text?, now: Moment, edit fleet: Fleet) {
   claim @fits(fleet, now)
   claim @agrees_with(fleet, @rows_read + 1)
 
+  // A tip that has one time may have its two rows in either order.
+  if edit fleet.tips.last() is some(last)
+      and last.truck == @name
+      and not last.has_start
+      and last.span.start == now {
+    last.has_start = true
+    @become_empty(now)
+    return
+  }
+
   @unfinished_tip = @add_tip(zone, now, has_start: true, edit fleet)
   proof tips_in_order(old self, old fleet, fleet, now)
 }

@@ -1,5 +1,4 @@
 // Checks the loads when the payload readings come well before or after their buckets.
-import time
 import ./breaks { Breaks }
 import ./cycles { Tolerances }
 import ./fleet
@@ -9,21 +8,13 @@ import ./site { Plan, analyze, run_site }
 // The site's own readings are up to 8 s late, and its swings take at least 22 s.
 type ExtraDelay = Int where 0 <= it <= 13
 
-// An empty truck's reading follows no bucket, and moving it would lengthen the truck's last stay.
-fn delayed(row: Str, seconds: Int) -> Text {
-  (stamp, some(rest)) = row.cut(',') else panic("it has several cells")
-  tonnes = rest.cut_text("payload,,").1?.to_float() else return row
-  if tonnes < 1.0 { return row }
-  "{time.format((time.parse(stamp) else panic("it's a time")) + seconds * 1s)},{rest}"
-}
-
 test "readings that are late by less than a swing change no load" (drawn: Plan, extra: ExtraDelay) {
   // In a shared zone, a wider lag lets the neighbor match as well.
   plan = Plan { ..drawn, layout: each(:alone, :apart) }
   site = run_site(plan)
-  rows = site.truck_rows.map(row => delayed(row, extra))
+  late = run_site(plan, extra_delay: extra)
   tolerances = Tolerances { ..usual, max_lag: usual.max_lag + extra * 1s }
-  (_, report) = analyze(site.bucket_rows, rows, plan.breaks(), tolerances)
+  (_, report) = analyze(late.bucket_rows, late.truck_rows, plan.breaks(), tolerances)
   (_, expected) = analyze(site.bucket_rows, site.truck_rows, plan.breaks())
   expect report == expected
 }

@@ -67,6 +67,7 @@ fn Excavator.free_from(self) -> Int { @bucket_times.last() else 0 }
 
 pub data Site {
   plan: Plan,
+  extra_delay: Int,  // in seconds, before the reading for each bucket
   rng: random.Rng,
   bucket_rows: List<Text> = [],
   cast_aside: List<Text> = [],  // the bucket rows that went into no truck
@@ -120,7 +121,7 @@ fn Site.fill(edit self, edit excavator: Excavator, truck: Str, arrived: Int) -> 
     if count == 1 { ready = from }
     times.push(@swing(edit excavator, from))
     delay = if @plan.layout is :together { steady_delay } else { @rng.between(-3, 8) }
-    @log(excavator.free_from() + delay, truck, "payload,,{count * 6}")
+    @log(excavator.free_from() + delay + @extra_delay, truck, "payload,,{count * 6}")
   }
 
   if @plan.weighs_in_queue {
@@ -188,8 +189,8 @@ fn Site.work(edit self, take excavator: Excavator) {
   @excavators.push(excavator)
 }
 
-pub fn run_site(plan: Plan) -> Site {
-  var site = Site { plan, rng: random.new(plan.seed) }
+pub fn run_site(plan: Plan, extra_delay: Int = 0) -> Site {
+  var site = Site { plan, extra_delay, rng: random.new(plan.seed) }
   for index, zone in plan.layout.zones {
     site.work(Excavator { name: "EX{index + 1}", zone, parity: index })
   }
