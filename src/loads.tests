@@ -48,6 +48,11 @@ test "if the arrival was lost, only the tip's own row can say where it was" {
   expect outcomes("{loaded}; 200 arrive Gate; 410 tip_start Fill") == [(:tipped(0), "Fill")]
 }
 
+test "a tip's end can say where it was, if its start doesn't" {
+  left = each("40 leave Cut", "200 arrive Gate")
+  expect outcomes("{loaded}; {left}; 410 tip_start; 450 tip_end Fill") == [(:tipped(0), "Fill")]
+}
+
 test "soil that no logged excavator dug isn't a load" {
   expect outcomes("0 arrive Quarry; 30 payload 20; 400 arrive Fill; 410 tip_start") == []
 }
