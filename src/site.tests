@@ -277,6 +277,31 @@ test "every load and every phase is found as it really happened" (plan: Plan) {
   }
 }
 
+test "with no zone around a tip, either of its rows can say where the load went" (plan: Plan) {
+  naming_rows = each("tip_start", "tip_end", "tip_")
+  site = run_site(plan)
+  var destinations = Map<Text, Text>(), rows = List<Text>()
+  for row in site.truck_rows.sorted() {
+    [stamp, truck, event, zone, _] = row.split(',').list() else panic("it has five cells")
+    if zone is "Fill" | "Spoil" {
+      destinations[truck] = zone
+    } else if event.starts_with(naming_rows) {
+      rows.push("{stamp},{truck},{event},{destinations[truck]},")
+    } else {
+      rows.push(row)
+    }
+  }
+
+  found = rebuild(site.bucket_rows, rows)
+  expect found.size == site.truths.size
+  for index, truth in site.truths {
+    // A tip that lunch splits looks like two, and only the first has the load.
+    if naming_rows == "tip_end" and truth.meets_lunch(plan, :tip) { continue }
+    expect found[index].destination == truth.destination
+    expect found[index].timeline.time_in(:haul, plan.breaks(), 2h) is none
+  }
+}
+
 // Loses a fifth of the rows, but never a whole tip along with an arrival in the cut next to it, nor
 // every row of a stop at the gate.
 pub fn with_gaps(truck_rows: [Text], plan: Plan, edit rng: random.Rng) -> List<Text> {
