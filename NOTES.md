@@ -30,7 +30,7 @@ Loads
 - Each load's excavator is chosen by itself, by README.md's rule, and then the trucks compete for that excavator's buckets.
 - A load's tonnes are the truck's last reading before it tips or arrives somewhere else. Only tipped loads count in tonnes and routes.
 - A load that's topped up elsewhere is delivered once, whole, on the route of its last filling.
-- A tip's row may name its zone. If it doesn't, and the truck seems to be in no zone or in its loading zone, the destination is "an unknown place".
+- Either of a tip's rows may name its zone, and the first that does counts. If neither does, and the truck seems to be in no zone or in its loading zone, the destination is "an unknown place".
 - Each excavator has its own routes. Trucks of different sizes on one route are mixed.
 
 Timing

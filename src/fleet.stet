@@ -27,7 +27,7 @@ pub data Visit {
 pub data Tip {
   truck: Text,
   visit: Size?,       // none if the truck wasn't known to be in the tip's zone
-  named_zone: Text?,  // the zone that the tip's own row gave
+  named_zone: Text?,  // the zone that the tip's own rows gave
   span: Span,         // only an instant, if one of its two rows is missing
   has_start: Bool,
   has_end: Bool,
@@ -396,6 +396,7 @@ fn Truck.start_tip(edit self, zone: Text?, now: Moment, edit fleet: Fleet) {
       and not last.has_start
       and last.span.start == now {
     last.has_start = true
+    last.name_zone(zone, fleet.visits)
     @become_empty(now)
     return
   }
@@ -412,6 +413,7 @@ fn Truck.end_tip(edit self, zone: Text?, now: Moment, edit fleet: Fleet) {
   tip = @unfinished_tip.take() else @add_tip(zone, now, has_start: false, edit fleet)
   fleet.tips[tip].span.end = now
   fleet.tips[tip].has_end = true
+  fleet.tips[tip].name_zone(zone, fleet.visits)
   @become_empty(now)
   proof {
     if old @unfinished_tip is none { tips_in_order(old self, old fleet, fleet, now) }
@@ -425,25 +427,30 @@ fn Truck.add_tip(
   has_start: Bool,
   edit fleet: Fleet,
 ) -> Size {
-  var visit = @open_visit(fleet)
-  if visit is some(open) and named_zone is some(zone) and fleet.visits[open].zone != zone {
-    visit = none
-  }
-
   tip = fleet.tips.size
   fleet.tips.push(Tip {
     truck: @name,
-    visit,
-    named_zone,
+    visit: @open_visit(fleet),
+    named_zone: none,
     span: Span.at(now),
     has_start,
     has_end: false,
   })
 
+  fleet.tips[tip].name_zone(named_zone, fleet.visits)
+
   deliver(@aboard, tip, edit fleet.fillings)
   @aboard.clear()
   @become_empty(now)
   tip
+}
+
+// The first of a tip's rows to name a zone says where it was.
+fn Tip.name_zone(edit self, named: Text?, visits: [Visit]) {
+  if @named_zone is none and named is some(zone) {
+    @named_zone = zone
+    if @visit is some(visit) and visits[visit].zone != zone { @visit = none }
+  }
 }
 
 fn deliver(aboard: [Size], tip: Size, edit fillings: [Filling]) {

@@ -53,6 +53,14 @@ test "a tip's end can say where it was, if its start doesn't" {
   expect outcomes("{loaded}; {left}; 410 tip_start; 450 tip_end Fill") == [(:tipped(0), "Fill")]
 }
 
+test "stuck soil that reads above the least rise can take a bucket, but is never delivered" {
+  expect outcomes("""
+    0 arrive Cut; 30 payload 0.8; 60 payload 0
+    930 payload 20; 1400 arrive Fill; 1410 tip_start
+    """)
+    == [(:not_tipped, none), (:tipped(0), "Fill")]
+}
+
 test "soil that no logged excavator dug isn't a load" {
   expect outcomes("0 arrive Quarry; 30 payload 20; 400 arrive Fill; 410 tip_start") == []
 }

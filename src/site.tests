@@ -292,7 +292,9 @@ test "with no zone around a tip, either of its rows can say where the load went"
     }
   }
 
-  found = rebuild(site.bucket_rows, rows)
+  // With no row to show it gone, a truck's stuck soil can match a bucket, as README.md's limits
+  // say.
+  found = rebuild(site.bucket_rows, rows).filter(cycle => cycle.fate is :tipped(_))
   expect found.size == site.truths.size
   for index, truth in site.truths {
     // A tip that lunch splits looks like two, and only the first has the load.
