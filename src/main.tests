@@ -127,6 +127,7 @@ test "a name can't put control characters on the terminal" with scenarios {
   with_tool(() => {
     write_file("odd", bucket_log.replace("EX1", "E\u{1b}X"))
     expect printed("odd t").has("ROUTE Cut to Fill, loaded by E\u{fffd}X")
+    expect printed("odd t --loads")[1].contains("E\u{fffd}X")
   })
 }
 
