@@ -19,7 +19,7 @@
 ## Other rules
 Reading
 - A repeated row counts once. A truck's rows with the same time are taken in the file's order, except that a tip's two rows may come either way round.
-- Names are case-sensitive. Times are shown in the UTC offset of the first row that's read.
+- Names are case-sensitive, and their control characters are printed as �. Times are shown in the UTC offset of the first row that's read.
 - Arriving again in the same zone continues a truck's stay if it's within a minute of leaving, or with no `leave` row, of its last row.
 - A truck has emptied when it tips, or when its reading falls below half of its peak. A tenth of a load still counts as empty.
 - A `tip_end` more than five minutes after its `tip_start` counts as another tip, with no load.

@@ -1,5 +1,6 @@
 // Lists every load as CSV, so that the report's figures can be checked in a spreadsheet.
 import csv
+import printf
 import ./breaks { Breaks }
 import ./cycles { Cycle }
 import ./loads { Fate }
@@ -16,10 +17,10 @@ pub fn write(cycles: [Cycle], breaks: Breaks, off_shift: Duration, clock: SiteCl
   for cycle in cycles.sorted_by(cycle => arrival(cycle)) {
     facts: List<Text> = [
       clock.show(arrival(cycle)),
-      cycle.truck,
-      cycle.excavator,
-      cycle.origin,
-      cycle.destination else "",
+      printf.replace_control_chars(cycle.truck),
+      printf.replace_control_chars(cycle.excavator),
+      printf.replace_control_chars(cycle.origin),
+      printf.replace_control_chars(cycle.destination else ""),
       fate_name(cycle.fate),
       "{cycle.bucket_count}",
       "{logs.tonnes(cycle.payload)}",
