@@ -371,6 +371,24 @@ test "a load that a lost bucket gives to the neighbor can count a short wait as 
   expect waits_counted_as_work(plan, loses_buckets: true) == [6s]
 }
 
+test "with rows lost, a reading that falls in the queue doesn't make a wait look like work" {
+  plan = Plan {
+    seed: 9,
+    layout: :apart,
+    trucks: 6,
+    logs_leaving: true,
+    weighs_on_road: false,
+    weighs_in_queue: true,
+    has_instant_tips: false,
+    has_lunch: false,
+    casts_aside: false,
+    has_gate: false,
+    stalls: true,
+  }
+
+  expect waits_counted_as_work(plan, loses_buckets: each(false, true)) == []
+}
+
 // Loses some rows, and checks that the only such waits are those that README.md's limits allow.
 fn waits_counted_as_work(plan: Plan, loses_buckets: Bool) -> List<Duration> {
   var site = run_site(plan)
