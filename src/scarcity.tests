@@ -71,6 +71,14 @@ test "a hole in the excavator's log isn't a shortage of trucks" {
   ]
 }
 
+test "a loader with no log, working alongside, makes no hole in this one's" {
+  alongside = "0 arrive Cut; 15 payload 15; 45 payload 30; 50 leave Cut"
+  meanwhile = "200 arrive Cut; 230 payload 15; 260 payload 30; 270 leave Cut"
+  last = "500 arrive Cut; 530 payload 15; 560 payload 30"
+  expect periods([30, 60, 530, 560], [first, alongside, meanwhile, last])
+    == periods([30, 60, 530, 560], [first, last])
+}
+
 test "a truck that stands for longer than a shift's gap is parked, and not queuing" {
   (stood, queuing) = each((7200, 7200s), (7201, 0s))
   end = 100 + stood
