@@ -79,6 +79,30 @@ test "a loader with no log, working alongside, makes no hole in this one's" {
     == periods([30, 60, 530, 560], [first, last])
 }
 
+type Interval = Int where 200 <= it <= 390
+type Offset = Int where 0 <= it < 400
+
+// Each loader fills a truck in 100 s, and the logged one starts on another every 400 s.
+test "whenever a loader with no log works, no working time is lost" (
+  interval: Interval,
+  offset: Offset,
+) {
+  var times = List<Int>(), scripts = List<Text>()
+  for load in 0..40 {
+    own = 100 + load * 400
+    times += [own, own + 50, own + 100]
+    for start in [own, 100 + offset + load * interval] {
+      scripts.push("""
+        {start - 30} arrive Cut; {start} payload 10; {start + 50} payload 20
+        {start + 100} payload 30; {start + 110} leave Cut
+        """)
+    }
+  }
+
+  found = periods(times, scripts.map(script => script[..]))
+  expect found.sum(period => period.worked.seconds()) == times[times.size - 1] - times[0]
+}
+
 test "a truck that stands for longer than a shift's gap is parked, and not queuing" {
   (stood, queuing) = each((7200, 7200s), (7201, 0s))
   end = 100 + stood
