@@ -45,7 +45,8 @@ Timing
 
 Scarcity
 - An excavator works from bucket to bucket in one zone, apart from breaks and gaps longer than `--off-shift`.
-- If an empty truck is filled in the zone, gets no buckets, and the excavator logs none meanwhile, its log is taken to have a hole. The time between its buckets on either side is left out, and the truck counts as queuing before that. A tenth of a typical load or less is only the scale's wobble.
+- If an empty truck is filled in the zone, gets no buckets, and the excavator logs none meanwhile, its log is taken to have a hole. The time between its buckets on either side is left out, and the truck counts as queuing before that. But if over a tenth of such fillings came while it was logging buckets, they're another loader's, and nothing is left out.
+- A filling with no buckets, of a tenth of a typical load or less, is only the scale's wobble.
 - "It did too little work to tell." comes before "Too much of its loading was unclear to tell." An excavator with no loads in a zone still gets a verdict there.
 - Each clock hour is judged by comparing the time with no truck to the time with a queue. One has to lead by a tenth of the working time, or else neither was scarce. Hours in a row with one verdict are joined.
 - An empty truck that stays in the zone and is never loaded counts as queuing, for every excavator there. With no `leave` rows, so does one that's only passing through, until its next arrival.

@@ -92,14 +92,18 @@ test "scarcity agrees with looking at the site every 100 seconds" (seed: u64) {
       .filter(cycle => cycle.excavator == face.excavator and cycle.origin == face.zone)
       .flat_map(cycle => cycle.timeline.stretches)
 
-    unlogged = unmatched.filter(filling => {
-      last_rise = filling.rises[filling.rises.size - 1]
-      filling.zone == face.zone
-        and filling.payload_before * 10 <= filling.payload
-        and not own.any(
-          bucket => bucket.zone == face.zone and filling.rises[0] <= bucket.time <= last_rise
-        )
+    filled = unmatched.filter(filling => {
+      filling.zone == face.zone and filling.payload_before * 10 <= filling.payload
     })
+
+    var unlogged = filled.filter(filling => {
+      last_rise = filling.rises[filling.rises.size - 1]
+      not own.any(
+        bucket => bucket.zone == face.zone and filling.rises[0] <= bucket.time <= last_rise
+      )
+    })
+
+    if unlogged.size * 10 < filled.size * 9 { unlogged.clear() }
 
     var worked = 0s, no_truck = 0s, with_queue = 0s
     for now in List.filled_by(60, step => at(step * 100)) {

@@ -130,9 +130,8 @@ pub fn survey(
     var all = copy edges
     for pause in breaks.spans { add_span(edit all, :on_break, pause) }
     for wait in waits.get(zone) else [] { add_span(edit all, :queuing, wait) }
-    for filling in unmatched_by_zone.get(zone) else [] {
-      add_unlogged_load(edit all, filling, bucket_times[(excavator, zone)], off_shift)
-    }
+    times = bucket_times[(excavator, zone)]
+    add_holes(edit all, unmatched_by_zone.get(zone) else [], times, off_shift)
 
     faces.push(Face {
       excavator,
@@ -174,26 +173,27 @@ fn unmatched_fillings(fleet: Fleet, cycles: [Cycle]) -> List<Filling> {
   unmatched
 }
 
-// If an empty truck was filled while the excavator logged nothing, its log may have a hole. So the
-// time between the buckets on either side is left out, and the truck was queuing until then.
-fn add_unlogged_load(
-  edit edges: List<Edge>,
-  filling: Filling,
-  bucket_times: [Moment],
-  off_shift: Duration,
-) {
-  if not is_nearly_empty(filling.payload_before, filling.payload) { return }
+// If an empty truck was filled while the excavator logged nothing, its log has a hole. So the time
+// between the buckets on either side is left out, and the truck was queuing until then.
+fn add_holes(edit edges: List<Edge>, unmatched: [Filling], times: [Moment], off_shift: Duration) {
+  came_empty = unmatched.filter(filling => is_nearly_empty(filling.payload_before, filling.payload))
+  unlogged = came_empty.filter(filling => {
+    next = times.partition_point(time => time < filling.rises[0])
+    next == times.size or times[next] > filling.rises[filling.rises.size - 1]
+  })
 
-  next = bucket_times.partition_point(time => time < filling.rises[0])
-  if bucket_times.get(next) is some(end) {
-    if end <= filling.rises[filling.rises.size - 1] { return }
-    if next > 0 {
-      add_span(edit edges, :unlogged, Span { start: bucket_times[next - 1], end })
+  // If many were filled while this excavator was at work, there's another loader.
+  if (came_empty.size - unlogged.size) * 10 > came_empty.size { return }
+
+  for filling in unlogged {
+    wait = Span { start: filling.present.start, end: filling.rises[0] }
+    if wait.length() <= off_shift { add_span(edit edges, :queuing, wait) }
+
+    next = times.partition_point(time => time < wait.end)
+    if 0 < next < times.size {
+      add_span(edit edges, :unlogged, Span { start: times[next - 1], end: times[next] })
     }
   }
-
-  wait = Span { start: filling.present.start, end: filling.rises[0] }
-  if wait.length() <= off_shift { add_span(edit edges, :queuing, wait) }
 }
 
 // Returns each zone's stays by trucks that came empty and left empty. Without these, a breakdown

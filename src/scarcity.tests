@@ -1,9 +1,13 @@
 import ./samples { between, cycles_of, dig, trucks }
 
-fn periods(times: [Int], scripts: [Str], pauses: [Span] = []) -> List<Period> {
+fn face_of(times: [Int], scripts: [Str], pauses: [Span] = []) -> Face {
   buckets = dig("EX1", "Cut", times)
   site = fleet.replay(trucks(scripts), 500)
-  survey(buckets, site, cycles_of(buckets, scripts), Breaks(pauses), 2h, SiteClock())[0].periods
+  survey(buckets, site, cycles_of(buckets, scripts), Breaks(pauses), 2h, SiteClock())[0]
+}
+
+fn periods(times: [Int], scripts: [Str], pauses: [Span] = []) -> List<Period> {
+  face_of(times, scripts, pauses).periods
 }
 
 const first = "0 arrive Cut; 30 payload 15; 60 payload 30; 70 leave Cut"
@@ -99,8 +103,10 @@ test "whenever a loader with no log works, no working time is lost" (
     }
   }
 
-  found = periods(times, scripts.map(script => script[..]))
-  expect found.sum(period => period.worked.seconds()) == times[times.size - 1] - times[0]
+  // If the two swing in step, their trucks share the buckets, and no figures are printed.
+  face = face_of(times, scripts.map(script => script[..]))
+  if face.is_too_unclear() { return }
+  expect face.periods.sum(period => period.worked.seconds()) == times[times.size - 1] - times[0]
 }
 
 test "a truck that stands for longer than a shift's gap is parked, and not queuing" {
