@@ -1,6 +1,10 @@
 # Notes
 
 ## Open questions
+- **Should soil that stays in the body be taken off a load's tonnes?** It isn't, since a load is the truck's last reading. With 2.5 t stuck in a 30 t load, tonnes and rates are 8% too high, with no warning. Taking off the reading from before loading would mend that, but would make a top-up or a stale reading count short.
+- **With no `leave` rows, should an empty truck that passes through a cut count as queuing there?** It does, until its next arrival. Another fleet passing every four minutes turned "trucks" (no truck 59% of the time) into "excavator". Ignoring such stays would hide trucks that gave up on a breakdown.
+- **Should one wild reading be ignored?** None is. A stray 0 on the road leaves the load with no tip, so its tonnes aren't delivered, and a last reading of 65535 is delivered in full. Dropping such readings needs a truck's capacity, or a rule for what's wild.
+- **Will zones overlap, or lie inside one another?** A truck that queues for over a minute where two overlap loses that load, and its tip counts under "Tips with no load". Ignoring the late `leave` row would keep the load, but could hide a stop whose arrival was lost.
 - **Should a truck that loses all its buckets fall back on an excavator that matches equally many rises?** It doesn't, since the tie rule names one excavator. When two trucks tie toward the same buckets, one gets no load and its tonnes aren't delivered. On made-up logs with two or three excavators in a zone, that's 0.1% of the loads with a reading after each bucket, but 5% with one reading for each load.
 - **Should loading be unclear when another truck's rise could claim the same bucket?** It isn't. In a shared zone, a lost row can leave the neighbor with the most matches, so rule 7 gives it the load, and a wait shorter than `--max-pause` can then count as work, against rule 4. Marking such loads would catch some of that, but would also cost samples and verdicts.
 
@@ -37,7 +41,7 @@ Timing
 - Loading is unclear, and its queue, spot and load aren't timed, if the truck came part full, there was only one bucket, the excavator paused or put a bucket elsewhere, or a rise has no bucket.
 - It's also unclear if there are more rises than buckets, and the excavator's bucket just before or after the load is within `--max-lag` of one.
 - It's unclear too if the truck's payload had already risen and emptied in that stay, since nothing shows when it joined the queue. Scarcity counts it as there from when it emptied.
-- A truck's wait starts when it arrives, or at the end of a tip in that zone. A reading that falls doesn't restart it.
+- A truck's wait starts when it arrives, or at the end of a tip in that zone. A reading that falls doesn't restart it, unless the payload had risen in that stay.
 - If the first bucket takes longer than `--max-pause` to come, the whole wait is queuing.
 - A trip through another zone is timed only if both arriving there and leaving were logged.
 - A haul isn't timed if the truck came back to its loading zone, or its payload changed by a quarter on the road. A return isn't timed if the truck carried or tipped anything on the way.
@@ -49,4 +53,5 @@ Scarcity
 - A filling with no buckets, of a tenth of a typical load or less, is only the scale's wobble.
 - "It did too little work to tell." comes before "Too much of its loading was unclear to tell." An excavator with no loads in a zone still gets a verdict there.
 - Each clock hour is judged by comparing the time with no truck to the time with a queue. One has to lead by a tenth of the working time, or else neither was scarce. Hours in a row with one verdict are joined.
+- A truck that waits for longer than `--off-shift`, as overnight, was parked, and none of that wait counts as queuing.
 - An empty truck that stays in the zone and is never loaded counts as queuing, for every excavator there. With no `leave` rows, so does one that's only passing through, until its next arrival.
