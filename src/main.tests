@@ -319,3 +319,65 @@ test "one unclear load in three leaves a verdict, but one in two doesn't" with s
     expect run_command("b t") == CommandResult { stdout: half_unclear_report }
   })
 }
+
+const stuck_soil_report: Str = embed "golden/stuck_soil.txt"
+
+test "soil that's stuck in the body isn't delivered" with scenarios {
+  with_tool(() => {
+    write_logs(dig("EX1", "Cut", [280, 306, 332]), [
+      """
+        0 arrive Fill; 10 tip_start; 50 tip_end; 55 payload 2.5; 60 leave Fill
+        240 arrive Cut; 282 payload 12.5; 308 payload 22.5; 334 payload 32.5; 340 leave Cut
+        580 arrive Fill; 590 tip_start; 630 tip_end; 635 payload 2.5; 640 leave Fill
+        820 arrive Cut; 830 leave Cut
+        """,
+    ])
+    expect run_command("b t") == CommandResult { stdout: stuck_soil_report }
+  })
+}
+
+// The times of three buckets for each truck that arrives in the cut at one of these times.
+fn three_buckets_after(arrivals: [Int]) -> List<Int> {
+  var times = List<Int>()
+  for arrival in arrivals { times += [arrival + 40, arrival + 66, arrival + 92] }
+  times
+}
+
+test "stuck soil is the last reading since a tip, if that's a tenth or less" with scenarios {
+  with_tool(() => {
+    write_logs(dig("EX1", "Cut", three_buckets_after([200, 400, 600, 800, 1000])), [
+      """
+        0 payload 3
+        200 arrive Cut; 242 payload 12; 268 payload 21; 294 payload 30; 300 leave Cut
+        540 arrive Fill; 550 tip_start; 590 tip_end; 600 leave Fill
+        """,
+      """
+        0 payload 3.1
+        400 arrive Cut; 442 payload 12; 468 payload 21; 494 payload 30; 500 leave Cut
+        740 arrive Fill; 750 tip_start; 790 tip_end; 800 leave Fill
+        """,
+      """
+        0 payload -0.6
+        600 arrive Cut; 642 payload 10; 668 payload 20; 694 payload 30; 700 leave Cut
+        940 arrive Fill; 950 tip_start; 990 tip_end; 1000 leave Fill
+        """,
+      """
+        0 payload 2.5; 5 tip_start; 45 tip_end
+        800 arrive Cut; 842 payload 10; 868 payload 20; 894 payload 30; 900 leave Cut
+        1140 arrive Fill; 1150 tip_start; 1190 tip_end; 1200 leave Fill
+        """,
+      """
+        0 payload 2.5; 50 payload 2.25
+        1000 arrive Cut; 1042 payload 12; 1068 payload 22; 1094 payload 32.25; 1100 leave Cut
+        1340 arrive Fill; 1350 tip_start; 1390 tip_end; 1400 leave Fill
+        """,
+    ])
+    expect printed("b t --loads")[1..] == [
+      "2027-01-04 07:03:20,T1,EX1,Cut,Fill,tipped,3,27,0,40,52,240,10,40,,8",
+      "2027-01-04 07:06:40,T2,EX1,Cut,Fill,tipped,3,30,,,,240,10,40,,8",
+      "2027-01-04 07:10:00,T3,EX1,Cut,Fill,tipped,3,30,0,40,52,240,10,40,,8",
+      "2027-01-04 07:13:20,T4,EX1,Cut,Fill,tipped,3,30,0,40,52,240,10,40,,8",
+      "2027-01-04 07:16:40,T5,EX1,Cut,Fill,tipped,3,30,0,40,52,240,10,40,,8",
+    ]
+  })
+}
