@@ -1,0 +1,39 @@
+// Spoils the readings of the made-up site's trucks, and checks that its figures stay true.
+import random
+import time
+import ./site { Plan, analyze, run_site }
+
+// The site's lightest load is 18 t, so what sticks is never over a tenth.
+fn with_stuck_soil(truck_rows: [Text], edit rng: random.Rng) -> List<Text> {
+  var rows = List<Text>(), stuck = Map<Text, F64>()
+  for row in truck_rows.sorted() {
+    [stamp, truck, event, _, tonnes] = row.split(',').list() else panic("it has five cells")
+    if tonnes.to_float() is some(hauled) {
+      rows.push("{stamp},{truck},payload,,{hauled + (stuck.get(truck) else 0.0)}")
+      continue
+    }
+
+    rows.push(row)
+    if event == "tip_end" {
+      stuck[truck] = F64(rng.between(0, 18)) / 10.0
+      weighed = (time.parse(stamp) else panic("it's a time")) + 1s
+      rows.push("{time.format(weighed)},{truck},payload,,{stuck[truck]}")
+    }
+  }
+
+  rows
+}
+
+test "however much soil sticks after each tip, the report is the same" (drawn: Plan) {
+  // A scale that drifts in the queue no longer shows what's stuck.
+  plan = Plan { ..drawn, weighs_in_queue: false }
+  site = run_site(plan)
+  var rng = random.new(plan.seed)
+  rows = with_stuck_soil(site.truck_rows, edit rng)
+  (found, report) = analyze(site.bucket_rows, rows, plan.breaks())
+  expect found.map(cycle => Int(cycle.payload)).sorted()
+    == site.truths.map(truth => truth.buckets * 6000).sorted()
+
+  (_, expected) = analyze(site.bucket_rows, site.truck_rows, plan.breaks())
+  expect report == expected
+}
