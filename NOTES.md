@@ -1,7 +1,6 @@
 # Notes
 
 ## Open questions
-- **Should soil that stays in the body be taken off a load's tonnes?** It isn't, since a load is the truck's last reading. With 2.5 t stuck in a 30 t load, tonnes and rates are 8% too high, with no warning. Taking off the reading from before loading would mend that, but would make a top-up or a stale reading count short.
 - **With no `leave` rows, should an empty truck that passes through a cut count as queuing there?** It does, until its next arrival. Another fleet passing every four minutes turned "trucks" (no truck 59% of the time) into "excavator". Ignoring such stays would hide trucks that gave up on a breakdown.
 - **Should one wild reading be ignored?** None is. A stray 0 on the road leaves the load with no tip, so its tonnes aren't delivered, and a last reading of 65535 is delivered in full. Dropping such readings needs a truck's capacity, or a rule for what's wild.
 - **Will zones overlap, or lie inside one another?** A truck that queues for over a minute where two overlap loses that load, and its tip counts under "Tips with no load". Ignoring the late `leave` row would keep the load, but could hide a stop whose arrival was lost.
@@ -32,8 +31,8 @@ Loads
 - The closest bucket and payload rise are paired first. A tie goes to a reading that follows its bucket, and then to the truck that has waited longer.
 - A rise prefers a bucket before it to a closer one after it if, over the whole log, that makes more pairs, or as many with delays that vary less. This has no say in which excavator is chosen.
 - Each load's excavator is chosen by itself, by README.md's rule, and then the trucks compete for that excavator's buckets.
-- A load's tonnes are the truck's last reading before it tips or arrives somewhere else. Only tipped loads count in tonnes and routes.
-- A load that's topped up elsewhere is delivered once, whole, on the route of its last filling.
+- A load's tonnes are the truck's last reading before it tips or arrives somewhere else, less any stuck soil. Only tipped loads count in tonnes and routes.
+- A load that's topped up elsewhere is delivered once, whole, on the route of its last filling. No stuck soil is taken off it or its part loads. With no tip logged, each filling is a load of its own.
 - Either of a tip's rows may name its zone, and the first that does counts. If neither does, and the truck seems to be in no zone or in its loading zone, the destination is "an unknown place".
 - Each excavator has its own routes. Trucks of different sizes on one route are mixed.
 
@@ -50,7 +49,7 @@ Timing
 Scarcity
 - An excavator works from bucket to bucket in one zone, apart from breaks and gaps longer than `--off-shift`.
 - If an empty truck is filled in the zone, gets no buckets, and the excavator logs none meanwhile, its log is taken to have a hole. The time between its buckets on either side is left out, and the truck counts as queuing before that. But if over a tenth of such fillings came while it was logging buckets, they're another loader's, and nothing is left out.
-- A filling with no buckets, of a tenth of a typical load or less, is only the scale's wobble.
+- A filling with no buckets, of a tenth of a typical load or less, with stuck soil left in both, is only the scale's wobble.
 - "It did too little work to tell." comes before "Too much of its loading was unclear to tell." An excavator with no loads in a zone still gets a verdict there.
 - Each clock hour is judged by comparing the time with no truck to the time with a queue. One has to lead by a tenth of the working time, or else neither was scarce. Hours in a row with one verdict are joined.
 - A truck that waits for longer than `--off-shift`, as overnight, was parked, and none of that wait counts as queuing.

@@ -25,7 +25,7 @@ pub data Cycle {
   destination: Text?,
   fate: Fate,
   bucket_count: Size,
-  payload: Kilograms,
+  payload: Kilograms,  // without any soil that had stuck in the body
   timeline: Timeline,
 }
 
@@ -36,7 +36,7 @@ pub spec fn Cycle.reports(self, load: Load, buckets: [Bucket], fleet: Fleet) -> 
     and fleet.fillings.get(load.filling) is some(filling)
     and fleet.truck_of(filling) == @truck
     and @origin == filling.zone
-    and @payload == filling.payload
+    and @payload == load.payload
     and @fate == load.fate
     and @bucket_count == load.buckets.size
     and every bucket in load.buckets { buckets.get(bucket)?.excavator == @excavator }
@@ -172,7 +172,7 @@ pub fn rebuild(buckets: [Bucket], fleet: Fleet, tolerances: Tolerances) -> List<
       destination: load.destination(fleet),
       fate: load.fate,
       bucket_count: load.buckets.size,
-      payload: filling.payload,
+      payload: load.payload,
       timeline,
     })
   }

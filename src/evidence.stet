@@ -85,6 +85,12 @@ pub spec fn carried_before(at: Int, truck: Str, rows: [TruckRow]) -> Int? {
   }
 }
 
+// The truck's last reading before this row, or zero if it has none since its last tip row.
+pub spec fn last_reading(at: Int, truck: Str, rows: [TruckRow]) -> Int {
+  if at <= 0 { return 0 }
+  carried_before(at, truck, rows) else last_reading(at - 1, truck, rows)
+}
+
 // For five minutes after a tip starts, the body may be raised, and then it gives no true weight.
 pub spec fn is_below(limit: Int, at: Int, rows: [TruckRow]) -> Bool {
   require 0 <= at < rows.size

@@ -41,7 +41,8 @@ pub data Filling {
   present: Span,  // while the truck was in the zone, and could take this soil
   rises: List<Moment>,
   rise_rows: ProofOnly<List<Size>> = proof_only([]),  // where each rise is in the log
-  payload_before: Kilograms,
+  reading_before: Kilograms,  // the last before the first rise, or zero if the truck tipped since
+  payload_before: Kilograms,  // the level that it rose from, which small changes don't move
   payload: Kilograms,
   tip: Size? = none,  // the first tip that came while this soil was aboard
 }
@@ -137,14 +138,19 @@ pub spec fn Fleet.has_arrivals_of(self, rows: [TruckRow]) -> Bool {
   }
 }
 
-// Each rise is a row of its own, in which this truck's payload rose.
+// Each rise is a row of its own, in which this truck's payload rose. The rows give the reading
+// before the first one too.
 pub spec fn Filling.is_shown_by(self, truck: Str, min_rise: Int, rows: [TruckRow]) -> Bool {
-  @rise_rows.size == @rises.size and every index, at in @rise_rows {
+  0 < @rise_rows.size == @rises.size and every index, at in @rise_rows {
     at < rows.size
       and rows[at].truck == truck
       and rows[at].time == @rises[index]
       and evidence.is_rise(at, min_rise, rows)
-      and (index == 0 or @rise_rows[index - 1] < at)
+      and if index == 0 {
+        @reading_before == evidence.last_reading(at, truck, rows)
+      } else {
+        @rise_rows[index - 1] < at
+      }
   }
 }
 
@@ -186,6 +192,7 @@ pub fn replay(rows: [TruckRow], min_rise: Kilograms) -> Fleet {
   for at, row in rows {
     invariant truck.fits(fleet, truck.last_heard) and truck.agrees_with(fleet, at)
     invariant identical(truck.log, rows) and truck.rows_read == at and truck.min_rise == min_rise
+    invariant truck.last_reading == evidence.last_reading(at, truck.name, rows)
     invariant truck.name == rows[max(at - 1, 0)].truck
       and truck.last_heard == rows[max(at - 1, 0)].time
 
@@ -210,9 +217,10 @@ type Truck {
   visit: Size? = none,
   filling: Size? = none,
   unfinished_tip: Size? = none,
-  aboard: List<Size> = [],  // the fillings that the next tip would deliver
-  peak: Kilograms = 0,      // the highest reading since it was last empty
-  heaviest: Kilograms = 0,  // the highest reading so far
+  aboard: List<Size> = [],      // the fillings that the next tip would deliver
+  peak: Kilograms = 0,          // the highest reading since it was last empty
+  heaviest: Kilograms = 0,      // the highest reading so far
+  last_reading: Kilograms = 0,  // or zero, if a tip's row came after it
   empty_since: Moment?,
   steady_since: Moment,
   has_risen: Bool = false,  // since it last got rid of a load
@@ -235,6 +243,8 @@ fn Truck.new(rows: [TruckRow], first_row: Size, min_rise: Kilograms) -> Truck {
 fn Truck.apply(edit self, row: TruckRow, edit fleet: Fleet) {
   proved require @is_next(row.event, row.time) and @last_heard <= row.time
   proved require @fits(fleet, @last_heard) and @agrees_with(fleet, @rows_read)
+  proved require @last_reading == evidence.last_reading(@rows_read, @name, @log)
+  claim @last_reading == evidence.last_reading(@rows_read, @name, @log)
   claim @last_heard == row.time and @rows_read == old @rows_read + 1
   claim @fits(fleet, row.time) and @agrees_with(fleet, @rows_read)
 
@@ -251,6 +261,12 @@ fn Truck.apply(edit self, row: TruckRow, edit fleet: Fleet) {
     :payload(reading) => @weigh(reading, now, edit fleet)
     :tip_start(zone) => @start_tip(zone, now, edit fleet)
     :tip_end(zone) => @end_tip(zone, now, edit fleet)
+  }
+
+  @last_reading = match row.event {
+    :payload(reading) => reading
+    :tip_start(_) | :tip_end(_) => 0
+    :arrive(_) | :leave(_) => @last_reading
   }
 
   @heaviest = max(@heaviest, @peak)
@@ -371,6 +387,7 @@ fn Truck.add_rise(edit self, now: Moment, edit fleet: Fleet) {
       present: Span { start: @free_since, end: now },
       rises: [now],
       rise_rows: proof_only([@rows_read]),
+      reading_before: @last_reading,
       payload_before: @peak,
       payload: @peak,
     })

@@ -1,6 +1,6 @@
 // Makes a load of each filling that got buckets, and follows it to its tip.
 import ./evidence
-import ./fleet { Filling, Fleet }
+import ./fleet { Filling, Fleet, is_nearly_empty }
 import ./logs { Bucket, Kilograms, TruckRow }
 import ./matching { have_own_rises, matches_most, was_alongside }
 
@@ -9,8 +9,8 @@ pub type Fate =
   | topped_up     // it became part of the truck's next load, and is counted there
   | not_tipped    // the logs have no tip for it
 
-// These are indexes into the fleet's fillings and into the buckets.
-pub data Load { filling: Size, buckets: List<Size>, fate: Fate }
+// `filling` and `buckets` are indexes into the fleet's fillings and into the buckets.
+pub data Load { filling: Size, buckets: List<Size>, fate: Fate, payload: Kilograms }
 
 // Each truck's loads are together in the result, in order of time.
 pub fn follow(buckets: [Bucket], fillings: [Filling], max_lag: Duration) -> List<Load> {
@@ -69,6 +69,22 @@ pub fn follow(buckets: [Bucket], fillings: [Filling], max_lag: Duration) -> List
     (load.fate is :not_tipped) == (fillings[load.filling].tip is none)
   }
 
+  // A load is the truck's last reading, less any soil that had stuck. One that's topped up is
+  // whole, and so is the next, which it's part of.
+  claim every index, load in result {
+    filling = fillings[load.filling]
+    is_whole = load.fate is :topped_up or (index > 0 and result[index - 1].fate is :topped_up)
+    had_stuck = 0 < filling.reading_before * 10 <= filling.payload
+    load.payload + (if had_stuck and not is_whole { filling.reading_before } else { 0 })
+      == filling.payload
+  }
+
+  // No load gains by that, or loses over a tenth.
+  claim every load in result {
+    weighed = fillings[load.filling].payload
+    load.payload == weighed or weighed * 9 <= load.payload * 10 < weighed * 10
+  }
+
   assigned = matching.assign(buckets, fillings, max_lag)
 
   // If a truck was filled in two places before it tipped, the later filling has the whole payload.
@@ -90,15 +106,28 @@ pub fn follow(buckets: [Bucket], fillings: [Filling], max_lag: Duration) -> List
     }
 
     if taken.is_empty() { continue }
-    fate: Fate = match fillings[index].tip {
+    filling = fillings[index]
+    fate: Fate = match filling.tip {
       none => :not_tipped
       some(tip) => if last_aboard.get(tip) == index { :tipped(tip) } else { :topped_up }
     }
 
-    loads.push(Load { filling: index, buckets: taken, fate })
+    // Before a top-up, even a light reading is soil that was dug for this trip.
+    is_topped_up = fate is :topped_up or loads.last()?.fate == :topped_up
+    payload = if is_topped_up { filling.payload } else { without_stuck_soil(filling) }
+    loads.push(Load { filling: index, buckets: taken, fate, payload })
   }
 
   loads
+}
+
+fn without_stuck_soil(filling: Filling) -> Kilograms {
+  stuck = filling.reading_before
+  if stuck > 0 and is_nearly_empty(stuck, filling.payload) {
+    filling.payload - stuck
+  } else {
+    filling.payload
+  }
 }
 
 // Soil counts as hauled only if the truck's own rows show that it was alongside.

@@ -64,3 +64,30 @@ test "stuck soil that reads above the least rise can take a bucket, but is never
 test "soil that no logged excavator dug isn't a load" {
   expect outcomes("0 arrive Quarry; 30 payload 20; 400 arrive Fill; 410 tip_start") == []
 }
+
+fn payloads(script: Str) -> List<Kilograms> {
+  site = fleet.replay(trucks([script]), 500)
+  buckets = dig("EX1", "Cut", [30, 930]) + dig("EX2", "Pit", [230])
+  follow(buckets, site.fillings, 10s).map(load => load.payload)
+}
+
+test "stuck soil is the last reading, even if that's too small a change to count as one" {
+  expect payloads("-90 payload 0.3; {loaded}") == [19_700]
+  expect payloads("-90 payload 2; -60 payload 1.2; {loaded}") == [18_800]
+  expect payloads("-90 payload 2; -60 payload 0; {loaded}") == [20_000]
+}
+
+test "either of a tip's rows makes the reading before it stale" {
+  expect payloads("-90 payload 2; -60 {each("tip_start", "tip_end")}; {loaded}") == [20_000]
+  expect payloads("-90 tip_start; -60 payload 2; -50 tip_end; {loaded}") == [20_000]
+  expect payloads("-90 tip_start; -60 payload 2; {loaded}") == [18_000]
+}
+
+test "nothing is taken off a load that's topped up, but the next load is as usual" {
+  rest = """
+    200 arrive Pit; 230 payload 30; 400 arrive Fill; 410 tip_start; 450 tip_end; 460 payload 1
+    900 arrive Cut; 930 payload 20
+    """
+  expect payloads("-90 payload 1; {loaded}; {rest}") == [20_000, 30_000, 19_000]
+  expect payloads("0 arrive Cut; 30 payload 2; {rest}") == [2_000, 30_000, 19_000]
+}

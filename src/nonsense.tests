@@ -76,7 +76,7 @@ fn covers(span: Span, moment: Moment) -> Bool { span.start <= moment < span.end 
 
 test "scarcity agrees with looking at the site every 100 seconds" (seed: u64) {
   Rebuilt { buckets, fleet, cycles, breaks } = rebuild(seed, 100)
-  payloads = cycles.map(cycle => cycle.payload).sorted()
+  payloads = cycles.map(cycle => fleet.fillings[cycle.filling].payload).sorted()
   var loaded = List<Filling>(), unmatched = List<Filling>()
   for index, filling in fleet.fillings {
     if cycles.any(cycle => cycle.filling == index) {

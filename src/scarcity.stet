@@ -162,7 +162,8 @@ fn shifts(run: [Bucket], off_shift: Duration) -> List<Span> {
 // wobble.
 fn unmatched_fillings(fleet: Fleet, cycles: [Cycle]) -> List<Filling> {
   matched = Set.of(cycles.map(cycle => cycle.filling))
-  typical_load = cycles.map(cycle => cycle.payload).sorted().get(cycles.size / 2) else 0
+  readings = cycles.map(cycle => fleet.fillings[cycle.filling].payload)
+  typical_load = readings.sorted().get(cycles.size / 2) else 0
   var unmatched = List<Filling>()
   for index, filling in fleet.fillings {
     if not matched.has(index) and not is_nearly_empty(filling.payload, typical_load) {

@@ -67,6 +67,12 @@ test "a scale that wobbles doesn't hide a truck that gave up" {
   expect periods([30, 60, 1000], [first, wait])[0].with_queue == 800s
 }
 
+test "stuck soil doesn't change which fillings are only a wobble" {
+  wait = "100 arrive Cut; 110 payload 3; 900 leave Cut"
+  expect periods([30, 60, 1000], ["-90 payload 2; {first}", wait])
+    == periods([30, 60, 1000], [first, wait])
+}
+
 test "a hole in the excavator's log isn't a shortage of trucks" {
   unlogged = "40 arrive Cut; 100 payload 15; 130 payload 30; 140 leave Cut"
   last = "500 arrive Cut; 530 payload 15; 560 payload 30"

@@ -71,6 +71,7 @@ spec fn Truck.is_ready_for(self, event: Event, now: Moment, fleet: Fleet) -> Boo
   @is_next(event, now)
     and @fits(fleet, now)
     and @agrees_with(fleet, @rows_read)
+    and @last_reading == evidence.last_reading(@rows_read, @name, @log)
     and if @unfinished_tip is some(raised) { now - fleet.tips[raised].span.start <= 5m }
 }
 
