@@ -381,3 +381,30 @@ test "stuck soil is the last reading since a tip, if that's a tenth or less" wit
     ]
   })
 }
+
+test "a truck keeps its load if it logs leaving the last zone late" with scenarios {
+  with_tool(() => {
+    write_logs(dig("EX1", "Cut", three_buckets_after([0, 92, 184])), [
+      """
+        0 arrive Cut; 42 payload 10; 68 payload 20; 94 payload 30; 100 leave Cut
+        340 arrive Fill; 350 tip_start; 390 tip_end; 400 leave Fill
+        """,
+      """
+        0 arrive Ramp; 20 arrive Cut; 120 leave Ramp
+        134 payload 10; 160 payload 20; 186 payload 30; 192 leave Cut
+        420 arrive Gate; 432 arrive Fill; 510 leave Gate; 520 tip_start; 560 tip_end; 570 leave Fill
+        750 arrive Ramp; 770 arrive Cut; 900 leave Ramp; 950 leave Cut
+        """,
+      """
+        100 arrive Ramp; 120 arrive Cut
+        226 payload 10; 252 payload 20; 278 payload 30; 281 leave Ramp; 284 leave Cut
+        600 arrive Fill; 610 tip_start; 650 tip_end; 660 leave Fill
+        """,
+    ])
+    expect printed("b t --loads")[1..] == [
+      "2027-01-04 07:00:00,T1,EX1,Cut,Fill,tipped,3,30,0,40,52,240,10,40,,8",
+      "2027-01-04 07:00:20,T2,EX1,Cut,Fill,tipped,3,30,72,40,52,228,88,40,180,50",
+      "2027-01-04 07:02:00,T3,EX1,Cut,Fill,tipped,3,30,64,40,52,,,40,,",
+    ]
+  })
+}
