@@ -304,6 +304,29 @@ test "with no zone around a tip, either of its rows can say where the load went"
   }
 }
 
+test "a zone that overlaps the cut or the tip changes nothing, however long the queue" (
+  plan: Plan,
+) {
+  site = run_site(plan)
+  var rng = random.new(plan.seed), entries = List<Text>(), exits = List<Text>()
+  for truth in site.truths {
+    // A reading can come 3 s before its bucket.
+    at_cut = (truth.steps[0].start, truth.steps[1].end - 3)
+    at_tip = truth.steps_in(:tip_queue)[0]
+    for (arrived, work_starts) in [at_cut, (at_tip.start, at_tip.end)] {
+      left = rng.between(arrived, work_starts - 1)
+      entries.push("{time.format(at(arrived))},{truth.truck},arrive,Ramp,")
+      exits.push("{time.format(at(left))},{truth.truck},leave,Ramp,")
+    }
+  }
+
+  (found, report) = analyze(site.bucket_rows, entries + site.truck_rows + exits, plan.breaks())
+  expect found.count(cycle => cycle.fate is :tipped(_)) == site.truths.size
+
+  (_, expected) = analyze(site.bucket_rows, site.truck_rows, plan.breaks())
+  expect report == expected
+}
+
 // Loses a fifth of the rows, but never a whole tip along with an arrival in the cut next to it, nor
 // every row of a stop at the gate.
 pub fn with_gaps(truck_rows: [Text], plan: Plan, edit rng: random.Rng) -> List<Text> {
