@@ -3,7 +3,6 @@
 ## Open questions
 - **With no `leave` rows, should an empty truck that passes through a cut count as queuing there?** It does, until its next arrival. Another fleet passing every four minutes turned "trucks" (no truck 59% of the time) into "excavator". Ignoring such stays would hide trucks that gave up on a breakdown.
 - **Should one wild reading be ignored?** None is. A stray 0 on the road leaves the load with no tip, so its tonnes aren't delivered, and a last reading of 65535 is delivered in full. Dropping such readings needs a truck's capacity, or a rule for what's wild.
-- **Will zones overlap, or lie inside one another?** A truck that queues for over a minute where two overlap loses that load, and its tip counts under "Tips with no load". Ignoring the late `leave` row would keep the load, but could hide a stop whose arrival was lost.
 - **Should a truck that loses all its buckets fall back on an excavator that matches equally many rises?** It doesn't, since the tie rule names one excavator. When two trucks tie toward the same buckets, one gets no load and its tonnes aren't delivered. On made-up logs with two or three excavators in a zone, that's 0.1% of the loads with a reading after each bucket, but 5% with one reading for each load.
 - **Should loading be unclear when another truck's rise could claim the same bucket?** It isn't. In a shared zone, a lost row can leave the neighbor with the most matches, so rule 7 gives it the load, and a wait shorter than `--max-pause` can then count as work, against rule 4. Marking such loads would catch some of that, but would also cost samples and verdicts.
 
@@ -24,6 +23,7 @@ Reading
 - A repeated row counts once. A truck's rows with the same time are taken in the file's order, except that a tip's two rows may come either way round.
 - Names are case-sensitive, and their control characters are printed as �. Times are shown in the UTC offset of the first row that's read.
 - Arriving again in the same zone continues a truck's stay if it's within a minute of leaving, or with no `leave` row, of its last row.
+- A `leave` row for the last zone is always taken as an overlap within a minute of entering the new one. Later, it has to be the first for that stay, and a tip that names another zone doesn't count as tipping in the new one.
 - A truck has emptied when it tips, or when its reading falls below half of its peak. A tenth of a load still counts as empty.
 - A `tip_end` more than five minutes after its `tip_start` counts as another tip, with no load.
 

@@ -55,11 +55,17 @@ pub spec fn arrived_in(zone: Str, truck: Str, time: Moment, rows: [TruckRow]) ->
   }
 }
 
-// Where zones touch, the row for leaving one can come a minute after the arrival in the next.
+// Where zones touch, the row for leaving one can come a minute after the arrival in the next. Where
+// they overlap, it can come for as long as the truck stays in the next.
 pub spec fn left(zone: Str, truck: Str, time: Moment, rows: [TruckRow]) -> Bool {
   opaque
   any row in rows {
-    row.truck == truck and row.is_leaving(zone) and 0s <= row.time - time <= 1m
+    row.truck == truck
+      and row.is_leaving(zone)
+      and time <= row.time
+      and (row.time - time <= 1m or any next: Text {
+        stayed_in(next, truck, Span { start: time, end: row.time }, rows)
+      })
   }
 }
 

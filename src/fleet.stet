@@ -215,6 +215,7 @@ type Truck {
   last_heard: Moment,
   free_since: Moment,  // when it arrived, tipped, or lost what it had taken on here
   visit: Size? = none,
+  tips_before_visit: Size = 0,
   filling: Size? = none,
   unfinished_tip: Size? = none,
   aboard: List<Size> = [],      // the fillings that the next tip would deliver
@@ -317,18 +318,26 @@ fn Truck.leave(edit self, zone: Str, now: Moment, edit fleet: Fleet) {
       return
     }
 
-    // Where two zones touch, a truck can arrive in the second just before it leaves the first.
-    if visit > 0 and now - fleet.visits[visit].stay.start <= edge_flicker {
-      edit previous = fleet.visits[visit - 1]
-      if previous.truck == @name and previous.zone == zone {
-        previous.has_leave = true
-        return
-      }
+    if @is_late_leave(zone, visit, now, fleet) {
+      fleet.visits[visit - 1].has_leave = true
+      return
     }
   }
 
   // The arrival was lost. The visit is kept, since the truck may have queued there.
   @add_visit(zone, now, has_arrival: false, edit fleet)
+}
+
+// Where two zones touch, a truck can arrive in the second just before it leaves the first. Where
+// they overlap, it can queue in both for any time.
+fn Truck.is_late_leave(self, zone: Str, visit: Size, now: Moment, fleet: Fleet) -> Bool {
+  previous = fleet.visits.get(visit - 1) else return false
+  if previous.truck != @name or previous.zone != zone { return false }
+  if now - fleet.visits[visit].stay.start <= edge_flicker { return true }
+
+  has_worked = fleet.fillings.last()?.visit == visit
+    or fleet.tips[@tips_before_visit..].any(tip => tip.visit == visit)
+  not previous.has_leave and not has_worked
 }
 
 fn Truck.add_visit(edit self, zone: Str, now: Moment, has_arrival: Bool, edit fleet: Fleet) {
@@ -338,6 +347,7 @@ fn Truck.add_visit(edit self, zone: Str, now: Moment, has_arrival: Bool, edit fl
   @filling = none
   @unfinished_tip = none
   @visit = fleet.visits.size
+  @tips_before_visit = fleet.tips.size
   fleet.visits.push(Visit {
     truck: @name,
     zone,

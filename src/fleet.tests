@@ -30,6 +30,46 @@ test "zones may overlap a little" {
     == ["Cut 0-50", "Gate 50-90"]
 }
 
+test "a truck that's waiting in the new zone stays there, however late it leaves the old one" {
+  waiting = each(
+    "60 payload 0.4",
+    "60 leave Cut; 70 arrive Cut",
+    "60 tip_start Ramp; 70 tip_end",  // It didn't tip in the cut.
+  )
+  expect stays("0 arrive Ramp; 50 arrive Cut; {waiting}; 9000 leave Ramp; 9100 leave Cut")
+    == ["Ramp 0-50", "Cut 50-9100"]
+}
+
+test "what it did in the old zone doesn't matter" {
+  work = each("10 payload 30", "10 tip_start; 50 tip_end")
+  expect stays("0 arrive Ramp; {work}; 50 arrive Cut; 300 leave Ramp")
+    == ["Ramp 0-50", "Cut 50-300?"]
+}
+
+test "after a rise or a tip in the new zone, a leave row has only a minute" {
+  work = each(
+    "60 payload 10",
+    "60 payload 10; 70 payload 0",
+    "60 tip_start",
+    "60 tip_end",
+    "60 tip_start; 70 tip_end; 80 tip_start Ramp",
+  )
+  script = "0 arrive Ramp; 50 arrive Cut; {work}"
+  expect stays("{script}; 110 leave Ramp") == ["Ramp 0-50", "Cut 50-110?"]
+  expect stays("{script}; 111 leave Ramp") == ["Ramp 0-50?", "Cut 50-111?", "Ramp ?-111"]
+}
+
+test "any other late leave row shows that an arrival was lost" {
+  expect stays("0 arrive Ramp; 40 leave Ramp; 50 arrive Cut; 300 leave Ramp")
+    == ["Ramp 0-40", "Cut 50-300?", "Ramp ?-300"]
+  expect stays("0 arrive Ramp; 50 arrive Cut; 200 leave Ramp; 300 leave Ramp")
+    == ["Ramp 0-50", "Cut 50-300?", "Ramp ?-300"]
+  expect stays("0 arrive Ramp; 20 arrive Gate; 50 arrive Cut; 300 leave Ramp")
+    == ["Ramp 0-20?", "Gate 20-50?", "Cut 50-300?", "Ramp ?-300"]
+  expect stays("0 arrive Ramp; 50 arrive Cut; 200 leave Cut; 300 leave Ramp")
+    == ["Ramp 0-50?", "Cut 50-200", "Ramp ?-300"]
+}
+
 test "a leave row with no arrival is still a visit" {
   expect stays("0 arrive Cut; 50 leave Cut; 300 leave Gate") == ["Cut 0-50", "Gate ?-300"]
 }
