@@ -408,3 +408,21 @@ test "a truck keeps its load if it logs leaving the last zone late" with scenari
     ]
   })
 }
+
+const passing_truck_report: Str = embed "golden/passing_truck.txt"
+
+test "an empty truck that drives through the cut with no leave row isn't queuing" with scenarios {
+  with_tool(() => {
+    write_logs(dig("EX1", "Cut", three_buckets_after([0, 600])), [
+      """
+        0 arrive Cut; 42 payload 10; 68 payload 20; 94 payload 30
+        340 arrive Fill; 350 tip_start; 390 tip_end
+        600 arrive Cut; 642 payload 10; 668 payload 20; 694 payload 30
+        940 arrive Fill; 950 tip_start; 990 tip_end
+        """,
+      "100 arrive Cut; 500 arrive Yard",
+      "520 arrive Cut; 540 leave Cut",
+    ])
+    expect run_command("b t") == CommandResult { stdout: passing_truck_report }
+  })
+}
