@@ -124,6 +124,31 @@ test "a hole in an excavator's log is left out, and the rest is as it really hap
   }
 }
 
+test "passing trucks' time is left out, and the rest is as it really happened" (plan: Plan) {
+  site = run_site(plan)
+  var rng = random.new(plan.seed), rows = copy site.truck_rows, passes = List<(Int, Int)>()
+  for count in 0..rng.between(1, 8) {
+    entered = rng.below(6000)
+    seen_elsewhere = entered + rng.between(1, 300)
+    rows.push("{time.format(at(entered))},P{count},arrive,Cut,")
+    rows.push("{time.format(at(seen_elsewhere))},P{count},arrive,Yard,")
+    passes.push((entered, seen_elsewhere))
+  }
+
+  (_, report) = analyze(site.bucket_rows, rows, plan.breaks())
+  for excavator in site.excavators {
+    var seconds = site.seconds_at(excavator)
+    for now, edit second in seconds {
+      if excavator.zone == "Cut" and passes.any(((from, to)) => from <= now < to) {
+        second.is_working = false
+      }
+    }
+
+    lines = section(report, excavator)
+    expect words(lines[lines.size - 1]) == ["Overall"] + true_figures(seconds)
+  }
+}
+
 // A round trip takes as long as loading about six trucks.
 test "far too few trucks, or far too many, get the right blame, even if rows are lost" (
   drawn: Plan,
