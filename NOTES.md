@@ -1,7 +1,6 @@
 # Notes
 
 ## Open questions
-- **With no `leave` rows, should an empty truck that passes through a cut count as queuing there?** It does, until its next arrival. Another fleet passing every four minutes turned "trucks" (no truck 59% of the time) into "excavator". Ignoring such stays would hide trucks that gave up on a breakdown.
 - **Should one wild reading be ignored?** None is. A stray 0 on the road leaves the load with no tip, so its tonnes aren't delivered, and a last reading of 65535 is delivered in full. Dropping such readings needs a truck's capacity, or a rule for what's wild.
 - **Should a truck that loses all its buckets fall back on an excavator that matches equally many rises?** It doesn't, since the tie rule names one excavator. When two trucks tie toward the same buckets, one gets no load and its tonnes aren't delivered. On made-up logs with two or three excavators in a zone, that's 0.1% of the loads with a reading after each bucket, but 5% with one reading for each load.
 - **Should loading be unclear when another truck's rise could claim the same bucket?** It isn't. In a shared zone, a lost row can leave the neighbor with the most matches, so rule 7 gives it the load, and a wait shorter than `--max-pause` can then count as work, against rule 4. Marking such loads would catch some of that, but would also cost samples and verdicts.
@@ -53,4 +52,4 @@ Scarcity
 - "It did too little work to tell." comes before "Too much of its loading was unclear to tell." An excavator with no loads in a zone still gets a verdict there.
 - Each clock hour is judged by comparing the time with no truck to the time with a queue. One has to lead by a tenth of the working time, or else neither was scarce. Hours in a row with one verdict are joined.
 - A truck that waits for longer than `--off-shift`, as overnight, was parked, and none of that wait counts as queuing.
-- An empty truck that stays in the zone and is never loaded counts as queuing, for every excavator there. With no `leave` rows, so does one that's only passing through, until its next arrival.
+- An empty truck that stays in the zone, is never loaded and logs leaving counts as queuing, for every excavator there.

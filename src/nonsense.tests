@@ -4,7 +4,7 @@ import random
 import time
 import ./breaks { Breaks }
 import ./cycles { Cycle }
-import ./fleet { Filling, Fleet }
+import ./fleet { Filling, Fleet, Visit }
 import ./load_sheet
 import ./logs { Bucket }
 import ./report
@@ -113,15 +113,22 @@ test "scarcity agrees with looking at the site every 100 seconds" (seed: u64) {
       if breaks.spans.any(pause => covers(pause, now)) { continue }
       if unlogged.any(filling => before.time < filling.rises[0] < after.time) { continue }
 
+      var never_filled = List<Visit>()
+      for index, visit in fleet.visits {
+        if visit.zone == face.zone
+            and covers(visit.stay, now)
+            and visit.empty_since is not none
+            and not (loaded + unmatched).any(filling => filling.visit == index)
+            and not fleet.tips.any(tip => tip.visit == index) {
+          never_filled.push(visit)
+        }
+      }
+
+      if never_filled.any(visit => not visit.has_leave) { continue }
+
       phases = stretches.filter(stretch => covers(stretch.span, now)).map(stretch => stretch.phase)
       has_unlogged_wait = unlogged.any(filling => filling.present.start <= now < filling.rises[0])
-      has_queue = phases.has(:load_queue) or has_unlogged_wait or any index, visit in fleet.visits {
-        visit.zone == face.zone
-          and covers(visit.stay, now)
-          and visit.empty_since is not none
-          and not (loaded + unmatched).any(filling => filling.visit == index)
-          and not fleet.tips.any(tip => tip.visit == index)
-      }
+      has_queue = phases.has(:load_queue) or has_unlogged_wait or not never_filled.is_empty()
 
       worked += 100s
       if has_queue { with_queue += 100s }

@@ -46,7 +46,9 @@ test "a verdict is given just where most of an excavator's loading there was cle
     stays = own.chunks_by(other => other.zone).filter(stay => stay[0].zone == turn.zone)
     loads = own.filter(other => other.zone == turn.zone and other.work != :cast_aside)
     unclear = loads.count(load => load.work.is_unclear)
-    if stays.all(stay => stay.sum(other => other.work.buckets.size) == 1) {
+
+    // A truck that's never filled has no `leave` row here, so its turn's buckets are left out.
+    if stays.all(stay => stay.size == 1 and stay[0].work is :one_bucket | :cast_aside) {
       expect found[0].trim() == "It did too little work to tell."
     } else if unclear > 0 and unclear >= loads.size - unclear {
       expect found[0].trim() == "Too much of its loading was unclear to tell."

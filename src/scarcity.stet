@@ -1,14 +1,14 @@
 // Rebuilds the queue at each excavator, to show when it or the trucks held the work back.
 import ./breaks { Breaks }
 import ./cycles { Cycle }
-import ./fleet { Filling, Fleet, is_nearly_empty }
+import ./fleet { Filling, Fleet, Visit, is_nearly_empty }
 import ./logs { Bucket }
 import ./site_clock { SiteClock }
 import ./span { Span }
 
 pub type Scarce = trucks | excavator | neither
 
-// Some of an excavator's working time. Breaks, time off shift and holes in its log are in none of
+// Some of an excavator's working time. Breaks, time off shift and holes in the logs are in none of
 // these durations.
 pub data Period {
   span: Span,
@@ -121,7 +121,7 @@ pub fn survey(
   }
 
   unmatched = unmatched_fillings(fleet, cycles)
-  waits = fruitless_waits(fleet, cycles, unmatched, off_shift)
+  fruitless = fruitless_visits(fleet, cycles, unmatched, off_shift)
   unmatched_by_zone = unmatched.group_by(filling => filling.zone)
   var faces = List<Face>()
   for (excavator, zone), edges in edges_by_face {
@@ -129,7 +129,11 @@ pub fn survey(
 
     var all = copy edges
     for pause in breaks.spans { add_span(edit all, :on_break, pause) }
-    for wait in waits.get(zone) else [] { add_span(edit all, :queuing, wait) }
+    for visit in fruitless.get(zone) else [] {
+      // With no `leave` row, nothing shows whether the truck waited or only drove through.
+      add_span(edit all, if visit.has_leave { :queuing } else { :unlogged }, visit.stay)
+    }
+
     times = bucket_times[(excavator, zone)]
     add_holes(edit all, unmatched_by_zone.get(zone) else [], times, off_shift)
 
@@ -199,26 +203,26 @@ fn add_holes(edit edges: List<Edge>, unmatched: [Filling], times: [Moment], off_
 
 // Returns each zone's stays by trucks that came empty and left empty. Without these, a breakdown
 // that sent the trucks elsewhere would look like a shortage of trucks.
-fn fruitless_waits(
+fn fruitless_visits(
   fleet: Fleet,
   cycles: [Cycle],
   unmatched: [Filling],
   off_shift: Duration,
-) -> Map<Text, List<Span>> {
+) -> Map<Text, List<Visit>> {
   var had_work = Set.of(cycles.map(cycle => fleet.fillings[cycle.filling].visit))
   had_work.extend(unmatched.map(filling => filling.visit))
   had_work.extend(fleet.tips.filter_map(tip => tip.visit))
 
-  var waits = Map<Text, List<Span>>()
+  var by_zone = Map<Text, List<Visit>>()
   for index, visit in fleet.visits {
     if visit.empty_since is not none
         and not had_work.has(index)
         and visit.stay.length() <= off_shift {
-      waits.get_or_insert(visit.zone, []).push(visit.stay)
+      by_zone.get_or_insert(visit.zone, []).push(visit)
     }
   }
 
-  waits
+  by_zone
 }
 
 // Returns a period for each hour of the site's clock in which the excavator worked.

@@ -62,6 +62,23 @@ test "an empty truck that gives up on a stopped excavator was queuing, but a loa
   expect periods([30, 60, 1000], [first, "0 payload 30; {wait}"])[0].scarce() == :trucks
 }
 
+test "with no leave row, an empty truck's stay is left out, unless it was parked" {
+  (stood, worked) = each((7200, 800), (7201, 8000))
+  found = periods([0, 4000, 8000], ["100 arrive Cut; {100 + stood} arrive Yard"])
+  expect found.sum(period => period.worked.seconds()) == worked
+  expect found.all(period => period.with_queue == 0s)
+}
+
+test "a loaded truck that passes through changes nothing" {
+  passing = "0 payload 30; 100 arrive Cut; 900 arrive Yard"
+  expect periods([30, 60, 1000], [first, passing]) == periods([30, 60, 1000], [first])
+}
+
+test "a leave row that comes late, where zones overlap, still shows a wait" {
+  wait = "100 arrive Cut; 900 arrive Ramp; 990 leave Cut"
+  expect periods([30, 60, 1000], [first, wait])[0].with_queue == 800s
+}
+
 test "a scale that wobbles doesn't hide a truck that gave up" {
   wait = "100 arrive Cut; 110 payload 0.6; 900 leave Cut"
   expect periods([30, 60, 1000], [first, wait])[0].with_queue == 800s
