@@ -426,3 +426,61 @@ test "an empty truck that drives through the cut with no leave row isn't queuing
     expect run_command("b t") == CommandResult { stdout: passing_truck_report }
   })
 }
+
+const wild_readings_report: Str = embed "golden/wild_readings.txt"
+
+test "wild readings are counted, and spoil no tonnes" with scenarios {
+  with_tool(() => {
+    write_logs(dig("EX1", "Cut", three_buckets_after([0, 92])), [
+      """
+        0 arrive Cut; 42 payload 10; 68 payload 20; 94 payload 30; 100 leave Cut
+        200 payload 65535
+        340 arrive Fill; 350 tip_start; 390 tip_end; 400 leave Fill; 580 arrive Cut; 590 leave Cut
+        """,
+      """
+        20 arrive Cut; 134 payload 10; 160 payload 20; 186 payload 30; 192 leave Cut
+        300 payload 0; 310 payload 29
+        432 arrive Fill; 442 tip_start; 482 tip_end; 492 leave Fill
+        """,
+    ])
+    expect run_command("b t") == CommandResult { stdout: wild_readings_report }
+  })
+}
+
+test "a reading is wild if it's above --max-payload, or a dip that comes back" with scenarios {
+  with_tool(() => {
+    write_logs(dig("EX1", "Cut", three_buckets_after([0, 200, 400, 600, 800])), [
+      """
+        0 arrive Cut; 42 payload 14; 68 payload 27; 94 payload 40; 100 leave Cut
+        340 arrive Fill; 350 tip_start; 390 tip_end; 400 leave Fill
+        """,
+      """
+        200 arrive Cut; 242 payload 10; 268 payload 20; 294 payload 30; 300 leave Cut
+        400 payload 40.1
+        540 arrive Fill; 550 tip_start; 590 tip_end; 600 leave Fill
+        """,
+      """
+        400 arrive Cut; 442 payload 10; 468 payload 20; 494 payload 30; 500 leave Cut
+        600 payload 0; 605 payload 99; 610 payload 22.5
+        740 arrive Fill; 750 tip_start; 790 tip_end; 800 leave Fill
+        """,
+      """
+        600 arrive Cut; 642 payload 10; 668 payload 20; 694 payload 30; 700 leave Cut
+        800 payload 0; 810 payload 22.4
+        940 arrive Fill; 950 tip_start; 990 tip_end; 1000 leave Fill
+        """,
+      """
+        800 arrive Cut; 842 payload 10; 868 payload 20; 894 payload 30; 900 leave Cut
+        1000 payload 0
+        1140 arrive Fill; 1150 tip_start; 1190 tip_end; 1200 leave Fill
+        """,
+    ])
+    expect printed("b t --loads --max-payload 40")[1..] == [
+      "2027-01-04 07:00:00,T1,EX1,Cut,Fill,tipped,3,40,0,40,52,240,10,40,,8",
+      "2027-01-04 07:03:20,T2,EX1,Cut,Fill,tipped,3,30,0,40,52,240,10,40,,8",
+      "2027-01-04 07:06:40,T3,EX1,Cut,Fill,tipped,3,22.5,0,40,52,,,40,,",
+      "2027-01-04 07:10:00,T4,EX1,Cut,,not_tipped,3,30,0,40,52,,,,,",
+      "2027-01-04 07:13:20,T5,EX1,Cut,,not_tipped,3,30,0,40,52,,,,,",
+    ]
+  })
+}
