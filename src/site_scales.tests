@@ -37,3 +37,42 @@ test "however much soil sticks after each tip, the report is the same" (drawn: P
   (_, expected) = analyze(site.bucket_rows, site.truck_rows, plan.breaks())
   expect report == expected
 }
+
+// Puts spikes after any rows, and dips between two readings of 24 t or more, which on this site are
+// within a quarter of each other.
+fn with_wild_readings(truck_rows: [Text], edit rng: random.Rng) -> List<Text> {
+  in_order = truck_rows.sorted().map(row => row.split(',').list()).sorted_by(cells => cells[1])
+  var rows = List<Text>()
+  for index, cells in in_order {
+    [stamp, truck, _, _, tonnes] = cells else panic("it has five cells")
+    rows.push(cells.join(","))
+    if rng.chance(0.05) { rows.push("{stamp},{truck},payload,,{501 + index}") }
+
+    next = in_order[index + 1..].first_where(later => later[2] != "leave") else continue
+    if (tonnes.to_int() else 0) >= 24 and next[2] == "payload" and rng.chance(0.3) {
+      rows.push("{stamp},{truck},payload,,{rng.between(-1, 11)}")
+    }
+  }
+
+  rows
+}
+
+test "wild readings change nothing but their count" (plan: Plan) {
+  site = run_site(plan)
+  var rng = random.new(plan.seed)
+  rows = with_wild_readings(site.truck_rows, edit rng)
+  (found, report) = analyze(site.bucket_rows, rows, plan.breaks())
+  delivered = found.filter(cycle => cycle.fate is :tipped(_)).sum(cycle => Int(cycle.payload))
+  expect delivered == site.truths.sum(truth => truth.buckets * 6000)
+
+  (cycles, expected) = analyze(site.bucket_rows, site.truck_rows, plan.breaks())
+  expect found == cycles
+
+  var lines = report.lines()
+  if rows.size > site.truck_rows.size {
+    expect lines.remove(9).words().list().join(" ")
+      == "Wild readings (ignored) {rows.size - site.truck_rows.size}"
+  }
+
+  expect lines == expected.lines()
+}
