@@ -1,7 +1,7 @@
 # Notes
 
 ## Open questions
-- **Should one wild reading be ignored?** None is. A stray 0 on the road leaves the load with no tip, so its tonnes aren't delivered, and a last reading of 65535 is delivered in full. Dropping such readings needs a truck's capacity, or a rule for what's wild.
+- **Should a reading of over a million tonnes be ignored too?** It isn't. Any number that's over a million from zero is a bad row, so the command names its line and exits with 1. That would stop a report if a scale logs 4294967295 for "no value".
 - **Should a truck that loses all its buckets fall back on an excavator that matches equally many rises?** It doesn't, since the tie rule names one excavator. When two trucks tie toward the same buckets, one gets no load and its tonnes aren't delivered. On made-up logs with two or three excavators in a zone, that's 0.1% of the loads with a reading after each bucket, but 5% with one reading for each load.
 - **Should loading be unclear when another truck's rise could claim the same bucket?** It isn't. In a shared zone, a lost row can leave the neighbor with the most matches, so rule 7 gives it the load, and a wait shorter than `--max-pause` can then count as work, against rule 4. Marking such loads would catch some of that, but would also cost samples and verdicts.
 
@@ -16,6 +16,7 @@
 8. No scarcity verdict is given where half or more of the loading was unclear.
 9. One rise in a payload accounts for only one bucket.
 10. One truck's cycles don't overlap.
+11. An ignored reading changes nothing but its count.
 
 ## Other rules
 Reading
@@ -23,6 +24,7 @@ Reading
 - Names are case-sensitive, and their control characters are printed as �. Times are shown in the UTC offset of the first row that's read.
 - Arriving again in the same zone continues a truck's stay if it's within a minute of leaving, or with no `leave` row, of its last row.
 - A `leave` row for the last zone is always taken as an overlap within a minute of entering the new one. Later, it has to be the first for that stay, and a tip that names another zone doesn't count as tipping in the new one.
+- A dip from a reading of zero or less is wild by the same rule, as with 0, -0.6 and 0. That only adds to the count.
 - A truck has emptied when it tips, or when its reading falls below half of its peak. A tenth of a load still counts as empty.
 - A `tip_end` more than five minutes after its `tip_start` counts as another tip, with no load.
 

@@ -11,10 +11,11 @@ import ./timeline { Phase, Stretch, Timeline }
 const scale_settling = 1m
 
 pub data Tolerances {
-  max_lag: Duration,    // between a bucket and the payload reading that shows it
-  min_rise: Kilograms,  // a smaller rise in a payload is the scale's noise
-  max_pause: Duration,  // an excavator that takes longer over a bucket has stopped
-  off_shift: Duration,  // a machine that takes longer over anything has gone off shift
+  max_lag: Duration,       // between a bucket and the payload reading that shows it
+  min_rise: Kilograms,     // a smaller rise in a payload is the scale's noise
+  max_payload: Kilograms,  // a higher reading is wild
+  max_pause: Duration,     // an excavator that takes longer over a bucket has stopped
+  off_shift: Duration,     // a machine that takes longer over anything has gone off shift
 }
 
 pub data Cycle {

@@ -11,31 +11,37 @@ import ./load_sheet
 import ./logs
 import ./report
 import ./site_clock { SiteClock }
+import ./wild_readings
 
 type Positive = Duration where it > 0s, "must be more than zero"
 type Tonnes = Decimal(3)
-type Rise = Tonnes where 0 < it <= 1_000_000
+type Weight = Tonnes where 0 < it <= 1_000_000
 
 // Rebuilds digging and hauling cycles from excavator and truck logs.
 data Options {
-  buckets: cli.File,         // the excavators' log, as CSV: time,excavator,zone
-  trucks: cli.File,          // the trucks' log, as CSV: time,truck,event,zone,tonnes
-  breaks: cli.File?,         // the scheduled breaks, as CSV: start,end
-  loads: Bool,               // list every load as CSV, in place of the report
-  max_lag: Positive = 10s,   // how far a payload reading may be from its bucket
-  min_rise: Rise = 0.5,      // the least rise in a payload that isn't noise
-  max_pause: Positive = 3m,  // an excavator that takes longer over a bucket has stopped
-  off_shift: Positive = 2h,  // a machine that takes longer over anything is off shift
+  buckets: cli.File,          // the excavators' log, as CSV: time,excavator,zone
+  trucks: cli.File,           // the trucks' log, as CSV: time,truck,event,zone,tonnes
+  breaks: cli.File?,          // the scheduled breaks, as CSV: start,end
+  loads: Bool,                // list every load as CSV, in place of the report
+  max_lag: Positive = 10s,    // how far a payload reading may be from its bucket
+  min_rise: Weight = 0.5,     // the least rise in a payload that isn't noise
+  max_payload: Weight = 500,  // a reading above this is wild, and is ignored
+  max_pause: Positive = 3m,   // an excavator that takes longer over a bucket has stopped
+  off_shift: Positive = 2h,   // a machine that takes longer over anything is off shift
 }
 
 Options is cli.Cli {
-  buckets as "BUCKETS", trucks as "TRUCKS", min_rise as "--min-rise TONNES"
+  buckets as "BUCKETS",
+  trucks as "TRUCKS",
+  min_rise as "--min-rise TONNES",
+  max_payload as "--max-payload TONNES"
 }
 
 fn Options.tolerances(self) -> Tolerances {
   Tolerances {
     max_lag: @max_lag,
     min_rise: @min_rise.units,
+    max_payload: @max_payload.units,
     max_pause: @max_pause,
     off_shift: @off_shift,
   }
@@ -53,20 +59,21 @@ fn read_log<T: Owned>(file: cli.File, parse: fn(Str) -> List<T> fails logs.BadLo
 fn run(options: Options) {
   var clock = SiteClock()
   buckets = read_log(options.buckets, text => logs.read_buckets(text, edit clock))
-  rows = read_log(options.trucks, text => logs.read_trucks(text, edit clock))
+  var rows = read_log(options.trucks, text => logs.read_trucks(text, edit clock))
   schedule = Breaks(match options.breaks {
     some(file) => read_log(file, text => logs.read_breaks(text, edit clock))
     none => []
   })
 
   tolerances = options.tolerances()
+  ignored = wild_readings.remove(edit rows, tolerances.min_rise, tolerances.max_payload)
   trucks = fleet.replay(rows, tolerances.min_rise)
   rebuilt = cycles.rebuild(buckets, trucks, tolerances)
 
   output = if options.loads {
     load_sheet.write(rebuilt, schedule, tolerances.off_shift, clock)
   } else {
-    report.write(buckets, trucks, rebuilt, schedule, tolerances.off_shift, clock)
+    report.write(buckets, trucks, rebuilt, ignored, schedule, tolerances.off_shift, clock)
   }
 
   io.with_stdout(add => add(output)) catch e {

@@ -123,6 +123,17 @@ test "each tolerance can be set" with scenarios {
   })
 }
 
+test "--max-payload is 500 unless it's set, and has the bounds of --min-rise" with scenarios {
+  with_tool(() => {
+    write_file("heavy", truck_log.replace(",,30", ",,500"))
+    expect printed("b heavy").has("Tonnes delivered 500.0")
+    write_file("wild", truck_log.replace(",,30", ",,500.001"))
+    expect printed("b wild")[9..11] == ["Wild readings (ignored) 1", "Tonnes delivered 20.0"]
+    expect printed("b wild --max-payload 1000000").has("Tonnes delivered 500.0")
+    expect run_command("b t --max-payload {each("0", "1000000.001")}").exit_code == 2
+  })
+}
+
 test "a name can't put control characters on the terminal" with scenarios {
   with_tool(() => {
     write_file("odd", bucket_log.replace("EX1", "E\u{1b}X"))

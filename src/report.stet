@@ -16,6 +16,7 @@ pub fn write(
   buckets: [Bucket],
   fleet: Fleet,
   cycles: [Cycle],
+  wild_readings: Size,
   breaks: Breaks,
   off_shift: Duration,
   clock: SiteClock,
@@ -27,7 +28,7 @@ pub fn write(
     route.sums_up(cycles.filter(cycle => route.has_load(cycle)), breaks, off_shift)
   }
 
-  var sections: List<Text> = [totals(buckets.size, fleet.tips.size, cycles, breaks)]
+  var sections: List<Text> = [totals(buckets.size, fleet.tips.size, cycles, wild_readings, breaks)]
   for route in routes.summarize(cycles, breaks, off_shift) { sections.push(route_section(route)) }
   for face in scarcity.survey(buckets, fleet, cycles, breaks, off_shift, clock) {
     sections.push(face_section(face, clock))
@@ -41,7 +42,13 @@ spec fn delivered_by(tip: Int, cycles: [Cycle]) -> Int {
 }
 
 // Accounts for every bucket, load and tip, so that a reader can see how much the rates rest on.
-fn totals(bucket_count: Size, tip_count: Size, cycles: [Cycle], breaks: Breaks) -> Text {
+fn totals(
+  bucket_count: Size,
+  tip_count: Size,
+  cycles: [Cycle],
+  wild_readings: Size,
+  breaks: Breaks,
+) -> Text {
   proved require have_own_tips(cycles, tip_count)
 
   // The tonnes delivered count each tip once, with one load's payload or with nothing.
@@ -65,6 +72,10 @@ fn totals(bucket_count: Size, tip_count: Size, cycles: [Cycle], breaks: Breaks) 
   ]
 
   var figures = counts.map(((title, count)) => (title, some(count.with_commas())))
+  if wild_readings > 0 {
+    figures.push(("Wild readings (ignored)", wild_readings.with_commas()))
+  }
+
   figures.push(("Tonnes delivered", decimal(logs.tonnes(tipped.sum(cycle => Int(cycle.payload))))))
   "TOTALS\n{figure_table(figures)}"
 }

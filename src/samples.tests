@@ -4,7 +4,13 @@ import ./fleet
 import ./logs { Bucket, Event, TruckRow }
 import ./span { Span }
 
-pub const usual = Tolerances { max_lag: 10s, min_rise: 500, max_pause: 3m, off_shift: 2h }
+pub const usual = Tolerances {
+  max_lag: 10s,
+  min_rise: 500,
+  max_payload: 500_000,
+  max_pause: 3m,
+  off_shift: 2h,
+}
 
 pub fn cycles_of(buckets: [Bucket], scripts: [Str]) -> List<Cycle> {
   cycles.rebuild(buckets, fleet.replay(trucks(scripts), usual.min_rise), usual)

@@ -11,6 +11,7 @@ import ./samples { at, between, usual }
 import ./site_clock { SiteClock }
 import ./span { Span }
 import ./timeline { Phase }
+import ./wild_readings
 
 pub type FleetSize = Int where 1 <= it <= 12
 
@@ -209,10 +210,11 @@ pub fn analyze(
 ) -> (List<Cycle>, Text) {
   var clock = SiteClock()
   buckets = logs.read_buckets("time,excavator,zone\n{bucket_rows.join("\n")}", edit clock)
-  rows = logs.read_trucks("time,truck,event,zone,tonnes\n{truck_rows.join("\n")}", edit clock)
+  var rows = logs.read_trucks("time,truck,event,zone,tonnes\n{truck_rows.join("\n")}", edit clock)
+  ignored = wild_readings.remove(edit rows, tolerances.min_rise, tolerances.max_payload)
   trucks = fleet.replay(rows, tolerances.min_rise)
   found = cycles.rebuild(buckets, trucks, tolerances)
-  (found, report.write(buckets, trucks, found, breaks, tolerances.off_shift, clock))
+  (found, report.write(buckets, trucks, found, ignored, breaks, tolerances.off_shift, clock))
 }
 
 // Returns the cycles in order of excavator, and then of loading.
