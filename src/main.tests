@@ -495,3 +495,31 @@ test "a reading is wild if it's above --max-payload, or a dip that comes back" w
     ]
   })
 }
+
+test "a truck that loses a tie gets the other excavator's bucket, if it's as good" with scenarios {
+  with_tool(() => {
+    write_logs(dig("EX1", "Cut", [100, 640, 666]) + dig("EX2", "Cut", [96, 636]), [
+      """
+        0 arrive Cut; 101 payload 30; 110 leave Cut
+        350 arrive Fill; 360 tip_start; 400 tip_end; 410 leave Fill
+        """,
+      """
+        10 arrive Cut; 102 payload 30; 120 leave Cut
+        420 arrive Fill; 430 tip_start; 470 tip_end; 480 leave Fill
+        """,
+      """
+        600 arrive Cut; 641 payload 15; 667 payload 30; 675 leave Cut
+        915 arrive Fill; 925 tip_start; 965 tip_end; 975 leave Fill
+        """,
+      """
+        610 arrive Cut; 643 payload 15; 669 payload 30; 680 leave Cut
+        990 arrive Fill; 1000 tip_start; 1040 tip_end; 1050 leave Fill
+        """,
+    ])
+    expect printed("b t --loads")[1..] == [
+      "2027-01-04 07:00:00,T1,EX1,Cut,Fill,tipped,1,30,,,,240,10,40,,10",
+      "2027-01-04 07:00:10,T2,EX2,Cut,Fill,tipped,1,30,,,,300,10,40,,24",
+      "2027-01-04 07:10:00,T3,EX1,Cut,Fill,tipped,2,30,,,26,240,10,40,,9",
+    ]
+  })
+}
