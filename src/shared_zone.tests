@@ -34,28 +34,40 @@ test "each truck gets all of its own excavator's buckets" (neighbors: Neighbors)
 }
 
 // A slow model of README.md's rule follows. It calls none of the program's matching.
-data Match { bucket: Bucket, rise: Size, delay: Duration }
+data Match { bucket: Bucket, filling: Size, rise: Size, delay: Duration }
 
 const excavators: List<Text> = ["EX1", "EX2", "EX3"]
 
-// Takes the closest bucket and rise, again and again, until no more are close enough.
-fn matches_alone(filling: Filling, excavator: Str, buckets: [Bucket]) -> List<Match> {
-  var possible = List<Match>()
+fn possible(index: Size, fillings: [Filling], excavator: Str, buckets: [Bucket]) -> List<Match> {
+  filling = fillings[index]
+  var found = List<Match>()
   for rise, time in filling.rises {
     for bucket in buckets {
       if bucket.excavator == excavator
           and bucket.zone == filling.zone
           and filling.present.start <= bucket.time <= filling.present.end
           and (time - bucket.time).abs() <= usual.max_lag {
-        possible.push(Match { bucket, rise, delay: time - bucket.time })
+        found.push(Match { bucket, filling: index, rise, delay: time - bucket.time })
       }
     }
   }
 
-  var matches = List<Match>()
-  while possible.min_by(pair => (pair.delay.abs(), pair.delay < 0s)) is some(closest) {
+  found
+}
+
+fn Match.has_rise_of(self, other: Match) -> Bool {
+  @filling == other.filling and @rise == other.rise
+}
+
+// Takes the closest bucket and rise, again and again, until none is left. Those in `put_off` wait
+// until the others have had their turn.
+fn closest_first(offered: [Match], fillings: [Filling], put_off: [Match] = []) -> List<Match> {
+  var left = copy offered, matches = List<Match>()
+  while left.min_by(pair => {
+    (put_off.has(pair), pair.delay.abs(), pair.delay < 0s, fillings[pair.filling].present.start)
+  }) is some(closest) {
     matches.push(closest)
-    possible = possible.filter(pair => pair.bucket != closest.bucket and pair.rise != closest.rise)
+    left = left.filter(pair => pair.bucket != closest.bucket and not pair.has_rise_of(closest))
   }
 
   matches
@@ -73,6 +85,52 @@ fn variation(matches: [Match]) -> Duration {
   delays[delays.size - 1] - delays[0]
 }
 
+// Returns the excavators that match most of a filling's rises, in the tie rule's order.
+fn choices(index: Size, fillings: [Filling], buckets: [Bucket]) -> List<Text> {
+  var left = excavators.map(excavator => {
+    closest_first(possible(index, fillings, excavator, buckets), fillings)
+  })
+
+  most = left.map(matches => matches.size).max() else panic("there are excavators")
+  left.retain(matches => 0 < matches.size == most)
+
+  var in_order = List<Text>()
+  while left.find_where(ours => not left.any(theirs => beats(theirs, ours))) is some(best) {
+    in_order.push(left.remove(best)[0].bucket.excavator)
+  }
+
+  in_order
+}
+
+// Rises prefer earlier buckets only if that makes more pairs, or as many with steadier delays.
+fn compete(offered: [Match], fillings: [Filling]) -> List<Match> {
+  early = offered.filter(pair => {
+    pair.delay < 0s and offered.any(other => other.has_rise_of(pair) and other.delay >= 0s)
+  })
+
+  closest = closest_first(offered, fillings)
+  late = closest_first(offered, fillings, put_off: early)
+  is_steadier = 0 < late.size == closest.size and variation(late) < variation(closest)
+  if late.size > closest.size or is_steadier { late } else { closest }
+}
+
+fn modeled_matches(fillings: [Filling], buckets: [Bucket]) -> List<Match> {
+  var won = List<Match>()
+  for turn in 0..excavators.size {
+    var offered = List<Match>()
+    for index in 0..fillings.size {
+      if won.any(pair => pair.filling == index) { continue }
+      excavator = choices(index, fillings, buckets).get(turn) else continue
+      free = buckets.filter(bucket => not won.any(pair => pair.bucket == bucket))
+      offered += possible(index, fillings, excavator, free)
+    }
+
+    won += compete(offered, fillings)
+  }
+
+  won
+}
+
 // The times are all close together, so that every kind of tie is common.
 fn crowded_logs(seed: u64) -> (List<Bucket>, List<Text>) {
   var rng = random.new(seed), buckets = List<Bucket>(), scripts = List<Text>()
@@ -81,7 +139,7 @@ fn crowded_logs(seed: u64) -> (List<Bucket>, List<Text>) {
     buckets += dig(excavator, if rng.chance(0.9) { "Cut" } else { "Pit" }, times)
   }
 
-  for _ in 0..rng.between(1, 3) {
+  for _ in 0..rng.between(1, 6) {
     var now = rng.below(10) * 2
     var script = "{now} arrive Cut"
     for count in 1..=rng.between(1, 4) {
@@ -95,26 +153,28 @@ fn crowded_logs(seed: u64) -> (List<Bucket>, List<Text>) {
   (buckets, scripts)
 }
 
-test "a load goes to the excavator that a plain model picks" (seed: u64) {
+test "a load gets the excavator and the buckets that a plain model picks" (seed: u64) {
   (buckets, scripts) = crowded_logs(seed +% u64(each(0..20)))
   site = fleet.replay(trucks(scripts), usual.min_rise)
   followed = loads.follow(buckets, site.fillings, usual.max_lag)
   rebuilt = cycles.rebuild(buckets, site, usual)
   hauled = followed.flat_map(load => load.buckets.map(index => buckets[index]))
+  modeled = modeled_matches(site.fillings, buckets)
 
-  for index, filling in site.fillings {
-    matches = excavators.map(excavator => matches_alone(filling, excavator, buckets))
-    var best = 0
-    for rival in 1..excavators.size {
-      if beats(matches[rival], matches[best]) { best = rival }
-    }
-
+  for index in 0..site.fillings.size {
+    own = modeled.filter(pair => pair.filling == index).map(pair => pair.bucket)
     if followed.find_where(load => load.filling == index) is some(position) {
-      expect rebuilt[position].excavator == excavators[best]
-      expect followed[position].buckets.all(taken => buckets[taken].excavator == excavators[best])
+      expect followed[position].buckets.map(taken => buckets[taken])
+        == own.sorted_by(bucket => bucket.time)
+      expect rebuilt[position].excavator == own[0].excavator
     } else {
-      // A truck only goes without if others took all that its excavator could have given it.
-      expect matches[best].all(pair => hauled.has(pair.bucket))
+      // A truck only goes without if others took all that its excavators could have given it.
+      for excavator in choices(index, site.fillings, buckets) {
+        expect possible(index, site.fillings, excavator, buckets)
+          .all(pair => hauled.has(pair.bucket))
+      }
+
+      expect own.is_empty()
     }
   }
 }
