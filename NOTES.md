@@ -2,8 +2,6 @@
 
 ## Open questions
 - **Should a reading of over a million tonnes be ignored too?** It isn't. Any number that's over a million from zero is a bad row, so the command names its line and exits with 1. That would stop a report if a scale logs 4294967295 for "no value".
-- **Should a truck that loses all its buckets fall back on an excavator that matches equally many rises?** It doesn't, since the tie rule names one excavator. When two trucks tie toward the same buckets, one gets no load and its tonnes aren't delivered. On made-up logs with two or three excavators in a zone, that's 0.1% of the loads with a reading after each bucket, but 5% with one reading for each load.
-- **Should loading be unclear when another truck's rise could claim the same bucket?** It isn't. In a shared zone, a lost row can leave the neighbor with the most matches, so rule 7 gives it the load, and a wait shorter than `--max-pause` can then count as work, against rule 4. Marking such loads would catch some of that, but would also cost samples and verdicts.
 
 ## Rules that must always hold
 1. Each bucket goes to at most one truck, and only to one that was alongside.
@@ -31,7 +29,7 @@ Reading
 Loads
 - The closest bucket and payload rise are paired first. A tie goes to a reading that follows its bucket, and then to the truck that has waited longer.
 - A rise prefers a bucket before it to a closer one after it if, over the whole log, that makes more pairs, or as many with delays that vary less. This has no say in which excavator is chosen.
-- Each load's excavator is chosen by itself, by README.md's rule, and then the trucks compete for that excavator's buckets.
+- Each load's excavators are ranked by itself, by README.md's rule, and then the trucks compete for buckets, in rounds. A truck tries one excavator in each round, even if that one's buckets are all taken. Each round decides from its own trucks whether rises prefer the buckets before them.
 - A load's tonnes are the truck's last reading before it tips or arrives somewhere else, less any stuck soil. Only tipped loads count in tonnes and routes.
 - A load that's topped up elsewhere is delivered once, whole, on the route of its last filling. No stuck soil is taken off it or its part loads. With no tip logged, each filling is a load of its own.
 - Either of a tip's rows may name its zone, and the first that does counts. If neither does, and the truck seems to be in no zone or in its loading zone, the destination is "an unknown place".

@@ -180,10 +180,9 @@ pub fn assign(buckets: [Bucket], fillings: [Filling], max_lag: Duration) -> List
   })
 
   // Where excavators share a zone, a neighbor's bucket is often the closest by chance. So each
-  // filling's excavator is settled first, and only then do the trucks compete for buckets.
+  // filling's excavators are settled first, and only then do the trucks compete for buckets.
   loaders = choose_excavators(candidates, buckets, fillings, proof_only(max_lag))
-  candidates.retain(candidate => loaders[candidate.filling] == buckets[candidate.bucket].excavator)
-  pairs = best_pairing(candidates)
+  pairs = compete(candidates, loaders, buckets)
   assigned = by_filling(owners_of(pairs, buckets.size), fillings.size)
   prove every pair in pairs { pair.is_possible(buckets, fillings, max_lag) }
   prove every index, taken in assigned {
@@ -276,13 +275,13 @@ spec fn is_closest_first(candidates: [Candidate]) -> Bool {
   }
 }
 
-// Returns each filling's excavator.
+// Returns the excavators that each filling may try, best first.
 fn choose_excavators(
   candidates: [Candidate],
   buckets: [Bucket],
   fillings: [Filling],
   max_lag: ProofOnly<Duration>,
-) -> List<Text?> {
+) -> List<List<Text>> {
   proved require is_closest_first(candidates)
   proved require every found in candidates { found.is_possible(buckets, fillings, max_lag) }
   proved require every wanted: Candidate {
@@ -290,17 +289,17 @@ fn choose_excavators(
   }
 
   claim result.size == fillings.size
-  claim every filling, loader in result {
-    if loader is some(best) { matches_most(best, filling, buckets, fillings, max_lag) }
+  claim every filling, choices in result {
+    every best in choices { matches_most(best, filling, buckets, fillings, max_lag) }
   }
 
-  var loaders = List<Text?>.filled(fillings.size, none)
+  var loaders = List.filled(fillings.size, List<Text>())
   for filling, own in candidates.group_by(candidate => candidate.filling) {
-    loaders[filling] = best_excavator(own, buckets)
-    proof {
-      if loaders[filling] is some(best) {
-        most_among_all(best, filling, own, candidates, buckets, fillings, max_lag)
-      }
+    loaders[filling] = best_excavators(own, buckets)
+    prove every best in loaders[filling] {
+      matches_most(best, filling, buckets, fillings, max_lag)
+    } by {
+      most_among_all(best, filling, own, candidates, buckets, fillings, max_lag)
     }
   }
 
@@ -341,12 +340,12 @@ spec fn pairs_off_most(best: Str, candidates: [Candidate], buckets: [Bucket]) ->
 }
 
 // `candidates` are one filling's, closest first.
-fn best_excavator(candidates: [Candidate], buckets: [Bucket]) -> Text? {
+fn best_excavators(candidates: [Candidate], buckets: [Bucket]) -> List<Text> {
   require every candidate in candidates { candidate.bucket < buckets.size }
-  claim (result is none) == candidates.is_empty()
+  claim result.is_empty() == candidates.is_empty()
 
   // No other excavator matches more of the rises.
-  claim if result is some(best) { pairs_off_most(best, candidates, buckets) }
+  claim every best in result { pairs_off_most(best, candidates, buckets) }
 
   groups = candidates.group_by(candidate => buckets[candidate.bucket].excavator)
   fits = groups.map((excavator, own) => fit_alone(excavator, own))
@@ -354,7 +353,11 @@ fn best_excavator(candidates: [Candidate], buckets: [Bucket]) -> Text? {
     pairs_off_to(fit.matches, dug_by(fit.excavator, candidates, buckets))
   }
 
-  fits.min_by(fit => (-fit.matches, fit.spread, fit.closest, fit.excavator[..]))?.excavator
+  most = fits.max_by(fit => fit.matches)?.matches
+  fits
+    .filter(fit => fit.matches == most)
+    .sorted_by(fit => (fit.spread, fit.closest, fit.excavator[..]))
+    .map(fit => fit.excavator)
 }
 
 fn fit_alone(excavator: Str, candidates: [Candidate]) -> Fit {
@@ -362,6 +365,51 @@ fn fit_alone(excavator: Str, candidates: [Candidate]) -> Fit {
 
   pairs = pair_off(candidates)
   Fit { excavator, matches: pairs.size, spread: spread(pairs), closest: candidates[0].delay.abs() }
+}
+
+// A filling's buckets all come from just one of its excavators.
+spec fn has_one_loader_each(pairs: [Candidate], loaders: [List<Text>], buckets: [Bucket]) -> Bool {
+  require every pair in pairs { pair.bucket < buckets.size and pair.filling < loaders.size }
+
+  every pair in pairs {
+    excavator = buckets[pair.bucket].excavator
+    loaders[pair.filling].has(excavator) and every other in pairs {
+      other.filling != pair.filling or buckets[other.bucket].excavator == excavator
+    }
+  }
+}
+
+// In each round, the fillings that have no buckets yet try their next excavators' free ones.
+fn compete(
+  take candidates: List<Candidate>,
+  loaders: [List<Text>],
+  buckets: [Bucket],
+) -> List<Candidate> {
+  require every found in candidates { found.bucket < buckets.size and found.filling < loaders.size }
+  claim is_one_to_one(result) and every pair in result { (old candidates).has(pair) }
+  claim has_one_loader_each(result, loaders, buckets)
+
+  var pairs = List<Candidate>()
+  for round in 0..(loaders.map(choices => choices.size).max() else 0) {
+    invariant is_one_to_one(pairs) and every pair in pairs { (old candidates).has(pair) }
+    invariant has_one_loader_each(pairs, loaders, buckets)
+    invariant every found in candidates {
+      (old candidates).has(found) and every pair in pairs {
+        pair.bucket != found.bucket and pair.filling != found.filling
+      }
+    }
+
+    won = best_pairing(candidates.filter(found => {
+      loaders[found.filling].get(round) == buckets[found.bucket].excavator
+    }))
+
+    taken = Set.of(won.map(pair => pair.bucket))
+    loaded = Set.of(won.map(pair => pair.filling))
+    candidates.retain(found => not taken.has(found.bucket) and not loaded.has(found.filling))
+    pairs.append(won)
+  }
+
+  pairs
 }
 
 // A reading that's over half a swing late is closest to the next bucket, which leaves each load's

@@ -75,9 +75,40 @@ test "one bucket near two rises is one match" {
   ]) == [[22, 44]]
 }
 
-test "a load keeps its excavator when another truck takes that one's buckets" {
+test "a load tries an excavator that's as good when another truck takes all its buckets" {
   expect matched(dig("EX1", "Cut", [30, 60]) + dig("EX2", "Cut", [26, 56]), [
     "0 arrive Cut; 31 payload 9; 61 payload 18",
     "0 arrive Cut; 32 payload 9; 62 payload 18",
+  ]) == [[30, 60], [26, 56]]
+}
+
+test "a load that got any bucket keeps its excavator" {
+  expect matched(dig("EX1", "Cut", [30, 60]) + dig("EX2", "Cut", [26, 56]), [
+    "0 arrive Cut; 31 payload 9; 40 leave Cut",
+    "0 arrive Cut; 32 payload 9; 62 payload 18",
+  ]) == [[30], [60]]
+}
+
+test "a load never tries an excavator that matches fewer of its rises" {
+  expect matched(dig("EX1", "Cut", [30, 60]) + dig("EX2", "Cut", [26]), [
+    "0 arrive Cut; 31 payload 9; 61 payload 18",
+    "0 arrive Cut; 32 payload 9; 62 payload 18",
   ]) == [[30, 60], []]
+}
+
+test "a load goes on to its third excavator, though nobody won in the second round" {
+  buckets = dig("EX1", "Cut", [30]) + dig("EX2", "Cut", [26]) + dig("EX3", "Cut", [23])
+  expect matched(buckets, [
+    "0 arrive Cut; 30 payload 9",
+    "0 arrive Cut; 27 payload 9",
+    "0 arrive Cut; 32 payload 9",
+  ]) == [[30], [26], [23]]
+}
+
+test "a second choice doesn't take a bucket from a first one, even if it's closer" {
+  expect matched(dig("EX1", "Cut", [30]) + dig("EX2", "Cut", [35]), [
+    "0 arrive Cut; 30 payload 9; 50 leave Cut",
+    "0 arrive Cut; 32 payload 9; 50 leave Cut",
+    "0 arrive Cut; 44 payload 9; 50 leave Cut",
+  ]) == [[30], [], [35]]
 }
