@@ -523,3 +523,16 @@ test "a truck that loses a tie gets the other excavator's bucket, if it's as goo
     ]
   })
 }
+
+test "early readings aren't paired with soil that was cast aside before the load" with scenarios {
+  with_tool(() => {
+    write_logs(dig("EX1", "Cut", [22, 40, 56, 75]), [
+      """
+        0 arrive Cut; 39 payload 10; 55 payload 20; 74 payload 30; 85 leave Cut
+        325 arrive Fill; 335 tip_start; 375 tip_end; 385 leave Fill
+        """,
+    ])
+    expect printed("b t --loads --max-lag 20s")[1..]
+      == ["2027-01-04 07:00:00,T1,EX1,Cut,Fill,tipped,3,30,22,18,35,240,10,40,,10"]
+  })
+}

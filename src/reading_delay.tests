@@ -2,6 +2,7 @@
 import ./breaks { Breaks }
 import ./cycles { Tolerances }
 import ./fleet
+import ./loads
 import ./samples { dig, trucks, usual }
 import ./site { Plan, analyze, run_site }
 
@@ -41,4 +42,29 @@ test "whatever the delay, a load that's timed is timed rightly" (
     expect cycle.timeline.time_in(:spot, Breaks([]), 2h) == 60s
     expect cycle.timeline.time_in(:load, Breaks([]), 2h) == swing * 4s
   }
+}
+
+// Under half of the shortest swing.
+type Lead = Int where 1 <= it <= 5
+
+// Pairing each reading with the bucket before it would make as many pairs as the truth does.
+test "with soil cast aside at either end, steady readings get their own buckets" (
+  first: Swing,
+  second: Swing,
+  third: Swing,
+  lead: Lead,
+) {
+  times = [60, 60 + first, 60 + first + second, 60 + first + second + third]
+
+  // Late readings here are closest to the next bucket, so only their steadiness shows the truth.
+  is_late = each(false, true) and (first != second or second != third)
+  own = if is_late { times[..3] } else { times[1..] }
+  delay = if is_late { min(first, min(second, third)) - 1 } else { -lead }
+
+  var script = "0 arrive Cut"
+  for count, time in own { script += "; {time + delay} payload {10 * (count + 1)}" }
+
+  site = fleet.replay(trucks(["{script}; 400 leave Cut"]), usual.min_rise)
+  [load] = loads.follow(dig("EX1", "Cut", times), site.fillings, 40s) else panic("it's one load")
+  expect load.buckets.map(index => times[index]) == own
 }
