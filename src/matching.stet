@@ -379,6 +379,11 @@ spec fn has_one_loader_each(pairs: [Candidate], loaders: [List<Text>], buckets: 
   }
 }
 
+// The bucket is taken, or the filling has got some.
+spec fn is_settled(found: Candidate, pairs: [Candidate]) -> Bool {
+  any pair in pairs { pair.bucket == found.bucket or pair.filling == found.filling }
+}
+
 // In each round, the fillings that have no buckets yet try their next excavators' free ones.
 fn compete(
   take candidates: List<Candidate>,
@@ -389,14 +394,25 @@ fn compete(
   claim is_one_to_one(result) and every pair in result { (old candidates).has(pair) }
   claim has_one_loader_each(result, loaders, buckets)
 
+  // A filling only goes without if others took all that its excavators could have given it.
+  claim every found in old candidates {
+    not loaders[found.filling].has(buckets[found.bucket].excavator) or is_settled(found, result)
+  }
+
+  rounds = loaders.map(choices => choices.size).max() else 0
   var pairs = List<Candidate>()
-  for round in 0..(loaders.map(choices => choices.size).max() else 0) {
+  for round in 0..rounds {
+    invariant every found in old candidates { candidates.has(found) or is_settled(found, pairs) }
+    invariant every found in candidates {
+      every tried in 0..round {
+        loaders[found.filling].get(tried) != buckets[found.bucket].excavator
+      }
+    }
+
     invariant is_one_to_one(pairs) and every pair in pairs { (old candidates).has(pair) }
     invariant has_one_loader_each(pairs, loaders, buckets)
     invariant every found in candidates {
-      (old candidates).has(found) and every pair in pairs {
-        pair.bucket != found.bucket and pair.filling != found.filling
-      }
+      (old candidates).has(found) and not is_settled(found, pairs)
     }
 
     won = best_pairing(candidates.filter(found => {
@@ -416,6 +432,7 @@ fn compete(
 // first bucket out. So rises prefer the buckets before them, if that fits the whole log better.
 fn best_pairing(candidates: [Candidate]) -> List<Candidate> {
   claim is_one_to_one(result) and every pair in result { candidates.has(pair) }
+  claim every found in candidates { is_settled(found, result) }
 
   could_be_late =
     Set.of(candidates.filter(found => found.delay >= 0s).map(found => found.rise_id()))
@@ -435,6 +452,7 @@ fn spread(pairs: [Candidate]) -> Duration {
 // Accepts each candidate in turn, unless its bucket or its rise is already accounted for.
 fn pair_off(candidates: [Candidate]) -> List<Candidate> {
   claim is_paired_off(result, candidates)
+  claim every found in candidates { is_settled(found, result) }
 
   var pairs = List<Candidate>(), used = Set<Size>(), explained = Set<(Size, Size)>()
   for at, candidate in candidates {
@@ -458,6 +476,7 @@ fn pair_off(candidates: [Candidate]) -> List<Candidate> {
     }
 
     invariant is_one_to_one(pairs)
+    invariant every found in candidates[..at] { is_settled(found, pairs) }
 
     rise = candidate.rise_id()
     if not used.has(candidate.bucket) and not explained.has(rise) {
