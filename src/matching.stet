@@ -421,7 +421,7 @@ fn compete(
 
     taken = Set.of(won.map(pair => pair.bucket))
     loaded = Set.of(won.map(pair => pair.filling))
-    candidates.retain(found => not taken.has(found.bucket) and not loaded.has(found.filling))
+    candidates.retain(found => not loaded.has(found.filling) and not taken.has(found.bucket))
     pairs.append(won)
   }
 

@@ -19,9 +19,11 @@ pub fn remove(edit rows: List<TruckRow>, min_rise: Kilograms, max_payload: Kilog
   rows.retain(row => not (row.event is :payload(reading) and reading > max_payload))
 
   dips = List.filled_by(rows.size, at => is_dip(at, rows, min_rise))
-  possible = replace(edit rows, [])
-  for at, row in take possible {
-    if not dips[at] { rows.push(row) }
+  if dips.has(true) {
+    possible = replace(edit rows, [])
+    for at, row in take possible {
+      if not dips[at] { rows.push(row) }
+    }
   }
 
   logged - rows.size
