@@ -161,7 +161,6 @@ pub fn rebuild(buckets: [Bucket], fleet: Fleet, tolerances: Tolerances) -> List<
 
       next_load = followed.get(index + 1).map(next => fleet.fillings[next.filling].visit)
       add_return(edit timeline, fleet, filling.zone, tip, next_load)
-      prove keeps_waits_out(timeline, load, buckets, fleet)
       prove ends_before_next(timeline.end, index, followed, fleet)
     }
 

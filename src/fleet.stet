@@ -192,9 +192,11 @@ pub fn replay(rows: [TruckRow], min_rise: Kilograms) -> Fleet {
   for at, row in rows {
     invariant truck.fits(fleet, truck.last_heard) and truck.agrees_with(fleet, at)
     invariant identical(truck.log, rows) and truck.rows_read == at and truck.min_rise == min_rise
-    invariant truck.last_reading == evidence.last_reading(at, truck.name, rows)
     invariant truck.name == rows[max(at - 1, 0)].truck
       and truck.last_heard == rows[max(at - 1, 0)].time
+
+    // This is what each new filling takes as the reading before it.
+    invariant truck.last_reading == evidence.last_reading(at, truck.name, rows)
 
     if row.truck != truck.name { truck = Truck(rows, at, min_rise) }
     truck.apply(row, edit fleet)

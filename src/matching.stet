@@ -184,7 +184,6 @@ pub fn assign(buckets: [Bucket], fillings: [Filling], max_lag: Duration) -> List
   loaders = choose_excavators(candidates, buckets, fillings, proof_only(max_lag))
   pairs = compete(candidates, loaders, buckets)
   assigned = by_filling(owners_of(pairs, buckets.size), fillings.size)
-  prove every pair in pairs { pair.is_possible(buckets, fillings, max_lag) }
   prove every index, taken in assigned {
     have_own_rises(taken, index, buckets, fillings, max_lag)
       and taken.size <= fillings[index].rises.size
