@@ -1,7 +1,8 @@
 # Notes
 
 ## Open questions
-- **Should a reading of over a million tonnes be ignored too?** It isn't. Any number that's over a million from zero is a bad row, so the command names its line and exits with 1. That would stop a report if a scale logs 4294967295 for "no value".
+- **Should a row that's repeated in a plan count once, as it does in a log?** It doesn't. The ticket says that each row is a job, and a job that's dropped would be missing from the price, so both rows are printed.
+- **What's the note for a route whose typical load is 0 t?** No number of such loads finishes a job, and none of the ticket's three notes quite fits. It's `not timed`. This takes a `--min-rise` of 0.001.
 
 ## Rules that must always hold
 1. Each bucket goes to at most one truck, and only to one that was alongside.
@@ -15,13 +16,19 @@
 9. One rise in a payload accounts for only one bucket.
 10. One truck's cycles don't overlap.
 11. An ignored reading changes nothing but its count.
+12. A job's rate is never more than its trucks or its excavator could move, and never falls with more trucks or a shorter haul.
+13. Queuing and breaks never get into a speed or a plan.
+14. Types only divide routes: each tipped load is on just one, and TOTALS and scarcity don't change.
 
 ## Other rules
 Reading
-- A repeated row counts once. A truck's rows with the same time are taken in the file's order, except that a tip's two rows may come either way round.
+- A repeated row counts once, except in a plan. A truck's rows with the same time are taken in the file's order, except that a tip's two rows may come either way round.
 - Names are case-sensitive, and their control characters are printed as �. Times are shown in the UTC offset of the first row that's read.
 - Arriving again in the same zone continues a truck's stay if it's within a minute of leaving, or with no `leave` row, of its last row.
 - A `leave` row for the last zone is always taken as an overlap within a minute of entering the new one. Later, it has to be the first for that stay, and a tip that names another zone doesn't count as tipping in the new one.
+- A payload over a million tonnes is a wild reading, however large it is and whatever `--max-payload` is. One below minus a million is a bad row.
+- A number in the distances or a plan goes by its value, so 1.2000 and 12e-1 are 1.2, and 4.0 trucks is whole.
+- Every file that's given is checked in full, even if the output doesn't use it. So a second, different type or distance is a bad row even for a truck or a road that the logs lack.
 - A dip from a reading of zero or less is wild by the same rule, as with 0, -0.6 and 0. That only adds to the count.
 - A truck has emptied when it tips, or when its reading falls below half of its peak. A tenth of a load still counts as empty.
 - A `tip_end` more than five minutes after its `tip_start` counts as another tip, with no load.
@@ -33,7 +40,7 @@ Loads
 - A load's tonnes are the truck's last reading before it tips or arrives somewhere else, less any stuck soil. Only tipped loads count in tonnes and routes.
 - A load that's topped up elsewhere is delivered once, whole, on the route of its last filling. No stuck soil is taken off it or its part loads. With no tip logged, each filling is a load of its own.
 - Either of a tip's rows may name its zone, and the first that does counts. If neither does, and the truck seems to be in no zone or in its loading zone, the destination is "an unknown place".
-- Each excavator has its own routes. Trucks of different sizes on one route are mixed.
+- Each excavator has its own routes. With `--fleet`, so has each type of truck. Unlisted trucks of different sizes are mixed.
 
 Timing
 - Loading is unclear, and its queue, spot and load aren't timed, if the truck came part full, there was only one bucket, the excavator paused or put a bucket elsewhere, or a rise has no bucket.
@@ -53,3 +60,9 @@ Scarcity
 - Each clock hour is judged by comparing the time with no truck to the time with a queue. One has to lead by a tenth of the working time, or else neither was scarce. Hours in a row with one verdict are joined.
 - A truck that waits for longer than `--off-shift`, as overnight, was parked, and none of that wait counts as queuing.
 - An empty truck that stays in the zone, is never loaded and logs leaving counts as queuing, for every excavator there.
+
+Speeds and plans
+- A distance is from a loading zone to a tip, and holds for every excavator and type on that road. A row with the two the other way round is another road.
+- A job that names "an unknown place" as its tip has `no such route`, unless a zone really has that name.
+- Speeds and a plan's figures are worked out exactly, and rounded once as they're printed. A half is rounded up.
+- As in `--loads`, a name that a spreadsheet would run as a formula is printed with a `'` before it.
