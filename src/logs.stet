@@ -1,5 +1,6 @@
 // Reads the CSV files. Their rows may be in any order, and a row that's repeated counts once.
 import csv
+import decimal
 import ./site_clock { SiteClock }
 import ./span { Span }
 
@@ -21,6 +22,9 @@ pub data TruckRow { truck: Text, time: Moment, event: Event }
 pub spec fn TruckRow.is_arrival(self, zone: Str) -> Bool { @event is :arrive(own) and own == zone }
 
 pub spec fn TruckRow.is_leaving(self, zone: Str) -> Bool { @event is :leave(own) and own == zone }
+
+// `off_scale` counts the readings of over a million tonnes, which are wild whatever the options.
+pub data TruckLog { rows: List<TruckRow>, off_scale: Size }
 
 pub data BadLog { line: Int, message: Text }
 
@@ -58,19 +62,23 @@ pub spec fn is_by_truck_and_time(rows: [TruckRow]) -> Bool {
 }
 
 // Rows with the same truck and time keep the file's order.
-pub fn read_trucks(text: Str, edit clock: SiteClock) -> List<TruckRow> {
-  claim if succeeds { is_by_truck_and_time(result) }
+pub fn read_trucks(text: Str, edit clock: SiteClock) -> TruckLog {
+  claim if succeeds { is_by_truck_and_time(result.rows) }
 
-  var rows = Set<TruckRow>()
+  var rows = Set<TruckRow>(), off_scale = Set<(Text, Moment, Digits)>()
   each_row(text, ["time", "truck", "event", "zone", "tonnes"], row => {
-    rows.add(TruckRow {
-      time: read_time(row, "time", edit clock),
-      truck: required(row, "truck"),
-      event: read_event(row),
-    })
+    time = read_time(row, "time", edit clock)
+    truck = required(row, "truck")
+    match read_event(row) {
+      some(event) => rows.add(TruckRow { time, truck, event })
+      none => off_scale.add((truck, time, read_off_scale(row)))
+    }
   })
 
-  rows.keys().sorted_by(row => (row.truck[..], row.time))
+  TruckLog {
+    rows: rows.keys().sorted_by(row => (row.truck[..], row.time)),
+    off_scale: off_scale.size,
+  }
 }
 
 pub fn read_breaks(text: Str, edit clock: SiteClock) -> List<Span> {
@@ -92,17 +100,28 @@ pub fn parse_tonnes(text: Str) -> Kilograms? {
   Kilograms.of(try (number * 1000.0).round().to_int())
 }
 
-fn read_event(row: csv.Reader) -> Event {
+// Returns none for a payload that isn't a number of Kilograms.
+fn read_event(row: csv.Reader) -> Event? {
   match required(row, "event").lower_ascii() {
     "arrive" => :arrive(required(row, "zone"))
     "leave" => :leave(required(row, "zone"))
-    "payload" => :payload(
-      parse_tonnes(required(row, "tonnes"))
-        else fail bad_cell(row, "tonnes", "must be a number, within a million of zero")
-    )
+    "payload" => :payload(try parse_tonnes(required(row, "tonnes")))
     "tip_start" => :tip_start(optional(row, "zone"))
     "tip_end" => :tip_end(optional(row, "zone"))
     else => fail bad_cell(row, "event", "must be arrive, leave, payload, tip_start or tip_end")
+  }
+}
+
+// A number's significant digits and its power of ten, which tell a repeated one however large it
+// is.
+type Digits = (Text, Int)
+
+// Reads a payload that didn't fit in Kilograms. Only one that's too high is allowed.
+fn read_off_scale(row: csv.Reader) -> Digits {
+  text = required(row, "tonnes")
+  match decimal.split(text) {
+    some(number) if not number.is_negative => number.significant()
+    else => fail bad_cell(row, "tonnes", "must be a number, and not below minus a million")
   }
 }
 

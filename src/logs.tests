@@ -3,7 +3,7 @@ fn buckets_in(text: Str) -> List<Bucket> {
   read_buckets(text, edit clock)
 }
 
-fn trucks_in(rows: Str) -> List<TruckRow> {
+fn trucks_in(rows: Str) -> TruckLog {
   var clock = SiteClock()
   read_trucks("time,truck,event,zone,tonnes\n{rows}", edit clock)
 }
@@ -30,7 +30,7 @@ test "a truck's rows are sorted by time, and ties keep their order" {
     1970-01-01 00:00:05,T1,Arrive,Fill,
     1970-01-01 00:00:01,T1,payload,,29.9996
     """
-  expect trucks_in(rows).map(row => row.event)
+  expect trucks_in(rows).rows.map(row => row.event)
     == [:payload(30_000), :arrive("Fill"), :tip_start(none), :tip_end("Fill"), :leave("Fill")]
 }
 
@@ -42,7 +42,12 @@ test "a bad row is refused, with its line and column" {
     ("2027-01-08 07:00:00,T1,arrive,,", "zone"),
     ("2027-01-08 07:00:00,T1,payload,,", "tonnes"),
     ("2027-01-08 07:00:00,T1,payload,,NaN", "tonnes"),
-    ("2027-01-08 07:00:00,T1,payload,,1e300", "tonnes"),
+    ("2027-01-08 07:00:00,T1,payload,,inf", "tonnes"),
+    ("2027-01-08 07:00:00,T1,payload,,-1e300", "tonnes"),
+    ("2027-01-08 07:00:00,T1,payload,,-1000000.001", "tonnes"),
+    ("2027-01-08 07:00:00,T1,payload,,4294967295t", "tonnes"),
+    ("noon,T1,payload,,4294967295", "time"),
+    ("2027-01-08 07:00:00,,payload,,4294967295", "truck"),
   )
   _ = trucks_in(row) catch e {
     expect e.line == 2 and e.message.starts_with("{column}: ")
@@ -50,6 +55,28 @@ test "a bad row is refused, with its line and column" {
   }
 
   panic("the row was accepted")
+}
+
+test "a payload over a million is counted, and isn't a row" {
+  tonnes = each("1000000.001", "4294967295", "+1e300", "1e400", "9".repeat(400))
+  expect trucks_in("2027-01-08 07:00:00,T1,payload,,{tonnes}")
+    == TruckLog { rows: [], off_scale: 1 }
+}
+
+test "a payload of up to a million is a row" {
+  log = trucks_in("2027-01-08 07:00:00,T1,payload,,{each("1000000", "-1000000", "1e-400")}")
+  expect log.rows.size == 1 and log.off_scale == 0
+}
+
+test "a payload over a million that's repeated counts once" {
+  rows = """
+    1970-01-01 00:00:01,T1,payload,,4294967295
+    1970-01-01 00:00:01,T1,payload,,4294967295.0
+    1970-01-01 00:00:01,T1,payload,,4294967294
+    1970-01-01 00:00:01,T2,payload,,4294967295
+    1970-01-01 00:00:02,T1,payload,,4294967295
+    """
+  expect trucks_in(rows).off_scale == 4
 }
 
 test "a break has to end after it starts" {

@@ -49,7 +49,7 @@ fn Options.tolerances(self) -> Tolerances {
 
 type Failure = bad_log(Text) | read_failed(Text) | write_failed(Text)
 
-fn read_log<T: Owned>(file: cli.File, parse: fn(Str) -> List<T> fails logs.BadLog) -> List<T> {
+fn read_log<T: Owned>(file: cli.File, parse: fn(Str) -> T fails logs.BadLog) -> T {
   text = io.read_text(file.path()) catch e { fail Failure.read_failed(e.unquoted()) }
   parse(text) catch e {
     fail Failure.bad_log("{file.text()}, line {e.line}: {e.message}")
@@ -59,15 +59,16 @@ fn read_log<T: Owned>(file: cli.File, parse: fn(Str) -> List<T> fails logs.BadLo
 fn run(options: Options) {
   var clock = SiteClock()
   buckets = read_log(options.buckets, text => logs.read_buckets(text, edit clock))
-  var rows = read_log(options.trucks, text => logs.read_trucks(text, edit clock))
+  var log = read_log(options.trucks, text => logs.read_trucks(text, edit clock))
   schedule = Breaks(match options.breaks {
     some(file) => read_log(file, text => logs.read_breaks(text, edit clock))
     none => []
   })
 
   tolerances = options.tolerances()
-  ignored = wild_readings.remove(edit rows, tolerances.min_rise, tolerances.max_payload)
-  trucks = fleet.replay(rows, tolerances.min_rise)
+  ignored =
+    log.off_scale + wild_readings.remove(edit log.rows, tolerances.min_rise, tolerances.max_payload)
+  trucks = fleet.replay(log.rows, tolerances.min_rise)
   rebuilt = cycles.rebuild(buckets, trucks, tolerances)
 
   output = if options.loads {

@@ -134,6 +134,14 @@ test "--max-payload is 500 unless it's set, and has the bounds of --min-rise" wi
   })
 }
 
+test "a payload over a million is wild, whatever --max-payload is" with scenarios {
+  with_tool(() => {
+    write_file("wild", truck_log.replace(",,30", ",,{each("1000000.001", "4294967295")}"))
+    expect printed("b wild --max-payload 1000000")[9..11]
+      == ["Wild readings (ignored) 1", "Tonnes delivered 20.0"]
+  })
+}
+
 test "a name can't put control characters on the terminal" with scenarios {
   with_tool(() => {
     write_file("odd", bucket_log.replace("EX1", "E\u{1b}X"))

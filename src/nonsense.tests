@@ -46,7 +46,7 @@ fn rebuild(seed: u64, step: Int) -> Rebuilt {
 
   var clock = SiteClock()
   buckets = logs.read_buckets(bucket_log, edit clock)
-  trucks = fleet.replay(logs.read_trucks(truck_log, edit clock), usual.min_rise)
+  trucks = fleet.replay(logs.read_trucks(truck_log, edit clock).rows, usual.min_rise)
   Rebuilt {
     buckets,
     fleet: trucks,

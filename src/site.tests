@@ -210,9 +210,10 @@ pub fn analyze(
 ) -> (List<Cycle>, Text) {
   var clock = SiteClock()
   buckets = logs.read_buckets("time,excavator,zone\n{bucket_rows.join("\n")}", edit clock)
-  var rows = logs.read_trucks("time,truck,event,zone,tonnes\n{truck_rows.join("\n")}", edit clock)
-  ignored = wild_readings.remove(edit rows, tolerances.min_rise, tolerances.max_payload)
-  trucks = fleet.replay(rows, tolerances.min_rise)
+  var log = logs.read_trucks("time,truck,event,zone,tonnes\n{truck_rows.join("\n")}", edit clock)
+  ignored =
+    log.off_scale + wild_readings.remove(edit log.rows, tolerances.min_rise, tolerances.max_payload)
+  trucks = fleet.replay(log.rows, tolerances.min_rise)
   found = cycles.rebuild(buckets, trucks, tolerances)
   (found, report.write(buckets, trucks, found, ignored, breaks, tolerances.off_shift, clock))
 }

@@ -47,6 +47,9 @@ fn with_wild_readings(truck_rows: [Text], edit rng: random.Rng) -> List<Text> {
     [stamp, truck, _, _, tonnes] = cells else panic("it has five cells")
     rows.push(cells.join(","))
     if rng.chance(0.05) { rows.push("{stamp},{truck},payload,,{501 + index}") }
+    if rng.chance(0.05) {
+      rows.push("{stamp},{truck},payload,,{4_294_967_295 + index}")
+    }
 
     next = in_order[index + 1..].first_where(later => later[2] != "leave") else continue
     if (tonnes.to_int() else 0) >= 24 and next[2] == "payload" and rng.chance(0.3) {
