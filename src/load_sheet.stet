@@ -4,18 +4,29 @@ import printf
 import ./breaks { Breaks }
 import ./cycles { Cycle }
 import ./loads { Fate }
-import ./logs
+import ./logs { TruckTypes }
 import ./site_clock { SiteClock }
 import ./timeline { Phase }
 
-// A phase has a blank cell if it was unclear, ran into a break or spanned shifts.
-pub fn write(cycles: [Cycle], breaks: Breaks, off_shift: Duration, clock: SiteClock) -> Text {
+// A phase has a blank cell if it was unclear, ran into a break or spanned shifts. There's a
+// column for the type only if types were given.
+pub fn write(
+  cycles: [Cycle],
+  types: TruckTypes?,
+  breaks: Breaks,
+  off_shift: Duration,
+  clock: SiteClock,
+) -> Text {
   var sheet = csv.Writer.for_people(',', line_ending: :lf)
-  titles: List<Text> = ["arrived", "truck", "excavator", "from", "to", "fate", "buckets", "tonnes"]
-  sheet.write_row(titles + Phase.all.map(phase => "{phase.name}_s"))
+  var titles: List<Text> = [
+    "arrived", "truck", "excavator", "from", "to", "fate", "buckets", "tonnes",
+  ]
+  titles += Phase.all.map(phase => "{phase.name}_s")
+  if types is not none { titles.push("type") }
+  sheet.write_row(titles)
 
   for cycle in cycles.sorted_by(cycle => arrival(cycle)) {
-    facts: List<Text> = [
+    var cells: List<Text> = [
       clock.show(arrival(cycle)),
       printf.replace_control_chars(cycle.truck),
       printf.replace_control_chars(cycle.excavator),
@@ -26,7 +37,12 @@ pub fn write(cycles: [Cycle], breaks: Breaks, off_shift: Duration, clock: SiteCl
       "{logs.tonnes(cycle.payload)}",
     ]
     times = Phase.all.map(phase => cycle.timeline.time_in(phase, breaks, off_shift))
-    sheet.write_row(facts + times.map(time => time.map(known => "{known.float_seconds()}") else ""))
+    cells += times.map(time => time.map(known => "{known.float_seconds()}") else "")
+    if types is some(listed) {
+      cells.push(printf.replace_control_chars(listed.get(cycle.truck) else ""))
+    }
+
+    sheet.write_row(cells)
   }
 
   sheet.take_text()

@@ -26,6 +26,9 @@ pub spec fn TruckRow.is_leaving(self, zone: Str) -> Bool { @event is :leave(own)
 // `off_scale` counts the readings of over a million tonnes, which are wild whatever the options.
 pub data TruckLog { rows: List<TruckRow>, off_scale: Size }
 
+// The type of each truck that's listed.
+pub type TruckTypes = Map<Text, Text>
+
 pub data BadLog { line: Int, message: Text }
 
 pub spec fn is_by_excavator_and_time(buckets: [Bucket]) -> Bool {
@@ -91,6 +94,19 @@ pub fn read_breaks(text: Str, edit clock: SiteClock) -> List<Span> {
   })
 
   spans.keys()
+}
+
+pub fn read_types(text: Str) -> TruckTypes {
+  var types: TruckTypes = Map()
+  each_row(text, ["truck", "type"], row => {
+    truck = required(row, "truck")
+    truck_type = required(row, "type")
+    if types.get_or_insert(truck, truck_type) != truck_type {
+      fail bad_cell(row, "type", "an earlier row gives this truck another type")
+    }
+  })
+
+  types
 }
 
 pub fn tonnes(kilograms: Int) -> F64 { F64(kilograms) / 1000.0 }

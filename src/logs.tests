@@ -89,3 +89,9 @@ test "a break has to end after it starts" {
 expect buckets_in("") fails BadLog { line: 1, message: "there's no column named time" }
 expect buckets_in("time,excavator,zone\n\na,b") fails BadLog { line: 3, .. }
 expect parse_tonnes("-0.2") == -200
+
+test "a truck may be listed twice, but with only one type" {
+  listed = " Type ,truck,owner\nADT30,T1,Ann\n,,\n ADT30 ,T1,Bo\nADT40,t1,Bo\n"
+  expect read_types(listed) == Map.of_pairs([("T1", "ADT30"), ("t1", "ADT40")])
+  expect read_types(listed + each("adt30,T1,", ",T2,", "ADT30,,")) fails BadLog { line: 6, .. }
+}

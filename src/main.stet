@@ -1,4 +1,4 @@
-// haulcycles BUCKETS TRUCKS [--breaks FILE] [--loads]
+// haulcycles BUCKETS TRUCKS [--breaks FILE] [--fleet FILE] [--loads]
 //
 // Reads the files and prints the result. No other module uses a port.
 import cli
@@ -22,6 +22,7 @@ data Options {
   buckets: cli.File,          // the excavators' log, as CSV: time,excavator,zone
   trucks: cli.File,           // the trucks' log, as CSV: time,truck,event,zone,tonnes
   breaks: cli.File?,          // the scheduled breaks, as CSV: start,end
+  fleet: cli.File?,           // the trucks' types, as CSV: truck,type
   loads: Bool,                // list every load as CSV, in place of the report
   max_lag: Positive = 10s,    // how far a payload reading may be from its bucket
   min_rise: Weight = 0.5,     // the least rise in a payload that isn't noise
@@ -65,6 +66,8 @@ fn run(options: Options) {
     none => []
   })
 
+  types = options.fleet.map(file => read_log(file, text => logs.read_types(text)))
+
   tolerances = options.tolerances()
   ignored =
     log.off_scale + wild_readings.remove(edit log.rows, tolerances.min_rise, tolerances.max_payload)
@@ -72,9 +75,18 @@ fn run(options: Options) {
   rebuilt = cycles.rebuild(buckets, trucks, tolerances)
 
   output = if options.loads {
-    load_sheet.write(rebuilt, schedule, tolerances.off_shift, clock)
+    load_sheet.write(rebuilt, types, schedule, tolerances.off_shift, clock)
   } else {
-    report.write(buckets, trucks, rebuilt, ignored, schedule, tolerances.off_shift, clock)
+    report.write(
+      buckets,
+      trucks,
+      rebuilt,
+      ignored,
+      types else Map(),
+      schedule,
+      tolerances.off_shift,
+      clock,
+    )
   }
 
   io.with_stdout(add => add(output)) catch e {

@@ -544,3 +544,49 @@ test "early readings aren't paired with soil that was cast aside before the load
       == ["2027-01-04 07:00:00,T1,EX1,Cut,Fill,tipped,3,30,22,18,35,240,10,40,,10"]
   })
 }
+
+const mixed_buckets: Str = embed "golden/mixed_fleet/buckets.csv"
+const mixed_trucks: Str = embed "golden/mixed_fleet/trucks.csv"
+const mixed_breaks: Str = embed "golden/mixed_fleet/breaks.csv"
+
+// A1, A2 and C1 carry 30 t, and B1 carries 40 t. C1 tips at Spoil, and never comes back.
+fn with_mixed_fleet(scene: fn()) {
+  with_tool(() => {
+    write_file("b", mixed_buckets)
+    write_file("t", mixed_trucks)
+    write_file("lunch", mixed_breaks)
+    write_file("fleet", "truck,type\nA1,ADT30\nA2,ADT30\nB1,ADT40\nZ9,ADT40\n")
+    scene()
+  })
+}
+
+test "with --fleet, --loads ends with each truck's type" with scenarios {
+  with_mixed_fleet(() => {
+    expect printed("b t --breaks lunch --fleet fleet --loads") == [
+      "arrived,truck,excavator,from,to,fate,buckets,tonnes,load_queue_s,spot_s,load_s,haul_s,"
+        + "tip_queue_s,tip_s,return_trip_s,other_stops_s,type",
+      "2027-01-04 07:00:00,A1,EX1,Cut,Fill,tipped,3,30,0,40,50,220,30,40,180,20,ADT30",
+      "2027-01-04 07:00:30,B1,EX1,Cut,Fill,tipped,4,40,60,45,75,270,10,50,220,20,ADT40",
+      "2027-01-04 07:01:00,A2,EX1,Cut,Fill,tipped,3,30,150,40,50,240,10,40,180,20,ADT30",
+      "2027-01-04 07:06:40,C1,EX1,Cut,Spoil,tipped,3,30,0,40,50,150,10,40,,10,",
+      "2027-01-04 07:09:40,A1,EX1,Cut,Fill,tipped,3,30,0,40,50,,20,40,180,20,ADT30",
+    ]
+  })
+}
+
+test "a fleet that lists no truck adds a blank column, and changes no route" with scenarios {
+  with_tool(() => {
+    write_file("fleet", "truck,type\n")
+    rows = printed("b t --fleet fleet --loads")
+    expect rows[0].ends_with(",type") and rows[1].ends_with(",270,10,")
+    expect run_command("b t --fleet fleet") == CommandResult { stdout: expected_report }
+  })
+}
+
+test "a type can't put control characters on the terminal" with scenarios {
+  with_tool(() => {
+    write_file("fleet", "truck,type\nT1,A\u{1b}B\n")
+    expect printed("b t --fleet fleet").has("ROUTE Cut to Fill, loaded by EX1 into A\u{fffd}B")
+    expect printed("b t --fleet fleet --loads")[1].ends_with(",A\u{fffd}B")
+  })
+}

@@ -6,7 +6,7 @@ import unicode
 import ./breaks { Breaks }
 import ./cycles { Cycle, have_own_tips }
 import ./fleet { Fleet }
-import ./logs { Bucket }
+import ./logs { Bucket, TruckTypes }
 import ./routes { Route }
 import ./scarcity { Face, Period }
 import ./site_clock { SiteClock }
@@ -17,6 +17,7 @@ pub fn write(
   fleet: Fleet,
   cycles: [Cycle],
   wild_readings: Size,
+  types: TruckTypes,
   breaks: Breaks,
   off_shift: Duration,
   clock: SiteClock,
@@ -25,11 +26,14 @@ pub fn write(
 
   // Each route that's written sums up its own tipped loads, with these breaks left out.
   claim before route_section(route) {
-    route.sums_up(cycles.filter(cycle => route.has_load(cycle)), breaks, off_shift)
+    route.sums_up(cycles.filter(cycle => route.has_load(cycle, types)), breaks, off_shift)
   }
 
   var sections: List<Text> = [totals(buckets.size, fleet.tips.size, cycles, wild_readings, breaks)]
-  for route in routes.summarize(cycles, breaks, off_shift) { sections.push(route_section(route)) }
+  for route in routes.summarize(cycles, types, breaks, off_shift) {
+    sections.push(route_section(route))
+  }
+
   for face in scarcity.survey(buckets, fleet, cycles, breaks, off_shift, clock) {
     sections.push(face_section(face, clock))
   }
@@ -82,7 +86,8 @@ fn totals(
 
 fn route_section(route: Route) -> Text {
   destination = route.destination else "an unknown place"
-  title = "ROUTE {route.origin} to {destination}, loaded by {route.excavator}"
+  var title = "ROUTE {route.origin} to {destination}, loaded by {route.excavator}"
+  if route.truck_type is some(name) { title += " into {name}" }
   loads = route.payload.samples.with_noun("load", "loads")
   median = route.buckets.median
   buckets = if median == 1.0 { "1 bucket" } else { "{median} buckets" }

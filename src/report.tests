@@ -32,7 +32,16 @@ fn report_on(turns: [Turn]) -> Text {
 
   buckets.sort_by(bucket => (bucket.excavator[..], bucket.time))
   site = fleet.replay(trucks(scripts), usual.min_rise)
-  write(buckets, site, cycles_of(buckets, scripts), 0, Breaks([]), usual.off_shift, SiteClock())
+  write(
+    buckets,
+    site,
+    cycles_of(buckets, scripts),
+    0,
+    Map(),
+    Breaks([]),
+    usual.off_shift,
+    SiteClock(),
+  )
 }
 
 test "a verdict is given just where most of an excavator's loading there was clear" (turns: Turns) {

@@ -4,7 +4,7 @@ part proofs/routes
 import sorted
 import ./breaks { Breaks }
 import ./cycles { Cycle }
-import ./logs
+import ./logs { TruckTypes }
 import ./timeline { Phase }
 
 const reusable_phases: List<Phase> = Phase.all.filter(phase => phase.is_reusable)
@@ -12,22 +12,34 @@ const reusable_phases: List<Phase> = Phase.all.filter(phase => phase.is_reusable
 // The median and the quartiles, which an odd load hardly moves.
 pub data Typical { samples: Size, low: F64, median: F64, high: F64 }
 
-// A loading time only holds for its excavator, so each excavator has its own routes.
+// A loading time only holds for its excavator, so each excavator has its own routes. So does each
+// type of truck.
 pub data Route {
   origin: Text,
   destination: Text?,
   excavator: Text,
+  truck_type: Text?,  // none for the trucks that aren't listed
   kilograms: Int,
   payload: Typical,
   buckets: Typical,
   seconds: Map<Phase, Typical>,  // has only the phases that were timed at least once
 }
 
-pub spec fn Route.has_load(self, cycle: Cycle) -> Bool {
+// The origin, destination, excavator and type of truck.
+pub type RouteKey = (Text, Text?, Text, Text?)
+
+pub fn Route.key(self) -> RouteKey { (@origin, @destination, @excavator, @truck_type) }
+
+fn key_of(cycle: Cycle, types: TruckTypes) -> RouteKey {
+  (cycle.origin, cycle.destination, cycle.excavator, types.get(cycle.truck))
+}
+
+pub spec fn Route.has_load(self, cycle: Cycle, types: TruckTypes) -> Bool {
   cycle.fate is :tipped(_)
     and cycle.origin == @origin
     and cycle.destination == @destination
     and cycle.excavator == @excavator
+    and types.get(cycle.truck) == @truck_type
 }
 
 // Each figure comes from these loads alone.
@@ -62,20 +74,25 @@ pub spec fn Typical.describes(self, values: [F64]) -> Bool {
     and identical(found, [@low, @median, @high])
 }
 
-pub fn summarize(cycles: [Cycle], breaks: Breaks, off_shift: Duration) -> List<Route> {
+pub fn summarize(
+  cycles: [Cycle],
+  types: TruckTypes,
+  breaks: Breaks,
+  off_shift: Duration,
+) -> List<Route> {
   claim every route in result {
-    route.sums_up(cycles.filter(cycle => route.has_load(cycle)), breaks, off_shift)
+    route.sums_up(cycles.filter(cycle => route.has_load(cycle, types)), breaks, off_shift)
   }
 
   // Each tipped load is on just one route, so the routes' tonnes add up to what was delivered.
   claim every cycle in cycles {
-    cycle.fate is not :tipped(_) or any route in result { route.has_load(cycle) }
+    cycle.fate is not :tipped(_) or any route in result { route.has_load(cycle, types) }
   }
 
   claim every later, route in result {
     every other in result[..later] {
-      (route.origin, route.destination, route.excavator)
-        != (other.origin, other.destination, other.excavator)
+      (route.origin, route.destination, route.excavator, route.truck_type)
+        != (other.origin, other.destination, other.excavator, other.truck_type)
     }
   }
 
@@ -83,48 +100,44 @@ pub fn summarize(cycles: [Cycle], breaks: Breaks, off_shift: Duration) -> List<R
     == cycles.filter(cycle => cycle.fate is :tipped(_)).sum(cycle => cycle.payload)
 
   delivered = cycles.filter(cycle => cycle.fate is :tipped(_))
-  groups = delivered.group_by(cycle => (cycle.origin, cycle.destination, cycle.excavator))
-  routes = groups.map((_, group) => summarize_route(group, breaks, off_shift))
+  groups = delivered.group_by(cycle => key_of(cycle, types))
+  routes = groups.map((_, group) => summarize_route(group, types, breaks, off_shift))
 
   spec entries = groups.entry_list()
-  prove every i, route in routes {
-    (route.origin, route.destination, route.excavator) == entries[i].key
-  }
+  prove every i, route in routes { route.key() == entries[i].key }
 
   prove every i, route in routes {
-    route.sums_up(cycles.filter(cycle => route.has_load(cycle)), breaks, off_shift)
+    route.sums_up(cycles.filter(cycle => route.has_load(cycle, types)), breaks, off_shift)
   } by {
-    loads_are_group(route, cycles)
-    prove identical(cycles.filter(cycle => route.has_load(cycle)), entries[i].value)
+    loads_are_group(route, cycles, types)
+    prove identical(cycles.filter(cycle => route.has_load(cycle, types)), entries[i].value)
   }
 
-  proof sum_by_groups(
-    delivered,
-    cycle => (cycle.origin, cycle.destination, cycle.excavator),
-    groups,
-    cycle => cycle.payload,
-  )
+  proof sum_by_groups(delivered, cycle => key_of(cycle, types), groups, cycle => cycle.payload)
   proof kilograms_add_up(routes, entries)
   prove every cycle in cycles {
     if cycle.fate is :tipped(_) {
-      any route in routes { route.has_load(cycle) }
+      any route in routes { route.has_load(cycle, types) }
     }
   } by {
     prove delivered.has(cycle)
-    prove any entry in entries {
-      entry.key == (cycle.origin, cycle.destination, cycle.excavator)
-    }
+    prove any entry in entries { entry.key == key_of(cycle, types) }
   }
 
-  routes.sorted_by(route => (route.origin, route.destination else "", route.excavator))
+  routes.sorted_by(
+    route => (route.origin, route.destination else "", route.excavator, route.truck_type else "")
+  )
 }
 
-fn summarize_route(cycles: [Cycle], breaks: Breaks, off_shift: Duration) -> Route {
+fn summarize_route(
+  cycles: [Cycle],
+  types: TruckTypes,
+  breaks: Breaks,
+  off_shift: Duration,
+) -> Route {
   claim result.sums_up(cycles, breaks, off_shift)
   claim result.kilograms == cycles.sum(cycle => cycle.payload)
-  claim cycles.size > 0
-    and (result.origin, result.destination, result.excavator)
-      == (cycles[0].origin, cycles[0].destination, cycles[0].excavator)
+  claim cycles.size > 0 and result.key() == key_of(cycles[0], types)
 
   var seconds = Map<Phase, Typical>()
   for index, phase in Phase.all {
@@ -148,6 +161,7 @@ fn summarize_route(cycles: [Cycle], breaks: Breaks, off_shift: Duration) -> Rout
     origin: cycles[0].origin,
     destination: cycles[0].destination,
     excavator: cycles[0].excavator,
+    truck_type: types.get(cycles[0].truck),
     kilograms: cycles.sum(cycle => Int(cycle.payload)),
     payload: typical(cycles.map(cycle => logs.tonnes(cycle.payload))),
     buckets: typical(cycles.map(cycle => F64(cycle.bucket_count))),

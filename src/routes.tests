@@ -11,10 +11,10 @@ fn round(start: Int, destination: Str, haul: Int, queue: Int) -> Text {
     """
 }
 
-fn routes_of(scripts: [Text], breaks: [Span] = []) -> List<Route> {
+fn routes_of(scripts: [Text], breaks: [Span] = [], types: TruckTypes = Map()) -> List<Route> {
   times = List.filled_by(scripts.size, truck => [truck * 1000 + 40, truck * 1000 + 100])
   buckets = dig("EX1", "Cut", times.flat_map(pair => copy pair[..]))
-  summarize(cycles_of(buckets, scripts.map(script => script[..])), Breaks(breaks), 2h)
+  summarize(cycles_of(buckets, scripts.map(script => script[..])), types, Breaks(breaks), 2h)
 }
 
 test "the rates come from the typical times, whatever the queues" {
@@ -45,4 +45,13 @@ test "a haul through a break still delivers, but gives no truck rate" {
   route = routes_of([round(0, "Fill", 700, 0)], [between(200, 600)])[0]
   expect route.kilograms == 30_000 and not route.seconds.has(:haul)
   expect route.truck_tonnes_per_hour() is none and route.excavator_tonnes_per_hour() == 1080.0
+}
+
+test "each type has its own route, by name and after the unlisted trucks" {
+  types: TruckTypes =
+    Map.of_pairs([("T1", "Small"), ("T2", "Large"), ("T4", "Small"), ("T9", "Huge")])
+  scripts = List.filled_by(4, truck => round(truck * 1000, "Fill", 100 + truck * 100, 0))
+  expect routes_of(scripts, types: types)
+      .map(route => (route.truck_type, route.seconds[:haul].median))
+    == [(none, 300.0), ("Large", 200.0), ("Small", 250.0)]
 }

@@ -5,7 +5,7 @@ import time
 import ./breaks { Breaks }
 import ./cycles { Cycle, Tolerances }
 import ./fleet
-import ./logs
+import ./logs { TruckTypes }
 import ./report
 import ./samples { at, between, usual }
 import ./site_clock { SiteClock }
@@ -207,6 +207,7 @@ pub fn analyze(
   truck_rows: [Text],
   breaks: Breaks,
   tolerances: Tolerances = usual,
+  types: TruckTypes = Map(),
 ) -> (List<Cycle>, Text) {
   var clock = SiteClock()
   buckets = logs.read_buckets("time,excavator,zone\n{bucket_rows.join("\n")}", edit clock)
@@ -215,7 +216,7 @@ pub fn analyze(
     log.off_scale + wild_readings.remove(edit log.rows, tolerances.min_rise, tolerances.max_payload)
   trucks = fleet.replay(log.rows, tolerances.min_rise)
   found = cycles.rebuild(buckets, trucks, tolerances)
-  (found, report.write(buckets, trucks, found, ignored, breaks, tolerances.off_shift, clock))
+  (found, report.write(buckets, trucks, found, ignored, types, breaks, tolerances.off_shift, clock))
 }
 
 // Returns the cycles in order of excavator, and then of loading.

@@ -1,5 +1,7 @@
 // Sets the printed totals, times and rates beside what really happened on the made-up site.
-import ./site { Plan, Truth, analyze, run_site }
+import random
+import ./logs { TruckTypes }
+import ./site { Site, Plan, Truth, analyze, run_site }
 import ./timeline { Phase }
 
 fn median(values: [Int]) -> F64? {
@@ -47,16 +49,39 @@ test "the totals count each real bucket, load and tonne once" (plan: Plan) {
   expect lines.has("Tonnes delivered {hauled * 6}.0")
 }
 
+// Gives most trucks a type, and leaves the others unlisted.
+fn draw_types(site: Site) -> TruckTypes {
+  var rng = random.new(site.plan.seed), types: TruckTypes = Map()
+  for truck in Set.of(site.truths.map(truth => truth.truck)) {
+    if rng.chance(0.7) { types[truck] = "ADT{rng.between(3, 4)}0" }
+  }
+
+  types
+}
+
+test "types change nothing but the routes" (plan: Plan) {
+  site = run_site(plan)
+  (_, typed) = analyze(site.bucket_rows, site.truck_rows, plan.breaks(), types: draw_types(site))
+  (_, untyped) = analyze(site.bucket_rows, site.truck_rows, plan.breaks())
+  expect typed.cut_text("ROUTE").0 == untyped.cut_text("ROUTE").0
+  expect typed.contains("SCARCITY")
+    and typed.cut_text("SCARCITY").1 == untyped.cut_text("SCARCITY").1
+}
+
 test "each route's times and rates come from the real work, with no waiting" (plan: Plan) {
   site = run_site(plan)
-  (_, report) = analyze(site.bucket_rows, site.truck_rows, plan.breaks())
+  types = each(Map(), draw_types(site))
+  (_, report) = analyze(site.bucket_rows, site.truck_rows, plan.breaks(), types: types)
   lines = plain_lines(report)
-  routes = site.truths.group_by(truth => (truth.excavator, truth.destination))
+  routes = site.truths.group_by(
+    truth => (truth.excavator, truth.destination, types.get(truth.truck) else "")
+  )
   expect lines.count(line => line.starts_with("ROUTE")) == routes.size
 
-  for (name, destination), truths in routes {
+  for (name, destination, truck_type), truths in routes {
     excavator = site.excavators.first_where(each => each.name == name) else panic("it loaded")
-    title = lines.find("ROUTE {excavator.zone} to {destination} loaded by {name}")
+    into = if truck_type == "" { "" } else { " into {truck_type}" }
+    title = lines.find("ROUTE {excavator.zone} to {destination} loaded by {name}{into}")
     section = lines[(title else panic("the route is missing")) + 1..]
 
     tonnes = truths.map(truth => truth.buckets * 6)

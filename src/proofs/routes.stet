@@ -1,18 +1,15 @@
 part of routes
 
-proof fn loads_are_group(route: Route, cycles: [Cycle]) {
+proof fn loads_are_group(route: Route, cycles: [Cycle], types: TruckTypes) {
   claim identical(
-    cycles.filter(cycle => route.has_load(cycle)),
+    cycles.filter(cycle => route.has_load(cycle, types)),
     cycles
       .filter(cycle => cycle.fate is :tipped(_))
-      .filter(
-        cycle => (cycle.origin, cycle.destination, cycle.excavator)
-          == (route.origin, route.destination, route.excavator)
-      ),
+      .filter(cycle => key_of(cycle, types) == route.key()),
   )
 }
 
-proof fn kilograms_add_up(routes: [Route], groups: [MapEntry<(Text, Text?, Text), List<Cycle>>]) {
+proof fn kilograms_add_up(routes: [Route], groups: [MapEntry<RouteKey, List<Cycle>>]) {
   require routes.size == groups.size
   require every i, route in routes {
     route.kilograms == groups[i].value.sum(cycle => cycle.payload)
