@@ -29,6 +29,12 @@ pub data TruckLog { rows: List<TruckRow>, off_scale: Size }
 // The type of each truck that's listed.
 pub type TruckTypes = Map<Text, Text>
 
+// A distance, a volume or a density, in thousandths of its unit.
+pub type Thousandths = Int where 1 <= it <= 100_000_000_000
+
+// The length in km of each road, from a loading zone to a tip.
+pub type Distances = Map<(Text, Text), Thousandths>
+
 pub data BadLog { line: Int, message: Text }
 
 pub spec fn is_by_excavator_and_time(buckets: [Bucket]) -> Bool {
@@ -109,6 +115,19 @@ pub fn read_types(text: Str) -> TruckTypes {
   types
 }
 
+pub fn read_distances(text: Str) -> Distances {
+  var distances: Distances = Map()
+  each_row(text, ["from", "to", "km"], row => {
+    road = (required(row, "from"), required(row, "to"))
+    km = read_number(row, "km")
+    if distances.get_or_insert(road, km) != km {
+      fail bad_cell(row, "km", "an earlier row gives this road another distance")
+    }
+  })
+
+  distances
+}
+
 pub fn tonnes(kilograms: Int) -> F64 { F64(kilograms) / 1000.0 }
 
 pub fn parse_tonnes(text: Str) -> Kilograms? {
@@ -165,6 +184,16 @@ fn optional(row: csv.Reader, column: Str) -> Text? {
 fn required(row: csv.Reader, column: Str) -> Text {
   optional(row, column) else fail bad_cell(row, column, "can't be blank")
 }
+
+fn read_number(row: csv.Reader, column: Str) -> Thousandths {
+  parse_thousandths(required(row, column)) else fail bad_cell(
+    row,
+    column,
+    "must be from 0.001 to 100 million, with three decimals at most",
+  )
+}
+
+fn parse_thousandths(text: Str) -> Thousandths? { Thousandths.of(try decimal.read(text, 3)) }
 
 fn read_time(row: csv.Reader, column: Str, edit clock: SiteClock) -> Moment {
   text = required(row, column)

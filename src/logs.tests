@@ -95,3 +95,17 @@ test "a truck may be listed twice, but with only one type" {
   expect read_types(listed) == Map.of_pairs([("T1", "ADT30"), ("t1", "ADT40")])
   expect read_types(listed + each("adt30,T1,", ",T2,", "ADT30,,")) fails BadLog { line: 6, .. }
 }
+
+test "a road may be listed twice, but with only one distance" {
+  listed = "from,to,km\nCut,Fill,1.2\nCut,Fill,1.2000\nFill,Cut,0.001\nCut,Tip,100000000\n"
+  expect read_distances(listed).values() == [1200, 1, 100_000_000_000]
+  expect read_distances(listed + each("Cut,Fill,1.201", ",Fill,1", "Cut,,1")) fails BadLog {
+    line: 6,
+    ..,
+  }
+}
+
+test "a distance is from 0.001 to 100 million, with three decimals at most" {
+  km = each("", "0", "-1", "0.0009", "1.2345", "100000000.001", "1e30", "NaN", "1km")
+  expect read_distances("from,to,km\nCut,Fill,{km}") fails BadLog { line: 2, .. }
+}

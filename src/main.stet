@@ -1,4 +1,4 @@
-// haulcycles BUCKETS TRUCKS [--breaks FILE] [--fleet FILE] [--loads]
+// haulcycles BUCKETS TRUCKS [--breaks FILE] [--fleet FILE] [--distances FILE] [--loads]
 //
 // Reads the files and prints the result. No other module uses a port.
 import cli
@@ -23,6 +23,7 @@ data Options {
   trucks: cli.File,           // the trucks' log, as CSV: time,truck,event,zone,tonnes
   breaks: cli.File?,          // the scheduled breaks, as CSV: start,end
   fleet: cli.File?,           // the trucks' types, as CSV: truck,type
+  distances: cli.File?,       // the roads from loading zones to tips, as CSV: from,to,km
   loads: Bool,                // list every load as CSV, in place of the report
   max_lag: Positive = 10s,    // how far a payload reading may be from its bucket
   min_rise: Weight = 0.5,     // the least rise in a payload that isn't noise
@@ -67,6 +68,7 @@ fn run(options: Options) {
   })
 
   types = options.fleet.map(file => read_log(file, text => logs.read_types(text)))
+  distances = options.distances.map(file => read_log(file, text => logs.read_distances(text)))
 
   tolerances = options.tolerances()
   ignored =
@@ -83,6 +85,7 @@ fn run(options: Options) {
       rebuilt,
       ignored,
       types else Map(),
+      distances else Map(),
       schedule,
       tolerances.off_shift,
       clock,

@@ -590,3 +590,50 @@ test "a type can't put control characters on the terminal" with scenarios {
     expect printed("b t --fleet fleet --loads")[1].ends_with(",A\u{fffd}B")
   })
 }
+
+const by_type_report: Str = embed "golden/mixed_fleet/by_type.txt"
+
+test "routes are split by type, and those with a distance have speeds" with scenarios {
+  with_mixed_fleet(() => {
+    write_file("fleet", "truck,type\nA1,ADT30\nA2,ADT30\nC1,ADT30\nZ9,ADT40\n")
+    write_file("roads", "from,to,km\nCut,Fill,1.2\nSpoil,Cut,0.5\n")
+    expect run_command("b t --breaks lunch --fleet fleet --distances roads")
+      == CommandResult { stdout: by_type_report }
+  })
+}
+
+const one_road_report: Str = embed "golden/mixed_fleet/one_road.txt"
+
+test "a trip that was never timed has no speed" with scenarios {
+  with_mixed_fleet(() => {
+    write_file("t", mixed_trucks + "2027-01-04 07:03:20,A1,payload,,4294967295\n")
+    write_file("roads", "from,to,km\nCut,Spoil,0.5\n")
+    expect run_command("b t --breaks lunch --distances roads")
+      == CommandResult { stdout: one_road_report }
+  })
+}
+
+test "a trip that took no time has no speed, and a half is rounded up" with scenarios {
+  with_tool(() => {
+    write_logs(dig("EX1", "Cut", [30, 60]), [
+      """
+        0 arrive Cut; 32 payload 15; 62 payload 30; 70 leave Cut
+        70 arrive Fill; 80 tip_start; 120 tip_end; 130 leave Fill; 490 arrive Cut
+        """,
+    ])
+    write_file("roads", "from,to,km\nCut,Fill,1.005\n")
+    lines = printed("b t --distances roads")
+    expect lines.has("Haul 0:00 0:00 to 0:00 1 yes") and lines.has("Haul speed (km/h) -")
+    expect lines.has("Return speed (km/h) 10.1")
+  })
+}
+
+test "a second distance for a road is a bad row" with scenarios {
+  with_mixed_fleet(() => {
+    write_file("roads", "from,to,km\nCut,Fill,1.2\nCut,Fill,1.20\nCut,Fill,1.3\n")
+    expect run_command("b t --breaks lunch --distances roads") == CommandResult {
+      exit_code: 1,
+      stderr: "haulcycles: roads, line 4: km: an earlier row gives this road another distance\n",
+    }
+  })
+}

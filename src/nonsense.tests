@@ -67,7 +67,7 @@ test "nothing is counted twice, and everything can be printed" (seed: u64) {
     }
   }
 
-  text = report.write(buckets, fleet, cycles, 0, Map(), breaks, 2h, SiteClock())
+  text = report.write(buckets, fleet, cycles, 0, Map(), Map(), breaks, 2h, SiteClock())
   expect not text.contains("NaN") and not text.contains("inf")
   expect load_sheet.write(cycles, none, breaks, 2h, SiteClock()).lines().size == cycles.size + 1
 }

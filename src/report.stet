@@ -6,7 +6,7 @@ import unicode
 import ./breaks { Breaks }
 import ./cycles { Cycle, have_own_tips }
 import ./fleet { Fleet }
-import ./logs { Bucket, TruckTypes }
+import ./logs { Bucket, Distances, TruckTypes }
 import ./routes { Route }
 import ./scarcity { Face, Period }
 import ./site_clock { SiteClock }
@@ -18,6 +18,7 @@ pub fn write(
   cycles: [Cycle],
   wild_readings: Size,
   types: TruckTypes,
+  distances: Distances,
   breaks: Breaks,
   off_shift: Duration,
   clock: SiteClock,
@@ -25,13 +26,13 @@ pub fn write(
   proved require have_own_tips(cycles, fleet.tips.size)
 
   // Each route that's written sums up its own tipped loads, with these breaks left out.
-  claim before route_section(route) {
+  claim before route_section(route, _) {
     route.sums_up(cycles.filter(cycle => route.has_load(cycle, types)), breaks, off_shift)
   }
 
   var sections: List<Text> = [totals(buckets.size, fleet.tips.size, cycles, wild_readings, breaks)]
   for route in routes.summarize(cycles, types, breaks, off_shift) {
-    sections.push(route_section(route))
+    sections.push(route_section(route, distances))
   }
 
   for face in scarcity.survey(buckets, fleet, cycles, breaks, off_shift, clock) {
@@ -84,7 +85,7 @@ fn totals(
   "TOTALS\n{figure_table(figures)}"
 }
 
-fn route_section(route: Route) -> Text {
+fn route_section(route: Route, distances: Distances) -> Text {
   destination = route.destination else "an unknown place"
   var title = "ROUTE {route.origin} to {destination}, loaded by {route.excavator}"
   if route.truck_type is some(name) { title += " into {name}" }
@@ -97,7 +98,7 @@ fn route_section(route: Route) -> Text {
     {loads}, {decimal(logs.tonnes(route.kilograms))} t. A typical load is {payload} t, in {buckets}.
 
     {phase_table(route)}
-    {rate_table(route)}
+    {rate_table(route, distances)}
     """
 }
 
@@ -119,8 +120,8 @@ fn phase_table(route: Route) -> Text {
   unicode.format_table(rows, [:left, :right, :right, :right])
 }
 
-fn rate_table(route: Route) -> Text {
-  figure_table([
+fn rate_table(route: Route, distances: Distances) -> Text {
+  var figures: List<(Str, Text?)> = [
     ("Cycle with no waiting (min:s)", route.cycle_seconds().map(total => minutes(total))),
     ("One truck (t/h)", route.truck_tonnes_per_hour().map(rate => decimal(rate))),
     (
@@ -128,7 +129,15 @@ fn rate_table(route: Route) -> Text {
       route.excavator_tonnes_per_hour().map(rate => decimal(rate)),
     ),
     ("Trucks to keep it busy", route.trucks_to_keep_busy().map(trucks => decimal(trucks))),
-  ])
+  ]
+  if route.distance(distances) is some(km) {
+    (haul, back) = route.speeds(km)
+    for (title, speed) in [("Haul speed (km/h)", haul), ("Return speed (km/h)", back)] {
+      figures.push((title, speed.map(known => known.to_one_decimal().with_commas())))
+    }
+  }
+
+  figure_table(figures)
 }
 
 fn face_section(face: Face, clock: SiteClock) -> Text {

@@ -38,6 +38,7 @@ fn report_on(turns: [Turn]) -> Text {
     cycles_of(buckets, scripts),
     0,
     Map(),
+    Map(),
     Breaks([]),
     usual.off_shift,
     SiteClock(),

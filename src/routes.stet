@@ -4,7 +4,8 @@ part proofs/routes
 import sorted
 import ./breaks { Breaks }
 import ./cycles { Cycle }
-import ./logs { TruckTypes }
+import ./fraction { Fraction }
+import ./logs { Distances, Thousandths, TruckTypes }
 import ./timeline { Phase }
 
 const reusable_phases: List<Phase> = Phase.all.filter(phase => phase.is_reusable)
@@ -213,6 +214,33 @@ pub fn Route.excavator_tonnes_per_hour(self) -> F64? {
 }
 
 pub fn Route.trucks_to_keep_busy(self) -> F64? { (try @cycle_seconds()) / (try @service_seconds()) }
+
+// A median is one value or halfway between two, so it's a whole number of half steps. Rounding to
+// that undoes the float's error.
+fn Typical.exact_median(self, steps_per_unit: Int) -> Fraction {
+  halves = (@median * F64(2 * steps_per_unit)).round().to_int() else panic("it's a time or a load")
+  Fraction(halves, 2 * steps_per_unit)
+}
+
+// Times are logged to the microsecond.
+pub fn Route.exact_seconds(self, phase: Phase) -> Fraction? {
+  (try @seconds.get(phase)).exact_median(1_000_000)
+}
+
+// A route to an unknown place has no distance.
+pub fn Route.distance(self, distances: Distances) -> Thousandths? {
+  try distances.get((@origin, try @destination))
+}
+
+// Returns the speeds of the haul and the return, in km/h.
+pub fn Route.speeds(self, km: Thousandths) -> (Fraction?, Fraction?) {
+  (@speed(:haul, km), @speed(:return_trip, km))
+}
+
+fn Route.speed(self, trip: Phase, km: Thousandths) -> Fraction? {
+  seconds = try @exact_seconds(trip)
+  if seconds.is_zero() { none } else { Fraction(km * 3600, 1000).over(seconds) }
+}
 
 // However long the trucks queued or stopped, no rate changes.
 pub proof fn rates_ignore_waiting(a: Route, b: Route) {

@@ -5,7 +5,7 @@ import time
 import ./breaks { Breaks }
 import ./cycles { Cycle, Tolerances }
 import ./fleet
-import ./logs { TruckTypes }
+import ./logs { Distances, TruckTypes }
 import ./report
 import ./samples { at, between, usual }
 import ./site_clock { SiteClock }
@@ -208,6 +208,7 @@ pub fn analyze(
   breaks: Breaks,
   tolerances: Tolerances = usual,
   types: TruckTypes = Map(),
+  distances: Distances = Map(),
 ) -> (List<Cycle>, Text) {
   var clock = SiteClock()
   buckets = logs.read_buckets("time,excavator,zone\n{bucket_rows.join("\n")}", edit clock)
@@ -216,7 +217,12 @@ pub fn analyze(
     log.off_scale + wild_readings.remove(edit log.rows, tolerances.min_rise, tolerances.max_payload)
   trucks = fleet.replay(log.rows, tolerances.min_rise)
   found = cycles.rebuild(buckets, trucks, tolerances)
-  (found, report.write(buckets, trucks, found, ignored, types, breaks, tolerances.off_shift, clock))
+  (
+    found,
+    report.write(
+      buckets, trucks, found, ignored, types, distances, breaks, tolerances.off_shift, clock,
+    ),
+  )
 }
 
 // Returns the cycles in order of excavator, and then of loading.

@@ -1,6 +1,6 @@
 // Sets the printed totals, times and rates beside what really happened on the made-up site.
 import random
-import ./logs { TruckTypes }
+import ./logs { Distances, TruckTypes }
 import ./site { Site, Plan, Truth, analyze, run_site }
 import ./timeline { Phase }
 
@@ -59,6 +59,9 @@ fn draw_types(site: Site) -> TruckTypes {
   types
 }
 
+// Only the roads to Fill have been measured.
+const roads: Distances = Map.of_pairs([(("Cut", "Fill"), 1250), (("Cut 2", "Fill"), 1250)])
+
 test "types change nothing but the routes" (plan: Plan) {
   site = run_site(plan)
   (_, typed) = analyze(site.bucket_rows, site.truck_rows, plan.breaks(), types: draw_types(site))
@@ -71,7 +74,8 @@ test "types change nothing but the routes" (plan: Plan) {
 test "each route's times and rates come from the real work, with no waiting" (plan: Plan) {
   site = run_site(plan)
   types = each(Map(), draw_types(site))
-  (_, report) = analyze(site.bucket_rows, site.truck_rows, plan.breaks(), types: types)
+  (_, report) =
+    analyze(site.bucket_rows, site.truck_rows, plan.breaks(), types: types, distances: roads)
   lines = plain_lines(report)
   routes = site.truths.group_by(
     truth => (truth.excavator, truth.destination, types.get(truth.truck) else "")
@@ -107,5 +111,14 @@ test "each route's times and rates come from the real work, with no waiting" (pl
       "Excavator if never short of trucks (t/h) {as_ratio(typical_load * 3600.0, service)}",
       "Trucks to keep it busy {as_ratio(cycle, service)}",
     ]
+
+    if destination == "Fill" {
+      expect section[16..18] == [
+        "Haul speed (km/h) {as_ratio(4500.0, typical_total([:haul], truths, plan))}",
+        "Return speed (km/h) {as_ratio(4500.0, typical_total([:return_trip], truths, plan))}",
+      ]
+    } else {
+      expect section[16] == ""
+    }
   }
 }

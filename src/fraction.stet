@@ -1,0 +1,43 @@
+// Exact fractions that aren't negative. With floats, 1,500 × 2.2 / 30 comes to just over 110, which
+// would be rounded up to 111 loads.
+import big { Integer }
+
+// It isn't kept in its lowest terms, since no figure takes more than a few steps.
+pub type Fraction { pub readonly numerator: Integer, pub readonly denominator: Integer }
+  claim @numerator.value() >= 0 and @denominator.value() > 0
+
+pub fn Fraction.new(numerator: Int, denominator: Int = 1) -> Fraction {
+  require numerator >= 0 and denominator > 0
+
+  Fraction { numerator: Integer.from_int(numerator), denominator: Integer.from_int(denominator) }
+}
+
+pub fn Fraction.is_zero(self) -> Bool { @numerator.compare(Integer.from_int(0)) == 0 }
+
+pub fn Fraction.times(self, other: Fraction) -> Fraction {
+  Fraction {
+    numerator: @numerator.mul(other.numerator),
+    denominator: @denominator.mul(other.denominator),
+  }
+}
+
+pub fn Fraction.over(self, other: Fraction) -> Fraction {
+  require not other.is_zero()
+
+  Fraction {
+    numerator: @numerator.mul(other.denominator),
+    denominator: @denominator.mul(other.numerator),
+  }
+}
+
+// Returns text such as "1234.5". A half is rounded up.
+pub fn Fraction.to_one_decimal(self) -> Text {
+  tenths = @numerator.mul_int(10).div_rounded(@denominator, :half_up) else panic("it's positive")
+  digits = tenths.decimal().pad_start(2, '0')
+  "{digits[..digits.size - 1]}.{digits[digits.size - 1..]}"
+}
+
+expect [0, 4, 5, 1005, 999_995].map(hundredths => Fraction(hundredths, 100).to_one_decimal())
+  == ["0.0", "0.0", "0.1", "10.1", "10000.0"]
+
+expect Fraction(2, 3).times(Fraction(9, 5)).over(Fraction(1, 2)).to_one_decimal() == "2.4"
