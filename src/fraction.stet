@@ -12,7 +12,24 @@ pub fn Fraction.new(numerator: Int, denominator: Int = 1) -> Fraction {
   Fraction { numerator: Integer.from_int(numerator), denominator: Integer.from_int(denominator) }
 }
 
+pub fn Fraction.whole(number: Integer) -> Fraction {
+  require not number.negative
+
+  Fraction { numerator: number, denominator: Integer.from_int(1) }
+}
+
 pub fn Fraction.is_zero(self) -> Bool { @numerator.compare(Integer.from_int(0)) == 0 }
+
+pub fn Fraction.is_below(self, other: Fraction) -> Bool {
+  @numerator.mul(other.denominator).compare(other.numerator.mul(@denominator)) < 0
+}
+
+pub fn Fraction.plus(self, other: Fraction) -> Fraction {
+  Fraction {
+    numerator: @numerator.mul(other.denominator).add(other.numerator.mul(@denominator)),
+    denominator: @denominator.mul(other.denominator),
+  }
+}
 
 pub fn Fraction.times(self, other: Fraction) -> Fraction {
   Fraction {
@@ -30,9 +47,14 @@ pub fn Fraction.over(self, other: Fraction) -> Fraction {
   }
 }
 
+pub fn Fraction.rounded_up(self) -> Integer {
+  @numerator.div_rounded(@denominator, :up) else panic("a denominator isn't zero")
+}
+
 // Returns text such as "1234.5". A half is rounded up.
 pub fn Fraction.to_one_decimal(self) -> Text {
-  tenths = @numerator.mul_int(10).div_rounded(@denominator, :half_up) else panic("it's positive")
+  tenths = @numerator.mul_int(10).div_rounded(@denominator, :half_up)
+    else panic("a denominator isn't zero")
   digits = tenths.decimal().pad_start(2, '0')
   "{digits[..digits.size - 1]}.{digits[digits.size - 1..]}"
 }

@@ -35,6 +35,21 @@ pub type Thousandths = Int where 1 <= it <= 100_000_000_000
 // The length in km of each road, from a loading zone to a tip.
 pub type Distances = Map<(Text, Text), Thousandths>
 
+pub type TruckCount = Int where 1 <= it <= 100_000_000
+
+// A job to come, which names the logged route that it's like.
+pub data Job {
+  name: Text,
+  origin: Text,
+  destination: Text,
+  excavator: Text,
+  truck_type: Text?,  // none for the trucks that aren't listed
+  km: Thousandths?,   // none if it's as far as the route
+  m3: Thousandths,
+  density: Thousandths,
+  trucks: TruckCount?,  // none for the fewest that keep the excavator busy
+}
+
 pub data BadLog { line: Int, message: Text }
 
 pub spec fn is_by_excavator_and_time(buckets: [Bucket]) -> Bool {

@@ -227,6 +227,14 @@ pub fn Route.exact_seconds(self, phase: Phase) -> Fraction? {
   (try @seconds.get(phase)).exact_median(1_000_000)
 }
 
+// Loads are weighed to the kilogram.
+pub fn Route.exact_tonnes(self) -> Fraction { @payload.exact_median(1000) }
+
+pub fn Route.least_loads_timed(self) -> Size {
+  counts = reusable_phases.map(phase => @seconds.get(phase)?.samples else 0)
+  counts.min() else panic("there's a reusable phase")
+}
+
 // A route to an unknown place has no distance.
 pub fn Route.distance(self, distances: Distances) -> Thousandths? {
   try distances.get((@origin, try @destination))
