@@ -65,4 +65,4 @@ Speeds and plans
 - A distance is from a loading zone to a tip, and holds for every excavator and type on that road. A row with the two the other way round is another road.
 - A job that names "an unknown place" as its tip has `no such route`, unless a zone really has that name.
 - Speeds and a plan's figures are worked out exactly, and rounded once as they're printed. A half is rounded up.
-- As in `--loads`, a name that a spreadsheet would run as a formula is printed with a `'` before it.
+- As in `--loads`, a name that a spreadsheet would run as a formula is printed with a `'` before it. If a name has anything like one in it, as `A - B` does, every cell of its row is in quotes.

@@ -1,4 +1,5 @@
-// Reads the CSV files. Their rows may be in any order, and a row that's repeated counts once.
+// Reads the CSV files. Their rows may be in any order, and a row that's repeated counts once,
+// except in a plan.
 import csv
 import decimal
 import ./site_clock { SiteClock }
@@ -143,6 +144,30 @@ pub fn read_distances(text: Str) -> Distances {
   distances
 }
 
+// Each row is a job, in the file's order.
+pub fn read_jobs(text: Str) -> List<Job> {
+  var jobs = List<Job>()
+  columns = ["job", "from", "to", "excavator", "type", "km", "m3", "density", "trucks"]
+  each_row(text, columns, row => {
+    jobs.push(Job {
+      name: required(row, "job"),
+      origin: required(row, "from"),
+      destination: required(row, "to"),
+      excavator: required(row, "excavator"),
+      truck_type: optional(row, "type"),
+      km: optional(row, "km").map(_ => read_number(row, "km")),
+      m3: read_number(row, "m3"),
+      density: read_number(row, "density"),
+      trucks: optional(row, "trucks").map(cell => {
+        parse_count(cell)
+          else fail bad_cell(row, "trucks", "must be a whole number from 1 to 100 million")
+      }),
+    })
+  })
+
+  jobs
+}
+
 pub fn tonnes(kilograms: Int) -> F64 { F64(kilograms) / 1000.0 }
 
 pub fn parse_tonnes(text: Str) -> Kilograms? {
@@ -209,6 +234,8 @@ fn read_number(row: csv.Reader, column: Str) -> Thousandths {
 }
 
 fn parse_thousandths(text: Str) -> Thousandths? { Thousandths.of(try decimal.read(text, 3)) }
+
+fn parse_count(text: Str) -> TruckCount? { TruckCount.of(try decimal.read(text, 0)) }
 
 fn read_time(row: csv.Reader, column: Str, edit clock: SiteClock) -> Moment {
   text = required(row, column)

@@ -109,3 +109,29 @@ test "a distance is from 0.001 to 100 million, with three decimals at most" {
   km = each("", "0", "-1", "0.0009", "1.2345", "100000000.001", "1e30", "NaN", "1km")
   expect read_distances("from,to,km\nCut,Fill,{km}") fails BadLog { line: 2, .. }
 }
+
+const plan_titles = "job,from,to,excavator,type,km,m3,density,trucks"
+
+test "only a job's type, km and trucks may be blank" {
+  var cells = ["Job", "Cut", "Fill", "EX1", "ADT30", "1.2", "1000", "2", "4"]
+  blank = each(0..9)
+  cells[blank] = " "
+  text = "{plan_titles}\n{cells.join(",")}"
+  if blank is 4 | 5 | 8 {
+    job = read_jobs(text)[0]
+    expect (job.truck_type is none, job.km is none, job.trucks is none)
+      == (blank == 4, blank == 5, blank == 8)
+  } else {
+    expect read_jobs(text) fails BadLog { line: 2, .. }
+  }
+}
+
+test "a job's numbers have the bounds of a distance, and its trucks are whole" {
+  start = "{plan_titles}\nJob,Cut,Fill,EX1,,"
+  expect read_jobs(start + "1,1,1,4.0")[0].trucks == 4
+  expect read_jobs(start + "1,1,1,100000000")[0].trucks == 100_000_000
+
+  bad = each("0", "-1", "1.0001", "100000001", "many")
+  numbers = each("{bad},1,1,1", "1,{bad},1,1", "1,1,{bad},1", "1,1,1,{bad}", "1,1,1,2.5")
+  expect read_jobs(start + numbers) fails BadLog { line: 2, .. }
+}

@@ -1,4 +1,4 @@
-// haulcycles BUCKETS TRUCKS [--breaks FILE] [--fleet FILE] [--distances FILE] [--loads]
+// haulcycles BUCKETS TRUCKS [OPTIONS] [--loads | --plan FILE]
 //
 // Reads the files and prints the result. No other module uses a port.
 import cli
@@ -9,6 +9,8 @@ import ./cycles { Tolerances }
 import ./fleet
 import ./load_sheet
 import ./logs
+import ./plan_sheet
+import ./pricing { Percent }
 import ./report
 import ./site_clock { SiteClock }
 import ./wild_readings
@@ -23,18 +25,21 @@ data Options {
   trucks: cli.File,           // the trucks' log, as CSV: time,truck,event,zone,tonnes
   breaks: cli.File?,          // the scheduled breaks, as CSV: start,end
   fleet: cli.File?,           // the trucks' types, as CSV: truck,type
-  distances: cli.File?,       // the roads from loading zones to tips, as CSV: from,to,km
+  distances: cli.File?,       // the roads' lengths, as CSV: from,to,km
   loads: Bool,                // list every load as CSV, in place of the report
+  plan: cli.File?,            // price the jobs in this CSV, in place of the report
+  efficiency: Percent = 100,  // the share of each hour that a plan's jobs are worked
   max_lag: Positive = 10s,    // how far a payload reading may be from its bucket
   min_rise: Weight = 0.5,     // the least rise in a payload that isn't noise
   max_payload: Weight = 500,  // a reading above this is wild, and is ignored
   max_pause: Positive = 3m,   // an excavator that takes longer over a bucket has stopped
   off_shift: Positive = 2h,   // a machine that takes longer over anything is off shift
-}
+} where not loads or plan is none, "--plan can't be used with --loads"
 
 Options is cli.Cli {
   buckets as "BUCKETS",
   trucks as "TRUCKS",
+  efficiency as "--efficiency PERCENT",
   min_rise as "--min-rise TONNES",
   max_payload as "--max-payload TONNES"
 }
@@ -69,6 +74,7 @@ fn run(options: Options) {
 
   types = options.fleet.map(file => read_log(file, text => logs.read_types(text)))
   distances = options.distances.map(file => read_log(file, text => logs.read_distances(text)))
+  plan = options.plan.map(file => read_log(file, text => logs.read_jobs(text)))
 
   tolerances = options.tolerances()
   ignored =
@@ -78,6 +84,16 @@ fn run(options: Options) {
 
   output = if options.loads {
     load_sheet.write(rebuilt, types, schedule, tolerances.off_shift, clock)
+  } else if plan is some(jobs) {
+    plan_sheet.write(
+      jobs,
+      rebuilt,
+      types else Map(),
+      distances else Map(),
+      schedule,
+      tolerances.off_shift,
+      options.efficiency,
+    )
   } else {
     report.write(
       buckets,
