@@ -6,7 +6,8 @@ import ./breaks { Breaks }
 import ./cycles { Cycle }
 import ./fleet { Filling, Fleet, Visit }
 import ./load_sheet
-import ./logs { Bucket }
+import ./logs { Bucket, Distances, Job }
+import ./plan_sheet
 import ./report
 import ./samples { at, between, usual }
 import ./scarcity
@@ -70,6 +71,33 @@ test "nothing is counted twice, and everything can be printed" (seed: u64) {
   text = report.write(buckets, fleet, cycles, 0, Map(), Map(), breaks, 2h, SiteClock())
   expect not text.contains("NaN") and not text.contains("inf")
   expect load_sheet.write(cycles, none, breaks, 2h, SiteClock()).lines().size == cycles.size + 1
+}
+
+test "every route can be given a distance, and a job" (seed: u64) {
+  Rebuilt { buckets, fleet, cycles, breaks } = rebuild(seed, each(1, 10, 100))
+  var distances: Distances = Map(), jobs = List<Job>()
+  for cycle in cycles {
+    destination = cycle.destination else continue
+    distances[(cycle.origin, destination)] = 1000
+    jobs.push(Job {
+      name: "Job",
+      origin: cycle.origin,
+      destination,
+      excavator: cycle.excavator,
+      truck_type: none,
+      km: 1500,
+      m3: 1000,
+      density: 2000,
+      trucks: none,
+    })
+  }
+
+  text = report.write(buckets, fleet, cycles, 0, Map(), distances, breaks, 2h, SiteClock())
+  expect text.count("Haul speed") == text.count("ROUTE") - text.count("unknown place")
+
+  rows = plan_sheet.write(jobs, cycles, Map(), distances, breaks, 2h, 100).lines()
+  expect rows.size == jobs.size + 1
+  expect rows[1..].all(row => row.ends_with(",not timed") or row.contains(",excavator,"))
 }
 
 fn covers(span: Span, moment: Moment) -> Bool { span.start <= moment < span.end }

@@ -1,6 +1,7 @@
-// Sets the printed totals, times and rates beside what really happened on the made-up site.
+// Sets the printed totals, times, rates and plans beside what really happened on the made-up site.
 import random
-import ./logs { Distances, TruckTypes }
+import ./logs { Distances, Job, TruckTypes }
+import ./plan_sheet
 import ./site { Site, Plan, Truth, analyze, run_site }
 import ./timeline { Phase }
 
@@ -120,5 +121,85 @@ test "each route's times and rates come from the real work, with no waiting" (pl
     } else {
       expect section[16] == ""
     }
+  }
+}
+
+fn draw_job(truth: Truth, site: Site, types: TruckTypes, edit rng: random.Rng) -> Job {
+  excavator = site.excavators.first_where(each => each.name == truth.excavator)
+  Job {
+    name: "Job",
+    origin: excavator?.zone else panic("it loaded"),
+    destination: truth.destination,
+    excavator: truth.excavator,
+    truck_type: types.get(truth.truck),
+    km: if rng.chance(0.3) { none } else { rng.between(1, 24) * 125 },
+    m3: rng.between(1, 400) * 7500,
+    density: rng.between(15, 24) * 100,
+    trucks: if rng.chance(0.3) { none } else { rng.between(1, 16) },
+  }
+}
+
+fn as_tenths(above: i128, below: i128) -> Text {
+  tenths = (above * 20 + below) / (below * 2)
+  "{tenths / 10}.{tenths % 10}"
+}
+
+// Works out a job's row from the ticket's words, in whole numbers and by counting up.
+fn expected_row(job: Job, truths: [Truth], plan: Plan, efficiency: Int) -> Text {
+  var halves = List<Int>(), loads_timed = truths.size
+  for phase in [Phase.spot, Phase.load, Phase.haul, Phase.tip, Phase.return_trip] {
+    seconds = seconds_in(phase, truths, plan)
+    typical = median(seconds) else return "Job,,,,,,,,,not timed"
+    halves.push((typical * 2.0).to_int() else panic("it's small"))
+    loads_timed = min(loads_timed, seconds.size)
+  }
+
+  if job.km is not none and job.destination != "Fill" { return "Job,,,,,,,,,no distance" }
+
+  // These times are in 2,500ths of a second, since the roads are 1,250 m long.
+  [spot, loading, haul, tip, back] = halves else panic("there are five")
+  metres: Int = job.km else 1250
+  service = (spot + loading) * 1250
+  cycle = service + tip * 1250 + (haul + back) * metres
+
+  var trucks: Int = job.trucks else 1
+  while job.trucks is none and trucks * service < cycle { trucks += 1 }
+
+  load = median(truths.map(truth => truth.buckets * 6))?.to_int() else panic("it's whole")
+  grams = job.m3 * job.density
+  var loads = 0
+  while loads * load * 1_000_000 < grams { loads += 1 }
+
+  // The rates, with this many trucks and one more, are in tonnes for each `hours`.
+  hours = i128(cycle) * service * 100
+  [tonnes, with_one_more] = [trucks, trucks + 1].map(count => {
+    i128(min(count * service, cycle)) * load * 3600 * 2500 * efficiency
+  }) else panic("there are two")
+
+  scarce = if with_one_more > tonnes { "trucks" } else { "excavator" }
+  note = if metres < 625 or metres > 2500 { "far from logged distance" } else { "" }
+  "Job,{trucks},{loads},{as_tenths(cycle, 2500)},{as_tenths(tonnes, hours)},"
+    + "{as_tenths(tonnes * 1000, hours * job.density)},"
+    + "{as_tenths(hours * grams, tonnes * 1_000_000)},{scarce},{loads_timed},{note}"
+}
+
+test "each job is priced from the real work of its route, with no waiting" (plan: Plan) {
+  site = run_site(plan)
+  types = draw_types(site)
+  var rng = random.new(plan.seed)
+  efficiency = rng.between(1, 100)
+  jobs = site.truths.map(truth => draw_job(truth, site, types, edit rng))
+  (found, _) = analyze(site.bucket_rows, site.truck_rows, plan.breaks())
+  rows = plan_sheet.write(jobs, found, types, roads, plan.breaks(), 2h, efficiency).lines()
+  expect rows.size == jobs.size + 1
+
+  for index, job in jobs {
+    alike = site.truths.filter(truth => {
+      truth.excavator == job.excavator
+        and truth.destination == job.destination
+        and types.get(truth.truck) == job.truck_type
+    })
+
+    expect rows[index + 1] == expected_row(job, alike, plan, efficiency)
   }
 }
