@@ -20,6 +20,14 @@ pub fn write(
   off_shift: Duration,
   efficiency: Percent,
 ) -> Text {
+  // A job is priced only from the route that it names, whose figures come from its own tipped
+  // loads, with these breaks left out.
+  claim before pricing.price(job, route, logged_km, _) {
+    route.key() == (job.origin, some(job.destination), job.excavator, job.truck_type)
+      and logged_km == distances.get((job.origin, job.destination))
+      and route.sums_up(cycles.filter(cycle => route.has_load(cycle, types)), breaks, off_shift)
+  }
+
   logged = routes.summarize(cycles, types, breaks, off_shift)
   by_key = Map.of(logged, route => (route.key(), route))
 

@@ -250,16 +250,22 @@ fn Route.speed(self, trip: Phase, km: Thousandths) -> Fraction? {
   if seconds.is_zero() { none } else { Fraction(km * 3600, 1000).over(seconds) }
 }
 
-// However long the trucks queued or stopped, no rate changes.
-pub proof fn rates_ignore_waiting(a: Route, b: Route) {
-  require identical(a.payload, b.payload)
-  require every phase: Phase {
+pub spec fn Route.differs_only_in_waiting(self, other: Route) -> Bool {
+  identical(@payload, other.payload) and every phase: Phase {
     phase is :load_queue | :tip_queue | :other_stops
-      or identical(a.seconds.get(phase), b.seconds.get(phase))
+      or identical(@seconds.get(phase), other.seconds.get(phase))
   }
+}
+
+// However long the trucks queued or stopped, no rate or speed changes.
+pub proof fn rates_ignore_waiting(a: Route, b: Route, km: Thousandths) {
+  require a.differs_only_in_waiting(b)
 
   claim identical(a.cycle_seconds(), b.cycle_seconds())
   claim identical(a.truck_tonnes_per_hour(), b.truck_tonnes_per_hour())
   claim identical(a.excavator_tonnes_per_hour(), b.excavator_tonnes_per_hour())
   claim identical(a.trucks_to_keep_busy(), b.trucks_to_keep_busy())
+  claim if a.speeds(km) returns first {
+    if b.speeds(km) returns second { first == second }
+  }
 }
