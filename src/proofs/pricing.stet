@@ -24,12 +24,6 @@ proof fn capacity_grows(
   require load.top >= 0 and load.bottom > 0
   require few * quick.top * slow.bottom <= many * slow.top * quick.bottom
   claim capacity(few, load, slow, efficiency).is_at_most(capacity(many, load, quick, efficiency))
-
-  mul_monotonic(
-    few * quick.top * slow.bottom,
-    many * slow.top * quick.bottom,
-    load.top * load.bottom * efficiency,
-  )
 }
 
 proof fn rate_grows(pace: Pace, before: Price, after: Price, efficiency: Percent) {
@@ -57,11 +51,5 @@ proof fn rate_grows(pace: Pace, before: Price, after: Price, efficiency: Percent
   } else {
     capacity_grows(load, 1, pace.service.value(), many, quick, efficiency)
     fraction.order_is_transitive(rate, by_excavator, by_many)
-  }
-
-  if by_many.is_at_most(after.tonnes_per_hour.value()) {
-    fraction.order_is_transitive(rate, by_many, after.tonnes_per_hour.value())
-  } else {
-    fraction.order_is_transitive(rate, by_excavator, after.tonnes_per_hour.value())
   }
 }
