@@ -29,6 +29,12 @@ expect_text out '57 loads, 1,676.2 t. A typical load is 29.4 t, in 5 buckets.'
 expect_text out '07:00:39  2027-01-04 09:00:00  trucks'
 expect_text out '09:15:00  2027-01-04 11:08:58  excavator'
 
+# So is this plan.
+expect_exit 0 "$PROGRAM" "$example/buckets.csv" "$example/trucks.csv" --breaks "$example/breaks.csv" \
+  --fleet "$example/fleet.csv" --distances "$example/distances.csv" --plan "$example/plan.csv" \
+  --efficiency 83
+sed -n '/^    job,trucks,loads/,/no such route/s/^    //p' "$example/../README.md" | diff - out
+
 expect_exit 1 "$PROGRAM" trucks.csv buckets.csv
 expect_text err 'no column named excavator'
 
