@@ -1,8 +1,7 @@
 # Notes
 
 ## Open questions
-- **Should a row that's repeated in a plan count once, as it does in a log?** It doesn't. The ticket says that each row is a job, and a job that's dropped would be missing from the price, so both rows are printed.
-- **What's the note for a route whose typical load is 0 t?** No number of such loads finishes a job, and none of the ticket's three notes quite fits. It's `not timed`. This takes a `--min-rise` of 0.001.
+- **What's the time of a tip with one time, if the truck is loaded again before it leaves that zone?** It stays 0:00. The ticket would run it until the truck leaves, through the next load's queue and loading, and that breaks rules 10 and 13. Such tips pull a route's typical tip down, so you may prefer that they aren't timed.
 
 ## Rules that must always hold
 1. Each bucket goes to at most one truck, and only to one that was alongside.
@@ -50,6 +49,7 @@ Timing
 - If the first bucket takes longer than `--max-pause` to come, the whole wait is queuing.
 - A trip through another zone is timed only if both arriving there and leaving were logged.
 - A haul isn't timed if the truck came back to its loading zone, or its payload changed by a quarter on the road. A return isn't timed if the truck carried or tipped anything on the way.
+- A tip with one time runs until the truck leaves that zone, unless it's loaded again in that stay. Only the rows of the tip that delivered the load decide whether it has one time.
 - A phase with a stretch longer than `--off-shift` isn't timed.
 
 Scarcity
@@ -64,5 +64,6 @@ Scarcity
 Speeds and plans
 - A distance is from a loading zone to a tip, and holds for every excavator and type on that road. A row with the two the other way round is another road.
 - A job that names "an unknown place" as its tip has `no such route`, unless a zone really has that name.
+- A job on a route whose typical load is 0 t is `not timed`.
 - Speeds and a plan's figures are worked out exactly, and rounded once as they're printed. A half is rounded up.
 - As in `--loads`, a name that a spreadsheet would run as a formula is printed with a `'` before it. If a name has anything like one in it, as `A - B` does, every cell of its row is in quotes.
