@@ -71,6 +71,19 @@ pub spec fn is_on_the_road(span: Span, truck: Str, fleet: Fleet) -> Bool {
   }
 }
 
+// The span is the logged tip, or runs from a tip whose rows have one time until the truck left.
+pub spec fn is_tipping(span: Span, tip_index: Size, fleet: Fleet) -> Bool {
+  tip = fleet.tips.get(tip_index) else return false
+  span == tip.span
+    or (tip.has_start
+      and tip.has_end
+      and span.start == tip.span.start == tip.span.end
+      and tip.visit is some(index)
+      and fleet.visits.get(index) is some(visit)
+      and visit.has_leave
+      and span.end == visit.stay.end)
+}
+
 // None of the waiting that the logs show is in a reusable time.
 pub spec fn keeps_waits_out(
   timeline: Timeline,
@@ -90,7 +103,7 @@ pub spec fn keeps_waits_out(
       :load => timeline.unclear.has(:load)
         or has_no_other_work(stretch.span, excavator, load.buckets, buckets)
       :haul | :return_trip => is_on_the_road(stretch.span, truck, fleet)
-      :tip => load.fate is :tipped(tip) and fleet.tips.get(tip)?.span == stretch.span
+      :tip => load.fate is :tipped(tip) and is_tipping(stretch.span, tip, fleet)
       :load_queue | :tip_queue | :other_stops => true
     }
   }
@@ -155,11 +168,12 @@ pub fn rebuild(buckets: [Bucket], fleet: Fleet, tolerances: Tolerances) -> List<
     if load.fate is :tipped(tip)
         and fleet.tips[tip].visit is some(visit)
         and visit > filling.visit {
-      add_delivery(edit timeline, fleet, filling, tip, tolerances.max_lag)
+      next_load = followed.get(index + 1).map(next => fleet.fillings[next.filling].visit)
+      is_reloaded = next_load is some(next) and next <= visit
+      add_delivery(edit timeline, fleet, filling, tip, is_reloaded, tolerances.max_lag)
       prove keeps_waits_out(timeline, load, buckets, fleet)
       prove ends_before_next(timeline.end, index, followed, fleet)
 
-      next_load = followed.get(index + 1).map(next => fleet.fillings[next.filling].visit)
       add_return(edit timeline, fleet, filling.zone, tip, next_load)
       prove ends_before_next(timeline.end, index, followed, fleet)
     }
@@ -320,6 +334,7 @@ fn add_delivery(
   fleet: Fleet,
   filling: Filling,
   tip_index: Size,
+  is_reloaded: Bool,  // before it leaves the tip's zone
   max_lag: Duration,
 ) {
   proved require fleet.is_orderly()
@@ -329,13 +344,17 @@ fn add_delivery(
   claim every stretch in timeline.stretches[(old timeline).stretches.size..] {
     match stretch.phase {
       :haul => is_on_the_road(stretch.span, fleet.tips[tip_index].truck, fleet)
-      :tip => stretch.span == fleet.tips[tip_index].span
+      :tip => is_tipping(stretch.span, tip_index, fleet)
       else => stretch.phase is :tip_queue | :other_stops
     }
   }
 
   claim timeline.continues(old timeline)
-  claim tip_index < fleet.tips.size and timeline.end == fleet.tips[tip_index].span.end
+  claim fleet.tips.get(tip_index) is some(tip) and tip.visit is some(index) and {
+    visit = fleet.visits[index]
+    runs_on = tip.has_one_time() and visit.has_leave and not is_reloaded
+    timeline.end == if runs_on { visit.stay.end } else { tip.span.end }
+  }
 
   loaded_by = timeline.end + max_lag
   tip = fleet.tips[tip_index]
@@ -354,8 +373,11 @@ fn add_delivery(
     timeline.mark_unclear([:haul, :tip_queue, :other_stops])
   }
 
+  // A tip with one time runs until the truck leaves, unless it stays to queue for another load.
+  at_tip = fleet.visits[tip_visit]
+  runs_on = tip.has_one_time() and at_tip.has_leave and not is_reloaded
   timeline.add(:tip_queue, tip.span.start)
-  timeline.add(:tip, tip.span.end)
+  timeline.add(:tip, if runs_on { at_tip.stay.end } else { tip.span.end })
   if not tip.has_start or not route[arrival].has_arrival { timeline.mark_unclear([:tip_queue]) }
   if not tip.has_start or not tip.has_end { timeline.mark_unclear([:tip]) }
 }
@@ -404,7 +426,7 @@ fn add_return(
     return
   }
 
-  timeline.add(:other_stops, tip.span.end)
+  timeline.add(:other_stops, max(tip.span.end, timeline.end))
   add_trip(edit timeline, :return_trip, route, tip.has_end)
 }
 

@@ -114,6 +114,47 @@ test "a tip with one time is one tip, whichever of its rows comes first" {
   expect trip("400 arrive Fill; {rows}; 700 arrive Cut") == "310 20 0 280 0"
 }
 
+const raised = "400 arrive Fill; 420 tip_start; 420 tip_end"
+
+test "a tip with one time runs until the truck leaves, whether or not it returns" {
+  expect trip("{raised}; 480 leave Fill; 700 arrive Cut") == "310 20 60 220 0"
+  expect trip("{raised}; 480 leave Fill") == "310 20 60 - -"
+  expect trip("{raised}; 420 leave Fill; 700 arrive Cut") == "310 20 0 280 0"
+  expect trip("{raised}; 7620 leave Fill; 7900 arrive Cut") == "310 20 7200 280 0"
+  expect trip("{raised}; 7621 leave Fill; 7900 arrive Cut") == "310 20 - 279 0"
+}
+
+test "a truck leaves a tip with one time just as its return starts" {
+  back = "{raised}; 450 leave Fill"
+  expect trip("{back}; 510 arrive Fill; 530 leave Fill; 700 arrive Cut") == "310 20 110 170 0"
+  expect trip("{back}; 511 arrive Fill; 530 leave Fill; 700 arrive Cut") == "310 20 30 231 19"
+  expect trip("{back}; 510 arrive Fill; 700 arrive Cut") == "310 20 0 280 0"
+  expect trip("{raised}; 480 arrive Cut; 600 leave Fill") == "310 20 60 0 0"
+  expect trip("200 arrive Fill; 210 leave Fill; {raised}; 480 leave Fill") == "110 220 60 - -"
+}
+
+test "only the tip that delivered the load says whether the phase runs on" {
+  rest = "500 leave Fill; 700 arrive Cut"
+  again = each("480 tip_start; 480 tip_end", "480 tip_start; 490 tip_end", "480 tip_start")
+  expect trip("{raised}; {again}; {rest}") == "310 20 80 200 0"
+  expect trip("{tipped}; {again}; {rest}") == "310 20 50 200 30"
+  expect trip("400 arrive Fill; 420 tip_start; {rest}") == "310 20 - 200 80"
+  expect trip("400 arrive Fill; 420 tip_end; {rest}") == "310 - - 200 80"
+}
+
+test "a body that comes down after the truck has left still holds up the return" {
+  expect trip("{raised}; 480 tip_start; 500 leave Fill; 520 tip_end; 700 arrive Cut")
+    == "310 20 80 180 20"
+}
+
+test "a tip with one time doesn't run through the next load, in the same stay" {
+  buckets = dig("EX1", "Cut", [30, 60, 90]) + dig("EX2", "Fill", [500, 530, 560])
+  found = cycles_of(buckets, ["{loaded}; {raised}; 532 payload 15; 562 payload 30; 570 leave Fill"])
+  expect found.size == 2
+  expect found[0].timeline.time_in(:tip, Breaks([]), 2h) == 0s
+  expect found[1].timeline.time_in(:load_queue, Breaks([]), 2h) == 80s
+}
+
 test "a phase whose start or end was lost isn't timed" {
   expect trip("400 arrive Fill; 420 tip_start; 700 arrive Cut") == "310 20 - - -"
   expect trip("400 arrive Fill; 470 tip_end; 700 arrive Cut") == "310 - - 230 0"

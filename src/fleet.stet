@@ -33,6 +33,9 @@ pub data Tip {
   has_end: Bool,
 }
 
+// Some loggers record only the moment that the body goes up.
+pub fn Tip.has_one_time(self) -> Bool { @has_start and @has_end and @span.start == @span.end }
+
 // A run of rising payload readings in one visit. It's a load only if buckets are matched to it,
 // since a scale that wobbles makes one too.
 pub data Filling {

@@ -545,6 +545,114 @@ test "early readings aren't paired with soil that was cast aside before the load
   })
 }
 
+const first_haul =
+  "0 arrive Cut; 42 payload 10; 72 payload 20; 102 payload 30; 110 leave Cut; 350 arrive Fill"
+
+test "a tip with one time runs until the truck leaves, even on its last trip" with scenarios {
+  with_tool(() => {
+    write_logs(dig("EX1", "Cut", [40, 70, 100, 675, 705, 735]), [
+      """
+        {first_haul}; 380 tip_start; 380 tip_end; 435 leave Fill
+        635 arrive Cut; 677 payload 10; 707 payload 20; 737 payload 30; 745 leave Cut
+        995 arrive Fill; 1015 tip_end; 1015 tip_start; 1050 payload 0; 1080 leave Fill
+        """,
+    ])
+    expect printed("b t --loads")[1..] == [
+      "2027-01-04 07:00:00,T1,EX1,Cut,Fill,tipped,3,30,0,40,60,240,30,55,200,10",
+      "2027-01-04 07:10:35,T1,EX1,Cut,Fill,tipped,3,30,0,40,60,250,20,65,,10",
+    ]
+
+    write_file("lunch", "start,end\n2027-01-04 07:06:30Z,2027-01-04 07:07:00Z\n")
+    expect printed("b t --loads --breaks lunch")[1].ends_with(",240,30,,200,10")
+  })
+}
+
+const one_time_tips_report: Str = embed "golden/one_time_tips.txt"
+
+test "tips with one time count in a route's cycle and rates, and in a plan" with scenarios {
+  with_tool(() => {
+    write_logs(dig("EX1", "Cut", [40, 70, 100, 670, 700, 730, 1310, 1340, 1370]), [
+      """
+        {first_haul}; 380 tip_start; 380 tip_end; 430 leave Fill
+        630 arrive Cut; 672 payload 10; 702 payload 20; 732 payload 30; 740 leave Cut
+        980 arrive Fill; 1010 tip_start; 1010 tip_end; 1070 leave Fill
+        1270 arrive Cut; 1312 payload 10; 1342 payload 20; 1372 payload 30; 1380 leave Cut
+        1620 arrive Fill; 1650 tip_start; 1650 tip_end; 1730 leave Fill; 1930 arrive Cut
+        """,
+    ])
+    write_file("roads", "from,to,km\nCut,Fill,1.2\n")
+    expect run_command("b t --distances roads") == CommandResult { stdout: one_time_tips_report }
+
+    write_plan([
+      "Same road,Cut,Fill,EX1,,,9000,2,3",
+      "Same road,Cut,Fill,EX1,,,9000,2,3",
+      "Enough trucks,Cut,Fill,EX1,,,9000,2,",
+      "Half as far,Cut,Fill,EX1,,0.6,9000,2,2",
+    ])
+    expect priced("--distances roads") == [
+      "Same road,3,600,600.0,540.0,270.0,33.3,trucks,3,",
+      "Same road,3,600,600.0,540.0,270.0,33.3,trucks,3,",
+      "Enough trucks,6,600,600.0,1080.0,540.0,16.7,excavator,3,",
+      "Half as far,2,600,380.0,568.4,284.2,31.7,trucks,3,",
+    ]
+  })
+}
+
+test "a tip doesn't run on if it has two times, or there's no leave row" with scenarios {
+  with_tool(() => {
+    write_logs(dig("EX1", "Cut", [40, 70, 100, 190, 220, 250, 340, 370, 400]), [
+      "{first_haul}; 380 tip_start; 425 tip_end; 440 leave Fill; 640 arrive Cut",
+      """
+        150 arrive Cut; 192 payload 10; 222 payload 20; 252 payload 30; 260 leave Cut
+        500 arrive Fill; 530 tip_start; 530 tip_end; 590 leave Fill; 790 arrive Cut
+        """,
+      """
+        300 arrive Cut; 342 payload 10; 372 payload 20; 402 payload 30
+        650 arrive Fill; 680 tip_start; 680 tip_end; 940 arrive Cut
+        """,
+    ])
+    expect printed("b t --loads")[1..] == [
+      "2027-01-04 07:00:00,T1,EX1,Cut,Fill,tipped,3,30,0,40,60,240,30,45,200,25",
+      "2027-01-04 07:02:30,T2,EX1,Cut,Fill,tipped,3,30,0,40,60,240,30,60,200,10",
+      "2027-01-04 07:05:00,T3,EX1,Cut,Fill,tipped,3,30,0,40,60,250,30,0,260,0",
+    ]
+  })
+}
+
+test "a tip with one time runs past a second tip, and a brief exit" with scenarios {
+  with_tool(() => {
+    write_logs(dig("EX1", "Cut", [40, 70, 100, 695, 725, 755]), [
+      """
+        {first_haul}; 380 tip_start; 380 tip_end; 415 tip_start; 415 tip_end; 455 leave Fill
+        655 arrive Cut; 697 payload 10; 727 payload 20; 757 payload 30; 765 leave Cut
+        1005 arrive Fill; 1035 tip_start; 1035 tip_end; 1055 leave Fill; 1075 arrive Fill
+        1105 leave Fill; 1305 arrive Cut
+        """,
+    ])
+    expect printed("b t --loads")[1..] == [
+      "2027-01-04 07:00:00,T1,EX1,Cut,Fill,tipped,3,30,0,40,60,240,30,75,200,10",
+      "2027-01-04 07:10:55,T1,EX1,Cut,Fill,tipped,3,30,0,40,60,240,30,70,200,10",
+    ]
+    expect printed("b t").has("Tips with no load (not hauling) 1")
+  })
+}
+
+test "a tip with one time ends at an overlapping zone, and isn't timed overnight" with scenarios {
+  with_tool(() => {
+    write_logs(dig("EX1", "Cut", [40, 70, 100, 680, 710, 740]), [
+      """
+        {first_haul}; 380 tip_start; 380 tip_end; 430 arrive Ramp; 440 leave Fill; 460 leave Ramp
+        640 arrive Cut; 682 payload 10; 712 payload 20; 742 payload 30; 750 leave Cut
+        990 arrive Fill; 1020 tip_start; 1020 tip_end; 86400 leave Fill
+        """,
+    ])
+    expect printed("b t --loads")[1..] == [
+      "2027-01-04 07:00:00,T1,EX1,Cut,Fill,tipped,3,30,0,40,60,240,30,50,180,40",
+      "2027-01-04 07:10:40,T1,EX1,Cut,Fill,tipped,3,30,0,40,60,240,30,,,10",
+    ]
+  })
+}
+
 const mixed_buckets: Str = embed "golden/mixed_fleet/buckets.csv"
 const mixed_trucks: Str = embed "golden/mixed_fleet/trucks.csv"
 const mixed_breaks: Str = embed "golden/mixed_fleet/breaks.csv"

@@ -146,7 +146,9 @@ fn Site.fill(edit self, edit excavator: Excavator, truck: Str, arrived: Int) -> 
 
 fn Site.drive(edit self, edit truth: Truth, phase: Phase, from: Str) {
   if @plan.logs_leaving {
-    truth.add(:other_stops, @after(truth.now(), 9, 9))  // It pulls out of the zone.
+    // It pulls out of the zone, which is part of a tip that has one time.
+    is_tipping = phase is :return_trip and @plan.has_instant_tips
+    truth.add(if is_tipping { :tip } else { :other_stops }, @after(truth.now(), 9, 9))
     @log(truth.now(), truth.truck, "leave,{from},")
   }
 
@@ -171,8 +173,12 @@ fn Site.cycle(edit self, edit excavator: Excavator, truck: Str, arrived: Int) ->
   @log(truth.now(), truck, "arrive,{truth.destination},")
   truth.add(:tip_queue, @after(truth.now(), 1, 200), is_waiting: true)
   @log(truth.now(), truck, "tip_start,,")
-  truth.add(:tip, if @plan.has_instant_tips { truth.now() } else { @after(truth.now(), 40, 70) })
-  @log(truth.now(), truck, "tip_end,,")
+  body_down = @after(truth.now(), 40, 70)
+  @log(if @plan.has_instant_tips { truth.now() } else { body_down }, truck, "tip_end,,")
+
+  // With one time and no `leave` row, nothing parts the tip from the return.
+  is_in_return = @plan.has_instant_tips and not @plan.logs_leaving
+  truth.add(if is_in_return { :return_trip } else { :tip }, body_down)
   @drive(edit truth, :return_trip, truth.destination)
   @truths.push(truth)
   truth.now()
@@ -244,6 +250,11 @@ pub fn Truth.meets_lunch(self, plan: Plan, phase: Phase) -> Bool {
   plan.has_lunch and @steps_in(phase).any(step => step.start < lunch_end and lunch_start < step.end)
 }
 
+// A tip whose rows are on either side of lunch looks like two, with a stop between them.
+pub fn Truth.has_split_tip(self, plan: Plan) -> Bool {
+  not plan.has_instant_tips and @meets_lunch(plan, :tip)
+}
+
 fn Truth.length(self, phase: Phase) -> Duration {
   @steps_in(phase).sum(step => step.end - step.start) * 1s
 }
@@ -257,9 +268,7 @@ pub fn Truth.time_in(self, plan: Plan, phase: Phase) -> Duration? {
     :spot => is_loading_split or @stalled_bucket == 1
     :load => is_loading_split
     :haul | :return_trip => is_gate_stop_unknown
-
-    // A tip that lunch splits looks like two, with a stop between them.
-    :other_stops => is_gate_stop_unknown or @meets_lunch(plan, :tip)
+    :other_stops => is_gate_stop_unknown or @has_split_tip(plan)
     :tip_queue | :tip => false
   }
 
@@ -308,7 +317,7 @@ test "with no zone around a tip, either of its rows can say where the load went"
   expect found.size == site.truths.size
   for index, truth in site.truths {
     // A tip that lunch splits looks like two, and only the first has the load.
-    if naming_rows == "tip_end" and truth.meets_lunch(plan, :tip) { continue }
+    if naming_rows == "tip_end" and truth.has_split_tip(plan) { continue }
     expect found[index].destination == truth.destination
     expect found[index].timeline.time_in(:haul, plan.breaks(), 2h) is none
   }

@@ -45,7 +45,7 @@ test "the totals count each real bucket, load and tonne once" (plan: Plan) {
   expect lines.has("Loads tipped {site.truths.size}")
 
   // A tip that lunch splits looks like two.
-  split_tips = site.truths.count(truth => truth.meets_lunch(plan, :tip))
+  split_tips = site.truths.count(truth => truth.has_split_tip(plan))
   expect lines.has("Tips with no load (not hauling) {split_tips}")
   expect lines.has("Tonnes delivered {hauled * 6}.0")
 }
