@@ -1,7 +1,7 @@
 // Works out each load's timeline, from joining the queue until the truck is back for another.
 part proofs/cycles
 
-import ./fleet { Filling, Fleet, Visit, is_nearly_empty }
+import ./fleet { Filling, Fleet, Visit, is_nearly_empty, longest_tip }
 import ./loads { Fate, Load }
 import ./logs { Bucket, Kilograms }
 import ./span { Span }
@@ -169,7 +169,8 @@ pub fn rebuild(buckets: [Bucket], fleet: Fleet, tolerances: Tolerances) -> List<
         and fleet.tips[tip].visit is some(visit)
         and visit > filling.visit {
       next_load = followed.get(index + 1).map(next => fleet.fillings[next.filling].visit)
-      is_reloaded = next_load is some(next) and next <= visit
+      is_reloaded = (next_load is some(next) and next <= visit)
+        or shows_refilling(load, fleet.tips[tip].span.start, visit, fleet)
       add_delivery(edit timeline, fleet, filling, tip, is_reloaded, tolerances.max_lag)
       prove keeps_waits_out(timeline, load, buckets, fleet)
       prove ends_before_next(timeline.end, index, followed, fleet)
@@ -327,6 +328,21 @@ fn unexplained_rises(
 fn has_time_near(sorted_times: [Moment], span: Span, max_lag: Duration) -> Bool {
   next = sorted_times.partition_point(time => time < span.start - max_lag)
   next < sorted_times.size and sorted_times[next] <= span.end + max_lag
+}
+
+// Returns true if the truck's scale shows it filled again in the visit where it tipped, with or
+// without buckets. One rise may be only the first reading of soil that hasn't come out yet.
+fn shows_refilling(load: Load, tipped: Moment, tip_visit: Size, fleet: Fleet) -> Bool {
+  for filling in fleet.fillings[load.filling + 1..] {
+    if filling.visit > tip_visit { break }
+    settled = tipped + if filling.rises.size > 1 { scale_settling } else { longest_tip }
+    if filling.rises.any(rise => rise > settled)
+        and not is_nearly_empty(filling.payload, load.payload) {
+      return true
+    }
+  }
+
+  false
 }
 
 fn add_delivery(

@@ -155,6 +155,31 @@ test "a tip with one time doesn't run through the next load, in the same stay" {
   expect found[1].timeline.time_in(:load_queue, Breaks([]), 2h) == 80s
 }
 
+test "nor through a filling whose buckets weren't logged" {
+  readings = each("460 payload 15; 481 payload 30", "721 payload 30")
+  expect trip("{raised}; {readings}; 730 leave Fill") == "310 20 0 - -"
+}
+
+test "nor through a whole cycle whose arrivals and leave rows were lost" {
+  lost = "832 payload 15; 862 payload 30; 1200 tip_start; 1200 tip_end"
+  expect trip("{raised}; {lost}; 1260 leave Fill; 1500 arrive Cut") == "310 20 0 240 840"
+}
+
+test "a slow scale, or soil that's slow to come out, isn't another filling" {
+  readings = each(
+    "425 payload 30; 440 payload 12; 500 payload 0",
+    "430 payload 5; 480 payload 12; 500 payload 0",
+    "490 payload 0.8; 725 payload 3",
+    "720 payload 30; 725 tip_start; 725 tip_end",
+  )
+  expect trip("{raised}; {readings}; 730 leave Fill") == "310 20 310 - -"
+}
+
+test "a filling after the truck has left doesn't cut its tip short" {
+  expect trip("{raised}; 480 leave Fill; 700 arrive Pit; 732 payload 15; 762 payload 30")
+    == "310 20 60 - -"
+}
+
 test "a phase whose start or end was lost isn't timed" {
   expect trip("400 arrive Fill; 420 tip_start; 700 arrive Cut") == "310 20 - - -"
   expect trip("400 arrive Fill; 470 tip_end; 700 arrive Cut") == "310 - - 230 0"

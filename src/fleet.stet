@@ -10,7 +10,7 @@ import ./span { Span }
 const edge_flicker = 1m
 
 // A `tip_end` row that comes any later may belong to another tip, with the rows between them lost.
-const longest_tip = 5m
+pub const longest_tip = 5m
 
 // A truck's stay in one zone. With no `leave` row, it lasts until the truck arrives somewhere else,
 // or its log ends.
