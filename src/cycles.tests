@@ -180,6 +180,11 @@ test "a filling after the truck has left doesn't cut its tip short" {
     == "310 20 60 - -"
 }
 
+test "two stops at a gate with the rows between them lost look like a tip there" {
+  expect trip("200 arrive Gate; 420 tip_start; 420 tip_end; 700 leave Gate") == "110 220 280 - -"
+  expect trip("200 arrive Gate; 420 tip_start Fill; 420 tip_end; 700 leave Gate") == "- - - - -"
+}
+
 test "a phase whose start or end was lost isn't timed" {
   expect trip("400 arrive Fill; 420 tip_start; 700 arrive Cut") == "310 20 - - -"
   expect trip("400 arrive Fill; 470 tip_end; 700 arrive Cut") == "310 - - 230 0"

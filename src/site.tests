@@ -347,21 +347,29 @@ test "a zone that overlaps the cut or the tip changes nothing, however long the 
 }
 
 // Loses a fifth of the rows, but never a whole tip along with an arrival in the cut next to it, nor
-// every row of a stop at the gate.
+// every row of a stop at the gate, nor every zone's row between the stops on either side of a tip
+// with one time.
 pub fn with_gaps(truck_rows: [Text], plan: Plan, edit rng: random.Rng) -> List<Text> {
   var kept = List<Text>(), landmarks_lost = Map<Text, Int>(), is_at_gate_unseen = Map<Text, Bool>()
+  var zones_lost = Map<Text, Text>()  // since each truck's last arrival or leave row that was kept
   for row in truck_rows.sorted() {
-    truck = row.split(',').get(1) else panic("no truck")
+    [_, truck, event, zone, _] = row.split(',').list() else panic("it has five cells")
+    edit zones = zones_lost.get_or_insert(truck, "")
     edit lost = landmarks_lost.get_or_insert(truck, 0)
     var is_lost = rng.chance(0.2)
     if row.contains("arrive,Cut") or row.contains("tip_") {
       is_lost = is_lost and lost < 2
       lost = if is_lost { lost + 1 } else { 0 }
     } else if row.contains("arrive,Gate") {
-      is_lost = is_lost and plan.logs_leaving
+      would_join_stops = plan.has_instant_tips and zones is "Gate Fill Fill " | "Gate Spoil Spoil "
+      is_lost = is_lost and plan.logs_leaving and not would_join_stops
       is_at_gate_unseen[truck] = is_lost
     } else if row.contains("leave,Gate") {
       is_lost = is_lost and not is_at_gate_unseen[truck]
+    }
+
+    if event is "arrive" | "leave" {
+      zones = if is_lost { "{zones}{zone} " } else { "" }
     }
 
     if not is_lost { kept.push(row) }
@@ -387,7 +395,8 @@ fn Step.overlap(self, span: Span) -> Duration {
 
 // Some losses can leave no trace, so that no program could tell them from slow work, and they're
 // left out here: a bucket that was cast aside, a bucket along with its payload reading, a whole
-// stop at the gate, and a whole cycle of a truck's.
+// stop at the gate, a whole cycle of a truck's, and the four rows whose loss makes a tip with one
+// time seem to be at the gate.
 test "when rows are lost, no real queuing or break gets into a reusable time" (
   plan: Plan,
   loses_buckets: Bool,
@@ -429,6 +438,24 @@ test "with rows lost, a reading that falls in the queue doesn't make a wait look
   }
 
   expect waits_counted_as_work(plan, loses_buckets: each(false, true)) == []
+}
+
+test "with rows lost, a tip with one time doesn't run through a queue at the gate" {
+  plan = Plan {
+    seed: 15,
+    layout: :apart,
+    trucks: 3,
+    logs_leaving: true,
+    weighs_on_road: false,
+    weighs_in_queue: true,
+    has_instant_tips: true,
+    has_lunch: false,
+    casts_aside: true,
+    has_gate: true,
+    stalls: false,
+  }
+
+  expect waits_counted_as_work(plan, loses_buckets: false) == []
 }
 
 // Loses some rows, and checks that the only such waits are those that README.md's limits allow.
