@@ -49,8 +49,8 @@ Timing
 - If the first bucket takes longer than `--max-pause` to come, the whole wait is queuing.
 - A trip through another zone is timed only if both arriving there and leaving were logged.
 - A haul isn't timed if the truck came back to its loading zone, or its payload changed by a quarter on the road. A return isn't timed if the truck carried or tipped anything on the way.
-- A tip with one time runs until the truck leaves that zone, unless it's loaded again in that stay. Only the rows of the tip that delivered the load decide whether it has one time.
-- For that rule, a truck is loaded again if it gets buckets, or is filled without any to over a tenth of the load that it tipped. Such a filling needs a rise more than a minute after the tip, or five minutes if it's the only rise.
+- If the body goes up twice in a stay, only the tip that delivered the load decides whether the phase runs until the truck leaves.
+- After a tip with one time, a truck counts as loaded again if it gets buckets, or is filled without any to over a tenth of the load that it tipped. Such a filling needs a rise more than a minute after the tip, or five minutes if it's the only rise.
 - A phase with a stretch longer than `--off-shift` isn't timed.
 
 Scarcity
