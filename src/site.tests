@@ -232,7 +232,7 @@ pub fn analyze(
 }
 
 // Returns the cycles in order of excavator, and then of loading.
-fn rebuild(bucket_rows: [Text], truck_rows: [Text]) -> List<Cycle> {
+pub fn rebuild(bucket_rows: [Text], truck_rows: [Text]) -> List<Cycle> {
   (found, text) = analyze(bucket_rows, truck_rows, Breaks([]))
   expect not text.contains("NaN")
   found.sorted_by(cycle => (cycle.excavator[..], cycle.timeline.stretches[2].span.start))

@@ -1,0 +1,61 @@
+// Redraws the made-up site's zones so that they get in the way, and checks that each figure is
+// either true or left out.
+import random
+import time
+import ./samples { at }
+import ./site { Plan, Site, Truth, rebuild, run_site }
+import ./timeline { Phase }
+
+fn row(seconds: Int, truth: Truth, rest: Str) -> Text {
+  "{time.format(at(seconds))},{truth.truck},{rest}"
+}
+
+fn Site.origin_of(self, truth: Truth) -> Text {
+  @excavators.first_where(each => each.name == truth.excavator)?.zone else panic("it loaded")
+}
+
+// Every load has to be as it really was, and so does every phase but those in its `untimed`.
+fn expect_truth(site: Site, truck_rows: [Text], untimed: [List<Phase>]) {
+  found = rebuild(site.bucket_rows, truck_rows)
+  expect found.size == site.truths.size
+  for index, truth in site.truths {
+    cycle = found[index]
+    expect cycle.truck == truth.truck and cycle.destination == truth.destination
+    expect cycle.bucket_count == truth.buckets and cycle.payload == truth.buckets * 6000
+    for phase in Phase.all {
+      expect cycle.timeline.time_in(phase, site.plan.breaks(), 2h)
+        == if untimed[index].has(phase) { none } else { truth.time_in(site.plan, phase) }
+    }
+  }
+}
+
+test "where a road crosses the zone that it leads to, no trip is timed short" (plan: Plan) {
+  site = run_site(plan)
+  var rng = random.new(plan.seed), rows = copy site.truck_rows, untimed = List<List<Phase>>()
+  for truth in site.truths {
+    var spoiled = List<Phase>()
+    for (trip, zone) in [
+      (Phase.haul, truth.destination),
+      (Phase.return_trip, site.origin_of(truth)),
+    ] {
+      if rng.chance(0.5) { continue }
+
+      // The last leg takes at least 150 s, so the truck isn't back within a minute.
+      leg = truth.steps_in(trip).last() else panic("it drove")
+      entered = leg.start + rng.between(10, 25)
+      rows.push(row(entered, truth, "arrive,{zone},"))
+
+      // With no `leave` row, a reading on the road would make the two stays look like one.
+      if plan.logs_leaving or plan.weighs_on_road or plan.weighs_in_queue {
+        rows.push(row(entered + rng.between(1, 10), truth, "leave,{zone},"))
+      }
+
+      spoiled += [trip, :other_stops]
+      if trip is :haul { spoiled.push(:tip_queue) }
+    }
+
+    untimed.push(spoiled)
+  }
+
+  expect_truth(site, rows, untimed)
+}
