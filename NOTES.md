@@ -49,6 +49,7 @@ Timing
 - If the first bucket takes longer than `--max-pause` to come, the whole wait is queuing.
 - A trip through another zone is timed only if both arriving there and leaving were logged.
 - A haul isn't timed if the truck came back to its loading zone, or its payload changed by a quarter on the road. A return isn't timed if the truck carried or tipped anything on the way.
+- A second arrival at a trip's end counts even if only its `leave` row was logged. It doesn't if the truck is back within a minute, even by way of another zone. Being filled with no buckets counts as being loaded after a return, but not on a haul.
 - If the body goes up twice in a stay, only the tip that delivered the load decides whether the phase runs until the truck leaves.
 - After a tip with one time, a truck counts as loaded again if it gets buckets, or is filled without any to over a tenth of the load that it tipped. Such a filling needs a rise more than a minute after the tip, or five minutes if it's the only rise.
 - A phase with a stretch longer than `--off-shift` isn't timed.

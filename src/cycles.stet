@@ -1,7 +1,7 @@
 // Works out each load's timeline, from joining the queue until the truck is back for another.
 part proofs/cycles
 
-import ./fleet { Filling, Fleet, Visit, is_nearly_empty, longest_tip }
+import ./fleet { Filling, Fleet, Visit, edge_flicker, is_nearly_empty, longest_tip }
 import ./loads { Fate, Load }
 import ./logs { Bucket, Kilograms }
 import ./span { Span }
@@ -171,11 +171,11 @@ pub fn rebuild(buckets: [Bucket], fleet: Fleet, tolerances: Tolerances) -> List<
       next_load = followed.get(index + 1).map(next => fleet.fillings[next.filling].visit)
       is_reloaded = (next_load is some(next) and next <= visit)
         or shows_refilling(load, fleet.tips[tip].span.start, visit, fleet)
-      add_delivery(edit timeline, fleet, filling, tip, is_reloaded, tolerances.max_lag)
+      add_delivery(edit timeline, fleet, filling, tip, is_reloaded, tolerances)
       prove keeps_waits_out(timeline, load, buckets, fleet)
       prove ends_before_next(timeline.end, index, followed, fleet)
 
-      add_return(edit timeline, fleet, filling.zone, tip, next_load)
+      add_return(edit timeline, fleet, filling.zone, tip, next_load, tolerances.off_shift)
       prove ends_before_next(timeline.end, index, followed, fleet)
     }
 
@@ -351,7 +351,7 @@ fn add_delivery(
   filling: Filling,
   tip_index: Size,
   is_reloaded: Bool,  // before it leaves the tip's zone
-  max_lag: Duration,
+  tolerances: Tolerances,
 ) {
   proved require fleet.is_orderly()
     and fleet.is_next_tip(tip_index, filling)
@@ -372,11 +372,10 @@ fn add_delivery(
     timeline.end == if runs_on { visit.stay.end } else { tip.span.end }
   }
 
-  loaded_by = timeline.end + max_lag
+  loaded_by = timeline.end + tolerances.max_lag
   tip = fleet.tips[tip_index]
   tip_visit = tip.visit else panic("only a tip in a known visit is timed")
 
-  // A truck that pulls out of the tip's zone and comes back has been queuing since it first came.
   route = fleet.visits[filling.visit..=tip_visit]
   arrival = first_visit_to(fleet.visits[tip_visit].zone, route) else panic("the route ends there")
   is_loading_end_known = filling.rises.all(rise => rise <= loaded_by)
@@ -386,6 +385,10 @@ fn add_delivery(
   // tipped meanwhile with those rows lost.
   if first_visit_to(filling.zone, route) is not none
       or route[arrival].steady_since > loaded_by + scale_settling {
+    timeline.mark_unclear([:haul, :tip_queue, :other_stops])
+  }
+
+  if second_arrival(route[arrival..], tolerances.off_shift) is not none {
     timeline.mark_unclear([:haul, :tip_queue, :other_stops])
   }
 
@@ -405,6 +408,7 @@ fn add_return(
   origin: Str,
   tip_index: Size,
   next_load: Size?,
+  off_shift: Duration,
 ) {
   proved require fleet.is_orderly() and tip_index < fleet.tips.size
   claim every stretch in timeline.stretches[(old timeline).stretches.size..] {
@@ -432,18 +436,42 @@ fn add_return(
   tip_visit = tip.visit else panic("only a tip in a known visit is timed")
 
   onward = fleet.visits[tip_visit..=(next_load else fleet.visits.size - 1)]
-  route = onward[..=(first_visit_to(origin, onward) else return)]
-  home = route[route.size - 1]
-  stayed_empty = home.empty_since is some(since) and since <= tip.span.end + scale_settling
-  if home.truck != tip.truck or not stayed_empty { return }
-  if fleet.tips.get(last + 1) is some(next)
-      and next.truck == tip.truck
-      and next.span.start <= home.stay.start {
-    return
-  }
+  arrival = first_visit_to(origin, onward) else return
+  if not is_idle_until(onward[arrival], last, fleet) { return }
 
   timeline.add(:other_stops, max(tip.span.end, timeline.end))
-  add_trip(edit timeline, :return_trip, route, tip.has_end)
+  add_trip(edit timeline, :return_trip, onward[..=arrival], tip.has_end)
+  if second_arrival(onward[arrival..], off_shift) is some(again)
+      and is_idle_until(again, last, fleet) {
+    timeline.mark_unclear([:return_trip, :other_stops])
+  }
+}
+
+// Returns true if the tip's truck came to this visit without having carried or tipped anything
+// more.
+fn is_idle_until(visit: Visit, tip_index: Size, fleet: Fleet) -> Bool {
+  tip = fleet.tips[tip_index]
+  stayed_empty = visit.empty_since is some(since) and since <= tip.span.end + scale_settling
+  tipped_again = fleet.tips.get(tip_index + 1) is some(next)
+    and next.truck == tip.truck
+    and next.span.start <= visit.stay.start
+  visit.truck == tip.truck and stayed_empty and not tipped_again
+}
+
+// Returns the visit in which the truck comes back to the first one's zone, in the same shift. It
+// may have only crossed the zone at first, or gone out to wait, so nothing shows when its trip
+// ended.
+fn second_arrival(visits: [Visit], off_shift: Duration) -> read Visit? {
+  first = visits[0]
+  var last_there = first.stay.start
+  for visit in visits {
+    if visit.truck != first.truck or visit.stay.start - first.stay.start > off_shift { break }
+    if visit.zone != first.zone { continue }
+    if visit.stay.start - last_there > edge_flicker { return visit }
+    last_there = if visit.has_leave { visit.stay.end } else { visit.stay.start }
+  }
+
+  none
 }
 
 // The route's first visit is where the trip starts, so it isn't searched.

@@ -99,10 +99,42 @@ test "a queue at a zone on the way is never travel" {
   expect trip("{tipped}; 500 arrive Fuel; 700 arrive Cut") == "310 20 50 - -"
 }
 
-test "a truck that pulls out of a queue and rejoins it isn't traveling" {
+test "a truck that pulls out of a queue and rejoins it looks like one that crossed the zone" {
   expect trip(
     "200 arrive Fill; 210 leave Fill; {tipped}; 700 arrive Cut; 710 leave Cut; 900 arrive Cut"
-  ) == "110 220 50 230 0"
+  ) == "- - 50 - -"
+}
+
+test "a second arrival counts for `off_shift` after the first" {
+  crossed = "200 arrive Fill; 210 leave Fill"
+  expect trip("{crossed}; 7400 arrive Fill; 7400 tip_start; 7450 tip_end") == "- - 50 - -"
+  expect trip("{crossed}; 7401 arrive Fill; 7401 tip_start; 7451 tip_end") == "110 - 50 - -"
+  expect trip("{tipped}; 700 arrive Cut; 710 leave Cut; 7900 arrive Cut") == "310 20 50 - -"
+  expect trip("{tipped}; 700 arrive Cut; 710 leave Cut; 7901 arrive Cut") == "310 20 50 230 0"
+}
+
+test "a truck that's back within a minute hasn't left, even if it was in another zone" {
+  out = each("710 leave Cut", "710 arrive Ramp; 715 leave Cut; 720 leave Ramp")
+  expect trip("{tipped}; 700 arrive Cut; {out}; 770 arrive Cut") == "310 20 50 230 0"
+  expect trip("{tipped}; 700 arrive Cut; {out}; 771 arrive Cut") == "310 20 50 - -"
+  expect trip("{tipped}; 700 arrive Cut; {out}; 770 arrive Cut; 780 leave Cut; 900 arrive Cut")
+    == "310 20 50 - -"
+}
+
+test "a truck can be seen to come back though a row is missing" {
+  again = each("710 leave Cut; 900 leave Cut", "890 arrive Gate; 900 arrive Cut", "900 arrive Cut")
+  expect trip("{tipped}; 700 arrive Cut; {again}") == "310 20 50 - -"
+}
+
+test "a truck that has worked since its return can come back" {
+  work = each(
+    "720 payload 30; 730 leave Cut",
+    "710 leave Cut; 800 arrive Pit; 820 payload 30; 900 payload 0",
+    "710 leave Cut; 800 tip_start",
+  )
+  expect trip("{tipped}; 700 arrive Cut; {work}; 1000 arrive Cut") == "310 20 50 230 0"
+  expect phases([30, 60, 90], ["{loaded}; {tipped}; 700 arrive Cut", "900 arrive Cut"])
+    == ["0 30 60 310 20 50 230 0"]
 }
 
 test "raising the body again isn't part of the return" {
@@ -130,7 +162,7 @@ test "a truck leaves a tip with one time just as its return starts" {
   expect trip("{back}; 511 arrive Fill; 530 leave Fill; 700 arrive Cut") == "310 20 30 231 19"
   expect trip("{back}; 510 arrive Fill; 700 arrive Cut") == "310 20 0 280 0"
   expect trip("{raised}; 480 arrive Cut; 600 leave Fill") == "310 20 60 0 0"
-  expect trip("200 arrive Fill; 210 leave Fill; {raised}; 480 leave Fill") == "110 220 60 - -"
+  expect trip("200 arrive Fill; 210 leave Fill; {raised}; 480 leave Fill") == "- - 60 - -"
 }
 
 test "only the tip that delivered the load says whether the phase runs on" {

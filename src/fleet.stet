@@ -7,7 +7,7 @@ import ./logs { Event, Kilograms, TruckRow }
 import ./span { Span }
 
 // A position that wanders over a zone's edge makes stray rows, for about this long.
-const edge_flicker = 1m
+pub const edge_flicker = 1m
 
 // A `tip_end` row that comes any later may belong to another tip, with the rows between them lost.
 pub const longest_tip = 5m
