@@ -689,6 +689,39 @@ test "a trip isn't timed if the truck reaches its end, leaves and comes back" wi
   })
 }
 
+test "a load keeps its last bucket if the truck enters a ramp before that reading" with scenarios {
+  with_tool(() => {
+    write_logs(dig("EX1", "Cut", [30, 60, 90, 1230, 1260, 1290]), [
+      """
+        0 arrive Cut; 38 payload 10; 68 payload 20; 96 arrive Ramp; 98 payload 30; 100 leave Cut
+        120 leave Ramp; 300 arrive Fill; 330 tip_start; 370 tip_end; 420 leave Fill; 600 arrive Cut
+        """,
+      """
+        1200 arrive Cut; 1240 payload 10; 1270 payload 20
+        1296 arrive Ramp; 1300 payload 30; 1300 leave Cut; 1320 leave Ramp
+        1500 arrive Fill; 1530 tip_start; 1570 tip_end; 1620 leave Fill; 1800 arrive Cut
+        """,
+    ])
+    expect printed("b t --loads")[1..] == [
+      "2027-01-04 07:00:00,T1,EX1,Cut,Fill,tipped,3,30,0,30,60,180,30,40,180,80",
+      "2027-01-04 07:20:00,T2,EX1,Cut,Fill,tipped,3,30,0,30,60,180,30,40,180,80",
+    ]
+  })
+}
+
+test "a load's only reading may come after the truck has left" with scenarios {
+  with_tool(() => {
+    write_logs(dig("EX1", "Cut", [30, 60, 90, 99]), [
+      """
+        0 arrive Cut; 96 leave Cut; 98 payload 30
+        300 arrive Fill; 330 tip_start; 370 tip_end; 420 leave Fill; 600 arrive Cut
+        """,
+    ])
+    expect printed("b t --loads")[1..]
+      == ["2027-01-04 07:00:00,T1,EX1,Cut,Fill,tipped,1,30,,,,204,30,40,180,56"]
+  })
+}
+
 const mixed_buckets: Str = embed "golden/mixed_fleet/buckets.csv"
 const mixed_trucks: Str = embed "golden/mixed_fleet/trucks.csv"
 const mixed_breaks: Str = embed "golden/mixed_fleet/breaks.csv"
