@@ -3,7 +3,7 @@ import ./breaks { Breaks }
 import ./cycles { Tolerances }
 import ./fleet
 import ./loads
-import ./samples { dig, trucks, usual }
+import ./samples { at, cycles_of, dig, trucks, usual }
 import ./site { Plan, analyze, run_site }
 
 // The site's own readings are up to 8 s late, and its swings take at least 22 s.
@@ -67,4 +67,35 @@ test "with soil cast aside at either end, steady readings get their own buckets"
   site = fleet.replay(trucks(["{script}; 400 leave Cut"]), usual.min_rise)
   [load] = loads.follow(dig("EX1", "Cut", times), site.fillings, 40s) else panic("it's one load")
   expect load.buckets.map(index => times[index]) == own
+}
+
+type Seconds = Int where 0 <= it <= 10
+
+test "however soon a truck drives off, it delivers its own buckets and no later one" (
+  swing: Swing,
+  delay: Seconds,
+  lingers: Seconds,
+  has_one_reading: Bool,
+) {
+  exit = each("leave Cut", "arrive Ramp", "leave Cut; {90 + lingers} arrive Ramp")
+  own = [90 - 2 * swing, 90 - swing, 90]
+  var rows: List<(Int, Text)> = [
+    (0, "arrive Cut"),
+    (90 + lingers, exit),
+    (90 + delay, "payload 30"),
+  ]
+  if not has_one_reading {
+    rows += [(own[0] + delay, "payload 10"), (own[1] + delay, "payload 20")]
+  }
+
+  // The excavator empties its next bucket just after the truck has gone.
+  script = rows.sorted_by(row => row.0).map(((time, event)) => "{time} {event}").join("; ")
+  buckets = dig("EX1", "Cut", [own[0], own[1], own[2], 91 + lingers])
+  [cycle] = cycles_of(buckets, ["{script}; 300 arrive Fill; 330 tip_start"]) else {
+    panic("it's one load")
+  }
+
+  expect cycle.destination == "Fill" and cycle.payload == 30_000
+  expect cycle.bucket_count == if has_one_reading { 1 } else { 3 }
+  expect cycle.timeline.stretches[2].span.end == at(90)
 }

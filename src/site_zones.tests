@@ -59,3 +59,18 @@ test "where a road crosses the zone that it leads to, no trip is timed short" (p
 
   expect_truth(site, rows, untimed)
 }
+
+test "a ramp that starts beside the excavator takes nothing off a load" (plan: Plan) {
+  site = run_site(plan)
+  var rng = random.new(plan.seed), rows = copy site.truck_rows
+  for truth in site.truths {
+    // The last reading is up to 8 s late, and the truck is out of the cut a second after that.
+    loaded = truth.steps[2].end
+    rows.push(row(loaded + rng.between(0, 8), truth, "arrive,Ramp,"))
+    if plan.logs_leaving { rows.push(row(truth.steps[3].end, truth, "leave,Ramp,")) }
+  }
+
+  // With no `leave` row, nothing shows how long the truck was on the ramp.
+  untimed: List<Phase> = if plan.logs_leaving { [] } else { [:haul, :other_stops] }
+  expect_truth(site, rows, site.truths.map(_ => untimed))
+}
