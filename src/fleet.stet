@@ -1,9 +1,10 @@
-// Replays each truck's log, to find where it was, when it was filled and when it tipped. This
-// module knows nothing of the excavators.
+// Replays each truck's log, to find where it was, when it was filled and when it tipped. The
+// excavators' buckets only decide which stay a late reading counts for.
 part proofs/fleet
 
+import ./digging { Digging }
 import ./evidence
-import ./logs { Event, Kilograms, TruckRow }
+import ./logs { Bucket, Event, Kilograms, TruckRow }
 import ./span { Span }
 
 // A position that wanders over a zone's edge makes stray rows, for about this long.
@@ -36,8 +37,8 @@ pub data Tip {
 // Some loggers record only the moment that the body goes up.
 pub fn Tip.has_one_time(self) -> Bool { @has_start and @has_end and @span.start == @span.end }
 
-// A run of rising payload readings in one visit. It's a load only if buckets are matched to it,
-// since a scale that wobbles makes one too.
+// A run of rising payload readings that count for one visit. It's a load only if buckets are
+// matched to it, since a scale that wobbles makes one too.
 pub data Filling {
   visit: Size,
   zone: Text,
@@ -175,7 +176,12 @@ pub spec fn Fleet.counts_tips_of(self, rows: [TruckRow]) -> Bool {
     and @tips.count(tip => tip.has_end) == rows.count(row => row.event is :tip_end(_))
 }
 
-pub fn replay(rows: [TruckRow], min_rise: Kilograms) -> Fleet {
+pub fn replay(
+  rows: [TruckRow],
+  buckets: [Bucket],
+  min_rise: Kilograms,
+  max_lag: Duration,
+) -> Fleet {
   proved require logs.is_by_truck_and_time(rows)
   claim result.is_orderly()
 
@@ -191,6 +197,7 @@ pub fn replay(rows: [TruckRow], min_rise: Kilograms) -> Fleet {
   var fleet = Fleet {}
   if rows.is_empty() { return fleet }
 
+  dug = Digging(buckets, max_lag)
   var truck = Truck(rows, 0, min_rise)
   for at, row in rows {
     invariant truck.fits(fleet, truck.last_heard) and truck.agrees_with(fleet, at)
@@ -202,7 +209,7 @@ pub fn replay(rows: [TruckRow], min_rise: Kilograms) -> Fleet {
     invariant truck.last_reading == evidence.last_reading(at, truck.name, rows)
 
     if row.truck != truck.name { truck = Truck(rows, at, min_rise) }
-    truck.apply(row, edit fleet)
+    truck.apply(row, truck.late_for(rows[at..], fleet, dug), edit fleet)
   }
 
   fleet
@@ -218,10 +225,10 @@ type Truck {
   log: ProofOnly<List<TruckRow>>,  // every truck's rows
   rows_read: ProofOnly<Size>,
   last_heard: Moment,
-  free_since: Moment,  // when it arrived, tipped, or lost what it had taken on here
+  free_since: Moment,  // when it tipped, lost what it had taken on, or came to where it was weighed
   visit: Size? = none,
   tips_before_visit: Size = 0,
-  filling: Size? = none,
+  filling: Size? = none,  // which stays open after its visit, until a reading counts for another
   unfinished_tip: Size? = none,
   aboard: List<Size> = [],      // the fillings that the next tip would deliver
   peak: Kilograms = 0,          // the highest reading since it was last empty
@@ -246,7 +253,58 @@ fn Truck.new(rows: [TruckRow], first_row: Size, min_rise: Kilograms) -> Truck {
   }
 }
 
-fn Truck.apply(edit self, row: TruckRow, edit fleet: Fleet) {
+// If the first of `rows` is a reading that counts for the visit that the truck has just left,
+// returns that visit.
+fn Truck.late_for(self, rows: [TruckRow], fleet: Fleet, dug: Digging) -> Size? {
+  if rows[0].event is not :payload(_) { return none }
+  now = rows[0].time
+  index = try @visit_just_left(fleet)
+  left = fleet.visits[index]
+
+  // It has tipped since, or been weighed in its new stay, or its body is still raised.
+  if @free_since >= left.stay.end { return none }
+  if fleet.tips.last() is some(tip)
+      and tip.visit == index
+      and not tip.has_end
+      and now - tip.span.start <= longest_tip {
+    return none
+  }
+
+  bucket = try dug.first_near(now, left.zone, max(left.stay.start, @free_since))
+  if bucket > left.stay.end { return none }
+
+  if @open_visit(fleet) is some(open)
+      and dug.first_near(now, fleet.visits[open].zone, fleet.visits[open].stay.start) is some(rival)
+      and is_still_in(fleet.visits[open].zone, rival, rows) {
+    return none
+  }
+
+  index
+}
+
+// A truck leaves by a `leave` row or by entering another zone, and not by arriving in the same one.
+fn Truck.visit_just_left(self, fleet: Fleet) -> Size? {
+  open = @open_visit(fleet) else return @visit
+  previous = try fleet.visits.get(open - 1)
+  has_left = previous.has_leave or previous.zone != fleet.visits[open].zone
+  if has_left and previous.truck == @name { open - 1 } else { none }
+}
+
+// Returns true if a truck that's in the zone at the first of `rows` hasn't left it before `time`.
+fn is_still_in(zone: Str, time: Moment, rows: [TruckRow]) -> Bool {
+  var out_since: Moment? = none
+  for row in rows {
+    if row.truck != rows[0].truck or row.time - (out_since else row.time) > edge_flicker { break }
+    if row.event is :arrive(entered) and entered == zone { out_since = none }
+    if out_since is none and row.time >= time { return true }
+    if row.event is :arrive(entered) and entered != zone { break }
+    if row.event is :leave(left) and left == zone { out_since = out_since else row.time }
+  }
+
+  false
+}
+
+fn Truck.apply(edit self, row: TruckRow, late_for: Size?, edit fleet: Fleet) {
   proved require @is_next(row.event, row.time) and @last_heard <= row.time
   proved require @fits(fleet, @last_heard) and @agrees_with(fleet, @rows_read)
   proved require @last_reading == evidence.last_reading(@rows_read, @name, @log)
@@ -264,7 +322,7 @@ fn Truck.apply(edit self, row: TruckRow, edit fleet: Fleet) {
   match row.event {
     :arrive(zone) => @arrive(zone, now, edit fleet)
     :leave(zone) => @leave(zone, now, edit fleet)
-    :payload(reading) => @weigh(reading, now, edit fleet)
+    :payload(reading) => @weigh(reading, now, late_for, edit fleet)
     :tip_start(zone) => @start_tip(zone, now, edit fleet)
     :tip_end(zone) => @end_tip(zone, now, edit fleet)
   }
@@ -277,6 +335,12 @@ fn Truck.apply(edit self, row: TruckRow, edit fleet: Fleet) {
 
   @heaviest = max(@heaviest, @peak)
   @empty_since = if is_nearly_empty(@peak, @heaviest) { @empty_since else now } else { none }
+
+  // The soil that a late reading shows was aboard when the truck came to its new zone.
+  if late_for is not none and @open_visit(fleet) is some(visit) {
+    fleet.visits[visit].empty_since = @empty_since
+  }
+
   @last_heard = now
   @rows_read = proof_only(@rows_read + 1)
 }
@@ -290,7 +354,9 @@ fn Truck.open_visit(self, fleet: Fleet) -> Size? {
 fn Truck.stay_until(self, now: Moment, edit fleet: Fleet) {
   visit = @open_visit(fleet) else return
   fleet.visits[visit].stay.end = now
-  if @filling is some(filling) { fleet.fillings[filling].present.end = now }
+  if @filling is some(filling) and fleet.fillings[filling].visit == visit {
+    fleet.fillings[filling].present.end = now
+  }
 }
 
 fn Truck.arrive(edit self, zone: Str, now: Moment, edit fleet: Fleet) {
@@ -348,8 +414,6 @@ fn Truck.is_late_leave(self, zone: Str, visit: Size, now: Moment, fleet: Fleet) 
 fn Truck.add_visit(edit self, zone: Str, now: Moment, has_arrival: Bool, edit fleet: Fleet) {
   // A load that's gone from the scale with no tip mustn't be credited to a later one.
   if not @has_risen { @aboard.clear() }
-  @free_since = now
-  @filling = none
   @unfinished_tip = none
   @visit = fleet.visits.size
   @tips_before_visit = fleet.tips.size
@@ -364,7 +428,7 @@ fn Truck.add_visit(edit self, zone: Str, now: Moment, has_arrival: Bool, edit fl
   })
 }
 
-fn Truck.weigh(edit self, reading: Kilograms, now: Moment, edit fleet: Fleet) {
+fn Truck.weigh(edit self, reading: Kilograms, now: Moment, late_for: Size?, edit fleet: Fleet) {
   proved require @is_ready_for(:payload(reading), now, fleet)
   claim @fits(fleet, now)
   claim @agrees_with(fleet, @rows_read + 1)
@@ -372,9 +436,14 @@ fn Truck.weigh(edit self, reading: Kilograms, now: Moment, edit fleet: Fleet) {
   // A raised body gives no true weight.
   if @unfinished_tip is some(tip) and fleet.tips[tip].visit == @open_visit(fleet) { return }
 
+  if (late_for else @visit) is some(visit) {
+    @free_since = max(@free_since, fleet.visits[visit].stay.start)
+    if @filling is some(open) and fleet.fillings[open].visit != visit { @filling = none }
+  }
+
   if (reading - @peak).abs() * 4 >= @peak { @steady_since = now }
   if reading - @peak >= @min_rise {
-    @add_rise(now, edit fleet)
+    @add_rise(now, late_for else @open_visit(fleet), edit fleet)
     @peak = reading
   } else if @peak - reading >= @min_rise and reading < @peak / 2 {
     // An empty scale drifts, so unless the truck was filled here, its wait goes on.
@@ -385,7 +454,8 @@ fn Truck.weigh(edit self, reading: Kilograms, now: Moment, edit fleet: Fleet) {
   if @filling is some(filling) { fleet.fillings[filling].payload = reading }
 }
 
-fn Truck.add_rise(edit self, now: Moment, edit fleet: Fleet) {
+// With no filling open, a rise starts one only if it counts for a visit.
+fn Truck.add_rise(edit self, now: Moment, counts_for: Size?, edit fleet: Fleet) {
   if not @has_risen { @aboard.clear() }
   @has_risen = true
 
@@ -393,13 +463,13 @@ fn Truck.add_rise(edit self, now: Moment, edit fleet: Fleet) {
     edit open = fleet.fillings[filling]
     open.rises.push(now)
     open.rise_rows = proof_only(open.rise_rows + [@rows_read])
-  } else if @open_visit(fleet) is some(visit) {
+  } else if counts_for is some(visit) {
     @filling = fleet.fillings.size
     @aboard.push(fleet.fillings.size)
     fleet.fillings.push(Filling {
       visit,
       zone: fleet.visits[visit].zone,
-      present: Span { start: @free_since, end: now },
+      present: Span { start: @free_since, end: fleet.visits[visit].stay.end },
       rises: [now],
       rise_rows: proof_only([@rows_read]),
       reading_before: @last_reading,

@@ -1,6 +1,6 @@
-import ./samples { at, between, truck_rows }
+import ./samples { at, between, dig, truck_rows }
 
-fn fleet_of(script: Str) -> Fleet { replay(truck_rows("T1", script), 500) }
+fn fleet_of(script: Str) -> Fleet { replay(truck_rows("T1", script), [], 500, 10s) }
 
 fn stays(script: Str) -> List<Text> {
   fleet_of(script).visits.map(visit => {
@@ -113,6 +113,84 @@ test "a tip's start isn't paired with an end that comes a whole cycle later" {
 
 test "one truck's tip doesn't deliver another's soil" {
   rows = truck_rows("T1", "0 arrive Cut; 30 payload 30") + truck_rows("T2", "400 tip_start")
-  fleet = replay(rows, 500)
+  fleet = replay(rows, [], 500, 10s)
   expect fleet.fillings[0].tip is none and fleet.tips[0].visit is none
+}
+
+// Buckets are emptied in Cut at 60 and 90 s, and in Pit at these times.
+fn fleet_near(script: Str, in_pit: [Int] = []) -> Fleet {
+  buckets = dig("EX1", "Cut", [60, 90]) + dig("EX2", "Pit", in_pit)
+  replay(truck_rows("T1", script), buckets, 500, 10s)
+}
+
+// Returns each filling's zone, when the truck could take its soil, and its tonnes.
+fn filled(script: Str, in_pit: [Int] = []) -> List<Text> {
+  fleet_near(script, in_pit).fillings.map(filling => {
+    present = "{filling.present.start.seconds()}-{filling.present.end.seconds()}"
+    "{filling.zone} {present} {logs.tonnes(filling.payload)}"
+  })
+}
+
+const half_full = "0 arrive Cut; 62 payload 15"
+
+test "a reading counts for the last stay only within the lag of a bucket in that stay" {
+  expect filled("{half_full}; 90 arrive Pit; 100 payload 30") == ["Cut 0-90 30"]
+  expect filled("{half_full}; 90 arrive Pit; 101 payload 30") == ["Cut 0-90 15", "Pit 90-101 30"]
+  expect filled("{half_full}; 89 arrive Pit; 92 payload 30") == ["Cut 0-89 15", "Pit 89-92 30"]
+  expect filled("90 arrive Cut; 91 leave Cut; 95 payload 30") == ["Cut 90-91 30"]
+  expect filled("91 arrive Cut; 92 leave Cut; 95 payload 30") == []
+}
+
+test "a late reading gives the load's weight even if it's no rise, but the next may not" {
+  expect filled("{half_full}; 91 payload 31; 92 arrive Pit; 98 payload 30; 110 payload 29")
+    == ["Cut 0-92 30"]
+}
+
+test "a bucket in the new stay keeps the reading there, whether it's before it or after" {
+  script = "{half_full}; 92 arrive Pit; 98 payload 30; 200 leave Pit"
+  expect filled(script, [each(92, 98, 108)]) == ["Cut 0-92 15", "Pit 92-200 30"]
+  expect filled(script, [each(91, 109)]) == ["Cut 0-92 30"]
+}
+
+test "a bucket that comes after the truck has gone again isn't in the new stay" {
+  (rest, is_there): (Str, Bool) = each(
+    ("105 leave Pit", true),
+    ("104 leave Pit", false),
+    ("105 arrive Gate", true),
+    ("104 arrive Gate; 200 arrive Pit", false),
+    ("100 leave Pit; 160 arrive Pit", true),
+    ("100 leave Pit; 161 arrive Pit", false),
+    ("100 leave Pit; 110 arrive Gate; 120 arrive Pit", false),
+    ("100 leave Cut; 200 leave Pit", true),
+  )
+  expect filled("{half_full}; 92 arrive Pit; 98 payload 30; {rest}", [105])[0]
+    == if is_there { "Cut 0-92 15" } else { "Cut 0-92 30" }
+}
+
+test "a late reading doesn't count once the truck has tipped, or while its body is raised" {
+  rows = each(
+    "92 leave Cut; 93 tip_start; 94 tip_end",
+    "90 leave Cut; 90 tip_end",
+    "91 tip_start; 92 tip_end; 93 leave Cut",
+    "80 tip_start; 92 leave Cut",
+    "80 tip_start; 92 arrive Pit",
+    "92 arrive Pit; 93 tip_start; 94 tip_end",
+  )
+  expect not fleet_near("0 arrive Cut; {rows}; 98 payload 30").fillings
+    .any(filling => filling.zone == "Cut")
+}
+
+test "a late reading counts only for the stay that this truck has just left" {
+  expect filled("{half_full}; 92 arrive Pit; 94 leave Pit; 98 payload 30") == ["Cut 0-92 15"]
+  expect filled("0 arrive Cut; 92 arrive Cut; 98 payload 30") == ["Cut 92-98 30"]
+
+  rows = truck_rows("T1", "0 arrive Cut; 92 leave Cut")
+    + truck_rows("T2", "0 payload 0; 93 arrive Pit; 98 payload 30")
+  expect replay(rows, dig("EX1", "Cut", [90]), 500, 10s).fillings.map(filling => filling.zone)
+    == ["Pit"]
+}
+
+test "a truck whose reading is late came to its new zone loaded, and did no work there" {
+  visits = fleet_near("0 arrive Cut; 92 arrive Pit; 98 payload 30; 200 leave Cut").visits
+  expect visits.size == 2 and visits[0].has_leave and visits[1].empty_since is none
 }

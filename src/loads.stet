@@ -138,7 +138,7 @@ pub proof fn hauled_soil_had_a_truck(
   max_lag: Duration,
 ) {
   require logs.is_by_truck_and_time(rows)
-  claim if fleet.replay(rows, min_rise) returns site {
+  claim if fleet.replay(rows, buckets, min_rise, max_lag) returns site {
     if follow(buckets, site.fillings, max_lag) returns loads {
       every load in loads {
         truck = site.visits[site.fillings[load.filling].visit].truck

@@ -2,8 +2,8 @@ import ./samples { dig, trucks }
 
 // EX1 empties a bucket in Cut at 30 s and at 930 s, and EX2 does in Pit at 230 s.
 fn outcomes(script: Str) -> List<(Fate, Text?)> {
-  site = fleet.replay(trucks([script]), 500)
   buckets = dig("EX1", "Cut", [30, 930]) + dig("EX2", "Pit", [230])
+  site = fleet.replay(trucks([script]), buckets, 500, 10s)
   follow(buckets, site.fillings, 10s).map(load => (load.fate, load.destination(site)))
 }
 
@@ -66,8 +66,8 @@ test "soil that no logged excavator dug isn't a load" {
 }
 
 fn payloads(script: Str) -> List<Kilograms> {
-  site = fleet.replay(trucks([script]), 500)
   buckets = dig("EX1", "Cut", [30, 930]) + dig("EX2", "Pit", [230])
+  site = fleet.replay(trucks([script]), buckets, 500, 10s)
   follow(buckets, site.fillings, 10s).map(load => load.payload)
 }
 

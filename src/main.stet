@@ -79,7 +79,7 @@ fn run(options: Options) {
   tolerances = options.tolerances()
   ignored =
     log.off_scale + wild_readings.remove(edit log.rows, tolerances.min_rise, tolerances.max_payload)
-  trucks = fleet.replay(log.rows, tolerances.min_rise)
+  trucks = fleet.replay(log.rows, buckets, tolerances.min_rise, tolerances.max_lag)
   rebuilt = cycles.rebuild(buckets, trucks, tolerances)
 
   output = if options.loads {

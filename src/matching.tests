@@ -2,7 +2,7 @@ import ./samples { dig, trucks }
 
 // Returns the times of each filling's buckets.
 fn matched(buckets: [Bucket], scripts: [Str]) -> List<List<Int>> {
-  fillings = fleet.replay(trucks(scripts), 500).fillings
+  fillings = fleet.replay(trucks(scripts), buckets, 500, 10s).fillings
   assign(buckets, fillings, 10s).map(taken => taken.map(index => buckets[index].time.seconds()))
 }
 

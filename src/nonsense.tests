@@ -47,7 +47,8 @@ fn rebuild(seed: u64, step: Int) -> Rebuilt {
 
   var clock = SiteClock()
   buckets = logs.read_buckets(bucket_log, edit clock)
-  trucks = fleet.replay(logs.read_trucks(truck_log, edit clock).rows, usual.min_rise)
+  rows = logs.read_trucks(truck_log, edit clock).rows
+  trucks = fleet.replay(rows, buckets, usual.min_rise, usual.max_lag)
   Rebuilt {
     buckets,
     fleet: trucks,

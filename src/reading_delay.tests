@@ -33,9 +33,11 @@ test "whatever the delay, a load that's timed is timed rightly" (
   var script = "0 arrive Cut"
   for count, time in times { script += "; {time + delay} payload {6 * (count + 1)}" }
 
-  site = fleet.replay(trucks(["{script}; 400 leave Cut"]), usual.min_rise)
+  buckets = dig("EX1", "Cut", times)
   tolerances = Tolerances { ..usual, max_lag: (delay.abs() + slack) * 1s }
-  [cycle] = cycles.rebuild(dig("EX1", "Cut", times), site, tolerances) else panic("it's one load")
+  site =
+    fleet.replay(trucks(["{script}; 400 leave Cut"]), buckets, usual.min_rise, tolerances.max_lag)
+  [cycle] = cycles.rebuild(buckets, site, tolerances) else panic("it's one load")
   if 0 <= delay < swing { expect not cycle.is_loading_unclear() }
   if not cycle.is_loading_unclear() {
     expect cycle.bucket_count == 5
@@ -64,8 +66,9 @@ test "with soil cast aside at either end, steady readings get their own buckets"
   var script = "0 arrive Cut"
   for count, time in own { script += "; {time + delay} payload {10 * (count + 1)}" }
 
-  site = fleet.replay(trucks(["{script}; 400 leave Cut"]), usual.min_rise)
-  [load] = loads.follow(dig("EX1", "Cut", times), site.fillings, 40s) else panic("it's one load")
+  buckets = dig("EX1", "Cut", times)
+  site = fleet.replay(trucks(["{script}; 400 leave Cut"]), buckets, usual.min_rise, 40s)
+  [load] = loads.follow(buckets, site.fillings, 40s) else panic("it's one load")
   expect load.buckets.map(index => times[index]) == own
 }
 

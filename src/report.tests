@@ -31,7 +31,7 @@ fn report_on(turns: [Turn]) -> Text {
   }
 
   buckets.sort_by(bucket => (bucket.excavator[..], bucket.time))
-  site = fleet.replay(trucks(scripts), usual.min_rise)
+  site = fleet.replay(trucks(scripts), buckets, usual.min_rise, usual.max_lag)
   write(
     buckets,
     site,

@@ -13,7 +13,11 @@ pub const usual = Tolerances {
 }
 
 pub fn cycles_of(buckets: [Bucket], scripts: [Str]) -> List<Cycle> {
-  cycles.rebuild(buckets, fleet.replay(trucks(scripts), usual.min_rise), usual)
+  cycles.rebuild(
+    buckets,
+    fleet.replay(trucks(scripts), buckets, usual.min_rise, usual.max_lag),
+    usual,
+  )
 }
 
 pub fn at(seconds: Int) -> Moment { Moment.from_seconds(seconds) }

@@ -2,7 +2,7 @@ import ./samples { between, cycles_of, dig, trucks }
 
 fn face_of(times: [Int], scripts: [Str], pauses: [Span] = []) -> Face {
   buckets = dig("EX1", "Cut", times)
-  site = fleet.replay(trucks(scripts), 500)
+  site = fleet.replay(trucks(scripts), buckets, 500, 10s)
   survey(buckets, site, cycles_of(buckets, scripts), Breaks(pauses), 2h, SiteClock())[0]
 }
 

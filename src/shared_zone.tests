@@ -155,7 +155,7 @@ fn crowded_logs(seed: u64) -> (List<Bucket>, List<Text>) {
 
 test "a load gets the excavator and the buckets that a plain model picks" (seed: u64) {
   (buckets, scripts) = crowded_logs(seed +% u64(each(0..20)))
-  site = fleet.replay(trucks(scripts), usual.min_rise)
+  site = fleet.replay(trucks(scripts), buckets, usual.min_rise, usual.max_lag)
   followed = loads.follow(buckets, site.fillings, usual.max_lag)
   rebuilt = cycles.rebuild(buckets, site, usual)
   hauled = followed.flat_map(load => load.buckets.map(index => buckets[index]))

@@ -221,7 +221,7 @@ pub fn analyze(
   var log = logs.read_trucks("time,truck,event,zone,tonnes\n{truck_rows.join("\n")}", edit clock)
   ignored =
     log.off_scale + wild_readings.remove(edit log.rows, tolerances.min_rise, tolerances.max_payload)
-  trucks = fleet.replay(log.rows, tolerances.min_rise)
+  trucks = fleet.replay(log.rows, buckets, tolerances.min_rise, tolerances.max_lag)
   found = cycles.rebuild(buckets, trucks, tolerances)
   (
     found,
