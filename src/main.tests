@@ -722,6 +722,43 @@ test "a load's only reading may come after the truck has left" with scenarios {
   })
 }
 
+const reached_fill =
+  "0 arrive Cut; 32 payload 10; 62 payload 20; 92 payload 30; 100 leave Cut; 300 arrive Fill"
+
+const shaken_out = """
+  {reached_fill}; 330 tip_start; 330 tip_end; 335 payload 30; 360 payload 0
+  380 tip_start; 380 tip_end; 420 leave Fill; 600 arrive Cut
+  """
+
+test "soil that's still aboard after a tip with one time isn't a second load" with scenarios {
+  with_tool(() => {
+    write_logs(
+      dig("EX1", "Cut", [30, 60, 90, 1230, 1260, 1290]) + dig("EX2", "Fill", [333, 1533]),
+      [
+        shaken_out,
+        """
+          1200 arrive Cut; 1232 payload 10; 1262 payload 20; 1292 payload 30; 1300 leave Cut
+          1500 arrive Fill; 1530 tip_start; 1530 tip_end; 1535 payload 30; 1560 payload 0
+          1620 leave Fill; 1800 arrive Cut
+          """,
+      ],
+    )
+    expect printed("b t --loads")[1..] == [
+      "2027-01-04 07:00:00,T1,EX1,Cut,Fill,tipped,3,30,0,30,60,200,30,90,180,10",
+      "2027-01-04 07:20:00,T2,EX1,Cut,Fill,tipped,3,30,0,30,60,200,30,90,180,10",
+    ]
+  })
+}
+
+const shaken_out_report: Str = embed "golden/shaken_out.txt"
+
+test "shaking the body out doesn't deliver that soil again" with scenarios {
+  with_tool(() => {
+    write_logs(dig("EX1", "Cut", [30, 60, 90]) + dig("EX2", "Fill", [333]), [shaken_out])
+    expect run_command("b t") == CommandResult { stdout: shaken_out_report }
+  })
+}
+
 const mixed_buckets: Str = embed "golden/mixed_fleet/buckets.csv"
 const mixed_trucks: Str = embed "golden/mixed_fleet/trucks.csv"
 const mixed_breaks: Str = embed "golden/mixed_fleet/breaks.csv"
