@@ -1,4 +1,4 @@
-// Redraws the made-up site's zones so that they get in the way, and checks that each figure is
+// Crowds the made-up site's zones with roads, ramps and other work, and checks that each figure is
 // either true or left out.
 import random
 import time
@@ -73,4 +73,31 @@ test "a ramp that starts beside the excavator takes nothing off a load" (plan: P
   // With no `leave` row, nothing shows how long the truck was on the ramp.
   untimed: List<Phase> = if plan.logs_leaving { [] } else { [:haul, :other_stops] }
   expect_truth(site, rows, site.truths.map(_ => untimed))
+}
+
+test "an excavator at the tip never loads a truck with the soil that it's tipping" (drawn: Plan) {
+  // With no `leave` row, a scale that drifts on the road seems to be at the tip, and can take a
+  // bucket there, as README.md's limits say.
+  weighs_in_queue = drawn.weighs_in_queue and drawn.logs_leaving
+  plan = Plan { ..drawn, has_instant_tips: true, weighs_in_queue }
+  var site = run_site(plan), rng = random.new(plan.seed)
+  var rows = copy site.truck_rows, spread = List<Text>()
+  for truth in site.truths {
+    tipped = truth.steps_in(:tip_queue)[0].end
+    var now = tipped
+    for _ in 0..rng.between(1, 3) {
+      now += rng.between(1, 12)
+      rows.push(row(now, truth, "payload,,{rng.between(1, truth.buckets * 6)}"))
+      spread.push("{time.format(at(now + rng.between(-10, 10)))},EX9,{truth.destination}")
+    }
+
+    // The truck is empty before it leaves, which is at least 49 s after it tips.
+    rows.push(row(tipped + 40, truth, "payload,,0"))
+    if plan.logs_leaving and rng.chance(0.5) {
+      rows += [row(tipped + 45, truth, "tip_start,,"), row(tipped + 45, truth, "tip_end,,")]
+    }
+  }
+
+  site.bucket_rows += spread
+  expect_truth(site, rows, site.truths.map(_ => []))
 }
