@@ -38,6 +38,7 @@ Loads
 - Each load's excavators are ranked by itself, by README.md's rule, and then the trucks compete for buckets, in rounds. A truck tries one excavator in each round, even if that one's buckets are all taken. Each round decides from its own trucks whether rises prefer the buckets before them.
 - A late reading counts for the stay just left whether or not it's a rise, so it isn't a rise in the new zone. It doesn't count if the truck tipped after that bucket, even in the old stay, or while its body is raised there.
 - A load's tonnes are the truck's last reading before it tips or arrives somewhere else, or a late one that counts for that stay, less any stuck soil. Only tipped loads count in tonnes and routes.
+- A rise that takes no bucket, as it's just after a tip with one time, is like any other rise with no bucket, in timing and in scarcity. The minute starts again at each such tip.
 - A load that's topped up elsewhere is delivered once, whole, on the route of its last filling. No stuck soil is taken off it or its part loads. With no tip logged, each filling is a load of its own.
 - Either of a tip's rows may name its zone, and the first that does counts. If neither does, and the truck seems to be in no zone or in its loading zone, the destination is "an unknown place".
 - Each excavator has its own routes. With `--fleet`, so has each type of truck. Unlisted trucks of different sizes are mixed.

@@ -13,6 +13,9 @@ pub const edge_flicker = 1m
 // A `tip_end` row that comes any later may belong to another tip, with the rows between them lost.
 pub const longest_tip = 5m
 
+// After a tip with one time, the scale may still show that load for this long.
+const emptying_time = 1m
+
 // A truck's stay in one zone. With no `leave` row, it lasts until the truck arrives somewhere else,
 // or its log ends.
 pub data Visit {
@@ -48,7 +51,13 @@ pub data Filling {
   reading_before: Kilograms,  // the last before the first rise, or zero if the truck tipped since
   payload_before: Kilograms,  // the level that it rose from, which small changes don't move
   payload: Kilograms,
-  tip: Size? = none,  // the first tip that came while this soil was aboard
+  emptying_until: Moment?,  // a minute after the visit's last tip with one time, before this soil
+  tip: Size? = none,        // the first tip that came while this soil was aboard
+}
+
+// Such a rise may be only the soil that was just tipped, so it takes no bucket.
+pub fn Filling.is_emptying_at(self, rise: Moment) -> Bool {
+  @emptying_until is some(until) and rise <= until
 }
 
 // Each truck's items are together in each list, in order of time.
@@ -230,10 +239,11 @@ type Truck {
   tips_before_visit: Size = 0,
   filling: Size? = none,  // which stays open after its visit, until a reading counts for another
   unfinished_tip: Size? = none,
-  aboard: List<Size> = [],      // the fillings that the next tip would deliver
-  peak: Kilograms = 0,          // the highest reading since it was last empty
-  heaviest: Kilograms = 0,      // the highest reading so far
-  last_reading: Kilograms = 0,  // or zero, if a tip's row came after it
+  one_time_tip: (Size?, Moment)? = none,  // the visit and the time of the latest
+  aboard: List<Size> = [],                // the fillings that the next tip would deliver
+  peak: Kilograms = 0,                    // the highest reading since it was last empty
+  heaviest: Kilograms = 0,                // the highest reading so far
+  last_reading: Kilograms = 0,            // or zero, if a tip's row came after it
   empty_since: Moment?,
   steady_since: Moment,
   has_risen: Bool = false,  // since it last got rid of a load
@@ -466,6 +476,11 @@ fn Truck.add_rise(edit self, now: Moment, counts_for: Size?, edit fleet: Fleet) 
   } else if counts_for is some(visit) {
     @filling = fleet.fillings.size
     @aboard.push(fleet.fillings.size)
+    emptying_until = match @one_time_tip {
+      some((tip_visit, tipped)) if tip_visit == visit => some(tipped + emptying_time)
+      else => none
+    }
+
     fleet.fillings.push(Filling {
       visit,
       zone: fleet.visits[visit].zone,
@@ -475,6 +490,7 @@ fn Truck.add_rise(edit self, now: Moment, counts_for: Size?, edit fleet: Fleet) 
       reading_before: @last_reading,
       payload_before: @peak,
       payload: @peak,
+      emptying_until,
     })
   }
 }
@@ -499,6 +515,10 @@ fn Truck.start_tip(edit self, zone: Text?, now: Moment, edit fleet: Fleet) {
       and last.span.start == now {
     last.has_start = true
     last.name_zone(zone, fleet.visits)
+    @one_time_tip = (@visit, now)
+
+    // A reading that came between the two rows is after the tip too.
+    if @filling is some(open) { fleet.fillings[open].emptying_until = now + emptying_time }
     @become_empty(now)
     return
   }
@@ -516,6 +536,7 @@ fn Truck.end_tip(edit self, zone: Text?, now: Moment, edit fleet: Fleet) {
   fleet.tips[tip].span.end = now
   fleet.tips[tip].has_end = true
   fleet.tips[tip].name_zone(zone, fleet.visits)
+  if fleet.tips[tip].has_one_time() { @one_time_tip = (@visit, now) }
   @become_empty(now)
   proof {
     if old @unfinished_tip is none { tips_in_order(old self, old fleet, fleet, now) }

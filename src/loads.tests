@@ -91,3 +91,8 @@ test "nothing is taken off a load that's topped up, but the next load is as usua
   expect payloads("-90 payload 1; {loaded}; {rest}") == [20_000, 30_000, 19_000]
   expect payloads("0 arrive Cut; 30 payload 2; {rest}") == [2_000, 30_000, 19_000]
 }
+
+test "a reading just after a tip with one time takes no bucket, but still shows stuck soil" {
+  tipped = "200 arrive Pit; 225 tip_start; 225 tip_end; 232 payload 2"
+  expect payloads("{tipped}; 900 arrive Cut; 930 payload 20") == [18_000]
+}

@@ -32,6 +32,7 @@ pub spec fn could_cause(bucket: Bucket, rise: Moment, filling: Filling, max_lag:
     and filling.present.start <= bucket.time <= filling.present.end
     and rise - bucket.time <= max_lag
     and bucket.time - rise <= max_lag
+    and if filling.emptying_until is some(until) { until < rise }
 }
 
 pub spec fn Candidate.is_possible(
@@ -229,6 +230,8 @@ fn find_candidates(buckets: [Bucket], fillings: [Filling], max_lag: Duration) ->
           candidates.has(wanted)
         }
       }
+
+      if filling.is_emptying_at(rise) { continue }
 
       earliest = (filling.zone[..], rise - max_lag)
       first =

@@ -112,3 +112,42 @@ test "a second choice doesn't take a bucket from a first one, even if it's close
     "0 arrive Cut; 44 payload 9; 50 leave Cut",
   ]) == [[30], [], [35]]
 }
+
+const tipped = "0 arrive Fill; 30 tip_start; 30 tip_end"
+
+test "for a minute after a tip with one time, a reading in that stay takes no bucket" {
+  rows = each(
+    tipped,
+    "0 arrive Fill; 30 tip_end; 30 tip_start",
+    "0 arrive Fill; 30 tip_start Spoil; 30 tip_end",
+    "0 arrive Fill; 25 leave Fill; 30 tip_start; 30 tip_end; 35 arrive Fill",
+    "0 arrive Fill; 5 tip_start; 5 tip_end; 30 tip_start; 30 tip_end",
+    "{tipped}; 40 tip_start; 50 tip_end",
+    "{tipped}; 86 leave Fill",
+    "{tipped}; 86 arrive Ramp",
+  )
+  expect matched(dig("EX1", "Fill", [85]), ["{rows}; 90 payload 30"]) == [[]]
+  expect matched(dig("EX1", "Fill", [85]), ["{rows}; 91 payload 30"]) == [[85]]
+}
+
+test "nor does a reading between that tip's two rows, but one before them does" {
+  buckets = dig("EX1", "Fill", [30])
+  expect matched(buckets, ["0 arrive Fill; 30 tip_end; 30 payload 30; 30 tip_start"]) == [[]]
+  expect matched(buckets, ["0 arrive Fill; 30 payload 30; 30 tip_end; 30 tip_start"]) == [[30]]
+}
+
+test "a reading can take a bucket at once after any other tip, or in the next stay" {
+  rows = each(
+    "0 arrive Fill; 29 tip_start; 30 tip_end",
+    "0 arrive Fill; 30 tip_end",
+    "0 arrive Spoil; 30 tip_start; 30 tip_end; 30 arrive Fill",
+  )
+  expect matched(dig("EX1", "Fill", [40]), ["{rows}; 42 payload 30"]) == [[40]]
+}
+
+test "a truck that's tipping leaves the bucket to one that's being loaded" {
+  expect matched(dig("EX1", "Fill", [40]), [
+    "{tipped}; 41 payload 30",
+    "0 arrive Fill; 45 payload 9",
+  ]) == [[], [40]]
+}
