@@ -759,6 +759,26 @@ test "shaking the body out doesn't deliver that soil again" with scenarios {
   })
 }
 
+test "readings over half a swing late don't give a load to the neighbor" with scenarios {
+  with_tool(() => {
+    ours = dig("EX1", "Cut", [30, 60, 90, 1230, 1260, 1290])
+    write_logs(ours + dig("EX2", "Cut", [40, 65, 95, 1244, 1274]), [
+      """
+        0 arrive Cut; 46 payload 10; 76 payload 20; 100 leave Cut; 106 payload 30
+        300 arrive Fill; 330 tip_start; 370 tip_end; 420 leave Fill; 600 arrive Cut
+        """,
+      """
+        1200 arrive Cut; 1246 payload 10; 1276 payload 20; 1300 leave Cut; 1306 payload 30
+        1500 arrive Fill; 1530 tip_start; 1570 tip_end; 1620 leave Fill; 1800 arrive Cut
+        """,
+    ])
+    expect printed("b t --loads --max-lag 17s")[1..] == [
+      "2027-01-04 07:00:00,T1,EX1,Cut,Fill,tipped,3,30,0,30,60,200,30,40,180,60",
+      "2027-01-04 07:20:00,T2,EX1,Cut,Fill,tipped,3,30,0,30,60,200,30,40,180,60",
+    ]
+  })
+}
+
 const mixed_buckets: Str = embed "golden/mixed_fleet/buckets.csv"
 const mixed_trucks: Str = embed "golden/mixed_fleet/trucks.csv"
 const mixed_breaks: Str = embed "golden/mixed_fleet/breaks.csv"
