@@ -83,10 +83,36 @@ pub spec fn Candidate.is_as_close_as(self, other: Candidate) -> Bool {
   @delay.abs() < other.delay.abs() or (@delay.abs() == other.delay.abs() and @delay >= other.delay)
 }
 
-// Pairing one excavator with one filling, closest first and with nothing else in the zone, gives
-// `count` matches. That leaves a bucket and a rise apart only if one has a match that's as close.
+// Pairs are made closest first. If rises prefer the buckets before them, a bucket after a rise is
+// put off until last, unless that rise could have none before it.
+pub spec fn Candidate.goes_before(
+  self,
+  other: Candidate,
+  is_put_off: Bool,
+  is_other_put_off: Bool,
+) -> Bool {
+  if is_put_off == is_other_put_off { @is_as_close_as(other) } else { is_other_put_off }
+}
+
+pub spec fn Candidate.passes_over_earlier(
+  self,
+  excavator: Str,
+  buckets: [Bucket],
+  fillings: [Filling],
+  max_lag: Duration,
+) -> Bool {
+  @delay < 0s and any earlier: Candidate {
+    earlier.joins(excavator, @filling, buckets, fillings, max_lag)
+      and earlier.rise == @rise
+      and earlier.delay >= 0s
+  }
+}
+
+// Pairing one excavator with one filling, with nothing else in the zone, gives `count` matches.
+// That leaves a bucket and a rise apart only if one has a match that goes before theirs.
 pub spec fn matches_alone(
   count: Int,
+  prefers_earlier: Bool,
   excavator: Str,
   filling: Int,
   buckets: [Bucket],
@@ -100,7 +126,15 @@ pub spec fn matches_alone(
       and (every pair in pairs { pair.joins(excavator, filling, buckets, fillings, max_lag) })
       and every other: Candidate {
         if other.joins(excavator, filling, buckets, fillings, max_lag) {
-          any pair in pairs { pair.clashes_with(other) and pair.is_as_close_as(other) }
+          any pair in pairs {
+            pair.clashes_with(other)
+              and pair.goes_before(
+                other,
+                prefers_earlier and pair.passes_over_earlier(excavator, buckets, fillings, max_lag),
+                prefers_earlier
+                  and other.passes_over_earlier(excavator, buckets, fillings, max_lag),
+              )
+          }
         }
       }
   }
@@ -119,7 +153,8 @@ pub spec fn Candidate.joins(
     and buckets[@bucket].excavator == excavator
 }
 
-// No excavator in the log matches more of the filling's rises than this one does.
+// No excavator in the log matches more of the filling's rises than this one does, whichever way
+// they're paired.
 pub spec fn matches_most(
   excavator: Str,
   filling: Int,
@@ -129,11 +164,18 @@ pub spec fn matches_most(
 ) -> Bool {
   opaque
   any most: Size {
-    matches_alone(most, excavator, filling, buckets, fillings, max_lag) and every rival in buckets {
-      any count in 0..=most {
-        matches_alone(count, rival.excavator, filling, buckets, fillings, max_lag)
+    (any prefers_earlier: Bool {
+      matches_alone(most, prefers_earlier, excavator, filling, buckets, fillings, max_lag)
+    })
+      and every rival in buckets {
+        every prefers_earlier: Bool {
+          any count in 0..=most {
+            matches_alone(
+              count, prefers_earlier, rival.excavator, filling, buckets, fillings, max_lag,
+            )
+          }
+        }
       }
-    }
   }
 }
 

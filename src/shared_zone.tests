@@ -1,6 +1,6 @@
 // Checks which excavator a load is credited to, when several work in one zone.
 import random
-import ./cycles
+import ./cycles { Tolerances }
 import ./fleet { Filling }
 import ./loads
 import ./logs { Bucket }
@@ -15,9 +15,9 @@ data Loading { start: Start, swing: Swing, lateness: Lateness }
 
 fn Loading.bucket_times(self) -> List<Int> { List.filled_by(5, count => @start + count * @swing) }
 
-fn Loading.script(self) -> Text {
+fn Loading.script(self, lateness: Int) -> Text {
   var script = "0 arrive Cut"
-  for index, time in @bucket_times() { script += "; {time + @lateness} payload {6 * (index + 1)}" }
+  for index, time in @bucket_times() { script += "; {time + lateness} payload {6 * (index + 1)}" }
   "{script}; 400 leave Cut"
 }
 
@@ -27,10 +27,33 @@ data Neighbors { first: Loading, second: Loading } where first.swing != second.s
 test "each truck gets all of its own excavator's buckets" (neighbors: Neighbors) {
   Neighbors { first, second } = neighbors
   buckets = dig("EX1", "Cut", first.bucket_times()) + dig("EX2", "Cut", second.bucket_times())
-  found = cycles_of(buckets, [first.script(), second.script()])
+  found = cycles_of(buckets, [first.script(first.lateness), second.script(second.lateness)])
   expect found.map(cycle => "{cycle.truck} {cycle.excavator} {cycle.bucket_count}")
     == ["T1 EX1 5", "T2 EX2 5"]
   expect found.all(cycle => not cycle.timeline.unclear.has(:load))
+}
+
+type Percent = Int where 0 <= it <= 99
+
+test "so it does if its readings are late by anything under a swing" (
+  neighbors: Neighbors,
+  first_late: Percent,
+  second_late: Percent,
+) {
+  loadings = [(neighbors.first, first_late), (neighbors.second, second_late)]
+  var buckets = List<Bucket>(), scripts = List<Text>(), latest = 0
+  for index, (loading, share) in loadings {
+    lateness = loading.swing * share / 100
+    latest = max(latest, lateness)
+    buckets += dig("EX{index + 1}", "Cut", loading.bucket_times())
+    scripts.push(loading.script(lateness))
+  }
+
+  tolerances = Tolerances { ..usual, max_lag: (latest + 1) * 1s }
+  site = fleet.replay(trucks(scripts), buckets, usual.min_rise, tolerances.max_lag)
+  expect cycles.rebuild(buckets, site, tolerances)
+      .map(cycle => (cycle.excavator, cycle.bucket_count))
+    == [("EX1", 5), ("EX2", 5)]
 }
 
 // A slow model of README.md's rule follows. It calls none of the program's matching.
@@ -73,11 +96,15 @@ fn closest_first(offered: [Match], fillings: [Filling], put_off: [Match] = []) -
   matches
 }
 
-// `ours` and `theirs` are two excavators' matches with one load.
-fn beats(ours: [Match], theirs: [Match]) -> Bool {
-  if ours.size != theirs.size or ours.is_empty() { return ours.size > theirs.size }
-  if variation(ours) != variation(theirs) { return variation(ours) < variation(theirs) }
-  ours[0].delay.abs() < theirs[0].delay.abs()
+// `ours` and `theirs` are all that two excavators could match with one load.
+fn beats(ours: [Match], theirs: [Match], fillings: [Filling]) -> Bool {
+  (our_best, their_best) = (compete(ours, fillings), compete(theirs, fillings))
+  if our_best.size != their_best.size { return our_best.size > their_best.size }
+  if variation(our_best) != variation(their_best) {
+    return variation(our_best) < variation(their_best)
+  }
+
+  closest_first(ours, fillings)[0].delay.abs() < closest_first(theirs, fillings)[0].delay.abs()
 }
 
 fn variation(matches: [Match]) -> Duration {
@@ -87,15 +114,13 @@ fn variation(matches: [Match]) -> Duration {
 
 // Returns the excavators that match most of a filling's rises, in the tie rule's order.
 fn choices(index: Size, fillings: [Filling], buckets: [Bucket]) -> List<Text> {
-  var left = excavators.map(excavator => {
-    closest_first(possible(index, fillings, excavator, buckets), fillings)
-  })
-
-  most = left.map(matches => matches.size).max() else panic("there are excavators")
-  left.retain(matches => 0 < matches.size == most)
+  var left = excavators.map(excavator => possible(index, fillings, excavator, buckets))
+  most = left.map(own => compete(own, fillings).size).max() else panic("there are excavators")
+  left.retain(own => 0 < compete(own, fillings).size == most)
 
   var in_order = List<Text>()
-  while left.find_where(ours => not left.any(theirs => beats(theirs, ours))) is some(best) {
+  while left.find_where(ours => not left.any(theirs => beats(theirs, ours, fillings)))
+      is some(best) {
     in_order.push(left.remove(best)[0].bucket.excavator)
   }
 

@@ -55,7 +55,7 @@ proof fn most_among_all(
   prove is_closest_first(own)
   prove every count: Size {
     if pairs_off_to(count, dug_by(best, own, buckets)) {
-      matches_alone(count, best, filling, buckets, fillings, max_lag)
+      matches_alone(count, false, best, filling, buckets, fillings, max_lag)
     }
   } by {
     paired_alone(count, best, filling, own, buckets, fillings, max_lag)
@@ -64,7 +64,7 @@ proof fn most_among_all(
   prove every rival in buckets {
     every count: Size {
       if pairs_off_to(count, dug_by(rival.excavator, own, buckets)) {
-        matches_alone(count, rival.excavator, filling, buckets, fillings, max_lag)
+        matches_alone(count, false, rival.excavator, filling, buckets, fillings, max_lag)
       }
     }
   } by {
@@ -73,7 +73,7 @@ proof fn most_among_all(
 
   prove every rival in buckets {
     if every found in own { buckets[found.bucket].excavator != rival.excavator } {
-      matches_alone(0, rival.excavator, filling, buckets, fillings, max_lag)
+      matches_alone(0, false, rival.excavator, filling, buckets, fillings, max_lag)
     }
   }
 }
@@ -99,7 +99,7 @@ proof fn paired_alone(
   }
 
   require pairs_off_to(count, dug_by(excavator, own, buckets))
-  claim matches_alone(count, excavator, filling, buckets, fillings, max_lag)
+  claim matches_alone(count, false, excavator, filling, buckets, fillings, max_lag)
 
   dug = dug_by(excavator, own, buckets)
   prove is_closest_first(dug)
