@@ -2,6 +2,7 @@
 
 ## Open questions
 - **What's the time of a tip with one time, if the truck is loaded again before it leaves that zone?** It stays 0:00. The ticket would run it until the truck leaves, through the next load's queue and loading, and that breaks rules 10 and 13. Such tips pull a route's typical tip down, so you may prefer that they aren't timed.
+- **When two excavators tie, is the "closest single match" taken from the pairing that each was given?** It isn't. The ticket leaves that tie-break unchanged, so it's still the closest bucket and rise, even if the better pairing leaves them apart. It only matters where excavators swing in step.
 
 ## Rules that must always hold
 1. Each bucket goes to at most one truck, and only to one that was alongside.
@@ -34,7 +35,7 @@ Reading
 
 Loads
 - The closest bucket and payload rise are paired first. A tie goes to a reading that follows its bucket, and then to the truck that has waited longer.
-- A rise prefers a bucket before it to a closer one after it if, over the whole log, that makes more pairs, or as many with delays that vary less. This has no say in which excavator is chosen.
+- A rise prefers a bucket before it to a closer one after it if, over the whole log, that makes more pairs, or as many with delays that vary less. That's when the trucks compete. In ranking excavators, each decides it alone.
 - Each load's excavators are ranked by itself, by README.md's rule, and then the trucks compete for buckets, in rounds. A truck tries one excavator in each round, even if that one's buckets are all taken. Each round decides from its own trucks whether rises prefer the buckets before them.
 - A late reading counts for the stay just left whether or not it's a rise, so it isn't a rise in the new zone. It doesn't count if the truck tipped after that bucket, even in the old stay, or while its body is raised there.
 - A load's tonnes are the truck's last reading before it tips or arrives somewhere else, or a late one that counts for that stay, less any stuck soil. Only tipped loads count in tonnes and routes.

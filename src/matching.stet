@@ -16,7 +16,7 @@ data Fit {
   excavator: Text,
   matches: Size,
   spread: Duration,   // the largest delay less the smallest
-  closest: Duration,  // the delay that's nearest to zero, without its sign
+  closest: Duration,  // the least delay that any pair could have, without its sign
 }
 
 pub spec fn was_alongside(filling: Filling, bucket: Bucket, max_lag: Duration) -> Bool {
@@ -407,7 +407,7 @@ fn best_excavators(candidates: [Candidate], buckets: [Bucket]) -> List<Text> {
 fn fit_alone(excavator: Str, candidates: [Candidate]) -> Fit {
   claim result.excavator == excavator and pairs_off_to(result.matches, candidates)
 
-  pairs = pair_off(candidates)
+  pairs = best_pairing(candidates)
   Fit { excavator, matches: pairs.size, spread: spread(pairs), closest: candidates[0].delay.abs() }
 }
 
@@ -473,7 +473,7 @@ fn compete(
 }
 
 // A reading that's over half a swing late is closest to the next bucket, which leaves each load's
-// first bucket out. So rises prefer the buckets before them, if that fits the whole log better.
+// first bucket out. So rises prefer the buckets before them, if that fits the candidates better.
 fn best_pairing(candidates: [Candidate]) -> List<Candidate> {
   claim is_one_to_one(result) and every pair in result { candidates.has(pair) }
   claim every found in candidates { is_settled(found, result) }

@@ -63,6 +63,11 @@ test "if the delays vary equally, the closest match decides, and then the name" 
   expect matched(dig("EX0", "Cut", [38, 68]) + ours, [script]) == [[38, 68]]
 }
 
+test "the closest match decides a tie even if the better pairing leaves it out" {
+  script = "0 arrive Cut; 39 payload 9; 55 payload 18; 99 leave Cut"
+  expect matched(dig("EX1", "Cut", [31, 47]) + dig("EX2", "Cut", [30, 46]), [script]) == [[30, 46]]
+}
+
 test "an early reading and a late one vary by the sum of their delays" {
   expect matched(dig("EX1", "Cut", [32, 66]) + dig("EX2", "Cut", [29, 56]), [
     "0 arrive Cut; 34 payload 9; 64 payload 18; 99 leave Cut",
