@@ -779,6 +779,47 @@ test "readings over half a swing late don't give a load to the neighbor" with sc
   })
 }
 
+test "a tip with one time isn't timed if its leave row is too late to count" with scenarios {
+  with_tool(() => {
+    write_logs(dig("EX1", "Cut", [30, 60, 90, 1230, 1260, 1290, 2430, 2460, 2490]), [
+      """
+        {reached_fill}; 330 tip_start; 330 tip_end
+        380 arrive Wash; 400 leave Wash; 420 leave Fill; 600 arrive Cut
+        """,
+      """
+        1200 arrive Cut; 1232 payload 10; 1262 payload 20; 1292 payload 30; 1300 leave Cut
+        1500 arrive Fill; 1530 tip_start; 1530 tip_end; 1800 arrive Cut
+        """,
+      """
+        2400 arrive Cut; 2432 payload 10; 2462 payload 20; 2492 payload 30; 2500 leave Cut
+        2700 arrive Fill; 2730 tip_start; 2730 tip_end
+        2780 arrive Wash; 2820 leave Fill; 2821 leave Wash; 3000 arrive Cut
+        """,
+    ])
+    expect printed("b t --loads")[1..] == [
+      "2027-01-04 07:00:00,T1,EX1,Cut,Fill,tipped,3,30,0,30,60,200,30,,,",
+      "2027-01-04 07:20:00,T2,EX1,Cut,Fill,tipped,3,30,0,30,60,200,30,0,270,10",
+      "2027-01-04 07:40:00,T3,EX1,Cut,Fill,tipped,3,30,0,30,60,200,30,50,179,51",
+    ]
+  })
+}
+
+test "nor is it if the truck is loaded again in that stay" with scenarios {
+  with_tool(() => {
+    write_logs(dig("EX1", "Cut", [30, 60, 90]) + dig("EX2", "Fill", [420, 450, 480]), [
+      """
+        {reached_fill}; 330 tip_start; 330 tip_end
+        422 payload 10; 452 payload 20; 482 payload 30; 490 leave Fill
+        660 arrive Stock; 680 tip_start; 680 tip_end; 735 leave Stock
+        """,
+    ])
+    expect printed("b t --loads")[1..] == [
+      "2027-01-04 07:00:00,T1,EX1,Cut,Fill,tipped,3,30,0,30,60,200,30,,,10",
+      "2027-01-04 07:05:30,T1,EX2,Fill,Stock,tipped,3,30,0,90,60,170,20,55,,10",
+    ]
+  })
+}
+
 const mixed_buckets: Str = embed "golden/mixed_fleet/buckets.csv"
 const mixed_trucks: Str = embed "golden/mixed_fleet/trucks.csv"
 const mixed_breaks: Str = embed "golden/mixed_fleet/breaks.csv"
