@@ -197,6 +197,46 @@ test "nor through a whole cycle whose arrivals and leave rows were lost" {
   expect trip("{raised}; {lost}; 1260 leave Fill; 1500 arrive Cut") == "310 20 0 240 840"
 }
 
+type Place = fill | wash | cut
+type Move = enter(Place) | exit(Place) | get_loaded
+
+table zone_of(place: Place) -> Str {
+  :fill => "Fill"
+  :wash => "Wash"
+  :cut  => "Cut"
+}
+
+test "whatever follows a tip with one time, it's 0:00 only if nothing shows that it took longer" (
+  drawn: List<Move>,
+) {
+  // The moves are 70 s apart, so that none is flicker.
+  var moves = copy drawn
+  moves.insert(0, each(:enter(:wash), :exit(:wash), :exit(:fill), :get_loaded))
+  var script = "{loaded}; {raised}", buckets = dig("EX1", "Cut", [30, 60, 90])
+  for index, move in moves {
+    now = 490 + index * 70
+    match move {
+      :enter(place) => script += "; {now} arrive {zone_of(place)}"
+      :exit(place) => script += "; {now} leave {zone_of(place)}"
+      :get_loaded => {
+        buckets += dig("EX2", "Fill", [now])
+        script += "; {now} payload {10 + index}"
+      }
+    }
+  }
+
+  expected: Duration? = match moves {
+    [:exit(:fill), ..] | [:enter(_), :exit(:fill), ..] => 70s
+    [:get_loaded, ..] => none
+    else => {
+      next = moves.first_where(move => move is :enter(:fill) | :exit(:fill))
+      if next == :exit(:fill) { none } else { 0s }
+    }
+  }
+
+  expect cycles_of(buckets, [script])[0].timeline.time_in(:tip, Breaks([]), 2h) == expected
+}
+
 test "a slow scale, or soil that's slow to come out, isn't another filling" {
   readings = each(
     "425 payload 30; 440 payload 12; 500 payload 0",

@@ -101,3 +101,21 @@ test "an excavator at the tip never loads a truck with the soil that it's tippin
   site.bucket_rows += spread
   expect_truth(site, rows, site.truths.map(_ => []))
 }
+
+test "a wheel wash on the way out of the tip makes no tip look short" (drawn: Plan) {
+  plan = Plan { ..drawn, has_instant_tips: true, logs_leaving: true }
+  site = run_site(plan)
+  var rng = random.new(plan.seed), rows = copy site.truck_rows, untimed = List<List<Phase>>()
+  for truth in site.truths {
+    if rng.chance(0.5) {
+      pulling_out = truth.steps_in(:tip)[1]
+      rows.push(row(pulling_out.start + rng.between(0, 4), truth, "arrive,Wash,"))
+      rows.push(row(pulling_out.start + rng.between(4, 8), truth, "leave,Wash,"))
+      untimed.push([:tip, :return_trip, :other_stops])
+    } else {
+      untimed.push([])
+    }
+  }
+
+  expect_truth(site, rows, untimed)
+}
