@@ -1,7 +1,6 @@
 # Notes
 
 ## Open questions
-- **What's the time of a tip with one time, if the truck is loaded again before it leaves that zone?** It stays 0:00. The ticket would run it until the truck leaves, through the next load's queue and loading, and that breaks rules 10 and 13. Such tips pull a route's typical tip down, so you may prefer that they aren't timed.
 - **When two excavators tie, is the "closest single match" taken from the pairing that each was given?** It isn't. The ticket leaves that tie-break unchanged, so it's still the closest bucket and rise, even if the better pairing leaves them apart. It only matters where excavators swing in step.
 
 ## Rules that must always hold

@@ -137,6 +137,7 @@ pub fn rebuild(buckets: [Bucket], fleet: Fleet, tolerances: Tolerances) -> List<
 
   followed = loads.follow(buckets, fleet.fillings, tolerances.max_lag)
   unlogged = unlogged_buckets(followed, fleet.fillings, buckets, tolerances.max_lag)
+  left_late = visits_left_late(fleet.visits)
   var cycles = List<Cycle>()
   for index, load in followed {
     invariant cycles.size == index
@@ -172,6 +173,12 @@ pub fn rebuild(buckets: [Bucket], fleet: Fleet, tolerances: Tolerances) -> List<
       is_reloaded = (next_load is some(next) and next <= visit)
         or shows_refilling(load, fleet.tips[tip].span.start, visit, fleet)
       add_delivery(edit timeline, fleet, filling, tip, is_reloaded, tolerances)
+
+      // Such a tip can't run until the truck left, and its time isn't in a return either.
+      if fleet.tips[tip].has_one_time() and (is_reloaded or left_late.has(visit)) {
+        timeline.mark_unclear([:tip])
+      }
+
       prove keeps_waits_out(timeline, load, buckets, fleet)
       prove ends_before_next(timeline.end, index, followed, fleet)
 
@@ -343,6 +350,24 @@ fn shows_refilling(load: Load, tipped: Moment, tip_visit: Size, fleet: Fleet) ->
   }
 
   false
+}
+
+// Returns the visits whose `leave` row came too late to count, but before the truck next arrived
+// there. That row made a visit of its own, with no arrival.
+fn visits_left_late(visits: [Visit]) -> Set<Size> {
+  var latest = Map<(Str, Str), Size>(), left_late = Set<Size>()
+  for index, visit in visits {
+    place = (visit.truck[..], visit.zone[..])
+    if not visit.has_arrival
+        and latest.get(place) is some(earlier)
+        and not visits[earlier].has_leave {
+      left_late.add(earlier)
+    }
+
+    latest[place] = index
+  }
+
+  left_late
 }
 
 fn add_delivery(

@@ -179,22 +179,31 @@ test "a body that comes down after the truck has left still holds up the return"
     == "310 20 80 180 20"
 }
 
-test "a tip with one time doesn't run through the next load, in the same stay" {
+test "a tip with one time isn't timed through the next load, in the same stay" {
   buckets = dig("EX1", "Cut", [30, 60, 90]) + dig("EX2", "Fill", [500, 530, 560])
   found = cycles_of(buckets, ["{loaded}; {raised}; 532 payload 15; 562 payload 30; 570 leave Fill"])
   expect found.size == 2
-  expect found[0].timeline.time_in(:tip, Breaks([]), 2h) == 0s
+  expect found[0].timeline.time_in(:tip, Breaks([]), 2h) is none
   expect found[1].timeline.time_in(:load_queue, Breaks([]), 2h) == 80s
 }
 
 test "nor through a filling whose buckets weren't logged" {
   readings = each("460 payload 15; 481 payload 30", "721 payload 30")
-  expect trip("{raised}; {readings}; 730 leave Fill") == "310 20 0 - -"
+  expect trip("{raised}; {readings}; 730 leave Fill") == "310 20 - - -"
 }
 
 test "nor through a whole cycle whose arrivals and leave rows were lost" {
   lost = "832 payload 15; 862 payload 30; 1200 tip_start; 1200 tip_end"
-  expect trip("{raised}; {lost}; 1260 leave Fill; 1500 arrive Cut") == "310 20 0 240 840"
+  expect trip("{raised}; {lost}; 1260 leave Fill; 1500 arrive Cut") == "310 20 - 240 840"
+}
+
+test "a leave row that's too late, or another load, leaves a tip with two times alone" {
+  expect trip("{tipped}; 480 arrive Wash; 490 leave Wash; 500 leave Fill") == "310 20 50 - -"
+  expect trip("{tipped}; 532 payload 15; 562 payload 30; 570 leave Fill") == "310 20 50 - -"
+}
+
+test "another truck's leave row says nothing of a tip" {
+  expect phases([30, 60, 90], ["{loaded}; {raised}", "900 leave Fill"]) == ["0 30 60 310 20 0 - -"]
 }
 
 type Place = fill | wash | cut
