@@ -266,6 +266,9 @@ fn Truck.new(rows: [TruckRow], first_row: Size, min_rise: Kilograms) -> Truck {
 // If the first of `rows` is a reading that counts for the visit that the truck has just left,
 // returns that visit.
 fn Truck.late_for(self, rows: [TruckRow], fleet: Fleet, dug: Digging) -> Size? {
+  proved require rows.size > 0 and @fits(fleet, @last_heard)
+  claim if result is some(visit) { @can_be_late_for(visit, rows[0].time, fleet) }
+
   if rows[0].event is not :payload(_) { return none }
   now = rows[0].time
   index = try @visit_just_left(fleet)
@@ -316,6 +319,7 @@ fn is_still_in(zone: Str, time: Moment, rows: [TruckRow]) -> Bool {
 
 fn Truck.apply(edit self, row: TruckRow, late_for: Size?, edit fleet: Fleet) {
   proved require @is_next(row.event, row.time) and @last_heard <= row.time
+  proved require if late_for is some(visit) { @can_be_late_for(visit, row.time, fleet) }
   proved require @fits(fleet, @last_heard) and @agrees_with(fleet, @rows_read)
   proved require @last_reading == evidence.last_reading(@rows_read, @name, @log)
   claim @last_reading == evidence.last_reading(@rows_read, @name, @log)
@@ -440,6 +444,7 @@ fn Truck.add_visit(edit self, zone: Str, now: Moment, has_arrival: Bool, edit fl
 
 fn Truck.weigh(edit self, reading: Kilograms, now: Moment, late_for: Size?, edit fleet: Fleet) {
   proved require @is_ready_for(:payload(reading), now, fleet)
+  proved require if late_for is some(visit) { @can_be_late_for(visit, now, fleet) }
   claim @fits(fleet, now)
   claim @agrees_with(fleet, @rows_read + 1)
 

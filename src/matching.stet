@@ -101,6 +101,7 @@ pub spec fn Candidate.passes_over_earlier(
   fillings: [Filling],
   max_lag: Duration,
 ) -> Bool {
+  opaque
   @delay < 0s and any earlier: Candidate {
     earlier.joins(excavator, @filling, buckets, fillings, max_lag)
       and earlier.rise == @rise
@@ -153,8 +154,26 @@ pub spec fn Candidate.joins(
     and buckets[@bucket].excavator == excavator
 }
 
-// No excavator in the log matches more of the filling's rises than this one does, whichever way
-// they're paired.
+// The better of the two pairings gives `best` matches.
+pub spec fn matches_at_best(
+  best: Int,
+  excavator: Str,
+  filling: Int,
+  buckets: [Bucket],
+  fillings: [Filling],
+  max_lag: Duration,
+) -> Bool {
+  opaque
+  any closest: Size {
+    any late: Size {
+      matches_alone(closest, false, excavator, filling, buckets, fillings, max_lag)
+        and matches_alone(late, true, excavator, filling, buckets, fillings, max_lag)
+        and best == max(closest, late)
+    }
+  }
+}
+
+// No excavator in the log matches more of the filling's rises than this one does.
 pub spec fn matches_most(
   excavator: Str,
   filling: Int,
@@ -164,16 +183,10 @@ pub spec fn matches_most(
 ) -> Bool {
   opaque
   any most: Size {
-    (any prefers_earlier: Bool {
-      matches_alone(most, prefers_earlier, excavator, filling, buckets, fillings, max_lag)
-    })
+    matches_at_best(most, excavator, filling, buckets, fillings, max_lag)
       and every rival in buckets {
-        every prefers_earlier: Bool {
-          any count in 0..=most {
-            matches_alone(
-              count, prefers_earlier, rival.excavator, filling, buckets, fillings, max_lag,
-            )
-          }
+        any count in 0..=most {
+          matches_at_best(count, rival.excavator, filling, buckets, fillings, max_lag)
         }
       }
   }
@@ -307,6 +320,14 @@ fn find_candidates(buckets: [Bucket], fillings: [Filling], max_lag: Duration) ->
           })
         }
       }
+
+      prove every index in by_place {
+        if could_cause(buckets[index], rise, filling, max_lag) {
+          any found in candidates {
+            found.bucket == index and found.filling == filling_index and found.rise == rise_index
+          }
+        }
+      }
     }
   }
 
@@ -350,19 +371,39 @@ fn choose_excavators(
   loaders
 }
 
-spec fn is_paired_off(pairs: [Candidate], candidates: [Candidate]) -> Bool {
+spec fn Candidate.is_put_off(self, candidates: [Candidate]) -> Bool {
+  opaque
+  @delay < 0s and any earlier in candidates {
+    earlier.filling == @filling and earlier.rise == @rise and earlier.delay >= 0s
+  }
+}
+
+spec fn is_paired_off(pairs: [Candidate], prefers_earlier: Bool, candidates: [Candidate]) -> Bool {
   is_one_to_one(pairs)
     and (every pair in pairs { candidates.has(pair) })
     and if is_closest_first(candidates) {
       every other in candidates {
-        any pair in pairs { pair.clashes_with(other) and pair.is_as_close_as(other) }
+        any pair in pairs {
+          pair.clashes_with(other)
+            and pair.goes_before(
+              other,
+              prefers_earlier and pair.is_put_off(candidates),
+              prefers_earlier and other.is_put_off(candidates),
+            )
+        }
       }
     }
 }
 
-spec fn pairs_off_to(count: Int, candidates: [Candidate]) -> Bool {
+spec fn pairs_off_to(best: Int, candidates: [Candidate]) -> Bool {
   opaque
-  any pairs: List<Candidate> { pairs.size == count and is_paired_off(pairs, candidates) }
+  any closest: List<Candidate> {
+    any late: List<Candidate> {
+      is_paired_off(closest, false, candidates)
+        and is_paired_off(late, true, candidates)
+        and best == max(closest.size, late.size)
+    }
+  }
 }
 
 spec fn dug_by(excavator: Str, candidates: [Candidate], buckets: [Bucket]) -> [Candidate] {
@@ -477,14 +518,47 @@ fn compete(
 fn best_pairing(candidates: [Candidate]) -> List<Candidate> {
   claim is_one_to_one(result) and every pair in result { candidates.has(pair) }
   claim every found in candidates { is_settled(found, result) }
+  claim pairs_off_to(result.size, candidates)
+
+  closest = pair_off(candidates)
+  late = pair_off(late_first(candidates))
+  prove is_paired_off(closest, false, candidates)
+  prove is_paired_off(late, true, candidates)
+  if (-late.size, spread(late)) < (-closest.size, spread(closest)) { late } else { closest }
+}
+
+// Moves to the end each bucket that comes after its rise, if that rise could have an earlier one.
+fn late_first(candidates: [Candidate]) -> List<Candidate> {
+  claim every found in result { candidates.has(found) }
+  claim every found in candidates { result.has(found) }
+  claim if is_closest_first(candidates) {
+    every later, found in result {
+      every earlier in 0..later {
+        result[earlier].goes_before(
+          found,
+          result[earlier].is_put_off(candidates),
+          found.is_put_off(candidates),
+        )
+      }
+    }
+  }
 
   could_be_late =
     Set.of(candidates.filter(found => found.delay >= 0s).map(found => found.rise_id()))
-  late_first =
-    candidates.sorted_by(found => found.delay < 0s and could_be_late.has(found.rise_id()))
-  closest = pair_off(candidates)
-  late = pair_off(late_first)
-  if (-late.size, spread(late)) < (-closest.size, spread(closest)) { late } else { closest }
+  prove every found in candidates {
+    found.delay < 0s or could_be_late.has((found.filling, found.rise))
+  }
+
+  prove every place in could_be_late {
+    any found in candidates { found.delay >= 0s and (found.filling, found.rise) == place }
+  }
+
+  prove every found in candidates {
+    found.is_put_off(candidates)
+      == (found.delay < 0s and could_be_late.has((found.filling, found.rise)))
+  }
+
+  candidates.sorted_by(found => found.delay < 0s and could_be_late.has(found.rise_id()))
 }
 
 // Returns the largest delay less the smallest.
@@ -495,7 +569,11 @@ fn spread(pairs: [Candidate]) -> Duration {
 
 // Accepts each candidate in turn, unless its bucket or its rise is already accounted for.
 fn pair_off(candidates: [Candidate]) -> List<Candidate> {
-  claim is_paired_off(result, candidates)
+  claim is_one_to_one(result) and every pair in result { candidates.has(pair) }
+  claim every at, other in candidates {
+    any pair in result { pair.clashes_with(other) and candidates[..=at].has(pair) }
+  }
+
   claim every found in candidates { is_settled(found, result) }
 
   var pairs = List<Candidate>(), used = Set<Size>(), explained = Set<(Size, Size)>()
@@ -509,10 +587,8 @@ fn pair_off(candidates: [Candidate]) -> List<Candidate> {
       any pair in pairs { (pair.filling, pair.rise) == place }
     }
 
-    invariant if is_closest_first(candidates) {
-      every other in candidates[..at] {
-        any pair in pairs { pair.clashes_with(other) and pair.is_as_close_as(other) }
-      }
+    invariant every seen, other in candidates[..at] {
+      any pair in pairs { pair.clashes_with(other) and candidates[..=seen].has(pair) }
     }
 
     invariant every pair in pairs {

@@ -15,7 +15,6 @@ spec fn Truck.fits_visits(self, fleet: Fleet, now: Moment) -> Bool {
     none => every visit in fleet.visits { visit.truck != @name }
     some(latest) => latest == fleet.visits.size - 1
       and fleet.visits[latest].truck == @name
-      and fleet.visits[latest].stay.start <= @free_since
       and fleet.visits[latest].stay.end <= now
       and (fleet.visits[latest].has_leave or fleet.visits[latest].stay.end == now)
   }
@@ -24,11 +23,13 @@ spec fn Truck.fits_visits(self, fleet: Fleet, now: Moment) -> Bool {
 spec fn Truck.fits_fillings(self, fleet: Fleet) -> Bool {
   (if @filling is some(open) {
     open == fleet.fillings.size - 1
-      and @visit == fleet.fillings[open].visit
+      and fleet.truck_of(fleet.fillings[open]) == @name
       and fleet.fillings[open].tip is none
   })
     and (every index, filling in fleet.fillings {
-      @visit != filling.visit or @filling == index or filling.present.end <= @free_since
+      fleet.truck_of(filling) != @name
+        or filling.present.end <= @free_since
+        or (@filling == index and filling.present.start <= @free_since)
     })
     and every at, index in @aboard {
       index == fleet.fillings.size - @aboard.size + at
@@ -56,6 +57,16 @@ spec fn Truck.fits_tips(self, fleet: Fleet) -> Bool {
             }
           }
         }
+    }
+}
+
+// The truck could still be filled in this visit, as it has done nothing since.
+spec fn Truck.can_be_late_for(self, visit: Size, now: Moment, fleet: Fleet) -> Bool {
+  visit < fleet.visits.size
+    and fleet.visits[visit].truck == @name
+    and @free_since < fleet.visits[visit].stay.end
+    and if @unfinished_tip is some(raised) and now - fleet.tips[raised].span.start <= 5m {
+      if fleet.tips[raised].visit is some(tipping) { not fleet.visits[tipping].has_leave }
     }
 }
 

@@ -53,9 +53,19 @@ proof fn most_among_all(
   claim matches_most(best, filling, buckets, fillings, max_lag)
 
   prove is_closest_first(own)
+  prove every found in own {
+    found.is_possible(buckets, fillings, max_lag) and found.filling == filling
+  }
+
+  prove every wanted: Candidate {
+    if wanted.is_possible(buckets, fillings, max_lag) and wanted.filling == filling {
+      own.has(wanted)
+    }
+  }
+
   prove every count: Size {
     if pairs_off_to(count, dug_by(best, own, buckets)) {
-      matches_alone(count, false, best, filling, buckets, fillings, max_lag)
+      matches_at_best(count, best, filling, buckets, fillings, max_lag)
     }
   } by {
     paired_alone(count, best, filling, own, buckets, fillings, max_lag)
@@ -64,7 +74,7 @@ proof fn most_among_all(
   prove every rival in buckets {
     every count: Size {
       if pairs_off_to(count, dug_by(rival.excavator, own, buckets)) {
-        matches_alone(count, false, rival.excavator, filling, buckets, fillings, max_lag)
+        matches_at_best(count, rival.excavator, filling, buckets, fillings, max_lag)
       }
     }
   } by {
@@ -73,8 +83,11 @@ proof fn most_among_all(
 
   prove every rival in buckets {
     if every found in own { buckets[found.bucket].excavator != rival.excavator } {
-      matches_alone(0, false, rival.excavator, filling, buckets, fillings, max_lag)
+      matches_at_best(0, rival.excavator, filling, buckets, fillings, max_lag)
     }
+  } by {
+    prove matches_alone(0, false, rival.excavator, filling, buckets, fillings, max_lag)
+    prove matches_alone(0, true, rival.excavator, filling, buckets, fillings, max_lag)
   }
 }
 
@@ -99,9 +112,65 @@ proof fn paired_alone(
   }
 
   require pairs_off_to(count, dug_by(excavator, own, buckets))
-  claim matches_alone(count, false, excavator, filling, buckets, fillings, max_lag)
+  claim matches_at_best(count, excavator, filling, buckets, fillings, max_lag)
 
   dug = dug_by(excavator, own, buckets)
   prove is_closest_first(dug)
   prove every found in dug { found.joins(excavator, filling, buckets, fillings, max_lag) }
+  prove every found: Candidate {
+    if found.joins(excavator, filling, buckets, fillings, max_lag) { dug.has(found) }
+  }
+
+  prove every pairs: List<Candidate> {
+    every prefers_earlier: Bool {
+      if is_paired_off(pairs, prefers_earlier, dug) {
+        matches_alone(pairs.size, prefers_earlier, excavator, filling, buckets, fillings, max_lag)
+      }
+    }
+  } by {
+    paired_one_way(pairs, prefers_earlier, dug, excavator, filling, buckets, fillings, max_lag)
+  }
+}
+
+proof fn paired_one_way(
+  pairs: List<Candidate>,
+  prefers_earlier: Bool,
+  dug: [Candidate],
+  excavator: Str,
+  filling: Size,
+  buckets: [Bucket],
+  fillings: [Filling],
+  max_lag: Duration,
+) {
+  require is_closest_first(dug) and is_paired_off(pairs, prefers_earlier, dug)
+  require every found in dug { found.joins(excavator, filling, buckets, fillings, max_lag) }
+  require every found: Candidate {
+    if found.joins(excavator, filling, buckets, fillings, max_lag) { dug.has(found) }
+  }
+
+  claim matches_alone(pairs.size, prefers_earlier, excavator, filling, buckets, fillings, max_lag)
+
+  prove every found in dug {
+    found.is_put_off(dug) == found.passes_over_earlier(excavator, buckets, fillings, max_lag)
+  }
+
+  prove every pair in pairs {
+    pair.is_put_off(dug) == pair.passes_over_earlier(excavator, buckets, fillings, max_lag)
+  }
+
+  prove every other: Candidate {
+    if other.joins(excavator, filling, buckets, fillings, max_lag) {
+      any pair in pairs {
+        pair.clashes_with(other)
+          and pair.goes_before(
+            other,
+            prefers_earlier and pair.passes_over_earlier(excavator, buckets, fillings, max_lag),
+            prefers_earlier and other.passes_over_earlier(excavator, buckets, fillings, max_lag),
+          )
+      }
+    }
+  } by {
+    prove dug.has(other)
+    prove other.is_put_off(dug) == other.passes_over_earlier(excavator, buckets, fillings, max_lag)
+  }
 }
