@@ -165,7 +165,6 @@ pub fn rebuild(buckets: [Bucket], fleet: Fleet, tolerances: Tolerances) -> List<
 
     prove timeline.starts_from(filling.present.start)
       and ends_before_next(timeline.end, index, followed, fleet)
-    prove keeps_waits_out(timeline, load, buckets, fleet)
     if load.fate is :tipped(tip)
         and fleet.tips[tip].visit is some(visit)
         and visit > filling.visit {
@@ -179,11 +178,9 @@ pub fn rebuild(buckets: [Bucket], fleet: Fleet, tolerances: Tolerances) -> List<
         timeline.mark_unclear([:tip])
       }
 
-      prove keeps_waits_out(timeline, load, buckets, fleet)
       prove ends_before_next(timeline.end, index, followed, fleet)
 
       add_return(edit timeline, fleet, filling.zone, tip, next_load, tolerances.off_shift)
-      prove ends_before_next(timeline.end, index, followed, fleet)
     }
 
     cycles.push(Cycle {

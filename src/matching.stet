@@ -494,6 +494,7 @@ fn compete(
       }
     }
 
+    // What's been won so far is sound, and nothing that's left clashes with it.
     invariant is_one_to_one(pairs) and every pair in pairs { (old candidates).has(pair) }
     invariant has_one_loader_each(pairs, loaders, buckets)
     invariant every found in candidates {
@@ -545,9 +546,6 @@ fn late_first(candidates: [Candidate]) -> List<Candidate> {
 
   could_be_late =
     Set.of(candidates.filter(found => found.delay >= 0s).map(found => found.rise_id()))
-  prove every found in candidates {
-    found.delay < 0s or could_be_late.has((found.filling, found.rise))
-  }
 
   prove every place in could_be_late {
     any found in candidates { found.delay >= 0s and (found.filling, found.rise) == place }

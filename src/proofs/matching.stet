@@ -115,11 +115,6 @@ proof fn paired_alone(
   claim matches_at_best(count, excavator, filling, buckets, fillings, max_lag)
 
   dug = dug_by(excavator, own, buckets)
-  prove is_closest_first(dug)
-  prove every found in dug { found.joins(excavator, filling, buckets, fillings, max_lag) }
-  prove every found: Candidate {
-    if found.joins(excavator, filling, buckets, fillings, max_lag) { dug.has(found) }
-  }
 
   prove every pairs: List<Candidate> {
     every prefers_earlier: Bool {
@@ -152,25 +147,5 @@ proof fn paired_one_way(
 
   prove every found in dug {
     found.is_put_off(dug) == found.passes_over_earlier(excavator, buckets, fillings, max_lag)
-  }
-
-  prove every pair in pairs {
-    pair.is_put_off(dug) == pair.passes_over_earlier(excavator, buckets, fillings, max_lag)
-  }
-
-  prove every other: Candidate {
-    if other.joins(excavator, filling, buckets, fillings, max_lag) {
-      any pair in pairs {
-        pair.clashes_with(other)
-          and pair.goes_before(
-            other,
-            prefers_earlier and pair.passes_over_earlier(excavator, buckets, fillings, max_lag),
-            prefers_earlier and other.passes_over_earlier(excavator, buckets, fillings, max_lag),
-          )
-      }
-    }
-  } by {
-    prove dug.has(other)
-    prove other.is_put_off(dug) == other.passes_over_earlier(excavator, buckets, fillings, max_lag)
   }
 }
