@@ -34,7 +34,7 @@ Reading
 
 Loads
 - The closest bucket and payload rise are paired first. A tie goes to a reading that follows its bucket, and then to the truck that has waited longer.
-- A rise prefers a bucket before it to a closer one after it if, over the whole log, that makes more pairs, or as many with delays that vary less. That's when the trucks compete. In ranking excavators, each decides it alone.
+- A rise prefers a bucket before it to a closer one after it if, over the whole log, that makes more pairs, or as many with delays that vary less. That's for the trucks' competition, since ranking a load's excavators decides it for each one alone.
 - Each load's excavators are ranked by itself, by README.md's rule, and then the trucks compete for buckets, in rounds. A truck tries one excavator in each round, even if that one's buckets are all taken. Each round decides from its own trucks whether rises prefer the buckets before them.
 - A late reading counts for the stay just left whether or not it's a rise, so it isn't a rise in the new zone. It doesn't count if the truck tipped after that bucket, even in the old stay, or while its body is raised there.
 - A load's tonnes are the truck's last reading before it tips or arrives somewhere else, or a late one that counts for that stay, less any stuck soil. Only tipped loads count in tonnes and routes.
