@@ -3,7 +3,7 @@
 import random
 import time
 import ./samples { at }
-import ./site { Plan, Site, Truth, rebuild, run_site }
+import ./site { Plan, Site, Truth, lunch_end, lunch_start, rebuild, run_site }
 import ./timeline { Phase }
 
 fn row(seconds: Int, truth: Truth, rest: Str) -> Text {
@@ -62,17 +62,23 @@ test "where a road crosses the zone that it leads to, no trip is timed short" (p
 
 test "a ramp that starts beside the excavator takes nothing off a load" (plan: Plan) {
   site = run_site(plan)
-  var rng = random.new(plan.seed), rows = copy site.truck_rows
+  var rng = random.new(plan.seed), rows = copy site.truck_rows, untimed = List<List<Phase>>()
   for truth in site.truths {
     // The last reading is up to 8 s late, and the truck is out of the cut a second after that.
-    loaded = truth.steps[2].end
-    rows.push(row(loaded + rng.between(0, 8), truth, "arrive,Ramp,"))
-    if plan.logs_leaving { rows.push(row(truth.steps[3].end, truth, "leave,Ramp,")) }
+    entered = truth.steps[2].end + rng.between(0, 8)
+    rows.push(row(entered, truth, "arrive,Ramp,"))
+    if plan.logs_leaving {
+      rows.push(row(truth.steps[3].end, truth, "leave,Ramp,"))
+
+      // The haul starts as the truck enters the ramp, so that can put it in a break.
+      untimed.push(if plan.has_lunch and lunch_start < entered < lunch_end { [:haul] } else { [] })
+    } else {
+      // Nothing shows how long the truck was on the ramp.
+      untimed.push([:haul, :other_stops])
+    }
   }
 
-  // With no `leave` row, nothing shows how long the truck was on the ramp.
-  untimed: List<Phase> = if plan.logs_leaving { [] } else { [:haul, :other_stops] }
-  expect_truth(site, rows, site.truths.map(_ => untimed))
+  expect_truth(site, rows, untimed)
 }
 
 test "an excavator at the tip never loads a truck with the soil that it's tipping" (drawn: Plan) {
@@ -91,8 +97,9 @@ test "an excavator at the tip never loads a truck with the soil that it's tippin
       spread.push("{time.format(at(now + rng.between(-10, 10)))},EX9,{truth.destination}")
     }
 
-    // The truck is empty before it leaves, which is at least 49 s after it tips.
-    rows.push(row(tipped + 40, truth, "payload,,0"))
+    // The truck is empty before it leaves, which is at least 49 s after it tips. A single zero
+    // could be a wild dip, if the scale then drifts up.
+    rows += [row(tipped + 40, truth, "payload,,0"), row(tipped + 41, truth, "payload,,0")]
     if plan.logs_leaving and rng.chance(0.5) {
       rows += [row(tipped + 45, truth, "tip_start,,"), row(tipped + 45, truth, "tip_end,,")]
     }
