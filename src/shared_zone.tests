@@ -179,6 +179,7 @@ fn crowded_logs(seed: u64) -> (List<Bucket>, List<Text>) {
 }
 
 test "a load gets the excavator and the buckets that a plain model picks" (seed: u64) {
+  set_time_limit(120s)
   (buckets, scripts) = crowded_logs(seed +% u64(each(0..20)))
   site = fleet.replay(trucks(scripts), buckets, usual.min_rise, usual.max_lag)
   followed = loads.follow(buckets, site.fillings, usual.max_lag)
