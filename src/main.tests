@@ -820,6 +820,34 @@ test "nor is it if the truck is loaded again in that stay" with scenarios {
   })
 }
 
+test "the first of a tip's rows to name a zone says where the load went" with scenarios {
+  with_tool(() => {
+    write_logs(dig("EX1", "Cut", [30, 60, 90, 1230, 1260, 1290]), [
+      "{reached_fill}; 330 tip_start Fill; 370 tip_end Spoil; 420 leave Fill; 600 arrive Cut",
+      """
+        1200 arrive Cut; 1232 payload 10; 1262 payload 20; 1292 payload 30; 1300 leave Cut
+        1500 arrive Fill; 1530 tip_start Spoil; 1570 tip_end Fill; 1620 leave Fill; 1800 arrive Cut
+        """,
+    ])
+    expect printed("b t --loads")[1..] == [
+      "2027-01-04 07:00:00,T1,EX1,Cut,Fill,tipped,3,30,0,30,60,200,30,40,180,60",
+      "2027-01-04 07:20:00,T2,EX1,Cut,Spoil,tipped,3,30,0,30,60,,,,,",
+    ]
+  })
+}
+
+const parked_report: Str = embed "golden/parked_before_a_hole.txt"
+
+test "a truck that's parked until a hole in the excavator's log isn't queuing" with scenarios {
+  with_tool(() => {
+    write_logs(dig("EX1", "Cut", [30, 60, 90, 3600, 7200, 7800, 7830]), [
+      "{reached_fill}; 330 tip_start; 370 tip_end; 420 leave Fill; 600 arrive Cut",
+      "120 arrive Cut; 7502 payload 15; 7532 payload 30; 7540 leave Cut",
+    ])
+    expect run_command("b t") == CommandResult { stdout: parked_report }
+  })
+}
+
 const mixed_buckets: Str = embed "golden/mixed_fleet/buckets.csv"
 const mixed_trucks: Str = embed "golden/mixed_fleet/trucks.csv"
 const mixed_breaks: Str = embed "golden/mixed_fleet/breaks.csv"

@@ -143,6 +143,13 @@ test "a truck that stands for longer than a shift's gap is parked, and not queui
   expect found.sum(period => period.with_queue.seconds()) == queuing.seconds()
 }
 
+test "a truck that's filled in a hole in the excavator's log was queuing, unless it was parked" {
+  (stood, queuing) = each((7200, 7100), (7201, 0))
+  script = "100 arrive Cut; {100 + stood} payload 15; {130 + stood} payload 30"
+  found = periods([50, 4000, 7200, 7800], [script])
+  expect found.sum(period => period.with_queue.seconds()) == queuing
+}
+
 test "hours are joined until the verdict changes or the shift ends" {
   found = periods([600, 4000, 7200, 9000, 50_000, 50_100], ["7200 arrive Cut; 9000 leave Cut"])
   expect found.map(period => (period.span, period.scarce())) == [
