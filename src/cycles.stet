@@ -169,17 +169,9 @@ pub fn rebuild(buckets: [Bucket], fleet: Fleet, tolerances: Tolerances) -> List<
         and fleet.tips[tip].visit is some(visit)
         and visit > filling.visit {
       next_load = followed.get(index + 1).map(next => fleet.fillings[next.filling].visit)
-      is_reloaded = (next_load is some(next) and next <= visit)
-        or shows_refilling(load, fleet.tips[tip].span.start, visit, fleet)
-      add_delivery(edit timeline, fleet, filling, tip, is_reloaded, tolerances)
-
-      // Such a tip can't run until the truck left, and its time isn't in a return either.
-      if fleet.tips[tip].has_one_time() and (is_reloaded or left_late.has(visit)) {
-        timeline.mark_unclear([:tip])
-      }
-
+      tip_end = end_of_tip(load, tip, next_load, left_late, fleet)
+      add_delivery(edit timeline, fleet, filling, tip, tip_end, tolerances)
       prove ends_before_next(timeline.end, index, followed, fleet)
-
       add_return(edit timeline, fleet, filling.zone, tip, next_load, tolerances.off_shift)
     }
 
@@ -334,6 +326,42 @@ fn has_time_near(sorted_times: [Moment], span: Span, max_lag: Duration) -> Bool 
   next < sorted_times.size and sorted_times[next] <= span.end + max_lag
 }
 
+// When a load's tip phase ends. If that's unknown, the phase isn't timed.
+type TipEnd = as_logged | on_leaving | unknown
+
+// `next_load` is the visit in which the next load was filled.
+fn end_of_tip(
+  load: Load,
+  tip_index: Size,
+  next_load: Size?,
+  left_late: Set<Size>,
+  fleet: Fleet,
+) -> TipEnd {
+  // Only a tip with one time runs on. It does so if its stay has a `leave` row, unless the truck is
+  // loaded again there.
+  claim fleet.tips.get(tip_index) is some(tip) and tip.visit is some(visit) and {
+    (result is :on_leaving)
+      == (tip.has_one_time()
+        and fleet.visits[visit].has_leave
+        and not (next_load is some(next) and next <= visit)
+        and not shows_refilling(load, tip.span.start, visit, fleet))
+  }
+
+  tip = fleet.tips[tip_index]
+  visit = tip.visit else panic("only a tip in a known visit is timed")
+  if not tip.has_start or not tip.has_end { return :unknown }
+  if not tip.has_one_time() { return :as_logged }
+
+  // Running on would take in the next load's queue and loading.
+  is_reloaded = (next_load is some(next) and next <= visit)
+    or shows_refilling(load, tip.span.start, visit, fleet)
+  if is_reloaded { return :unknown }
+  if fleet.visits[visit].has_leave { return :on_leaving }
+
+  // With no `leave` row, the tip's time is in the return. With one that came too late, it's not.
+  if left_late.has(visit) { :unknown } else { :as_logged }
+}
+
 // Returns true if the truck's scale shows it filled again in the visit where it tipped, with or
 // without buckets. One rise may be only the first reading of soil that hasn't come out yet.
 fn shows_refilling(load: Load, tipped: Moment, tip_visit: Size, fleet: Fleet) -> Bool {
@@ -372,13 +400,17 @@ fn add_delivery(
   fleet: Fleet,
   filling: Filling,
   tip_index: Size,
-  is_reloaded: Bool,  // before it leaves the tip's zone
+  tip_end: TipEnd,
   tolerances: Tolerances,
 ) {
   proved require fleet.is_orderly()
     and fleet.is_next_tip(tip_index, filling)
     and filling.visit < fleet.visits.size
   proved require fleet.visits[filling.visit].stay.start <= timeline.end
+  proved require if tip_end is :on_leaving and fleet.tips[tip_index].visit is some(index) {
+    fleet.tips[tip_index].has_one_time() and fleet.visits[index].has_leave
+  }
+
   claim every stretch in timeline.stretches[(old timeline).stretches.size..] {
     match stretch.phase {
       :haul => is_on_the_road(stretch.span, fleet.tips[tip_index].truck, fleet)
@@ -389,9 +421,7 @@ fn add_delivery(
 
   claim timeline.continues(old timeline)
   claim fleet.tips.get(tip_index) is some(tip) and tip.visit is some(index) and {
-    visit = fleet.visits[index]
-    runs_on = tip.has_one_time() and visit.has_leave and not is_reloaded
-    timeline.end == if runs_on { visit.stay.end } else { tip.span.end }
+    timeline.end == if tip_end is :on_leaving { fleet.visits[index].stay.end } else { tip.span.end }
   }
 
   loaded_by = timeline.end + tolerances.max_lag
@@ -405,22 +435,18 @@ fn add_delivery(
 
   // If the truck came back to its loading zone, or its payload changed on the road, it may have
   // tipped meanwhile with those rows lost.
-  if first_visit_to(filling.zone, route) is not none
-      or route[arrival].steady_since > loaded_by + scale_settling {
+  may_have_tipped = first_visit_to(filling.zone, route) is not none
+    or route[arrival].steady_since > loaded_by + scale_settling
+  if may_have_tipped or second_arrival(route[arrival..], tolerances.off_shift) is not none {
     timeline.mark_unclear([:haul, :tip_queue, :other_stops])
   }
 
-  if second_arrival(route[arrival..], tolerances.off_shift) is not none {
-    timeline.mark_unclear([:haul, :tip_queue, :other_stops])
-  }
-
-  // A tip with one time runs until the truck leaves, unless it stays to queue for another load.
-  at_tip = fleet.visits[tip_visit]
-  runs_on = tip.has_one_time() and at_tip.has_leave and not is_reloaded
   timeline.add(:tip_queue, tip.span.start)
-  timeline.add(:tip, if runs_on { at_tip.stay.end } else { tip.span.end })
   if not tip.has_start or not route[arrival].has_arrival { timeline.mark_unclear([:tip_queue]) }
-  if not tip.has_start or not tip.has_end { timeline.mark_unclear([:tip]) }
+
+  left = fleet.visits[tip_visit].stay.end
+  timeline.add(:tip, if tip_end is :on_leaving { left } else { tip.span.end })
+  if tip_end is :unknown { timeline.mark_unclear([:tip]) }
 }
 
 // A trip belongs to this route only if it goes back to `origin`, with no other work on the way.
