@@ -149,20 +149,7 @@ pub fn rebuild(buckets: [Bucket], fleet: Fleet, tolerances: Tolerances) -> List<
     }
 
     filling = fleet.fillings[load.filling]
-    var timeline = time_loading(load, filling, buckets, tolerances)
-
-    // What looks like spotting may be a wait while an unlogged bucket went into the truck ahead.
-    spot = timeline.stretches[1].span
-    if has_time_near(unlogged.get(filling.zone) else [], spot, tolerances.max_lag) {
-      timeline.mark_unclear([:load_queue, :spot])
-    }
-
-    // If a truck is filled twice in one stay, nothing shows when it joined the queue. It may have
-    // been on its way back, so this counts against a verdict on scarcity, as unclear loading.
-    if fleet.fillings.get(load.filling - 1)?.visit == filling.visit {
-      timeline.mark_unclear([:load_queue, :spot, :load])
-    }
-
+    var timeline = time_loading(load, fleet.fillings, buckets, unlogged, tolerances)
     prove timeline.starts_from(filling.present.start)
       and ends_before_next(timeline.end, index, followed, fleet)
     if load.fate is :tipped(tip)
@@ -204,8 +191,9 @@ spec fn ends_before_next(end: Moment, index: Int, followed: [Load], fleet: Fleet
 
 fn time_loading(
   load: Load,
-  filling: Filling,
+  fillings: [Filling],
   buckets: [Bucket],
+  unlogged: TimesByZone,
   tolerances: Tolerances,
 ) -> Timeline {
   proved require logs.is_by_excavator_and_time(buckets) and load.buckets.size > 0
@@ -225,11 +213,12 @@ fn time_loading(
     }
   }
 
-  claim result.starts_from(filling.present.start)
+  claim load.filling < fillings.size and result.starts_from(fillings[load.filling].present.start)
   claim any bucket in load.buckets { bucket < buckets.size and result.end == buckets[bucket].time }
 
   proof has_no_gaps(load.buckets)
 
+  filling = fillings[load.filling]
   first_index = load.buckets[0]
   first = buckets[first_index]
   busy_until = match buckets.get(first_index - 1) {
@@ -237,13 +226,24 @@ fn time_loading(
     else => none
   }
 
-  var timeline = Timeline(filling.present.start)
-  timeline.add(:load_queue, queue_end(timeline.end, busy_until, first.time, tolerances.max_pause))
-  timeline.add(:spot, first.time)
-  timeline.add(:load, buckets[load.buckets[load.buckets.size - 1]].time)
+  ready = queue_end(filling.present.start, busy_until, first.time, tolerances.max_pause)
+  spot = Span { start: ready, end: first.time }
 
-  if timeline.stretches[1].span.length() == 0s { timeline.mark_unclear([:spot]) }
-  if not is_steady(load, filling, buckets, tolerances) {
+  var timeline = Timeline(filling.present.start)
+  timeline.add(:load_queue, spot.start)
+  timeline.add(:spot, spot.end)
+  timeline.add(:load, buckets[load.buckets[load.buckets.size - 1]].time)
+  if spot.length() == 0s { timeline.mark_unclear([:spot]) }
+
+  // What looks like spotting may be a wait while an unlogged bucket went into the truck ahead.
+  if has_time_near(unlogged.get(filling.zone) else [], spot, tolerances.max_lag) {
+    timeline.mark_unclear([:load_queue, :spot])
+  }
+
+  // If a truck is filled twice in one stay, nothing shows when it joined the queue. It may have
+  // been on its way back, so this counts against a verdict on scarcity, as unclear loading.
+  is_filled_twice = fillings.get(load.filling - 1)?.visit == filling.visit
+  if is_filled_twice or not is_steady(load, filling, buckets, tolerances) {
     timeline.mark_unclear([:load_queue, :spot, :load])
   }
 
@@ -292,15 +292,18 @@ fn may_lack_a_bucket(load: Load, filling: Filling, buckets: [Bucket], max_lag: D
   })
 }
 
-// Returns, for each zone and in order, when a payload rose with no bucket to explain it.
+// Each zone's times are in order.
+type TimesByZone = Map<Text, List<Moment>>
+
+// Returns when a payload rose with no bucket to explain it.
 fn unlogged_buckets(
   followed: [Load],
   fillings: [Filling],
   buckets: [Bucket],
   max_lag: Duration,
-) -> Map<Text, List<Moment>> {
+) -> TimesByZone {
   taken = Map.of(followed, load => (load.filling, load.buckets))
-  var by_zone = Map<Text, List<Moment>>()
+  var by_zone: TimesByZone = Map()
   for index, filling in fillings {
     rises = unexplained_rises(filling, taken.get(index) else [], buckets, max_lag)
     by_zone.get_or_insert(filling.zone, []).append(rises)
