@@ -1,11 +1,10 @@
-import ./breaks { Breaks }
-import ./samples { cycles_of, dig, usual }
+import ./samples { cycles_of, dig, no_breaks }
 
 // Returns the seconds in each phase of each cycle, in the order of Phase, with - for an untimed
 // one.
 fn phases(bucket_times: [Int], scripts: [Str]) -> List<Text> {
   cycles_of(dig("EX1", "Cut", bucket_times), scripts).map(cycle => {
-    times = Phase.all.map(phase => cycle.timeline.time_in(phase, Breaks([]), usual.off_shift))
+    times = Phase.all.map(phase => cycle.timeline.time_in(phase, no_breaks))
     times.map(time => if time is some(known) { "{known.seconds()}" } else { "-" }).join(" ")
   })
 }
@@ -183,8 +182,8 @@ test "a tip with one time isn't timed through the next load, in the same stay" {
   buckets = dig("EX1", "Cut", [30, 60, 90]) + dig("EX2", "Fill", [500, 530, 560])
   found = cycles_of(buckets, ["{loaded}; {raised}; 532 payload 15; 562 payload 30; 570 leave Fill"])
   expect found.size == 2
-  expect found[0].timeline.time_in(:tip, Breaks([]), 2h) is none
-  expect found[1].timeline.time_in(:load_queue, Breaks([]), 2h) == 80s
+  expect found[0].timeline.time_in(:tip, no_breaks) is none
+  expect found[1].timeline.time_in(:load_queue, no_breaks) == 80s
 }
 
 test "nor through a filling whose buckets weren't logged" {
@@ -243,7 +242,7 @@ test "whatever follows a tip with one time, it's 0:00 only if nothing shows that
     }
   }
 
-  expect cycles_of(buckets, [script])[0].timeline.time_in(:tip, Breaks([]), 2h) == expected
+  expect cycles_of(buckets, [script])[0].timeline.time_in(:tip, no_breaks) == expected
 }
 
 test "a slow scale, or soil that's slow to come out, isn't another filling" {

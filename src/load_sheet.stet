@@ -1,22 +1,16 @@
 // Lists every load as CSV, so that the report's figures can be checked in a spreadsheet.
 import csv
 import printf
-import ./breaks { Breaks }
 import ./cycles { Cycle }
 import ./loads { Fate }
 import ./logs { TruckTypes }
 import ./site_clock { SiteClock }
+import ./time_off { TimeOff }
 import ./timeline { Phase }
 
 // A phase has a blank cell if it was unclear, ran into a break or spanned shifts. There's a
 // column for the type only if types were given.
-pub fn write(
-  cycles: [Cycle],
-  types: TruckTypes?,
-  breaks: Breaks,
-  off_shift: Duration,
-  clock: SiteClock,
-) -> Text {
+pub fn write(cycles: [Cycle], types: TruckTypes?, time_off: TimeOff, clock: SiteClock) -> Text {
   var sheet = csv.Writer.for_people(',', line_ending: :lf)
   var titles: List<Text> = [
     "arrived", "truck", "excavator", "from", "to", "fate", "buckets", "tonnes",
@@ -36,7 +30,7 @@ pub fn write(
       "{cycle.bucket_count}",
       "{logs.tonnes(cycle.payload)}",
     ]
-    times = Phase.all.map(phase => cycle.timeline.time_in(phase, breaks, off_shift))
+    times = Phase.all.map(phase => cycle.timeline.time_in(phase, time_off))
     cells += times.map(time => time.map(known => "{known.float_seconds()}") else "")
     if types is some(listed) {
       cells.push(printf.replace_control_chars(listed.get(cycle.truck) else ""))

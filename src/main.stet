@@ -13,6 +13,7 @@ import ./plan_sheet
 import ./pricing { Percent }
 import ./report
 import ./site_clock { SiteClock }
+import ./time_off { TimeOff }
 import ./wild_readings
 
 type Positive = Duration where it > 0s, "must be more than zero"
@@ -67,7 +68,7 @@ fn run(options: Options) {
   var clock = SiteClock()
   buckets = read_log(options.buckets, text => logs.read_buckets(text, edit clock))
   var log = read_log(options.trucks, text => logs.read_trucks(text, edit clock))
-  schedule = Breaks(match options.breaks {
+  breaks = Breaks(match options.breaks {
     some(file) => read_log(file, text => logs.read_breaks(text, edit clock))
     none => []
   })
@@ -82,16 +83,16 @@ fn run(options: Options) {
   trucks = fleet.replay(log.rows, buckets, tolerances.min_rise, tolerances.max_lag)
   rebuilt = cycles.rebuild(buckets, trucks, tolerances)
 
+  time_off = TimeOff { breaks, off_shift: tolerances.off_shift }
   output = if options.loads {
-    load_sheet.write(rebuilt, types, schedule, tolerances.off_shift, clock)
+    load_sheet.write(rebuilt, types, time_off, clock)
   } else if plan is some(jobs) {
     plan_sheet.write(
       jobs,
       rebuilt,
       types else Map(),
       distances else Map(),
-      schedule,
-      tolerances.off_shift,
+      time_off,
       options.efficiency,
     )
   } else {
@@ -102,8 +103,7 @@ fn run(options: Options) {
       ignored,
       types else Map(),
       distances else Map(),
-      schedule,
-      tolerances.off_shift,
+      time_off,
       clock,
     )
   }

@@ -2,19 +2,19 @@
 // for any logs at all.
 import random
 import time
-import ./breaks { Breaks }
 import ./cycles { Cycle }
 import ./fleet { Filling, Fleet, Visit }
 import ./load_sheet
 import ./logs { Bucket, Distances, Job }
 import ./plan_sheet
 import ./report
-import ./samples { at, between, usual }
+import ./samples { at, between, usual, with_breaks }
 import ./scarcity
 import ./site_clock { SiteClock }
 import ./span { Span }
+import ./time_off { TimeOff }
 
-data Rebuilt { buckets: List<Bucket>, fleet: Fleet, cycles: List<Cycle>, breaks: Breaks }
+data Rebuilt { buckets: List<Bucket>, fleet: Fleet, cycles: List<Cycle>, time_off: TimeOff }
 
 fn pick(edit rng: random.Rng, choices: [Str]) -> Text {
   rng.choice(choices) else panic("there's a choice")
@@ -53,12 +53,12 @@ fn rebuild(seed: u64, step: Int) -> Rebuilt {
     buckets,
     fleet: trucks,
     cycles: cycles.rebuild(buckets, trucks, usual),
-    breaks: Breaks(pauses),
+    time_off: with_breaks(pauses),
   }
 }
 
 test "nothing is counted twice, and everything can be printed" (seed: u64) {
-  Rebuilt { buckets, fleet, cycles, breaks } = rebuild(seed, each(1, 10, 100))
+  Rebuilt { buckets, fleet, cycles, time_off } = rebuild(seed, each(1, 10, 100))
   expect cycles.sum(cycle => cycle.bucket_count) <= buckets.size
   expect cycles.count(cycle => cycle.fate is :tipped(_)) <= fleet.tips.size
 
@@ -69,13 +69,13 @@ test "nothing is counted twice, and everything can be printed" (seed: u64) {
     }
   }
 
-  text = report.write(buckets, fleet, cycles, 0, Map(), Map(), breaks, 2h, SiteClock())
+  text = report.write(buckets, fleet, cycles, 0, Map(), Map(), time_off, SiteClock())
   expect not text.contains("NaN") and not text.contains("inf")
-  expect load_sheet.write(cycles, none, breaks, 2h, SiteClock()).lines().size == cycles.size + 1
+  expect load_sheet.write(cycles, none, time_off, SiteClock()).lines().size == cycles.size + 1
 }
 
 test "every route can be given a distance, and a job" (seed: u64) {
-  Rebuilt { buckets, fleet, cycles, breaks } = rebuild(seed, each(1, 10, 100))
+  Rebuilt { buckets, fleet, cycles, time_off } = rebuild(seed, each(1, 10, 100))
   var distances: Distances = Map(), jobs = List<Job>()
   for cycle in cycles {
     destination = cycle.destination else continue
@@ -93,10 +93,10 @@ test "every route can be given a distance, and a job" (seed: u64) {
     })
   }
 
-  text = report.write(buckets, fleet, cycles, 0, Map(), distances, breaks, 2h, SiteClock())
+  text = report.write(buckets, fleet, cycles, 0, Map(), distances, time_off, SiteClock())
   expect text.count("Haul speed") == text.count("ROUTE") - text.count("unknown place")
 
-  rows = plan_sheet.write(jobs, cycles, Map(), distances, breaks, 2h, 100).lines()
+  rows = plan_sheet.write(jobs, cycles, Map(), distances, time_off, 100).lines()
   expect rows.size == jobs.size + 1
   expect rows[1..].all(row => row.ends_with(",not timed") or row.contains(",excavator,"))
 }
@@ -104,7 +104,7 @@ test "every route can be given a distance, and a job" (seed: u64) {
 fn covers(span: Span, moment: Moment) -> Bool { span.start <= moment < span.end }
 
 test "scarcity agrees with looking at the site every 100 seconds" (seed: u64) {
-  Rebuilt { buckets, fleet, cycles, breaks } = rebuild(seed, 100)
+  Rebuilt { buckets, fleet, cycles, time_off } = rebuild(seed, 100)
   payloads = cycles.map(cycle => fleet.fillings[cycle.filling].payload).sorted()
   var loaded = List<Filling>(), unmatched = List<Filling>()
   for index, filling in fleet.fillings {
@@ -115,7 +115,7 @@ test "scarcity agrees with looking at the site every 100 seconds" (seed: u64) {
     }
   }
 
-  for face in scarcity.survey(buckets, fleet, cycles, breaks, 2h, SiteClock()) {
+  for face in scarcity.survey(buckets, fleet, cycles, time_off, SiteClock()) {
     own = buckets.filter(bucket => bucket.excavator == face.excavator)
     stretches = cycles
       .filter(cycle => cycle.excavator == face.excavator and cycle.origin == face.zone)
@@ -139,7 +139,7 @@ test "scarcity agrees with looking at the site every 100 seconds" (seed: u64) {
       before = own.last_where(bucket => bucket.time <= now) else continue
       after = own.first_where(bucket => bucket.time > now) else continue
       if before.zone != face.zone or after.zone != face.zone { continue }
-      if breaks.spans.any(pause => covers(pause, now)) { continue }
+      if time_off.breaks.spans.any(pause => covers(pause, now)) { continue }
       if unlogged.any(filling => before.time < filling.rises[0] < after.time) { continue }
 
       var never_filled = List<Visit>()

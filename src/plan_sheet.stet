@@ -1,11 +1,11 @@
 // Lists the price of each job in a plan as CSV.
 import csv
 import printf
-import ./breaks { Breaks }
 import ./cycles { Cycle }
 import ./logs { Distances, Job, TruckTypes }
 import ./pricing { Percent, Price, Refusal }
 import ./routes { RouteKey }
+import ./time_off { TimeOff }
 
 const figure_titles: List<Text> = [
   "trucks", "loads", "cycle_s", "t_per_h", "m3_per_h", "hours", "scarce", "loads_timed",
@@ -16,8 +16,7 @@ pub fn write(
   cycles: [Cycle],
   types: TruckTypes,
   distances: Distances,
-  breaks: Breaks,
-  off_shift: Duration,
+  time_off: TimeOff,
   efficiency: Percent,
 ) -> Text {
   // A job is priced only from the route that it names, whose figures come from its own tipped
@@ -25,10 +24,10 @@ pub fn write(
   claim before pricing.price(job, route, logged_km, _) {
     route.key() == (job.origin, some(job.destination), job.excavator, job.truck_type)
       and logged_km == distances.get((job.origin, job.destination))
-      and route.sums_up(cycles.filter(cycle => route.has_load(cycle, types)), breaks, off_shift)
+      and route.sums_up(cycles.filter(cycle => route.has_load(cycle, types)), time_off)
   }
 
-  logged = routes.summarize(cycles, types, breaks, off_shift)
+  logged = routes.summarize(cycles, types, time_off)
   by_key = Map.of(logged, route => (route.key(), route))
 
   var sheet = csv.Writer.for_people(',', line_ending: :lf)

@@ -1,9 +1,8 @@
 // Checks the loads when the payload readings come well before or after their buckets.
-import ./breaks { Breaks }
 import ./cycles { Tolerances }
 import ./fleet
 import ./loads
-import ./samples { at, cycles_of, dig, trucks, usual }
+import ./samples { at, cycles_of, dig, no_breaks, trucks, usual }
 import ./site { Plan, analyze, run_site }
 
 // The site's own readings are up to 8 s late, and its swings take at least 22 s.
@@ -15,8 +14,8 @@ test "readings that are late by less than a swing change no load" (drawn: Plan, 
   site = run_site(plan)
   late = run_site(plan, extra_delay: extra)
   tolerances = Tolerances { ..usual, max_lag: usual.max_lag + extra * 1s }
-  (_, report) = analyze(late.bucket_rows, late.truck_rows, plan.breaks(), tolerances)
-  (_, expected) = analyze(site.bucket_rows, site.truck_rows, plan.breaks())
+  (_, report) = analyze(late.bucket_rows, late.truck_rows, plan.time_off(), tolerances)
+  (_, expected) = analyze(site.bucket_rows, site.truck_rows, plan.time_off())
   expect report == expected
 }
 
@@ -41,8 +40,8 @@ test "whatever the delay, a load that's timed is timed rightly" (
   if 0 <= delay < swing { expect not cycle.is_loading_unclear() }
   if not cycle.is_loading_unclear() {
     expect cycle.bucket_count == 5
-    expect cycle.timeline.time_in(:spot, Breaks([]), 2h) == 60s
-    expect cycle.timeline.time_in(:load, Breaks([]), 2h) == swing * 4s
+    expect cycle.timeline.time_in(:spot, no_breaks) == 60s
+    expect cycle.timeline.time_in(:load, no_breaks) == swing * 4s
   }
 }
 

@@ -3,13 +3,13 @@ part proofs/report
 
 import printf
 import unicode
-import ./breaks { Breaks }
 import ./cycles { Cycle, have_own_tips }
 import ./fleet { Fleet }
 import ./logs { Bucket, Distances, TruckTypes }
 import ./routes { Route }
 import ./scarcity { Face, Period }
 import ./site_clock { SiteClock }
+import ./time_off { TimeOff }
 import ./timeline { Phase }
 
 pub fn write(
@@ -19,23 +19,24 @@ pub fn write(
   wild_readings: Size,
   types: TruckTypes,
   distances: Distances,
-  breaks: Breaks,
-  off_shift: Duration,
+  time_off: TimeOff,
   clock: SiteClock,
 ) -> Text {
   proved require have_own_tips(cycles, fleet.tips.size)
 
   // Each route that's written sums up its own tipped loads, with these breaks left out.
   claim before route_section(route, _) {
-    route.sums_up(cycles.filter(cycle => route.has_load(cycle, types)), breaks, off_shift)
+    route.sums_up(cycles.filter(cycle => route.has_load(cycle, types)), time_off)
   }
 
-  var sections: List<Text> = [totals(buckets.size, fleet.tips.size, cycles, wild_readings, breaks)]
-  for route in routes.summarize(cycles, types, breaks, off_shift) {
+  var sections: List<Text> = [
+    totals(buckets.size, fleet.tips.size, cycles, wild_readings, time_off.breaks.spans.size),
+  ]
+  for route in routes.summarize(cycles, types, time_off) {
     sections.push(route_section(route, distances))
   }
 
-  for face in scarcity.survey(buckets, fleet, cycles, breaks, off_shift, clock) {
+  for face in scarcity.survey(buckets, fleet, cycles, time_off, clock) {
     sections.push(face_section(face, clock))
   }
 
@@ -52,7 +53,7 @@ fn totals(
   tip_count: Size,
   cycles: [Cycle],
   wild_readings: Size,
-  breaks: Breaks,
+  break_count: Size,
 ) -> Text {
   proved require have_own_tips(cycles, tip_count)
 
@@ -73,7 +74,7 @@ fn totals(
     ("Part loads, topped up later", cycles.count(cycle => cycle.fate is :topped_up)),
     ("Tips with no load (not hauling)", tip_count - tipped.size),
     ("Loads whose loading was unclear", cycles.count(cycle => cycle.is_loading_unclear())),
-    ("Scheduled breaks given", breaks.spans.size),
+    ("Scheduled breaks given", break_count),
   ]
 
   var figures = counts.map(((title, count)) => (title, some(count.with_commas())))

@@ -2,10 +2,10 @@
 part proofs/routes
 
 import sorted
-import ./breaks { Breaks }
 import ./cycles { Cycle }
 import ./fraction { Fraction }
 import ./logs { Distances, Thousandths, TruckTypes }
+import ./time_off { TimeOff }
 import ./timeline { Phase }
 
 const reusable_phases: List<Phase> = Phase.all.filter(phase => phase.is_reusable)
@@ -44,13 +44,11 @@ pub spec fn Route.has_load(self, cycle: Cycle, types: TruckTypes) -> Bool {
 }
 
 // Each figure comes from these loads alone.
-pub spec fn Route.sums_up(self, loads: [Cycle], breaks: Breaks, off_shift: Duration) -> Bool {
+pub spec fn Route.sums_up(self, loads: [Cycle], time_off: TimeOff) -> Bool {
   opaque
   @kilograms == loads.sum(load => load.payload)
     and @payload.describes(loads.map(load => logs.tonnes(load.payload)))
-    and every phase: Phase {
-      is_typical_of(phase, @seconds.get(phase), loads, breaks, off_shift)
-    }
+    and every phase: Phase { is_typical_of(phase, @seconds.get(phase), loads, time_off) }
 }
 
 // A phase's figures come from just the loads in which it was timed.
@@ -58,11 +56,10 @@ pub spec fn is_typical_of(
   phase: Phase,
   seconds: Typical?,
   loads: [Cycle],
-  breaks: Breaks,
-  off_shift: Duration,
+  time_off: TimeOff,
 ) -> Bool {
   opaque
-  times = loads.filter_map(load => load.timeline.time_in(phase, breaks, off_shift))
+  times = loads.filter_map(load => load.timeline.time_in(phase, time_off))
   match seconds {
     some(known) => known.describes(times.map(time => time.float_seconds()))
     none => times.is_empty()
@@ -75,14 +72,9 @@ pub spec fn Typical.describes(self, values: [F64]) -> Bool {
     and identical(found, [@low, @median, @high])
 }
 
-pub fn summarize(
-  cycles: [Cycle],
-  types: TruckTypes,
-  breaks: Breaks,
-  off_shift: Duration,
-) -> List<Route> {
+pub fn summarize(cycles: [Cycle], types: TruckTypes, time_off: TimeOff) -> List<Route> {
   claim every route in result {
-    route.sums_up(cycles.filter(cycle => route.has_load(cycle, types)), breaks, off_shift)
+    route.sums_up(cycles.filter(cycle => route.has_load(cycle, types)), time_off)
   }
 
   // Each tipped load is on just one route, so the routes' tonnes add up to what was delivered.
@@ -102,13 +94,13 @@ pub fn summarize(
 
   delivered = cycles.filter(cycle => cycle.fate is :tipped(_))
   groups = delivered.group_by(cycle => key_of(cycle, types))
-  routes = groups.map((_, group) => summarize_route(group, types, breaks, off_shift))
+  routes = groups.map((_, group) => summarize_route(group, types, time_off))
 
   spec entries = groups.entry_list()
   prove every i, route in routes { route.key() == entries[i].key }
 
   prove every i, route in routes {
-    route.sums_up(cycles.filter(cycle => route.has_load(cycle, types)), breaks, off_shift)
+    route.sums_up(cycles.filter(cycle => route.has_load(cycle, types)), time_off)
   } by {
     loads_are_group(route, cycles, types)
     prove identical(cycles.filter(cycle => route.has_load(cycle, types)), entries[i].value)
@@ -130,13 +122,8 @@ pub fn summarize(
   )
 }
 
-fn summarize_route(
-  cycles: [Cycle],
-  types: TruckTypes,
-  breaks: Breaks,
-  off_shift: Duration,
-) -> Route {
-  claim result.sums_up(cycles, breaks, off_shift)
+fn summarize_route(cycles: [Cycle], types: TruckTypes, time_off: TimeOff) -> Route {
+  claim result.sums_up(cycles, time_off)
   claim result.kilograms == cycles.sum(cycle => cycle.payload)
   claim cycles.size > 0 and result.key() == key_of(cycles[0], types)
 
@@ -144,18 +131,18 @@ fn summarize_route(
   for index, phase in Phase.all {
     invariant every other: Phase {
       if Int(other) < index {
-        is_typical_of(other, seconds.get(other), cycles, breaks, off_shift)
+        is_typical_of(other, seconds.get(other), cycles, time_off)
       } else {
         not seconds.has(other)
       }
     }
 
-    times = cycles.filter_map(cycle => cycle.timeline.time_in(phase, breaks, off_shift))
+    times = cycles.filter_map(cycle => cycle.timeline.time_in(phase, time_off))
     if not times.is_empty() {
       seconds[phase] = typical(times.map(time => time.float_seconds()))
     }
 
-    prove is_typical_of(phase, seconds.get(phase), cycles, breaks, off_shift)
+    prove is_typical_of(phase, seconds.get(phase), cycles, time_off)
   }
 
   Route {

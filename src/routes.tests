@@ -1,4 +1,4 @@
-import ./samples { between, cycles_of, dig }
+import ./samples { between, cycles_of, dig, with_breaks }
 import ./span { Span }
 
 // One truck, which is loaded from `start` to `start + 100`, and then queues to tip.
@@ -14,7 +14,7 @@ fn round(start: Int, destination: Str, haul: Int, queue: Int) -> Text {
 fn routes_of(scripts: [Text], breaks: [Span] = [], types: TruckTypes = Map()) -> List<Route> {
   times = List.filled_by(scripts.size, truck => [truck * 1000 + 40, truck * 1000 + 100])
   buckets = dig("EX1", "Cut", times.flat_map(pair => copy pair[..]))
-  summarize(cycles_of(buckets, scripts.map(script => script[..])), types, Breaks(breaks), 2h)
+  summarize(cycles_of(buckets, scripts.map(script => script[..])), types, with_breaks(breaks))
 }
 
 test "the rates come from the typical times, whatever the queues" {

@@ -1,8 +1,10 @@
 // Lets a test write a log briefly, with its times in seconds.
+import ./breaks { Breaks }
 import ./cycles { Cycle, Tolerances }
 import ./fleet
 import ./logs { Bucket, Event, TruckRow }
 import ./span { Span }
+import ./time_off { TimeOff }
 
 pub const usual = Tolerances {
   max_lag: 10s,
@@ -11,6 +13,12 @@ pub const usual = Tolerances {
   max_pause: 3m,
   off_shift: 2h,
 }
+
+pub fn with_breaks(breaks: [Span], off_shift: Duration = usual.off_shift) -> TimeOff {
+  TimeOff { breaks: Breaks(breaks), off_shift }
+}
+
+pub const no_breaks = with_breaks([])
 
 pub fn cycles_of(buckets: [Bucket], scripts: [Str]) -> List<Cycle> {
   cycles.rebuild(

@@ -1,10 +1,10 @@
 // Rebuilds the queue at each excavator, to show when it or the trucks held the work back.
-import ./breaks { Breaks }
 import ./cycles { Cycle }
 import ./fleet { Filling, Fleet, Visit, is_nearly_empty }
 import ./logs { Bucket }
 import ./site_clock { SiteClock }
 import ./span { Span }
+import ./time_off { TimeOff }
 
 pub type Scarce = trucks | excavator | neither
 
@@ -83,12 +83,12 @@ pub fn survey(
   buckets: [Bucket],
   fleet: Fleet,
   cycles: [Cycle],
-  breaks: Breaks,
-  off_shift: Duration,
+  time_off: TimeOff,
   clock: SiteClock,
 ) -> List<Face> {
   claim every face in result { face.has_counts_of(cycles) }
 
+  off_shift = time_off.off_shift
   var edges_by_face = Map<(Text, Text), List<Edge>>()
   var bucket_times = Map<(Text, Text), List<Moment>>()
   for run in buckets.chunks_by(bucket => (bucket.excavator[..], bucket.zone[..])) {
@@ -128,7 +128,7 @@ pub fn survey(
     invariant every face in faces { face.has_counts_of(cycles) }
 
     var all = copy edges
-    for pause in breaks.spans { add_span(edit all, :on_break, pause) }
+    for pause in time_off.breaks.spans { add_span(edit all, :on_break, pause) }
     for visit in fruitless.get(zone) else [] {
       // With no `leave` row, nothing shows whether the truck waited or only drove through.
       add_span(edit all, if visit.has_leave { :queuing } else { :unlogged }, visit.stay)

@@ -1,9 +1,9 @@
-import ./samples { between, cycles_of, dig, trucks }
+import ./samples { between, cycles_of, dig, trucks, with_breaks }
 
 fn face_of(times: [Int], scripts: [Str], pauses: [Span] = []) -> Face {
   buckets = dig("EX1", "Cut", times)
   site = fleet.replay(trucks(scripts), buckets, 500, 10s)
-  survey(buckets, site, cycles_of(buckets, scripts), Breaks(pauses), 2h, SiteClock())[0]
+  survey(buckets, site, cycles_of(buckets, scripts), with_breaks(pauses), SiteClock())[0]
 }
 
 fn periods(times: [Int], scripts: [Str], pauses: [Span] = []) -> List<Period> {

@@ -2,14 +2,14 @@
 // same from its logs. The site calls none of the program's code.
 import random
 import time
-import ./breaks { Breaks }
 import ./cycles { Cycle, Tolerances }
 import ./fleet
 import ./logs { Distances, TruckTypes }
 import ./report
-import ./samples { at, between, usual }
+import ./samples { at, between, no_breaks, usual, with_breaks }
 import ./site_clock { SiteClock }
 import ./span { Span }
+import ./time_off { TimeOff }
 import ./timeline { Phase }
 import ./wild_readings
 
@@ -211,7 +211,7 @@ pub fn run_site(plan: Plan, extra_delay: Int = 0) -> Site {
 pub fn analyze(
   bucket_rows: [Text],
   truck_rows: [Text],
-  breaks: Breaks,
+  time_off: TimeOff,
   tolerances: Tolerances = usual,
   types: TruckTypes = Map(),
   distances: Distances = Map(),
@@ -223,23 +223,18 @@ pub fn analyze(
     log.off_scale + wild_readings.remove(edit log.rows, tolerances.min_rise, tolerances.max_payload)
   trucks = fleet.replay(log.rows, buckets, tolerances.min_rise, tolerances.max_lag)
   found = cycles.rebuild(buckets, trucks, tolerances)
-  (
-    found,
-    report.write(
-      buckets, trucks, found, ignored, types, distances, breaks, tolerances.off_shift, clock,
-    ),
-  )
+  (found, report.write(buckets, trucks, found, ignored, types, distances, time_off, clock))
 }
 
 // Returns the cycles in order of excavator, and then of loading.
 pub fn rebuild(bucket_rows: [Text], truck_rows: [Text]) -> List<Cycle> {
-  (found, text) = analyze(bucket_rows, truck_rows, Breaks([]))
+  (found, text) = analyze(bucket_rows, truck_rows, no_breaks)
   expect not text.contains("NaN")
   found.sorted_by(cycle => (cycle.excavator[..], cycle.timeline.stretches[2].span.start))
 }
 
-pub fn Plan.breaks(self) -> Breaks {
-  Breaks(if @has_lunch { [between(lunch_start, lunch_end)] } else { [] })
+pub fn Plan.time_off(self) -> TimeOff {
+  with_breaks(if @has_lunch { [between(lunch_start, lunch_end)] } else { [] })
 }
 
 pub fn Truth.steps_in(self, phase: Phase) -> List<Step> {
@@ -291,7 +286,7 @@ test "every load and every phase is found as it really happened" (plan: Plan) {
     expect cycle.destination == truth.destination
     expect cycle.bucket_count == truth.buckets and cycle.payload == truth.buckets * 6000
     for phase in Phase.all {
-      expect cycle.timeline.time_in(phase, plan.breaks(), 2h) == truth.time_in(plan, phase)
+      expect cycle.timeline.time_in(phase, plan.time_off()) == truth.time_in(plan, phase)
     }
   }
 }
@@ -319,7 +314,7 @@ test "with no zone around a tip, either of its rows can say where the load went"
     // A tip that lunch splits looks like two, and only the first has the load.
     if naming_rows == "tip_end" and truth.has_split_tip(plan) { continue }
     expect found[index].destination == truth.destination
-    expect found[index].timeline.time_in(:haul, plan.breaks(), 2h) is none
+    expect found[index].timeline.time_in(:haul, plan.time_off()) is none
   }
 }
 
@@ -339,10 +334,10 @@ test "a zone that overlaps the cut or the tip changes nothing, however long the 
     }
   }
 
-  (found, report) = analyze(site.bucket_rows, entries + site.truck_rows + exits, plan.breaks())
+  (found, report) = analyze(site.bucket_rows, entries + site.truck_rows + exits, plan.time_off())
   expect found.count(cycle => cycle.fate is :tipped(_)) == site.truths.size
 
-  (_, expected) = analyze(site.bucket_rows, site.truck_rows, plan.breaks())
+  (_, expected) = analyze(site.bucket_rows, site.truck_rows, plan.time_off())
   expect report == expected
 }
 
@@ -474,7 +469,7 @@ fn waits_counted_as_work(plan: Plan, loses_buckets: Bool) -> List<Duration> {
   var waits = List<Duration>()
   for cycle in found {
     for stretch in cycle.timeline.stretches {
-      is_timed = cycle.timeline.time_in(stretch.phase, plan.breaks(), 2h) is not none
+      is_timed = cycle.timeline.time_in(stretch.phase, plan.time_off()) is not none
       if not stretch.phase.is_reusable or not is_timed { continue }
 
       if plan.has_lunch {
@@ -512,7 +507,7 @@ test "when rows are lost, no return from a known load is timed as queuing or spo
       for stretch in cycle.timeline.stretches {
         if stretch.phase is :load_queue | :spot
             and truth.steps_in(:return_trip).any(step => step.overlap(stretch.span) > 0s) {
-          expect cycle.timeline.time_in(stretch.phase, plan.breaks(), 2h) is none
+          expect cycle.timeline.time_in(stretch.phase, plan.time_off()) is none
         }
       }
     }

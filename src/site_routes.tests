@@ -37,7 +37,7 @@ fn plain_lines(report: Str) -> List<Text> {
 
 test "the totals count each real bucket, load and tonne once" (plan: Plan) {
   site = run_site(plan)
-  (_, report) = analyze(site.bucket_rows, site.truck_rows, plan.breaks())
+  (_, report) = analyze(site.bucket_rows, site.truck_rows, plan.time_off())
   lines = plain_lines(report)
   hauled = site.truths.sum(truth => truth.buckets)
   expect lines.has("Buckets into trucks {hauled}")
@@ -65,8 +65,8 @@ const roads: Distances = Map.of_pairs([(("Cut", "Fill"), 1250), (("Cut 2", "Fill
 
 test "types change nothing but the routes" (plan: Plan) {
   site = run_site(plan)
-  (_, typed) = analyze(site.bucket_rows, site.truck_rows, plan.breaks(), types: draw_types(site))
-  (_, untyped) = analyze(site.bucket_rows, site.truck_rows, plan.breaks())
+  (_, typed) = analyze(site.bucket_rows, site.truck_rows, plan.time_off(), types: draw_types(site))
+  (_, untyped) = analyze(site.bucket_rows, site.truck_rows, plan.time_off())
   expect typed.cut_text("ROUTE").0 == untyped.cut_text("ROUTE").0
   expect typed.contains("SCARCITY")
     and typed.cut_text("SCARCITY").1 == untyped.cut_text("SCARCITY").1
@@ -76,7 +76,7 @@ test "each route's times and rates come from the real work, with no waiting" (pl
   site = run_site(plan)
   types = each(Map(), draw_types(site))
   (_, report) =
-    analyze(site.bucket_rows, site.truck_rows, plan.breaks(), types: types, distances: roads)
+    analyze(site.bucket_rows, site.truck_rows, plan.time_off(), types: types, distances: roads)
   lines = plain_lines(report)
   routes = site.truths.group_by(
     truth => (truth.excavator, truth.destination, types.get(truth.truck) else "")
@@ -189,8 +189,8 @@ test "each job is priced from the real work of its route, with no waiting" (plan
   var rng = random.new(plan.seed)
   efficiency = rng.between(1, 100)
   jobs = site.truths.map(truth => draw_job(truth, site, types, edit rng))
-  (found, _) = analyze(site.bucket_rows, site.truck_rows, plan.breaks())
-  rows = plan_sheet.write(jobs, found, types, roads, plan.breaks(), 2h, efficiency).lines()
+  (found, _) = analyze(site.bucket_rows, site.truck_rows, plan.time_off())
+  rows = plan_sheet.write(jobs, found, types, roads, plan.time_off(), efficiency).lines()
   expect rows.size == jobs.size + 1
 
   for index, job in jobs {

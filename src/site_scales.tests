@@ -30,11 +30,11 @@ test "however much soil sticks after each tip, the report is the same" (drawn: P
   site = run_site(plan)
   var rng = random.new(plan.seed)
   rows = with_stuck_soil(site.truck_rows, edit rng)
-  (found, report) = analyze(site.bucket_rows, rows, plan.breaks())
+  (found, report) = analyze(site.bucket_rows, rows, plan.time_off())
   expect found.map(cycle => Int(cycle.payload)).sorted()
     == site.truths.map(truth => truth.buckets * 6000).sorted()
 
-  (_, expected) = analyze(site.bucket_rows, site.truck_rows, plan.breaks())
+  (_, expected) = analyze(site.bucket_rows, site.truck_rows, plan.time_off())
   expect report == expected
 }
 
@@ -64,11 +64,11 @@ test "wild readings change nothing but their count" (plan: Plan) {
   site = run_site(plan)
   var rng = random.new(plan.seed)
   rows = with_wild_readings(site.truck_rows, edit rng)
-  (found, report) = analyze(site.bucket_rows, rows, plan.breaks())
+  (found, report) = analyze(site.bucket_rows, rows, plan.time_off())
   delivered = found.filter(cycle => cycle.fate is :tipped(_)).sum(cycle => Int(cycle.payload))
   expect delivered == site.truths.sum(truth => truth.buckets * 6000)
 
-  (cycles, expected) = analyze(site.bucket_rows, site.truck_rows, plan.breaks())
+  (cycles, expected) = analyze(site.bucket_rows, site.truck_rows, plan.time_off())
   expect found == cycles
 
   var lines = report.lines()

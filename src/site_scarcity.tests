@@ -67,7 +67,7 @@ const no_verdict = "Too much of its loading was unclear to tell."
 
 test "every row on scarcity gives the waiting that really happened" (plan: Plan) {
   site = run_site(plan)
-  (_, report) = analyze(site.bucket_rows, site.truck_rows, plan.breaks())
+  (_, report) = analyze(site.bucket_rows, site.truck_rows, plan.time_off())
   for excavator in site.excavators {
     lines = section(report, excavator)
     own = site.truths.filter(truth => truth.excavator == excavator.name)
@@ -112,7 +112,7 @@ test "a hole in an excavator's log is left out, and the rest is as it really hap
   in_hole = Set.of(List.filled_by(to - from - 1, past => time.format(at(from + 1 + past))))
   rows = site.bucket_rows.filter(row => not (row.contains("EX1") and in_hole.has(row.cut(',').0)))
 
-  (_, report) = analyze(rows, site.truck_rows, plan.breaks())
+  (_, report) = analyze(rows, site.truck_rows, plan.time_off())
   for excavator in site.excavators {
     var seconds = site.seconds_at(excavator)
     if excavator.name == "EX1" {
@@ -135,7 +135,7 @@ test "passing trucks' time is left out, and the rest is as it really happened" (
     passes.push((entered, seen_elsewhere))
   }
 
-  (_, report) = analyze(site.bucket_rows, rows, plan.breaks())
+  (_, report) = analyze(site.bucket_rows, rows, plan.time_off())
   for excavator in site.excavators {
     var seconds = site.seconds_at(excavator)
     for now, edit second in seconds {
@@ -159,7 +159,7 @@ test "far too few trucks, or far too many, get the right blame, even if rows are
   site = run_site(plan)
   var rng = random.new(plan.seed)
   rows = if loses_rows { with_gaps(site.truck_rows, plan, edit rng) } else { site.truck_rows }
-  (found, report) = analyze(site.bucket_rows, rows, plan.breaks())
+  (found, report) = analyze(site.bucket_rows, rows, plan.time_off())
   for excavator in site.excavators {
     lines = section(report, excavator)
     own = found.filter(cycle => cycle.excavator == excavator.name)
@@ -185,6 +185,6 @@ test "if the cut and the tip are one zone, there's no verdict" (plan: Plan) {
     }
   }
 
-  (_, report) = analyze(site.bucket_rows, rows, plan.breaks())
+  (_, report) = analyze(site.bucket_rows, rows, plan.time_off())
   for excavator in site.excavators { expect section(report, excavator) == [no_verdict] }
 }

@@ -23,7 +23,7 @@ fn expect_truth(site: Site, truck_rows: [Text], untimed: [List<Phase>]) {
     expect cycle.truck == truth.truck and cycle.destination == truth.destination
     expect cycle.bucket_count == truth.buckets and cycle.payload == truth.buckets * 6000
     for phase in Phase.all {
-      expect cycle.timeline.time_in(phase, site.plan.breaks(), 2h)
+      expect cycle.timeline.time_in(phase, site.plan.time_off())
         == if untimed[index].has(phase) { none } else { truth.time_in(site.plan, phase) }
     }
   }

@@ -1,6 +1,6 @@
 // Divides one truck's cycle into phases, so that every moment is in just one of them.
-import ./breaks { Breaks }
 import ./span { Span }
+import ./time_off { TimeOff }
 
 // A reusable phase would take as long on another job, whatever the size of its fleet.
 pub table Phase | title: Str      | is_reusable: Bool {
@@ -70,21 +70,21 @@ spec fn micros_in(phase: Phase, stretches: [Stretch]) -> Int {
 
 // Returns none if this cycle isn't a fair sample of the phase. One that ran into a break is left
 // out and not shortened, since the driver may have worked through part of the break.
-pub fn Timeline.time_in(self, phase: Phase, breaks: Breaks, off_shift: Duration) -> Duration? {
+pub fn Timeline.time_in(self, phase: Phase, time_off: TimeOff) -> Duration? {
   claim (result is not none)
     == (not @unclear.has(phase)
       and (any stretch in @stretches { stretch.phase == phase })
       and every stretch in @stretches {
         stretch.phase != phase
-          or (stretch.span.end - stretch.span.start <= off_shift
-            and not breaks.interrupt(stretch.span))
+          or (stretch.span.end - stretch.span.start <= time_off.off_shift
+            and not time_off.breaks.interrupt(stretch.span))
       })
 
   claim if result is some(total) { total.micros() == micros_in(phase, @stretches) }
 
   // No instant of a time that's reported was in a break.
   claim result is none or every stretch in @stretches {
-    every pause in breaks.spans {
+    every pause in time_off.breaks.spans {
       stretch.phase != phase or stretch.span.end <= pause.start or pause.end <= stretch.span.start
     }
   }
@@ -99,7 +99,10 @@ pub fn Timeline.time_in(self, phase: Phase, breaks: Breaks, off_shift: Duration)
     invariant index == 0 or 0s <= total <= @stretches[index - 1].span.end - @stretches[0].span.start
 
     if stretch.phase != phase { continue }
-    if stretch.span.length() > off_shift or breaks.interrupt(stretch.span) { return none }
+    if stretch.span.length() > time_off.off_shift or time_off.breaks.interrupt(stretch.span) {
+      return none
+    }
+
     total += stretch.span.length()
   }
 
