@@ -4,9 +4,9 @@
 import cli
 import io
 import system
+import ./analysis { Analysis }
 import ./breaks { Breaks }
 import ./cycles { Tolerances }
-import ./fleet
 import ./load_sheet
 import ./logs
 import ./plan_sheet
@@ -14,7 +14,6 @@ import ./pricing { Percent }
 import ./report
 import ./site_clock { SiteClock }
 import ./time_off { TimeOff }
-import ./wild_readings
 
 type Positive = Duration where it > 0s, "must be more than zero"
 type Tonnes = Decimal(3)
@@ -67,7 +66,7 @@ fn read_log<T: Owned>(file: cli.File, parse: fn(Str) -> T fails logs.BadLog) -> 
 fn run(options: Options) {
   var clock = SiteClock()
   buckets = read_log(options.buckets, text => logs.read_buckets(text, edit clock))
-  var log = read_log(options.trucks, text => logs.read_trucks(text, edit clock))
+  log = read_log(options.trucks, text => logs.read_trucks(text, edit clock))
   breaks = Breaks(match options.breaks {
     some(file) => read_log(file, text => logs.read_breaks(text, edit clock))
     none => []
@@ -77,35 +76,21 @@ fn run(options: Options) {
   distances = options.distances.map(file => read_log(file, text => logs.read_distances(text)))
   plan = options.plan.map(file => read_log(file, text => logs.read_jobs(text)))
 
-  tolerances = options.tolerances()
-  ignored =
-    log.off_scale + wild_readings.remove(edit log.rows, tolerances.min_rise, tolerances.max_payload)
-  trucks = fleet.replay(log.rows, buckets, tolerances.min_rise, tolerances.max_lag)
-  rebuilt = cycles.rebuild(buckets, trucks, tolerances)
-
-  time_off = TimeOff { breaks, off_shift: tolerances.off_shift }
+  analysis = Analysis(buckets, log, options.tolerances())
+  time_off = TimeOff { breaks, off_shift: options.off_shift }
   output = if options.loads {
-    load_sheet.write(rebuilt, types, time_off, clock)
+    load_sheet.write(analysis.cycles, types, time_off, clock)
   } else if plan is some(jobs) {
     plan_sheet.write(
       jobs,
-      rebuilt,
+      analysis.cycles,
       types else Map(),
       distances else Map(),
       time_off,
       options.efficiency,
     )
   } else {
-    report.write(
-      buckets,
-      trucks,
-      rebuilt,
-      ignored,
-      types else Map(),
-      distances else Map(),
-      time_off,
-      clock,
-    )
+    report.write(analysis, types else Map(), distances else Map(), time_off, clock)
   }
 
   io.with_stdout(add => add(output)) catch e {

@@ -2,10 +2,10 @@
 // for any logs at all.
 import random
 import time
-import ./cycles { Cycle }
-import ./fleet { Filling, Fleet, Visit }
+import ./analysis { Analysis }
+import ./fleet { Filling, Visit }
 import ./load_sheet
-import ./logs { Bucket, Distances, Job }
+import ./logs { Distances, Job }
 import ./plan_sheet
 import ./report
 import ./samples { at, between, usual, with_breaks }
@@ -14,14 +14,12 @@ import ./site_clock { SiteClock }
 import ./span { Span }
 import ./time_off { TimeOff }
 
-data Rebuilt { buckets: List<Bucket>, fleet: Fleet, cycles: List<Cycle>, time_off: TimeOff }
-
 fn pick(edit rng: random.Rng, choices: [Str]) -> Text {
   rng.choice(choices) else panic("there's a choice")
 }
 
 // Every time is a multiple of `step` seconds, and at most 60 steps after the start.
-fn rebuild(seed: u64, step: Int) -> Rebuilt {
+fn draw_nonsense(seed: u64, step: Int) -> (Analysis, TimeOff) {
   var rng = random.new(seed)
   var bucket_log = "time,excavator,zone\n", truck_log = "time,truck,event,zone,tonnes\n"
   for _ in 0..rng.below(60) {
@@ -48,17 +46,12 @@ fn rebuild(seed: u64, step: Int) -> Rebuilt {
   var clock = SiteClock()
   buckets = logs.read_buckets(bucket_log, edit clock)
   rows = logs.read_trucks(truck_log, edit clock).rows
-  trucks = fleet.replay(rows, buckets, usual.min_rise, usual.max_lag)
-  Rebuilt {
-    buckets,
-    fleet: trucks,
-    cycles: cycles.rebuild(buckets, trucks, usual),
-    time_off: with_breaks(pauses),
-  }
+  (Analysis.of_rows(buckets, rows, 0, usual), with_breaks(pauses))
 }
 
 test "nothing is counted twice, and everything can be printed" (seed: u64) {
-  Rebuilt { buckets, fleet, cycles, time_off } = rebuild(seed, each(1, 10, 100))
+  (analysis, time_off) = draw_nonsense(seed, each(1, 10, 100))
+  Analysis { buckets, fleet, cycles, .. } = analysis
   expect cycles.sum(cycle => cycle.bucket_count) <= buckets.size
   expect cycles.count(cycle => cycle.fate is :tipped(_)) <= fleet.tips.size
 
@@ -69,13 +62,14 @@ test "nothing is counted twice, and everything can be printed" (seed: u64) {
     }
   }
 
-  text = report.write(buckets, fleet, cycles, 0, Map(), Map(), time_off, SiteClock())
+  text = report.write(analysis, Map(), Map(), time_off, SiteClock())
   expect not text.contains("NaN") and not text.contains("inf")
   expect load_sheet.write(cycles, none, time_off, SiteClock()).lines().size == cycles.size + 1
 }
 
 test "every route can be given a distance, and a job" (seed: u64) {
-  Rebuilt { buckets, fleet, cycles, time_off } = rebuild(seed, each(1, 10, 100))
+  (analysis, time_off) = draw_nonsense(seed, each(1, 10, 100))
+  cycles = analysis.cycles
   var distances: Distances = Map(), jobs = List<Job>()
   for cycle in cycles {
     destination = cycle.destination else continue
@@ -93,7 +87,7 @@ test "every route can be given a distance, and a job" (seed: u64) {
     })
   }
 
-  text = report.write(buckets, fleet, cycles, 0, Map(), distances, time_off, SiteClock())
+  text = report.write(analysis, Map(), distances, time_off, SiteClock())
   expect text.count("Haul speed") == text.count("ROUTE") - text.count("unknown place")
 
   rows = plan_sheet.write(jobs, cycles, Map(), distances, time_off, 100).lines()
@@ -104,7 +98,8 @@ test "every route can be given a distance, and a job" (seed: u64) {
 fn covers(span: Span, moment: Moment) -> Bool { span.start <= moment < span.end }
 
 test "scarcity agrees with looking at the site every 100 seconds" (seed: u64) {
-  Rebuilt { buckets, fleet, cycles, time_off } = rebuild(seed, 100)
+  (analysis, time_off) = draw_nonsense(seed, 100)
+  Analysis { buckets, fleet, cycles, .. } = analysis
   payloads = cycles.map(cycle => fleet.fillings[cycle.filling].payload).sorted()
   var loaded = List<Filling>(), unmatched = List<Filling>()
   for index, filling in fleet.fillings {
@@ -115,7 +110,7 @@ test "scarcity agrees with looking at the site every 100 seconds" (seed: u64) {
     }
   }
 
-  for face in scarcity.survey(buckets, fleet, cycles, time_off, SiteClock()) {
+  for face in scarcity.survey(analysis, time_off, SiteClock()) {
     own = buckets.filter(bucket => bucket.excavator == face.excavator)
     stretches = cycles
       .filter(cycle => cycle.excavator == face.excavator and cycle.origin == face.zone)

@@ -3,9 +3,9 @@ part proofs/report
 
 import printf
 import unicode
+import ./analysis { Analysis }
 import ./cycles { Cycle, have_own_tips }
-import ./fleet { Fleet }
-import ./logs { Bucket, Distances, TruckTypes }
+import ./logs { Distances, TruckTypes }
 import ./routes { Route }
 import ./scarcity { Face, Period }
 import ./site_clock { SiteClock }
@@ -13,30 +13,23 @@ import ./time_off { TimeOff }
 import ./timeline { Phase }
 
 pub fn write(
-  buckets: [Bucket],
-  fleet: Fleet,
-  cycles: [Cycle],
-  wild_readings: Size,
+  analysis: Analysis,
   types: TruckTypes,
   distances: Distances,
   time_off: TimeOff,
   clock: SiteClock,
 ) -> Text {
-  proved require have_own_tips(cycles, fleet.tips.size)
-
   // Each route that's written sums up its own tipped loads, with these breaks left out.
   claim before route_section(route, _) {
-    route.sums_up(cycles.filter(cycle => route.has_load(cycle, types)), time_off)
+    route.sums_up(analysis.cycles.filter(cycle => route.has_load(cycle, types)), time_off)
   }
 
-  var sections: List<Text> = [
-    totals(buckets.size, fleet.tips.size, cycles, wild_readings, time_off.breaks.spans.size),
-  ]
-  for route in routes.summarize(cycles, types, time_off) {
+  var sections: List<Text> = [totals(analysis, time_off.breaks.spans.size)]
+  for route in routes.summarize(analysis.cycles, types, time_off) {
     sections.push(route_section(route, distances))
   }
 
-  for face in scarcity.survey(buckets, fleet, cycles, time_off, clock) {
+  for face in scarcity.survey(analysis, time_off, clock) {
     sections.push(face_section(face, clock))
   }
 
@@ -48,27 +41,22 @@ spec fn delivered_by(tip: Int, cycles: [Cycle]) -> Int {
 }
 
 // Accounts for every bucket, load and tip, so that a reader can see how much the rates rest on.
-fn totals(
-  bucket_count: Size,
-  tip_count: Size,
-  cycles: [Cycle],
-  wild_readings: Size,
-  break_count: Size,
-) -> Text {
-  proved require have_own_tips(cycles, tip_count)
-
+fn totals(analysis: Analysis, break_count: Size) -> Text {
   // The tonnes delivered count each tip once, with one load's payload or with nothing.
   claim before logs.tonnes(kilograms) {
-    kilograms == range_list(0, tip_count).sum(tip => delivered_by(tip, cycles))
+    kilograms
+      == range_list(0, analysis.fleet.tips.size).sum(tip => delivered_by(tip, analysis.cycles))
   }
 
+  cycles = analysis.cycles
+  tip_count = analysis.fleet.tips.size
   proof sum_by_tip(cycles, tip_count)
 
   loaded = cycles.sum(cycle => cycle.bucket_count)
   tipped = cycles.filter(cycle => cycle.fate is :tipped(_))
   counts: List<(Str, Int)> = [
     ("Buckets into trucks", loaded),
-    ("Buckets with no truck (not hauling)", bucket_count - loaded),
+    ("Buckets with no truck (not hauling)", analysis.buckets.size - loaded),
     ("Loads tipped", tipped.size),
     ("Loads with no tip logged", cycles.count(cycle => cycle.fate is :not_tipped)),
     ("Part loads, topped up later", cycles.count(cycle => cycle.fate is :topped_up)),
@@ -78,8 +66,8 @@ fn totals(
   ]
 
   var figures = counts.map(((title, count)) => (title, some(count.with_commas())))
-  if wild_readings > 0 {
-    figures.push(("Wild readings (ignored)", wild_readings.with_commas()))
+  if analysis.ignored_readings > 0 {
+    figures.push(("Wild readings (ignored)", analysis.ignored_readings.with_commas()))
   }
 
   figures.push(("Tonnes delivered", decimal(logs.tonnes(tipped.sum(cycle => Int(cycle.payload))))))

@@ -1,4 +1,5 @@
-import ./samples { cycles_of, dig, no_breaks, trucks, usual }
+import ./logs { Bucket }
+import ./samples { analysis_of, dig, no_breaks }
 
 type Excavator = ex1 | ex2
 type Zone = cut | pit
@@ -31,8 +32,7 @@ fn report_on(turns: [Turn]) -> Text {
   }
 
   buckets.sort_by(bucket => (bucket.excavator[..], bucket.time))
-  site = fleet.replay(trucks(scripts), buckets, usual.min_rise, usual.max_lag)
-  write(buckets, site, cycles_of(buckets, scripts), 0, Map(), Map(), no_breaks, SiteClock())
+  write(analysis_of(buckets, scripts), Map(), Map(), no_breaks, SiteClock())
 }
 
 test "a verdict is given just where most of an excavator's loading there was clear" (turns: Turns) {

@@ -1,7 +1,7 @@
 // Lets a test write a log briefly, with its times in seconds.
+import ./analysis { Analysis }
 import ./breaks { Breaks }
 import ./cycles { Cycle, Tolerances }
-import ./fleet
 import ./logs { Bucket, Event, TruckRow }
 import ./span { Span }
 import ./time_off { TimeOff }
@@ -20,12 +20,21 @@ pub fn with_breaks(breaks: [Span], off_shift: Duration = usual.off_shift) -> Tim
 
 pub const no_breaks = with_breaks([])
 
-pub fn cycles_of(buckets: [Bucket], scripts: [Str]) -> List<Cycle> {
-  cycles.rebuild(
-    buckets,
-    fleet.replay(trucks(scripts), buckets, usual.min_rise, usual.max_lag),
-    usual,
-  )
+// No reading is dropped as wild, so a script reaches the later steps just as it's written.
+pub fn analysis_of(
+  buckets: [Bucket],
+  scripts: [Str],
+  max_lag: Duration = usual.max_lag,
+) -> Analysis {
+  Analysis.of_rows(buckets, trucks(scripts), 0, Tolerances { ..usual, max_lag })
+}
+
+pub fn cycles_of(
+  buckets: [Bucket],
+  scripts: [Str],
+  max_lag: Duration = usual.max_lag,
+) -> List<Cycle> {
+  analysis_of(buckets, scripts, max_lag).cycles
 }
 
 pub fn at(seconds: Int) -> Moment { Moment.from_seconds(seconds) }

@@ -1,4 +1,5 @@
 // Rebuilds the queue at each excavator, to show when it or the trucks held the work back.
+import ./analysis { Analysis }
 import ./cycles { Cycle }
 import ./fleet { Filling, Fleet, Visit, is_nearly_empty }
 import ./logs { Bucket }
@@ -78,16 +79,10 @@ fn add_span(edit edges: List<Edge>, activity: Activity, span: Span) {
   edges.push(Edge { time: span.end, activity, change: -1 })
 }
 
-// `buckets` are in order of excavator, and then of time.
-pub fn survey(
-  buckets: [Bucket],
-  fleet: Fleet,
-  cycles: [Cycle],
-  time_off: TimeOff,
-  clock: SiteClock,
-) -> List<Face> {
-  claim every face in result { face.has_counts_of(cycles) }
+pub fn survey(analysis: Analysis, time_off: TimeOff, clock: SiteClock) -> List<Face> {
+  claim every face in result { face.has_counts_of(analysis.cycles) }
 
+  Analysis { buckets, fleet, cycles, .. } = analysis
   off_shift = time_off.off_shift
   var edges_by_face = Map<(Text, Text), List<Edge>>()
   var bucket_times = Map<(Text, Text), List<Moment>>()

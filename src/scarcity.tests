@@ -1,9 +1,7 @@
-import ./samples { between, cycles_of, dig, trucks, with_breaks }
+import ./samples { analysis_of, between, dig, with_breaks }
 
 fn face_of(times: [Int], scripts: [Str], pauses: [Span] = []) -> Face {
-  buckets = dig("EX1", "Cut", times)
-  site = fleet.replay(trucks(scripts), buckets, 500, 10s)
-  survey(buckets, site, cycles_of(buckets, scripts), with_breaks(pauses), SiteClock())[0]
+  survey(analysis_of(dig("EX1", "Cut", times), scripts), with_breaks(pauses), SiteClock())[0]
 }
 
 fn periods(times: [Int], scripts: [Str], pauses: [Span] = []) -> List<Period> {

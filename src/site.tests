@@ -2,8 +2,8 @@
 // same from its logs. The site calls none of the program's code.
 import random
 import time
+import ./analysis { Analysis }
 import ./cycles { Cycle, Tolerances }
-import ./fleet
 import ./logs { Distances, TruckTypes }
 import ./report
 import ./samples { at, between, no_breaks, usual, with_breaks }
@@ -11,7 +11,6 @@ import ./site_clock { SiteClock }
 import ./span { Span }
 import ./time_off { TimeOff }
 import ./timeline { Phase }
-import ./wild_readings
 
 pub type FleetSize = Int where 1 <= it <= 12
 
@@ -207,7 +206,7 @@ pub fn run_site(plan: Plan, extra_delay: Int = 0) -> Site {
   site
 }
 
-// Runs the whole program but main, and returns its cycles and its report.
+// Gives the rows to the program as CSV, and returns its cycles and its report.
 pub fn analyze(
   bucket_rows: [Text],
   truck_rows: [Text],
@@ -218,12 +217,9 @@ pub fn analyze(
 ) -> (List<Cycle>, Text) {
   var clock = SiteClock()
   buckets = logs.read_buckets("time,excavator,zone\n{bucket_rows.join("\n")}", edit clock)
-  var log = logs.read_trucks("time,truck,event,zone,tonnes\n{truck_rows.join("\n")}", edit clock)
-  ignored =
-    log.off_scale + wild_readings.remove(edit log.rows, tolerances.min_rise, tolerances.max_payload)
-  trucks = fleet.replay(log.rows, buckets, tolerances.min_rise, tolerances.max_lag)
-  found = cycles.rebuild(buckets, trucks, tolerances)
-  (found, report.write(buckets, trucks, found, ignored, types, distances, time_off, clock))
+  log = logs.read_trucks("time,truck,event,zone,tonnes\n{truck_rows.join("\n")}", edit clock)
+  analysis = Analysis(buckets, log, tolerances)
+  (analysis.cycles, report.write(analysis, types, distances, time_off, clock))
 }
 
 // Returns the cycles in order of excavator, and then of loading.
