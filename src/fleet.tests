@@ -1,9 +1,7 @@
-import ./samples { at, between, dig, truck_rows }
-
-fn fleet_of(script: Str) -> Fleet { replay(truck_rows("T1", script), [], 500, 10s) }
+import ./samples { at, between, dig, fleet_of }
 
 fn stays(script: Str) -> List<Text> {
-  fleet_of(script).visits.map(visit => {
+  fleet_of([], [script]).visits.map(visit => {
     start = if visit.has_arrival { "{visit.stay.start.seconds()}" } else { "?" }
     "{visit.zone} {start}-{visit.stay.end.seconds()}{if visit.has_leave { "" } else { "?" }}"
   })
@@ -75,10 +73,15 @@ test "a leave row with no arrival is still a visit" {
 }
 
 test "a filling has the rises, and not the wobbles, and ends at the last reading" {
-  fleet = fleet_of("""
-    0 arrive Cut; 5 payload 0.4; 30 payload 10; 35 payload 9; 40 payload 10.2; 60 payload 20
-    65 payload 19.8; 70 leave Cut; 400 arrive Fill; 410 tip_start; 420 payload 9; 450 tip_end
-    """)
+  fleet = fleet_of(
+    [],
+    [
+      """
+        0 arrive Cut; 5 payload 0.4; 30 payload 10; 35 payload 9; 40 payload 10.2; 60 payload 20
+        65 payload 19.8; 70 leave Cut; 400 arrive Fill; 410 tip_start; 420 payload 9; 450 tip_end
+        """,
+    ],
+  )
   expect fleet.fillings.size == 1
 
   filling = fleet.fillings[0]
@@ -89,7 +92,7 @@ test "a filling has the rises, and not the wobbles, and ends at the last reading
 }
 
 test "a truck can't be filled until it has finished tipping" {
-  fleet = fleet_of("0 arrive Cut; 10 tip_start; 50 tip_end; 90 payload 10")
+  fleet = fleet_of([], ["0 arrive Cut; 10 tip_start; 50 tip_end; 90 payload 10"])
   expect fleet.fillings.map(filling => filling.present) == [between(50, 90)]
 }
 
@@ -101,26 +104,25 @@ test "a filling gets the first tip while it's aboard" {
     ("400 arrive Fill; 450 payload 0; 900 arrive Yard; 950 tip_start", none),
     ("400 payload 0; 500 payload 10; 950 tip_start", none),
   )
-  expect fleet_of("0 arrive Cut; 30 payload 30; {rest}").fillings[0].tip == tip
+  expect fleet_of([], ["0 arrive Cut; 30 payload 30; {rest}"]).fillings[0].tip == tip
 }
 
 test "a tip's start isn't paired with an end that comes a whole cycle later" {
-  expect fleet_of("0 tip_start; 300 tip_end").tips.map(tip => tip.span) == [between(0, 300)]
-  expect fleet_of("0 arrive Spoil; 80 tip_start; 140 leave Spoil; 460 payload 6; 1170 tip_end").tips
-      .map(tip => (tip.has_start, tip.has_end))
-    == [(true, false), (false, true)]
+  expect fleet_of([], ["0 tip_start; 300 tip_end"]).tips.map(tip => tip.span) == [between(0, 300)]
+  expect fleet_of(
+    [],
+    ["0 arrive Spoil; 80 tip_start; 140 leave Spoil; 460 payload 6; 1170 tip_end"],
+  ).tips.map(tip => (tip.has_start, tip.has_end)) == [(true, false), (false, true)]
 }
 
 test "one truck's tip doesn't deliver another's soil" {
-  rows = truck_rows("T1", "0 arrive Cut; 30 payload 30") + truck_rows("T2", "400 tip_start")
-  fleet = replay(rows, [], 500, 10s)
+  fleet = fleet_of([], ["0 arrive Cut; 30 payload 30", "400 tip_start"])
   expect fleet.fillings[0].tip is none and fleet.tips[0].visit is none
 }
 
 // Buckets are emptied in Cut at 60 and 90 s, and in Pit at these times.
 fn fleet_near(script: Str, in_pit: [Int] = []) -> Fleet {
-  buckets = dig("EX1", "Cut", [60, 90]) + dig("EX2", "Pit", in_pit)
-  replay(truck_rows("T1", script), buckets, 500, 10s)
+  fleet_of(dig("EX1", "Cut", [60, 90]) + dig("EX2", "Pit", in_pit), [script])
 }
 
 // Returns each filling's zone, when the truck could take its soil, and its tonnes.
@@ -184,10 +186,8 @@ test "a late reading counts only for the stay that this truck has just left" {
   expect filled("{half_full}; 92 arrive Pit; 94 leave Pit; 98 payload 30") == ["Cut 0-92 15"]
   expect filled("0 arrive Cut; 92 arrive Cut; 98 payload 30") == ["Cut 92-98 30"]
 
-  rows = truck_rows("T1", "0 arrive Cut; 92 leave Cut")
-    + truck_rows("T2", "0 payload 0; 93 arrive Pit; 98 payload 30")
-  expect replay(rows, dig("EX1", "Cut", [90]), 500, 10s).fillings.map(filling => filling.zone)
-    == ["Pit"]
+  scripts = ["0 arrive Cut; 92 leave Cut", "0 payload 0; 93 arrive Pit; 98 payload 30"]
+  expect fleet_of(dig("EX1", "Cut", [90]), scripts).fillings.map(filling => filling.zone) == ["Pit"]
 }
 
 test "a truck whose reading is late came to its new zone loaded, and did no work there" {

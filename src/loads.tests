@@ -1,11 +1,17 @@
-import ./samples { dig, trucks }
+import ./samples { dig, fleet_of, usual }
 
 // EX1 empties a bucket in Cut at 30 s and at 930 s, and EX2 does in Pit at 230 s.
-fn outcomes(script: Str) -> List<(Fate, Text?)> {
+fn map_loads<T: Owned>(script: Str, describe: fn(Load, Fleet) -> T) -> List<T> {
   buckets = dig("EX1", "Cut", [30, 930]) + dig("EX2", "Pit", [230])
-  site = fleet.replay(trucks([script]), buckets, 500, 10s)
-  follow(buckets, site.fillings, 10s).map(load => (load.fate, load.destination(site)))
+  site = fleet_of(buckets, [script])
+  follow(buckets, site.fillings, usual.max_lag).map(load => describe(load, site))
 }
+
+fn outcomes(script: Str) -> List<(Fate, Text?)> {
+  map_loads(script, (load, site) => (load.fate, load.destination(site)))
+}
+
+fn payloads(script: Str) -> List<Kilograms> { map_loads(script, (load, _) => load.payload) }
 
 const loaded = "0 arrive Cut; 30 payload 20"
 
@@ -63,12 +69,6 @@ test "stuck soil that reads above the least rise can take a bucket, but is never
 
 test "soil that no logged excavator dug isn't a load" {
   expect outcomes("0 arrive Quarry; 30 payload 20; 400 arrive Fill; 410 tip_start") == []
-}
-
-fn payloads(script: Str) -> List<Kilograms> {
-  buckets = dig("EX1", "Cut", [30, 930]) + dig("EX2", "Pit", [230])
-  site = fleet.replay(trucks([script]), buckets, 500, 10s)
-  follow(buckets, site.fillings, 10s).map(load => load.payload)
 }
 
 test "stuck soil is the last reading, even if that's too small a change to count as one" {

@@ -1,9 +1,10 @@
-import ./samples { dig, trucks }
+import ./samples { dig, fleet_of, usual }
 
 // Returns the times of each filling's buckets.
 fn matched(buckets: [Bucket], scripts: [Str]) -> List<List<Int>> {
-  fillings = fleet.replay(trucks(scripts), buckets, 500, 10s).fillings
-  assign(buckets, fillings, 10s).map(taken => taken.map(index => buckets[index].time.seconds()))
+  fillings = fleet_of(buckets, scripts).fillings
+  assign(buckets, fillings, usual.max_lag)
+    .map(taken => taken.map(index => buckets[index].time.seconds()))
 }
 
 test "buckets go to the truck that gets heavier, and not the one that came first" {

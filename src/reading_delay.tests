@@ -1,8 +1,7 @@
 // Checks the loads when the payload readings come well before or after their buckets.
 import ./cycles { Tolerances }
-import ./fleet
 import ./loads
-import ./samples { at, cycles_of, dig, no_breaks, trucks, usual }
+import ./samples { at, cycles_of, dig, fleet_of, no_breaks, usual }
 import ./site { Plan, analyze, run_site }
 
 // The site's own readings are up to 8 s late, and its swings take at least 22 s.
@@ -33,10 +32,8 @@ test "whatever the delay, a load that's timed is timed rightly" (
   for count, time in times { script += "; {time + delay} payload {6 * (count + 1)}" }
 
   buckets = dig("EX1", "Cut", times)
-  tolerances = Tolerances { ..usual, max_lag: (delay.abs() + slack) * 1s }
-  site =
-    fleet.replay(trucks(["{script}; 400 leave Cut"]), buckets, usual.min_rise, tolerances.max_lag)
-  [cycle] = cycles.rebuild(buckets, site, tolerances) else panic("it's one load")
+  max_lag = (delay.abs() + slack) * 1s
+  [cycle] = cycles_of(buckets, ["{script}; 400 leave Cut"], max_lag) else panic("it's one load")
   if 0 <= delay < swing { expect not cycle.is_loading_unclear() }
   if not cycle.is_loading_unclear() {
     expect cycle.bucket_count == 5
@@ -66,7 +63,7 @@ test "with soil cast aside at either end, steady readings get their own buckets"
   for count, time in own { script += "; {time + delay} payload {10 * (count + 1)}" }
 
   buckets = dig("EX1", "Cut", times)
-  site = fleet.replay(trucks(["{script}; 400 leave Cut"]), buckets, usual.min_rise, 40s)
+  site = fleet_of(buckets, ["{script}; 400 leave Cut"], max_lag: 40s)
   [load] = loads.follow(buckets, site.fillings, 40s) else panic("it's one load")
   expect load.buckets.map(index => times[index]) == own
 }

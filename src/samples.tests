@@ -2,6 +2,7 @@
 import ./analysis { Analysis }
 import ./breaks { Breaks }
 import ./cycles { Cycle, Tolerances }
+import ./fleet { Fleet }
 import ./logs { Bucket, Event, TruckRow }
 import ./span { Span }
 import ./time_off { TimeOff }
@@ -20,7 +21,12 @@ pub fn with_breaks(breaks: [Span], off_shift: Duration = usual.off_shift) -> Tim
 
 pub const no_breaks = with_breaks([])
 
-// No reading is dropped as wild, so a script reaches the later steps just as it's written.
+// These three take scripts as far as different steps. They drop no reading as wild, so a script
+// reaches those steps just as it's written.
+pub fn fleet_of(buckets: [Bucket], scripts: [Str], max_lag: Duration = usual.max_lag) -> Fleet {
+  fleet.replay(trucks(scripts), buckets, usual.min_rise, max_lag)
+}
+
 pub fn analysis_of(
   buckets: [Bucket],
   scripts: [Str],
@@ -53,7 +59,7 @@ pub fn trucks(scripts: [Str]) -> List<TruckRow> {
 }
 
 // Reads rows such as "0 arrive Cut; 30 payload 10; 400 tip_start".
-pub fn truck_rows(truck: Str, script: Str) -> List<TruckRow> {
+fn truck_rows(truck: Str, script: Str) -> List<TruckRow> {
   script.replace("\n", ";").split(';').map(row => {
     words = row.words().list()
     TruckRow { truck, time: at(number(words[0])), event: event(words[1], words.get(2)) }

@@ -1,10 +1,9 @@
 // Checks which excavator a load is credited to, when several work in one zone.
 import random
-import ./cycles { Tolerances }
 import ./fleet { Filling }
 import ./loads
 import ./logs { Bucket }
-import ./samples { cycles_of, dig, trucks, usual }
+import ./samples { analysis_of, cycles_of, dig, usual }
 
 type Start = Int where 30 <= it <= 180
 type Swing = Int where 22 <= it <= 40
@@ -49,11 +48,8 @@ test "so it does if its readings are late by anything under a swing" (
     scripts.push(loading.script(lateness))
   }
 
-  tolerances = Tolerances { ..usual, max_lag: (latest + 1) * 1s }
-  site = fleet.replay(trucks(scripts), buckets, usual.min_rise, tolerances.max_lag)
-  expect cycles.rebuild(buckets, site, tolerances)
-      .map(cycle => (cycle.excavator, cycle.bucket_count))
-    == [("EX1", 5), ("EX2", 5)]
+  found = cycles_of(buckets, scripts, max_lag: (latest + 1) * 1s)
+  expect found.map(cycle => (cycle.excavator, cycle.bucket_count)) == [("EX1", 5), ("EX2", 5)]
 }
 
 // A slow model of README.md's rule follows. It calls none of the program's matching.
@@ -181,23 +177,22 @@ fn crowded_logs(seed: u64) -> (List<Bucket>, List<Text>) {
 test "a load gets the excavator and the buckets that a plain model picks" (seed: u64) {
   set_time_limit(120s)
   (buckets, scripts) = crowded_logs(seed +% u64(each(0..20)))
-  site = fleet.replay(trucks(scripts), buckets, usual.min_rise, usual.max_lag)
-  followed = loads.follow(buckets, site.fillings, usual.max_lag)
-  rebuilt = cycles.rebuild(buckets, site, usual)
+  analysis = analysis_of(buckets, scripts)
+  fillings = analysis.fleet.fillings
+  followed = loads.follow(buckets, fillings, usual.max_lag)
   hauled = followed.flat_map(load => load.buckets.map(index => buckets[index]))
-  modeled = modeled_matches(site.fillings, buckets)
+  modeled = modeled_matches(fillings, buckets)
 
-  for index in 0..site.fillings.size {
+  for index in 0..fillings.size {
     own = modeled.filter(pair => pair.filling == index).map(pair => pair.bucket)
     if followed.find_where(load => load.filling == index) is some(position) {
       expect followed[position].buckets.map(taken => buckets[taken])
         == own.sorted_by(bucket => bucket.time)
-      expect rebuilt[position].excavator == own[0].excavator
+      expect analysis.cycles[position].excavator == own[0].excavator
     } else {
       // A truck only goes without if others took all that its excavators could have given it.
-      for excavator in choices(index, site.fillings, buckets) {
-        expect possible(index, site.fillings, excavator, buckets)
-          .all(pair => hauled.has(pair.bucket))
+      for excavator in choices(index, fillings, buckets) {
+        expect possible(index, fillings, excavator, buckets).all(pair => hauled.has(pair.bucket))
       }
 
       expect own.is_empty()
