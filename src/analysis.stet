@@ -1,17 +1,18 @@
 // Takes the logs through each step, from their rows to the cycles that every output is written
 // from.
 import ./cycles { Cycle, Tolerances, have_own_tips }
-import ./fleet { Fleet }
+import ./history { History }
 import ./logs { Bucket, TruckLog, TruckRow }
+import ./replay
 import ./wild_readings
 
 pub type Analysis {
   pub readonly buckets: List<Bucket>,  // in order of excavator, and then of time
-  pub readonly fleet: Fleet,
+  pub readonly history: History,
   pub readonly cycles: List<Cycle>,
   pub readonly ignored_readings: Size,
 }
-  claim have_own_tips(@cycles, @fleet.tips.size)
+  claim have_own_tips(@cycles, @history.tips.size)
 
 pub fn Analysis.new(
   take buckets: List<Bucket>,
@@ -33,7 +34,7 @@ pub fn Analysis.of_rows(
 ) -> Analysis {
   proved require logs.is_by_excavator_and_time(buckets) and logs.is_by_truck_and_time(rows)
 
-  trucks = fleet.replay(rows, buckets, tolerances.min_rise, tolerances.max_lag)
-  rebuilt = cycles.rebuild(buckets, trucks, tolerances)
-  Analysis { buckets, fleet: trucks, cycles: rebuilt, ignored_readings }
+  history = replay.run(rows, buckets, tolerances.min_rise, tolerances.max_lag)
+  rebuilt = cycles.rebuild(buckets, history, tolerances)
+  Analysis { buckets, history, cycles: rebuilt, ignored_readings }
 }

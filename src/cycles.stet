@@ -1,7 +1,7 @@
 // Works out each load's timeline, from joining the queue until the truck is back for another.
 part proofs/cycles
 
-import ./fleet { Filling, Fleet, Visit, edge_flicker, is_nearly_empty, longest_tip }
+import ./history { Filling, History, Visit, edge_flicker, is_nearly_empty, longest_tip }
 import ./loads { Fate, Load }
 import ./logs { Bucket, Kilograms }
 import ./span { Span }
@@ -19,7 +19,7 @@ pub data Tolerances {
 }
 
 pub data Cycle {
-  filling: Size,  // an index into the fleet's fillings
+  filling: Size,  // an index into the history's fillings
   truck: Text,
   excavator: Text,
   origin: Text,
@@ -32,10 +32,10 @@ pub data Cycle {
 
 pub fn Cycle.is_loading_unclear(self) -> Bool { @timeline.unclear.has(:load) }
 
-pub spec fn Cycle.reports(self, load: Load, buckets: [Bucket], fleet: Fleet) -> Bool {
+pub spec fn Cycle.reports(self, load: Load, buckets: [Bucket], history: History) -> Bool {
   @filling == load.filling
-    and fleet.fillings.get(load.filling) is some(filling)
-    and fleet.truck_of(filling) == @truck
+    and history.fillings.get(load.filling) is some(filling)
+    and history.truck_of(filling) == @truck
     and @origin == filling.zone
     and @payload == load.payload
     and @fate == load.fate
@@ -60,9 +60,9 @@ pub spec fn has_no_other_work(span: Span, excavator: Str, own: [Size], buckets: 
 }
 
 // The truck arrived nowhere during the span, and wasn't in any zone that it was logged as leaving.
-pub spec fn is_on_the_road(span: Span, truck: Str, fleet: Fleet) -> Bool {
+pub spec fn is_on_the_road(span: Span, truck: Str, history: History) -> Bool {
   opaque
-  every visit in fleet.visits {
+  every visit in history.visits {
     if visit.truck == truck {
       span.end <= visit.stay.start
         or (visit.stay.start <= span.start
@@ -72,14 +72,14 @@ pub spec fn is_on_the_road(span: Span, truck: Str, fleet: Fleet) -> Bool {
 }
 
 // The span is the logged tip, or runs from a tip whose rows have one time until the truck left.
-pub spec fn is_tipping(span: Span, tip_index: Size, fleet: Fleet) -> Bool {
-  tip = fleet.tips.get(tip_index) else return false
+pub spec fn is_tipping(span: Span, tip_index: Size, history: History) -> Bool {
+  tip = history.tips.get(tip_index) else return false
   span == tip.span
     or (tip.has_start
       and tip.has_end
       and span.start == tip.span.start == tip.span.end
       and tip.visit is some(index)
-      and fleet.visits.get(index) is some(visit)
+      and history.visits.get(index) is some(visit)
       and visit.has_leave
       and span.end == visit.stay.end)
 }
@@ -89,43 +89,43 @@ pub spec fn keeps_waits_out(
   timeline: Timeline,
   load: Load,
   buckets: [Bucket],
-  fleet: Fleet,
+  history: History,
 ) -> Bool {
   require load.buckets.size > 0 and load.buckets[0] < buckets.size
-  require load.filling < fleet.fillings.size
-    and fleet.fillings[load.filling].visit < fleet.visits.size
+  require load.filling < history.fillings.size
+    and history.fillings[load.filling].visit < history.visits.size
 
   excavator = buckets[load.buckets[0]].excavator
-  truck = fleet.visits[fleet.fillings[load.filling].visit].truck
+  truck = history.visits[history.fillings[load.filling].visit].truck
   every stretch in timeline.stretches {
     match stretch.phase {
       :spot => has_no_other_work(stretch.span, excavator, [], buckets)
       :load => timeline.unclear.has(:load)
         or has_no_other_work(stretch.span, excavator, load.buckets, buckets)
-      :haul | :return_trip => is_on_the_road(stretch.span, truck, fleet)
-      :tip => load.fate is :tipped(tip) and is_tipping(stretch.span, tip, fleet)
+      :haul | :return_trip => is_on_the_road(stretch.span, truck, history)
+      :tip => load.fate is :tipped(tip) and is_tipping(stretch.span, tip, history)
       :load_queue | :tip_queue | :other_stops => true
     }
   }
 }
 
-pub fn rebuild(buckets: [Bucket], fleet: Fleet, tolerances: Tolerances) -> List<Cycle> {
-  proved require fleet.is_orderly() and logs.is_by_excavator_and_time(buckets)
+pub fn rebuild(buckets: [Bucket], history: History, tolerances: Tolerances) -> List<Cycle> {
+  proved require history.is_orderly() and logs.is_by_excavator_and_time(buckets)
 
   // There's one cycle for each load, so all that's claimed of the loads holds for what's reported.
-  claim if loads.follow(buckets, fleet.fillings, tolerances.max_lag) returns followed {
+  claim if loads.follow(buckets, history.fillings, tolerances.max_lag) returns followed {
     result.size == followed.size
-      and every index, cycle in result { cycle.reports(followed[index], buckets, fleet) }
+      and every index, cycle in result { cycle.reports(followed[index], buckets, history) }
   }
 
   // Queuing is kept out of every finished cycle's reusable times.
-  claim if loads.follow(buckets, fleet.fillings, tolerances.max_lag) returns followed {
+  claim if loads.follow(buckets, history.fillings, tolerances.max_lag) returns followed {
     result.size == followed.size and every index, cycle in result {
-      keeps_waits_out(cycle.timeline, followed[index], buckets, fleet)
+      keeps_waits_out(cycle.timeline, followed[index], buckets, history)
     }
   }
 
-  claim have_own_tips(result, fleet.tips.size)
+  claim have_own_tips(result, history.tips.size)
 
   // A truck's cycles don't overlap, so one's queue is never another's travel or loading.
   claim every later, cycle in result {
@@ -135,39 +135,39 @@ pub fn rebuild(buckets: [Bucket], fleet: Fleet, tolerances: Tolerances) -> List<
     }
   }
 
-  followed = loads.follow(buckets, fleet.fillings, tolerances.max_lag)
-  unlogged = unlogged_buckets(followed, fleet.fillings, buckets, tolerances.max_lag)
-  left_late = visits_left_late(fleet.visits)
+  followed = loads.follow(buckets, history.fillings, tolerances.max_lag)
+  unlogged = unlogged_buckets(followed, history.fillings, buckets, tolerances.max_lag)
+  left_late = visits_left_late(history.visits)
   var cycles = List<Cycle>()
   for index, load in followed {
     invariant cycles.size == index
-      and every at, cycle in cycles { cycle.reports(followed[at], buckets, fleet) }
+      and every at, cycle in cycles { cycle.reports(followed[at], buckets, history) }
     invariant cycles.size == index and every at, cycle in cycles {
-      cycle.truck == fleet.truck_of(fleet.fillings[followed[at].filling])
-        and cycle.timeline.starts_from(fleet.fillings[followed[at].filling].present.start)
-        and ends_before_next(cycle.timeline.end, at, followed, fleet)
+      cycle.truck == history.truck_of(history.fillings[followed[at].filling])
+        and cycle.timeline.starts_from(history.fillings[followed[at].filling].present.start)
+        and ends_before_next(cycle.timeline.end, at, followed, history)
     }
 
-    filling = fleet.fillings[load.filling]
-    var timeline = time_loading(load, fleet.fillings, buckets, unlogged, tolerances)
+    filling = history.fillings[load.filling]
+    var timeline = time_loading(load, history.fillings, buckets, unlogged, tolerances)
     prove timeline.starts_from(filling.present.start)
-      and ends_before_next(timeline.end, index, followed, fleet)
+      and ends_before_next(timeline.end, index, followed, history)
     if load.fate is :tipped(tip)
-        and fleet.tips[tip].visit is some(visit)
+        and history.tips[tip].visit is some(visit)
         and visit > filling.visit {
-      next_load = followed.get(index + 1).map(next => fleet.fillings[next.filling].visit)
-      tip_end = end_of_tip(load, tip, next_load, left_late, fleet)
-      add_delivery(edit timeline, fleet, filling, tip, tip_end, tolerances)
-      prove ends_before_next(timeline.end, index, followed, fleet)
-      add_return(edit timeline, fleet, filling.zone, tip, next_load, tolerances.off_shift)
+      next_load = followed.get(index + 1).map(next => history.fillings[next.filling].visit)
+      tip_end = end_of_tip(load, tip, next_load, left_late, history)
+      add_delivery(edit timeline, history, filling, tip, tip_end, tolerances)
+      prove ends_before_next(timeline.end, index, followed, history)
+      add_return(edit timeline, history, filling.zone, tip, next_load, tolerances.off_shift)
     }
 
     cycles.push(Cycle {
       filling: load.filling,
-      truck: fleet.visits[filling.visit].truck,
+      truck: history.visits[filling.visit].truck,
       excavator: buckets[load.buckets[0]].excavator,
       origin: filling.zone,
-      destination: load.destination(fleet),
+      destination: load.destination(history),
       fate: load.fate,
       bucket_count: load.buckets.size,
       payload: load.payload,
@@ -178,13 +178,13 @@ pub fn rebuild(buckets: [Bucket], fleet: Fleet, tolerances: Tolerances) -> List<
   cycles
 }
 
-spec fn ends_before_next(end: Moment, index: Int, followed: [Load], fleet: Fleet) -> Bool {
+spec fn ends_before_next(end: Moment, index: Int, followed: [Load], history: History) -> Bool {
   require 0 <= index < followed.size
-    and every load in followed { load.filling < fleet.fillings.size }
+    and every load in followed { load.filling < history.fillings.size }
 
   every later in index + 1..followed.size {
-    next = fleet.fillings[followed[later].filling]
-    fleet.truck_of(next) != fleet.truck_of(fleet.fillings[followed[index].filling])
+    next = history.fillings[followed[later].filling]
+    history.truck_of(next) != history.truck_of(history.fillings[followed[index].filling])
       or end <= next.present.start
   }
 }
@@ -338,28 +338,28 @@ fn end_of_tip(
   tip_index: Size,
   next_load: Size?,
   left_late: Set<Size>,
-  fleet: Fleet,
+  history: History,
 ) -> TipEnd {
   // Only a tip with one time runs on. It does so if its stay has a `leave` row, unless the truck is
   // loaded again there.
-  claim fleet.tips.get(tip_index) is some(tip) and tip.visit is some(visit) and {
+  claim history.tips.get(tip_index) is some(tip) and tip.visit is some(visit) and {
     (result is :on_leaving)
       == (tip.has_one_time()
-        and fleet.visits[visit].has_leave
+        and history.visits[visit].has_leave
         and not (next_load is some(next) and next <= visit)
-        and not shows_refilling(load, tip.span.start, visit, fleet))
+        and not shows_refilling(load, tip.span.start, visit, history))
   }
 
-  tip = fleet.tips[tip_index]
+  tip = history.tips[tip_index]
   visit = tip.visit else panic("only a tip in a known visit is timed")
   if not tip.has_start or not tip.has_end { return :unknown }
   if not tip.has_one_time() { return :as_logged }
 
   // Running on would take in the next load's queue and loading.
   is_reloaded = (next_load is some(next) and next <= visit)
-    or shows_refilling(load, tip.span.start, visit, fleet)
+    or shows_refilling(load, tip.span.start, visit, history)
   if is_reloaded { return :unknown }
-  if fleet.visits[visit].has_leave { return :on_leaving }
+  if history.visits[visit].has_leave { return :on_leaving }
 
   // With no `leave` row, the tip's time is in the return. With one that came too late, it's not.
   if left_late.has(visit) { :unknown } else { :as_logged }
@@ -367,8 +367,8 @@ fn end_of_tip(
 
 // Returns true if the truck's scale shows it filled again in the visit where it tipped, with or
 // without buckets. One rise may be only the first reading of soil that hasn't come out yet.
-fn shows_refilling(load: Load, tipped: Moment, tip_visit: Size, fleet: Fleet) -> Bool {
-  for filling in fleet.fillings[load.filling + 1..] {
+fn shows_refilling(load: Load, tipped: Moment, tip_visit: Size, history: History) -> Bool {
+  for filling in history.fillings[load.filling + 1..] {
     if filling.visit > tip_visit { break }
     settled = tipped + if filling.rises.size > 1 { scale_settling } else { longest_tip }
     if filling.rises.any(rise => rise > settled)
@@ -400,39 +400,40 @@ fn visits_left_late(visits: [Visit]) -> Set<Size> {
 
 fn add_delivery(
   edit timeline: Timeline,
-  fleet: Fleet,
+  history: History,
   filling: Filling,
   tip_index: Size,
   tip_end: TipEnd,
   tolerances: Tolerances,
 ) {
-  proved require fleet.is_orderly()
-    and fleet.is_next_tip(tip_index, filling)
-    and filling.visit < fleet.visits.size
-  proved require fleet.visits[filling.visit].stay.start <= timeline.end
-  proved require if tip_end is :on_leaving and fleet.tips[tip_index].visit is some(index) {
-    fleet.tips[tip_index].has_one_time() and fleet.visits[index].has_leave
+  proved require history.is_orderly()
+    and history.is_next_tip(tip_index, filling)
+    and filling.visit < history.visits.size
+  proved require history.visits[filling.visit].stay.start <= timeline.end
+  proved require if tip_end is :on_leaving and history.tips[tip_index].visit is some(index) {
+    history.tips[tip_index].has_one_time() and history.visits[index].has_leave
   }
 
   claim every stretch in timeline.stretches[(old timeline).stretches.size..] {
     match stretch.phase {
-      :haul => is_on_the_road(stretch.span, fleet.tips[tip_index].truck, fleet)
-      :tip => is_tipping(stretch.span, tip_index, fleet)
+      :haul => is_on_the_road(stretch.span, history.tips[tip_index].truck, history)
+      :tip => is_tipping(stretch.span, tip_index, history)
       else => stretch.phase is :tip_queue | :other_stops
     }
   }
 
   claim timeline.continues(old timeline)
-  claim fleet.tips.get(tip_index) is some(tip) and tip.visit is some(index) and {
-    timeline.end == if tip_end is :on_leaving { fleet.visits[index].stay.end } else { tip.span.end }
+  claim history.tips.get(tip_index) is some(tip) and tip.visit is some(index) and {
+    timeline.end
+      == if tip_end is :on_leaving { history.visits[index].stay.end } else { tip.span.end }
   }
 
   loaded_by = timeline.end + tolerances.max_lag
-  tip = fleet.tips[tip_index]
+  tip = history.tips[tip_index]
   tip_visit = tip.visit else panic("only a tip in a known visit is timed")
 
-  route = fleet.visits[filling.visit..=tip_visit]
-  arrival = first_visit_to(fleet.visits[tip_visit].zone, route) else panic("the route ends there")
+  route = history.visits[filling.visit..=tip_visit]
+  arrival = first_visit_to(history.visits[tip_visit].zone, route) else panic("the route ends there")
   is_loading_end_known = filling.rises.all(rise => rise <= loaded_by)
   add_trip(edit timeline, :haul, route[..=arrival], is_loading_end_known)
 
@@ -447,7 +448,7 @@ fn add_delivery(
   timeline.add(:tip_queue, tip.span.start)
   if not tip.has_start or not route[arrival].has_arrival { timeline.mark_unclear([:tip_queue]) }
 
-  left = fleet.visits[tip_visit].stay.end
+  left = history.visits[tip_visit].stay.end
   timeline.add(:tip, if tip_end is :on_leaving { left } else { tip.span.end })
   if tip_end is :unknown { timeline.mark_unclear([:tip]) }
 }
@@ -455,55 +456,55 @@ fn add_delivery(
 // A trip belongs to this route only if it goes back to `origin`, with no other work on the way.
 fn add_return(
   edit timeline: Timeline,
-  fleet: Fleet,
+  history: History,
   origin: Str,
   tip_index: Size,
   next_load: Size?,
   off_shift: Duration,
 ) {
-  proved require fleet.is_orderly() and tip_index < fleet.tips.size
+  proved require history.is_orderly() and tip_index < history.tips.size
   claim every stretch in timeline.stretches[(old timeline).stretches.size..] {
     stretch.phase is :other_stops
       or (stretch.phase is :return_trip
-        and is_on_the_road(stretch.span, fleet.tips[tip_index].truck, fleet))
+        and is_on_the_road(stretch.span, history.tips[tip_index].truck, history))
   }
 
   claim timeline.continues(old timeline)
 
   // It ends at an arrival after the tip's visit, and no later than the visit of the next load.
-  claim timeline.end == old timeline.end or any index, visit in fleet.visits {
+  claim timeline.end == old timeline.end or any index, visit in history.visits {
     visit.stay.start == timeline.end
-      and fleet.tips[tip_index].visit is some(from)
+      and history.tips[tip_index].visit is some(from)
       and from < index <= (next_load else index)
   }
 
   // A driver may raise the body again, to shake out what has stuck.
   var last = tip_index
-  while fleet.tips.get(last + 1) is some(next) and next.visit == fleet.tips[tip_index].visit {
+  while history.tips.get(last + 1) is some(next) and next.visit == history.tips[tip_index].visit {
     last += 1
   }
 
-  tip = fleet.tips[last]
+  tip = history.tips[last]
   tip_visit = tip.visit else panic("only a tip in a known visit is timed")
 
-  onward = fleet.visits[tip_visit..=(next_load else fleet.visits.size - 1)]
+  onward = history.visits[tip_visit..=(next_load else history.visits.size - 1)]
   arrival = first_visit_to(origin, onward) else return
-  if not is_idle_until(onward[arrival], last, fleet) { return }
+  if not is_idle_until(onward[arrival], last, history) { return }
 
   timeline.add(:other_stops, max(tip.span.end, timeline.end))
   add_trip(edit timeline, :return_trip, onward[..=arrival], tip.has_end)
   if second_arrival(onward[arrival..], off_shift) is some(again)
-      and is_idle_until(again, last, fleet) {
+      and is_idle_until(again, last, history) {
     timeline.mark_unclear([:return_trip, :other_stops])
   }
 }
 
 // Returns true if the tip's truck came to this visit without having carried or tipped anything
 // more.
-fn is_idle_until(visit: Visit, tip_index: Size, fleet: Fleet) -> Bool {
-  tip = fleet.tips[tip_index]
+fn is_idle_until(visit: Visit, tip_index: Size, history: History) -> Bool {
+  tip = history.tips[tip_index]
   stayed_empty = visit.empty_since is some(since) and since <= tip.span.end + scale_settling
-  tipped_again = fleet.tips.get(tip_index + 1) is some(next)
+  tipped_again = history.tips.get(tip_index + 1) is some(next)
     and next.truck == tip.truck
     and next.span.start <= visit.stay.start
   visit.truck == tip.truck and stayed_empty and not tipped_again

@@ -1,15 +1,16 @@
 // Makes a load of each filling that got buckets, and follows it to its tip.
 import ./evidence
-import ./fleet { Filling, Fleet, is_nearly_empty }
+import ./history { Filling, History, is_nearly_empty }
 import ./logs { Bucket, Kilograms, TruckRow }
 import ./matching { have_own_rises, matches_most, was_alongside }
+import ./replay
 
 pub type Fate =
-  | tipped(Size)  // an index into the fleet's tips
+  | tipped(Size)  // an index into the history's tips
   | topped_up     // it became part of the truck's next load, and is counted there
   | not_tipped    // the logs have no tip for it
 
-// `filling` and `buckets` are indexes into the fleet's fillings and into the buckets.
+// `filling` and `buckets` are indexes into the history's fillings and into the buckets.
 pub data Load { filling: Size, buckets: List<Size>, fate: Fate, payload: Kilograms }
 
 // Each truck's loads are together in the result, in order of time.
@@ -138,10 +139,10 @@ pub proof fn hauled_soil_had_a_truck(
   max_lag: Duration,
 ) {
   require logs.is_by_truck_and_time(rows)
-  claim if fleet.replay(rows, buckets, min_rise, max_lag) returns site {
-    if follow(buckets, site.fillings, max_lag) returns loads {
+  claim if replay.run(rows, buckets, min_rise, max_lag) returns history {
+    if follow(buckets, history.fillings, max_lag) returns loads {
       every load in loads {
-        truck = site.visits[site.fillings[load.filling].visit].truck
+        truck = history.visits[history.fillings[load.filling].visit].truck
         every bucket in load.buckets {
           evidence.was_alongside(truck, buckets[bucket], rows, min_rise, max_lag)
         }
@@ -152,10 +153,10 @@ pub proof fn hauled_soil_had_a_truck(
 
 // Returns the zone where a tip left a load, or none if the logs don't say. A truck that seems to
 // tip in its own loading zone has more likely lost a row.
-pub fn Load.destination(self, fleet: Fleet) -> Text? {
+pub fn Load.destination(self, history: History) -> Text? {
   :tipped(index) = @fate else return none
-  tip = fleet.tips[index]
+  tip = history.tips[index]
   if tip.named_zone is some(zone) { return zone }
-  visit = fleet.visits[try tip.visit]
-  if visit.zone == fleet.fillings[@filling].zone { none } else { visit.zone }
+  visit = history.visits[try tip.visit]
+  if visit.zone == history.fillings[@filling].zone { none } else { visit.zone }
 }

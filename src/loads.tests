@@ -1,14 +1,14 @@
-import ./samples { dig, fleet_of, usual }
+import ./samples { dig, history_of, usual }
 
 // EX1 empties a bucket in Cut at 30 s and at 930 s, and EX2 does in Pit at 230 s.
-fn map_loads<T: Owned>(script: Str, describe: fn(Load, Fleet) -> T) -> List<T> {
+fn map_loads<T: Owned>(script: Str, describe: fn(Load, History) -> T) -> List<T> {
   buckets = dig("EX1", "Cut", [30, 930]) + dig("EX2", "Pit", [230])
-  site = fleet_of(buckets, [script])
-  follow(buckets, site.fillings, usual.max_lag).map(load => describe(load, site))
+  history = history_of(buckets, [script])
+  follow(buckets, history.fillings, usual.max_lag).map(load => describe(load, history))
 }
 
 fn outcomes(script: Str) -> List<(Fate, Text?)> {
-  map_loads(script, (load, site) => (load.fate, load.destination(site)))
+  map_loads(script, (load, history) => (load.fate, load.destination(history)))
 }
 
 fn payloads(script: Str) -> List<Kilograms> { map_loads(script, (load, _) => load.payload) }

@@ -2,7 +2,7 @@
 // are there too: the truck's payload has to rise at about the same time.
 part proofs/matching
 
-import ./fleet { Filling }
+import ./history { Filling }
 import ./logs { Bucket }
 
 // A bucket that could have caused a rise. These are indexes of buckets, fillings and its rises,

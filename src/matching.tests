@@ -1,8 +1,8 @@
-import ./samples { dig, fleet_of, usual }
+import ./samples { dig, history_of, usual }
 
 // Returns the times of each filling's buckets.
 fn matched(buckets: [Bucket], scripts: [Str]) -> List<List<Int>> {
-  fillings = fleet_of(buckets, scripts).fillings
+  fillings = history_of(buckets, scripts).fillings
   assign(buckets, fillings, usual.max_lag)
     .map(taken => taken.map(index => buckets[index].time.seconds()))
 }

@@ -3,7 +3,7 @@
 import random
 import time
 import ./analysis { Analysis }
-import ./fleet { Filling, Visit }
+import ./history { Filling, Visit }
 import ./load_sheet
 import ./logs { Distances, Job }
 import ./plan_sheet
@@ -51,9 +51,9 @@ fn draw_nonsense(seed: u64, step: Int) -> (Analysis, TimeOff) {
 
 test "nothing is counted twice, and everything can be printed" (seed: u64) {
   (analysis, time_off) = draw_nonsense(seed, each(1, 10, 100))
-  Analysis { buckets, fleet, cycles, .. } = analysis
+  Analysis { buckets, history, cycles, .. } = analysis
   expect cycles.sum(cycle => cycle.bucket_count) <= buckets.size
-  expect cycles.count(cycle => cycle.fate is :tipped(_)) <= fleet.tips.size
+  expect cycles.count(cycle => cycle.fate is :tipped(_)) <= history.tips.size
 
   // A truck's cycles don't overlap each other, so one's queue is never another's travel.
   for index in 1..cycles.size {
@@ -99,10 +99,10 @@ fn covers(span: Span, moment: Moment) -> Bool { span.start <= moment < span.end 
 
 test "scarcity agrees with looking at the site every 100 seconds" (seed: u64) {
   (analysis, time_off) = draw_nonsense(seed, 100)
-  Analysis { buckets, fleet, cycles, .. } = analysis
-  payloads = cycles.map(cycle => fleet.fillings[cycle.filling].payload).sorted()
+  Analysis { buckets, history, cycles, .. } = analysis
+  payloads = cycles.map(cycle => history.fillings[cycle.filling].payload).sorted()
   var loaded = List<Filling>(), unmatched = List<Filling>()
-  for index, filling in fleet.fillings {
+  for index, filling in history.fillings {
     if cycles.any(cycle => cycle.filling == index) {
       loaded.push(filling)
     } else if filling.payload * 10 > (payloads.get(payloads.size / 2) else 0) {
@@ -138,12 +138,12 @@ test "scarcity agrees with looking at the site every 100 seconds" (seed: u64) {
       if unlogged.any(filling => before.time < filling.rises[0] < after.time) { continue }
 
       var never_filled = List<Visit>()
-      for index, visit in fleet.visits {
+      for index, visit in history.visits {
         if visit.zone == face.zone
             and covers(visit.stay, now)
             and visit.empty_since is not none
             and not (loaded + unmatched).any(filling => filling.visit == index)
-            and not fleet.tips.any(tip => tip.visit == index) {
+            and not history.tips.any(tip => tip.visit == index) {
           never_filled.push(visit)
         }
       }

@@ -1,7 +1,7 @@
 // Checks the loads when the payload readings come well before or after their buckets.
 import ./cycles { Tolerances }
 import ./loads
-import ./samples { at, cycles_of, dig, fleet_of, no_breaks, usual }
+import ./samples { at, cycles_of, dig, history_of, no_breaks, usual }
 import ./site { Plan, analyze, run_site }
 
 // The site's own readings are up to 8 s late, and its swings take at least 22 s.
@@ -63,8 +63,8 @@ test "with soil cast aside at either end, steady readings get their own buckets"
   for count, time in own { script += "; {time + delay} payload {10 * (count + 1)}" }
 
   buckets = dig("EX1", "Cut", times)
-  site = fleet_of(buckets, ["{script}; 400 leave Cut"], max_lag: 40s)
-  [load] = loads.follow(buckets, site.fillings, 40s) else panic("it's one load")
+  history = history_of(buckets, ["{script}; 400 leave Cut"], max_lag: 40s)
+  [load] = loads.follow(buckets, history.fillings, 40s) else panic("it's one load")
   expect load.buckets.map(index => times[index]) == own
 }
 

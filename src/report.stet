@@ -45,11 +45,11 @@ fn totals(analysis: Analysis, break_count: Size) -> Text {
   // The tonnes delivered count each tip once, with one load's payload or with nothing.
   claim before logs.tonnes(kilograms) {
     kilograms
-      == range_list(0, analysis.fleet.tips.size).sum(tip => delivered_by(tip, analysis.cycles))
+      == range_list(0, analysis.history.tips.size).sum(tip => delivered_by(tip, analysis.cycles))
   }
 
   cycles = analysis.cycles
-  tip_count = analysis.fleet.tips.size
+  tip_count = analysis.history.tips.size
   proof sum_by_tip(cycles, tip_count)
 
   loaded = cycles.sum(cycle => cycle.bucket_count)

@@ -2,8 +2,9 @@
 import ./analysis { Analysis }
 import ./breaks { Breaks }
 import ./cycles { Cycle, Tolerances }
-import ./fleet { Fleet }
+import ./history { History }
 import ./logs { Bucket, Event, TruckRow }
+import ./replay
 import ./span { Span }
 import ./time_off { TimeOff }
 
@@ -23,8 +24,8 @@ pub const no_breaks = with_breaks([])
 
 // These three take scripts as far as different steps. They drop no reading as wild, so a script
 // reaches those steps just as it's written.
-pub fn fleet_of(buckets: [Bucket], scripts: [Str], max_lag: Duration = usual.max_lag) -> Fleet {
-  fleet.replay(trucks(scripts), buckets, usual.min_rise, max_lag)
+pub fn history_of(buckets: [Bucket], scripts: [Str], max_lag: Duration = usual.max_lag) -> History {
+  replay.run(trucks(scripts), buckets, usual.min_rise, max_lag)
 }
 
 pub fn analysis_of(

@@ -1,7 +1,7 @@
 // Rebuilds the queue at each excavator, to show when it or the trucks held the work back.
 import ./analysis { Analysis }
 import ./cycles { Cycle }
-import ./fleet { Filling, Fleet, Visit, is_nearly_empty }
+import ./history { Filling, History, Visit, is_nearly_empty }
 import ./logs { Bucket }
 import ./site_clock { SiteClock }
 import ./span { Span }
@@ -82,7 +82,7 @@ fn add_span(edit edges: List<Edge>, activity: Activity, span: Span) {
 pub fn survey(analysis: Analysis, time_off: TimeOff, clock: SiteClock) -> List<Face> {
   claim every face in result { face.has_counts_of(analysis.cycles) }
 
-  Analysis { buckets, fleet, cycles, .. } = analysis
+  Analysis { buckets, history, cycles, .. } = analysis
   off_shift = time_off.off_shift
   var edges_by_face = Map<(Text, Text), List<Edge>>()
   var bucket_times = Map<(Text, Text), List<Moment>>()
@@ -115,8 +115,8 @@ pub fn survey(analysis: Analysis, time_off: TimeOff, clock: SiteClock) -> List<F
     }
   }
 
-  unmatched = unmatched_fillings(fleet, cycles)
-  fruitless = fruitless_visits(fleet, cycles, unmatched, off_shift)
+  unmatched = unmatched_fillings(history, cycles)
+  fruitless = fruitless_visits(history, cycles, unmatched, off_shift)
   unmatched_by_zone = unmatched.group_by(filling => filling.zone)
   var faces = List<Face>()
   for (excavator, zone), edges in edges_by_face {
@@ -159,12 +159,12 @@ fn shifts(run: [Bucket], off_shift: Duration) -> List<Span> {
 
 // Returns the fillings that got no buckets, apart from those so light that they're a scale's
 // wobble.
-fn unmatched_fillings(fleet: Fleet, cycles: [Cycle]) -> List<Filling> {
+fn unmatched_fillings(history: History, cycles: [Cycle]) -> List<Filling> {
   matched = Set.of(cycles.map(cycle => cycle.filling))
-  readings = cycles.map(cycle => fleet.fillings[cycle.filling].payload)
+  readings = cycles.map(cycle => history.fillings[cycle.filling].payload)
   typical_load = readings.sorted().get(cycles.size / 2) else 0
   var unmatched = List<Filling>()
-  for index, filling in fleet.fillings {
+  for index, filling in history.fillings {
     if not matched.has(index) and not is_nearly_empty(filling.payload, typical_load) {
       unmatched.push(filling)
     }
@@ -199,17 +199,17 @@ fn add_holes(edit edges: List<Edge>, unmatched: [Filling], times: [Moment], off_
 // Returns each zone's stays by trucks that came empty and left empty. Without these, a breakdown
 // that sent the trucks elsewhere would look like a shortage of trucks.
 fn fruitless_visits(
-  fleet: Fleet,
+  history: History,
   cycles: [Cycle],
   unmatched: [Filling],
   off_shift: Duration,
 ) -> Map<Text, List<Visit>> {
-  var had_work = Set.of(cycles.map(cycle => fleet.fillings[cycle.filling].visit))
+  var had_work = Set.of(cycles.map(cycle => history.fillings[cycle.filling].visit))
   had_work.extend(unmatched.map(filling => filling.visit))
-  had_work.extend(fleet.tips.filter_map(tip => tip.visit))
+  had_work.extend(history.tips.filter_map(tip => tip.visit))
 
   var by_zone = Map<Text, List<Visit>>()
-  for index, visit in fleet.visits {
+  for index, visit in history.visits {
     if visit.empty_since is not none
         and not had_work.has(index)
         and visit.stay.length() <= off_shift {

@@ -1,6 +1,6 @@
 // Checks which excavator a load is credited to, when several work in one zone.
 import random
-import ./fleet { Filling }
+import ./history { Filling }
 import ./loads
 import ./logs { Bucket }
 import ./samples { analysis_of, cycles_of, dig, usual }
@@ -178,7 +178,7 @@ test "a load gets the excavator and the buckets that a plain model picks" (seed:
   set_time_limit(120s)
   (buckets, scripts) = crowded_logs(seed +% u64(each(0..20)))
   analysis = analysis_of(buckets, scripts)
-  fillings = analysis.fleet.fillings
+  fillings = analysis.history.fillings
   followed = loads.follow(buckets, fillings, usual.max_lag)
   hauled = followed.flat_map(load => load.buckets.map(index => buckets[index]))
   modeled = modeled_matches(fillings, buckets)

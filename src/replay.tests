@@ -1,7 +1,7 @@
-import ./samples { at, between, dig, fleet_of }
+import ./samples { at, between, dig, history_of }
 
 fn stays(script: Str) -> List<Text> {
-  fleet_of([], [script]).visits.map(visit => {
+  history_of([], [script]).visits.map(visit => {
     start = if visit.has_arrival { "{visit.stay.start.seconds()}" } else { "?" }
     "{visit.zone} {start}-{visit.stay.end.seconds()}{if visit.has_leave { "" } else { "?" }}"
   })
@@ -73,7 +73,7 @@ test "a leave row with no arrival is still a visit" {
 }
 
 test "a filling has the rises, and not the wobbles, and ends at the last reading" {
-  fleet = fleet_of(
+  history = history_of(
     [],
     [
       """
@@ -82,18 +82,18 @@ test "a filling has the rises, and not the wobbles, and ends at the last reading
         """,
     ],
   )
-  expect fleet.fillings.size == 1
+  expect history.fillings.size == 1
 
-  filling = fleet.fillings[0]
+  filling = history.fillings[0]
   expect filling.visit == 0 and filling.zone == "Cut" and filling.present == between(0, 70)
   expect filling.rises == [at(30), at(60)] and filling.tip == 0
   expect filling.payload_before == 0 and filling.payload == 19_800
-  expect fleet.tips.map(tip => (tip.visit, tip.span)) == [(1, between(410, 450))]
+  expect history.tips.map(tip => (tip.visit, tip.span)) == [(1, between(410, 450))]
 }
 
 test "a truck can't be filled until it has finished tipping" {
-  fleet = fleet_of([], ["0 arrive Cut; 10 tip_start; 50 tip_end; 90 payload 10"])
-  expect fleet.fillings.map(filling => filling.present) == [between(50, 90)]
+  history = history_of([], ["0 arrive Cut; 10 tip_start; 50 tip_end; 90 payload 10"])
+  expect history.fillings.map(filling => filling.present) == [between(50, 90)]
 }
 
 test "a filling gets the first tip while it's aboard" {
@@ -104,30 +104,30 @@ test "a filling gets the first tip while it's aboard" {
     ("400 arrive Fill; 450 payload 0; 900 arrive Yard; 950 tip_start", none),
     ("400 payload 0; 500 payload 10; 950 tip_start", none),
   )
-  expect fleet_of([], ["0 arrive Cut; 30 payload 30; {rest}"]).fillings[0].tip == tip
+  expect history_of([], ["0 arrive Cut; 30 payload 30; {rest}"]).fillings[0].tip == tip
 }
 
 test "a tip's start isn't paired with an end that comes a whole cycle later" {
-  expect fleet_of([], ["0 tip_start; 300 tip_end"]).tips.map(tip => tip.span) == [between(0, 300)]
-  expect fleet_of(
+  expect history_of([], ["0 tip_start; 300 tip_end"]).tips.map(tip => tip.span) == [between(0, 300)]
+  expect history_of(
     [],
     ["0 arrive Spoil; 80 tip_start; 140 leave Spoil; 460 payload 6; 1170 tip_end"],
   ).tips.map(tip => (tip.has_start, tip.has_end)) == [(true, false), (false, true)]
 }
 
 test "one truck's tip doesn't deliver another's soil" {
-  fleet = fleet_of([], ["0 arrive Cut; 30 payload 30", "400 tip_start"])
-  expect fleet.fillings[0].tip is none and fleet.tips[0].visit is none
+  history = history_of([], ["0 arrive Cut; 30 payload 30", "400 tip_start"])
+  expect history.fillings[0].tip is none and history.tips[0].visit is none
 }
 
 // Buckets are emptied in Cut at 60 and 90 s, and in Pit at these times.
-fn fleet_near(script: Str, in_pit: [Int] = []) -> Fleet {
-  fleet_of(dig("EX1", "Cut", [60, 90]) + dig("EX2", "Pit", in_pit), [script])
+fn history_near(script: Str, in_pit: [Int] = []) -> History {
+  history_of(dig("EX1", "Cut", [60, 90]) + dig("EX2", "Pit", in_pit), [script])
 }
 
 // Returns each filling's zone, when the truck could take its soil, and its tonnes.
 fn filled(script: Str, in_pit: [Int] = []) -> List<Text> {
-  fleet_near(script, in_pit).fillings.map(filling => {
+  history_near(script, in_pit).fillings.map(filling => {
     present = "{filling.present.start.seconds()}-{filling.present.end.seconds()}"
     "{filling.zone} {present} {logs.tonnes(filling.payload)}"
   })
@@ -178,7 +178,7 @@ test "a late reading doesn't count once the truck has tipped, or while its body 
     "80 tip_start; 92 arrive Pit",
     "92 arrive Pit; 93 tip_start; 94 tip_end",
   )
-  expect not fleet_near("0 arrive Cut; {rows}; 98 payload 30").fillings
+  expect not history_near("0 arrive Cut; {rows}; 98 payload 30").fillings
     .any(filling => filling.zone == "Cut")
 }
 
@@ -187,10 +187,11 @@ test "a late reading counts only for the stay that this truck has just left" {
   expect filled("0 arrive Cut; 92 arrive Cut; 98 payload 30") == ["Cut 92-98 30"]
 
   scripts = ["0 arrive Cut; 92 leave Cut", "0 payload 0; 93 arrive Pit; 98 payload 30"]
-  expect fleet_of(dig("EX1", "Cut", [90]), scripts).fillings.map(filling => filling.zone) == ["Pit"]
+  expect history_of(dig("EX1", "Cut", [90]), scripts).fillings.map(filling => filling.zone)
+    == ["Pit"]
 }
 
 test "a truck whose reading is late came to its new zone loaded, and did no work there" {
-  visits = fleet_near("0 arrive Cut; 92 arrive Pit; 98 payload 30; 200 leave Cut").visits
+  visits = history_near("0 arrive Cut; 92 arrive Pit; 98 payload 30; 200 leave Cut").visits
   expect visits.size == 2 and visits[0].has_leave and visits[1].empty_since is none
 }

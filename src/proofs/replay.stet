@@ -1,59 +1,59 @@
-// What holds of a truck and the fleet after each row, so that replay's claims hold at the end.
-part of fleet
+// What holds of a truck and the history after each row, so that run's claims hold at the end.
+part of replay
 
-// The truck's state agrees with the fleet, and nothing of its is later than `now`.
-spec fn Truck.fits(self, fleet: Fleet, now: Moment) -> Bool {
-  fleet.is_orderly()
+// The truck's state agrees with the history, and nothing of its is later than `now`.
+spec fn Truck.fits(self, history: History, now: Moment) -> Bool {
+  history.is_orderly()
     and @free_since <= now
-    and @fits_visits(fleet, now)
-    and @fits_fillings(fleet)
-    and @fits_tips(fleet)
+    and @fits_visits(history, now)
+    and @fits_fillings(history)
+    and @fits_tips(history)
 }
 
-spec fn Truck.fits_visits(self, fleet: Fleet, now: Moment) -> Bool {
-  (every visit in fleet.visits { visit.truck <= @name }) and match @visit {
-    none => every visit in fleet.visits { visit.truck != @name }
-    some(latest) => latest == fleet.visits.size - 1
-      and fleet.visits[latest].truck == @name
-      and fleet.visits[latest].stay.end <= now
-      and (fleet.visits[latest].has_leave or fleet.visits[latest].stay.end == now)
+spec fn Truck.fits_visits(self, history: History, now: Moment) -> Bool {
+  (every visit in history.visits { visit.truck <= @name }) and match @visit {
+    none => every visit in history.visits { visit.truck != @name }
+    some(latest) => latest == history.visits.size - 1
+      and history.visits[latest].truck == @name
+      and history.visits[latest].stay.end <= now
+      and (history.visits[latest].has_leave or history.visits[latest].stay.end == now)
   }
 }
 
-spec fn Truck.fits_fillings(self, fleet: Fleet) -> Bool {
+spec fn Truck.fits_fillings(self, history: History) -> Bool {
   (if @filling is some(open) {
-    open == fleet.fillings.size - 1
-      and fleet.truck_of(fleet.fillings[open]) == @name
-      and fleet.fillings[open].tip is none
+    open == history.fillings.size - 1
+      and history.truck_of(history.fillings[open]) == @name
+      and history.fillings[open].tip is none
   })
-    and (every index, filling in fleet.fillings {
-      fleet.truck_of(filling) != @name
+    and (every index, filling in history.fillings {
+      history.truck_of(filling) != @name
         or filling.present.end <= @free_since
         or (@filling == index and filling.present.start <= @free_since)
     })
     and every at, index in @aboard {
-      index == fleet.fillings.size - @aboard.size + at
-        and fleet.truck_of(fleet.fillings[index]) == @name
-        and fleet.fillings[index].tip is none
-        and every tip in fleet.tips {
-          tip.truck != @name or tip.span.start <= fleet.fillings[index].present.start
+      index == history.fillings.size - @aboard.size + at
+        and history.truck_of(history.fillings[index]) == @name
+        and history.fillings[index].tip is none
+        and every tip in history.tips {
+          tip.truck != @name or tip.span.start <= history.fillings[index].present.start
         }
     }
 }
 
-spec fn Truck.fits_tips(self, fleet: Fleet) -> Bool {
-  (every tip in fleet.tips {
+spec fn Truck.fits_tips(self, history: History) -> Bool {
+  (every tip in history.tips {
     tip.truck <= @name and (tip.truck != @name or tip.span.end <= @free_since)
   })
     and if @unfinished_tip is some(raised) {
-      raised == fleet.tips.size - 1
-        and fleet.tips[raised].truck == @name
-        and fleet.tips[raised].has_start
-        and not fleet.tips[raised].has_end
-        and if fleet.tips[raised].visit is some(visit) {
-          @visit == visit and every later, filling in fleet.fillings {
+      raised == history.tips.size - 1
+        and history.tips[raised].truck == @name
+        and history.tips[raised].has_start
+        and not history.tips[raised].has_end
+        and if history.tips[raised].visit is some(visit) {
+          @visit == visit and every later, filling in history.fillings {
             every earlier in 0..later {
-              fleet.fillings[earlier].tip != raised or filling.tip == raised
+              history.fillings[earlier].tip != raised or filling.tip == raised
             }
           }
         }
@@ -61,12 +61,12 @@ spec fn Truck.fits_tips(self, fleet: Fleet) -> Bool {
 }
 
 // The truck could still be filled in this visit, as it has done nothing since.
-spec fn Truck.can_be_late_for(self, visit: Size, now: Moment, fleet: Fleet) -> Bool {
-  visit < fleet.visits.size
-    and fleet.visits[visit].truck == @name
-    and @free_since < fleet.visits[visit].stay.end
-    and if @unfinished_tip is some(raised) and now - fleet.tips[raised].span.start <= 5m {
-      if fleet.tips[raised].visit is some(tipping) { not fleet.visits[tipping].has_leave }
+spec fn Truck.can_be_late_for(self, visit: Size, now: Moment, history: History) -> Bool {
+  visit < history.visits.size
+    and history.visits[visit].truck == @name
+    and @free_since < history.visits[visit].stay.end
+    and if @unfinished_tip is some(raised) and now - history.tips[raised].span.start <= 5m {
+      if history.tips[raised].visit is some(tipping) { not history.visits[tipping].has_leave }
     }
 }
 
@@ -78,29 +78,29 @@ spec fn Truck.is_next(self, event: Event, now: Moment) -> Bool {
     and @log[@rows_read].event == event
 }
 
-spec fn Truck.is_ready_for(self, event: Event, now: Moment, fleet: Fleet) -> Bool {
+spec fn Truck.is_ready_for(self, event: Event, now: Moment, history: History) -> Bool {
   @is_next(event, now)
-    and @fits(fleet, now)
-    and @agrees_with(fleet, @rows_read)
+    and @fits(history, now)
+    and @agrees_with(history, @rows_read)
     and @last_reading == evidence.last_reading(@rows_read, @name, @log)
-    and if @unfinished_tip is some(raised) { now - fleet.tips[raised].span.start <= 5m }
+    and if @unfinished_tip is some(raised) { now - history.tips[raised].span.start <= 5m }
 }
 
-// The fleet is as the first `done` rows of the log show it.
-spec fn Truck.agrees_with(self, fleet: Fleet, done: Int) -> Bool {
+// The history is as the first `done` rows of the log show it.
+spec fn Truck.agrees_with(self, history: History, done: Int) -> Bool {
   opaque
   0 <= done <= @log.size
-    and (every visit in fleet.visits { visit.is_shown_by(@log) })
-    and fleet.has_arrivals_of(@log[..done])
-    and fleet.has_rises_in(@log, @min_rise)
-    and (every filling in fleet.fillings {
+    and (every visit in history.visits { visit.is_shown_by(@log) })
+    and history.has_arrivals_of(@log[..done])
+    and history.has_rises_in(@log, @min_rise)
+    and (every filling in history.fillings {
       every at in filling.rise_rows { at < done }
     })
     and @has_peak_of(done)
-    and (every tip in fleet.tips { tip.is_shown_by(@log) })
-    and fleet.counts_tips_of(@log[..done])
+    and (every tip in history.tips { tip.is_shown_by(@log) })
+    and history.counts_tips_of(@log[..done])
     and if @visit is some(latest) {
-      latest < fleet.visits.size and can_go_on(fleet.visits[latest], @log, done)
+      latest < history.visits.size and can_go_on(history.visits[latest], @log, done)
     }
 }
 
@@ -134,7 +134,7 @@ spec fn Truck.has_peak_of(self, done: Int) -> Bool {
 }
 
 // A new tip takes the fillings that are aboard, and they're the truck's latest.
-proof fn tips_in_order(truck: Truck, before: Fleet, after: Fleet, now: Moment) {
+proof fn tips_in_order(truck: Truck, before: History, after: History, now: Moment) {
   require truck.fits(before, now) and identical(after.visits, before.visits)
   require after.tips.size == before.tips.size + 1 and every index, tip in after.tips {
     if index < before.tips.size {
