@@ -1,0 +1,85 @@
+// Makes a truck's tips from its `tip_start` and `tip_end` rows, and gives each what was aboard.
+part of replay
+
+// After a tip with one time, the scale may still show that load for this long.
+const emptying_time = 1m
+
+fn Truck.start_tip(edit self, zone: Text?, now: Moment, edit history: History) {
+  proved require @is_ready_for(:tip_start(zone), now, history)
+  claim @fits(history, now)
+  claim @agrees_with(history, @rows_read + 1)
+
+  // A tip that has one time may have its two rows in either order.
+  if edit history.tips.last() is some(last)
+      and last.truck == @name
+      and not last.has_start
+      and last.span.start == now {
+    last.has_start = true
+    last.name_zone(zone, history.visits)
+    @one_time_tip = (@visit, now)
+
+    // A reading that came between the two rows is after the tip too.
+    if @filling is some(open) { history.fillings[open].emptying_until = now + emptying_time }
+    @become_empty(now)
+    return
+  }
+
+  @unfinished_tip = @add_tip(zone, now, has_start: true, edit history)
+  proof tips_in_order(old self, old history, history, now)
+}
+
+fn Truck.end_tip(edit self, zone: Text?, now: Moment, edit history: History) {
+  proved require @is_ready_for(:tip_end(zone), now, history)
+  claim @fits(history, now)
+  claim @agrees_with(history, @rows_read + 1)
+
+  tip = @unfinished_tip.take() else @add_tip(zone, now, has_start: false, edit history)
+  history.tips[tip].span.end = now
+  history.tips[tip].has_end = true
+  history.tips[tip].name_zone(zone, history.visits)
+  if history.tips[tip].has_one_time() { @one_time_tip = (@visit, now) }
+  @become_empty(now)
+  proof {
+    if old @unfinished_tip is none { tips_in_order(old self, old history, history, now) }
+  }
+}
+
+fn Truck.add_tip(
+  edit self,
+  named_zone: Text?,
+  now: Moment,
+  has_start: Bool,
+  edit history: History,
+) -> Size {
+  tip = history.tips.size
+  history.tips.push(Tip {
+    truck: @name,
+    visit: @open_visit(history),
+    named_zone: none,
+    span: Span.at(now),
+    has_start,
+    has_end: false,
+  })
+
+  history.tips[tip].name_zone(named_zone, history.visits)
+
+  deliver(@aboard, tip, edit history.fillings)
+  @aboard.clear()
+  @become_empty(now)
+  tip
+}
+
+fn deliver(aboard: [Size], tip: Size, edit fillings: [Filling]) {
+  claim every index, filling in fillings {
+    identical(
+      filling,
+      if aboard.has(index) {
+        Filling { ..(old fillings)[index], tip }
+      } else {
+        (old fillings)[index]
+      },
+    )
+  }
+
+  for index in aboard { fillings[index].tip = tip }
+}
