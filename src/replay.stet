@@ -4,8 +4,9 @@ part replay/stays, replay/weighing, replay/late_readings, replay/tips, proofs/re
 
 import ./digging { Digging }
 import ./evidence
-import ./history { Filling, History, Tip, Visit, edge_flicker, is_nearly_empty, longest_tip }
+import ./history { Filling, History, Tip, Visit, edge_flicker, longest_tip }
 import ./logs { Bucket, Event, Kilograms, TruckRow }
+import ./scale { Scale }
 import ./span { Span }
 
 pub fn run(rows: [TruckRow], buckets: [Bucket], min_rise: Kilograms, max_lag: Duration) -> History {
@@ -28,12 +29,14 @@ pub fn run(rows: [TruckRow], buckets: [Bucket], min_rise: Kilograms, max_lag: Du
   var truck = Truck(rows, 0, min_rise)
   for at, row in rows {
     invariant truck.fits(history, truck.last_heard) and truck.agrees_with(history, at)
-    invariant identical(truck.log, rows) and truck.rows_read == at and truck.min_rise == min_rise
+    invariant identical(truck.log, rows)
+      and truck.rows_read == at
+      and truck.scale.min_rise == min_rise
     invariant truck.name == rows[max(at - 1, 0)].truck
       and truck.last_heard == rows[max(at - 1, 0)].time
 
     // This is what each new filling takes as the reading before it.
-    invariant truck.last_reading == evidence.last_reading(at, truck.name, rows)
+    invariant truck.scale.last_reading == evidence.last_reading(at, truck.name, rows)
 
     if row.truck != truck.name { truck = Truck(rows, at, min_rise) }
     truck.apply(row, truck.late_for(rows[at..], history, dug), edit history)
@@ -45,7 +48,6 @@ pub fn run(rows: [TruckRow], buckets: [Bucket], min_rise: Kilograms, max_lag: Du
 // What's known of a truck, partway through its log. Its indexes are into the History's lists.
 type Truck {
   name: Text,
-  min_rise: Kilograms,
   log: ProofOnly<List<TruckRow>>,  // every truck's rows
   rows_read: ProofOnly<Size>,
   last_heard: Moment,
@@ -56,25 +58,18 @@ type Truck {
   unfinished_tip: Size? = none,
   one_time_tip: (Size?, Moment)? = none,  // the visit and the time of the latest
   aboard: List<Size> = [],                // the fillings that the next tip would deliver
-  peak: Kilograms = 0,                    // the highest reading since it was last empty
-  heaviest: Kilograms = 0,                // the highest reading so far
-  last_reading: Kilograms = 0,            // or zero, if a tip's row came after it
-  empty_since: Moment?,
-  steady_since: Moment,
-  has_risen: Bool = false,  // since it last got rid of a load
+  scale: Scale,
 }
 
 fn Truck.new(rows: [TruckRow], first_row: Size, min_rise: Kilograms) -> Truck {
   first = rows[first_row]
   Truck {
     name: first.truck,
-    min_rise,
     log: proof_only(rows),
     rows_read: proof_only(first_row),
     last_heard: first.time,
     free_since: first.time,
-    empty_since: first.time,
-    steady_since: first.time,
+    scale: Scale(min_rise, first.time),
   }
 }
 
@@ -82,8 +77,8 @@ fn Truck.apply(edit self, row: TruckRow, late_for: Size?, edit history: History)
   proved require @is_next(row.event, row.time) and @last_heard <= row.time
   proved require if late_for is some(visit) { @can_be_late_for(visit, row.time, history) }
   proved require @fits(history, @last_heard) and @agrees_with(history, @rows_read)
-  proved require @last_reading == evidence.last_reading(@rows_read, @name, @log)
-  claim @last_reading == evidence.last_reading(@rows_read, @name, @log)
+  proved require @scale.last_reading == evidence.last_reading(@rows_read, @name, @log)
+  claim @scale.last_reading == evidence.last_reading(@rows_read, @name, @log)
   claim @last_heard == row.time and @rows_read == old @rows_read + 1
   claim @fits(history, row.time) and @agrees_with(history, @rows_read)
 
@@ -102,18 +97,9 @@ fn Truck.apply(edit self, row: TruckRow, late_for: Size?, edit history: History)
     :tip_end(zone) => @end_tip(zone, now, edit history)
   }
 
-  @last_reading = match row.event {
-    :payload(reading) => reading
-    :tip_start(_) | :tip_end(_) => 0
-    :arrive(_) | :leave(_) => @last_reading
-  }
-
-  @heaviest = max(@heaviest, @peak)
-  @empty_since = if is_nearly_empty(@peak, @heaviest) { @empty_since else now } else { none }
-
   // The soil that a late reading shows was aboard when the truck came to its new zone.
   if late_for is not none and @open_visit(history) is some(visit) {
-    history.visits[visit].empty_since = @empty_since
+    history.visits[visit].empty_since = @scale.empty_since
   }
 
   @last_heard = now

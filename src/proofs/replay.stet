@@ -82,7 +82,7 @@ spec fn Truck.is_ready_for(self, event: Event, now: Moment, history: History) ->
   @is_next(event, now)
     and @fits(history, now)
     and @agrees_with(history, @rows_read)
-    and @last_reading == evidence.last_reading(@rows_read, @name, @log)
+    and @scale.last_reading == evidence.last_reading(@rows_read, @name, @log)
     and if @unfinished_tip is some(raised) { now - history.tips[raised].span.start <= 5m }
 }
 
@@ -92,7 +92,7 @@ spec fn Truck.agrees_with(self, history: History, done: Int) -> Bool {
   0 <= done <= @log.size
     and (every visit in history.visits { visit.is_shown_by(@log) })
     and history.has_arrivals_of(@log[..done])
-    and history.has_rises_in(@log, @min_rise)
+    and history.has_rises_in(@log, @scale.min_rise)
     and (every filling in history.fillings {
       every at in filling.rise_rows { at < done }
     })
@@ -128,8 +128,8 @@ spec fn Truck.has_peak_of(self, done: Int) -> Bool {
 
   any since in 0..=done {
     evidence.carried_before(since, @name, @log) is some(carried)
-      and carried <= @peak
-      and every at in since..done { evidence.is_below(@peak + @min_rise, at, @log) }
+      and carried <= @scale.peak
+      and every at in since..done { evidence.is_below(@scale.peak + @scale.min_rise, at, @log) }
   }
 }
 

@@ -69,7 +69,7 @@ fn Truck.is_late_leave(self, zone: Str, visit: Size, now: Moment, history: Histo
 
 fn Truck.add_visit(edit self, zone: Str, now: Moment, has_arrival: Bool, edit history: History) {
   // A load that's gone from the scale with no tip mustn't be credited to a later one.
-  if not @has_risen { @aboard.clear() }
+  if not @scale.has_risen { @aboard.clear() }
   @unfinished_tip = none
   @visit = history.visits.size
   @tips_before_visit = history.tips.size
@@ -77,8 +77,8 @@ fn Truck.add_visit(edit self, zone: Str, now: Moment, has_arrival: Bool, edit hi
     truck: @name,
     zone,
     stay: Span.at(now),
-    empty_since: @empty_since,
-    steady_since: @steady_since,
+    empty_since: @scale.empty_since,
+    steady_since: @scale.steady_since,
     has_arrival,
     has_leave: not has_arrival,
   })

@@ -69,6 +69,12 @@ fn Truck.add_tip(
   tip
 }
 
+// Each of a tip's rows does this.
+fn Truck.become_empty(edit self, now: Moment) {
+  @end_filling(now)
+  @scale.record_tip(now)
+}
+
 fn deliver(aboard: [Size], tip: Size, edit fillings: [Filling]) {
   claim every index, filling in fillings {
     identical(

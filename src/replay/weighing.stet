@@ -8,30 +8,30 @@ fn Truck.weigh(edit self, reading: Kilograms, now: Moment, late_for: Size?, edit
   claim @agrees_with(history, @rows_read + 1)
 
   // A raised body gives no true weight.
-  if @unfinished_tip is some(tip) and history.tips[tip].visit == @open_visit(history) { return }
+  if @unfinished_tip is some(tip) and history.tips[tip].visit == @open_visit(history) {
+    @scale.record_while_tipping(reading)
+    return
+  }
 
   if (late_for else @visit) is some(visit) {
     @free_since = max(@free_since, history.visits[visit].stay.start)
     if @filling is some(open) and history.fillings[open].visit != visit { @filling = none }
   }
 
-  if (reading - @peak).abs() * 4 >= @peak { @steady_since = now }
-  if reading - @peak >= @min_rise {
-    @add_rise(now, late_for else @open_visit(history), edit history)
-    @peak = reading
-  } else if @peak - reading >= @min_rise and reading < @peak / 2 {
+  match @scale.change_to(reading) {
+    :rise => @add_rise(now, late_for else @open_visit(history), edit history)
     // An empty scale drifts, so unless the truck was filled here, its wait goes on.
-    @become_empty(if @filling is none { @free_since } else { now })
-    @peak = max(reading, 0)
+    :emptied => if @filling is not none { @end_filling(now) }
+    :noise => {}
   }
 
+  @scale.record(reading, now)
   if @filling is some(filling) { history.fillings[filling].payload = reading }
 }
 
 // With no filling open, a rise starts one only if it counts for a visit.
 fn Truck.add_rise(edit self, now: Moment, counts_for: Size?, edit history: History) {
-  if not @has_risen { @aboard.clear() }
-  @has_risen = true
+  if not @scale.has_risen { @aboard.clear() }
 
   if @filling is some(filling) {
     edit open = history.fillings[filling]
@@ -51,18 +51,16 @@ fn Truck.add_rise(edit self, now: Moment, counts_for: Size?, edit history: Histo
       present: Span { start: @free_since, end: history.visits[visit].stay.end },
       rises: [now],
       rise_rows: proof_only([@rows_read]),
-      reading_before: @last_reading,
-      payload_before: @peak,
-      payload: @peak,
+      reading_before: @scale.last_reading,
+      payload_before: @scale.peak,
+      payload: @scale.peak,
       emptying_until,
     })
   }
 }
 
 // `aboard` is kept, since a scale can drop to zero just before the tip is logged.
-fn Truck.become_empty(edit self, free_since: Moment) {
-  @has_risen = false
-  @peak = 0
+fn Truck.end_filling(edit self, now: Moment) {
   @filling = none
-  @free_since = free_since
+  @free_since = now
 }
