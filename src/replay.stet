@@ -45,31 +45,27 @@ pub fn run(rows: [TruckRow], buckets: [Bucket], min_rise: Kilograms, max_lag: Du
   history
 }
 
-// What's known of a truck, partway through its log. Its indexes are into the History's lists.
+// What's known of a truck, partway through its log. The indexes in it are into the History's lists.
 type Truck {
   name: Text,
+  last_heard: Moment,
+  stays: Stays = Stays {},
+  scale: Scale,
+  cargo: Cargo,
+  body: Body = Body {},
   log: ProofOnly<List<TruckRow>>,  // every truck's rows
   rows_read: ProofOnly<Size>,
-  last_heard: Moment,
-  free_since: Moment,  // when it tipped, lost what it had taken on, or came to where it was weighed
-  visit: Size? = none,
-  tips_before_visit: Size = 0,
-  filling: Size? = none,  // which stays open after its visit, until a reading counts for another
-  unfinished_tip: Size? = none,
-  one_time_tip: (Size?, Moment)? = none,  // the visit and the time of the latest
-  aboard: List<Size> = [],                // the fillings that the next tip would deliver
-  scale: Scale,
 }
 
 fn Truck.new(rows: [TruckRow], first_row: Size, min_rise: Kilograms) -> Truck {
   first = rows[first_row]
   Truck {
     name: first.truck,
+    last_heard: first.time,
+    scale: Scale(min_rise, first.time),
+    cargo: Cargo { free_since: first.time },
     log: proof_only(rows),
     rows_read: proof_only(first_row),
-    last_heard: first.time,
-    free_since: first.time,
-    scale: Scale(min_rise, first.time),
   }
 }
 
@@ -84,9 +80,7 @@ fn Truck.apply(edit self, row: TruckRow, late_for: Size?, edit history: History)
 
   now = row.time
   @stay_until(now, edit history)
-  if @unfinished_tip is some(tip) and now - history.tips[tip].span.start > longest_tip {
-    @unfinished_tip = none
-  }
+  @body.give_up_on_tip_end(now, history)
 
   prove @is_ready_for(row.event, now, history)
   match row.event {

@@ -4,14 +4,14 @@ part of replay
 // The truck's state agrees with the history, and nothing of its is later than `now`.
 spec fn Truck.fits(self, history: History, now: Moment) -> Bool {
   history.is_orderly()
-    and @free_since <= now
+    and @cargo.free_since <= now
     and @fits_visits(history, now)
     and @fits_fillings(history)
     and @fits_tips(history)
 }
 
 spec fn Truck.fits_visits(self, history: History, now: Moment) -> Bool {
-  (every visit in history.visits { visit.truck <= @name }) and match @visit {
+  (every visit in history.visits { visit.truck <= @name }) and match @stays.latest {
     none => every visit in history.visits { visit.truck != @name }
     some(latest) => latest == history.visits.size - 1
       and history.visits[latest].truck == @name
@@ -21,18 +21,18 @@ spec fn Truck.fits_visits(self, history: History, now: Moment) -> Bool {
 }
 
 spec fn Truck.fits_fillings(self, history: History) -> Bool {
-  (if @filling is some(open) {
+  (if @cargo.filling is some(open) {
     open == history.fillings.size - 1
       and history.truck_of(history.fillings[open]) == @name
       and history.fillings[open].tip is none
   })
     and (every index, filling in history.fillings {
       history.truck_of(filling) != @name
-        or filling.present.end <= @free_since
-        or (@filling == index and filling.present.start <= @free_since)
+        or filling.present.end <= @cargo.free_since
+        or (@cargo.filling == index and filling.present.start <= @cargo.free_since)
     })
-    and every at, index in @aboard {
-      index == history.fillings.size - @aboard.size + at
+    and every at, index in @cargo.aboard {
+      index == history.fillings.size - @cargo.aboard.size + at
         and history.truck_of(history.fillings[index]) == @name
         and history.fillings[index].tip is none
         and every tip in history.tips {
@@ -43,15 +43,15 @@ spec fn Truck.fits_fillings(self, history: History) -> Bool {
 
 spec fn Truck.fits_tips(self, history: History) -> Bool {
   (every tip in history.tips {
-    tip.truck <= @name and (tip.truck != @name or tip.span.end <= @free_since)
+    tip.truck <= @name and (tip.truck != @name or tip.span.end <= @cargo.free_since)
   })
-    and if @unfinished_tip is some(raised) {
+    and if @body.unfinished_tip is some(raised) {
       raised == history.tips.size - 1
         and history.tips[raised].truck == @name
         and history.tips[raised].has_start
         and not history.tips[raised].has_end
         and if history.tips[raised].visit is some(visit) {
-          @visit == visit and every later, filling in history.fillings {
+          @stays.latest == visit and every later, filling in history.fillings {
             every earlier in 0..later {
               history.fillings[earlier].tip != raised or filling.tip == raised
             }
@@ -64,8 +64,8 @@ spec fn Truck.fits_tips(self, history: History) -> Bool {
 spec fn Truck.can_be_late_for(self, visit: Size, now: Moment, history: History) -> Bool {
   visit < history.visits.size
     and history.visits[visit].truck == @name
-    and @free_since < history.visits[visit].stay.end
-    and if @unfinished_tip is some(raised) and now - history.tips[raised].span.start <= 5m {
+    and @cargo.free_since < history.visits[visit].stay.end
+    and if @body.unfinished_tip is some(raised) and now - history.tips[raised].span.start <= 5m {
       if history.tips[raised].visit is some(tipping) { not history.visits[tipping].has_leave }
     }
 }
@@ -83,7 +83,7 @@ spec fn Truck.is_ready_for(self, event: Event, now: Moment, history: History) ->
     and @fits(history, now)
     and @agrees_with(history, @rows_read)
     and @scale.last_reading == evidence.last_reading(@rows_read, @name, @log)
-    and if @unfinished_tip is some(raised) { now - history.tips[raised].span.start <= 5m }
+    and if @body.unfinished_tip is some(raised) { now - history.tips[raised].span.start <= 5m }
 }
 
 // The history is as the first `done` rows of the log show it.
@@ -99,7 +99,7 @@ spec fn Truck.agrees_with(self, history: History, done: Int) -> Bool {
     and @has_peak_of(done)
     and (every tip in history.tips { tip.is_shown_by(@log) })
     and history.counts_tips_of(@log[..done])
-    and if @visit is some(latest) {
+    and if @stays.latest is some(latest) {
       latest < history.visits.size and can_go_on(history.visits[latest], @log, done)
     }
 }
@@ -142,14 +142,14 @@ proof fn tips_in_order(truck: Truck, before: History, after: History, now: Momen
     } else {
       tip.truck == truck.name
         and tip.span.start == now
-        and (tip.visit is none or tip.visit == truck.visit)
+        and (tip.visit is none or tip.visit == truck.stays.latest)
     }
   }
 
   require after.fillings.size == before.fillings.size and every index, filling in after.fillings {
     filling.visit == before.fillings[index].visit
       and filling.present == before.fillings[index].present
-      and if truck.aboard.has(index) {
+      and if truck.cargo.aboard.has(index) {
         filling.tip == before.tips.size
       } else {
         filling.tip == before.fillings[index].tip
@@ -158,11 +158,13 @@ proof fn tips_in_order(truck: Truck, before: History, after: History, now: Momen
 
   claim after.has_orderly_tips()
   claim every index, filling in after.fillings {
-    (filling.tip == before.tips.size) == (index >= after.fillings.size - truck.aboard.size)
+    (filling.tip == before.tips.size) == (index >= after.fillings.size - truck.cargo.aboard.size)
   }
 
-  first = before.fillings.size - truck.aboard.size
-  prove every index in 0..before.fillings.size { truck.aboard.has(index) == (index >= first) } by {
-    prove index < first or truck.aboard[index - first] == index
+  first = before.fillings.size - truck.cargo.aboard.size
+  prove every index in 0..before.fillings.size {
+    truck.cargo.aboard.has(index) == (index >= first)
+  } by {
+    prove index < first or truck.cargo.aboard[index - first] == index
   }
 }

@@ -14,7 +14,7 @@ fn Truck.late_for(self, rows: [TruckRow], history: History, dug: Digging) -> Siz
   left = history.visits[index]
 
   // It has tipped since, or been weighed in its new stay, or its body is still raised.
-  if @free_since >= left.stay.end { return none }
+  if @cargo.free_since >= left.stay.end { return none }
   if history.tips.last() is some(tip)
       and tip.visit == index
       and not tip.has_end
@@ -22,7 +22,7 @@ fn Truck.late_for(self, rows: [TruckRow], history: History, dug: Digging) -> Siz
     return none
   }
 
-  bucket = try dug.first_near(now, left.zone, max(left.stay.start, @free_since))
+  bucket = try dug.first_near(now, left.zone, max(left.stay.start, @cargo.free_since))
   if bucket > left.stay.end { return none }
 
   if @open_visit(history) is some(open)
@@ -37,7 +37,7 @@ fn Truck.late_for(self, rows: [TruckRow], history: History, dug: Digging) -> Siz
 
 // A truck leaves by a `leave` row or by entering another zone, and not by arriving in the same one.
 fn Truck.visit_just_left(self, history: History) -> Size? {
-  open = @open_visit(history) else return @visit
+  open = @open_visit(history) else return @stays.latest
   previous = try history.visits.get(open - 1)
   has_left = previous.has_leave or previous.zone != history.visits[open].zone
   if has_left and previous.truck == @name { open - 1 } else { none }

@@ -1,16 +1,21 @@
 // Makes a truck's visits from its `arrive` and `leave` rows.
 part of replay
 
+data Stays {
+  latest: Size? = none,   // the truck's latest visit, which it may have left
+  tips_before: Size = 0,  // how many tips the history had when that began
+}
+
 // Returns the visit that the truck hasn't yet left.
 fn Truck.open_visit(self, history: History) -> Size? {
-  visit = try @visit
+  visit = try @stays.latest
   if history.visits[visit].has_leave { none } else { visit }
 }
 
 fn Truck.stay_until(self, now: Moment, edit history: History) {
   visit = @open_visit(history) else return
   history.visits[visit].stay.end = now
-  if @filling is some(filling) and history.fillings[filling].visit == visit {
+  if @cargo.filling is some(filling) and history.fillings[filling].visit == visit {
     history.fillings[filling].present.end = now
   }
 }
@@ -20,7 +25,7 @@ fn Truck.arrive(edit self, zone: Str, now: Moment, edit history: History) {
   claim @fits(history, now)
   claim @agrees_with(history, @rows_read + 1)
 
-  if @visit is some(visit) and @is_flicker(history.visits[visit], zone, now) {
+  if @stays.latest is some(visit) and @is_flicker(history.visits[visit], zone, now) {
     history.visits[visit].has_leave = false
     @stay_until(now, edit history)
   } else {
@@ -63,16 +68,16 @@ fn Truck.is_late_leave(self, zone: Str, visit: Size, now: Moment, history: Histo
   if now - history.visits[visit].stay.start <= edge_flicker { return true }
 
   has_worked = history.fillings.last()?.visit == visit
-    or history.tips[@tips_before_visit..].any(tip => tip.visit == visit)
+    or history.tips[@stays.tips_before..].any(tip => tip.visit == visit)
   not previous.has_leave and not has_worked
 }
 
 fn Truck.add_visit(edit self, zone: Str, now: Moment, has_arrival: Bool, edit history: History) {
   // A load that's gone from the scale with no tip mustn't be credited to a later one.
-  if not @scale.has_risen { @aboard.clear() }
-  @unfinished_tip = none
-  @visit = history.visits.size
-  @tips_before_visit = history.tips.size
+  if not @scale.has_risen { @cargo.aboard.clear() }
+  @body.unfinished_tip = none
+  @stays.latest = history.visits.size
+  @stays.tips_before = history.tips.size
   history.visits.push(Visit {
     truck: @name,
     zone,

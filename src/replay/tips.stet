@@ -4,6 +4,17 @@ part of replay
 // After a tip with one time, the scale may still show that load for this long.
 const emptying_time = 1m
 
+data Body {
+  unfinished_tip: Size? = none,           // one whose `tip_end` row may still come
+  one_time_tip: (Size?, Moment)? = none,  // the visit and the time of the latest
+}
+
+fn Body.give_up_on_tip_end(edit self, now: Moment, history: History) {
+  if @unfinished_tip is some(tip) and now - history.tips[tip].span.start > longest_tip {
+    @unfinished_tip = none
+  }
+}
+
 fn Truck.start_tip(edit self, zone: Text?, now: Moment, edit history: History) {
   proved require @is_ready_for(:tip_start(zone), now, history)
   claim @fits(history, now)
@@ -16,15 +27,15 @@ fn Truck.start_tip(edit self, zone: Text?, now: Moment, edit history: History) {
       and last.span.start == now {
     last.has_start = true
     last.name_zone(zone, history.visits)
-    @one_time_tip = (@visit, now)
+    @body.one_time_tip = (@stays.latest, now)
 
     // A reading that came between the two rows is after the tip too.
-    if @filling is some(open) { history.fillings[open].emptying_until = now + emptying_time }
+    if @cargo.filling is some(open) { history.fillings[open].emptying_until = now + emptying_time }
     @become_empty(now)
     return
   }
 
-  @unfinished_tip = @add_tip(zone, now, has_start: true, edit history)
+  @body.unfinished_tip = @add_tip(zone, now, has_start: true, edit history)
   proof tips_in_order(old self, old history, history, now)
 }
 
@@ -33,14 +44,14 @@ fn Truck.end_tip(edit self, zone: Text?, now: Moment, edit history: History) {
   claim @fits(history, now)
   claim @agrees_with(history, @rows_read + 1)
 
-  tip = @unfinished_tip.take() else @add_tip(zone, now, has_start: false, edit history)
+  tip = @body.unfinished_tip.take() else @add_tip(zone, now, has_start: false, edit history)
   history.tips[tip].span.end = now
   history.tips[tip].has_end = true
   history.tips[tip].name_zone(zone, history.visits)
-  if history.tips[tip].has_one_time() { @one_time_tip = (@visit, now) }
+  if history.tips[tip].has_one_time() { @body.one_time_tip = (@stays.latest, now) }
   @become_empty(now)
   proof {
-    if old @unfinished_tip is none { tips_in_order(old self, old history, history, now) }
+    if old @body.unfinished_tip is none { tips_in_order(old self, old history, history, now) }
   }
 }
 
@@ -63,15 +74,15 @@ fn Truck.add_tip(
 
   history.tips[tip].name_zone(named_zone, history.visits)
 
-  deliver(@aboard, tip, edit history.fillings)
-  @aboard.clear()
+  deliver(@cargo.aboard, tip, edit history.fillings)
+  @cargo.aboard.clear()
   @become_empty(now)
   tip
 }
 
 // Each of a tip's rows does this.
 fn Truck.become_empty(edit self, now: Moment) {
-  @end_filling(now)
+  @cargo.end_filling(now)
   @scale.record_tip(now)
 }
 
