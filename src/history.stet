@@ -56,8 +56,8 @@ pub data Filling {
   reading_before: Kilograms,  // the last before the first rise, or zero if the truck tipped since
   payload_before: Kilograms,  // the level that it rose from, which small changes don't move
   payload: Kilograms,
-  emptying_until: Moment?,  // a minute after the visit's last tip with one time, before this soil
-  tip: Size? = none,        // the first tip that came while this soil was aboard
+  emptying_until: Moment? = none,  // a minute after its visit's last tip with one time
+  tip: Size? = none,               // the first tip that came while this soil was aboard
 }
 
 // Such a rise may be only the soil that was just tipped, so it takes no bucket.

@@ -1,6 +1,7 @@
 // Replays each truck's log, to find where it was, when it was filled and when it tipped. The
 // excavators' buckets only decide which stay a late reading counts for.
-part replay/stays, replay/weighing, replay/late_readings, replay/tips, proofs/replay
+part replay/stays, replay/weighing, replay/late_readings, replay/tips, replay/emptying
+part proofs/replay
 
 import ./digging { Digging }
 import ./evidence

@@ -1,12 +1,9 @@
 // Makes a truck's tips from its `tip_start` and `tip_end` rows, and gives each what was aboard.
 part of replay
 
-// After a tip with one time, the scale may still show that load for this long.
-const emptying_time = 1m
-
 data Body {
-  unfinished_tip: Size? = none,           // one whose `tip_end` row may still come
-  one_time_tip: (Size?, Moment)? = none,  // the visit and the time of the latest
+  unfinished_tip: Size? = none,  // one whose `tip_end` row may still come
+  emptying: Emptying? = none,    // after the latest tip with one time
 }
 
 fn Body.give_up_on_tip_end(edit self, now: Moment, history: History) {
@@ -27,10 +24,10 @@ fn Truck.start_tip(edit self, zone: Text?, now: Moment, edit history: History) {
       and last.span.start == now {
     last.has_start = true
     last.name_zone(zone, history.visits)
-    @body.one_time_tip = (@stays.latest, now)
+    @start_emptying(now)
 
     // A reading that came between the two rows is after the tip too.
-    if @cargo.filling is some(open) { history.fillings[open].emptying_until = now + emptying_time }
+    @mark_as_emptying(edit history)
     @become_empty(now)
     return
   }
@@ -48,7 +45,7 @@ fn Truck.end_tip(edit self, zone: Text?, now: Moment, edit history: History) {
   history.tips[tip].span.end = now
   history.tips[tip].has_end = true
   history.tips[tip].name_zone(zone, history.visits)
-  if history.tips[tip].has_one_time() { @body.one_time_tip = (@stays.latest, now) }
+  if history.tips[tip].has_one_time() { @start_emptying(now) }
   @become_empty(now)
   proof {
     if old @body.unfinished_tip is none { tips_in_order(old self, old history, history, now) }

@@ -54,11 +54,6 @@ fn Truck.add_rise(edit self, now: Moment, counts_for: Size?, edit history: Histo
   } else if counts_for is some(visit) {
     @cargo.filling = history.fillings.size
     @cargo.aboard.push(history.fillings.size)
-    emptying_until = match @body.one_time_tip {
-      some((tip_visit, tipped)) if tip_visit == visit => some(tipped + emptying_time)
-      else => none
-    }
-
     history.fillings.push(Filling {
       visit,
       zone: history.visits[visit].zone,
@@ -68,7 +63,8 @@ fn Truck.add_rise(edit self, now: Moment, counts_for: Size?, edit history: Histo
       reading_before: @scale.last_reading,
       payload_before: @scale.peak,
       payload: @scale.peak,
-      emptying_until,
     })
+
+    if @has_emptied_in(visit) { @mark_as_emptying(edit history) }
   }
 }
