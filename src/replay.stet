@@ -40,7 +40,7 @@ pub fn run(rows: [TruckRow], buckets: [Bucket], min_rise: Kilograms, max_lag: Du
     invariant truck.scale.last_reading == evidence.last_reading(at, truck.name, rows)
 
     if row.truck != truck.name { truck = Truck(rows, at, min_rise) }
-    truck.apply(row, truck.late_for(rows[at..], history, dug), edit history)
+    truck.apply(rows[at..], dug, edit history)
   }
 
   history
@@ -70,15 +70,18 @@ fn Truck.new(rows: [TruckRow], first_row: Size, min_rise: Kilograms) -> Truck {
   }
 }
 
-fn Truck.apply(edit self, row: TruckRow, late_for: Size?, edit history: History) {
-  proved require @is_next(row.event, row.time) and @last_heard <= row.time
-  proved require if late_for is some(visit) { @can_be_late_for(visit, row.time, history) }
+// Applies the first of `rows`. Only a reading that may be late needs the rest, or `dug`.
+fn Truck.apply(edit self, rows: [TruckRow], dug: Digging, edit history: History) {
+  proved require rows.size > 0
+    and @is_next(rows[0].event, rows[0].time)
+    and @last_heard <= rows[0].time
   proved require @fits(history, @last_heard) and @agrees_with(history, @rows_read)
   proved require @scale.last_reading == evidence.last_reading(@rows_read, @name, @log)
   claim @scale.last_reading == evidence.last_reading(@rows_read, @name, @log)
-  claim @last_heard == row.time and @rows_read == old @rows_read + 1
-  claim @fits(history, row.time) and @agrees_with(history, @rows_read)
+  claim @last_heard == rows[0].time and @rows_read == old @rows_read + 1
+  claim @fits(history, rows[0].time) and @agrees_with(history, @rows_read)
 
+  row = rows[0]
   now = row.time
   @stay_until(now, edit history)
   @body.give_up_on_tip_end(now, history)
@@ -87,14 +90,9 @@ fn Truck.apply(edit self, row: TruckRow, late_for: Size?, edit history: History)
   match row.event {
     :arrive(zone) => @arrive(zone, now, edit history)
     :leave(zone) => @leave(zone, now, edit history)
-    :payload(reading) => @weigh(reading, now, late_for, edit history)
+    :payload(reading) => @weigh(reading, now, rows[1..], dug, edit history)
     :tip_start(zone) => @start_tip(zone, now, edit history)
     :tip_end(zone) => @end_tip(zone, now, edit history)
-  }
-
-  // The soil that a late reading shows was aboard when the truck came to its new zone.
-  if late_for is not none and @open_visit(history) is some(visit) {
-    history.visits[visit].empty_since = @scale.empty_since
   }
 
   @last_heard = now

@@ -2,14 +2,17 @@
 // the visit that it has just left.
 part of replay
 
-// If the first of `rows` is a reading that counts for the visit that the truck has just left,
-// returns that visit.
-fn Truck.late_for(self, rows: [TruckRow], history: History, dug: Digging) -> Size? {
-  proved require rows.size > 0 and @fits(history, @last_heard)
-  claim if result is some(visit) { @can_be_late_for(visit, rows[0].time, history) }
+// If a reading at `now` counts for the visit that the truck has just left, returns that visit.
+fn Truck.late_for(
+  self,
+  now: Moment,
+  later_rows: [TruckRow],
+  dug: Digging,
+  history: History,
+) -> Size? {
+  proved require @fits(history, now)
+  claim if result is some(visit) { @can_be_late_for(visit, now, history) }
 
-  if rows[0].event is not :payload(_) { return none }
-  now = rows[0].time
   index = try @visit_just_left(history)
   left = history.visits[index]
 
@@ -25,14 +28,23 @@ fn Truck.late_for(self, rows: [TruckRow], history: History, dug: Digging) -> Siz
   bucket = try dug.first_near(now, left.zone, max(left.stay.start, @cargo.free_since))
   if bucket > left.stay.end { return none }
 
+  // A bucket in the new stay has the better claim to the reading.
   if @open_visit(history) is some(open)
       and dug.first_near(now, history.visits[open].zone, history.visits[open].stay.start)
         is some(rival)
-      and is_still_in(history.visits[open].zone, rival, rows) {
+      and (rival <= now or @is_still_in(history.visits[open].zone, rival, later_rows)) {
     return none
   }
 
   index
+}
+
+fn Truck.weigh_late(edit self, reading: Kilograms, now: Moment, left: Size, edit history: History) {
+  @cargo.turn_to(left, history)
+  @add_reading(reading, now, left, edit history)
+
+  // The soil that it shows was aboard when the truck came to its new zone.
+  if @open_visit(history) is some(open) { history.visits[open].empty_since = @scale.empty_since }
 }
 
 // A truck leaves by a `leave` row or by entering another zone, and not by arriving in the same one.
@@ -43,11 +55,12 @@ fn Truck.visit_just_left(self, history: History) -> Size? {
   if has_left and previous.truck == @name { open - 1 } else { none }
 }
 
-// Returns true if a truck that's in the zone at the first of `rows` hasn't left it before `time`.
-fn is_still_in(zone: Str, time: Moment, rows: [TruckRow]) -> Bool {
+// Returns true if the truck, which is in the zone now, hasn't left it before `time`. A reading can
+// come before its bucket, so this reads ahead, to rows that the replay hasn't yet made visits of.
+fn Truck.is_still_in(self, zone: Str, time: Moment, later_rows: [TruckRow]) -> Bool {
   var out_since: Moment? = none
-  for row in rows {
-    if row.truck != rows[0].truck or row.time - (out_since else row.time) > edge_flicker { break }
+  for row in later_rows {
+    if row.truck != @name or row.time - (out_since else row.time) > edge_flicker { break }
     if row.event is :arrive(entered) and entered == zone { out_since = none }
     if out_since is none and row.time >= time { return true }
     if row.event is :arrive(entered) and entered != zone { break }

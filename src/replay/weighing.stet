@@ -7,15 +7,27 @@ data Cargo {
   free_since: Moment,  // when it tipped, lost what it had taken on, or came to where it was weighed
 }
 
+// A reading that counts for this visit can't add to another's filling.
+fn Cargo.turn_to(edit self, visit: Size, history: History) {
+  @free_since = max(@free_since, history.visits[visit].stay.start)
+  if @filling is some(open) and history.fillings[open].visit != visit { @filling = none }
+}
+
 // `aboard` is kept, since a scale can drop to zero just before the tip is logged.
 fn Cargo.end_filling(edit self, now: Moment) {
   @filling = none
   @free_since = now
 }
 
-fn Truck.weigh(edit self, reading: Kilograms, now: Moment, late_for: Size?, edit history: History) {
+fn Truck.weigh(
+  edit self,
+  reading: Kilograms,
+  now: Moment,
+  later_rows: [TruckRow],
+  dug: Digging,
+  edit history: History,
+) {
   proved require @is_ready_for(:payload(reading), now, history)
-  proved require if late_for is some(visit) { @can_be_late_for(visit, now, history) }
   claim @fits(history, now)
   claim @agrees_with(history, @rows_read + 1)
 
@@ -25,15 +37,24 @@ fn Truck.weigh(edit self, reading: Kilograms, now: Moment, late_for: Size?, edit
     return
   }
 
-  if (late_for else @stays.latest) is some(visit) {
-    @cargo.free_since = max(@cargo.free_since, history.visits[visit].stay.start)
-    if @cargo.filling is some(open) and history.fillings[open].visit != visit {
-      @cargo.filling = none
-    }
+  if @late_for(now, later_rows, dug, history) is some(left) {
+    @weigh_late(reading, now, left, edit history)
+  } else {
+    // On the road, a reading can add to the last visit's filling, but can't start one.
+    if @stays.latest is some(visit) { @cargo.turn_to(visit, history) }
+    @add_reading(reading, now, @open_visit(history), edit history)
   }
+}
 
+fn Truck.add_reading(
+  edit self,
+  reading: Kilograms,
+  now: Moment,
+  counts_for: Size?,
+  edit history: History,
+) {
   match @scale.change_to(reading) {
-    :rise => @add_rise(now, late_for else @open_visit(history), edit history)
+    :rise => @add_rise(now, counts_for, edit history)
     // An empty scale drifts, so unless the truck was filled here, its wait goes on.
     :emptied => if @cargo.filling is not none { @cargo.end_filling(now) }
     :noise => {}
