@@ -1,7 +1,7 @@
 // Works out each load's timeline, from joining the queue until the truck is back for another.
 part proofs/cycles
 
-import ./history { Filling, History, Visit, edge_flicker, is_nearly_empty, longest_tip }
+import ./history { Filling, History, Visit, is_back_within_a_minute, is_nearly_empty, longest_tip }
 import ./loads { Fate, Load }
 import ./logs { Bucket, Kilograms }
 import ./span { Span }
@@ -513,13 +513,17 @@ fn is_idle_until(visit: Visit, tip_index: Size, history: History) -> Bool {
 // Returns the visit in which the truck comes back to the first one's zone, in the same shift. It
 // may have only crossed the zone at first, or gone out to wait, so nothing shows when its trip
 // ended.
+//
+// The replay has already joined the stays that only flickered. Unlike those, a truck may be back
+// within a minute here by way of another zone, and with no `leave` row, the minute runs from its
+// arrival.
 fn second_arrival(visits: [Visit], off_shift: Duration) -> read Visit? {
   first = visits[0]
   var last_there = first.stay.start
   for visit in visits {
     if visit.truck != first.truck or visit.stay.start - first.stay.start > off_shift { break }
     if visit.zone != first.zone { continue }
-    if visit.stay.start - last_there > edge_flicker { return visit }
+    if not is_back_within_a_minute(last_there, visit.stay.start) { return visit }
     last_there = if visit.has_leave { visit.stay.end } else { visit.stay.start }
   }
 

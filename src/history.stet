@@ -7,6 +7,12 @@ import ./span { Span }
 // A position that wanders over a zone's edge makes stray rows, for about this long.
 pub const edge_flicker = 1m
 
+// A truck that's back in a zone this soon hasn't left it. The three callers differ in when they
+// take it to have been there last, and in whether it may enter another zone meanwhile.
+pub fn is_back_within_a_minute(last_there: Moment, back: Moment) -> Bool {
+  back - last_there <= edge_flicker
+}
+
 // A `tip_end` row that comes any later may belong to another tip, with the rows between them lost.
 pub const longest_tip = 5m
 

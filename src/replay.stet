@@ -5,7 +5,9 @@ part proofs/replay
 
 import ./digging { Digging }
 import ./evidence
-import ./history { Filling, History, Tip, Visit, edge_flicker, longest_tip }
+import ./history {
+  Filling, History, Tip, Visit, edge_flicker, is_back_within_a_minute, longest_tip,
+}
 import ./logs { Bucket, Event, Kilograms, TruckRow }
 import ./scale { Scale }
 import ./span { Span }

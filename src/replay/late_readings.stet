@@ -57,10 +57,13 @@ fn Truck.visit_just_left(self, history: History) -> Size? {
 
 // Returns true if the truck, which is in the zone now, hasn't left it before `time`. A reading can
 // come before its bucket, so this reads ahead, to rows that the replay hasn't yet made visits of.
+// As in `is_flicker`, entering another zone ends the stay. But here only a `leave` row starts the
+// minute, so with none, a truck that arrives again is still there however long it was silent.
 fn Truck.is_still_in(self, zone: Str, time: Moment, later_rows: [TruckRow]) -> Bool {
   var out_since: Moment? = none
   for row in later_rows {
-    if row.truck != @name or row.time - (out_since else row.time) > edge_flicker { break }
+    if row.truck != @name { break }
+    if out_since is some(since) and not is_back_within_a_minute(since, row.time) { break }
     if row.event is :arrive(entered) and entered == zone { out_since = none }
     if out_since is none and row.time >= time { return true }
     if row.event is :arrive(entered) and entered != zone { break }

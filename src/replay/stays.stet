@@ -33,10 +33,12 @@ fn Truck.arrive(edit self, zone: Str, now: Moment, edit history: History) {
   }
 }
 
-// Once a truck has left, its later rows don't show that it's still nearby.
+// Returns true if an arrival continues the latest visit, so no other zone can come between. With no
+// `leave` row, the minute runs from the truck's last row of any kind. Once it has left, its later
+// rows don't show that it's still nearby.
 fn Truck.is_flicker(self, visit: Visit, zone: Str, now: Moment) -> Bool {
   last_there = if visit.has_leave { visit.stay.end } else { @last_heard }
-  visit.zone == zone and now - last_there <= edge_flicker
+  visit.zone == zone and is_back_within_a_minute(last_there, now)
 }
 
 fn Truck.leave(edit self, zone: Str, now: Moment, edit history: History) {
