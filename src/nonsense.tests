@@ -9,7 +9,7 @@ import ./logs { Distances, Job }
 import ./plan_sheet
 import ./report
 import ./samples { at, between, usual, with_breaks }
-import ./scarcity
+import ./scarcity { FaceName }
 import ./site_clock { SiteClock }
 import ./span { Span }
 import ./time_off { TimeOff }
@@ -111,20 +111,19 @@ test "scarcity agrees with looking at the site every 100 seconds" (seed: u64) {
   }
 
   for face in scarcity.survey(analysis, time_off, SiteClock()) {
-    own = buckets.filter(bucket => bucket.excavator == face.excavator)
+    FaceName { excavator, zone } = face.name
+    own = buckets.filter(bucket => bucket.excavator == excavator)
     stretches = cycles
-      .filter(cycle => cycle.excavator == face.excavator and cycle.origin == face.zone)
+      .filter(cycle => cycle.excavator == excavator and cycle.origin == zone)
       .flat_map(cycle => cycle.timeline.stretches)
 
     filled = unmatched.filter(filling => {
-      filling.zone == face.zone and filling.payload_before * 10 <= filling.payload
+      filling.zone == zone and filling.payload_before * 10 <= filling.payload
     })
 
     var unlogged = filled.filter(filling => {
       last_rise = filling.rises[filling.rises.size - 1]
-      not own.any(
-        bucket => bucket.zone == face.zone and filling.rises[0] <= bucket.time <= last_rise
-      )
+      not own.any(bucket => bucket.zone == zone and filling.rises[0] <= bucket.time <= last_rise)
     })
 
     if unlogged.size * 10 < filled.size * 9 { unlogged.clear() }
@@ -133,13 +132,13 @@ test "scarcity agrees with looking at the site every 100 seconds" (seed: u64) {
     for now in List.filled_by(60, step => at(step * 100)) {
       before = own.last_where(bucket => bucket.time <= now) else continue
       after = own.first_where(bucket => bucket.time > now) else continue
-      if before.zone != face.zone or after.zone != face.zone { continue }
+      if before.zone != zone or after.zone != zone { continue }
       if time_off.breaks.spans.any(pause => covers(pause, now)) { continue }
       if unlogged.any(filling => before.time < filling.rises[0] < after.time) { continue }
 
       var never_filled = List<Visit>()
       for index, visit in history.visits {
-        if visit.zone == face.zone
+        if visit.zone == zone
             and covers(visit.stay, now)
             and visit.empty_since is not none
             and not (loaded + unmatched).any(filling => filling.visit == index)

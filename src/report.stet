@@ -131,11 +131,11 @@ fn rate_table(route: Route, distances: Distances) -> Text {
 
 fn face_section(face: Face, clock: SiteClock) -> Text {
   // No row with a verdict is written where half or more of the loading was unclear.
-  claim if face.loads > 0 and face.unclear_loads >= face.loads - face.unclear_loads {
+  claim if face.loads.all > 0 and face.loads.unclear >= face.loads.all - face.loads.unclear {
     period_row never called
   }
 
-  title = printf.replace_control_chars("SCARCITY at {face.excavator} in {face.zone}")
+  title = printf.replace_control_chars("SCARCITY at {face.name.excavator} in {face.name.zone}")
   var overall = face.periods.first() else return "{title}\nIt did too little work to tell.\n"
   if face.is_too_unclear() {
     return "{title}\nToo much of its loading was unclear to tell.\n"

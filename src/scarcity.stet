@@ -19,29 +19,27 @@ pub data Period {
   longest_queue: Int,
 }
 
-// One excavator in one zone. Each period is a run of hours that were short of the same thing.
-pub data Face {
-  excavator: Text,
-  zone: Text,
-  periods: List<Period>,
-  loads: Int,  // tipped or not
-  unclear_loads: Int,
+// One excavator in one zone.
+pub data FaceName { excavator: Text, zone: Text }
+
+fn loaded_at(cycle: Cycle) -> FaceName {
+  FaceName { excavator: cycle.excavator, zone: cycle.origin }
 }
+
+// These are loads whether or not they were tipped.
+pub data LoadCount { all: Int = 0, unclear: Int = 0 }
+
+// Each period is a run of hours that were short of the same thing.
+pub data Face { name: FaceName, periods: List<Period>, loads: LoadCount }
 
 // Unclear loading can look like queuing, so too much of it would put the blame on the excavator.
-pub fn Face.is_too_unclear(self) -> Bool { @loads > 0 and @unclear_loads * 2 >= @loads }
+pub fn Face.is_too_unclear(self) -> Bool { @loads.all > 0 and @loads.unclear * 2 >= @loads.all }
 
-spec fn loads_at(face: (Text, Text), cycles: [Cycle]) -> Int {
-  cycles.count(cycle => (cycle.excavator, cycle.origin) == face)
-}
-
-spec fn unclear_loads_at(face: (Text, Text), cycles: [Cycle]) -> Int {
-  cycles.count(cycle => (cycle.excavator, cycle.origin) == face and cycle.is_loading_unclear())
-}
-
-spec fn Face.has_counts_of(self, cycles: [Cycle]) -> Bool {
-  @loads == loads_at((@excavator, @zone), cycles)
-    and @unclear_loads == unclear_loads_at((@excavator, @zone), cycles)
+spec fn LoadCount.is_count_at(self, face: FaceName, cycles: [Cycle]) -> Bool {
+  @all == cycles.count(cycle => cycle.excavator == face.excavator and cycle.origin == face.zone)
+    and @unclear == cycles.count(cycle => {
+      cycle.excavator == face.excavator and cycle.origin == face.zone and cycle.is_loading_unclear()
+    })
 }
 
 // Even a well-matched fleet has some of both kinds of waiting, so one has to lead by a tenth of the
@@ -80,31 +78,53 @@ fn add_span(edit edges: List<Edge>, activity: Activity, span: Span) {
 }
 
 pub fn survey(analysis: Analysis, time_off: TimeOff, clock: SiteClock) -> List<Face> {
-  claim every face in result { face.has_counts_of(analysis.cycles) }
+  claim every face in result { face.loads.is_count_at(face.name, analysis.cycles) }
 
-  Analysis { buckets, history, cycles, .. } = analysis
-  off_shift = time_off.off_shift
-  var edges_by_face = Map<(Text, Text), List<Edge>>()
-  var bucket_times = Map<(Text, Text), List<Moment>>()
-  for run in buckets.chunks_by(bucket => (bucket.excavator[..], bucket.zone[..])) {
-    face = (run[0].excavator, run[0].zone)
-    bucket_times.get_or_insert(face, []).append(run.map(bucket => bucket.time))
-    edit edges = edges_by_face.get_or_insert(face, [])
-    for shift in shifts(run, off_shift) { add_span(edit edges, :on_shift, shift) }
+  counts = count_loads(analysis.cycles)
+  unloaded = find_unloaded(analysis.history, analysis.cycles, time_off.off_shift)
+  var faces = List<Face>()
+  for name, work in gather_work(analysis.buckets, analysis.cycles, time_off.off_shift) {
+    periods = judge(work, name.zone, unloaded, time_off, clock)
+    faces.push(Face { name, periods, loads: counts.get(name) else LoadCount {} })
   }
 
-  var loads = Map<(Text, Text), Int>(), unclear_loads = Map<(Text, Text), Int>()
+  faces
+}
+
+fn count_loads(cycles: [Cycle]) -> Map<FaceName, LoadCount> {
+  claim every face: FaceName {
+    (result.get(face) else LoadCount {}).is_count_at(face, cycles)
+  }
+
+  var counts = Map<FaceName, LoadCount>()
   for index, cycle in cycles {
-    invariant every key: (Text, Text) {
-      (loads.get(key) else 0) == loads_at(key, cycles[..index])
-        and (unclear_loads.get(key) else 0) == unclear_loads_at(key, cycles[..index])
+    invariant every face: FaceName {
+      (counts.get(face) else LoadCount {}).is_count_at(face, cycles[..index])
     }
 
-    face = (cycle.excavator, cycle.origin)
-    loads.increment(face)
-    if cycle.is_loading_unclear() { unclear_loads.increment(face) }
+    edit count = counts.get_or_insert(loaded_at(cycle), LoadCount {})
+    count.all += 1
+    if cycle.is_loading_unclear() { count.unclear += 1 }
+  }
 
-    edit edges = edges_by_face[face]
+  counts
+}
+
+// What a face's own buckets and loads show.
+data Work { bucket_times: List<Moment> = [], edges: List<Edge> = [] }
+
+// `buckets` are in order of excavator, and then of time.
+fn gather_work(buckets: [Bucket], cycles: [Cycle], off_shift: Duration) -> Map<FaceName, Work> {
+  var by_face = Map<FaceName, Work>()
+  for run in buckets.chunks_by(bucket => (bucket.excavator[..], bucket.zone[..])) {
+    face = FaceName { excavator: run[0].excavator, zone: run[0].zone }
+    edit work = by_face.get_or_insert(face, Work {})
+    work.bucket_times.append(run.map(bucket => bucket.time))
+    for shift in shifts(run, off_shift) { add_span(edit work.edges, :on_shift, shift) }
+  }
+
+  for cycle in cycles {
+    edit edges = by_face[loaded_at(cycle)].edges
     for stretch in cycle.timeline.stretches {
       if stretch.phase is :spot | :load { add_span(edit edges, :loading, stretch.span) }
 
@@ -115,33 +135,36 @@ pub fn survey(analysis: Analysis, time_off: TimeOff, clock: SiteClock) -> List<F
     }
   }
 
+  by_face
+}
+
+// The trucks that got no buckets, by zone. They count for every excavator there.
+data Unloaded { fillings: Map<Text, List<Filling>>, visits: Map<Text, List<Visit>> }
+
+fn find_unloaded(history: History, cycles: [Cycle], off_shift: Duration) -> Unloaded {
   unmatched = unmatched_fillings(history, cycles)
-  fruitless = fruitless_visits(history, cycles, unmatched, off_shift)
-  unmatched_by_zone = unmatched.group_by(filling => filling.zone)
-  var faces = List<Face>()
-  for (excavator, zone), edges in edges_by_face {
-    invariant every face in faces { face.has_counts_of(cycles) }
+  Unloaded {
+    visits: fruitless_visits(history, cycles, unmatched, off_shift),
+    fillings: unmatched.group_by(filling => filling.zone),
+  }
+}
 
-    var all = copy edges
-    for pause in time_off.breaks.spans { add_span(edit all, :on_break, pause) }
-    for visit in fruitless.get(zone) else [] {
-      // With no `leave` row, nothing shows whether the truck waited or only drove through.
-      add_span(edit all, if visit.has_leave { :queuing } else { :unlogged }, visit.stay)
-    }
-
-    times = bucket_times[(excavator, zone)]
-    add_holes(edit all, unmatched_by_zone.get(zone) else [], times, off_shift)
-
-    faces.push(Face {
-      excavator,
-      zone,
-      periods: join_alike(hours(all, clock), clock),
-      loads: loads.get((excavator, zone)) else 0,
-      unclear_loads: unclear_loads.get((excavator, zone)) else 0,
-    })
+fn judge(
+  work: Work,
+  zone: Str,
+  unloaded: Unloaded,
+  time_off: TimeOff,
+  clock: SiteClock,
+) -> List<Period> {
+  var edges = copy work.edges
+  for pause in time_off.breaks.spans { add_span(edit edges, :on_break, pause) }
+  for visit in unloaded.visits.get(zone) else [] {
+    // With no `leave` row, nothing shows whether the truck waited or only drove through.
+    add_span(edit edges, if visit.has_leave { :queuing } else { :unlogged }, visit.stay)
   }
 
-  faces
+  add_holes(edit edges, unloaded.fillings.get(zone) else [], work.bucket_times, time_off.off_shift)
+  join_alike(hours(edges, clock), clock)
 }
 
 fn shifts(run: [Bucket], off_shift: Duration) -> List<Span> {
