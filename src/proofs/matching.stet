@@ -1,4 +1,81 @@
+// What holds after each of `assign`'s steps, and why that gives its claims.
 part of matching
+
+spec fn is_closest_first(candidates: [Candidate]) -> Bool {
+  every later, candidate in candidates {
+    every earlier in 0..later { candidates[earlier].is_as_close_as(candidate) }
+  }
+}
+
+spec fn Candidate.is_put_off(self, candidates: [Candidate]) -> Bool {
+  opaque
+  @delay < 0s and any earlier in candidates {
+    earlier.filling == @filling and earlier.rise == @rise and earlier.delay >= 0s
+  }
+}
+
+spec fn is_paired_off(pairs: [Candidate], prefers_earlier: Bool, candidates: [Candidate]) -> Bool {
+  is_one_to_one(pairs)
+    and (every pair in pairs { candidates.has(pair) })
+    and if is_closest_first(candidates) {
+      every other in candidates {
+        any pair in pairs {
+          pair.clashes_with(other)
+            and pair.goes_before(
+              other,
+              prefers_earlier and pair.is_put_off(candidates),
+              prefers_earlier and other.is_put_off(candidates),
+            )
+        }
+      }
+    }
+}
+
+spec fn pairs_off_to(best: Int, candidates: [Candidate]) -> Bool {
+  opaque
+  any closest: List<Candidate> {
+    any late: List<Candidate> {
+      is_paired_off(closest, false, candidates)
+        and is_paired_off(late, true, candidates)
+        and best == max(closest.size, late.size)
+    }
+  }
+}
+
+spec fn dug_by(excavator: Str, candidates: [Candidate], buckets: [Bucket]) -> [Candidate] {
+  require every candidate in candidates { candidate.bucket < buckets.size }
+
+  candidates.filter(candidate => buckets[candidate.bucket].excavator == excavator)
+}
+
+spec fn pairs_off_most(best: Str, candidates: [Candidate], buckets: [Bucket]) -> Bool {
+  require every candidate in candidates { candidate.bucket < buckets.size }
+
+  any most: Size {
+    pairs_off_to(most, dug_by(best, candidates, buckets)) and every rival in candidates {
+      any count in 0..=most {
+        pairs_off_to(count, dug_by(buckets[rival.bucket].excavator, candidates, buckets))
+      }
+    }
+  }
+}
+
+// A filling's buckets all come from just one of its excavators.
+spec fn has_one_loader_each(pairs: [Candidate], loaders: [List<Text>], buckets: [Bucket]) -> Bool {
+  require every pair in pairs { pair.bucket < buckets.size and pair.filling < loaders.size }
+
+  every pair in pairs {
+    excavator = buckets[pair.bucket].excavator
+    loaders[pair.filling].has(excavator) and every other in pairs {
+      other.filling != pair.filling or buckets[other.bucket].excavator == excavator
+    }
+  }
+}
+
+// The bucket is taken, or the filling has got some.
+spec fn is_settled(found: Candidate, pairs: [Candidate]) -> Bool {
+  any pair in pairs { pair.bucket == found.bucket or pair.filling == found.filling }
+}
 
 proof fn each_has_own_rise(
   taken: [Size],
