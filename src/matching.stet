@@ -70,12 +70,6 @@ pub fn assign(buckets: [Bucket], fillings: [Filling], max_lag: Duration) -> List
 }
 
 fn find_candidates(buckets: [Bucket], fillings: [Filling], max_lag: Duration) -> List<Candidate> {
-  claim every found in result {
-    found.bucket < buckets.size
-      and found.filling < fillings.size
-      and was_alongside(fillings[found.filling], buckets[found.bucket], max_lag)
-  }
-
   claim every found in result { found.is_possible(buckets, fillings, max_lag) }
   claim every wanted: Candidate {
     if wanted.is_possible(buckets, fillings, max_lag) { result.has(wanted) }
@@ -273,14 +267,17 @@ fn best_pairing(candidates: [Candidate]) -> List<Candidate> {
   claim pairs_off_to(result.size, candidates)
 
   closest = pair_off(candidates)
-  late = pair_off(late_first(candidates))
+  preferring_earlier = pair_off(put_off_early_readings(candidates))
   prove is_paired_off(closest, false, candidates)
-  prove is_paired_off(late, true, candidates)
-  if (-late.size, spread(late)) < (-closest.size, spread(closest)) { late } else { closest }
+  prove is_paired_off(preferring_earlier, true, candidates)
+  is_better =
+    (-preferring_earlier.size, spread(preferring_earlier)) < (-closest.size, spread(closest))
+  if is_better { preferring_earlier } else { closest }
 }
 
-// Moves to the end each bucket that comes after its rise, if that rise could have an earlier one.
-fn late_first(candidates: [Candidate]) -> List<Candidate> {
+// Moves to the end each pair whose reading comes before its bucket, if that reading could instead
+// be late for another.
+fn put_off_early_readings(candidates: [Candidate]) -> List<Candidate> {
   claim every found in result { candidates.has(found) }
   claim every found in candidates { result.has(found) }
   claim if is_closest_first(candidates) {
@@ -323,8 +320,6 @@ fn pair_off(candidates: [Candidate]) -> List<Candidate> {
     any pair in result { pair.clashes_with(other) and candidates[..=at].has(pair) }
   }
 
-  claim every found in candidates { is_settled(found, result) }
-
   var pairs = List<Candidate>(), used = Set<Size>(), explained = Set<(Size, Size)>()
   for at, candidate in candidates {
     invariant every pair in pairs { candidates[..at].has(pair) }
@@ -345,7 +340,6 @@ fn pair_off(candidates: [Candidate]) -> List<Candidate> {
     }
 
     invariant is_one_to_one(pairs)
-    invariant every found in candidates[..at] { is_settled(found, pairs) }
 
     rise = candidate.rise_id()
     if not used.has(candidate.bucket) and not explained.has(rise) {

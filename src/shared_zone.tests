@@ -94,7 +94,7 @@ fn closest_first(offered: [Match], fillings: [Filling], put_off: [Match] = []) -
 
 // `ours` and `theirs` are all that two excavators could match with one load.
 fn beats(ours: [Match], theirs: [Match], fillings: [Filling]) -> Bool {
-  (our_best, their_best) = (compete(ours, fillings), compete(theirs, fillings))
+  (our_best, their_best) = (best_pairing(ours, fillings), best_pairing(theirs, fillings))
   if our_best.size != their_best.size { return our_best.size > their_best.size }
   if variation(our_best) != variation(their_best) {
     return variation(our_best) < variation(their_best)
@@ -111,8 +111,8 @@ fn variation(matches: [Match]) -> Duration {
 // Returns the excavators that match most of a filling's rises, in the tie rule's order.
 fn choices(index: Size, fillings: [Filling], buckets: [Bucket]) -> List<Text> {
   var left = excavators.map(excavator => possible(index, fillings, excavator, buckets))
-  most = left.map(own => compete(own, fillings).size).max() else panic("there are excavators")
-  left.retain(own => 0 < compete(own, fillings).size == most)
+  most = left.map(own => best_pairing(own, fillings).size).max() else panic("there are excavators")
+  left.retain(own => 0 < best_pairing(own, fillings).size == most)
 
   var in_order = List<Text>()
   while left.find_where(ours => not left.any(theirs => beats(theirs, ours, fillings)))
@@ -124,18 +124,20 @@ fn choices(index: Size, fillings: [Filling], buckets: [Bucket]) -> List<Text> {
 }
 
 // Rises prefer earlier buckets only if that makes more pairs, or as many with steadier delays.
-fn compete(offered: [Match], fillings: [Filling]) -> List<Match> {
+fn best_pairing(offered: [Match], fillings: [Filling]) -> List<Match> {
   early = offered.filter(pair => {
     pair.delay < 0s and offered.any(other => other.has_rise_of(pair) and other.delay >= 0s)
   })
 
   closest = closest_first(offered, fillings)
-  late = closest_first(offered, fillings, put_off: early)
-  is_steadier = 0 < late.size == closest.size and variation(late) < variation(closest)
-  if late.size > closest.size or is_steadier { late } else { closest }
+  preferring_earlier = closest_first(offered, fillings, put_off: early)
+  is_steadier = 0 < preferring_earlier.size == closest.size
+    and variation(preferring_earlier) < variation(closest)
+  if preferring_earlier.size > closest.size or is_steadier { preferring_earlier } else { closest }
 }
 
-fn modeled_matches(fillings: [Filling], buckets: [Bucket]) -> List<Match> {
+// In each turn, the trucks that have no buckets yet try their next excavators' free ones.
+fn compete(fillings: [Filling], buckets: [Bucket]) -> List<Match> {
   var won = List<Match>()
   for turn in 0..excavators.size {
     var offered = List<Match>()
@@ -146,7 +148,7 @@ fn modeled_matches(fillings: [Filling], buckets: [Bucket]) -> List<Match> {
       offered += possible(index, fillings, excavator, free)
     }
 
-    won += compete(offered, fillings)
+    won += best_pairing(offered, fillings)
   }
 
   won
@@ -181,7 +183,7 @@ test "a load gets the excavator and the buckets that a plain model picks" (seed:
   fillings = analysis.history.fillings
   followed = loads.follow(buckets, fillings, usual.max_lag)
   hauled = followed.flat_map(load => load.buckets.map(index => buckets[index]))
-  modeled = modeled_matches(fillings, buckets)
+  modeled = compete(fillings, buckets)
 
   for index in 0..fillings.size {
     own = modeled.filter(pair => pair.filling == index).map(pair => pair.bucket)

@@ -34,10 +34,10 @@ spec fn is_paired_off(pairs: [Candidate], prefers_earlier: Bool, candidates: [Ca
 spec fn pairs_off_to(best: Int, candidates: [Candidate]) -> Bool {
   opaque
   any closest: List<Candidate> {
-    any late: List<Candidate> {
+    any preferring_earlier: List<Candidate> {
       is_paired_off(closest, false, candidates)
-        and is_paired_off(late, true, candidates)
-        and best == max(closest.size, late.size)
+        and is_paired_off(preferring_earlier, true, candidates)
+        and best == max(closest.size, preferring_earlier.size)
     }
   }
 }

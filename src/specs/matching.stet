@@ -148,10 +148,10 @@ pub spec fn matches_at_best(
 ) -> Bool {
   opaque
   any closest: Size {
-    any late: Size {
+    any preferring_earlier: Size {
       matches_alone(closest, false, excavator, filling, buckets, fillings, max_lag)
-        and matches_alone(late, true, excavator, filling, buckets, fillings, max_lag)
-        and best == max(closest, late)
+        and matches_alone(preferring_earlier, true, excavator, filling, buckets, fillings, max_lag)
+        and best == max(closest, preferring_earlier)
     }
   }
 }
