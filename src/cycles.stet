@@ -340,6 +340,8 @@ fn end_of_tip(
   left_late: Set<Size>,
   history: History,
 ) -> TipEnd {
+  proved require history.is_orderly() and load.filling < history.fillings.size
+
   // Only a tip with one time runs on. It does so if its stay has a `leave` row, unless the truck is
   // loaded again there.
   claim history.tips.get(tip_index) is some(tip) and tip.visit is some(visit) and {
