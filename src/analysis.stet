@@ -28,13 +28,14 @@ pub fn Analysis.new(
 // This believes every reading in the rows.
 pub fn Analysis.of_rows(
   take buckets: List<Bucket>,
-  rows: [TruckRow],
+  take rows: List<TruckRow>,
   ignored_readings: Size,
   tolerances: Tolerances,
 ) -> Analysis {
   proved require logs.is_by_excavator_and_time(buckets) and logs.is_by_truck_and_time(rows)
 
   history = replay.run(rows, buckets, tolerances.min_rise, tolerances.max_lag)
+  drop(rows)  // On a long job, keeping them would raise the peak of memory.
   rebuilt = cycles.rebuild(buckets, history, tolerances)
   Analysis { buckets, history, cycles: rebuilt, ignored_readings }
 }
