@@ -2,19 +2,22 @@
 import ./cycles { Tolerances }
 import ./loads
 import ./samples { at, cycles_of, dig, history_of, no_breaks, usual }
-import ./site { Plan, analyze, run_site }
+import ./site { Conditions, analyze, run_site }
 
 // The site's own readings are up to 8 s late, and its swings take at least 22 s.
 type ExtraDelay = Int where 0 <= it <= 13
 
-test "readings that are late by less than a swing change no load" (drawn: Plan, extra: ExtraDelay) {
+test "readings that are late by less than a swing change no load" (
+  drawn: Conditions,
+  extra: ExtraDelay,
+) {
   // In a shared zone, a wider lag lets the neighbor match as well.
-  plan = Plan { ..drawn, layout: each(:alone, :apart) }
-  site = run_site(plan)
-  late = run_site(plan, extra_delay: extra)
+  conditions = Conditions { ..drawn, layout: each(:alone, :apart) }
+  site = run_site(conditions)
+  late = run_site(conditions, extra_delay: extra)
   tolerances = Tolerances { ..usual, max_lag: usual.max_lag + extra * 1s }
-  (_, report) = analyze(late.bucket_rows, late.truck_rows, plan.time_off(), tolerances)
-  (_, expected) = analyze(site.bucket_rows, site.truck_rows, plan.time_off())
+  (_, report) = analyze(late.bucket_rows, late.truck_rows, conditions.time_off(), tolerances)
+  (_, expected) = analyze(site.bucket_rows, site.truck_rows, conditions.time_off())
   expect report == expected
 }
 

@@ -21,7 +21,8 @@ pub table Layout | zones: List<Text> {
   together       | ["Cut", "Cut"]
 }
 
-pub data Plan {
+// How one run of the site works, and what its machines log.
+pub data Conditions {
   seed: u64,
   layout: Layout,
   trucks: FleetSize,  // for each excavator
@@ -66,7 +67,7 @@ pub data Excavator {
 fn Excavator.free_from(self) -> Int { @bucket_times.last() else 0 }
 
 pub data Site {
-  plan: Plan,
+  conditions: Conditions,
   extra_delay: Int,  // in seconds, before the reading for each bucket
   rng: random.Rng,
   bucket_rows: List<Text> = [],
@@ -79,7 +80,11 @@ pub data Site {
 // Everyone stops for lunch, and then carries on with what they were doing.
 fn Site.after(edit self, start: Int, least: Int, most: Int) -> Int {
   end = start + @rng.between(least, most)
-  if @plan.has_lunch and start <= lunch_start < end { end + lunch_end - lunch_start } else { end }
+  if @conditions.has_lunch and start <= lunch_start < end {
+    end + lunch_end - lunch_start
+  } else {
+    end
+  }
 }
 
 fn Site.log(edit self, seconds: Int, truck: Str, rest: Str) {
@@ -99,13 +104,13 @@ fn Site.swing(edit self, edit excavator: Excavator, from: Int) -> Int {
 // Queues a truck at the excavator, and fills it.
 fn Site.fill(edit self, edit excavator: Excavator, truck: Str, arrived: Int) -> Truth {
   @log(arrived, truck, "arrive,{excavator.zone},")
-  if @plan.casts_aside and @rng.chance(0.3) {
+  if @conditions.casts_aside and @rng.chance(0.3) {
     _ = @swing(edit excavator, excavator.free_from())
     @cast_aside.extend(@bucket_rows.last_items(1))
   }
 
   buckets = @rng.between(3, 6)
-  stalled_bucket: Int? = if @plan.stalls and @rng.chance(0.2) {
+  stalled_bucket: Int? = if @conditions.stalls and @rng.chance(0.2) {
     @rng.between(1, buckets)
   } else {
     none
@@ -120,11 +125,11 @@ fn Site.fill(edit self, edit excavator: Excavator, truck: Str, arrived: Int) -> 
     if stalled_bucket == count { from = @after(from, 181, 600) }
     if count == 1 { ready = from }
     times.push(@swing(edit excavator, from))
-    delay = if @plan.layout is :together { steady_delay } else { @rng.between(-3, 8) }
+    delay = if @conditions.layout is :together { steady_delay } else { @rng.between(-3, 8) }
     @log(excavator.free_from() + delay + @extra_delay, truck, "payload,,{count * 6}")
   }
 
-  if @plan.weighs_in_queue {
+  if @conditions.weighs_in_queue {
     if @rng.chance(0.5) { @log(arrived - 100, truck, "payload,,0.8") }
     @log(@rng.between(arrived + 1, times[0] - 4), truck, "payload,,{-@rng.below(2)}")
   }
@@ -144,22 +149,22 @@ fn Site.fill(edit self, edit excavator: Excavator, truck: Str, arrived: Int) -> 
 }
 
 fn Site.drive(edit self, edit truth: Truth, phase: Phase, from: Str) {
-  if @plan.logs_leaving {
+  if @conditions.logs_leaving {
     // It pulls out of the zone, which is part of a tip that has one time.
-    is_tipping = phase is :return_trip and @plan.has_instant_tips
+    is_tipping = phase is :return_trip and @conditions.has_instant_tips
     truth.add(if is_tipping { :tip } else { :other_stops }, @after(truth.now(), 9, 9))
     @log(truth.now(), truth.truck, "leave,{from},")
   }
 
-  if @plan.has_gate {
+  if @conditions.has_gate {
     truth.add(phase, @after(truth.now(), 70, 100))
     @log(truth.now(), truth.truck, "arrive,Gate,")
     truth.add(:other_stops, @after(truth.now(), 1, 200), is_waiting: true)
-    if @plan.logs_leaving { @log(truth.now(), truth.truck, "leave,Gate,") }
+    if @conditions.logs_leaving { @log(truth.now(), truth.truck, "leave,Gate,") }
   }
 
   truth.add(phase, @after(truth.now(), 150, 400))
-  if @plan.weighs_on_road {
+  if @conditions.weighs_on_road {
     tonnes = if phase is :haul { truth.buckets * 6 } else { 0 }
     @log(truth.now() - @rng.between(1, 90), truth.truck, "payload,,{tonnes}")
   }
@@ -173,10 +178,10 @@ fn Site.cycle(edit self, edit excavator: Excavator, truck: Str, arrived: Int) ->
   truth.add(:tip_queue, @after(truth.now(), 1, 200), is_waiting: true)
   @log(truth.now(), truck, "tip_start,,")
   body_down = @after(truth.now(), 40, 70)
-  @log(if @plan.has_instant_tips { truth.now() } else { body_down }, truck, "tip_end,,")
+  @log(if @conditions.has_instant_tips { truth.now() } else { body_down }, truck, "tip_end,,")
 
   // With one time and no `leave` row, nothing parts the tip from the return.
-  is_in_return = @plan.has_instant_tips and not @plan.logs_leaving
+  is_in_return = @conditions.has_instant_tips and not @conditions.logs_leaving
   truth.add(if is_in_return { :return_trip } else { :tip }, body_down)
   @drive(edit truth, :return_trip, truth.destination)
   @truths.push(truth)
@@ -184,8 +189,8 @@ fn Site.cycle(edit self, edit excavator: Excavator, truck: Str, arrived: Int) ->
 }
 
 fn Site.work(edit self, take excavator: Excavator) {
-  names = List.filled_by(@plan.trucks, truck => "{excavator.name}-T{truck}")
-  var arrivals = List.filled_by(@plan.trucks, truck => truck * 20)
+  names = List.filled_by(@conditions.trucks, truck => "{excavator.name}-T{truck}")
+  var arrivals = List.filled_by(@conditions.trucks, truck => truck * 20)
   for _ in 0..25 {
     next = arrivals.find_min_by(arrival => arrival) else panic("there's a truck")
     arrivals[next] = @cycle(edit excavator, names[next], arrivals[next])
@@ -195,9 +200,9 @@ fn Site.work(edit self, take excavator: Excavator) {
   @excavators.push(excavator)
 }
 
-pub fn run_site(plan: Plan, extra_delay: Int = 0) -> Site {
-  var site = Site { plan, extra_delay, rng: random.new(plan.seed) }
-  for index, zone in plan.layout.zones {
+pub fn run_site(conditions: Conditions, extra_delay: Int = 0) -> Site {
+  var site = Site { conditions, extra_delay, rng: random.new(conditions.seed) }
+  for index, zone in conditions.layout.zones {
     site.work(Excavator { name: "EX{index + 1}", zone, parity: index })
   }
 
@@ -229,7 +234,7 @@ pub fn rebuild(bucket_rows: [Text], truck_rows: [Text]) -> List<Cycle> {
   found.sorted_by(cycle => (cycle.excavator[..], cycle.timeline.stretches[2].span.start))
 }
 
-pub fn Plan.time_off(self) -> TimeOff {
+pub fn Conditions.time_off(self) -> TimeOff {
   with_breaks(if @has_lunch { [between(lunch_start, lunch_end)] } else { [] })
 }
 
@@ -237,13 +242,14 @@ pub fn Truth.steps_in(self, phase: Phase) -> List<Step> {
   @steps.filter(step => step.phase == phase)
 }
 
-pub fn Truth.meets_lunch(self, plan: Plan, phase: Phase) -> Bool {
-  plan.has_lunch and @steps_in(phase).any(step => step.start < lunch_end and lunch_start < step.end)
+pub fn Truth.meets_lunch(self, conditions: Conditions, phase: Phase) -> Bool {
+  conditions.has_lunch
+    and @steps_in(phase).any(step => step.start < lunch_end and lunch_start < step.end)
 }
 
 // A tip whose rows are on either side of lunch looks like two, with a stop between them.
-pub fn Truth.has_split_tip(self, plan: Plan) -> Bool {
-  not plan.has_instant_tips and @meets_lunch(plan, :tip)
+pub fn Truth.has_split_tip(self, conditions: Conditions) -> Bool {
+  not conditions.has_instant_tips and @meets_lunch(conditions, :tip)
 }
 
 fn Truth.length(self, phase: Phase) -> Duration {
@@ -251,19 +257,19 @@ fn Truth.length(self, phase: Phase) -> Duration {
 }
 
 // Returns the time that complete logs should give a phase, or none if they can't give a fair one.
-pub fn Truth.time_in(self, plan: Plan, phase: Phase) -> Duration? {
-  is_loading_split = @meets_lunch(plan, :load) or (@stalled_bucket else 1) > 1
-  is_gate_stop_unknown = plan.has_gate and not plan.logs_leaving
+pub fn Truth.time_in(self, conditions: Conditions, phase: Phase) -> Duration? {
+  is_loading_split = @meets_lunch(conditions, :load) or (@stalled_bucket else 1) > 1
+  is_gate_stop_unknown = conditions.has_gate and not conditions.logs_leaving
   is_hidden = match phase {
-    :load_queue => is_loading_split or @meets_lunch(plan, :spot)
+    :load_queue => is_loading_split or @meets_lunch(conditions, :spot)
     :spot => is_loading_split or @stalled_bucket == 1
     :load => is_loading_split
     :haul | :return_trip => is_gate_stop_unknown
-    :other_stops => is_gate_stop_unknown or @has_split_tip(plan)
+    :other_stops => is_gate_stop_unknown or @has_split_tip(conditions)
     :tip_queue | :tip => false
   }
 
-  if is_hidden or @meets_lunch(plan, phase) { return none }
+  if is_hidden or @meets_lunch(conditions, phase) { return none }
 
   // The logs don't say when a stall ended, so the swing after it is put down to queuing.
   if phase is :load_queue and @stalled_bucket == 1 { return @length(:load_queue) + @length(:spot) }
@@ -271,8 +277,8 @@ pub fn Truth.time_in(self, plan: Plan, phase: Phase) -> Duration? {
   @length(phase)
 }
 
-test "every load and every phase is found as it really happened" (plan: Plan) {
-  site = run_site(plan)
+test "every load and every phase is found as it really happened" (conditions: Conditions) {
+  site = run_site(conditions)
   found = rebuild(site.bucket_rows, site.truck_rows)
   expect found.size == site.truths.size
 
@@ -282,14 +288,17 @@ test "every load and every phase is found as it really happened" (plan: Plan) {
     expect cycle.destination == truth.destination
     expect cycle.bucket_count == truth.buckets and cycle.payload == truth.buckets * 6000
     for phase in Phase.all {
-      expect cycle.timeline.time_in(phase, plan.time_off()) == truth.time_in(plan, phase)
+      expect cycle.timeline.time_in(phase, conditions.time_off())
+        == truth.time_in(conditions, phase)
     }
   }
 }
 
-test "with no zone around a tip, either of its rows can say where the load went" (plan: Plan) {
+test "with no zone around a tip, either of its rows can say where the load went" (
+  conditions: Conditions,
+) {
   naming_rows = each("tip_start", "tip_end", "tip_")
-  site = run_site(plan)
+  site = run_site(conditions)
   var destinations = Map<Text, Text>(), rows = List<Text>()
   for row in site.truck_rows.sorted() {
     [stamp, truck, event, zone, _] = row.split(',').list() else panic("it has five cells")
@@ -308,17 +317,17 @@ test "with no zone around a tip, either of its rows can say where the load went"
   expect found.size == site.truths.size
   for index, truth in site.truths {
     // A tip that lunch splits looks like two, and only the first has the load.
-    if naming_rows == "tip_end" and truth.has_split_tip(plan) { continue }
+    if naming_rows == "tip_end" and truth.has_split_tip(conditions) { continue }
     expect found[index].destination == truth.destination
-    expect found[index].timeline.time_in(:haul, plan.time_off()) is none
+    expect found[index].timeline.time_in(:haul, conditions.time_off()) is none
   }
 }
 
 test "a zone that overlaps the cut or the tip changes nothing, however long the queue" (
-  plan: Plan,
+  conditions: Conditions,
 ) {
-  site = run_site(plan)
-  var rng = random.new(plan.seed), entries = List<Text>(), exits = List<Text>()
+  site = run_site(conditions)
+  var rng = random.new(conditions.seed), entries = List<Text>(), exits = List<Text>()
   for truth in site.truths {
     // A reading can come 3 s before its bucket.
     at_cut = (truth.steps[0].start, truth.steps[1].end - 3)
@@ -330,17 +339,18 @@ test "a zone that overlaps the cut or the tip changes nothing, however long the 
     }
   }
 
-  (found, report) = analyze(site.bucket_rows, entries + site.truck_rows + exits, plan.time_off())
+  (found, report) =
+    analyze(site.bucket_rows, entries + site.truck_rows + exits, conditions.time_off())
   expect found.count(cycle => cycle.fate is :tipped(_)) == site.truths.size
 
-  (_, expected) = analyze(site.bucket_rows, site.truck_rows, plan.time_off())
+  (_, expected) = analyze(site.bucket_rows, site.truck_rows, conditions.time_off())
   expect report == expected
 }
 
 // Loses a fifth of the rows, but never a whole tip along with an arrival in the cut next to it, nor
 // every row of a stop at the gate, nor every zone's row between the stops on either side of a tip
 // with one time.
-pub fn with_gaps(truck_rows: [Text], plan: Plan, edit rng: random.Rng) -> List<Text> {
+pub fn with_gaps(truck_rows: [Text], conditions: Conditions, edit rng: random.Rng) -> List<Text> {
   var kept = List<Text>(), landmarks_lost = Map<Text, Int>(), is_at_gate_unseen = Map<Text, Bool>()
   var zones_lost = Map<Text, Text>()  // since each truck's last arrival or leave row that was kept
   for row in truck_rows.sorted() {
@@ -352,8 +362,9 @@ pub fn with_gaps(truck_rows: [Text], plan: Plan, edit rng: random.Rng) -> List<T
       is_lost = is_lost and lost < 2
       lost = if is_lost { lost + 1 } else { 0 }
     } else if row.contains("arrive,Gate") {
-      would_join_stops = plan.has_instant_tips and zones is "Gate Fill Fill " | "Gate Spoil Spoil "
-      is_lost = is_lost and plan.logs_leaving and not would_join_stops
+      would_join_stops =
+        conditions.has_instant_tips and zones is "Gate Fill Fill " | "Gate Spoil Spoil "
+      is_lost = is_lost and conditions.logs_leaving and not would_join_stops
       is_at_gate_unseen[truck] = is_lost
     } else if row.contains("leave,Gate") {
       is_lost = is_lost and not is_at_gate_unseen[truck]
@@ -389,14 +400,14 @@ fn Step.overlap(self, span: Span) -> Duration {
 // stop at the gate, a whole cycle of a truck's, and the four rows whose loss makes a tip with one
 // time seem to be at the gate.
 test "when rows are lost, no real queuing or break gets into a reusable time" (
-  plan: Plan,
+  conditions: Conditions,
   loses_buckets: Bool,
 ) {
-  _ = waits_counted_as_work(plan, loses_buckets)
+  _ = waits_counted_as_work(conditions, loses_buckets)
 }
 
 test "a load that a lost bucket gives to the neighbor can count a short wait as work" {
-  plan = Plan {
+  conditions = Conditions {
     seed: 5,
     layout: :together,
     trucks: 5,
@@ -410,11 +421,11 @@ test "a load that a lost bucket gives to the neighbor can count a short wait as 
     stalls: true,
   }
 
-  expect waits_counted_as_work(plan, loses_buckets: true) == [6s]
+  expect waits_counted_as_work(conditions, loses_buckets: true) == [6s]
 }
 
 test "with rows lost, a reading that falls in the queue doesn't make a wait look like work" {
-  plan = Plan {
+  conditions = Conditions {
     seed: 9,
     layout: :apart,
     trucks: 6,
@@ -428,11 +439,11 @@ test "with rows lost, a reading that falls in the queue doesn't make a wait look
     stalls: true,
   }
 
-  expect waits_counted_as_work(plan, loses_buckets: each(false, true)) == []
+  expect waits_counted_as_work(conditions, loses_buckets: each(false, true)) == []
 }
 
 test "with rows lost, a tip with one time doesn't run through a queue at the gate" {
-  plan = Plan {
+  conditions = Conditions {
     seed: 15,
     layout: :apart,
     trucks: 3,
@@ -446,17 +457,17 @@ test "with rows lost, a tip with one time doesn't run through a queue at the gat
     stalls: false,
   }
 
-  expect waits_counted_as_work(plan, loses_buckets: false) == []
+  expect waits_counted_as_work(conditions, loses_buckets: false) == []
 }
 
 // Loses some rows, and checks that the only such waits are those that README.md's limits allow.
-fn waits_counted_as_work(plan: Plan, loses_buckets: Bool) -> List<Duration> {
-  var site = run_site(plan)
-  var rng = random.new(plan.seed)
+fn waits_counted_as_work(conditions: Conditions, loses_buckets: Bool) -> List<Duration> {
+  var site = run_site(conditions)
+  var rng = random.new(conditions.seed)
   if loses_buckets {
     site.bucket_rows.retain(row => site.cast_aside.has(row) or not rng.chance(0.1))
   } else {
-    site.truck_rows = with_gaps(site.truck_rows, plan, edit rng)
+    site.truck_rows = with_gaps(site.truck_rows, conditions, edit rng)
   }
 
   found = rebuild(site.bucket_rows, site.truck_rows)
@@ -465,10 +476,10 @@ fn waits_counted_as_work(plan: Plan, loses_buckets: Bool) -> List<Duration> {
   var waits = List<Duration>()
   for cycle in found {
     for stretch in cycle.timeline.stretches {
-      is_timed = cycle.timeline.time_in(stretch.phase, plan.time_off()) is not none
+      is_timed = cycle.timeline.time_in(stretch.phase, conditions.time_off()) is not none
       if not stretch.phase.is_reusable or not is_timed { continue }
 
-      if plan.has_lunch {
+      if conditions.has_lunch {
         expect stretch.span.end <= at(lunch_start) or at(lunch_end) <= stretch.span.start
       }
 
@@ -480,7 +491,7 @@ fn waits_counted_as_work(plan: Plan, loses_buckets: Bool) -> List<Duration> {
 
           // In a shared zone, a lost row can leave the neighbor with the most matches, and it then
           // has to get the load. So that load, or the next, can count a short wait as work.
-          expect plan.layout is :together and stretch.phase is :spot | :load
+          expect conditions.layout is :together and stretch.phase is :spot | :load
           expect site.truths[max(index - 1, 0)..=index].any(load => load.is_miscredited(found))
           expect wait <= usual.max_pause
           waits.push(wait)
@@ -493,17 +504,17 @@ fn waits_counted_as_work(plan: Plan, loses_buckets: Bool) -> List<Duration> {
 }
 
 test "when rows are lost, no return from a known load is timed as queuing or spotting" (
-  plan: Plan,
+  conditions: Conditions,
 ) {
-  site = run_site(plan)
-  var rng = random.new(plan.seed)
-  found = rebuild(site.bucket_rows, with_gaps(site.truck_rows, plan, edit rng))
+  site = run_site(conditions)
+  var rng = random.new(conditions.seed)
+  found = rebuild(site.bucket_rows, with_gaps(site.truck_rows, conditions, edit rng))
   for truth in site.truths.filter(truth => not truth.found_in(found).is_empty()) {
     for cycle in found.filter(cycle => cycle.truck == truth.truck) {
       for stretch in cycle.timeline.stretches {
         if stretch.phase is :load_queue | :spot
             and truth.steps_in(:return_trip).any(step => step.overlap(stretch.span) > 0s) {
-          expect cycle.timeline.time_in(stretch.phase, plan.time_off()) is none
+          expect cycle.timeline.time_in(stretch.phase, conditions.time_off()) is none
         }
       }
     }

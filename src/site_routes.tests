@@ -2,7 +2,7 @@
 import random
 import ./logs { Distances, Job, TruckTypes }
 import ./plan_sheet
-import ./site { Site, Plan, Truth, analyze, run_site }
+import ./site { Conditions, Site, Truth, analyze, run_site }
 import ./timeline { Phase }
 
 fn median(values: [Int]) -> F64? {
@@ -11,13 +11,13 @@ fn median(values: [Int]) -> F64? {
   F64(in_order[(values.size - 1) / 2] + in_order[values.size / 2]) / 2.0
 }
 
-fn seconds_in(phase: Phase, truths: [Truth], plan: Plan) -> List<Int> {
-  truths.filter_map(truth => truth.time_in(plan, phase).map(time => time.seconds()))
+fn seconds_in(phase: Phase, truths: [Truth], conditions: Conditions) -> List<Int> {
+  truths.filter_map(truth => truth.time_in(conditions, phase).map(time => time.seconds()))
 }
 
-fn typical_total(phases: [Phase], truths: [Truth], plan: Plan) -> F64? {
+fn typical_total(phases: [Phase], truths: [Truth], conditions: Conditions) -> F64? {
   var total = 0.0
-  for phase in phases { total += try median(seconds_in(phase, truths, plan)) }
+  for phase in phases { total += try median(seconds_in(phase, truths, conditions)) }
   total
 }
 
@@ -35,9 +35,9 @@ fn plain_lines(report: Str) -> List<Text> {
   report.replace(",", "").lines().map(line => line.words().list().join(" "))
 }
 
-test "the totals count each real bucket, load and tonne once" (plan: Plan) {
-  site = run_site(plan)
-  (_, report) = analyze(site.bucket_rows, site.truck_rows, plan.time_off())
+test "the totals count each real bucket, load and tonne once" (conditions: Conditions) {
+  site = run_site(conditions)
+  (_, report) = analyze(site.bucket_rows, site.truck_rows, conditions.time_off())
   lines = plain_lines(report)
   hauled = site.truths.sum(truth => truth.buckets)
   expect lines.has("Buckets into trucks {hauled}")
@@ -45,14 +45,14 @@ test "the totals count each real bucket, load and tonne once" (plan: Plan) {
   expect lines.has("Loads tipped {site.truths.size}")
 
   // A tip that lunch splits looks like two.
-  split_tips = site.truths.count(truth => truth.has_split_tip(plan))
+  split_tips = site.truths.count(truth => truth.has_split_tip(conditions))
   expect lines.has("Tips with no load (not hauling) {split_tips}")
   expect lines.has("Tonnes delivered {hauled * 6}.0")
 }
 
 // Gives most trucks a type, and leaves the others unlisted.
 fn draw_types(site: Site) -> TruckTypes {
-  var rng = random.new(site.plan.seed), types: TruckTypes = Map()
+  var rng = random.new(site.conditions.seed), types: TruckTypes = Map()
   for truck in Set.of(site.truths.map(truth => truth.truck)) {
     if rng.chance(0.7) { types[truck] = "ADT{rng.between(3, 4)}0" }
   }
@@ -63,20 +63,28 @@ fn draw_types(site: Site) -> TruckTypes {
 // Only the roads to Fill have been measured.
 const roads: Distances = Map.of_pairs([(("Cut", "Fill"), 1250), (("Cut 2", "Fill"), 1250)])
 
-test "types change nothing but the routes" (plan: Plan) {
-  site = run_site(plan)
-  (_, typed) = analyze(site.bucket_rows, site.truck_rows, plan.time_off(), types: draw_types(site))
-  (_, untyped) = analyze(site.bucket_rows, site.truck_rows, plan.time_off())
+test "types change nothing but the routes" (conditions: Conditions) {
+  site = run_site(conditions)
+  (_, typed) =
+    analyze(site.bucket_rows, site.truck_rows, conditions.time_off(), types: draw_types(site))
+  (_, untyped) = analyze(site.bucket_rows, site.truck_rows, conditions.time_off())
   expect typed.cut_text("ROUTE").0 == untyped.cut_text("ROUTE").0
   expect typed.contains("SCARCITY")
     and typed.cut_text("SCARCITY").1 == untyped.cut_text("SCARCITY").1
 }
 
-test "each route's times and rates come from the real work, with no waiting" (plan: Plan) {
-  site = run_site(plan)
+test "each route's times and rates come from the real work, with no waiting" (
+  conditions: Conditions,
+) {
+  site = run_site(conditions)
   types = each(Map(), draw_types(site))
-  (_, report) =
-    analyze(site.bucket_rows, site.truck_rows, plan.time_off(), types: types, distances: roads)
+  (_, report) = analyze(
+    site.bucket_rows,
+    site.truck_rows,
+    conditions.time_off(),
+    types: types,
+    distances: roads,
+  )
   lines = plain_lines(report)
   routes = site.truths.group_by(
     truth => (truth.excavator, truth.destination, types.get(truth.truck) else "")
@@ -97,15 +105,15 @@ test "each route's times and rates come from the real work, with no waiting" (pl
     )
 
     for phase in Phase.all {
-      seconds = seconds_in(phase, truths, plan)
+      seconds = seconds_in(phase, truths, conditions)
       row = section[3 + Int(phase)]
       is_reusable = if phase is :load_queue | :tip_queue | :other_stops { "no" } else { "yes" }
       expect row.starts_with("{phase.title} {as_time(median(seconds))} ")
       expect row.ends_with(" {seconds.size} {is_reusable}")
     }
 
-    cycle = typical_total([:spot, :load, :haul, :tip, :return_trip], truths, plan)
-    service = typical_total([:spot, :load], truths, plan)
+    cycle = typical_total([:spot, :load, :haul, :tip, :return_trip], truths, conditions)
+    service = typical_total([:spot, :load], truths, conditions)
     expect section[12..16] == [
       "Cycle with no waiting (min:s) {as_time(cycle)}",
       "One truck (t/h) {as_ratio(typical_load * 3600.0, cycle)}",
@@ -115,8 +123,8 @@ test "each route's times and rates come from the real work, with no waiting" (pl
 
     if destination == "Fill" {
       expect section[16..18] == [
-        "Haul speed (km/h) {as_ratio(4500.0, typical_total([:haul], truths, plan))}",
-        "Return speed (km/h) {as_ratio(4500.0, typical_total([:return_trip], truths, plan))}",
+        "Haul speed (km/h) {as_ratio(4500.0, typical_total([:haul], truths, conditions))}",
+        "Return speed (km/h) {as_ratio(4500.0, typical_total([:return_trip], truths, conditions))}",
       ]
     } else {
       expect section[16] == ""
@@ -144,11 +152,11 @@ fn as_tenths(above: i128, below: i128) -> Text {
   "{tenths / 10}.{tenths % 10}"
 }
 
-// Works out a job's row from the ticket's words, in whole numbers and by counting up.
-fn expected_row(job: Job, truths: [Truth], plan: Plan, efficiency: Int) -> Text {
+// Works out a job's row by README.md's rules, in whole numbers and by counting up.
+fn expected_row(job: Job, truths: [Truth], conditions: Conditions, efficiency: Int) -> Text {
   var halves = List<Int>(), loads_timed = truths.size
   for phase in [Phase.spot, Phase.load, Phase.haul, Phase.tip, Phase.return_trip] {
-    seconds = seconds_in(phase, truths, plan)
+    seconds = seconds_in(phase, truths, conditions)
     typical = median(seconds) else return "Job,,,,,,,,,not timed"
     halves.push((typical * 2.0).to_int() else panic("it's small"))
     loads_timed = min(loads_timed, seconds.size)
@@ -183,14 +191,16 @@ fn expected_row(job: Job, truths: [Truth], plan: Plan, efficiency: Int) -> Text 
     + "{as_tenths(hours * grams, tonnes * 1_000_000)},{scarce},{loads_timed},{note}"
 }
 
-test "each job is priced from the real work of its route, with no waiting" (plan: Plan) {
-  site = run_site(plan)
+test "each job is priced from the real work of its route, with no waiting" (
+  conditions: Conditions,
+) {
+  site = run_site(conditions)
   types = draw_types(site)
-  var rng = random.new(plan.seed)
+  var rng = random.new(conditions.seed)
   efficiency = rng.between(1, 100)
   jobs = site.truths.map(truth => draw_job(truth, site, types, edit rng))
-  (found, _) = analyze(site.bucket_rows, site.truck_rows, plan.time_off())
-  rows = plan_sheet.write(jobs, found, types, roads, plan.time_off(), efficiency).lines()
+  (found, _) = analyze(site.bucket_rows, site.truck_rows, conditions.time_off())
+  rows = plan_sheet.write(jobs, found, types, roads, conditions.time_off(), efficiency).lines()
   expect rows.size == jobs.size + 1
 
   for index, job in jobs {
@@ -200,6 +210,6 @@ test "each job is priced from the real work of its route, with no waiting" (plan
         and types.get(truth.truck) == job.truck_type
     })
 
-    expect rows[index + 1] == expected_row(job, alike, plan, efficiency)
+    expect rows[index + 1] == expected_row(job, alike, conditions, efficiency)
   }
 }

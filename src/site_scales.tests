@@ -1,7 +1,7 @@
 // Spoils the readings of the made-up site's trucks, and checks that its figures stay true.
 import random
 import time
-import ./site { Plan, analyze, run_site }
+import ./site { Conditions, analyze, run_site }
 
 // The site's lightest load is 18 t, so what sticks is never over a tenth.
 fn with_stuck_soil(truck_rows: [Text], edit rng: random.Rng) -> List<Text> {
@@ -24,17 +24,17 @@ fn with_stuck_soil(truck_rows: [Text], edit rng: random.Rng) -> List<Text> {
   rows
 }
 
-test "however much soil sticks after each tip, the report is the same" (drawn: Plan) {
+test "however much soil sticks after each tip, the report is the same" (drawn: Conditions) {
   // A scale that drifts in the queue no longer shows what's stuck.
-  plan = Plan { ..drawn, weighs_in_queue: false }
-  site = run_site(plan)
-  var rng = random.new(plan.seed)
+  conditions = Conditions { ..drawn, weighs_in_queue: false }
+  site = run_site(conditions)
+  var rng = random.new(conditions.seed)
   rows = with_stuck_soil(site.truck_rows, edit rng)
-  (found, report) = analyze(site.bucket_rows, rows, plan.time_off())
+  (found, report) = analyze(site.bucket_rows, rows, conditions.time_off())
   expect found.map(cycle => Int(cycle.payload)).sorted()
     == site.truths.map(truth => truth.buckets * 6000).sorted()
 
-  (_, expected) = analyze(site.bucket_rows, site.truck_rows, plan.time_off())
+  (_, expected) = analyze(site.bucket_rows, site.truck_rows, conditions.time_off())
   expect report == expected
 }
 
@@ -60,15 +60,15 @@ fn with_wild_readings(truck_rows: [Text], edit rng: random.Rng) -> List<Text> {
   rows
 }
 
-test "wild readings change nothing but their count" (plan: Plan) {
-  site = run_site(plan)
-  var rng = random.new(plan.seed)
+test "wild readings change nothing but their count" (conditions: Conditions) {
+  site = run_site(conditions)
+  var rng = random.new(conditions.seed)
   rows = with_wild_readings(site.truck_rows, edit rng)
-  (found, report) = analyze(site.bucket_rows, rows, plan.time_off())
+  (found, report) = analyze(site.bucket_rows, rows, conditions.time_off())
   delivered = found.filter(cycle => cycle.fate is :tipped(_)).sum(cycle => Int(cycle.payload))
   expect delivered == site.truths.sum(truth => truth.buckets * 6000)
 
-  (cycles, expected) = analyze(site.bucket_rows, site.truck_rows, plan.time_off())
+  (cycles, expected) = analyze(site.bucket_rows, site.truck_rows, conditions.time_off())
   expect found == cycles
 
   var lines = report.lines()

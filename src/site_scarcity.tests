@@ -2,7 +2,7 @@
 import random
 import time
 import ./samples { at }
-import ./site { Excavator, Plan, Site, analyze, lunch_end, lunch_start, run_site, with_gaps }
+import ./site { Conditions, Excavator, Site, analyze, lunch_end, lunch_start, run_site, with_gaps }
 
 // What was happening at one excavator, in one second.
 data Second { is_working: Bool, loading: Int = 0, queuing: Int = 0 }
@@ -10,13 +10,13 @@ data Second { is_working: Bool, loading: Int = 0, queuing: Int = 0 }
 fn Site.seconds_at(self, excavator: Excavator) -> List<Second> {
   last_bucket = excavator.bucket_times[excavator.bucket_times.size - 1]
   var seconds = List.filled_by(last_bucket, now => {
-    is_lunch = @plan.has_lunch and lunch_start <= now < lunch_end
+    is_lunch = @conditions.has_lunch and lunch_start <= now < lunch_end
     Second { is_working: excavator.bucket_times[0] <= now and not is_lunch }
   })
 
   for truth in @truths.filter(truth => truth.excavator == excavator.name) {
     // The logs don't say when a stop ended, so the swing after it is put down to queuing.
-    is_first_bucket_late = truth.stalled_bucket == 1 or truth.meets_lunch(@plan, :spot)
+    is_first_bucket_late = truth.stalled_bucket == 1 or truth.meets_lunch(@conditions, :spot)
     for step in truth.steps[..3] {
       is_queuing = step.is_waiting or (step.phase is :spot and is_first_bucket_late)
       for edit second in seconds[step.start..step.end] {
@@ -65,13 +65,13 @@ fn second_of(date: Str, clock: Str) -> Int {
 
 const no_verdict = "Too much of its loading was unclear to tell."
 
-test "every row on scarcity gives the waiting that really happened" (plan: Plan) {
-  site = run_site(plan)
-  (_, report) = analyze(site.bucket_rows, site.truck_rows, plan.time_off())
+test "every row on scarcity gives the waiting that really happened" (conditions: Conditions) {
+  site = run_site(conditions)
+  (_, report) = analyze(site.bucket_rows, site.truck_rows, conditions.time_off())
   for excavator in site.excavators {
     lines = section(report, excavator)
     own = site.truths.filter(truth => truth.excavator == excavator.name)
-    is_too_unclear = own.count(truth => truth.time_in(plan, :load) is none) * 2 >= own.size
+    is_too_unclear = own.count(truth => truth.time_in(conditions, :load) is none) * 2 >= own.size
     expect (lines == [no_verdict]) == is_too_unclear
     if is_too_unclear { continue }
 
@@ -100,19 +100,19 @@ test "every row on scarcity gives the waiting that really happened" (plan: Plan)
 type LoadCount = Int where 1 <= it <= 10
 
 test "a hole in an excavator's log is left out, and the rest is as it really happened" (
-  drawn: Plan,
+  drawn: Conditions,
   before: LoadCount,
   lost: LoadCount,
 ) {
   // In a shared zone, the neighbor's buckets would match some of the lost ones' rises.
-  plan = Plan { ..drawn, layout: each(:alone, :apart) }
-  site = run_site(plan)
+  conditions = Conditions { ..drawn, layout: each(:alone, :apart) }
+  site = run_site(conditions)
   from = site.truths[before - 1].steps[2].end
   to = site.truths[before + lost].steps[2].start
   in_hole = Set.of(List.filled_by(to - from - 1, past => time.format(at(from + 1 + past))))
   rows = site.bucket_rows.filter(row => not (row.contains("EX1") and in_hole.has(row.cut(',').0)))
 
-  (_, report) = analyze(rows, site.truck_rows, plan.time_off())
+  (_, report) = analyze(rows, site.truck_rows, conditions.time_off())
   for excavator in site.excavators {
     var seconds = site.seconds_at(excavator)
     if excavator.name == "EX1" {
@@ -124,9 +124,11 @@ test "a hole in an excavator's log is left out, and the rest is as it really hap
   }
 }
 
-test "passing trucks' time is left out, and the rest is as it really happened" (plan: Plan) {
-  site = run_site(plan)
-  var rng = random.new(plan.seed), rows = copy site.truck_rows, passes = List<(Int, Int)>()
+test "passing trucks' time is left out, and the rest is as it really happened" (
+  conditions: Conditions,
+) {
+  site = run_site(conditions)
+  var rng = random.new(conditions.seed), rows = copy site.truck_rows, passes = List<(Int, Int)>()
   for count in 0..rng.between(1, 8) {
     entered = rng.below(6000)
     seen_elsewhere = entered + rng.between(1, 300)
@@ -135,7 +137,7 @@ test "passing trucks' time is left out, and the rest is as it really happened" (
     passes.push((entered, seen_elsewhere))
   }
 
-  (_, report) = analyze(site.bucket_rows, rows, plan.time_off())
+  (_, report) = analyze(site.bucket_rows, rows, conditions.time_off())
   for excavator in site.excavators {
     var seconds = site.seconds_at(excavator)
     for now, edit second in seconds {
@@ -151,15 +153,15 @@ test "passing trucks' time is left out, and the rest is as it really happened" (
 
 // A round trip takes as long as loading about six trucks.
 test "far too few trucks, or far too many, get the right blame, even if rows are lost" (
-  drawn: Plan,
+  drawn: Conditions,
   loses_rows: Bool,
 ) {
   (trucks, scarce) = each((1, "trucks"), (12, "excavator"))
-  plan = Plan { ..drawn, trucks }
-  site = run_site(plan)
-  var rng = random.new(plan.seed)
-  rows = if loses_rows { with_gaps(site.truck_rows, plan, edit rng) } else { site.truck_rows }
-  (found, report) = analyze(site.bucket_rows, rows, plan.time_off())
+  conditions = Conditions { ..drawn, trucks }
+  site = run_site(conditions)
+  var rng = random.new(conditions.seed)
+  rows = if loses_rows { with_gaps(site.truck_rows, conditions, edit rng) } else { site.truck_rows }
+  (found, report) = analyze(site.bucket_rows, rows, conditions.time_off())
   for excavator in site.excavators {
     lines = section(report, excavator)
     own = found.filter(cycle => cycle.excavator == excavator.name)
@@ -172,8 +174,8 @@ test "far too few trucks, or far too many, get the right blame, even if rows are
 }
 
 // A truck that tips in the zone where it's loaded logs only its first arrival.
-test "if the cut and the tip are one zone, there's no verdict" (plan: Plan) {
-  site = run_site(plan)
+test "if the cut and the tip are one zone, there's no verdict" (conditions: Conditions) {
+  site = run_site(conditions)
   var has_arrived = Set<Text>(), rows = List<Text>()
   for row in site.truck_rows.sorted() {
     [_, truck, event, zone, _] = row.split(',').list() else panic("it has five cells")
@@ -185,6 +187,6 @@ test "if the cut and the tip are one zone, there's no verdict" (plan: Plan) {
     }
   }
 
-  (_, report) = analyze(site.bucket_rows, rows, plan.time_off())
+  (_, report) = analyze(site.bucket_rows, rows, conditions.time_off())
   for excavator in site.excavators { expect section(report, excavator) == [no_verdict] }
 }

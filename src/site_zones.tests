@@ -3,7 +3,7 @@
 import random
 import time
 import ./samples { at }
-import ./site { Plan, Site, Truth, lunch_end, lunch_start, rebuild, run_site }
+import ./site { Conditions, Site, Truth, lunch_end, lunch_start, rebuild, run_site }
 import ./timeline { Phase }
 
 fn row(seconds: Int, truth: Truth, rest: Str) -> Text {
@@ -23,15 +23,17 @@ fn expect_truth(site: Site, truck_rows: [Text], untimed: [List<Phase>]) {
     expect cycle.truck == truth.truck and cycle.destination == truth.destination
     expect cycle.bucket_count == truth.buckets and cycle.payload == truth.buckets * 6000
     for phase in Phase.all {
-      expect cycle.timeline.time_in(phase, site.plan.time_off())
-        == if untimed[index].has(phase) { none } else { truth.time_in(site.plan, phase) }
+      expect cycle.timeline.time_in(phase, site.conditions.time_off())
+        == if untimed[index].has(phase) { none } else { truth.time_in(site.conditions, phase) }
     }
   }
 }
 
-test "where a road crosses the zone that it leads to, no trip is timed short" (plan: Plan) {
-  site = run_site(plan)
-  var rng = random.new(plan.seed), rows = copy site.truck_rows, untimed = List<List<Phase>>()
+test "where a road crosses the zone that it leads to, no trip is timed short" (
+  conditions: Conditions,
+) {
+  site = run_site(conditions)
+  var rng = random.new(conditions.seed), rows = copy site.truck_rows, untimed = List<List<Phase>>()
   for truth in site.truths {
     var spoiled = List<Phase>()
     for (trip, zone) in [
@@ -46,7 +48,7 @@ test "where a road crosses the zone that it leads to, no trip is timed short" (p
       rows.push(row(entered, truth, "arrive,{zone},"))
 
       // With no `leave` row, a reading on the road would make the two stays look like one.
-      if plan.logs_leaving or plan.weighs_on_road or plan.weighs_in_queue {
+      if conditions.logs_leaving or conditions.weighs_on_road or conditions.weighs_in_queue {
         rows.push(row(entered + rng.between(1, 10), truth, "leave,{zone},"))
       }
 
@@ -60,18 +62,20 @@ test "where a road crosses the zone that it leads to, no trip is timed short" (p
   expect_truth(site, rows, untimed)
 }
 
-test "a ramp that starts beside the excavator takes nothing off a load" (plan: Plan) {
-  site = run_site(plan)
-  var rng = random.new(plan.seed), rows = copy site.truck_rows, untimed = List<List<Phase>>()
+test "a ramp that starts beside the excavator takes nothing off a load" (conditions: Conditions) {
+  site = run_site(conditions)
+  var rng = random.new(conditions.seed), rows = copy site.truck_rows, untimed = List<List<Phase>>()
   for truth in site.truths {
     // The last reading is up to 8 s late, and the truck is out of the cut a second after that.
     entered = truth.steps[2].end + rng.between(0, 8)
     rows.push(row(entered, truth, "arrive,Ramp,"))
-    if plan.logs_leaving {
+    if conditions.logs_leaving {
       rows.push(row(truth.steps[3].end, truth, "leave,Ramp,"))
 
       // The haul starts as the truck enters the ramp, so that can put it in a break.
-      untimed.push(if plan.has_lunch and lunch_start < entered < lunch_end { [:haul] } else { [] })
+      untimed.push(
+        if conditions.has_lunch and lunch_start < entered < lunch_end { [:haul] } else { [] }
+      )
     } else {
       // Nothing shows how long the truck was on the ramp.
       untimed.push([:haul, :other_stops])
@@ -81,12 +85,14 @@ test "a ramp that starts beside the excavator takes nothing off a load" (plan: P
   expect_truth(site, rows, untimed)
 }
 
-test "an excavator at the tip never loads a truck with the soil that it's tipping" (drawn: Plan) {
+test "an excavator at the tip never loads a truck with the soil that it's tipping" (
+  drawn: Conditions,
+) {
   // With no `leave` row, a scale that drifts on the road seems to be at the tip, and can take a
   // bucket there, as README.md's limits say.
   weighs_in_queue = drawn.weighs_in_queue and drawn.logs_leaving
-  plan = Plan { ..drawn, has_instant_tips: true, weighs_in_queue }
-  var site = run_site(plan), rng = random.new(plan.seed)
+  conditions = Conditions { ..drawn, has_instant_tips: true, weighs_in_queue }
+  var site = run_site(conditions), rng = random.new(conditions.seed)
   var rows = copy site.truck_rows, spread = List<Text>()
   for truth in site.truths {
     tipped = truth.steps_in(:tip_queue)[0].end
@@ -100,7 +106,7 @@ test "an excavator at the tip never loads a truck with the soil that it's tippin
     // The truck is empty before it leaves, which is at least 49 s after it tips. A single zero
     // could be a wild dip, if the scale then drifts up.
     rows += [row(tipped + 40, truth, "payload,,0"), row(tipped + 41, truth, "payload,,0")]
-    if plan.logs_leaving and rng.chance(0.5) {
+    if conditions.logs_leaving and rng.chance(0.5) {
       rows += [row(tipped + 45, truth, "tip_start,,"), row(tipped + 45, truth, "tip_end,,")]
     }
   }
@@ -109,10 +115,10 @@ test "an excavator at the tip never loads a truck with the soil that it's tippin
   expect_truth(site, rows, site.truths.map(_ => []))
 }
 
-test "a wheel wash on the way out of the tip makes no tip look short" (drawn: Plan) {
-  plan = Plan { ..drawn, has_instant_tips: true, logs_leaving: true }
-  site = run_site(plan)
-  var rng = random.new(plan.seed), rows = copy site.truck_rows, untimed = List<List<Phase>>()
+test "a wheel wash on the way out of the tip makes no tip look short" (drawn: Conditions) {
+  conditions = Conditions { ..drawn, has_instant_tips: true, logs_leaving: true }
+  site = run_site(conditions)
+  var rng = random.new(conditions.seed), rows = copy site.truck_rows, untimed = List<List<Phase>>()
   for truth in site.truths {
     if rng.chance(0.5) {
       pulling_out = truth.steps_in(:tip)[1]
