@@ -228,7 +228,7 @@ pub fn analyze(
 }
 
 // Returns the cycles in order of excavator, and then of loading.
-pub fn rebuild(bucket_rows: [Text], truck_rows: [Text]) -> List<Cycle> {
+fn rebuild(bucket_rows: [Text], truck_rows: [Text]) -> List<Cycle> {
   (found, text) = analyze(bucket_rows, truck_rows, no_breaks)
   expect not text.contains("NaN")
   found.sorted_by(cycle => (cycle.excavator[..], cycle.timeline.stretches[2].span.start))
@@ -277,21 +277,29 @@ pub fn Truth.time_in(self, conditions: Conditions, phase: Phase) -> Duration? {
   @length(phase)
 }
 
-test "every load and every phase is found as it really happened" (conditions: Conditions) {
-  site = run_site(conditions)
-  found = rebuild(site.bucket_rows, site.truck_rows)
+// Every load has to be as it really was, and so does every phase but those in its `untimed`, if
+// that's given.
+pub fn expect_truth(site: Site, truck_rows: [Text], untimed: [List<Phase>] = []) {
+  found = rebuild(site.bucket_rows, truck_rows)
   expect found.size == site.truths.size
 
+  time_off = site.conditions.time_off()
   for index, truth in site.truths {
     cycle = found[index]
     expect cycle.truck == truth.truck and cycle.excavator == truth.excavator
     expect cycle.destination == truth.destination
     expect cycle.bucket_count == truth.buckets and cycle.payload == truth.buckets * 6000
     for phase in Phase.all {
-      expect cycle.timeline.time_in(phase, conditions.time_off())
-        == truth.time_in(conditions, phase)
+      is_untimed = not untimed.is_empty() and untimed[index].has(phase)
+      expect cycle.timeline.time_in(phase, time_off)
+        == if is_untimed { none } else { truth.time_in(site.conditions, phase) }
     }
   }
+}
+
+test "every load and every phase is found as it really happened" (conditions: Conditions) {
+  site = run_site(conditions)
+  expect_truth(site, site.truck_rows)
 }
 
 test "with no zone around a tip, either of its rows can say where the load went" (

@@ -3,7 +3,7 @@
 import random
 import time
 import ./samples { at }
-import ./site { Conditions, Site, Truth, lunch_end, lunch_start, rebuild, run_site }
+import ./site { Conditions, Site, Truth, expect_truth, lunch_end, lunch_start, run_site }
 import ./timeline { Phase }
 
 fn row(seconds: Int, truth: Truth, rest: Str) -> Text {
@@ -12,21 +12,6 @@ fn row(seconds: Int, truth: Truth, rest: Str) -> Text {
 
 fn Site.origin_of(self, truth: Truth) -> Text {
   @excavators.first_where(each => each.name == truth.excavator)?.zone else panic("it loaded")
-}
-
-// Every load has to be as it really was, and so does every phase but those in its `untimed`.
-fn expect_truth(site: Site, truck_rows: [Text], untimed: [List<Phase>]) {
-  found = rebuild(site.bucket_rows, truck_rows)
-  expect found.size == site.truths.size
-  for index, truth in site.truths {
-    cycle = found[index]
-    expect cycle.truck == truth.truck and cycle.destination == truth.destination
-    expect cycle.bucket_count == truth.buckets and cycle.payload == truth.buckets * 6000
-    for phase in Phase.all {
-      expect cycle.timeline.time_in(phase, site.conditions.time_off())
-        == if untimed[index].has(phase) { none } else { truth.time_in(site.conditions, phase) }
-    }
-  }
 }
 
 test "where a road crosses the zone that it leads to, no trip is timed short" (
@@ -112,7 +97,7 @@ test "an excavator at the tip never loads a truck with the soil that it's tippin
   }
 
   site.bucket_rows += spread
-  expect_truth(site, rows, site.truths.map(_ => []))
+  expect_truth(site, rows)
 }
 
 test "a wheel wash on the way out of the tip makes no tip look short" (drawn: Conditions) {
