@@ -1,13 +1,13 @@
 // Runs a made-up site, which knows what really happened, and checks that the program finds the
 // same from its logs. The site calls none of the program's code.
 import random
-import time
 import ./analysis { Analysis }
 import ./cycles { Cycle, Tolerances }
 import ./logs { Distances, TruckTypes }
 import ./report
 import ./samples { at, between, no_breaks, usual, with_breaks }
 import ./site_clock { SiteClock }
+import ./site_logs { BucketRow, Event, Row, bucket_csv, in_order, truck_csv }
 import ./span { Span }
 import ./time_off { TimeOff }
 import ./timeline { Phase }
@@ -53,6 +53,8 @@ pub data Truth {
 
 fn Truth.now(self) -> Int { @steps[@steps.size - 1].end }
 
+pub fn Truth.row(self, time: Int, event: Event) -> Row { Row { time, truck: @truck, event } }
+
 fn Truth.add(edit self, phase: Phase, end: Int, is_waiting: Bool = false) {
   @steps.push(Step { phase, start: @now(), end, is_waiting })
 }
@@ -70,9 +72,9 @@ pub data Site {
   conditions: Conditions,
   extra_delay: Int,  // in seconds, before the reading for each bucket
   rng: random.Rng,
-  bucket_rows: List<Text> = [],
-  cast_aside: List<Text> = [],  // the bucket rows that went into no truck
-  truck_rows: List<Text> = [],
+  bucket_rows: List<BucketRow> = [],
+  cast_aside: List<BucketRow> = [],  // those that went into no truck
+  truck_rows: List<Row> = [],
   excavators: List<Excavator> = [],
   truths: List<Truth> = [],
 }
@@ -87,8 +89,8 @@ fn Site.after(edit self, start: Int, least: Int, most: Int) -> Int {
   }
 }
 
-fn Site.log(edit self, seconds: Int, truck: Str, rest: Str) {
-  @truck_rows.push("{time.format(at(seconds))},{truck},{rest}")
+fn Site.log(edit self, time: Int, truck: Str, event: Event) {
+  @truck_rows.push(Row { time, truck, event })
 }
 
 // One excavator's buckets are an even time apart and the other's an odd time, since the logs can't
@@ -97,13 +99,13 @@ fn Site.swing(edit self, edit excavator: Excavator, from: Int) -> Int {
   var now = @after(from, 22, 39)
   if (now - excavator.free_from()) % 2 != excavator.parity { now = @after(now, 1, 1) }
   excavator.bucket_times.push(now)
-  @bucket_rows.push("{time.format(at(now))},{excavator.name},{excavator.zone}")
+  @bucket_rows.push(BucketRow { time: now, excavator: excavator.name, zone: excavator.zone })
   now
 }
 
 // Queues a truck at the excavator, and fills it.
 fn Site.fill(edit self, edit excavator: Excavator, truck: Str, arrived: Int) -> Truth {
-  @log(arrived, truck, "arrive,{excavator.zone},")
+  @log(arrived, truck, :arrive(excavator.zone))
   if @conditions.casts_aside and @rng.chance(0.3) {
     _ = @swing(edit excavator, excavator.free_from())
     @cast_aside.extend(@bucket_rows.last_items(1))
@@ -126,12 +128,12 @@ fn Site.fill(edit self, edit excavator: Excavator, truck: Str, arrived: Int) -> 
     if count == 1 { ready = from }
     times.push(@swing(edit excavator, from))
     delay = if @conditions.layout is :together { steady_delay } else { @rng.between(-3, 8) }
-    @log(excavator.free_from() + delay + @extra_delay, truck, "payload,,{count * 6}")
+    @log(excavator.free_from() + delay + @extra_delay, truck, :payload(F64(count * 6)))
   }
 
   if @conditions.weighs_in_queue {
-    if @rng.chance(0.5) { @log(arrived - 100, truck, "payload,,0.8") }
-    @log(@rng.between(arrived + 1, times[0] - 4), truck, "payload,,{-@rng.below(2)}")
+    if @rng.chance(0.5) { @log(arrived - 100, truck, :payload(0.8)) }
+    @log(@rng.between(arrived + 1, times[0] - 4), truck, :payload(F64(-@rng.below(2))))
   }
 
   Truth {
@@ -153,20 +155,20 @@ fn Site.drive(edit self, edit truth: Truth, phase: Phase, from: Str) {
     // It pulls out of the zone, which is part of a tip that has one time.
     is_tipping = phase is :return_trip and @conditions.has_instant_tips
     truth.add(if is_tipping { :tip } else { :other_stops }, @after(truth.now(), 9, 9))
-    @log(truth.now(), truth.truck, "leave,{from},")
+    @log(truth.now(), truth.truck, :leave(from))
   }
 
   if @conditions.has_gate {
     truth.add(phase, @after(truth.now(), 70, 100))
-    @log(truth.now(), truth.truck, "arrive,Gate,")
+    @log(truth.now(), truth.truck, :arrive("Gate"))
     truth.add(:other_stops, @after(truth.now(), 1, 200), is_waiting: true)
-    if @conditions.logs_leaving { @log(truth.now(), truth.truck, "leave,Gate,") }
+    if @conditions.logs_leaving { @log(truth.now(), truth.truck, :leave("Gate")) }
   }
 
   truth.add(phase, @after(truth.now(), 150, 400))
   if @conditions.weighs_on_road {
     tonnes = if phase is :haul { truth.buckets * 6 } else { 0 }
-    @log(truth.now() - @rng.between(1, 90), truth.truck, "payload,,{tonnes}")
+    @log(truth.now() - @rng.between(1, 90), truth.truck, :payload(F64(tonnes)))
   }
 }
 
@@ -174,11 +176,11 @@ fn Site.drive(edit self, edit truth: Truth, phase: Phase, from: Str) {
 fn Site.cycle(edit self, edit excavator: Excavator, truck: Str, arrived: Int) -> Int {
   var truth = @fill(edit excavator, truck, arrived)
   @drive(edit truth, :haul, excavator.zone)
-  @log(truth.now(), truck, "arrive,{truth.destination},")
+  @log(truth.now(), truck, :arrive(truth.destination))
   truth.add(:tip_queue, @after(truth.now(), 1, 200), is_waiting: true)
-  @log(truth.now(), truck, "tip_start,,")
+  @log(truth.now(), truck, :tip_start(""))
   body_down = @after(truth.now(), 40, 70)
-  @log(if @conditions.has_instant_tips { truth.now() } else { body_down }, truck, "tip_end,,")
+  @log(if @conditions.has_instant_tips { truth.now() } else { body_down }, truck, :tip_end(""))
 
   // With one time and no `leave` row, nothing parts the tip from the return.
   is_in_return = @conditions.has_instant_tips and not @conditions.logs_leaving
@@ -196,7 +198,7 @@ fn Site.work(edit self, take excavator: Excavator) {
     arrivals[next] = @cycle(edit excavator, names[next], arrivals[next])
   }
 
-  for truck, arrival in arrivals { @log(arrival, names[truck], "arrive,{excavator.zone},") }
+  for truck, arrival in arrivals { @log(arrival, names[truck], :arrive(excavator.zone)) }
   @excavators.push(excavator)
 }
 
@@ -213,22 +215,22 @@ pub fn run_site(conditions: Conditions, extra_delay: Int = 0) -> Site {
 
 // Gives the rows to the program as CSV, and returns its cycles and its report.
 pub fn analyze(
-  bucket_rows: [Text],
-  truck_rows: [Text],
+  bucket_rows: [BucketRow],
+  truck_rows: [Row],
   time_off: TimeOff,
   tolerances: Tolerances = usual,
   types: TruckTypes = Map(),
   distances: Distances = Map(),
 ) -> (List<Cycle>, Text) {
   var clock = SiteClock()
-  buckets = logs.read_buckets("time,excavator,zone\n{bucket_rows.join("\n")}", edit clock)
-  log = logs.read_trucks("time,truck,event,zone,tonnes\n{truck_rows.join("\n")}", edit clock)
+  buckets = logs.read_buckets(bucket_csv(bucket_rows), edit clock)
+  log = logs.read_trucks(truck_csv(truck_rows), edit clock)
   analysis = Analysis(buckets, log, tolerances)
   (analysis.cycles, report.write(analysis, types, distances, time_off, clock))
 }
 
 // Returns the cycles in order of excavator, and then of loading.
-fn rebuild(bucket_rows: [Text], truck_rows: [Text]) -> List<Cycle> {
+fn rebuild(bucket_rows: [BucketRow], truck_rows: [Row]) -> List<Cycle> {
   (found, text) = analyze(bucket_rows, truck_rows, no_breaks)
   expect not text.contains("NaN")
   found.sorted_by(cycle => (cycle.excavator[..], cycle.timeline.stretches[2].span.start))
@@ -279,7 +281,7 @@ pub fn Truth.time_in(self, conditions: Conditions, phase: Phase) -> Duration? {
 
 // Every load has to be as it really was, and so does every phase but those in its `untimed`, if
 // that's given.
-pub fn expect_truth(site: Site, truck_rows: [Text], untimed: [List<Phase>] = []) {
+pub fn expect_truth(site: Site, truck_rows: [Row], untimed: [List<Phase>] = []) {
   found = rebuild(site.bucket_rows, truck_rows)
   expect found.size == site.truths.size
 
@@ -305,17 +307,17 @@ test "every load and every phase is found as it really happened" (conditions: Co
 test "with no zone around a tip, either of its rows can say where the load went" (
   conditions: Conditions,
 ) {
-  naming_rows = each("tip_start", "tip_end", "tip_")
+  (start_names_zone, end_names_zone) = each((true, false), (false, true), (true, true))
   site = run_site(conditions)
-  var destinations = Map<Text, Text>(), rows = List<Text>()
-  for row in site.truck_rows.sorted() {
-    [stamp, truck, event, zone, _] = row.split(',').list() else panic("it has five cells")
-    if zone is "Fill" | "Spoil" {
-      destinations[truck] = zone
-    } else if event.starts_with(naming_rows) {
-      rows.push("{stamp},{truck},{event},{destinations[truck]},")
-    } else {
-      rows.push(row)
+  var destinations = Map<Text, Text>(), rows = List<Row>()
+  for row in in_order(site.truck_rows) {
+    match row.event {
+      :arrive(zone) | :leave(zone) if zone is "Fill" | "Spoil" => destinations[row.truck] = zone
+      :tip_start(_) if start_names_zone =>
+        rows.push(Row { ..row, event: :tip_start(destinations[row.truck]) })
+      :tip_end(_) if end_names_zone =>
+        rows.push(Row { ..row, event: :tip_end(destinations[row.truck]) })
+      else => rows.push(row)
     }
   }
 
@@ -325,7 +327,7 @@ test "with no zone around a tip, either of its rows can say where the load went"
   expect found.size == site.truths.size
   for index, truth in site.truths {
     // A tip that lunch splits looks like two, and only the first has the load.
-    if naming_rows == "tip_end" and truth.has_split_tip(conditions) { continue }
+    if not start_names_zone and truth.has_split_tip(conditions) { continue }
     expect found[index].destination == truth.destination
     expect found[index].timeline.time_in(:haul, conditions.time_off()) is none
   }
@@ -335,15 +337,15 @@ test "a zone that overlaps the cut or the tip changes nothing, however long the 
   conditions: Conditions,
 ) {
   site = run_site(conditions)
-  var rng = random.new(conditions.seed), entries = List<Text>(), exits = List<Text>()
+  var rng = random.new(conditions.seed), entries = List<Row>(), exits = List<Row>()
   for truth in site.truths {
     // A reading can come 3 s before its bucket.
     at_cut = (truth.steps[0].start, truth.steps[1].end - 3)
     at_tip = truth.steps_in(:tip_queue)[0]
     for (arrived, work_starts) in [at_cut, (at_tip.start, at_tip.end)] {
       left = rng.between(arrived, work_starts - 1)
-      entries.push("{time.format(at(arrived))},{truth.truck},arrive,Ramp,")
-      exits.push("{time.format(at(left))},{truth.truck},leave,Ramp,")
+      entries.push(truth.row(arrived, :arrive("Ramp")))
+      exits.push(truth.row(left, :leave("Ramp")))
     }
   }
 
@@ -358,27 +360,27 @@ test "a zone that overlaps the cut or the tip changes nothing, however long the 
 // Loses a fifth of the rows, but never a whole tip along with an arrival in the cut next to it, nor
 // every row of a stop at the gate, nor every zone's row between the stops on either side of a tip
 // with one time.
-pub fn with_gaps(truck_rows: [Text], conditions: Conditions, edit rng: random.Rng) -> List<Text> {
-  var kept = List<Text>(), landmarks_lost = Map<Text, Int>(), is_at_gate_unseen = Map<Text, Bool>()
+pub fn with_gaps(truck_rows: [Row], conditions: Conditions, edit rng: random.Rng) -> List<Row> {
+  var kept = List<Row>(), landmarks_lost = Map<Text, Int>(), is_at_gate_unseen = Map<Text, Bool>()
   var zones_lost = Map<Text, Text>()  // since each truck's last arrival or leave row that was kept
-  for row in truck_rows.sorted() {
-    [_, truck, event, zone, _] = row.split(',').list() else panic("it has five cells")
+  for row in in_order(truck_rows) {
+    Row { truck, event, .. } = row
     edit zones = zones_lost.get_or_insert(truck, "")
     edit lost = landmarks_lost.get_or_insert(truck, 0)
     var is_lost = rng.chance(0.2)
-    if row.contains("arrive,Cut") or row.contains("tip_") {
+    if event is :arrive("Cut" | "Cut 2") | :tip_start(_) | :tip_end(_) {
       is_lost = is_lost and lost < 2
       lost = if is_lost { lost + 1 } else { 0 }
-    } else if row.contains("arrive,Gate") {
+    } else if event is :arrive("Gate") {
       would_join_stops =
         conditions.has_instant_tips and zones is "Gate Fill Fill " | "Gate Spoil Spoil "
       is_lost = is_lost and conditions.logs_leaving and not would_join_stops
       is_at_gate_unseen[truck] = is_lost
-    } else if row.contains("leave,Gate") {
+    } else if event is :leave("Gate") {
       is_lost = is_lost and not is_at_gate_unseen[truck]
     }
 
-    if event is "arrive" | "leave" {
+    if event is :arrive(zone) | :leave(zone) {
       zones = if is_lost { "{zones}{zone} " } else { "" }
     }
 

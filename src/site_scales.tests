@@ -1,23 +1,21 @@
 // Spoils the readings of the made-up site's trucks, and checks that its figures stay true.
 import random
-import time
 import ./site { Conditions, analyze, run_site }
+import ./site_logs { Row, in_order }
 
 // The site's lightest load is 18 t, so what sticks is never over a tenth.
-fn with_stuck_soil(truck_rows: [Text], edit rng: random.Rng) -> List<Text> {
-  var rows = List<Text>(), stuck = Map<Text, F64>()
-  for row in truck_rows.sorted() {
-    [stamp, truck, event, _, tonnes] = row.split(',').list() else panic("it has five cells")
-    if tonnes.to_float() is some(hauled) {
-      rows.push("{stamp},{truck},payload,,{hauled + (stuck.get(truck) else 0.0)}")
+fn with_stuck_soil(truck_rows: [Row], edit rng: random.Rng) -> List<Row> {
+  var rows = List<Row>(), stuck = Map<Text, F64>()
+  for row in in_order(truck_rows) {
+    if row.event is :payload(hauled) {
+      rows.push(Row { ..row, event: :payload(hauled + (stuck.get(row.truck) else 0.0)) })
       continue
     }
 
     rows.push(row)
-    if event == "tip_end" {
-      stuck[truck] = F64(rng.between(0, 18)) / 10.0
-      weighed = (time.parse(stamp) else panic("it's a time")) + 1s
-      rows.push("{time.format(weighed)},{truck},payload,,{stuck[truck]}")
+    if row.event is :tip_end(_) {
+      stuck[row.truck] = F64(rng.between(0, 18)) / 10.0
+      rows.push(Row { ..row, time: row.time + 1, event: :payload(stuck[row.truck]) })
     }
   }
 
@@ -40,25 +38,25 @@ test "however much soil sticks after each tip, the report is the same" (drawn: C
 
 // Puts spikes after any rows, and dips between two readings of 24 t or more, which on this site are
 // within a quarter of each other.
-fn with_wild_readings(truck_rows: [Text], edit rng: random.Rng) -> List<Text> {
-  in_order = truck_rows.sorted().map(row => row.split(',').list()).sorted_by(cells => cells[1])
-  var rows = List<Text>()
-  for index, cells in in_order {
-    [stamp, truck, _, _, tonnes] = cells else panic("it has five cells")
-    rows.push(cells.join(","))
-    if rng.chance(0.05) { rows.push("{stamp},{truck},payload,,{501 + index}") }
-    if rng.chance(0.05) {
-      rows.push("{stamp},{truck},payload,,{4_294_967_295 + index}")
-    }
+fn with_wild_readings(truck_rows: [Row], edit rng: random.Rng) -> List<Row> {
+  by_truck = in_order(truck_rows).sorted_by(row => row.truck[..])
+  var rows = List<Row>()
+  for index, row in by_truck {
+    rows.push(row)
+    if rng.chance(0.05) { rows.push(reading_after(row, 501 + index)) }
+    if rng.chance(0.05) { rows.push(reading_after(row, 4_294_967_295 + index)) }
 
-    next = in_order[index + 1..].first_where(later => later[2] != "leave") else continue
-    if (tonnes.to_int() else 0) >= 24 and next[2] == "payload" and rng.chance(0.3) {
-      rows.push("{stamp},{truck},payload,,{rng.between(-1, 11)}")
+    next = by_truck[index + 1..].first_where(later => later.event is not :leave(_)) else continue
+    is_heavy = row.event is :payload(tonnes) and tonnes >= 24.0
+    if is_heavy and next.event is :payload(_) and rng.chance(0.3) {
+      rows.push(reading_after(row, rng.between(-1, 11)))
     }
   }
 
   rows
 }
+
+fn reading_after(row: Row, tonnes: Int) -> Row { Row { ..row, event: :payload(F64(tonnes)) } }
 
 test "wild readings change nothing but their count" (conditions: Conditions) {
   site = run_site(conditions)

@@ -1,8 +1,8 @@
 // Sets the printed verdicts on scarcity beside what really happened on the made-up site.
 import random
 import time
-import ./samples { at }
 import ./site { Conditions, Excavator, Site, analyze, lunch_end, lunch_start, run_site, with_gaps }
+import ./site_logs { Row, in_order }
 
 // What was happening at one excavator, in one second.
 data Second { is_working: Bool, loading: Int = 0, queuing: Int = 0 }
@@ -109,8 +109,7 @@ test "a hole in an excavator's log is left out, and the rest is as it really hap
   site = run_site(conditions)
   from = site.truths[before - 1].steps[2].end
   to = site.truths[before + lost].steps[2].start
-  in_hole = Set.of(List.filled_by(to - from - 1, past => time.format(at(from + 1 + past))))
-  rows = site.bucket_rows.filter(row => not (row.contains("EX1") and in_hole.has(row.cut(',').0)))
+  rows = site.bucket_rows.filter(row => not (row.excavator == "EX1" and from < row.time < to))
 
   (_, report) = analyze(rows, site.truck_rows, conditions.time_off())
   for excavator in site.excavators {
@@ -132,8 +131,8 @@ test "passing trucks' time is left out, and the rest is as it really happened" (
   for count in 0..rng.between(1, 8) {
     entered = rng.below(6000)
     seen_elsewhere = entered + rng.between(1, 300)
-    rows.push("{time.format(at(entered))},P{count},arrive,Cut,")
-    rows.push("{time.format(at(seen_elsewhere))},P{count},arrive,Yard,")
+    rows.push(Row { time: entered, truck: "P{count}", event: :arrive("Cut") })
+    rows.push(Row { time: seen_elsewhere, truck: "P{count}", event: :arrive("Yard") })
     passes.push((entered, seen_elsewhere))
   }
 
@@ -176,13 +175,12 @@ test "far too few trucks, or far too many, get the right blame, even if rows are
 // A truck that tips in the zone where it's loaded logs only its first arrival.
 test "if the cut and the tip are one zone, there's no verdict" (conditions: Conditions) {
   site = run_site(conditions)
-  var has_arrived = Set<Text>(), rows = List<Text>()
-  for row in site.truck_rows.sorted() {
-    [_, truck, event, zone, _] = row.split(',').list() else panic("it has five cells")
-    if event is "payload" | "tip_start" | "tip_end" {
+  var has_arrived = Set<Text>(), rows = List<Row>()
+  for row in in_order(site.truck_rows) {
+    if row.event is :payload(_) | :tip_start(_) | :tip_end(_) {
       rows.push(row)
-    } else if event == "arrive" and zone.starts_with("Cut") and not has_arrived.has(truck) {
-      has_arrived.add(truck)
+    } else if row.event is :arrive("Cut" | "Cut 2") and not has_arrived.has(row.truck) {
+      has_arrived.add(row.truck)
       rows.push(row)
     }
   }

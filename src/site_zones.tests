@@ -1,14 +1,9 @@
 // Crowds the made-up site's zones with roads, ramps and other work, and checks that each figure is
 // either true or left out.
 import random
-import time
-import ./samples { at }
 import ./site { Conditions, Site, Truth, expect_truth, lunch_end, lunch_start, run_site }
+import ./site_logs { BucketRow }
 import ./timeline { Phase }
-
-fn row(seconds: Int, truth: Truth, rest: Str) -> Text {
-  "{time.format(at(seconds))},{truth.truck},{rest}"
-}
 
 fn Site.origin_of(self, truth: Truth) -> Text {
   @excavators.first_where(each => each.name == truth.excavator)?.zone else panic("it loaded")
@@ -30,11 +25,11 @@ test "where a road crosses the zone that it leads to, no trip is timed short" (
       // The last leg takes at least 150 s, so the truck isn't back within a minute.
       leg = truth.steps_in(trip).last() else panic("it drove")
       entered = leg.start + rng.between(10, 25)
-      rows.push(row(entered, truth, "arrive,{zone},"))
+      rows.push(truth.row(entered, :arrive(zone)))
 
       // With no `leave` row, a reading on the road would make the two stays look like one.
       if conditions.logs_leaving or conditions.weighs_on_road or conditions.weighs_in_queue {
-        rows.push(row(entered + rng.between(1, 10), truth, "leave,{zone},"))
+        rows.push(truth.row(entered + rng.between(1, 10), :leave(zone)))
       }
 
       spoiled += [trip, :other_stops]
@@ -53,9 +48,9 @@ test "a ramp that starts beside the excavator takes nothing off a load" (conditi
   for truth in site.truths {
     // The last reading is up to 8 s late, and the truck is out of the cut a second after that.
     entered = truth.steps[2].end + rng.between(0, 8)
-    rows.push(row(entered, truth, "arrive,Ramp,"))
+    rows.push(truth.row(entered, :arrive("Ramp")))
     if conditions.logs_leaving {
-      rows.push(row(truth.steps[3].end, truth, "leave,Ramp,"))
+      rows.push(truth.row(truth.steps[3].end, :leave("Ramp")))
 
       // The haul starts as the truck enters the ramp, so that can put it in a break.
       untimed.push(
@@ -78,21 +73,25 @@ test "an excavator at the tip never loads a truck with the soil that it's tippin
   weighs_in_queue = drawn.weighs_in_queue and drawn.logs_leaving
   conditions = Conditions { ..drawn, has_instant_tips: true, weighs_in_queue }
   var site = run_site(conditions), rng = random.new(conditions.seed)
-  var rows = copy site.truck_rows, spread = List<Text>()
+  var rows = copy site.truck_rows, spread = List<BucketRow>()
   for truth in site.truths {
     tipped = truth.steps_in(:tip_queue)[0].end
     var now = tipped
     for _ in 0..rng.between(1, 3) {
       now += rng.between(1, 12)
-      rows.push(row(now, truth, "payload,,{rng.between(1, truth.buckets * 6)}"))
-      spread.push("{time.format(at(now + rng.between(-10, 10)))},EX9,{truth.destination}")
+      rows.push(truth.row(now, :payload(F64(rng.between(1, truth.buckets * 6)))))
+      spread.push(BucketRow {
+        time: now + rng.between(-10, 10),
+        excavator: "EX9",
+        zone: truth.destination,
+      })
     }
 
     // The truck is empty before it leaves, which is at least 49 s after it tips. A single zero
     // could be a wild dip, if the scale then drifts up.
-    rows += [row(tipped + 40, truth, "payload,,0"), row(tipped + 41, truth, "payload,,0")]
+    rows += [truth.row(tipped + 40, :payload(0.0)), truth.row(tipped + 41, :payload(0.0))]
     if conditions.logs_leaving and rng.chance(0.5) {
-      rows += [row(tipped + 45, truth, "tip_start,,"), row(tipped + 45, truth, "tip_end,,")]
+      rows += [truth.row(tipped + 45, :tip_start("")), truth.row(tipped + 45, :tip_end(""))]
     }
   }
 
@@ -107,8 +106,8 @@ test "a wheel wash on the way out of the tip makes no tip look short" (drawn: Co
   for truth in site.truths {
     if rng.chance(0.5) {
       pulling_out = truth.steps_in(:tip)[1]
-      rows.push(row(pulling_out.start + rng.between(0, 4), truth, "arrive,Wash,"))
-      rows.push(row(pulling_out.start + rng.between(4, 8), truth, "leave,Wash,"))
+      rows.push(truth.row(pulling_out.start + rng.between(0, 4), :arrive("Wash")))
+      rows.push(truth.row(pulling_out.start + rng.between(4, 8), :leave("Wash")))
       untimed.push([:tip, :return_trip, :other_stops])
     } else {
       untimed.push([])
