@@ -3,26 +3,21 @@ import server/scenarios { CommandResult, run_command }
 import ../main { with_tool }
 import ../samples { dig }
 import ./helpers { write_logs }
-import ./trips { reached_fill, three_buckets_after }
+import ./trips { buckets_for, delivery, one_way_buckets, round_trip, shifted, weighed }
+
+// A truck takes on soil in a zone, and tips it 110 s down the road.
+fn short_trip(zone: Str, readings: Str, leaves: Int = 150) -> Text {
+  "0 arrive {zone}; {readings}; {leaves} leave {zone}; {delivery(leaves + 110, driving_out: 5)}"
+}
 
 const one_reading_report: Str = embed "../golden/one_reading_per_load.txt"
 
 test "with one reading for each load, there's no verdict on scarcity" with scenarios {
   with_tool(() => {
-    times = List.filled_by(20, index => 40 + (index / 5) * 204 + (index % 5) * 26)
-    write_logs(dig("EX1", "Cut", times), [
-      """
-        0 arrive Cut; 146 payload 30; 150 leave Cut
-        260 arrive Fill; 270 tip_start; 310 tip_end; 315 leave Fill
-        408 arrive Cut; 554 payload 30; 558 leave Cut
-        668 arrive Fill; 678 tip_start; 718 tip_end; 723 leave Fill
-        """,
-      """
-        204 arrive Cut; 350 payload 30; 354 leave Cut
-        464 arrive Fill; 474 tip_start; 514 tip_end; 519 leave Fill
-        612 arrive Cut; 758 payload 30; 762 leave Cut
-        872 arrive Fill; 882 tip_start; 922 tip_end; 927 leave Fill
-        """,
+    trip = short_trip("Cut", "146 payload 30")
+    write_logs(buckets_for([0, 204, 408, 612], [40, 66, 92, 118, 144]), [
+      "{trip}; {shifted(408, trip)}",
+      "{shifted(204, trip)}; {shifted(612, trip)}",
     ])
     expect run_command("b t") == CommandResult { stdout: one_reading_report }
   })
@@ -34,27 +29,13 @@ test "one unclear load in three leaves a verdict, but one in two doesn't" with s
   with_tool(() => {
     cut = dig("EX1", "Cut", [40, 66, 92, 118, 144, 244, 448, 474, 500, 526, 552])
     pit = dig("EX2", "Pit", [47, 73, 99, 125, 151, 251, 277, 303, 329, 355])
+    five_readings = weighed(42, "6 12 18 24 30")
     write_logs(cut + pit, [
-      """
-        0 arrive Cut; 42 payload 6; 68 payload 12; 94 payload 18; 120 payload 24; 146 payload 30
-        150 leave Cut; 260 arrive Fill; 270 tip_start; 310 tip_end; 315 leave Fill
-        """,
-      """
-        204 arrive Cut; 246 payload 6
-        250 leave Cut; 360 arrive Fill; 370 tip_start; 410 tip_end; 415 leave Fill
-        """,
-      """
-        408 arrive Cut; 450 payload 6; 476 payload 12; 502 payload 18; 528 payload 24
-        554 payload 30; 558 leave Cut; 668 arrive Fill; 678 tip_start; 718 tip_end; 723 leave Fill
-        """,
-      """
-        7 arrive Pit; 49 payload 6; 75 payload 12; 101 payload 18; 127 payload 24; 153 payload 30
-        157 leave Pit; 267 arrive Fill; 277 tip_start; 317 tip_end; 322 leave Fill
-        """,
-      """
-        211 arrive Pit; 357 payload 30
-        361 leave Pit; 471 arrive Fill; 481 tip_start; 521 tip_end; 526 leave Fill
-        """,
+      short_trip("Cut", five_readings),
+      shifted(204, short_trip("Cut", "42 payload 6", leaves: 46)),
+      shifted(408, short_trip("Cut", five_readings)),
+      shifted(7, short_trip("Pit", five_readings)),
+      shifted(211, short_trip("Pit", "146 payload 30")),
     ])
     expect run_command("b t") == CommandResult { stdout: half_unclear_report }
   })
@@ -64,13 +45,9 @@ const passing_truck_report: Str = embed "../golden/passing_truck.txt"
 
 test "an empty truck that drives through the cut with no leave row isn't queuing" with scenarios {
   with_tool(() => {
-    write_logs(dig("EX1", "Cut", three_buckets_after([0, 600])), [
-      """
-        0 arrive Cut; 42 payload 10; 68 payload 20; 94 payload 30
-        340 arrive Fill; 350 tip_start; 390 tip_end
-        600 arrive Cut; 642 payload 10; 668 payload 20; 694 payload 30
-        940 arrive Fill; 950 tip_start; 990 tip_end
-        """,
+    trip = "0 arrive Cut; {weighed(42, "10 20 30")}; 340 arrive Fill; 350 tip_start; 390 tip_end"
+    write_logs(buckets_for([0, 600], one_way_buckets), [
+      "{trip}; {shifted(600, trip)}",
       "100 arrive Cut; 500 arrive Yard",
       "520 arrive Cut; 540 leave Cut",
     ])
@@ -83,7 +60,7 @@ const parked_report: Str = embed "../golden/parked_before_a_hole.txt"
 test "a truck that's parked until a hole in the excavator's log isn't queuing" with scenarios {
   with_tool(() => {
     write_logs(dig("EX1", "Cut", [30, 60, 90, 3600, 7200, 7800, 7830]), [
-      "{reached_fill}; 330 tip_start; 370 tip_end; 420 leave Fill; 600 arrive Cut",
+      round_trip,
       "120 arrive Cut; 7502 payload 15; 7532 payload 30; 7540 leave Cut",
     ])
     expect run_command("b t") == CommandResult { stdout: parked_report }

@@ -3,16 +3,26 @@ import server/scenarios { CommandResult, run_command, write_file }
 import ../main { with_tool }
 import ../samples { dig }
 import ./helpers { priced, printed, write_logs, write_plan }
-import ./trips { first_haul, reached_fill }
+import ./trips { buckets_for, filled, hauled, returned, shifted, weighed }
+
+// The ordinary round trip, as far as a tip with one time.
+const raised = "{filled}; {hauled}; 330 tip_start; 330 tip_end"
+
+// After that, the scale shows the soil coming out, and the driver raises the body again.
+const emptied_slowly = "{raised}; 335 payload 30; 360 payload 0; {returned}"
+const shaken_out = "{emptied_slowly}; 380 tip_start; 380 tip_end"
+
+// A longer trip, up to its last reading, its arrival and its tip with one time.
+const long_buckets: List<Int> = [40, 70, 100]
+const long_loading = "0 arrive Cut; {weighed(42, "10 20 30", swing: 30)}"
+const long_haul = "{long_loading}; 110 leave Cut; 350 arrive Fill"
+const long_raised = "{long_haul}; 380 tip_start; 380 tip_end"
 
 test "the first of a tip's rows to name a zone says where the load went" with scenarios {
   with_tool(() => {
-    write_logs(dig("EX1", "Cut", [30, 60, 90, 1230, 1260, 1290]), [
-      "{reached_fill}; 330 tip_start Fill; 370 tip_end Spoil; 420 leave Fill; 600 arrive Cut",
-      """
-        1200 arrive Cut; 1232 payload 10; 1262 payload 20; 1292 payload 30; 1300 leave Cut
-        1500 arrive Fill; 1530 tip_start Spoil; 1570 tip_end Fill; 1620 leave Fill; 1800 arrive Cut
-        """,
+    write_logs(buckets_for([0, 1200]), [
+      "{filled}; {hauled}; 330 tip_start Fill; 370 tip_end Spoil; {returned}",
+      shifted(1200, "{filled}; {hauled}; 330 tip_start Spoil; 370 tip_end Fill; {returned}"),
     ])
     expect printed("b t --loads")[1..] == [
       "2027-01-04 07:00:00,T1,EX1,Cut,Fill,tipped,3,30,0,30,60,200,30,40,180,60",
@@ -23,10 +33,10 @@ test "the first of a tip's rows to name a zone says where the load went" with sc
 
 test "a tip with one time runs until the truck leaves, even on its last trip" with scenarios {
   with_tool(() => {
-    write_logs(dig("EX1", "Cut", [40, 70, 100, 675, 705, 735]), [
+    write_logs(buckets_for([0, 635], long_buckets), [
       """
-        {first_haul}; 380 tip_start; 380 tip_end; 435 leave Fill
-        635 arrive Cut; 677 payload 10; 707 payload 20; 737 payload 30; 745 leave Cut
+        {long_raised}; 435 leave Fill
+        {shifted(635, long_loading)}; 745 leave Cut
         995 arrive Fill; 1015 tip_end; 1015 tip_start; 1050 payload 0; 1080 leave Fill
         """,
     ])
@@ -44,13 +54,11 @@ const one_time_tips_report: Str = embed "../golden/one_time_tips.txt"
 
 test "tips with one time count in a route's cycle and rates, and in a plan" with scenarios {
   with_tool(() => {
-    write_logs(dig("EX1", "Cut", [40, 70, 100, 670, 700, 730, 1310, 1340, 1370]), [
+    write_logs(buckets_for([0, 630, 1270], long_buckets), [
       """
-        {first_haul}; 380 tip_start; 380 tip_end; 430 leave Fill
-        630 arrive Cut; 672 payload 10; 702 payload 20; 732 payload 30; 740 leave Cut
-        980 arrive Fill; 1010 tip_start; 1010 tip_end; 1070 leave Fill
-        1270 arrive Cut; 1312 payload 10; 1342 payload 20; 1372 payload 30; 1380 leave Cut
-        1620 arrive Fill; 1650 tip_start; 1650 tip_end; 1730 leave Fill; 1930 arrive Cut
+        {long_raised}; 430 leave Fill
+        {shifted(630, "{long_raised}; 440 leave Fill")}
+        {shifted(1270, "{long_raised}; 460 leave Fill; 660 arrive Cut")}
         """,
     ])
     write_file("roads", "from,to,km\nCut,Fill,1.2\n")
@@ -73,16 +81,10 @@ test "tips with one time count in a route's cycle and rates, and in a plan" with
 
 test "a tip doesn't run on if it has two times, or there's no leave row" with scenarios {
   with_tool(() => {
-    write_logs(dig("EX1", "Cut", [40, 70, 100, 190, 220, 250, 340, 370, 400]), [
-      "{first_haul}; 380 tip_start; 425 tip_end; 440 leave Fill; 640 arrive Cut",
-      """
-        150 arrive Cut; 192 payload 10; 222 payload 20; 252 payload 30; 260 leave Cut
-        500 arrive Fill; 530 tip_start; 530 tip_end; 590 leave Fill; 790 arrive Cut
-        """,
-      """
-        300 arrive Cut; 342 payload 10; 372 payload 20; 402 payload 30
-        650 arrive Fill; 680 tip_start; 680 tip_end; 940 arrive Cut
-        """,
+    write_logs(buckets_for([0, 150, 300], long_buckets), [
+      "{long_haul}; 380 tip_start; 425 tip_end; 440 leave Fill; 640 arrive Cut",
+      shifted(150, "{long_raised}; 440 leave Fill; 640 arrive Cut"),
+      shifted(300, "{long_loading}; 350 arrive Fill; 380 tip_start; 380 tip_end; 640 arrive Cut"),
     ])
     expect printed("b t --loads")[1..] == [
       "2027-01-04 07:00:00,T1,EX1,Cut,Fill,tipped,3,30,0,40,60,240,30,45,200,25",
@@ -94,14 +96,9 @@ test "a tip doesn't run on if it has two times, or there's no leave row" with sc
 
 test "a tip with one time runs past a second tip, and a brief exit" with scenarios {
   with_tool(() => {
-    write_logs(dig("EX1", "Cut", [40, 70, 100, 695, 725, 755]), [
-      """
-        {first_haul}; 380 tip_start; 380 tip_end; 415 tip_start; 415 tip_end; 455 leave Fill
-        655 arrive Cut; 697 payload 10; 727 payload 20; 757 payload 30; 765 leave Cut
-        1005 arrive Fill; 1035 tip_start; 1035 tip_end; 1055 leave Fill; 1075 arrive Fill
-        1105 leave Fill; 1305 arrive Cut
-        """,
-    ])
+    second_tip = "{long_raised}; 415 tip_start; 415 tip_end; 455 leave Fill"
+    brief_exit = "{long_raised}; 400 leave Fill; 420 arrive Fill; 450 leave Fill; 650 arrive Cut"
+    write_logs(buckets_for([0, 655], long_buckets), ["{second_tip}; {shifted(655, brief_exit)}"])
     expect printed("b t --loads")[1..] == [
       "2027-01-04 07:00:00,T1,EX1,Cut,Fill,tipped,3,30,0,40,60,240,30,75,200,10",
       "2027-01-04 07:10:55,T1,EX1,Cut,Fill,tipped,3,30,0,40,60,240,30,70,200,10",
@@ -112,13 +109,9 @@ test "a tip with one time runs past a second tip, and a brief exit" with scenari
 
 test "a tip with one time ends at an overlapping zone, and isn't timed overnight" with scenarios {
   with_tool(() => {
-    write_logs(dig("EX1", "Cut", [40, 70, 100, 680, 710, 740]), [
-      """
-        {first_haul}; 380 tip_start; 380 tip_end; 430 arrive Ramp; 440 leave Fill; 460 leave Ramp
-        640 arrive Cut; 682 payload 10; 712 payload 20; 742 payload 30; 750 leave Cut
-        990 arrive Fill; 1020 tip_start; 1020 tip_end; 86400 leave Fill
-        """,
-    ])
+    overlap = "{long_raised}; 430 arrive Ramp; 440 leave Fill; 460 leave Ramp"
+    overnight = "{shifted(640, long_raised)}; 86400 leave Fill"
+    write_logs(buckets_for([0, 640], long_buckets), ["{overlap}; {overnight}"])
     expect printed("b t --loads")[1..] == [
       "2027-01-04 07:00:00,T1,EX1,Cut,Fill,tipped,3,30,0,40,60,240,30,50,180,40",
       "2027-01-04 07:10:40,T1,EX1,Cut,Fill,tipped,3,30,0,40,60,240,30,,,10",
@@ -128,20 +121,10 @@ test "a tip with one time ends at an overlapping zone, and isn't timed overnight
 
 test "a tip with one time isn't timed if its leave row is too late to count" with scenarios {
   with_tool(() => {
-    write_logs(dig("EX1", "Cut", [30, 60, 90, 1230, 1260, 1290, 2430, 2460, 2490]), [
-      """
-        {reached_fill}; 330 tip_start; 330 tip_end
-        380 arrive Wash; 400 leave Wash; 420 leave Fill; 600 arrive Cut
-        """,
-      """
-        1200 arrive Cut; 1232 payload 10; 1262 payload 20; 1292 payload 30; 1300 leave Cut
-        1500 arrive Fill; 1530 tip_start; 1530 tip_end; 1800 arrive Cut
-        """,
-      """
-        2400 arrive Cut; 2432 payload 10; 2462 payload 20; 2492 payload 30; 2500 leave Cut
-        2700 arrive Fill; 2730 tip_start; 2730 tip_end
-        2780 arrive Wash; 2820 leave Fill; 2821 leave Wash; 3000 arrive Cut
-        """,
+    write_logs(buckets_for([0, 1200, 2400]), [
+      "{raised}; 380 arrive Wash; 400 leave Wash; {returned}",
+      shifted(1200, "{raised}; 600 arrive Cut"),
+      shifted(2400, "{raised}; 380 arrive Wash; 421 leave Wash; {returned}"),
     ])
     expect printed("b t --loads")[1..] == [
       "2027-01-04 07:00:00,T1,EX1,Cut,Fill,tipped,3,30,0,30,60,200,30,,,",
@@ -153,10 +136,9 @@ test "a tip with one time isn't timed if its leave row is too late to count" wit
 
 test "nor is it if the truck is loaded again in that stay" with scenarios {
   with_tool(() => {
-    write_logs(dig("EX1", "Cut", [30, 60, 90]) + dig("EX2", "Fill", [420, 450, 480]), [
+    write_logs(buckets_for([0]) + dig("EX2", "Fill", [420, 450, 480]), [
       """
-        {reached_fill}; 330 tip_start; 330 tip_end
-        422 payload 10; 452 payload 20; 482 payload 30; 490 leave Fill
+        {raised}; {weighed(422, "10 20 30", swing: 30)}; 490 leave Fill
         660 arrive Stock; 680 tip_start; 680 tip_end; 735 leave Stock
         """,
     ])
@@ -167,24 +149,10 @@ test "nor is it if the truck is loaded again in that stay" with scenarios {
   })
 }
 
-const shaken_out = """
-  {reached_fill}; 330 tip_start; 330 tip_end; 335 payload 30; 360 payload 0
-  380 tip_start; 380 tip_end; 420 leave Fill; 600 arrive Cut
-  """
-
 test "soil that's still aboard after a tip with one time isn't a second load" with scenarios {
   with_tool(() => {
-    write_logs(
-      dig("EX1", "Cut", [30, 60, 90, 1230, 1260, 1290]) + dig("EX2", "Fill", [333, 1533]),
-      [
-        shaken_out,
-        """
-          1200 arrive Cut; 1232 payload 10; 1262 payload 20; 1292 payload 30; 1300 leave Cut
-          1500 arrive Fill; 1530 tip_start; 1530 tip_end; 1535 payload 30; 1560 payload 0
-          1620 leave Fill; 1800 arrive Cut
-          """,
-      ],
-    )
+    buckets = buckets_for([0, 1200]) + dig("EX2", "Fill", [333, 1533])
+    write_logs(buckets, [shaken_out, shifted(1200, emptied_slowly)])
     expect printed("b t --loads")[1..] == [
       "2027-01-04 07:00:00,T1,EX1,Cut,Fill,tipped,3,30,0,30,60,200,30,90,180,10",
       "2027-01-04 07:20:00,T2,EX1,Cut,Fill,tipped,3,30,0,30,60,200,30,90,180,10",
@@ -196,7 +164,7 @@ const shaken_out_report: Str = embed "../golden/shaken_out.txt"
 
 test "shaking the body out doesn't deliver that soil again" with scenarios {
   with_tool(() => {
-    write_logs(dig("EX1", "Cut", [30, 60, 90]) + dig("EX2", "Fill", [333]), [shaken_out])
+    write_logs(buckets_for([0]) + dig("EX2", "Fill", [333]), [shaken_out])
     expect run_command("b t") == CommandResult { stdout: shaken_out_report }
   })
 }
