@@ -39,7 +39,7 @@ test "a truck that's loaded twice in one stay has lost an arrival, so its loadin
     == ["0 30 60 - - - - -", "- - - - - - - -"]
 }
 
-test "so is a truck's whose scale rose and fell back while it waited" {
+test "loading is unclear if the truck's scale rose and fell back while it waited" {
   script = "10 arrive Cut; 45 payload 0.6; 110 payload 0; 132 payload 15; 157 payload 30"
   expect phases([30, 60, 90, 130, 155], [loaded, script])[1] == "- - - - - - - -"
 }
@@ -186,12 +186,12 @@ test "a tip with one time isn't timed through the next load, in the same stay" {
   expect found[1].timeline.time_in(:load_queue, no_breaks) == 80s
 }
 
-test "nor through a filling whose buckets weren't logged" {
+test "a tip with one time isn't timed through a filling whose buckets weren't logged" {
   readings = each("460 payload 15; 481 payload 30", "721 payload 30")
   expect trip("{raised}; {readings}; 730 leave Fill") == "310 20 - - -"
 }
 
-test "nor through a whole cycle whose arrivals and leave rows were lost" {
+test "a tip with one time isn't timed through a cycle whose arrivals and leave rows were lost" {
   lost = "832 payload 15; 862 payload 30; 1200 tip_start; 1200 tip_end"
   expect trip("{raised}; {lost}; 1260 leave Fill; 1500 arrive Cut") == "310 20 - 240 840"
 }

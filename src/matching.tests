@@ -136,13 +136,13 @@ test "for a minute after a tip with one time, a reading in that stay takes no bu
   expect matched(dig("EX1", "Fill", [85]), ["{rows}; 91 payload 30"]) == [[85]]
 }
 
-test "nor does a reading between that tip's two rows, but one before them does" {
+test "a reading between the rows of a tip with one time takes no bucket, but one before does" {
   buckets = dig("EX1", "Fill", [30])
   expect matched(buckets, ["0 arrive Fill; 30 tip_end; 30 payload 30; 30 tip_start"]) == [[]]
   expect matched(buckets, ["0 arrive Fill; 30 payload 30; 30 tip_end; 30 tip_start"]) == [[30]]
 }
 
-test "a reading can take a bucket at once after any other tip, or in the next stay" {
+test "a reading can take a bucket at once if the tip didn't have one time, or in the next stay" {
   rows = each(
     "0 arrive Fill; 29 tip_start; 30 tip_end",
     "0 arrive Fill; 30 tip_end",

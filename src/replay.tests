@@ -38,7 +38,7 @@ test "a truck that's waiting in the new zone stays there, however late it leaves
     == ["Ramp 0-50", "Cut 50-9100"]
 }
 
-test "what it did in the old zone doesn't matter" {
+test "a rise or a tip in the old zone doesn't keep its late leave row from counting" {
   work = each("10 payload 30", "10 tip_start; 50 tip_end")
   expect stays("0 arrive Ramp; {work}; 50 arrive Cut; 300 leave Ramp")
     == ["Ramp 0-50", "Cut 50-300?"]
@@ -57,7 +57,7 @@ test "after a rise or a tip in the new zone, a leave row has only a minute" {
   expect stays("{script}; 111 leave Ramp") == ["Ramp 0-50?", "Cut 50-111?", "Ramp ?-111"]
 }
 
-test "any other late leave row shows that an arrival was lost" {
+test "a late leave row that can't be an overlap shows that an arrival was lost" {
   expect stays("0 arrive Ramp; 40 leave Ramp; 50 arrive Cut; 300 leave Ramp")
     == ["Ramp 0-40", "Cut 50-300?", "Ramp ?-300"]
   expect stays("0 arrive Ramp; 50 arrive Cut; 200 leave Ramp; 300 leave Ramp")

@@ -34,7 +34,7 @@ test "each truck gets all of its own excavator's buckets" (neighbors: Neighbors)
 
 type Percent = Int where 0 <= it <= 99
 
-test "so it does if its readings are late by anything under a swing" (
+test "each truck gets its own excavator's buckets, with readings late by under a swing" (
   neighbors: Neighbors,
   first_late: Percent,
   second_late: Percent,

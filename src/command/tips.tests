@@ -134,7 +134,7 @@ test "a tip with one time isn't timed if its leave row is too late to count" wit
   })
 }
 
-test "nor is it if the truck is loaded again in that stay" with scenarios {
+test "a tip with one time isn't timed if the truck is loaded again there" with scenarios {
   with_tool(() => {
     write_logs(buckets_for([0]) + dig("EX2", "Fill", [420, 450, 480]), [
       """
