@@ -128,6 +128,38 @@ test "the totals account for every load and tip, but count only delivered tonnes
   })
 }
 
+test "times with offsets are timed rightly across a change of the clocks" with scenarios {
+  with_tool(() => {
+    write_file(
+      "b",
+      """
+        time,excavator,zone
+        2027-10-31 01:57:30+01:00,EX1,Cut
+        2027-10-31 01:58:00+01:00,EX1,Cut
+        2027-10-31 01:58:30+01:00,EX1,Cut
+        """,
+    )
+    write_file(
+      "t",
+      """
+        time,truck,event,zone,tonnes
+        2027-10-31 01:57:00+01:00,T1,arrive,Cut,
+        2027-10-31 01:57:32+01:00,T1,payload,,10
+        2027-10-31 01:58:02+01:00,T1,payload,,20
+        2027-10-31 01:58:32+01:00,T1,payload,,30
+        2027-10-31 01:58:40+01:00,T1,leave,Cut,
+        2027-10-31 01:02:00+00:00,T1,arrive,Fill,
+        2027-10-31 01:02:30+00:00,T1,tip_start,,
+        2027-10-31 01:03:10+00:00,T1,tip_end,,
+        2027-10-31 01:04:00+00:00,T1,leave,Fill,
+        2027-10-31 01:07:00+00:00,T1,arrive,Cut,
+        """,
+    )
+    expect printed("b t --loads")[1..]
+      == ["2027-10-31 01:57:00,T1,EX1,Cut,Fill,tipped,3,30,0,30,60,200,30,40,180,60"]
+  })
+}
+
 test "a name can't put control characters on the terminal" with scenarios {
   with_tool(() => {
     write_file("odd", bucket_log.replace("EX1", "E\u{1b}X"))

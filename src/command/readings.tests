@@ -97,6 +97,21 @@ test "a load keeps its last bucket if the truck enters a ramp before that readin
   })
 }
 
+test "a late reading goes to a bucket in the new zone, as a top-up" with scenarios {
+  with_tool(() => {
+    write_logs(buckets_for([0]) + dig("EX2", "Pit", [97]), [
+      """
+        0 arrive Cut; {weighed(38, "10 20 30", swing: 30)}; 96 arrive Pit; 120 leave Pit
+        {hauled}; {tipped}; {returned}
+        """,
+    ])
+    expect printed("b t --loads")[1..] == [
+      "2027-01-04 07:00:00,T1,EX1,Cut,,topped_up,2,20,0,30,30,,,,,",
+      "2027-01-04 07:01:36,T1,EX2,Pit,Fill,tipped,1,30,,,,180,30,40,,23",
+    ]
+  })
+}
+
 test "a load's only reading may come after the truck has left" with scenarios {
   with_tool(() => {
     write_logs(dig("EX1", "Cut", [30, 60, 90, 99]), [

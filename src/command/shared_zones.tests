@@ -56,6 +56,16 @@ test "with equally many matches, steady delays beat short ones" with scenarios {
   })
 }
 
+test "the closest match breaks a tie, though the better pairing leaves it out" with scenarios {
+  with_tool(() => {
+    write_logs(dig("EX1", "Cut", [31, 47]) + dig("EX2", "Cut", [30, 46]), [
+      "0 arrive Cut; 39 payload 15; 55 payload 30; {hauled}; {tipped}; {returned}",
+    ])
+    expect printed("b t --loads")[1..]
+      == ["2027-01-04 07:00:00,T1,EX2,Cut,Fill,tipped,2,30,0,30,16,200,30,40,180,104"]
+  })
+}
+
 test "a truck that loses a tie gets the other excavator's bucket, if it's as good" with scenarios {
   with_tool(() => {
     write_logs(dig("EX1", "Cut", [100, 640, 666]) + dig("EX2", "Cut", [96, 636]), [

@@ -149,6 +149,34 @@ test "a tip with one time isn't timed if the truck is loaded again there" with s
   })
 }
 
+test "a truck that's loaded just after a tip with one time keeps its tonnes" with scenarios {
+  with_tool(() => {
+    write_logs(buckets_for([0]) + dig("EX2", "Fill", [388, 418, 448]), [
+      """
+        {raised}; {weighed(390, "10 20 30", swing: 30)}; 460 leave Fill
+        660 arrive Stock; 680 tip_start; 720 tip_end; 730 leave Stock
+        """,
+    ])
+    expect printed("b t --loads")[1..] == [
+      "2027-01-04 07:00:00,T1,EX1,Cut,Fill,tipped,3,30,0,30,60,200,30,,,10",
+      "2027-01-04 07:05:30,T1,EX2,Fill,Stock,tipped,2,30,,,,200,20,40,,12",
+    ]
+  })
+}
+
+test "a refill with no buckets spoils a tip with one time, but slow soil doesn't" with scenarios {
+  with_tool(() => {
+    write_logs(buckets_for([0, 1200]), [
+      "{raised}; 422 payload 15; 452 payload 30; 460 leave Fill",
+      shifted(1200, "{raised}; 335 payload 30; 350 payload 12; 380 payload 0; {returned}"),
+    ])
+    expect printed("b t --loads")[1..] == [
+      "2027-01-04 07:00:00,T1,EX1,Cut,Fill,tipped,3,30,0,30,60,200,30,,,10",
+      "2027-01-04 07:20:00,T2,EX1,Cut,Fill,tipped,3,30,0,30,60,200,30,90,180,10",
+    ]
+  })
+}
+
 test "soil that's still aboard after a tip with one time isn't a second load" with scenarios {
   with_tool(() => {
     buckets = buckets_for([0, 1200]) + dig("EX2", "Fill", [333, 1533])

@@ -44,3 +44,17 @@ test "a trip isn't timed if the truck reaches its end, leaves and comes back" wi
     ]
   })
 }
+
+test "a lone leave row is a second arrival, but a minute on a ramp isn't" with scenarios {
+  with_tool(() => {
+    ramp = "610 arrive Ramp; 615 leave Cut; 620 leave Ramp; 670 arrive Cut"
+    write_logs(buckets_for([0, 1200]), [
+      "{round_trip}; 610 leave Cut; 780 leave Cut",
+      shifted(1200, "{round_trip}; {ramp}"),
+    ])
+    expect printed("b t --loads")[1..] == [
+      "2027-01-04 07:00:00,T1,EX1,Cut,Fill,tipped,3,30,0,30,60,200,30,40,,",
+      "2027-01-04 07:20:00,T2,EX1,Cut,Fill,tipped,3,30,0,30,60,200,30,40,180,60",
+    ]
+  })
+}
