@@ -25,6 +25,10 @@ expect_exit 0 "$PROGRAM" buckets.csv trucks.csv
 # This is the example in README.md.
 example=$(dirname "$0")/../example
 expect_exit 0 "$PROGRAM" "$example/buckets.csv" "$example/trucks.csv" --breaks "$example/breaks.csv"
+sed -n '/^    ROUTE /,/^    Trucks to keep/s/^    //p; /^    SCARCITY /,/^    Overall/s/^    //p' \
+  "$example/../README.md" > shown
+test "$(wc -l < shown)" = 20
+grep -xFf shown out | awk '!seen[$0]++' | diff shown -
 expect_text out '57 loads, 1,676.2 t. A typical load is 29.4 t, in 5 buckets.'
 expect_text out '07:00:39  2027-01-04 09:00:00  trucks'
 expect_text out '09:15:00  2027-01-04 11:08:58  excavator'
