@@ -60,6 +60,7 @@ fn Truck.add_reading(
     :noise => {}
   }
 
+  // This comes second, since a new filling takes the level that it rose from.
   @scale.record(reading, now)
   if @cargo.filling is some(filling) { history.fillings[filling].payload = reading }
 }
