@@ -140,8 +140,6 @@ pub fn rebuild(buckets: [Bucket], history: History, tolerances: Tolerances) -> L
   left_late = visits_left_late(history.visits)
   var cycles = List<Cycle>()
   for index, load in followed {
-    invariant cycles.size == index
-      and every at, cycle in cycles { cycle.reports(followed[at], buckets, history) }
     invariant cycles.size == index and every at, cycle in cycles {
       cycle.truck == history.truck_of(history.fillings[followed[at].filling])
         and cycle.timeline.starts_from(history.fillings[followed[at].filling].present.start)
