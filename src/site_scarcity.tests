@@ -1,7 +1,9 @@
 // Sets the printed verdicts on scarcity beside what really happened on the made-up site.
 import random
 import time
-import ./site { Conditions, Excavator, Site, analyze, lunch_end, lunch_start, run_site, with_gaps }
+import ./site {
+  Conditions, Excavator, Site, Truth, analyze, lunch_end, lunch_start, run_site, with_gaps,
+}
 import ./site_logs { Row, in_order }
 
 // What was happening at one excavator, in one second.
@@ -65,18 +67,32 @@ fn second_of(date: Str, clock: Str) -> Int {
 
 const no_verdict = "Too much of its loading was unclear to tell."
 
+// Returns true if a stall or lunch split the loading of half or more of these loads.
+fn are_too_unclear(loads: [Truth], conditions: Conditions) -> Bool {
+  loads.count(truth => truth.time_in(conditions, :load) is none) * 2 >= loads.size
+}
+
+// `loads` are those of the excavator's that are in its log.
+fn expect_overall(lines: [Text], seconds: [Second], loads: [Truth], conditions: Conditions) {
+  if are_too_unclear(loads, conditions) {
+    expect lines == [no_verdict]
+  } else {
+    expect words(lines[lines.size - 1]) == ["Overall"] + true_figures(seconds)
+  }
+}
+
+fn Site.loads_of(self, excavator: Excavator) -> List<Truth> {
+  @truths.filter(truth => truth.excavator == excavator.name)
+}
+
 test "every row on scarcity gives the waiting that really happened" (conditions: Conditions) {
   site = run_site(conditions)
   (_, report) = analyze(site.bucket_rows, site.truck_rows, conditions.time_off())
   for excavator in site.excavators {
     lines = section(report, excavator)
-    own = site.truths.filter(truth => truth.excavator == excavator.name)
-    is_too_unclear = own.count(truth => truth.time_in(conditions, :load) is none) * 2 >= own.size
-    expect (lines == [no_verdict]) == is_too_unclear
-    if is_too_unclear { continue }
-
     seconds = site.seconds_at(excavator)
-    expect words(lines[lines.size - 1]) == ["Overall"] + true_figures(seconds)
+    expect_overall(lines, seconds, site.loads_of(excavator), conditions)
+    if lines == [no_verdict] { continue }
 
     var covered_until = 0
     for line in lines[1..lines.size - 1] {
@@ -113,19 +129,43 @@ test "a hole in an excavator's log is left out, and the rest is as it really hap
 
   (_, report) = analyze(rows, site.truck_rows, conditions.time_off())
   for excavator in site.excavators {
-    var seconds = site.seconds_at(excavator)
+    var seconds = site.seconds_at(excavator), loads = site.loads_of(excavator)
     if excavator.name == "EX1" {
       for edit second in seconds[from..to] { second.is_working = false }
+      loads.remove_range(before, before + lost)
     }
 
-    lines = section(report, excavator)
-    expect words(lines[lines.size - 1]) == ["Overall"] + true_figures(seconds)
+    expect_overall(section(report, excavator), seconds, loads, conditions)
   }
 }
 
 test "passing trucks' time is left out, and the rest is as it really happened" (
   conditions: Conditions,
 ) {
+  check_passing_trucks(conditions)
+}
+
+test "passing trucks give no verdict to an excavator that stalled in half of its loads" {
+  conditions = Conditions {
+    seed: 0,
+    layout: :apart,
+    trucks: 3,
+    logs_leaving: true,
+    weighs_on_road: false,
+    weighs_in_queue: true,
+    has_instant_tips: false,
+    has_lunch: true,
+    casts_aside: true,
+    has_gate: true,
+    stalls: true,
+  }
+
+  site = run_site(conditions)
+  expect are_too_unclear(site.loads_of(site.excavators[1]), conditions)
+  check_passing_trucks(conditions)
+}
+
+fn check_passing_trucks(conditions: Conditions) {
   site = run_site(conditions)
   var rng = random.new(conditions.seed), rows = copy site.truck_rows, passes = List<(Int, Int)>()
   for count in 0..rng.between(1, 8) {
@@ -145,8 +185,7 @@ test "passing trucks' time is left out, and the rest is as it really happened" (
       }
     }
 
-    lines = section(report, excavator)
-    expect words(lines[lines.size - 1]) == ["Overall"] + true_figures(seconds)
+    expect_overall(section(report, excavator), seconds, site.loads_of(excavator), conditions)
   }
 }
 
